@@ -1,0 +1,87 @@
+// A pocket is all the liquid that can be reached from one wet cell, by way of other wet cells.
+import ./cell { Cell }
+import ./grid { Place, cell_count, touch }
+
+pub type Cells = List<Cell> where it.size == cell_count
+
+// Any set of cells, as a flag for each.
+pub type Region = List<Bool> where it.size == cell_count
+
+pub data Pocket { places: List<Place> }
+
+// Liquid can pass between two cells that touch, if both are wet.
+pub spec fn are_joined(cells: Cells, a: Place, b: Place) -> Bool {
+  touch(a, b) and cells[a].is_wet() and cells[b].is_wet()
+}
+
+// No liquid path leads into this region or out of it.
+pub spec fn is_sealed(cells: Cells, region: Region) -> Bool {
+  every a: Place {
+    every b: Place {
+      if are_joined(cells, a, b) { region[a] == region[b] }
+    }
+  }
+}
+
+// Each place is joined to an earlier one, so a liquid path leads from the first to all the rest.
+pub spec fn is_connected(cells: Cells, places: [Place]) -> Bool {
+  every later in 1..places.size {
+    any earlier in 0..later { are_joined(cells, places[earlier], places[later]) }
+  }
+}
+
+// No liquid that's joined to these places has been left out.
+pub spec fn is_whole(cells: Cells, places: [Place]) -> Bool {
+  every a in places {
+    every b: Place {
+      if are_joined(cells, a, b) { places.has(b) }
+    }
+  }
+}
+
+pub spec fn are_pockets_of(cells: Cells, pockets: [Pocket]) -> Bool {
+  (every pocket in pockets {
+    is_connected(cells, pocket.places) and is_whole(cells, pocket.places)
+  })
+    and every at: Place {
+      cells[at].is_wet() == any pocket in pockets { pocket.places.has(at) }
+    }
+}
+
+pub fn find(cells: Cells) -> List<Pocket> {
+  claim are_pockets_of(cells, result)
+
+  var pockets = List<Pocket>(), seen: Region = List.filled(cell_count, false)
+  for at in 0..cell_count {
+    if cells[at].is_wet() and not seen[at] { pockets.push(flood(cells, at, edit seen)) }
+  }
+
+  pockets
+}
+
+// Spreads out from `start`. The list of places is also the queue of those still to spread from.
+fn flood(cells: Cells, start: Place, edit seen: Region) -> Pocket {
+  proved require cells[start].is_wet() and not seen[start] and is_sealed(cells, seen)
+  claim is_connected(cells, result.places) and is_whole(cells, result.places)
+  claim every at in result.places { cells[at].is_wet() }
+  claim every at: Place { seen[at] == ((old seen)[at] or result.places.has(at)) }
+  claim seen[start] and is_sealed(cells, seen)
+
+  var places: List<Place> = [start], done = 0
+  seen[start] = true
+  while done < places.size {
+    for next in grid.neighbors(places[done]) {
+      if seen[next] or not cells[next].is_wet() { continue }
+      seen[next] = true
+      places.push(next)
+    }
+
+    done += 1
+  }
+
+  Pocket { places }
+}
+
+pub fn Pocket.has_feeder(self, cells: Cells) -> Bool {
+  @places.any(at => cells[at].part == :feeder)
+}
