@@ -1,0 +1,40 @@
+// What the apprentice has drawn: the casting, and the rigging that's packed around it.
+import ./cell { Part }
+import ./grid { Place, cell_count }
+import ./shapes { Shape }
+
+// A material never covers one of a higher rank, so a chill that's scribbled along the casting's
+// edge fits it exactly.
+pub table Material | part: Part | rank: Int {
+  sand             | :outside   | 0
+  insulation       | :outside   | 1
+  chill            | :outside   | 1
+  feeder           | :feeder    | 2
+  casting          | :casting   | 3
+}
+
+// This many cells around the edge are always sand, so that the metal has a wall on every side.
+const rim = 3
+
+pub type Mold { pub readonly materials: List<Material> } where materials.size == cell_count
+
+pub fn Mold.new() -> Mold { Mold { materials: List.filled(cell_count, :sand) } }
+
+pub fn Mold.parts(self) -> List<Part> { @materials.map(material => material.part) }
+
+pub fn Mold.paint(edit self, shape: Shape, material: Material) {
+  for at in shape.places() {
+    if is_inside_rim(at) and @materials[at].rank <= material.rank { @materials[at] = material }
+  }
+}
+
+// Packs sand in place of `strongest`, and of whatever that could cover.
+pub fn Mold.erase(edit self, shape: Shape, strongest: Material) {
+  for at in shape.places() {
+    if @materials[at].rank <= strongest.rank { @materials[at] = :sand }
+  }
+}
+
+fn is_inside_rim(at: Place) -> Bool {
+  rim <= grid.column(at) < grid.width - rim and rim <= grid.row(at) < grid.height - rim
+}
