@@ -1,0 +1,90 @@
+// How heat flows from the metal into the mold. Temperatures are in °C, and time is in steps. The
+// numbers are chosen to make a good lesson in half a minute, and aren't those of a real alloy.
+import ./grid { Place, cell_count, width }
+import ./mold { Material }
+
+pub const room_temperature = 20.0
+pub const pouring_temperature = 1130.0
+
+// `conductivity` is the share of a difference that crosses a cell's side in one step, and
+// `capacity` is the heat that warms the cell by a degree. `loss` is the share of its warmth that
+// leaves the plane of the section in one step.
+data Properties { conductivity: F64, capacity: F64, loss: F64 }
+
+table properties(material: Material) -> Properties {
+  :sand               => Properties { conductivity: 0.008, capacity: 0.7, loss: 0.0001 }
+  :insulation         => Properties { conductivity: 0.0004, capacity: 0.15, loss: 0.00002 }
+  :chill              => Properties { conductivity: 0.2, capacity: 1.6, loss: 0.001 }
+  :feeder or :casting => Properties { conductivity: 0.2, capacity: 1.0, loss: 0.0 }
+}
+
+// `rightward` and `downward` are the conductances between a cell and those two neighbors.
+pub type Heat {
+  pub readonly temperatures: List<F64>,
+  spare: List<F64>,
+  materials: List<Material>,
+  rightward: List<F64>,
+  downward: List<F64>,
+  lightness: List<F64>,
+  loss: List<F64>,
+}
+
+// The mold just after it has been filled.
+pub fn Heat.new(materials: [Material]) -> Heat {
+  temperatures =
+    materials.map(it => if it.part == :outside { room_temperature } else { pouring_temperature })
+  zeros = List.filled(cell_count, 0.0)
+  var heat = Heat {
+    temperatures,
+    spare: temperatures,
+    materials,
+    rightward: zeros,
+    downward: zeros,
+    lightness: zeros,
+    loss: zeros,
+  }
+
+  for at in 0..cell_count { heat.connect(at) }
+  heat
+}
+
+// Follows a change to the mold. Whatever has just been put in is cold.
+pub fn Heat.refit(edit self, materials: [Material]) {
+  for at, material in materials {
+    if material == @materials[at] { continue }
+    (@materials[at], @temperatures[at]) = (material, room_temperature)
+    for near in grid.neighbors(at) { @connect(near) }
+    @connect(at)
+  }
+}
+
+fn Heat.connect(edit self, at: Place) {
+  [_, right, _, below] = grid.neighbors(at)
+  here = properties(@materials[at])
+  @rightward[at] = conductance(here, properties(@materials[right]))
+  @downward[at] = conductance(here, properties(@materials[below]))
+  (@lightness[at], @loss[at]) = (1.0 / here.capacity, here.loss)
+}
+
+// Heat crosses half of each cell in turn, so the poorer conductor has the most say.
+fn conductance(a: Properties, b: Properties) -> F64 {
+  2.0 * a.conductivity * b.conductivity / (a.conductivity + b.conductivity)
+}
+
+pub fn Heat.warm(edit self, at: Place, degrees: F64) { @temperatures[at] += degrees }
+
+// The grid's outermost cells stay at room temperature.
+pub fn Heat.conduct(edit self) {
+  for y in 1..grid.height - 1 {
+    for at in y * width + 1..(y + 1) * width - 1 {
+      here = @temperatures[at]
+      gain = @rightward[at] * (@temperatures[at + 1] - here)
+        + @rightward[at - 1] * (@temperatures[at - 1] - here)
+        + @downward[at] * (@temperatures[at + width] - here)
+        + @downward[at - width] * (@temperatures[at - width] - here)
+      @spare[at] = here + gain * @lightness[at] - @loss[at] * (here - room_temperature)
+    }
+  }
+
+  swap(edit @temperatures, edit @spare)
+}
