@@ -25,14 +25,14 @@ pub fn Melt.pour(parts: [Part]) -> Melt {
 
 // Freezes a layer in each wet cell that's `due`. Each pocket makes up for its shrinkage from its
 // feeders, or else from itself, and gives up first the liquid that has the least `depth`.
-pub fn Melt.freeze(edit self, due: Region, depth: [F32]) {
+pub fn Melt.freeze(edit self, due: Region, depth: [F64]) {
   require depth.size == cell_count
 
   for pocket in @pockets { freeze_pocket(edit @cells, pocket.places, due, depth) }
   @pockets = pockets.find(@cells)
 }
 
-fn freeze_pocket(edit cells: Cells, places: [Place], due: Region, depth: [F32]) {
+fn freeze_pocket(edit cells: Cells, places: [Place], due: Region, depth: [F64]) {
   var source: Place? = none
   for at in places {
     if not due[at] or not cells[at].is_wet() { continue }
@@ -48,7 +48,7 @@ fn freeze_pocket(edit cells: Cells, places: [Place], due: Region, depth: [F32]) 
 }
 
 // `wet` is any of the places that still has liquid.
-fn first_to_drain(cells: Cells, places: [Place], wet: Place, depth: [F32]) -> Place {
+fn first_to_drain(cells: Cells, places: [Place], wet: Place, depth: [F64]) -> Place {
   var best = wet
   for at in places {
     if not cells[at].is_wet() { continue }

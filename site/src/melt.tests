@@ -1,7 +1,7 @@
 import ./cell { room }
 import ./sketch { at }
 
-const depth_by_row = List.filled_by(cell_count, k => F32(grid.row(k)))
+const depth_by_row = List.filled_by(cell_count, k => F64(grid.row(k)))
 
 fn freeze_solid(edit melt: Melt, places: [Place]) {
   var due: Region = List.filled(cell_count, false)

@@ -1,0 +1,74 @@
+// One pour, from the moment that the mold is full until the last drop has frozen. The heat and the
+// grains decide where metal freezes, and the melt decides where the shrinkage goes.
+import ./cell { Cell, full_of_solid }
+import ./grains { Grains, liquidus }
+import ./grid { Place, cell_count }
+import ./heat { Heat }
+import ./melt { Melt }
+import ./mold { Mold }
+import ./pockets { Region }
+
+// The last of a cell freezes this many degrees below the first. In between, it's a mush.
+const freezing_range = 40.0
+
+// The heat that a cell gives off as it freezes would warm it by this many degrees.
+const latent_heat = 420.0
+const heat_steps_per_tick = 2
+
+// `frozen_at` is the last tick in which each cell was wet.
+pub type Casting {
+  pub readonly melt: Melt,
+  pub readonly heat: Heat,
+  pub readonly grains: Grains,
+  pub readonly frozen_at: List<Int>,
+  pub readonly ticks: Int = 0,
+}
+
+pub fn Casting.pour(mold: Mold, seed: Int) -> Casting {
+  poured = Melt.pour(mold.parts())
+  Casting {
+    grains: Grains(poured.cells, seed),
+    melt: poured,
+    heat: Heat(mold.materials),
+    frozen_at: List.filled(cell_count, 0),
+  }
+}
+
+pub fn Casting.is_solid(self) -> Bool { @melt.pockets.is_empty() }
+
+// Chills and insulation can be changed while the metal freezes.
+pub fn Casting.refit(edit self, mold: Mold) { @heat.refit(mold.materials) }
+
+pub fn Casting.tick(edit self) {
+  @ticks += 1
+  for _ in 0..heat_steps_per_tick { @heat.conduct() }
+  @grains.grow(@melt.cells, @heat.temperatures)
+
+  var due: Region = List.filled(cell_count, false), depths = List.filled(cell_count, 0.0)
+  var freezing = List<(Place, Int)>()
+  for pocket in @melt.pockets {
+    for at in pocket.places {
+      (here, temperature) = (@melt.cells[at], @heat.temperatures[at])
+      @grains.nucleate(at, temperature)
+      @frozen_at[at] = @ticks
+      depths[at] = depth(at, here, temperature)
+      due[at] = @grains.owners[at] is not none and temperature < freezing_point(here)
+      if due[at] { freezing.push((at, here.solid)) }
+    }
+  }
+
+  @melt.freeze(due, depths)
+  for (at, solid_before) in freezing {
+    @heat.warm(at, latent_heat * F64(@melt.cells[at].solid - solid_before) / full_of_solid)
+  }
+}
+
+fn solid_share(here: Cell) -> F64 { F64(here.solid) / F64(here.metal()) }
+
+fn freezing_point(here: Cell) -> F64 { liquidus - freezing_range * solid_share(here) }
+
+// High liquid drains first. But a mush holds on to its liquid as a sponge does, and so counts as
+// deeper than it is. Along one level, the hottest goes first.
+fn depth(at: Place, here: Cell, temperature: F64) -> F64 {
+  F64(grid.row(at)) + solid_share(here) * 14.0 - temperature * 0.02
+}
