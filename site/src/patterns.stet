@@ -1,0 +1,91 @@
+// Castings to learn from. Each comes with rigging that looks reasonable and leaves a hollow.
+import math { tau }
+import shading { direction, vec2 }
+import ./mold { Material, Mold }
+import ./shapes { Shape, bar, box, disk }
+
+pub table Pattern | title: Str {
+  dumbbell        | "Dumbbell"
+  ingot           | "Ingot"
+  anvil           | "Anvil"
+  bell            | "Bell"
+  flywheel        | "Flywheel"
+  blank           | "Blank"
+}
+
+pub fn Pattern.mold(self) -> Mold {
+  var drawn = Mold()
+  match self {
+    :dumbbell => draw_dumbbell(edit drawn)
+    :ingot => draw_ingot(edit drawn)
+    :anvil => draw_anvil(edit drawn)
+    :bell => draw_bell(edit drawn)
+    :flywheel => draw_flywheel(edit drawn)
+    :blank => {}
+  }
+
+  drawn
+}
+
+fn lay(edit drawn: Mold, material: Material, pieces: [Shape]) {
+  for piece in pieces { drawn.paint(piece, material) }
+}
+
+// An upright feeder in a sleeve of insulation, whose round foot is centered at `foot`.
+fn add_feeder(edit drawn: Mold, x: F32, top: F32, foot: F32, radius: F32) {
+  drawn.paint(bar(vec2(x, top), vec2(x, foot), radius), :feeder)
+  drawn.paint(bar(vec2(x, top), vec2(x, foot), radius + 4), :insulation)
+}
+
+fn draw_dumbbell(edit drawn: Mold) {
+  (left, right) = (vec2(50, 96), vec2(142, 96))
+  lay(edit drawn, :casting, [disk(left, 29), disk(right, 29), bar(left, right, 6)])
+  add_feeder(edit drawn, 50, 32, 62, 17)
+}
+
+fn draw_ingot(edit drawn: Mold) {
+  lay(edit drawn, :casting, [box(58, 52, 134, 126)])
+  lay(edit drawn, :chill, [box(50, 70, 142, 134)])
+  lay(edit drawn, :feeder, [bar(vec2(96, 30), vec2(96, 50), 17)])
+}
+
+fn draw_anvil(edit drawn: Mold) {
+  horn = Shape.taper(vec2(66, 63), vec2(16, 55), 11, 2)
+  heel = Shape.taper(vec2(140, 63), vec2(172, 56), 11, 4)
+  face = [box(62, 52, 172, 58), box(66, 52, 142, 74), horn, heel]
+  lay(edit drawn, :casting, face)
+  lay(edit drawn, :casting, [box(96, 74, 114, 100), bar(vec2(105, 76), vec2(105, 70), 14)])
+  lay(edit drawn, :casting, [box(62, 118, 148, 130)])
+  for toe in [vec2(68, 124), vec2(142, 124)] {
+    drawn.paint(:taper(vec2(105, 113), toe, 17, 6), :casting)
+  }
+
+  add_feeder(edit drawn, 105, 24, 46, 16)
+}
+
+fn draw_bell(edit drawn: Mold) {
+  for side in [F32(-1), 1] {
+    crown = vec2(96, 52)
+    shoulder = vec2(96 + side * 26, 60)
+    waist = vec2(96 + side * 36, 92)
+    lip = vec2(96 + side * 54, 120)
+    wall = [
+      Shape.taper(crown, shoulder, 11, 8),
+      :taper(shoulder, waist, 8, 6),
+      :taper(waist, lip, 6, 13),
+    ]
+    lay(edit drawn, :casting, wall)
+  }
+
+  add_feeder(edit drawn, 96, 23, 38, 14)
+}
+
+fn draw_flywheel(edit drawn: Mold) {
+  hub = vec2(96, 86)
+  lay(edit drawn, :casting, [Shape.ring(hub, 39, 52), disk(hub, 18)])
+  for k in 0..5 {
+    drawn.paint(bar(hub, hub + direction((F32(k) / 5 - 0.25) * tau) * 44, 4), :casting)
+  }
+
+  add_feeder(edit drawn, 96, 21, 28, 14)
+}
