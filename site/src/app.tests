@@ -1,0 +1,35 @@
+import test_tabs { BrowserTab, TestColor, css, open_blank_tab, open_tab, wait }
+
+with test_tabs
+
+const canvas = css("canvas")
+
+fn open_foundry() -> BrowserTab {
+  tab = open_blank_tab()
+  tab.add_gpu()
+  tab.resize(768, 576)
+  tab.visit("/")
+  wait(50ms)
+  tab
+}
+
+// The color at a place that's given in cells.
+fn color(tab: BrowserTab, x: F64, y: F64) -> TestColor {
+  scale = tab.bounding_box(canvas).width / 192.0
+  tab.color_at(canvas, x * scale, y * scale)
+}
+
+fn is_molten(it: TestColor) -> Bool { it.r > 235 and it.g > 140 and it.b < it.g }
+fn is_sand(it: TestColor) -> Bool { 110 > it.r > it.g > it.b > 15 }
+fn is_wool(it: TestColor) -> Bool { it.b > 100 and it.r - it.b < 60 }
+
+test "the page opens on a dumbbell of molten metal, in sand, under an insulated feeder" {
+  tab = open_foundry()
+  expect is_molten(color(tab, 142, 96)) and is_molten(color(tab, 50, 40))
+  expect is_sand(color(tab, 96, 80)) and is_sand(color(tab, 142, 40))
+  expect is_wool(color(tab, 31, 45))
+}
+
+test "a browser with no GPU is told so" {
+  expect open_tab("/").is_visible("This page needs WebGPU.")
+}

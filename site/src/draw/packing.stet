@@ -1,0 +1,63 @@
+// How the mold looks: sand, insulation, chills, and the steel flask that holds them.
+import shading { Rgb, Vec2, mix, noise, rgb, saturate, sin, smoothstep, vec2 }
+import ./light { Light, glow, mottle, shadow_direction }
+import ./section { Section, size }
+
+const sand_color = rgb(0.062, 0.045, 0.034)
+const wool_color = rgb(0.5, 0.46, 0.38)
+const steel_color = rgb(0.11, 0.2, 0.31)
+const casting_mark = rgb(0.5, 0.55, 0.6)
+pub const feeder_mark = rgb(1.0, 0.62, 0.12)
+
+pub fn color_at(section: Section, point: Vec2, light: Light) -> Rgb {
+  (here, sunward) = (section.mix_at(point), section.mix_at(point - shadow_direction * 0.8))
+  around = section.surroundings_at(point)
+
+  // Next to the metal, a material needs only half of what's left to show.
+  rest = max(1 - here.metal, 0.3)
+  shade = 1 - 0.6 * saturate(sunward.chill + sunward.insulation)
+  color = (sand(point, around.temperature) * shade)
+    .mix(wool(point, here.insulation, around.temperature), light.edge(here.insulation / rest))
+    .mix(
+      steel(point, here.chill - sunward.chill, around.temperature),
+      light.edge(here.chill / rest),
+    )
+  color * (1 - around.metal)
+}
+
+fn sand(point: Vec2, temperature: F32) -> Rgb {
+  grit = noise(point * 2.7) * noise(point.rotate(vec2(1.5, 1.1)))
+  embers = glow(mix(temperature, 900, 0.4)) * smoothstep(40, 500, temperature)
+  sand_color * (0.5 + mottle(point * 0.07) * 0.5 + grit * 1.3) + embers * (0.9 - grit)
+}
+
+fn wool(point: Vec2, thickness: F32, temperature: F32) -> Rgb {
+  weave = sin((point.x + point.y) * 3.1) * sin((point.x - point.y) * 3.1)
+  fibers = 0.6 + weave * 0.13 + mottle(point * 0.9) * 0.35
+  (wool_color + glow(temperature) * 0.6) * (fibers * thickness * thickness)
+}
+
+// `bevel` is positive along an edge that faces the light. Steel turns purple as it warms.
+fn steel(point: Vec2, bevel: F32, temperature: F32) -> Rgb {
+  brushed = 0.8 + noise(point * vec2(0.08, 4)) * 0.3 + sin((point.x + point.y) * 0.11) * 0.15
+  tempered = steel_color.mix(rgb(0.2, 0.11, 0.22), smoothstep(350, 950, temperature))
+  tempered * max(brushed + bevel * 3, 0.2) + glow(temperature) * 0.15
+}
+
+// The far wall of the mold, where there's no metal to hide it.
+pub fn empty_space(section: Section, point: Vec2, light: Light) -> Rgb {
+  here = section.mix_at(point)
+  lit = smoothstep(0.2, 1, section.surroundings_at(point - shadow_direction * 3).metal)
+  mark = casting_mark.mix(feeder_mark, light.edge(here.feeder / max(here.metal, 0.1)))
+  rim = 1 - light.edge(here.metal, 0.6)
+  mark * ((0.012 + lit * 0.075) * (0.7 + mottle(point * 1.7) * 0.5) + rim * 0.55)
+}
+
+// Draws the flask over the edge of the picture.
+pub fn in_flask(color: Rgb, point: Vec2, light: Light) -> Rgb {
+  from_edges = point.min(size - point)
+  inset = min(from_edges.x, from_edges.y)
+  ridge = smoothstep(0.5, 0, (inset - 1.5).abs())
+  iron = rgb(0.035, 0.037, 0.042) * (0.6 + mottle(point * 0.5) * 0.6 + ridge * 1.2)
+  iron.mix(color * (0.45 + 0.55 * smoothstep(2, 6, inset)), smoothstep(0, light.pixel, inset - 2))
+}

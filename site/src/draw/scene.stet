@@ -1,0 +1,69 @@
+// Draws a frame.
+import browser
+import graphics as g
+import shading { Rgb, Vec2, black, direction, smoothstep, transparent, vec2 }
+import ../foundry { Foundry }
+import ../grid
+import ./light { Light, expose }
+import ./metal
+import ./packing
+import ./samples { Samples }
+import ./section { Section, camera, size }
+
+const bloom_samples = 32
+
+// Turning by this much each time spreads samples evenly around a point.
+const golden_angle: F32 = 2.4
+
+pub fn draw(canvas: HTMLCanvasElement, foundry: Foundry, time: F32) {
+  var frame = g.Frame.new(canvas)
+  light = Light { time, pixel: size.x / F32(frame.width) }
+  is_poured = foundry.casting is not none
+  cells = if foundry.casting is some(casting) {
+    Samples.of_casting(foundry.mold, casting)
+  } else {
+    Samples.of_mold(foundry.mold)
+  }
+
+  cut = Section(edit frame, cells)
+  picture = frame.render_to_texture(frame.width, frame.height, transparent, (edit pass) => {
+    pass.camera = camera
+    pass.fill(pixel => color_at(cut, pixel.position_2d(), light, is_poured))
+  })
+
+  halo = bloom(edit frame, picture)
+  frame.render_to_screen(black, (edit pass) => {
+    pass.fill(pixel => expose((picture.sample(pixel.uv) + halo.sample(pixel.uv)).rgb()))
+  })
+}
+
+fn color_at(cut: Section, point: Vec2, light: Light, is_poured: Bool) -> Rgb {
+  inside = light.edge(cut.mix_at(point).metal)
+  var color = black
+  if inside < 1 { color = packing.color_at(cut, point, light) }
+  if inside > 0 {
+    filling = if is_poured {
+      metal.color_at(cut, point, light)
+    } else {
+      packing.empty_space(cut, point, light)
+    }
+
+    color = color.mix(filling, inside)
+  }
+
+  packing.in_flask(color, point, light)
+}
+
+// The light that spills from the brightest parts of the picture.
+fn bloom(edit frame: g.Frame, picture: g.Texture) -> g.Texture {
+  frame.render_to_texture(grid.width, grid.height, transparent, (edit pass) => pass.fill(pixel => {
+    var sum = black
+    for k in 0..bloom_samples {
+      offset = direction(F32(k) * golden_angle) * (F32(k) * 9 / bloom_samples)
+      color = picture.sample(pixel.uv + offset / size).rgb()
+      sum += color * smoothstep(0.8, 3, color.r)
+    }
+
+    sum * 0.07 / bloom_samples
+  }))
+}

@@ -1,0 +1,86 @@
+// Turns the cells into smooth fields that a shader can read at any point, so no squares show.
+import graphics as g
+import shading { Camera2d, Rgba, Vec2, exp, rgba, transparent, vec2 }
+import ../grid
+import ./samples { Sample, Samples }
+
+// Everything is drawn in the grid's own units.
+pub const size = vec2(F32(grid.width), F32(grid.height))
+pub const camera = Camera2d { top_left: Vec2.zero(), size }
+
+pub type Section { materials: g.Texture, surroundings: g.Texture, metal: g.Texture }
+
+// How much of the neighborhood is each material, from 0 to 1. An edge is where one passes a half.
+// `metal` is the casting and the feeders together.
+pub data Mix { metal: F32, feeder: F32, insulation: F32, chill: F32 }
+
+// `metal` is as in a Mix but reaches farther, and `temperature` is that of whatever is there.
+pub data Surroundings { metal: F32, temperature: F32 }
+
+pub data Metal { temperature: F32, solid: F32, cavity: F32 }
+
+pub fn Section.new(edit frame: g.Frame, cells: Samples) -> Section {
+  Section {
+    materials: field(edit frame, point => blur(point, 1.1, near => materials_in(cells.at(near)))),
+    surroundings: field(edit frame, point => {
+      wide = blur(point, 1.0, near => materials_in(cells.at(point + (near - point) * 2)))
+      rgba(wide.r, cells.at(point).temperature, 0, 0)
+    }),
+    metal: field(edit frame, point => metal_near(cells, point)),
+  }
+}
+
+pub inline fn Section.mix_at(self, point: Vec2) -> Mix {
+  it = @materials.sample(point / size)
+  Mix { metal: it.r, feeder: it.g, insulation: it.b, chill: it.a }
+}
+
+pub inline fn Section.surroundings_at(self, point: Vec2) -> Surroundings {
+  it = @surroundings.sample(point / size)
+  Surroundings { metal: it.r, temperature: it.g }
+}
+
+pub inline fn Section.metal_at(self, point: Vec2) -> Metal {
+  it = @metal.sample(point / size)
+  Metal { temperature: it.r, solid: it.g, cavity: it.b }
+}
+
+// A texture with a pixel for each cell.
+inline fn field(edit frame: g.Frame, value: pure fn(Vec2) -> Rgba) -> g.Texture {
+  frame.render_to_texture(grid.width, grid.height, transparent, (edit pass) => {
+    pass.fill_with_alpha(:replace, pixel => value(vec2(pixel.x, pixel.y)))
+  })
+}
+
+inline fn blur(point: Vec2, radius: F32, value: pure fn(Vec2) -> Rgba) -> Rgba {
+  var sum = transparent, total: F32 = 0
+  for dy in -2..=2 {
+    for dx in -2..=2 {
+      offset = vec2(F32(dx), F32(dy))
+      weight = exp(-offset.length_squared() / (2 * radius * radius))
+      sum += value(point + offset) * weight
+      total += weight
+    }
+  }
+
+  sum / total
+}
+
+fn flag(is_set: Bool) -> F32 {
+  if is_set { 1 } else { 0 }
+}
+
+fn materials_in(cell: Sample) -> Rgba {
+  it = cell.material
+  rgba(flag(cell.is_metal()), flag(it == :feeder), flag(it == :insulation), flag(it == :chill))
+}
+
+// Only cells of metal count, so the mold's cold doesn't bleed into the casting's edge.
+fn metal_near(cells: Samples, point: Vec2) -> Rgba {
+  sum = blur(point, 0.6, near => {
+    it = cells.at(near)
+    rgba(it.temperature, it.solid, it.cavity, 1) * flag(it.is_metal())
+  })
+
+  sum / max(sum.a, 1e-6)
+}
