@@ -2,9 +2,11 @@
 import browser
 import gpu
 import graphics
+import site
 import ./draw/scene
-import ./foundry { Foundry }
+import ./foundry
 
+const config = site.Config { wasm: ["site/src/foundry"] }
 const step_seconds = 1.0 / 60.0
 
 var screen: HTMLCanvasElement? = none
@@ -25,8 +27,8 @@ task find_gpu {
 
 // Nothing is kept on the GPU between frames, so losing it only pauses the foundry.
 task play {
-  var foundry = Foundry(:dumbbell)
-  foundry.pour(1)
+  var bench = foundry.open(:dumbbell)
+  bench.pour(1)
   var last_frame = await Window.next_frame(), unspent = step_seconds / 4.0, time = 0.0
   loop {
     now = await Window.next_frame()
@@ -40,12 +42,12 @@ task play {
     time += seconds
     unspent += seconds
     while unspent >= step_seconds {
-      foundry.step()
+      bench.step()
       unspent -= step_seconds
     }
 
     graphics.resize_to_display(canvas, most_pixels: 2_500_000)
-    scene.draw(canvas, foundry, F32(time))
+    scene.draw(canvas, bench.snapshot(), F32(time))
   }
 }
 

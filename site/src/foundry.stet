@@ -1,21 +1,36 @@
-// The mold on the bench, and the casting that's in it, if there is one.
+// The mold on the bench, and the casting that's in it, if there is one. This runs as Wasm, and the
+// page holds only a handle to it.
 import ./casting { Casting }
 import ./mold { Mold }
 import ./patterns { Pattern }
+import ./samples { Sample }
 
 const ticks_per_step = 2
 
-pub type Foundry { pub readonly mold: Mold, pub readonly casting: Casting? = none }
+pub unique type Foundry { mold: Mold, casting: Casting? = none }
 
-pub fn Foundry.new(pattern: Pattern) -> Foundry { Foundry { mold: pattern.mold() } }
+// All that's needed to draw a frame.
+pub data Snapshot { cells: List<F32>, is_poured: Bool }
 
-pub fn Foundry.pour(edit self, seed: Int) { @casting = Casting.pour(@mold, seed) }
+export fn open(pattern: Pattern) -> Foundry { Foundry { mold: pattern.mold() } }
+
+export fn Foundry.pour(edit self, seed: Int) { @casting = Casting.pour(@mold, seed) }
 
 // The page calls this 60 times for each second that passes.
-pub fn Foundry.step(edit self) {
+export fn Foundry.step(edit self) {
   if edit @casting is some(casting) {
     for _ in 0..ticks_per_step {
       if not casting.is_solid() { casting.tick() }
     }
   }
+}
+
+export fn Foundry.snapshot(self) -> Snapshot {
+  cells = if @casting is some(casting) {
+    samples.write(at => Sample.of_casting(@mold.materials[at], casting, at))
+  } else {
+    samples.write(at => Sample.of_mold(@mold.materials[at]))
+  }
+
+  Snapshot { cells, is_poured: @casting is not none }
 }

@@ -1,13 +1,13 @@
 // Draws a frame.
 import browser
+import gpu
 import graphics as g
 import shading { Rgb, Vec2, black, direction, smoothstep, transparent, vec2 }
-import ../foundry { Foundry }
+import ../foundry { Snapshot }
 import ../grid
 import ./light { Light, expose }
 import ./metal
 import ./packing
-import ./samples { Samples }
 import ./section { Section, camera, size }
 
 const bloom_samples = 32
@@ -15,17 +15,11 @@ const bloom_samples = 32
 // Turning by this much each time spreads samples evenly around a point.
 const golden_angle: F32 = 2.4
 
-pub fn draw(canvas: HTMLCanvasElement, foundry: Foundry, time: F32) {
+pub fn draw(canvas: HTMLCanvasElement, snapshot: Snapshot, time: F32) {
   var frame = g.Frame.new(canvas)
   light = Light { time, pixel: size.x / F32(frame.width) }
-  is_poured = foundry.casting is not none
-  cells = if foundry.casting is some(casting) {
-    Samples.of_casting(foundry.mold, casting)
-  } else {
-    Samples.of_mold(foundry.mold)
-  }
-
-  cut = Section(edit frame, cells)
+  is_poured = snapshot.is_poured
+  cut = Section(edit frame, gpu.Buffer.of(snapshot.cells))
   picture = frame.render_to_texture(frame.width, frame.height, transparent, (edit pass) => {
     pass.camera = camera
     pass.fill(pixel => color_at(cut, pixel.position_2d(), light, is_poured))

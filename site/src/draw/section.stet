@@ -1,8 +1,9 @@
 // Turns the cells into smooth fields that a shader can read at any point, so no squares show.
+import gpu
 import graphics as g
 import shading { Camera2d, Rgba, Vec2, exp, rgba, transparent, vec2 }
 import ../grid
-import ./samples { Sample, Samples }
+import ../samples { Sample, read_at }
 
 // Everything is drawn in the grid's own units.
 pub const size = vec2(F32(grid.width), F32(grid.height))
@@ -19,14 +20,18 @@ pub data Surroundings { metal: F32, temperature: F32 }
 
 pub data Metal { temperature: F32, solid: F32, cavity: F32 }
 
-pub fn Section.new(edit frame: g.Frame, cells: Samples) -> Section {
+pub fn Section.new(edit frame: g.Frame, cells: gpu.Buffer<F32>) -> Section {
   Section {
-    materials: field(edit frame, point => blur(point, 1.1, near => materials_in(cells.at(near)))),
+    materials: field(
+      edit frame,
+      point => blur(point, 1.1, near => materials_in(read_at(cells.items(), near))),
+    ),
     surroundings: field(edit frame, point => {
-      wide = blur(point, 1.0, near => materials_in(cells.at(point + (near - point) * 2)))
-      rgba(wide.r, cells.at(point).temperature, 0, 0)
+      wide =
+        blur(point, 1.0, near => materials_in(read_at(cells.items(), point + (near - point) * 2)))
+      rgba(wide.r, read_at(cells.items(), point).temperature, 0, 0)
     }),
-    metal: field(edit frame, point => metal_near(cells, point)),
+    metal: field(edit frame, point => metal_near(cells.items(), point)),
   }
 }
 
@@ -71,14 +76,18 @@ fn flag(is_set: Bool) -> F32 {
 }
 
 fn materials_in(cell: Sample) -> Rgba {
-  it = cell.material
-  rgba(flag(cell.is_metal()), flag(it == :feeder), flag(it == :insulation), flag(it == :chill))
+  rgba(
+    flag(cell.is_metal()),
+    flag(cell.is_of(:feeder)),
+    flag(cell.is_of(:insulation)),
+    flag(cell.is_of(:chill)),
+  )
 }
 
 // Only cells of metal count, so the mold's cold doesn't bleed into the casting's edge.
-fn metal_near(cells: Samples, point: Vec2) -> Rgba {
+fn metal_near(cells: [F32], point: Vec2) -> Rgba {
   sum = blur(point, 0.6, near => {
-    it = cells.at(near)
+    it = read_at(cells, near)
     rgba(it.temperature, it.solid, it.cavity, 1) * flag(it.is_metal())
   })
 
