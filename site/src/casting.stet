@@ -1,6 +1,7 @@
 // One pour, from the moment that the mold is full until the last drop has frozen. The heat and the
 // grains decide where metal freezes, and the melt decides where the shrinkage goes.
-import ./cell { Cell, full_of_solid }
+import ./cell { Cell, full_of_solid, room }
+import ./feeding { Feeding }
 import ./grains { Grains, liquidus }
 import ./grid { Place, cell_count }
 import ./heat { Heat }
@@ -9,7 +10,7 @@ import ./mold { Mold }
 import ./pockets { Region }
 
 // The last of a cell freezes this many degrees below the first. In between, it's a mush.
-const freezing_range = 40.0
+const freezing_range = 55.0
 
 // The heat that a cell gives off as it freezes would warm it by this many degrees.
 const latent_heat = 420.0
@@ -20,21 +21,35 @@ pub type Casting {
   pub readonly melt: Melt,
   pub readonly heat: Heat,
   pub readonly grains: Grains,
+  pub readonly feeding: Feeding,
   pub readonly frozen_at: List<Int>,
   pub readonly ticks: Int = 0,
 }
 
 pub fn Casting.pour(mold: Mold, seed: Int) -> Casting {
   poured = Melt.pour(mold.parts())
-  Casting {
+  var casting = Casting {
     grains: Grains(poured.cells, seed),
+    feeding: Feeding(),
     melt: poured,
     heat: Heat(mold.materials),
     frozen_at: List.filled(cell_count, 0),
   }
+
+  casting.feeding.watch(casting.melt, 0)
+  casting
 }
 
 pub fn Casting.is_solid(self) -> Bool { @melt.pockets.is_empty() }
+
+// Whether liquid is left anywhere but in the feeders.
+pub fn Casting.is_at_risk(self) -> Bool {
+  @melt.pockets.any(pocket => pocket.places.any(at => @melt.cells[at].part == :casting))
+}
+
+pub fn Casting.hollows(self) -> List<feeding.Starvation> {
+  @feeding.starvations.filter(it => it.is_hollow())
+}
 
 // Chills and insulation can be changed while the metal freezes.
 pub fn Casting.refit(edit self, mold: Mold) { @heat.refit(mold.materials) }
@@ -45,22 +60,27 @@ pub fn Casting.tick(edit self) {
   @grains.grow(@melt.cells, @heat.temperatures)
 
   var due: Region = List.filled(cell_count, false), depths = List.filled(cell_count, 0.0)
-  var freezing = List<(Place, Int)>()
+  var wet = List<(Place, Cell)>()
   for pocket in @melt.pockets {
     for at in pocket.places {
       (here, temperature) = (@melt.cells[at], @heat.temperatures[at])
       @grains.nucleate(at, temperature)
-      @frozen_at[at] = @ticks
       depths[at] = depth(at, here, temperature)
       due[at] = @grains.owners[at] is not none and temperature < freezing_point(here)
-      if due[at] { freezing.push((at, here.solid)) }
+      wet.push((at, here))
     }
   }
 
   @melt.freeze(due, depths)
-  for (at, solid_before) in freezing {
-    @heat.warm(at, latent_heat * F64(@melt.cells[at].solid - solid_before) / full_of_solid)
-  }
+  for (at, before) in wet { @follow_change(at, before) }
+  @feeding.watch(@melt, @ticks)
+}
+
+fn Casting.follow_change(edit self, at: Place, before: Cell) {
+  here = @melt.cells[at]
+  @frozen_at[at] = @ticks
+  @heat.warm(at, latent_heat * F64(here.solid - before.solid) / full_of_solid)
+  if here.cavity != before.cavity { @heat.hollow(at, F64(here.cavity) / room) }
 }
 
 fn solid_share(here: Cell) -> F64 { F64(here.solid) / F64(here.metal()) }
@@ -70,5 +90,5 @@ fn freezing_point(here: Cell) -> F64 { liquidus - freezing_range * solid_share(h
 // High liquid drains first. But a mush holds on to its liquid as a sponge does, and so counts as
 // deeper than it is. Along one level, the hottest goes first.
 fn depth(at: Place, here: Cell, temperature: F64) -> F64 {
-  F64(grid.row(at)) + solid_share(here) * 14.0 - temperature * 0.02
+  F64(grid.row(at)) + solid_share(here) * 9.0 - temperature * 0.02
 }

@@ -24,3 +24,45 @@ test "a block with no feeder freezes from the walls in, around a hollow above it
   expect casting.frozen_at[at(21, 32)] < casting.frozen_at[at(26, 32)]
   expect casting.frozen_at[at(26, 32)] < casting.frozen_at[at(31, 33)]
 }
+
+fn grains_along(casting: Casting, y: Int) -> Int {
+  Set.of(List.filled_by(60, x => casting.grains.owners[at(30 + x, y)])).size
+}
+
+test "the grains that grow up from a chill are long, and crowd each other out" {
+  var mold = Mold()
+  mold.paint(box(20, 20, 100, 50), :casting)
+  mold.paint(box(10, 10, 110, 50), :insulation)
+  mold.paint(box(10, 50, 110, 62), :chill)
+  var casting = Casting.pour(mold, 1)
+  finish(edit casting)
+  expect grains_along(casting, 49) > 2 * grains_along(casting, 30)
+
+  // A few grains start on dirt in the open liquid, but most have come all the way up.
+  long = List
+    .filled_by(60, x => casting.grains.owners[at(30 + x, 30)])
+    .count(owner => owner is some(it) and casting.grains.all[it].origin.y > 45)
+  expect long > 45
+}
+
+test "a pocket that's cut off ends with just the cavity that was foretold, and nothing else has any" {
+  var mold = block()
+  mold.paint(box(44, 30, 60, 34), :casting)
+  mold.paint(box(60, 10, 84, 44), :feeder)
+  var casting = Casting.pour(mold, 1)
+  finish(edit casting)
+  cells = casting.melt.cells
+  [hollow] = casting.hollows() else panic("there should be one hollow")
+  expect hollow.tick > 0 and hollow.places.has(at(32, 32))
+  for it in casting.feeding.starvations {
+    expect it.places.sum(place => cells[place].cavity) == it.specks
+  }
+
+  for place, here in cells {
+    expect here.cavity == 0 or here.part == :feeder or casting.feeding.is_cut_off[place]
+  }
+}
+
+test "a casting with no feeder is cut off from the start" {
+  expect Casting.pour(block(), 1).hollows().map(it => (it.tick, it.specks)) == [(0, 24 * 24 * 480)]
+}

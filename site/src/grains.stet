@@ -11,11 +11,11 @@ import ./shapes
 pub const liquidus = 1040.0
 
 // In cells for each tick. The speed rises with the square of the undercooling.
-const speed_at_one_degree = 0.0004
+const speed_at_one_degree = 0.00015
 const top_speed = 0.3
 
-// `axis` has a length of 1, and `origin` is where the grain began.
-pub data Grain { axis: Vec2, origin: Vec2 }
+// `axis` is the direction of `angle`, and `origin` is where the grain began.
+pub data Grain { angle: F32, axis: Vec2, origin: Vec2 }
 
 // The part of a grain that's growing out of one cell. `reach` is from its center to a corner.
 data Square { at: Place, grain: Size, center: Vec2, reach: F32 }
@@ -42,7 +42,7 @@ fn dice(seed: Int, at: Place, throw: Int) -> F32 { random((seed * 2 + throw) * c
 fn barrier(cells: Cells, at: Place, luck: F32) -> F64 {
   is_on_wall = grid.neighbors(at).any(near => cells[near].part == :outside)
   if is_on_wall and luck < 0.6 { return 1.0 + F64(luck) * 3.0 }
-  if luck < 0.02 { 8.0 + F64(luck) * 400.0 } else { 40.0 }
+  if luck < 0.02 { 9.0 + F64(luck) * 300.0 } else { 40.0 }
 }
 
 // Starts a grain in this wet cell, if it has none and is cold enough.
@@ -51,7 +51,8 @@ pub fn Grains.nucleate(edit self, at: Place, temperature: F64) {
   center = shapes.center_of(at)
   @owners[at] = @all.size
   @front.push(Square { at, grain: @all.size, center, reach: 0 })
-  @all.push(Grain { axis: direction(dice(@seed, at, 1) * tau / 4), origin: center })
+  angle = dice(@seed, at, 1) * tau / 4
+  @all.push(Grain { angle, axis: direction(angle), origin: center })
 }
 
 // A square stays in the front for as long as there's free liquid around its cell.

@@ -4,12 +4,13 @@ import ./sketch { at }
 fn open_liquid() -> Cells { List.filled(cell_count, Cell.poured(:casting)) }
 
 // A grain whose axis is at `angle`, in the middle of liquid that's equally cold everywhere.
+// At an undercooling of 20 degrees, its corners travel 20 cells in this time.
 fn lone_grain(angle: F32, temperature: F64) -> Grains {
   (cells, temperatures) = (open_liquid(), List.filled(cell_count, temperature))
   var grains = Grains(cells, 1)
   grains.nucleate(at(50, 50), 0.0)
   grains.all[0].axis = direction(angle)
-  for _ in 0..125 { grains.grow(cells, temperatures) }
+  for _ in 0..333 { grains.grow(cells, temperatures) }
   grains
 }
 

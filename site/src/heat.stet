@@ -12,8 +12,8 @@ pub const pouring_temperature = 1130.0
 data Properties { conductivity: F64, capacity: F64, loss: F64 }
 
 table properties(material: Material) -> Properties {
-  :sand               => Properties { conductivity: 0.008, capacity: 0.7, loss: 0.0001 }
-  :insulation         => Properties { conductivity: 0.0004, capacity: 0.15, loss: 0.00002 }
+  :sand               => Properties { conductivity: 0.012, capacity: 0.7, loss: 0.0006 }
+  :insulation         => Properties { conductivity: 0.001, capacity: 0.15, loss: 0.0001 }
   :chill              => Properties { conductivity: 0.2, capacity: 1.6, loss: 0.001 }
   :feeder or :casting => Properties { conductivity: 0.2, capacity: 1.0, loss: 0.0 }
 }
@@ -23,6 +23,7 @@ pub type Heat {
   pub readonly temperatures: List<F64>,
   spare: List<F64>,
   materials: List<Material>,
+  conductivities: List<F64>,
   rightward: List<F64>,
   downward: List<F64>,
   lightness: List<F64>,
@@ -38,6 +39,7 @@ pub fn Heat.new(materials: [Material]) -> Heat {
     temperatures,
     spare: temperatures,
     materials,
+    conductivities: materials.map(it => properties(it).conductivity),
     rightward: zeros,
     downward: zeros,
     lightness: zeros,
@@ -53,23 +55,31 @@ pub fn Heat.refit(edit self, materials: [Material]) {
   for at, material in materials {
     if material == @materials[at] { continue }
     (@materials[at], @temperatures[at]) = (material, room_temperature)
-    for near in grid.neighbors(at) { @connect(near) }
-    @connect(at)
+    @set_conductivity(at, properties(material).conductivity)
   }
+}
+
+// A cavity carries little heat, so it keeps the liquid below it warm.
+pub fn Heat.hollow(edit self, at: Place, share: F64) {
+  @set_conductivity(at, properties(@materials[at]).conductivity * max(1.0 - share, 0.15).powi(2))
+}
+
+fn Heat.set_conductivity(edit self, at: Place, conductivity: F64) {
+  @conductivities[at] = conductivity
+  for near in grid.neighbors(at) { @connect(near) }
+  @connect(at)
 }
 
 fn Heat.connect(edit self, at: Place) {
   [_, right, _, below] = grid.neighbors(at)
   here = properties(@materials[at])
-  @rightward[at] = conductance(here, properties(@materials[right]))
-  @downward[at] = conductance(here, properties(@materials[below]))
+  @rightward[at] = conductance(@conductivities[at], @conductivities[right])
+  @downward[at] = conductance(@conductivities[at], @conductivities[below])
   (@lightness[at], @loss[at]) = (1.0 / here.capacity, here.loss)
 }
 
 // Heat crosses half of each cell in turn, so the poorer conductor has the most say.
-fn conductance(a: Properties, b: Properties) -> F64 {
-  2.0 * a.conductivity * b.conductivity / (a.conductivity + b.conductivity)
-}
+fn conductance(a: F64, b: F64) -> F64 { 2.0 * a * b / (a + b) }
 
 pub fn Heat.warm(edit self, at: Place, degrees: F64) { @temperatures[at] += degrees }
 

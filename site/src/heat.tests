@@ -1,5 +1,5 @@
 import ./mold { Mold }
-import ./shapes { box }
+import ./shapes { Shape, box }
 import ./sketch { at }
 
 fn block_in(jacket: Material) -> Mold {
@@ -34,7 +34,15 @@ test "a step is short enough for every material, so no temperature can overshoot
   for material in Material.all {
     own = properties(material)
     for other in Material.all {
-      expect 4.0 * conductance(own, properties(other)) / own.capacity + own.loss <= 1.0
+      expect 4.0 * conductance(own.conductivity, properties(other).conductivity) / own.capacity
+          + own.loss
+        <= 1.0
     }
   }
+}
+
+test "a layer of cavity keeps the metal inside it warm" {
+  var heat = Heat(block_in(:chill).materials)
+  for place in Shape.ring(shapes.center_of(at(25, 25)), 2.5, 4).places() { heat.hollow(place, 1.0) }
+  expect cool(edit heat) > core_temperature(:chill) + 100.0
 }

@@ -1,26 +1,41 @@
 // What the GPU is told about each cell. It travels as one flat list of numbers, which is far
 // quicker to pass from Wasm to the page, and on to the GPU, than a list of records is.
-import shading { Vec2 }
+import shading { Vec2, vec2 }
 import ./casting { Casting }
 import ./cell { room }
 import ./grid { Place, cell_count, height, width }
 import ./mold { Material }
 
-// `solid` is a share of the cell's metal, and `cavity` of its room.
-pub data Sample { material: F32, temperature: F32 = 20, solid: F32 = 0, cavity: F32 = 0 }
+// `solid` is a share of the cell's metal, and `cavity` of its room. `grain_angle` is negative
+// where there's no grain, and also serves to tell one grain from another.
+pub data Sample {
+  material: F32,
+  temperature: F32 = 20,
+  solid: F32 = 0,
+  cavity: F32 = 0,
+  grain_angle: F32 = -1,
+  grain_origin: Vec2 = Vec2.zero(),
+}
 
-const numbers_per_cell = 4
+const numbers_per_cell = 7
 
 pub fn Sample.of_mold(material: Material) -> Sample { Sample { material: F32(Int(material)) } }
 
 pub fn Sample.of_casting(material: Material, casting: Casting, at: Place) -> Sample {
   here = casting.melt.cells[at]
-  Sample {
+  var sample = Sample {
     ..Sample.of_mold(material),
     temperature: F32(casting.heat.temperatures[at]),
     solid: F32(here.solid) / F32(max(here.metal(), 1)),
     cavity: F32(here.cavity) / F32(room),
   }
+
+  if casting.grains.owners[at] is some(owner) {
+    grain = casting.grains.all[owner]
+    (sample.grain_angle, sample.grain_origin) = (grain.angle, grain.origin)
+  }
+
+  sample
 }
 
 pub fn Sample.is_of(self, material: Material) -> Bool { @material == F32(Int(material)) }
@@ -31,6 +46,7 @@ pub fn write(sample_at: fn(Place) -> Sample) -> List<F32> {
   for at in 0..cell_count {
     it = sample_at(at)
     numbers.extend([it.material, it.temperature, it.solid, it.cavity])
+    numbers.extend([it.grain_angle, it.grain_origin.x, it.grain_origin.y])
   }
 
   numbers
@@ -45,5 +61,7 @@ pub inline fn read_at(numbers: [F32], point: Vec2) -> Sample {
     temperature: numbers[first + 1],
     solid: numbers[first + 2],
     cavity: numbers[first + 3],
+    grain_angle: numbers[first + 4],
+    grain_origin: vec2(numbers[first + 5], numbers[first + 6]),
   }
 }

@@ -1,8 +1,9 @@
 // The light that everything is drawn in.
 import shading { Rgb, Vec2, exp, noise, rgb, smoothstep, vec2 }
 
-// `pixel` is the width of one of the screen's pixels, in cells.
-pub data Light { time: F32, pixel: F32 }
+// `pixel` is the width of one of the screen's pixels, in cells. `lamp` is the place that the
+// inspection lamp is held over.
+pub data Light { time: F32, pixel: F32, lamp: Vec2 }
 
 // Shadows fall this way.
 pub const shadow_direction = vec2(0.55, 0.83)
@@ -16,7 +17,7 @@ pub fn Light.edge(self, value: F32, level: F32 = 0.5) -> F32 {
 // The light that something gives off at this temperature.
 pub fn glow(temperature: F32) -> Rgb {
   warmth = min(temperature - 1000, 140)
-  rgb(0.62 * exp(warmth / 150), 0.085 * exp(warmth / 75), 0.01 * exp(warmth / 50))
+  rgb(0.62 * exp(warmth / 150), 0.07 * exp(warmth / 95), 0.006 * exp(warmth / 70))
 }
 
 // Noise at two scales, from 0 to 1. The turn between them hides the noise's own grid.

@@ -1,21 +1,54 @@
-// How the metal looks.
-import shading { Rgb, Vec2, noise, rgb, smoothstep, vec2 }
-import ./light { Light, glow, mottle }
+// How the metal looks: liquid, dendrites, hot grains, etched grains and cavities.
+import shading { Rgb, Vec2, mix, noise, rgb, saturate, smoothstep, vec2 }
+import ./crystal { Crystal }
+import ./light { Light, glow, mottle, shadow_direction }
 import ./section { Metal, Section }
 
-pub fn color_at(section: Section, point: Vec2, light: Light) -> Rgb {
+// `etched` runs from 0, while the metal is hot, to 1 once the acid has been over this point.
+pub fn color_at(section: Section, grain: Crystal, point: Vec2, light: Light, etched: F32) -> Rgb {
   here = section.metal_at(point)
-  solid = rgb(0.2, 0.12, 0.05) + glow(here.temperature) * 0.3
-  liquid(here, point, light)
-    .mix(solid, here.solid)
-    .mix(rgb(0.004, 0.003, 0.003), smoothstep(0.4, 0.6, here.cavity))
+  lateness = grain.lateness(point)
+  softness = light.pixel * 0.45
+  frozen = smoothstep(0, softness, here.solid.pow(1.3) * (1 + softness) - lateness)
+  solid = hot_grain(grain, here, lateness, point, light)
+    .mix(etched_grain(grain, lateness, point, light), etched)
+
+  // Liquid leaves the gaps between the arms first, so a cavity has dendrites for its walls.
+  threshold = mix(0.6 - lateness * 0.45, 0.5, smoothstep(0.3, 0.05, here.solid))
+  hollow = smoothstep(-softness, softness, (here.cavity - threshold) * 2)
+  lip = saturate(section.metal_at(point - shadow_direction * 0.7).cavity - here.cavity)
+  (liquid(here, point, light).mix(solid, frozen) * (1 + lip * 1.5)).mix(
+    cavity(section, point, etched),
+    hollow,
+  )
 }
 
-// Slow eddies fold brighter streaks into the liquid.
+// Slow eddies fold brighter streaks into the liquid, which dims as the solid closes in on it.
 fn liquid(here: Metal, point: Vec2, light: Light) -> Rgb {
   drift = vec2(0, light.time * 0.12)
   eddy = vec2(noise(point * 0.08 + drift), noise(point * 0.08 - drift + 17))
-  streaks = mottle(point * 0.1 + eddy * 2.6 + drift)
-  superheat = smoothstep(1030, 1130, here.temperature)
-  rgb(3.2, 0.75, 0.07).mix(rgb(4.5, 2.0, 0.5), superheat * 0.7 + streaks * streaks * 0.45)
+  streaks = mottle(point * 0.11 + eddy * 3 + drift)
+  brightness = smoothstep(1030, 1130, here.temperature) * 0.4 + streaks.powi(3) * 0.7
+  rgb(2.8, 0.48, 0.025).mix(rgb(4.5, 1.9, 0.35), brightness) * (1 - here.solid * 0.55)
+}
+
+fn hot_grain(grain: Crystal, here: Metal, lateness: F32, point: Vec2, light: Light) -> Rgb {
+  cold = etched_grain(grain, lateness, point, light)
+  brightness = (cold.r + cold.g + cold.b) / 3
+  (cold * 0.5 + rgb(1, 0.5, 0.2) * brightness) * smoothstep(1050, 600, here.temperature) * 0.4
+    + glow(here.temperature) * (0.14 + brightness * 2.2)
+}
+
+fn etched_grain(grain: Crystal, lateness: F32, point: Vec2, light: Light) -> Rgb {
+  sheen = grain.sheen(point, light)
+  color = grain.tint(sheen * 0.1 - lateness * 0.07) * (0.33 + sheen * 1.5) + sheen.powi(4) * 0.16
+  boundary = smoothstep(0, light.pixel * 2, grain.inwardness)
+  color * ((1.15 - lateness * 0.65) * (0.45 + boundary * 0.55))
+}
+
+// A little light gets in at the bottom, and shows the knobby far wall.
+fn cavity(section: Section, point: Vec2, etched: F32) -> Rgb {
+  lit = section.metal_at(point - shadow_direction * 3).cavity
+  knobs = saturate(0.4 + (noise(point * 0.9) - noise((point - shadow_direction * 0.3) * 0.9)) * 2)
+  rgb(0.03, 0.006, 0.002).mix(rgb(0.011, 0.011, 0.014), etched) * (0.1 + lit * knobs)
 }

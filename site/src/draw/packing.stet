@@ -3,7 +3,7 @@ import shading { Rgb, Vec2, mix, noise, rgb, saturate, sin, smoothstep, vec2 }
 import ./light { Light, glow, mottle, shadow_direction }
 import ./section { Section, size }
 
-const sand_color = rgb(0.062, 0.045, 0.034)
+const sand_color = rgb(0.03, 0.022, 0.017)
 const wool_color = rgb(0.5, 0.46, 0.38)
 const steel_color = rgb(0.11, 0.2, 0.31)
 const casting_mark = rgb(0.5, 0.55, 0.6)
@@ -28,7 +28,7 @@ pub fn color_at(section: Section, point: Vec2, light: Light) -> Rgb {
 fn sand(point: Vec2, temperature: F32) -> Rgb {
   grit = noise(point * 2.7) * noise(point.rotate(vec2(1.5, 1.1)))
   embers = glow(mix(temperature, 900, 0.4)) * smoothstep(40, 500, temperature)
-  sand_color * (0.5 + mottle(point * 0.07) * 0.5 + grit * 1.3) + embers * (0.9 - grit)
+  sand_color * (0.5 + mottle(point * 0.07) * 0.5 + grit * 1.3) + embers * (0.6 - grit * 0.6)
 }
 
 fn wool(point: Vec2, thickness: F32, temperature: F32) -> Rgb {
@@ -58,6 +58,6 @@ pub fn in_flask(color: Rgb, point: Vec2, light: Light) -> Rgb {
   from_edges = point.min(size - point)
   inset = min(from_edges.x, from_edges.y)
   ridge = smoothstep(0.5, 0, (inset - 1.5).abs())
-  iron = rgb(0.035, 0.037, 0.042) * (0.6 + mottle(point * 0.5) * 0.6 + ridge * 1.2)
+  iron = rgb(0.02, 0.021, 0.024) * (0.6 + mottle(point * 0.5) * 0.6 + ridge * 1.2)
   iron.mix(color * (0.45 + 0.55 * smoothstep(2, 6, inset)), smoothstep(0, light.pixel, inset - 2))
 }

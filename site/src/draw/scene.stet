@@ -5,6 +5,7 @@ import graphics as g
 import shading { Rgb, Vec2, black, direction, smoothstep, transparent, vec2 }
 import ../foundry { Snapshot }
 import ../grid
+import ./crystal { crystal_at }
 import ./light { Light, expose }
 import ./metal
 import ./packing
@@ -15,14 +16,19 @@ const bloom_samples = 32
 // Turning by this much each time spreads samples evenly around a point.
 const golden_angle: F32 = 2.4
 
+// What the shaders need to know besides the cells.
+data Stage { light: Light, is_poured: Bool, etched: F32 }
+
 pub fn draw(canvas: HTMLCanvasElement, snapshot: Snapshot, time: F32) {
   var frame = g.Frame.new(canvas)
-  light = Light { time, pixel: size.x / F32(frame.width) }
-  is_poured = snapshot.is_poured
-  cut = Section(edit frame, gpu.Buffer.of(snapshot.cells))
+  lamp = size / 2 + direction(time * 0.3) * 60
+  light = Light { time, pixel: size.x / F32(frame.width), lamp }
+  stage = Stage { light, is_poured: snapshot.is_poured, etched: snapshot.etched }
+  cells = gpu.Buffer.of(snapshot.cells)
+  cut = Section(edit frame, cells)
   picture = frame.render_to_texture(frame.width, frame.height, transparent, (edit pass) => {
     pass.camera = camera
-    pass.fill(pixel => color_at(cut, pixel.position_2d(), light, is_poured))
+    pass.fill(pixel => color_at(cut, cells.items(), pixel.position_2d(), stage))
   })
 
   halo = bloom(edit frame, picture)
@@ -31,13 +37,14 @@ pub fn draw(canvas: HTMLCanvasElement, snapshot: Snapshot, time: F32) {
   })
 }
 
-fn color_at(cut: Section, point: Vec2, light: Light, is_poured: Bool) -> Rgb {
+fn color_at(cut: Section, cells: [F32], point: Vec2, stage: Stage) -> Rgb {
+  light = stage.light
   inside = light.edge(cut.mix_at(point).metal)
   var color = black
   if inside < 1 { color = packing.color_at(cut, point, light) }
   if inside > 0 {
-    filling = if is_poured {
-      metal.color_at(cut, point, light)
+    filling = if stage.is_poured {
+      metal.color_at(cut, crystal_at(cells, point), point, light, etched_at(point, stage.etched))
     } else {
       packing.empty_space(cut, point, light)
     }
@@ -46,6 +53,11 @@ fn color_at(cut: Section, point: Vec2, light: Light, is_poured: Bool) -> Rgb {
   }
 
   packing.in_flask(color, point, light)
+}
+
+// The acid is wiped on from the top left corner.
+fn etched_at(point: Vec2, progress: F32) -> F32 {
+  smoothstep(0, 20, progress * (size.x + size.y + 20) - point.x - point.y)
 }
 
 // The light that spills from the brightest parts of the picture.
@@ -58,6 +70,6 @@ fn bloom(edit frame: g.Frame, picture: g.Texture) -> g.Texture {
       sum += color * smoothstep(0.8, 3, color.r)
     }
 
-    sum * 0.07 / bloom_samples
+    sum * 0.045 / bloom_samples
   }))
 }
