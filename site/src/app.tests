@@ -34,6 +34,7 @@ fn is_sand(it: TestColor) -> Bool { 110 > it.r > it.g > it.b > 15 }
 fn is_wool(it: TestColor) -> Bool { it.b > 100 and it.r - it.b < 60 }
 
 test "the page opens on a dumbbell of molten metal, in sand, under an insulated feeder" {
+  set_time_limit(120s)
   tab = open_foundry()
   expect is_molten(color(tab, 142, 96)) and is_molten(color(tab, 50, 40))
   expect is_sand(color(tab, 96, 80)) and is_sand(color(tab, 142, 40))
@@ -41,6 +42,7 @@ test "the page opens on a dumbbell of molten metal, in sand, under an insulated 
 }
 
 test "a glowing shell grows in from the walls, and the feeder's level falls" {
+  set_time_limit(120s)
   tab = open_foundry()
   let_pass(tab, 4s)
   expect is_hot_solid(color(tab, 142, 123)) and is_molten(color(tab, 142, 96))

@@ -42,11 +42,6 @@ pub fn Casting.pour(mold: Mold, seed: Int) -> Casting {
 
 pub fn Casting.is_solid(self) -> Bool { @melt.pockets.is_empty() }
 
-// Whether liquid is left anywhere but in the feeders.
-pub fn Casting.is_at_risk(self) -> Bool {
-  @melt.pockets.any(pocket => pocket.places.any(at => @melt.cells[at].part == :casting))
-}
-
 pub fn Casting.hollows(self) -> List<feeding.Starvation> {
   @feeding.starvations.filter(it => it.is_hollow())
 }

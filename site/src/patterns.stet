@@ -27,6 +27,21 @@ pub fn Pattern.mold(self) -> Mold {
   drawn
 }
 
+// The same casting, rigged as a master founder would do it.
+pub fn Pattern.cured(self) -> Mold {
+  var drawn = @mold()
+  match self {
+    :dumbbell => add_feeder(edit drawn, 142, 32, 62, 17)
+    :ingot => add_feeder(edit drawn, 96, 32, 50, 24)
+    :anvil => cure_anvil(edit drawn)
+    :bell => cure_bell(edit drawn)
+    :flywheel => cure_flywheel(edit drawn)
+    :blank => {}
+  }
+
+  drawn
+}
+
 fn lay(edit drawn: Mold, material: Material, pieces: [Shape]) {
   for piece in pieces { drawn.paint(piece, material) }
 }
@@ -54,13 +69,18 @@ fn draw_anvil(edit drawn: Mold) {
   heel = Shape.taper(vec2(140, 63), vec2(172, 56), 11, 4)
   face = [box(62, 52, 172, 58), box(66, 52, 142, 74), horn, heel]
   lay(edit drawn, :casting, face)
-  lay(edit drawn, :casting, [box(96, 74, 114, 100), bar(vec2(105, 76), vec2(105, 70), 14)])
-  lay(edit drawn, :casting, [box(62, 118, 148, 130)])
+  lay(edit drawn, :casting, [box(98, 74, 112, 100), disk(vec2(105, 68), 13)])
+  lay(edit drawn, :casting, [box(61, 124, 149, 131)])
   for toe in [vec2(68, 124), vec2(142, 124)] {
-    drawn.paint(:taper(vec2(105, 113), toe, 17, 6), :casting)
+    drawn.paint(:taper(vec2(105, 112), toe, 18, 7), :casting)
   }
 
   add_feeder(edit drawn, 105, 24, 46, 16)
+}
+
+fn cure_anvil(edit drawn: Mold) {
+  drawn.paint(box(84, 74, 126, 98), :insulation)
+  drawn.paint(box(57, 122, 153, 139), :chill)
 }
 
 fn draw_bell(edit drawn: Mold) {
@@ -80,6 +100,15 @@ fn draw_bell(edit drawn: Mold) {
   add_feeder(edit drawn, 96, 23, 38, 14)
 }
 
+fn cure_bell(edit drawn: Mold) {
+  for side in [F32(-1), 1] {
+    shoulder = vec2(96 + side * 34, 58)
+    drawn.paint(bar(vec2(96 + side * 14, 46), shoulder, 8), :insulation)
+    drawn.paint(bar(shoulder, vec2(96 + side * 40, 88), 8), :insulation)
+    drawn.paint(disk(vec2(96 + side * 56, 121), 19), :chill)
+  }
+}
+
 fn draw_flywheel(edit drawn: Mold) {
   hub = vec2(96, 86)
   lay(edit drawn, :casting, [Shape.ring(hub, 39, 52), disk(hub, 18)])
@@ -88,4 +117,11 @@ fn draw_flywheel(edit drawn: Mold) {
   }
 
   add_feeder(edit drawn, 96, 21, 28, 14)
+}
+
+fn cure_flywheel(edit drawn: Mold) {
+  drawn.paint(disk(vec2(96, 98), 55), :chill)
+  drawn.paint(disk(vec2(96, 86), 42), :insulation)
+  drawn.paint(disk(vec2(96, 128), 8), :chill)
+  add_feeder(edit drawn, 104, 25, 64, 18)
 }
