@@ -53,6 +53,23 @@ pub fn find(cells: Cells) -> List<Pocket> {
 
   var pockets = List<Pocket>(), seen: Region = List.filled(cell_count, false)
   for at in 0..cell_count {
+    invariant is_sealed(cells, seen)
+    invariant every pocket in pockets {
+      is_connected(cells, pocket.places) and is_whole(cells, pocket.places)
+    }
+
+    invariant every other: Place {
+      seen[other] == any pocket in pockets { pocket.places.has(other) }
+    }
+
+    invariant every other: Place {
+      if seen[other] { cells[other].is_wet() }
+    }
+
+    invariant every other in 0..at {
+      if cells[other].is_wet() { seen[other] }
+    }
+
     if cells[at].is_wet() and not seen[at] { pockets.push(flood(cells, at, edit seen)) }
   }
 
@@ -70,16 +87,45 @@ fn flood(cells: Cells, start: Place, edit seen: Region) -> Pocket {
   var places: List<Place> = [start], done = 0
   seen[start] = true
   while done < places.size {
-    for next in grid.neighbors(places[done]) {
-      if seen[next] or not cells[next].is_wet() { continue }
-      seen[next] = true
-      places.push(next)
+    invariant 0 <= done <= places.size and places.has(start) and is_connected(cells, places)
+    invariant every at in places { cells[at].is_wet() and not (old seen)[at] }
+    invariant every at: Place { seen[at] == ((old seen)[at] or places.has(at)) }
+    invariant every k in 0..done {
+      every b: Place {
+        if are_joined(cells, places[k], b) { seen[b] }
+      }
     }
 
+    spread(cells, done, edit places, edit seen)
     done += 1
   }
 
   Pocket { places }
+}
+
+// Adds the wet neighbors of `places[from]` that haven't been seen.
+fn spread(cells: Cells, from: Size, edit places: List<Place>, edit seen: Region) {
+  proved require from < places.size and cells[places[from]].is_wet() and seen[places[from]]
+  proved require is_connected(cells, places)
+  claim places.size >= old places.size and is_connected(cells, places)
+  claim every k in 0..old places.size { places[k] == (old places)[k] }
+  claim every k in old places.size..places.size {
+    cells[places[k]].is_wet() and not (old seen)[places[k]] and seen[places[k]]
+  }
+
+  claim every at: Place {
+    if seen[at] { (old seen)[at] or places.has(at) } else { not (old seen)[at] }
+  }
+
+  claim every b: Place {
+    if are_joined(cells, places[from], b) { seen[b] }
+  }
+
+  for next in grid.neighbors(places[from]) {
+    if seen[next] or not cells[next].is_wet() { continue }
+    seen[next] = true
+    places.push(next)
+  }
 }
 
 pub fn Pocket.has_feeder(self, cells: Cells) -> Bool {
