@@ -2,7 +2,8 @@
 // which cells freeze and which liquid drains first, so these rules hold whatever they choose.
 import ./cell { Cell, Part }
 import ./grid { Place, cell_count }
-import ./pockets { Cells, Pocket, Region, are_pockets_of, is_connected, is_sealed }
+import ./pockets { Cells, Pocket, Region, are_pockets_of, is_sealed }
+import ./regions { are_on_one_side, kept_to_itself }
 
 pub type Melt {
   pub readonly cells: Cells,
@@ -27,14 +28,137 @@ pub fn Melt.pour(parts: [Part]) -> Melt {
 // feeders, or else from itself, and gives up first the liquid that has the least `depth`.
 pub fn Melt.freeze(edit self, due: Region, depth: [F64]) {
   require depth.size == cell_count
+  claim @poured == old @poured and has_only_frozen(old @cells, @cells)
 
-  for pocket in @pockets { freeze_pocket(edit @cells, pocket.places, due, depth) }
+  // Metal moves only along a liquid path. So a region that has none across its border keeps its
+  // metal, gets exactly its own shrinkage as cavity, and is still cut off afterward.
+  claim every region: Region {
+    if is_sealed(old @cells, region) {
+      kept_to_itself(old @cells, @cells, region) and is_sealed(@cells, region)
+    }
+  }
+
+  // No cavity opens in the casting while its pocket has a feeder with liquid left to give.
+  claim every pocket in old @pockets { stayed_sound_while_fed(old @cells, @cells, pocket.places) }
+
+  // The cells that freeze are just the wet ones that are due, unless they've been drained first.
+  claim every at: Place {
+    if due[at] and (old @cells)[at].is_wet() {
+      @cells[at].solid > (old @cells)[at].solid or not @cells[at].is_wet()
+    } else {
+      @cells[at].solid == (old @cells)[at].solid
+    }
+  }
+
+  spec before = @cells
+  for k, pocket in @pockets {
+    invariant has_only_frozen(before, @cells) and sums_match(before, @cells)
+    invariant every region: Region {
+      if is_sealed(before, region) { kept_to_itself(before, @cells, region) }
+    }
+
+    invariant every at: Place { due[at] or @cells[at].solid == before[at].solid }
+    invariant every j in 0..k {
+      every at in @pockets[j].places {
+        if due[at] {
+          @cells[at].solid > before[at].solid or not @cells[at].is_wet()
+        }
+      }
+    }
+
+    invariant every other in @pockets { stayed_sound_while_fed(before, @cells, other.places) }
+
+    prove every region: Region {
+      if is_sealed(before, region) { are_on_one_side(pocket.places, region) }
+    } by {
+      regions.pocket_is_on_one_side(before, pocket.places, region)
+    }
+
+    spec so_far = @cells
+    freeze_pocket(edit @cells, pocket.places, due, depth)
+    prove every other in @pockets { stayed_sound_while_fed(before, @cells, other.places) } by {
+      regions.pockets_dont_overlap(before, pocket.places, other.places)
+      prove stayed_sound_while_fed(before, so_far, other.places)
+    }
+  }
+
   @pockets = pockets.find(@cells)
 }
 
+// Nothing melts, and nothing that has drained fills again.
+spec fn has_only_frozen(before: Cells, after: Cells) -> Bool {
+  every at: Place {
+    after[at].part == before[at].part
+      and after[at].liquid <= before[at].liquid
+      and after[at].solid >= before[at].solid
+      and after[at].cavity >= before[at].cavity
+  }
+}
+
+spec fn stayed_sound_while_fed(before: Cells, after: Cells, places: [Place]) -> Bool {
+  if has_wet_feeder(after, places) {
+    every at in places { not has_opened(before, after, at) }
+  } else {
+    true
+  }
+}
+
+spec fn has_opened(before: Cells, after: Cells, at: Place) -> Bool {
+  before[at].part == :casting and before[at].cavity == 0 and after[at].cavity > 0
+}
+
+spec fn has_wet_feeder(cells: Cells, places: [Place]) -> Bool {
+  any at in places { cells[at].part == :feeder and cells[at].is_wet() }
+}
+
+spec fn sums_match(before: Cells, after: Cells) -> Bool {
+  after.sum(cell => cell.solid) + after.sum(cell => cell.liquid)
+      == before.sum(cell => cell.solid) + before.sum(cell => cell.liquid)
+    and after.sum(cell => cell.cavity) - after.sum(cell => cell.solid)
+      == before.sum(cell => cell.cavity) - before.sum(cell => cell.solid)
+}
+
 fn freeze_pocket(edit cells: Cells, places: [Place], due: Region, depth: [F64]) {
+  claim has_only_frozen(old cells, cells) and sums_match(old cells, cells)
+  claim every region: Region {
+    if are_on_one_side(places, region) { kept_to_itself(old cells, cells, region) }
+  }
+
+  claim every at: Place { due[at] or cells[at].solid == (old cells)[at].solid }
+  claim every at in places {
+    if due[at] {
+      cells[at].solid > (old cells)[at].solid or not cells[at].is_wet()
+    }
+  }
+
+  claim every at: Place {
+    if has_opened(old cells, cells, at) { places.has(at) and not has_wet_feeder(cells, places) }
+  }
+
   var source: Place? = none
-  for at in places {
+  for k, at in places {
+    invariant has_only_frozen(old cells, cells) and sums_match(old cells, cells)
+    invariant every region: Region {
+      if are_on_one_side(places, region) { kept_to_itself(old cells, cells, region) }
+    }
+
+    invariant every other: Place { due[other] or cells[other].solid == (old cells)[other].solid }
+    invariant every j in 0..k {
+      if due[places[j]] {
+        cells[places[j]].solid > (old cells)[places[j]].solid or not cells[places[j]].is_wet()
+      }
+    }
+
+    invariant every other: Place {
+      if has_opened(old cells, cells, other) {
+        places.has(other) and not has_wet_feeder(cells, places)
+      }
+    }
+
+    invariant if source is some(last) {
+      places.has(last) and (cells[last].part == :feeder or not has_wet_feeder(cells, places))
+    }
+
     if not due[at] or not cells[at].is_wet() { continue }
     from = if source is some(last) and cells[last].is_wet() {
       last
@@ -49,8 +173,17 @@ fn freeze_pocket(edit cells: Cells, places: [Place], due: Region, depth: [F64]) 
 
 // `wet` is any of the places that still has liquid.
 fn first_to_drain(cells: Cells, places: [Place], wet: Place, depth: [F64]) -> Place {
+  proved require places.has(wet) and cells[wet].is_wet()
+  claim places.has(result) and cells[result].is_wet()
+  claim cells[result].part == :feeder or not has_wet_feeder(cells, places)
+
   var best = wet
-  for at in places {
+  for k, at in places {
+    invariant places.has(best) and cells[best].is_wet()
+    invariant cells[best].part == :feeder or every j in 0..k {
+      cells[places[j]].part != :feeder or not cells[places[j]].is_wet()
+    }
+
     if not cells[at].is_wet() { continue }
     (is_feeder, best_is_feeder) = (cells[at].part == :feeder, cells[best].part == :feeder)
     if (if is_feeder == best_is_feeder { depth[at] < depth[best] } else { is_feeder }) { best = at }
@@ -60,10 +193,34 @@ fn first_to_drain(cells: Cells, places: [Place], wet: Place, depth: [F64]) -> Pl
 }
 
 fn freeze_layer(edit cells: Cells, at: Place, source: Place) {
+  proved require cells[at].is_wet() and cells[source].is_wet()
+  claim has_only_frozen(old cells, cells) and sums_match(old cells, cells)
+  claim every region: Region {
+    if region[at] == region[source] { kept_to_itself(old cells, cells, region) }
+  }
+
+  claim every other: Place {
+    (cells[other].solid > (old cells)[other].solid) == (other == at)
+  }
+
+  claim every other: Place {
+    if has_opened(old cells, cells, other) { other == source }
+  }
+
   if at != source and cells[at].can_grow() {
     cells[source].give_drop()
+    spec midway = cells
     cells[at].grow()
+    prove every region: Region {
+      if region[at] == region[source] { kept_to_itself(old cells, cells, region) }
+    } by {
+      regions.one_cell_changed(old cells, midway, source, region)
+      regions.one_cell_changed(midway, cells, at, region)
+    }
   } else {
     cells[at].starve()
+    prove every region: Region { kept_to_itself(old cells, cells, region) } by {
+      regions.one_cell_changed(old cells, cells, at, region)
+    }
   }
 }

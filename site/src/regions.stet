@@ -1,0 +1,104 @@
+// The words that the melt's rules are stated in, and the lemmas that their proofs use. Nothing here
+// runs.
+import ./cell { Cell }
+import ./grid { Place, cell_count }
+import ./pockets { Cells, Region, are_joined, is_connected, is_sealed, is_whole }
+
+pub spec fn total(cells: Cells, region: Region, amount: fn(Cell) -> Int) -> Int {
+  range_list(0, cells.size).sum(at => if region[at] { amount(cells[at]) } else { 0 })
+}
+
+pub spec fn metal_in(cells: Cells, region: Region) -> Int {
+  total(cells, region, cell => cell.liquid + cell.solid)
+}
+
+// Each drop that freezes shrinks by a speck, so this is the cavity that shrinkage here doesn't
+// explain.
+pub spec fn excess_cavity_in(cells: Cells, region: Region) -> Int {
+  total(cells, region, cell => cell.cavity - cell.solid)
+}
+
+// No metal has entered the region or left it, and its cavities have grown by exactly its shrinkage.
+pub spec fn kept_to_itself(before: Cells, after: Cells, region: Region) -> Bool {
+  metal_in(after, region) == metal_in(before, region)
+    and excess_cavity_in(after, region) == excess_cavity_in(before, region)
+}
+
+// A change to one cell changes a region's totals only if it's inside.
+pub proof fn one_cell_changed(before: Cells, after: Cells, at: Place, region: Region) {
+  require every other: Place { other == at or after[other] == before[other] }
+  claim metal_in(after, region) - metal_in(before, region)
+    == if region[at] {
+      after[at].liquid + after[at].solid - before[at].liquid - before[at].solid
+    } else {
+      0
+    }
+
+  claim excess_cavity_in(after, region) - excess_cavity_in(before, region)
+    == if region[at] {
+      after[at].cavity - after[at].solid - before[at].cavity + before[at].solid
+    } else {
+      0
+    }
+
+  total_changed(before, after, at, region, cell => cell.liquid + cell.solid)
+  total_changed(before, after, at, region, cell => cell.cavity - cell.solid)
+}
+
+proof fn total_changed(
+  before: Cells,
+  after: Cells,
+  at: Place,
+  region: Region,
+  amount: fn(Cell) -> Int,
+) {
+  require every other: Place { other == at or after[other] == before[other] }
+  claim total(after, region, amount) - total(before, region, amount)
+    == if region[at] { amount(after[at]) - amount(before[at]) } else { 0 }
+
+  sum_differs_at(
+    range_list(0, cell_count),
+    at,
+    k => if region[k] { amount(before[k]) } else { 0 },
+    k => if region[k] { amount(after[k]) } else { 0 },
+  )
+}
+
+pub spec fn are_on_one_side(places: [Place], region: Region) -> Bool {
+  every at in places { region[at] == region[places[0]] }
+}
+
+// A pocket is either all inside a sealed region or all outside it.
+pub proof fn pocket_is_on_one_side(cells: Cells, places: [Place], region: Region) {
+  require is_connected(cells, places) and is_sealed(cells, region)
+  claim are_on_one_side(places, region)
+
+  if places.size > 1 {
+    pocket_is_on_one_side(cells, places[..places.size - 1], region)
+  }
+}
+
+// Every pocket is a sealed region, so the rules about those are rules about pockets.
+pub proof fn pocket_is_sealed(cells: Cells, places: [Place]) {
+  require is_whole(cells, places)
+  claim is_sealed(cells, region_of(places))
+}
+
+pub spec fn region_of(places: [Place]) -> Region {
+  claim every at: Place { result[at] == places.has(at) }
+
+  range_list(0, cell_count).map(at => places.has(at))
+}
+
+// Two pockets that share a cell are the same pocket.
+pub proof fn pockets_dont_overlap(cells: Cells, one: [Place], other: [Place]) {
+  require is_whole(cells, one) and is_connected(cells, other)
+  claim every shared in other {
+    if one.has(shared) {
+      every at in other { one.has(at) }
+    }
+  }
+
+  pocket_is_sealed(cells, one)
+  pocket_is_on_one_side(cells, other, region_of(one))
+}
