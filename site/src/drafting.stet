@@ -1,0 +1,75 @@
+// Turns the pointer's strokes into changes to the mold, each of which can be undone.
+import shading { Vec2, vec2 }
+import extra/undo
+import ./mold { Material, Mold }
+import ./shapes { Shape }
+
+pub table Tool | material: Material {
+  casting      | :casting
+  feeder       | :feeder
+  insulation   | :insulation
+  chill        | :chill
+  eraser       | :sand
+}
+
+// `radius` is in cells.
+pub data Brush { tool: Tool, radius: F32 }
+
+// A chill is a block, so its brush is square.
+pub fn Brush.is_square(self) -> Bool { @tool == :chill }
+
+fn Brush.shape_at(self, point: Vec2) -> Shape {
+  if @is_square() { :block(point, vec2(@radius, @radius)) } else { shapes.disk(point, @radius) }
+}
+
+// `erases` is the strongest material that the eraser takes in this stroke.
+data Stroke { brush: Brush, last: Vec2, erases: Material, before: Mold }
+
+pub type Drafting { pub readonly mold: Mold, history: undo.History<Mold>, stroke: Stroke? = none }
+
+pub fn Drafting.new(take mold: Mold) -> Drafting {
+  Drafting { mold, history: undo.History<Mold>.new(max_steps: 50) }
+}
+
+// The eraser spares the casting unless it starts there, so rigging can be scrubbed off freely.
+pub fn Drafting.press(edit self, point: Vec2, brush: Brush) {
+  @release()
+  is_on_casting = shapes.place_at(point) is some(at) and @mold.materials[at] == :casting
+  erases: Material = if is_on_casting { :casting } else { :feeder }
+  @stroke = Stroke { brush, last: point, erases, before: @mold }
+  @drag(point)
+}
+
+// Dabs the brush along the way, since a quick pointer jumps many cells at a time.
+pub fn Drafting.drag(edit self, point: Vec2) {
+  if edit @stroke is some(stroke) {
+    dabs = ((point - stroke.last).length() * 2).ceil().to_int_clamped(1, 1000)
+    for k in 1..=dabs {
+      shape = stroke.brush.shape_at(stroke.last.mix(point, F32(k) / F32(dabs)))
+      match stroke.brush.tool {
+        :eraser => @mold.erase(shape, stroke.erases)
+        else => @mold.paint(shape, stroke.brush.tool.material)
+      }
+    }
+
+    stroke.last = point
+  }
+}
+
+pub fn Drafting.release(edit self) {
+  stroke = @stroke.take() else return
+  if stroke.before != @mold { @history.record(stroke.before) }
+}
+
+// Swaps in another mold, as one step that can be undone.
+pub fn Drafting.load(edit self, take other: Mold) {
+  @release()
+  if other != @mold { @history.record(replace(edit @mold, other)) }
+}
+
+pub fn Drafting.can_undo(self) -> Bool { @history.can_undo() }
+
+pub fn Drafting.undo(edit self) {
+  @release()
+  @history.undo(edit @mold)
+}
