@@ -44,7 +44,7 @@ test "the page opens on a dumbbell of molten metal, in sand, under an insulated 
 test "a glowing shell grows in from the walls, and the feeder's level falls" {
   set_time_limit(120s)
   tab = open_foundry()
-  let_pass(tab, 4s)
+  let_pass(tab, 9s)
   expect is_hot_solid(color(tab, 142, 123)) and is_molten(color(tab, 142, 96))
   expect not is_molten(color(tab, 50, 17)) and is_molten(color(tab, 50, 30))
 }

@@ -46,6 +46,9 @@ pub fn Casting.hollows(self) -> List<feeding.Starvation> {
   @feeding.starvations.filter(it => it.is_hollow())
 }
 
+// Whether the mold has the same casting and feeders as the one that this was poured into.
+pub fn Casting.fits(self, mold: Mold) -> Bool { @melt.cells.map(it => it.part) == mold.parts() }
+
 // Chills and insulation can be changed while the metal freezes.
 pub fn Casting.refit(edit self, mold: Mold) { @heat.refit(mold.materials) }
 

@@ -1,42 +1,112 @@
-// The mold on the bench, and the casting that's in it, if there is one. This runs as Wasm, and the
-// page holds only a handle to it.
+// The mold on the bench, and the metal that's in it. This runs as Wasm, and the page holds only a
+// handle to it.
+import shading { Vec2 }
 import ./casting { Casting }
-import ./mold { Mold }
+import ./drafting { Brush, Drafting }
 import ./patterns { Pattern }
+import ./report { Ledger, Report, Stage }
 import ./samples { Sample }
 
-const ticks_per_step = 2
-const etching_steps: F32 = 100
+const filling_steps = 80
+const etching_steps = 100
 
-// `etched` runs from 0 to 1 as acid is wiped across a casting that has frozen.
-pub unique type Foundry { mold: Mold, casting: Casting? = none, etched: F32 = 0 }
+// The mold fills, the metal freezes, and then acid is wiped over it. `filled` and `etched` count
+// the steps of the first and the last, which are only for show.
+data Pour { casting: Casting, filled: Int = 0, etched: Int = 0 }
 
-// All that's needed to draw a frame.
-pub data Snapshot { cells: List<F32>, is_poured: Bool, etched: F32 }
+pub unique type Foundry { drafting: Drafting, metal: Pour? = none }
 
-export fn open(pattern: Pattern) -> Foundry { Foundry { mold: pattern.mold() } }
+// All that's needed to draw a frame. `filled` and `etched` run from 0 to 1.
+pub data Snapshot { cells: List<F32>, filled: F32 = 0, etched: F32 = 0 }
 
-export fn Foundry.pour(edit self, seed: Int) {
-  (@casting, @etched) = (Casting.pour(@mold, seed), 0)
+export fn open(pattern: Pattern) -> Foundry { Foundry { drafting: Drafting(pattern.mold()) } }
+
+// ## Changing the mold
+
+export fn Foundry.choose(edit self, pattern: Pattern, is_cured: Bool) {
+  @drafting.load(if is_cured { pattern.cured() } else { pattern.mold() })
+  @empty()
 }
 
-// The page calls this 60 times for each second that passes.
-export fn Foundry.step(edit self) {
-  if edit @casting is some(casting) {
-    for _ in 0..ticks_per_step {
-      if not casting.is_solid() { casting.tick() }
-    }
+export fn Foundry.press(edit self, point: Vec2, brush: Brush) {
+  @drafting.press(point, brush)
+  @follow_mold()
+}
 
-    if casting.is_solid() { @etched = min(@etched + 1 / etching_steps, 1) }
+export fn Foundry.drag(edit self, point: Vec2) {
+  @drafting.drag(point)
+  @follow_mold()
+}
+
+export fn Foundry.release(edit self) { @drafting.release() }
+
+export fn Foundry.undo(edit self) {
+  @drafting.undo()
+  @follow_mold()
+}
+
+// A casting that's still freezing carries on with new chills and insulation. Any other change calls
+// for a new pour.
+fn Foundry.follow_mold(edit self) {
+  if edit @metal is some(pour) {
+    if pour.casting.heat.materials == @drafting.mold.materials { return }
+    if pour.casting.fits(@drafting.mold) and not pour.casting.is_solid() {
+      pour.casting.refit(@drafting.mold)
+    } else {
+      @empty()
+    }
+  }
+}
+
+// ## Pouring
+
+export fn Foundry.pour(edit self, seed: Int) {
+  @metal = Pour { casting: Casting.pour(@drafting.mold, seed) }
+}
+
+export fn Foundry.empty(edit self) { @metal = none }
+
+// At its usual speed, the page calls this 60 times a second.
+export fn Foundry.step(edit self) {
+  if edit @metal is some(pour) {
+    match pour.stage() {
+      :filling => pour.filled += 1
+      :freezing => pour.freeze()
+      else => pour.etched = min(pour.etched + 1, etching_steps)
+    }
+  }
+}
+
+// Freezing slows as the mold warms and the shell thickens, so time is sped up to match.
+fn Pour.freeze(edit self) {
+  for _ in 0..min(1 + @casting.ticks / 600, 8) {
+    if not @casting.is_solid() { @casting.tick() }
+  }
+}
+
+fn Pour.stage(self) -> Stage {
+  if @filled < filling_steps { :filling } else if @casting.is_solid() { :solid } else { :freezing }
+}
+
+// ## Looking
+
+export fn Foundry.report(self) -> Report {
+  plan = Report { ..Report.of_mold(@drafting.mold), can_undo: @drafting.can_undo() }
+  pour = @metal else return plan
+  Report {
+    ..plan,
+    stage: pour.stage(),
+    ledger: Ledger.of(pour.casting),
+    marks: if pour.stage() == :filling { [] } else { report.marks(pour.casting) },
   }
 }
 
 export fn Foundry.snapshot(self) -> Snapshot {
-  cells = if @casting is some(casting) {
-    samples.write(at => Sample.of_casting(@mold.materials[at], casting, at))
-  } else {
-    samples.write(at => Sample.of_mold(@mold.materials[at]))
+  materials = @drafting.mold.materials
+  pour = @metal else return Snapshot { cells: samples.write(at => Sample.of_mold(materials[at])) }
+  Snapshot {
+    cells: samples.write(at => Sample.of_casting(materials[at], pour.casting, at)),
+    filled: F32(pour.filled) / F32(filling_steps),
+    etched: F32(pour.etched) / F32(etching_steps),
   }
-
-  Snapshot { cells, is_poured: @casting is not none, etched: @etched }
 }

@@ -22,7 +22,7 @@ table properties(material: Material) -> Properties {
 pub type Heat {
   pub readonly temperatures: List<F64>,
   spare: List<F64>,
-  materials: List<Material>,
+  pub readonly materials: List<Material>,
   conductivities: List<F64>,
   rightward: List<F64>,
   downward: List<F64>,

@@ -23,7 +23,7 @@ pub fn draw(canvas: HTMLCanvasElement, snapshot: Snapshot, time: F32) {
   var frame = g.Frame.new(canvas)
   lamp = size / 2 + direction(time * 0.3) * 60
   light = Light { time, pixel: size.x / F32(frame.width), lamp }
-  stage = Stage { light, is_poured: snapshot.is_poured, etched: snapshot.etched }
+  stage = Stage { light, is_poured: snapshot.filled > 0, etched: snapshot.etched }
   cells = gpu.Buffer.of(snapshot.cells)
   cut = Section(edit frame, cells)
   picture = frame.render_to_texture(frame.width, frame.height, transparent, (edit pass) => {
