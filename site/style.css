@@ -1,2 +1,41 @@
-body { margin: 0; font: 16px/1.5 system-ui, sans-serif; color: white; background: black; }
-canvas { display: block; width: 100%; aspect-ratio: 4 / 3; touch-action: none; }
+@import "stet/look";
+
+@palette { color: #ff9a2e; gray: warm }
+
+:root { --font-size: 14px; --radius: 6px; --font-heading: Georgia, "Times New Roman", serif; }
+body { margin: 0; background: #12100e; }
+
+main { display: grid; grid-template-columns: minmax(0, 1fr) 21rem; height: 100dvh; background: #12100e; }
+
+/* The mold is as large as it can be while it keeps the grid's shape. */
+.stage { container-type: size; display: grid; place-items: center; margin: 0.75rem 0 0.75rem 0.75rem; }
+.viewer { position: relative; width: min(100cqw, 100cqh * 4 / 3); aspect-ratio: 4 / 3; }
+canvas { position: absolute; width: 100%; height: 100%; border-radius: 6px; touch-action: none; cursor: crosshair; }
+.no-gpu { position: absolute; inset: 0; display: grid; place-items: center; }
+
+aside { display: flex; flex-direction: column; gap: 0.9rem; padding: 1.1rem; overflow-y: auto; }
+aside h1 { margin: 0 0 0.25rem; font-size: 1.45rem; font-weight: 400; }
+aside p { margin: 0; }
+
+.choices { display: grid; grid-template-columns: repeat(3, 1fr); gap: 0.3rem; }
+.choices button { padding-inline: 0.3rem; }
+button[aria-pressed="true"] { box-shadow: inset 0 0 0 1.5px #ff9a2e; background: #ff9a2e2e; }
+
+.swatch { flex: none; width: 0.8rem; height: 0.8rem; border-radius: 50%; }
+.swatch-casting { border: 2px solid #b4bcc4; background: #3a3e42; }
+.swatch-feeder { border: 2px solid #f0b23c; background: #59431a; }
+.swatch-insulation { background: #b8b0a0; }
+.swatch-chill { border-radius: 2px; background: #6288ac; }
+.swatch-eraser { border: 1px dashed #9a8f84; }
+
+.brush-size { display: flex; white-space: nowrap; align-items: center; gap: 0.75rem; margin: 0.5rem 0 0.2rem; }
+.tool-hint { min-height: 2lh; }
+
+.pouring { display: flex; gap: 0.3rem; }
+.pouring .primary { flex: 1; }
+
+@media (orientation: portrait) {
+  main { display: block; height: auto; }
+  .stage { container-type: normal; margin: 0; }
+  .viewer { width: 100%; }
+}

@@ -21,27 +21,30 @@ pub data Snapshot { cells: List<F32>, filled: F32 = 0, etched: F32 = 0 }
 
 export fn open(pattern: Pattern) -> Foundry { Foundry { drafting: Drafting(pattern.mold()) } }
 
-// ## Changing the mold
+// ## Taking orders
 
-export fn Foundry.choose(edit self, pattern: Pattern, is_cured: Bool) {
-  @drafting.load(if is_cured { pattern.cured() } else { pattern.mold() })
-  @empty()
-}
+// Points are in cells.
+pub type Order =
+  | choose(pattern: Pattern, is_cured: Bool)
+  | press(point: Vec2, brush: Brush)
+  | drag(point: Vec2)
+  | release
+  | undo
+  | pour(seed: u32)
 
-export fn Foundry.press(edit self, point: Vec2, brush: Brush) {
-  @drafting.press(point, brush)
-  @follow_mold()
-}
+export fn Foundry.obey(edit self, order: Order) {
+  match order {
+    :choose(pattern, is_cured) => {
+      @drafting.load(if is_cured { pattern.cured() } else { pattern.mold() })
+      @empty()
+    }
+    :press(point, brush) => @drafting.press(point, brush)
+    :drag(point) => @drafting.drag(point)
+    :release => @drafting.release()
+    :undo => @drafting.undo()
+    :pour(seed) => @metal = Pour { casting: Casting.pour(@drafting.mold, seed) }
+  }
 
-export fn Foundry.drag(edit self, point: Vec2) {
-  @drafting.drag(point)
-  @follow_mold()
-}
-
-export fn Foundry.release(edit self) { @drafting.release() }
-
-export fn Foundry.undo(edit self) {
-  @drafting.undo()
   @follow_mold()
 }
 
@@ -58,13 +61,9 @@ fn Foundry.follow_mold(edit self) {
   }
 }
 
-// ## Pouring
+fn Foundry.empty(edit self) { @metal = none }
 
-export fn Foundry.pour(edit self, seed: Int) {
-  @metal = Pour { casting: Casting.pour(@drafting.mold, seed) }
-}
-
-export fn Foundry.empty(edit self) { @metal = none }
+// ## Passing time
 
 // At its usual speed, the page calls this 60 times a second.
 export fn Foundry.step(edit self) {

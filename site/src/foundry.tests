@@ -3,8 +3,8 @@ import ./cell { room }
 import ./drafting { Tool }
 
 fn dab(edit foundry: Foundry, tool: Tool, x: F32, y: F32, radius: F32 = 10) {
-  foundry.press(vec2(x, y), Brush { tool, radius })
-  foundry.release()
+  foundry.obey(:press(vec2(x, y), Brush { tool, radius }))
+  foundry.obey(:release)
 }
 
 fn run_for(edit foundry: Foundry, steps: Int) {
@@ -15,7 +15,7 @@ fn run_for(edit foundry: Foundry, steps: Int) {
 fn poured_ball() -> Foundry {
   var foundry = open(:blank)
   dab(edit foundry, :casting, 50, 50)
-  foundry.pour(1)
+  foundry.obey(:pour(1))
   run_for(edit foundry, filling_steps)
   foundry
 }
@@ -66,12 +66,12 @@ test "whatever she does, the metal is in the mold that's drawn, and the ledger a
   var foundry = poured_ball()
   for move in moves {
     match move {
-      :press(tool, x, y) => foundry.press(point(x, y), Brush { tool, radius: 6 })
-      :drag(x, y) => foundry.drag(point(x, y))
-      :release => foundry.release()
-      :undo => foundry.undo()
+      :press(tool, x, y) => foundry.obey(:press(point(x, y), Brush { tool, radius: 6 }))
+      :drag(x, y) => foundry.obey(:drag(point(x, y)))
+      :release => foundry.obey(:release)
+      :undo => foundry.obey(:undo)
       :pour => {
-        foundry.pour(1)
+        foundry.obey(:pour(1))
         run_for(edit foundry, filling_steps)
       }
       :wait => run_for(edit foundry, 10)

@@ -10,7 +10,7 @@ pub table Pattern | title: Str {
   anvil           | "Anvil"
   bell            | "Bell"
   flywheel        | "Flywheel"
-  blank           | "Blank"
+  blank           | "Your own"
 }
 
 pub fn Pattern.mold(self) -> Mold {

@@ -7,7 +7,7 @@ const sand_color = rgb(0.03, 0.022, 0.017)
 const wool_color = rgb(0.5, 0.46, 0.38)
 const steel_color = rgb(0.11, 0.2, 0.31)
 const casting_mark = rgb(0.5, 0.55, 0.6)
-pub const feeder_mark = rgb(1.0, 0.62, 0.12)
+pub const feeder_mark = rgb(1.3, 0.5, 0.12)
 
 pub fn color_at(section: Section, point: Vec2, light: Light) -> Rgb {
   (here, sunward) = (section.mix_at(point), section.mix_at(point - shadow_direction * 0.8))

@@ -2,7 +2,8 @@
 import browser
 import gpu
 import graphics as g
-import shading { Rgb, Vec2, black, direction, smoothstep, transparent, vec2 }
+import shading { Quad, Rgb, Vec2, black, direction, smoothstep, transparent, white }
+import ../drafting { Brush }
 import ../foundry { Snapshot }
 import ../grid
 import ./crystal { crystal_at }
@@ -16,12 +17,15 @@ const bloom_samples = 32
 // Turning by this much each time spreads samples evenly around a point.
 const golden_angle: F32 = 2.4
 
+// The pointer, in cells, and the brush that it holds.
+pub data Hand { at: Vec2, brush: Brush }
+
 // What the shaders need to know besides the cells.
 data Stage { light: Light, is_poured: Bool, etched: F32 }
 
-pub fn draw(canvas: HTMLCanvasElement, snapshot: Snapshot, time: F32) {
+pub fn draw(canvas: HTMLCanvasElement, snapshot: Snapshot, hand: Hand?, time: F32) {
   var frame = g.Frame.new(canvas)
-  lamp = size / 2 + direction(time * 0.3) * 60
+  lamp = size / 2 + direction(time * 0.3) * 50 + (hand?.at else Vec2.zero())
   light = Light { time, pixel: size.x / F32(frame.width), lamp }
   stage = Stage { light, is_poured: snapshot.filled > 0, etched: snapshot.etched }
   cells = gpu.Buffer.of(snapshot.cells)
@@ -34,7 +38,22 @@ pub fn draw(canvas: HTMLCanvasElement, snapshot: Snapshot, time: F32) {
   halo = bloom(edit frame, picture)
   frame.render_to_screen(black, (edit pass) => {
     pass.fill(pixel => expose((picture.sample(pixel.uv) + halo.sample(pixel.uv)).rgb()))
+    if hand is some(it) { draw_brush(edit pass, it, light) }
   })
+}
+
+fn draw_brush(edit pass: g.RenderPass, hand: Hand, light: Light) {
+  pass.camera = camera
+  pass.draw_quads(
+    gpu.Buffer.of([hand]),
+    :alpha,
+    it => Quad.square(it.at, it.brush.radius + 1),
+    (pixel, it) => {
+      offset = pixel.position_2d() - it.at
+      reach = if it.brush.is_square() { offset.max_abs_component() } else { offset.length() }
+      white.with_alpha(smoothstep(1.3, 0.3, (reach - it.brush.radius).abs() / light.pixel) * 0.5)
+    },
+  )
 }
 
 fn color_at(cut: Section, cells: [F32], point: Vec2, stage: Stage) -> Rgb {

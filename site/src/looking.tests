@@ -1,0 +1,52 @@
+// Helps the page's tests to work the foundry, and to name the colors in its picture.
+import test_tabs { BrowserTab, TestColor, css, open_blank_tab, wait }
+
+pub const canvas = css("canvas")
+const frame = 250ms
+
+// The window is small and its frames are few, since the GPU is drawn in software.
+pub fn open_foundry() -> BrowserTab {
+  tab = open_blank_tab()
+  tab.add_gpu()
+  tab.resize(576, 1200)
+  tab.set_frame_rate(4)
+  tab.visit("/")
+  let_pass(tab, 0s)
+  tab
+}
+
+// Waits, and then draws two frames.
+pub fn let_pass(tab: BrowserTab, time: Duration) {
+  tab.set_gpu_drawing(false)
+  wait(time)
+  tab.set_gpu_drawing(true)
+  wait(frame * 2)
+  tab.set_gpu_drawing(false)
+}
+
+// Here and below, places are in cells.
+pub fn color(tab: BrowserTab, x: F64, y: F64) -> TestColor {
+  tab.color_at(canvas, x * scale(tab), y * scale(tab))
+}
+
+pub fn point_at(tab: BrowserTab, x: F64, y: F64) {
+  tab.point_at(canvas, x * scale(tab), y * scale(tab))
+}
+
+pub fn stroke(tab: BrowserTab, tool: Str, from: (F64, F64), to: (F64, F64)) {
+  tab.click(tool)
+  point_at(tab, from.0, from.1)
+  tab.pointer_down()
+  point_at(tab, to.0, to.1)
+  tab.pointer_up()
+}
+
+fn scale(tab: BrowserTab) -> F64 { tab.bounding_box(canvas).width / 192.0 }
+
+pub fn is_molten(it: TestColor) -> Bool { it.r > 235 and it.g > 150 and it.b < it.g }
+pub fn is_hot_solid(it: TestColor) -> Bool { it.r > 70 and it.r > it.g + 25 and it.g < 150 }
+pub fn is_sand(it: TestColor) -> Bool { 85 > it.r > it.g > it.b > 15 and it.r - it.b < 25 }
+pub fn is_wool(it: TestColor) -> Bool { it.b > 100 and 0 < it.r - it.b < 60 }
+pub fn is_steel(it: TestColor) -> Bool { it.b > 110 and it.b > it.r + 35 }
+pub fn is_empty_casting(it: TestColor) -> Bool { 50 < it.r < it.b < 100 }
+pub fn is_empty_feeder(it: TestColor) -> Bool { 70 < it.r < 140 and it.r > it.b + 45 }

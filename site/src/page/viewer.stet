@@ -1,0 +1,66 @@
+// The picture of the mold, which is drawn on each frame and takes the pointer's strokes.
+import browser
+import gpu
+import graphics
+import shading { Vec2, vec2 }
+import ../draw/scene { Hand }
+import ../draw/section
+import ../foundry
+import ./bench
+
+var screen: HTMLCanvasElement? = none
+var has_gpu: Bool? = none
+
+// A browser may take its GPU away, as after a long sleep, and then have none for a while.
+task find_gpu {
+  loop {
+    @has_gpu = await gpu.start()
+    if @has_gpu == true {
+      await gpu.lost()
+      @has_gpu = none
+    }
+
+    await sleep(2s)
+  }
+}
+
+// Nothing is kept on the GPU between frames, so losing it only pauses the foundry.
+task play {
+  var shop = foundry.open(bench.pattern)
+  var last_frame = await Window.next_frame(), time = 0.0
+  loop {
+    now = await Window.next_frame()
+
+    // A hidden tab gets no frames, so the gap is limited.
+    seconds = min((now - last_frame) / 1000.0, 0.25)
+    last_frame = now
+    canvas = @screen else continue
+    if @has_gpu != true { continue }
+
+    time += seconds
+    bench.advance(edit shop, seconds)
+    graphics.resize_to_display(canvas, most_pixels: 2_500_000)
+    hand = bench.pointer.map(at => Hand { at, brush: bench.brush })
+    scene.draw(canvas, shop.snapshot(), hand, F32(time))
+  }
+}
+
+fn in_cells(event: PointerEvent) -> Vec2 {
+  vec2(F32(event.x / max(event.width, 1.0)), F32(event.y / max(event.height, 1.0))) * section.size
+}
+
+pub view Viewer() {
+  <div class="viewer">
+    <canvas
+      role="img"
+      aria-label="A cross section of the mold. Drag on it to use the chosen tool."
+      on.mount={@screen = element}
+      on.pointerdown={if event.button == 0 { bench.press(in_cells(event)) }}
+      on.pointermove={bench.move_to(in_cells(event))}
+      on.pointerup={bench.release()}
+      on.pointercancel={bench.release()}
+      on.pointerleave={bench.leave()}
+    ></canvas>
+    if @has_gpu == false { <p class="no-gpu">"This page needs WebGPU."</p> }
+  </div>
+}
