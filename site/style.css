@@ -29,10 +29,32 @@ button[aria-pressed="true"] { box-shadow: inset 0 0 0 1.5px #ff9a2e; background:
 .swatch-eraser { border: 1px dashed #9a8f84; }
 
 .brush-size { display: flex; white-space: nowrap; align-items: center; gap: 0.75rem; margin: 0.5rem 0 0.2rem; }
+.brush-size input { flex: 1; }
 .tool-hint { min-height: 2lh; }
 
 .pouring { display: flex; gap: 0.3rem; }
 .pouring .primary { flex: 1; }
+
+.verdict { display: grid; gap: 0.35rem; justify-items: start; padding: 0.7rem 0.8rem; border-radius: 6px; background: #1f1b18; }
+.verdict h2 { margin: 0; font: 1.25rem var(--font-heading); }
+.verdict h2 + p { min-height: 2lh; }
+.verdict-good h2 { color: #7fdca4; }
+.verdict-bad h2 { color: #ff7f96; }
+
+.gauge { height: 0.4rem; border-radius: 1rem; overflow: hidden; background: #2c2824; }
+.gauge.is-poured { background: #ffb53c; }
+.gauge div { height: 100%; background: #4f86a0; }
+.ledger dl { display: grid; grid-template-columns: repeat(3, 1fr); gap: 0.4rem; margin: 0.5rem 0 0; }
+.ledger dt { font-size: 0.8rem; color: var(--muted-foreground); }
+.ledger dd { margin: 0; font-variant-numeric: tabular-nums; }
+
+/* A label stands on a thin stem above the place that it's about. */
+.mark {
+  position: absolute; translate: -50% calc(-100% - 0.9rem); padding: 0.05rem 0.5rem;
+  border: 1px solid #ff7f96; border-radius: 1rem; background: #1a0a10e6; color: #ffd9e0;
+  font-size: 0.8rem; white-space: nowrap; pointer-events: none;
+}
+.mark::after { content: ""; position: absolute; left: 50%; top: 100%; height: 0.9rem; border-left: 1px solid #ffd9e0; }
 
 @media (orientation: portrait) {
   main { display: block; height: auto; }

@@ -3,6 +3,7 @@ import site
 import widgets/tooltips
 import ./page/bench
 import ./page/panel
+import ./page/readout
 import ./page/viewer { Viewer }
 
 const config = site.Config { wasm: ["site/src/foundry"] }
@@ -22,6 +23,8 @@ view Page() {
       <panel.Patterns/>
       <section aria-label="Tools"><panel.Tools/></section>
       <panel.Pouring/>
+      <readout.Ledger/>
+      <readout.Verdict/>
     </aside>
     <tooltips.Tooltips/>
   </main>

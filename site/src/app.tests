@@ -1,7 +1,7 @@
-import test_tabs { css, open_tab }
+import test_tabs { BrowserTab, css, open_tab, wait }
 import ./looking {
-  color, is_empty_casting, is_empty_feeder, is_hot_solid, is_molten, is_sand, is_steel, is_wool,
-  let_pass, open_foundry, point_at, stroke,
+  color, colors_across, is_cavity, is_dye, is_starved, is_empty_casting, is_empty_feeder,
+  is_hot_solid, is_molten, is_sand, is_steel, is_wool, let_pass, open_foundry, point_at, stroke,
 }
 
 with test_tabs
@@ -15,8 +15,75 @@ test "the page opens by pouring a dumbbell, which freezes from the walls in" {
   expect is_sand(color(tab, 96, 75)) and is_sand(color(tab, 142, 40))
 
   let_pass(tab, 7s)
-  expect is_hot_solid(color(tab, 142, 120)) and is_molten(color(tab, 142, 96))
+  expect is_hot_solid(color(tab, 50, 120)) and is_molten(color(tab, 50, 96))
   expect not is_molten(color(tab, 50, 19)) and is_molten(color(tab, 50, 30))
+}
+
+fn figures(tab: BrowserTab) -> List<Text> { tab.texts(css(".ledger dd")) }
+
+test "the far ball is cut off, and is etched with just the hollow that was foretold" {
+  set_time_limit(180s)
+  tab = open_foundry()
+  tab.click("Fast forward")
+  let_pass(tab, 0s)
+  expect tab.is_visible("Fed so far") and tab.texts(css(".mark")) == []
+
+  let_pass(tab, 1s)
+  expect is_starved(color(tab, 142, 96)) and is_molten(color(tab, 50, 96))
+  expect tab.is_visible("1 pocket cut off") and tab.texts(css(".mark")) == ["Cut off"]
+
+  // Its size varies a little with the grains, which are different in each pour.
+  foretold = tab.texts(css(".verdict p"))[0]
+    .replace("With no path to a feeder, ", "")
+    .replace(" must end up hollow.", "")
+  size = foretold.replace(" mm²", "").to_float() else panic("there's no figure in {foretold}")
+  expect 110.0 < size < 116.0
+
+  let_pass(tab, 6s)
+  expect tab.is_visible("Scrap, with 1 hollow") and tab.texts(css(".mark")) == [foretold]
+  expect figures(tab)[..4] == ["3,546,240", "3,546,240", "0", "461.8 mm²"]
+  expect figures(tab)[5] == foretold and figures(tab)[4].starts_with("34")
+  expect is_cavity(color(tab, 142, 80)) and is_cavity(color(tab, 50, 22))
+  expect not is_cavity(color(tab, 50, 80))
+  expect colors_across(tab, 130, 154, 80).any(is_dye)
+
+  // The label stands just above the hollow, whose top is at about (142, 75).
+  label = tab.bounding_box(css(".mark"))
+  expect (label.x + label.width / 2.0 - 426.0).abs() < 15.0
+    and 195.0 < label.y + label.height < 225.0
+
+  // The grains are both blue and gold, and they shimmer when the lamp is moved.
+  grains = colors_across(tab, 30, 70, 110)
+  expect grains.count(it => it.b > it.r + 30) > 4 and grains.count(it => it.r > it.b + 30) > 4
+  tab.click("Pause")
+  point_at(tab, 100, 60)
+  let_pass(tab, 0s)
+  lit = colors_across(tab, 30, 70, 110)
+  expect List.filled_by(40, k => (lit[k].g - grains[k].g).abs()).count(it => it > 25) > 8
+}
+
+test "a cure for the ingot freezes sound" {
+  set_time_limit(180s)
+  tab = open_foundry()
+  tab.click("Ingot")
+  tab.click("Show a cure")
+  tab.click("Fast forward")
+  let_pass(tab, 6s)
+  expect tab.has_text(css(".verdict-good h2"), "Sound") and tab.texts(css(".mark")) == []
+  expect figures(tab)[5] == "0.0 mm²" and not is_cavity(color(tab, 96, 58))
+}
+
+test "Pause stops the freezing" {
+  set_time_limit(120s)
+  tab = open_foundry()
+  let_pass(tab, 1500ms)
+  tab.click("Pause")
+  before = figures(tab)
+  wait(1s)
+  expect figures(tab) == before
+  tab.click("Pause")
+  wait(1s)
+  expect figures(tab) != before
 }
 
 test "each tool leaves its own material where it's dragged, and Undo takes that back" {

@@ -86,7 +86,9 @@ fn solid_share(here: Cell) -> F64 { F64(here.solid) / F64(here.metal()) }
 fn freezing_point(here: Cell) -> F64 { liquidus - freezing_range * solid_share(here) }
 
 // High liquid drains first. But a mush holds on to its liquid as a sponge does, and so counts as
-// deeper than it is. Along one level, the hottest goes first.
+// deeper than it is. The hottest goes a little sooner, which dishes the surface.
 fn depth(at: Place, here: Cell, temperature: F64) -> F64 {
-  F64(grid.row(at)) + solid_share(here) * 9.0 - temperature * 0.02
+  // A feeder's level falls evenly. In the casting, widening a pore is easier than opening another.
+  drained = F64(here.cavity) / room * (if here.part == :feeder { 1.0 } else { -8.0 })
+  F64(grid.row(at)) + drained + solid_share(here) * 25.0 - temperature * 0.02
 }

@@ -20,7 +20,7 @@ test "a block with no feeder freezes from the walls in, around a hollow above it
   finish(edit casting)
   cells = casting.melt.cells
   expect cells.sum(it => it.cavity) == 24 * 24 * room / 16
-  expect cells[at(32, 27)].cavity > room / 2 and cells[at(32, 38)].cavity == 0
+  expect cells[at(32, 30)].cavity > room / 2 and cells[at(32, 38)].cavity == 0
   expect casting.frozen_at[at(21, 32)] < casting.frozen_at[at(26, 32)]
   expect casting.frozen_at[at(26, 32)] < casting.frozen_at[at(31, 33)]
 }

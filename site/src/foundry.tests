@@ -39,7 +39,7 @@ test "a chill that's placed during the freeze hastens it" {
   dab(edit chilled, :chill, 50, 60)
   run_for(edit plain, 30)
   run_for(edit chilled, 30)
-  expect chilled.report().ledger.solid > 2 * plain.report().ledger.solid
+  expect 2 * chilled.report().ledger.solid > 3 * plain.report().ledger.solid
 }
 
 test "changing the shape empties the mold, and so does changing a solid casting's rigging" {

@@ -42,7 +42,7 @@ fn dice(seed: Int, at: Place, throw: Int) -> F32 { random((seed * 2 + throw) * c
 fn barrier(cells: Cells, at: Place, luck: F32) -> F64 {
   is_on_wall = grid.neighbors(at).any(near => cells[near].part == :outside)
   if is_on_wall and luck < 0.6 { return 1.0 + F64(luck) * 3.0 }
-  if luck < 0.02 { 9.0 + F64(luck) * 300.0 } else { 40.0 }
+  if luck < 0.02 { 9.0 + F64(luck) * 300.0 } else { 150.0 }
 }
 
 // Starts a grain in this wet cell, if it has none and is cold enough.

@@ -29,6 +29,11 @@ pub fn color(tab: BrowserTab, x: F64, y: F64) -> TestColor {
   tab.color_at(canvas, x * scale(tab), y * scale(tab))
 }
 
+pub fn colors_across(tab: BrowserTab, left: Int, right: Int, y: F64) -> List<TestColor> {
+  size = scale(tab)
+  List.filled_by(right - left, k => tab.color_at(canvas, F64(left + k) * size, y * size))
+}
+
 pub fn point_at(tab: BrowserTab, x: F64, y: F64) {
   tab.point_at(canvas, x * scale(tab), y * scale(tab))
 }
@@ -44,6 +49,9 @@ pub fn stroke(tab: BrowserTab, tool: Str, from: (F64, F64), to: (F64, F64)) {
 fn scale(tab: BrowserTab) -> F64 { tab.bounding_box(canvas).width / 192.0 }
 
 pub fn is_molten(it: TestColor) -> Bool { it.r > 235 and it.g > 150 and it.b < it.g }
+pub fn is_starved(it: TestColor) -> Bool { it.r > 170 and it.r > it.b + 70 and it.b > it.g }
+pub fn is_dye(it: TestColor) -> Bool { it.r > 100 and it.r > 3 * it.g }
+pub fn is_cavity(it: TestColor) -> Bool { max(it.r, max(it.g, it.b)) < 35 }
 pub fn is_hot_solid(it: TestColor) -> Bool { it.r > 70 and it.r > it.g + 25 and it.g < 150 }
 pub fn is_sand(it: TestColor) -> Bool { 85 > it.r > it.g > it.b > 15 and it.r - it.b < 25 }
 pub fn is_wool(it: TestColor) -> Bool { it.b > 100 and 0 < it.r - it.b < 60 }

@@ -1,6 +1,6 @@
 // Castings to learn from. Each comes with rigging that looks reasonable and leaves a hollow.
 import math { tau }
-import shading { direction, vec2 }
+import shading { direction, vec2, vec3 }
 import ./mold { Material, Mold }
 import ./shapes { Shape, bar, box, disk }
 
@@ -83,30 +83,31 @@ fn cure_anvil(edit drawn: Mold) {
   drawn.paint(box(57, 122, 153, 139), :chill)
 }
 
-fn draw_bell(edit drawn: Mold) {
-  for side in [F32(-1), 1] {
-    crown = vec2(96, 52)
-    shoulder = vec2(96 + side * 26, 60)
-    waist = vec2(96 + side * 36, 92)
-    lip = vec2(96 + side * 54, 120)
-    wall = [
-      Shape.taper(crown, shoulder, 11, 8),
-      :taper(shoulder, waist, 8, 6),
-      :taper(waist, lip, 6, 13),
-    ]
-    lay(edit drawn, :casting, wall)
-  }
+// From the crown down to the lip: the distance from the axis, the depth, and half the thickness.
+const bell_profile = [
+  vec3(0, 50, 10), vec3(13, 51, 9), vec3(23, 56, 7.5), vec3(28, 65, 6.5), vec3(30, 78, 5.5),
+  vec3(32, 92, 5.5), vec3(37, 105, 7.5), vec3(45, 116, 11), vec3(56, 126, 4),
+]
 
-  add_feeder(edit drawn, 96, 23, 38, 14)
+// Lays both sides of the bell between two points of its profile, thickened by `margin`.
+fn lay_bell(edit drawn: Mold, material: Material, first: Int, last: Int, margin: F32) {
+  for side in [F32(-1), 1] {
+    for k in first..last {
+      (a, b) = (bell_profile[k], bell_profile[k + 1])
+      (from, to) = (vec2(96 + side * a.x, a.y), vec2(96 + side * b.x, b.y))
+      drawn.paint(:taper(from, to, a.z + margin, b.z + margin), material)
+    }
+  }
+}
+
+fn draw_bell(edit drawn: Mold) {
+  lay_bell(edit drawn, :casting, 0, 8, 0)
+  add_feeder(edit drawn, 96, 23, 38, 15)
 }
 
 fn cure_bell(edit drawn: Mold) {
-  for side in [F32(-1), 1] {
-    shoulder = vec2(96 + side * 34, 58)
-    drawn.paint(bar(vec2(96 + side * 14, 46), shoulder, 8), :insulation)
-    drawn.paint(bar(shoulder, vec2(96 + side * 40, 88), 8), :insulation)
-    drawn.paint(disk(vec2(96 + side * 56, 121), 19), :chill)
-  }
+  lay_bell(edit drawn, :insulation, 0, 5, 2.5)
+  lay_bell(edit drawn, :chill, 7, 8, 6)
 }
 
 fn draw_flywheel(edit drawn: Mold) {

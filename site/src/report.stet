@@ -1,7 +1,6 @@
 // The figures that the page shows.
 import shading { Vec2 }
 import ./casting { Casting }
-import ./cell
 import ./feeding { Starvation }
 import ./grid
 import ./mold { Mold }
@@ -65,10 +64,11 @@ pub fn marks(casting: Casting) -> List<Mark> {
   })
 }
 
-// The top of the pocket's cavity, or of the pocket itself until that's large enough to see.
+// The top of the most open part of the pocket's cavity, or of the pocket itself if it has none yet.
 fn top_of(hollow: Starvation, casting: Casting) -> Vec2 {
-  open = hollow.places.filter(at => casting.melt.cells[at].cavity > cell.room / 8)
-  places = if open.is_empty() { hollow.places } else { open }
+  cells = casting.melt.cells
+  widest = hollow.places.map(at => cells[at].cavity).max() else 0
+  places = hollow.places.filter(at => cells[at].cavity * 2 >= widest)
   top_row = grid.row(places.min() else panic("a pocket has at least one cell"))
   along_top = places.filter(at => grid.row(at) == top_row).sorted()
   shapes.center_of(along_top[along_top.size / 2])

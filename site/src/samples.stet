@@ -13,11 +13,12 @@ pub data Sample {
   temperature: F32 = 20,
   solid: F32 = 0,
   cavity: F32 = 0,
+  cut_off: F32 = 0,
   grain_angle: F32 = -1,
   grain_origin: Vec2 = Vec2.zero(),
 }
 
-const numbers_per_cell = 7
+const numbers_per_cell = 8
 
 pub fn Sample.of_mold(material: Material) -> Sample { Sample { material: F32(Int(material)) } }
 
@@ -28,6 +29,7 @@ pub fn Sample.of_casting(material: Material, casting: Casting, at: Place) -> Sam
     temperature: F32(casting.heat.temperatures[at]),
     solid: F32(here.solid) / F32(max(here.metal(), 1)),
     cavity: F32(here.cavity) / F32(room),
+    cut_off: if casting.feeding.is_cut_off[at] { 1 } else { 0 },
   }
 
   if casting.grains.owners[at] is some(owner) {
@@ -45,7 +47,7 @@ pub fn write(sample_at: fn(Place) -> Sample) -> List<F32> {
   var numbers = List<F32>()
   for at in 0..cell_count {
     it = sample_at(at)
-    numbers.extend([it.material, it.temperature, it.solid, it.cavity])
+    numbers.extend([it.material, it.temperature, it.solid, it.cavity, it.cut_off])
     numbers.extend([it.grain_angle, it.grain_origin.x, it.grain_origin.y])
   }
 
@@ -61,7 +63,8 @@ pub inline fn read_at(numbers: [F32], point: Vec2) -> Sample {
     temperature: numbers[first + 1],
     solid: numbers[first + 2],
     cavity: numbers[first + 3],
-    grain_angle: numbers[first + 4],
-    grain_origin: vec2(numbers[first + 5], numbers[first + 6]),
+    cut_off: numbers[first + 4],
+    grain_angle: numbers[first + 5],
+    grain_origin: vec2(numbers[first + 6], numbers[first + 7]),
   }
 }

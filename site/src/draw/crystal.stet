@@ -67,7 +67,7 @@ pub fn Crystal.sheen(self, point: Vec2, light: Light) -> F32 {
 // The etch leaves a film whose thickness, and so its color, depends on how the grain lies.
 pub fn Crystal.tint(self, shift: F32) -> Rgb {
   film = fract(@angle * 5.3) * 0.9 + 0.05 + shift
-  rgb(0.012, 0.035, 0.13)
+  rgb(0.03, 0.07, 0.22)
     .mix(rgb(0.015, 0.17, 0.3), smoothstep(0.03, 0.2, film))
     .mix(rgb(0.3, 0.42, 0.42), smoothstep(0.24, 0.42, film))
     .mix(rgb(0.75, 0.45, 0.1), smoothstep(0.42, 0.58, film))

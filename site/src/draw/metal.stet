@@ -1,5 +1,5 @@
 // How the metal looks: liquid, dendrites, hot grains, etched grains and cavities.
-import shading { Rgb, Vec2, mix, noise, rgb, saturate, smoothstep, vec2 }
+import shading { Rgb, Vec2, black, mix, noise, rgb, saturate, sin, smoothstep, vec2 }
 import ./crystal { Crystal }
 import ./light { Light, glow, mottle, shadow_direction }
 import ./section { Metal, Section }
@@ -11,16 +11,28 @@ pub fn color_at(section: Section, grain: Crystal, point: Vec2, light: Light, etc
   softness = light.pixel * 0.45
   frozen = smoothstep(0, softness, here.solid.pow(1.3) * (1 + softness) - lateness)
   solid = hot_grain(grain, here, lateness, point, light)
-    .mix(etched_grain(grain, lateness, point, light), etched)
+    .mix(dyed(etched_grain(grain, lateness, point, light), here), etched)
 
   // Liquid leaves the gaps between the arms first, so a cavity has dendrites for its walls.
-  threshold = mix(0.6 - lateness * 0.45, 0.5, smoothstep(0.3, 0.05, here.solid))
-  hollow = smoothstep(-softness, softness, (here.cavity - threshold) * 2)
+  spongy = 0.08 + smoothstep(0.6, 0, lateness) * 0.42
+  threshold = mix(spongy, 0.5, smoothstep(0.3, 0.05, here.solid))
+  hollow = smoothstep(-0.2, 0.2, (here.cavity - threshold) / light.pixel)
   lip = saturate(section.metal_at(point - shadow_direction * 0.7).cavity - here.cavity)
-  (liquid(here, point, light).mix(solid, frozen) * (1 + lip * 1.5)).mix(
-    cavity(section, point, etched),
-    hollow,
-  )
+  color = liquid(here, point, light).mix(solid, frozen) * (1 + lip * 1.5)
+  color.mix(cavity(section, point, etched), hollow).mix(black, saw_line(section, point, light))
+}
+
+// An inspector's red dye bleeds from the casting's cavities, which shows up even the small ones.
+fn dyed(color: Rgb, here: Metal) -> Rgb {
+  color.mix(rgb(0.55, 0.004, 0.03), smoothstep(0, 0.1, here.cavity) * here.cut_off)
+}
+
+// Dashes show where each feeder will be sawn off.
+fn saw_line(section: Section, point: Vec2, light: Light) -> F32 {
+  here = section.mix_at(point)
+  from_line = (here.feeder / max(here.metal, 0.1) - 0.5).abs()
+  dash = smoothstep(-0.2, 0.2, sin((point.x + point.y * 0.6) * 2.6))
+  (1 - light.edge(from_line, 0.06)) * dash * 0.85
 }
 
 // Slow eddies fold brighter streaks into the liquid, which dims as the solid closes in on it.
@@ -29,7 +41,12 @@ fn liquid(here: Metal, point: Vec2, light: Light) -> Rgb {
   eddy = vec2(noise(point * 0.08 + drift), noise(point * 0.08 - drift + 17))
   streaks = mottle(point * 0.11 + eddy * 3 + drift)
   brightness = smoothstep(1030, 1130, here.temperature) * 0.4 + streaks.powi(3) * 0.7
-  rgb(2.8, 0.48, 0.025).mix(rgb(4.5, 1.9, 0.35), brightness) * (1 - here.solid * 0.55)
+  fed = rgb(2.8, 0.42, 0.015).mix(rgb(4.5, 1.6, 0.22), brightness)
+
+  // Real metal gives no sign of being cut off, but here it throbs in crimson.
+  starved =
+    rgb(0.85, 0.008, 0.07).mix(rgb(3, 0.2, 0.3), brightness) * (1 + sin(light.time * 3) * 0.2)
+  fed.mix(starved, smoothstep(0.1, 0.5, here.cut_off)) * (1 - here.solid * 0.55)
 }
 
 fn hot_grain(grain: Crystal, here: Metal, lateness: F32, point: Vec2, light: Light) -> Rgb {

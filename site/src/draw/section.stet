@@ -18,7 +18,7 @@ pub data Mix { metal: F32, feeder: F32, insulation: F32, chill: F32 }
 // `metal` is as in a Mix but reaches farther, and `temperature` is that of whatever is there.
 pub data Surroundings { metal: F32, temperature: F32 }
 
-pub data Metal { temperature: F32, solid: F32, cavity: F32 }
+pub data Metal { temperature: F32, solid: F32, cavity: F32, cut_off: F32 }
 
 pub fn Section.new(edit frame: g.Frame, cells: gpu.Buffer<F32>) -> Section {
   Section {
@@ -47,7 +47,7 @@ pub inline fn Section.surroundings_at(self, point: Vec2) -> Surroundings {
 
 pub inline fn Section.metal_at(self, point: Vec2) -> Metal {
   it = @metal.sample(point / size)
-  Metal { temperature: it.r, solid: it.g, cavity: it.b }
+  Metal { temperature: it.r, solid: it.g, cavity: it.b, cut_off: it.a }
 }
 
 // A texture with a pixel for each cell.
@@ -86,10 +86,11 @@ fn materials_in(cell: Sample) -> Rgba {
 
 // Only cells of metal count, so the mold's cold doesn't bleed into the casting's edge.
 fn metal_near(cells: [F32], point: Vec2) -> Rgba {
+  share = blur(point, 0.6, near => rgba(flag(read_at(cells, near).is_metal()), 0, 0, 0)).r
   sum = blur(point, 0.6, near => {
     it = read_at(cells, near)
-    rgba(it.temperature, it.solid, it.cavity, 1) * flag(it.is_metal())
+    rgba(it.temperature, it.solid, it.cavity, it.cut_off) * flag(it.is_metal())
   })
 
-  sum / max(sum.a, 1e-6)
+  sum / max(share, 1e-6)
 }

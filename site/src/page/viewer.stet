@@ -7,6 +7,7 @@ import ../draw/scene { Hand }
 import ../draw/section
 import ../foundry
 import ./bench
+import ./readout
 
 var screen: HTMLCanvasElement? = none
 var has_gpu: Bool? = none
@@ -61,6 +62,7 @@ pub view Viewer() {
       on.pointercancel={bench.release()}
       on.pointerleave={bench.leave()}
     ></canvas>
+    <readout.Marks/>
     if @has_gpu == false { <p class="no-gpu">"This page needs WebGPU."</p> }
   </div>
 }

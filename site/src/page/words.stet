@@ -1,5 +1,8 @@
 // What the page says.
+import ../cell
 import ../drafting { Tool }
+import ../patterns { Pattern }
+import ../report { Report }
 
 pub table tool_name(tool: Tool) -> Str {
   :casting    => "Casting"
@@ -16,3 +19,62 @@ pub table tool_hint(tool: Tool) -> Str {
   :chill      => "Freeze a heavy part early with a cold block, even during a pour."
   :eraser     => "Rub out rigging. Start on the casting to rub that out too."
 }
+
+pub table lesson(pattern: Pattern) -> Str? {
+  :dumbbell => "A thin bar freezes long before a heavy ball does. What will feed the far one?"
+  :ingot    => "A feeder has to outlast its casting, and bare sand cools this one too fast."
+  :anvil    => "The foot is fed through the waist. Can you make the foot freeze first?"
+  :bell     => "A bell is thickest at its lip, which is as far from the feeder as can be."
+  :flywheel => "The hub is a hot spot, and so is each place where a spoke meets the rim."
+  :blank    => none
+}
+
+pub fn square_mm(specks: Int) -> Text { "{(F64(specks) / cell.room).to_fixed(1)} mm²" }
+
+pub type Tone = plain | good | bad
+pub data Verdict { headline: Text, detail: Text, tone: Tone = :plain }
+
+pub fn verdict(latest: Report) -> Verdict {
+  match latest.stage {
+    :empty => Verdict { headline: "The mold is empty", detail: advice(latest) }
+    :filling => Verdict { headline: "Pouring", detail: "The mold is filling with bronze." }
+    :freezing => while_freezing(latest)
+    :solid => inspection(latest)
+  }
+}
+
+fn advice(latest: Report) -> Str {
+  if latest.casting_area == 0 { return "Draw a shape with the Casting brush." }
+  if latest.feeder_area == 0 { return "It has no feeder yet, so it will freeze hollow." }
+  "Rig it to freeze toward a feeder, and pour."
+}
+
+fn while_freezing(latest: Report) -> Verdict {
+  if latest.marks.is_empty() {
+    return Verdict { headline: "Fed so far", detail: "The liquid has a path to a feeder." }
+  }
+
+  Verdict {
+    headline: "{latest.marks.size.with_noun("pocket", "pockets")} cut off",
+    detail: "With no path to a feeder, {square_mm(owed(latest))} must end up hollow.",
+    tone: :bad,
+  }
+}
+
+fn inspection(latest: Report) -> Verdict {
+  if not latest.marks.is_empty() {
+    return Verdict {
+      headline: "Scrap, with {latest.marks.size.with_noun("hollow", "hollows")}",
+      detail: "Starved pockets left {square_mm(latest.ledger.casting_cavity)} of cavity.",
+      tone: :bad,
+    }
+  }
+
+  Verdict {
+    headline: if latest.ledger.casting_cavity == 0 { "Sound" } else { "Sound, but for pinholes" },
+    detail: "The casting is {latest.yield_percent()}% of the mold. Can you feed it with less?",
+    tone: :good,
+  }
+}
+
+fn owed(latest: Report) -> Int { latest.marks.sum(mark => mark.specks) }

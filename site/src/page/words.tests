@@ -1,0 +1,26 @@
+import shading { Vec2 }
+import ../report { Ledger, Mark }
+
+fn said(latest: Report) -> Text { "{verdict(latest).headline}: {verdict(latest).detail}" }
+
+fn mark(specks: Int) -> Mark { Mark { top: Vec2.zero(), specks, is_frozen: true } }
+
+test "the verdict adds up the pockets that were cut off, and in the end counts pinholes too" {
+  marks: List<Mark> = [mark(7680), mark(11_520)]
+  expect said(Report { stage: :freezing, marks })
+    == "2 pockets cut off: With no path to a feeder, 2.5 mm² must end up hollow."
+  expect said(Report { stage: :solid, marks, ledger: Ledger { casting_cavity: 19_968 } })
+    == "Scrap, with 2 hollows: Starved pockets left 2.6 mm² of cavity."
+}
+
+test "a casting is called sound without a qualm only if it has no cavity at all" {
+  sound = Report { stage: :solid, casting_area: 300, feeder_area: 100 }
+  expect said(sound) == "Sound: The casting is 75% of the mold. Can you feed it with less?"
+  expect verdict(Report { ..sound, ledger: Ledger { casting_cavity: 1 } }).headline
+    == "Sound, but for pinholes"
+}
+
+test "an empty mold says what it lacks" {
+  expect advice(Report {}) == "Draw a shape with the Casting brush."
+  expect advice(Report { casting_area: 9 }) == "It has no feeder yet, so it will freeze hollow."
+}
