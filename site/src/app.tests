@@ -1,7 +1,8 @@
 import test_tabs { BrowserTab, css, open_tab, wait }
 import ./looking {
   color, colors_across, is_cavity, is_dye, is_starved, is_empty_casting, is_empty_feeder,
-  is_hot_solid, is_molten, is_sand, is_steel, is_wool, let_pass, open_foundry, point_at, stroke,
+  is_hot_solid, is_mote, is_molten, is_sand, is_steel, is_wool, let_pass, open_foundry, point_at,
+  stroke,
 }
 
 with test_tabs
@@ -17,6 +18,7 @@ test "the page opens by pouring a dumbbell, which freezes from the walls in" {
   let_pass(tab, 7s)
   expect is_hot_solid(color(tab, 50, 120)) and is_molten(color(tab, 50, 96))
   expect not is_molten(color(tab, 50, 19)) and is_molten(color(tab, 50, 30))
+  expect [40.0, 48.0, 56.0].any(y => colors_across(tab, 36, 64, y).any(is_mote))
 }
 
 fn figures(tab: BrowserTab) -> List<Text> { tab.texts(css(".ledger dd")) }

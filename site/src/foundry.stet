@@ -2,6 +2,7 @@
 // handle to it.
 import shading { Vec2 }
 import ./casting { Casting }
+import ./currents { Currents, Mote }
 import ./drafting { Brush, Drafting }
 import ./patterns { Pattern }
 import ./report { Ledger, Report, Stage }
@@ -12,12 +13,12 @@ const etching_steps = 100
 
 // The mold fills, the metal freezes, and then acid is wiped over it. `filled` and `etched` count
 // the steps of the first and the last, which are only for show.
-data Pour { casting: Casting, filled: Int = 0, etched: Int = 0 }
+data Pour { casting: Casting, currents: Currents, filled: Int = 0, etched: Int = 0 }
 
 pub unique type Foundry { drafting: Drafting, metal: Pour? = none }
 
 // All that's needed to draw a frame. `filled` and `etched` run from 0 to 1.
-pub data Snapshot { cells: List<F32>, filled: F32 = 0, etched: F32 = 0 }
+pub data Snapshot { cells: List<F32>, motes: List<Mote> = [], filled: F32 = 0, etched: F32 = 0 }
 
 export fn open(pattern: Pattern) -> Foundry { Foundry { drafting: Drafting(pattern.mold()) } }
 
@@ -42,7 +43,7 @@ export fn Foundry.obey(edit self, order: Order) {
     :drag(point) => @drafting.drag(point)
     :release => @drafting.release()
     :undo => @drafting.undo()
-    :pour(seed) => @metal = Pour { casting: Casting.pour(@drafting.mold, seed) }
+    :pour(seed) => @metal = Pour { casting: Casting.pour(@drafting.mold, seed), currents: Currents(seed) }
   }
 
   @follow_mold()
@@ -81,6 +82,8 @@ fn Pour.freeze(edit self) {
   for _ in 0..min(1 + @casting.ticks / 600, 8) {
     if not @casting.is_solid() { @casting.tick() }
   }
+
+  @currents.step(@casting)
 }
 
 fn Pour.stage(self) -> Stage {
@@ -105,6 +108,7 @@ export fn Foundry.snapshot(self) -> Snapshot {
   pour = @metal else return Snapshot { cells: samples.write(at => Sample.of_mold(materials[at])) }
   Snapshot {
     cells: samples.write(at => Sample.of_casting(materials[at], pour.casting, at)),
+    motes: pour.currents.motes,
     filled: F32(pour.filled) / F32(filling_steps),
     etched: F32(pour.etched) / F32(etching_steps),
   }

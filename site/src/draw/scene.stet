@@ -9,6 +9,7 @@ import ../grid
 import ./crystal { crystal_at }
 import ./light { Light, expose }
 import ./metal
+import ./motes
 import ./packing
 import ./section { Section, camera, size }
 
@@ -33,6 +34,7 @@ pub fn draw(canvas: HTMLCanvasElement, snapshot: Snapshot, hand: Hand?, time: F3
   picture = frame.render_to_texture(frame.width, frame.height, transparent, (edit pass) => {
     pass.camera = camera
     pass.fill(pixel => color_at(cut, cells.items(), pixel.position_2d(), stage))
+    motes.draw(edit pass, snapshot.motes)
   })
 
   halo = bloom(edit frame, picture)
