@@ -10,7 +10,11 @@ with test_tabs
 test "the page opens by pouring a dumbbell, which freezes from the walls in" {
   set_time_limit(120s)
   tab = open_foundry()
+  expect tab.is_visible("Pouring") and is_molten(color(tab, 142, 115))
+  expect is_empty_casting(color(tab, 142, 76)) and is_molten(color(tab, 49.5, 6))
+
   let_pass(tab, 1500ms)
+  expect is_sand(color(tab, 49.5, 7))
   expect is_molten(color(tab, 142, 96)) and is_molten(color(tab, 142, 120))
   expect is_molten(color(tab, 50, 19)) and is_wool(color(tab, 31, 45))
   expect is_sand(color(tab, 96, 75)) and is_sand(color(tab, 142, 40))

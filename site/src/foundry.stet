@@ -4,6 +4,8 @@ import shading { Vec2 }
 import ./casting { Casting }
 import ./currents { Currents, Mote }
 import ./drafting { Brush, Drafting }
+import ./ladle { Ladle }
+import ./mold { Mold }
 import ./patterns { Pattern }
 import ./report { Ledger, Report, Stage }
 import ./samples { Sample }
@@ -13,12 +15,22 @@ const etching_steps = 100
 
 // The mold fills, the metal freezes, and then acid is wiped over it. `filled` and `etched` count
 // the steps of the first and the last, which are only for show.
-data Pour { casting: Casting, currents: Currents, filled: Int = 0, etched: Int = 0 }
+data Pour { casting: Casting, currents: Currents, ladle: Ladle, filled: Int = 0, etched: Int = 0 }
+
+fn Pour.new(mold: Mold, seed: u32) -> Pour {
+  Pour { casting: Casting.pour(mold, seed), currents: Currents(seed), ladle: Ladle.over(mold) }
+}
 
 pub unique type Foundry { drafting: Drafting, metal: Pour? = none }
 
 // All that's needed to draw a frame. `filled` and `etched` run from 0 to 1.
-pub data Snapshot { cells: List<F32>, motes: List<Mote> = [], filled: F32 = 0, etched: F32 = 0 }
+pub data Snapshot {
+  cells: List<F32>,
+  motes: List<Mote> = [],
+  ladle: Ladle = Ladle {},
+  filled: F32 = 0,
+  etched: F32 = 0,
+}
 
 export fn open(pattern: Pattern) -> Foundry { Foundry { drafting: Drafting(pattern.mold()) } }
 
@@ -43,7 +55,7 @@ export fn Foundry.obey(edit self, order: Order) {
     :drag(point) => @drafting.drag(point)
     :release => @drafting.release()
     :undo => @drafting.undo()
-    :pour(seed) => @metal = Pour { casting: Casting.pour(@drafting.mold, seed), currents: Currents(seed) }
+    :pour(seed) => @metal = Pour(@drafting.mold, seed)
   }
 
   @follow_mold()
@@ -109,6 +121,7 @@ export fn Foundry.snapshot(self) -> Snapshot {
   Snapshot {
     cells: samples.write(at => Sample.of_casting(materials[at], pour.casting, at)),
     motes: pour.currents.motes,
+    ladle: pour.ladle,
     filled: F32(pour.filled) / F32(filling_steps),
     etched: F32(pour.etched) / F32(etching_steps),
   }

@@ -17,8 +17,9 @@ pub fn color_at(section: Section, grain: Crystal, point: Vec2, light: Light, etc
   spongy = 0.08 + smoothstep(0.6, 0, lateness) * 0.42
   threshold = mix(spongy, 0.5, smoothstep(0.3, 0.05, here.solid))
   hollow = smoothstep(-0.2, 0.2, (here.cavity - threshold) / light.pixel)
+  away_from_wall = mix(0.4, 1, smoothstep(0.4, 1, section.surroundings_at(point).metal))
   lip = saturate(section.metal_at(point - shadow_direction * 0.7).cavity - here.cavity)
-  color = liquid(here, point, light).mix(solid, frozen) * (1 + lip * 1.5)
+  color = (liquid(here, point, light) * away_from_wall).mix(solid, frozen) * (1 + lip * 1.5)
   color.mix(cavity(section, point, etched), hollow).mix(black, saw_line(section, point, light))
 }
 
@@ -40,8 +41,8 @@ fn liquid(here: Metal, point: Vec2, light: Light) -> Rgb {
   drift = vec2(0, light.time * 0.12)
   eddy = vec2(noise(point * 0.08 + drift), noise(point * 0.08 - drift + 17))
   streaks = mottle(point * 0.11 + eddy * 3 + drift)
-  brightness = smoothstep(1030, 1130, here.temperature) * 0.4 + streaks.powi(3) * 0.7
-  fed = rgb(2.8, 0.42, 0.015).mix(rgb(4.5, 1.6, 0.22), brightness)
+  brightness = smoothstep(1030, 1130, here.temperature) * 0.25 + streaks.powi(3) * 1.1
+  fed = rgb(2.7, 0.36, 0.012).mix(rgb(4.5, 1.6, 0.22), brightness)
 
   // Real metal gives no sign of being cut off, but here it throbs in crimson.
   starved =

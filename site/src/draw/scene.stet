@@ -11,6 +11,7 @@ import ./light { Light, expose }
 import ./metal
 import ./motes
 import ./packing
+import ./pouring { Filling }
 import ./section { Section, camera, size }
 
 const bloom_samples = 32
@@ -22,19 +23,25 @@ const golden_angle: F32 = 2.4
 pub data Hand { at: Vec2, brush: Brush }
 
 // What the shaders need to know besides the cells.
-data Stage { light: Light, is_poured: Bool, etched: F32 }
+data Stage { light: Light, filling: Filling, etched: F32 }
 
 pub fn draw(canvas: HTMLCanvasElement, snapshot: Snapshot, hand: Hand?, time: F32) {
   var frame = g.Frame.new(canvas)
   lamp = size / 2 + direction(time * 0.3) * 50 + (hand?.at else Vec2.zero())
   light = Light { time, pixel: size.x / F32(frame.width), lamp }
-  stage = Stage { light, is_poured: snapshot.filled > 0, etched: snapshot.etched }
+  stage = Stage {
+    light,
+    filling: Filling { ladle: snapshot.ladle, filled: snapshot.filled },
+    etched: snapshot.etched,
+  }
+
   cells = gpu.Buffer.of(snapshot.cells)
   cut = Section(edit frame, cells)
   picture = frame.render_to_texture(frame.width, frame.height, transparent, (edit pass) => {
     pass.camera = camera
     pass.fill(pixel => color_at(cut, cells.items(), pixel.position_2d(), stage))
     motes.draw(edit pass, snapshot.motes)
+    stage.filling.draw_sparks(edit pass)
   })
 
   halo = bloom(edit frame, picture)
@@ -58,22 +65,22 @@ fn draw_brush(edit pass: g.RenderPass, hand: Hand, light: Light) {
   )
 }
 
+// Each part is skipped where it can't be seen, since the grains are costly.
 fn color_at(cut: Section, cells: [F32], point: Vec2, stage: Stage) -> Rgb {
   light = stage.light
-  inside = light.edge(cut.mix_at(point).metal)
-  var color = black
-  if inside < 1 { color = packing.color_at(cut, point, light) }
-  if inside > 0 {
-    filling = if stage.is_poured {
-      metal.color_at(cut, crystal_at(cells, point), point, light, etched_at(point, stage.etched))
-    } else {
-      packing.empty_space(cut, point, light)
-    }
-
-    color = color.mix(filling, inside)
+  open = light.edge(cut.mix_at(point).metal)
+  covered = stage.filling.covers(point, light)
+  var inside = black
+  if open > 0 and covered < 1 { inside = packing.empty_space(cut, point, light) }
+  if open > 0 and covered > 0 {
+    etched = etched_at(point, stage.etched)
+    inside =
+      inside.mix(metal.color_at(cut, crystal_at(cells, point), point, light, etched), covered)
   }
 
-  packing.in_flask(color, point, light)
+  outside = if open < 1 { packing.color_at(cut, point, light) } else { black }
+  color = packing.in_flask(outside.mix(inside, open), point, light)
+  stage.filling.with_stream(color, point, open, light)
 }
 
 // The acid is wiped on from the top left corner.

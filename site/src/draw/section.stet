@@ -24,7 +24,7 @@ pub fn Section.new(edit frame: g.Frame, cells: gpu.Buffer<F32>) -> Section {
   Section {
     materials: field(
       edit frame,
-      point => blur(point, 1.1, near => materials_in(read_at(cells.items(), near))),
+      point => blur(point, 1.4, near => materials_in(read_at(cells.items(), near))),
     ),
     surroundings: field(edit frame, point => {
       wide =
