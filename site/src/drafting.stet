@@ -2,6 +2,7 @@
 import shading { Vec2, vec2 }
 import extra/undo
 import ./mold { Material, Mold }
+import ./patterns { Pattern }
 import ./shapes { Shape }
 
 pub table Tool | material: Material {
@@ -22,21 +23,31 @@ fn Brush.shape_at(self, point: Vec2) -> Shape {
   if @is_square() { :block(point, vec2(@radius, @radius)) } else { shapes.disk(point, @radius) }
 }
 
+// A mold, and the pattern that it started from.
+pub data Draft { pattern: Pattern, mold: Mold }
+
 // `erases` is the strongest material that the eraser takes in this stroke.
-data Stroke { brush: Brush, last: Vec2, erases: Material, before: Mold }
+data Stroke { brush: Brush, last: Vec2, erases: Material, before: Draft }
 
-pub type Drafting { pub readonly mold: Mold, history: undo.History<Mold>, stroke: Stroke? = none }
+pub type Drafting {
+  pub readonly draft: Draft,
+  history: undo.History<Draft>,
+  stroke: Stroke? = none,
+}
 
-pub fn Drafting.new(take mold: Mold) -> Drafting {
-  Drafting { mold, history: undo.History<Mold>.new(max_steps: 50) }
+pub fn Drafting.new(pattern: Pattern) -> Drafting {
+  Drafting {
+    draft: Draft { pattern, mold: pattern.mold() },
+    history: undo.History<Draft>.new(max_steps: 50),
+  }
 }
 
 // The eraser spares the casting unless it starts there, so rigging can be scrubbed off freely.
 pub fn Drafting.press(edit self, point: Vec2, brush: Brush) {
   @release()
-  is_on_casting = shapes.place_at(point) is some(at) and @mold.materials[at] == :casting
+  is_on_casting = shapes.place_at(point) is some(at) and @draft.mold.materials[at] == :casting
   erases: Material = if is_on_casting { :casting } else { :feeder }
-  @stroke = Stroke { brush, last: point, erases, before: @mold }
+  @stroke = Stroke { brush, last: point, erases, before: @draft }
   @drag(point)
 }
 
@@ -47,8 +58,8 @@ pub fn Drafting.drag(edit self, point: Vec2) {
     for k in 1..=dabs {
       shape = stroke.brush.shape_at(stroke.last.mix(point, F32(k) / F32(dabs)))
       match stroke.brush.tool {
-        :eraser => @mold.erase(shape, stroke.erases)
-        else => @mold.paint(shape, stroke.brush.tool.material)
+        :eraser => @draft.mold.erase(shape, stroke.erases)
+        else => @draft.mold.paint(shape, stroke.brush.tool.material)
       }
     }
 
@@ -58,18 +69,18 @@ pub fn Drafting.drag(edit self, point: Vec2) {
 
 pub fn Drafting.release(edit self) {
   stroke = @stroke.take() else return
-  if stroke.before != @mold { @history.record(stroke.before) }
+  if stroke.before != @draft { @history.record(stroke.before) }
 }
 
-// Swaps in another mold, as one step that can be undone.
-pub fn Drafting.load(edit self, take other: Mold) {
+// Swaps in another draft, as one step that can be undone.
+pub fn Drafting.load(edit self, take other: Draft) {
   @release()
-  if other != @mold { @history.record(replace(edit @mold, other)) }
+  if other != @draft { @history.record(replace(edit @draft, other)) }
 }
 
 pub fn Drafting.can_undo(self) -> Bool { @history.can_undo() }
 
 pub fn Drafting.undo(edit self) {
   @release()
-  @history.undo(edit @mold)
+  @history.undo(edit @draft)
 }

@@ -8,14 +8,14 @@ fn draw(edit drafting: Drafting, tool: Tool, from: Vec2, to: Vec2) {
 
 // A bar of casting, with a bar of feeder that carries on from its right end.
 fn two_bars() -> Drafting {
-  var drafting = Drafting(Mold())
+  var drafting = Drafting(:blank)
   draw(edit drafting, :casting, vec2(20, 20), vec2(60, 20))
   draw(edit drafting, :feeder, vec2(60, 20), vec2(100, 20))
   drafting
 }
 
 fn along_bars(drafting: Drafting) -> (Material, Material) {
-  (drafting.mold.materials[at(40, 20)], drafting.mold.materials[at(80, 20)])
+  (drafting.draft.mold.materials[at(40, 20)], drafting.draft.mold.materials[at(80, 20)])
 }
 
 test "a stroke paints all the way between two places" {
@@ -25,16 +25,16 @@ test "a stroke paints all the way between two places" {
 test "moving the pointer paints nothing once it's released" {
   var drafting = two_bars()
   drafting.drag(vec2(100, 100))
-  expect drafting.mold == two_bars().mold
+  expect drafting.draft.mold == two_bars().draft.mold
 }
 
 test "a chill has corners, and insulation doesn't" {
-  var drafting = Drafting(Mold())
+  var drafting = Drafting(:blank)
   draw(edit drafting, :chill, vec2(20, 20), vec2(20, 20))
   draw(edit drafting, :insulation, vec2(40, 20), vec2(40, 20))
-  expect drafting.mold.materials[at(23, 23)] == :chill
-  expect drafting.mold.materials[at(43, 20)] == :insulation
-  expect drafting.mold.materials[at(43, 23)] == :sand
+  expect drafting.draft.mold.materials[at(23, 23)] == :chill
+  expect drafting.draft.mold.materials[at(43, 20)] == :insulation
+  expect drafting.draft.mold.materials[at(43, 23)] == :sand
 }
 
 test "the eraser takes the casting only if it starts on it" {
@@ -48,11 +48,12 @@ test "the eraser takes the casting only if it starts on it" {
 test "undo takes back a whole stroke or a load, and skips a stroke that changed nothing" {
   var drafting = two_bars()
   draw(edit drafting, :chill, vec2(30, 20), vec2(40, 20))
-  drafting.load(Mold())
+  drafting.load(Draft { pattern: :bell, mold: Pattern.bell.mold() })
   drafting.undo()
+  expect drafting.draft.pattern == :blank
   expect along_bars(drafting) == (:casting, :feeder)
   drafting.undo()
   expect along_bars(drafting) == (:casting, :sand)
   drafting.undo()
-  expect drafting.mold == Mold() and not drafting.can_undo()
+  expect drafting.draft.mold == Mold() and not drafting.can_undo()
 }

@@ -3,7 +3,7 @@
 import shading { Vec2 }
 import ./casting { Casting }
 import ./currents { Currents, Mote }
-import ./drafting { Brush, Drafting }
+import ./drafting { Brush, Draft, Drafting }
 import ./ladle { Ladle }
 import ./mold { Mold }
 import ./patterns { Pattern }
@@ -32,13 +32,17 @@ pub data Snapshot {
   etched: F32 = 0,
 }
 
-export fn open(pattern: Pattern) -> Foundry { Foundry { drafting: Drafting(pattern.mold()) } }
+export fn open(pattern: Pattern) -> Foundry { Foundry { drafting: Drafting(pattern) } }
+
+fn Foundry.mold(self) -> read Mold { @drafting.draft.mold }
+fn Foundry.pattern(self) -> Pattern { @drafting.draft.pattern }
 
 // ## Taking orders
 
 // Points are in cells.
 pub type Order =
-  | choose(pattern: Pattern, is_cured: Bool)
+  | choose(pattern: Pattern)
+  | cure
   | press(point: Vec2, brush: Brush)
   | drag(point: Vec2)
   | release
@@ -47,27 +51,31 @@ pub type Order =
 
 export fn Foundry.obey(edit self, order: Order) {
   match order {
-    :choose(pattern, is_cured) => {
-      @drafting.load(if is_cured { pattern.cured() } else { pattern.mold() })
-      @empty()
-    }
+    :choose(pattern) => @load(pattern, pattern.mold())
+    :cure => @load(@pattern(), @pattern().cured())
     :press(point, brush) => @drafting.press(point, brush)
     :drag(point) => @drafting.drag(point)
     :release => @drafting.release()
     :undo => @drafting.undo()
-    :pour(seed) => @metal = Pour(@drafting.mold, seed)
+    :pour(seed) => @metal = Pour(@mold(), seed)
   }
 
   @follow_mold()
 }
 
+fn Foundry.load(edit self, pattern: Pattern, take mold: Mold) {
+  @drafting.load(Draft { pattern, mold })
+  @empty()
+}
+
 // A casting that's still freezing carries on with new chills and insulation. Any other change calls
 // for a new pour.
 fn Foundry.follow_mold(edit self) {
+  mold = @drafting.draft.mold
   if edit @metal is some(pour) {
-    if pour.casting.heat.materials == @drafting.mold.materials { return }
-    if pour.casting.fits(@drafting.mold) and not pour.casting.is_solid() {
-      pour.casting.refit(@drafting.mold)
+    if pour.casting.heat.materials == mold.materials { return }
+    if pour.casting.fits(mold) and not pour.casting.is_solid() {
+      pour.casting.refit(mold)
     } else {
       @empty()
     }
@@ -105,7 +113,7 @@ fn Pour.stage(self) -> Stage {
 // ## Looking
 
 export fn Foundry.report(self) -> Report {
-  plan = Report { ..Report.of_mold(@drafting.mold), can_undo: @drafting.can_undo() }
+  plan = Report { ..Report.of_mold(@mold()), pattern: @pattern(), can_undo: @drafting.can_undo() }
   pour = @metal else return plan
   Report {
     ..plan,
@@ -116,7 +124,7 @@ export fn Foundry.report(self) -> Report {
 }
 
 export fn Foundry.snapshot(self) -> Snapshot {
-  materials = @drafting.mold.materials
+  materials = @mold().materials
   pour = @metal else return Snapshot { cells: samples.write(at => Sample.of_mold(materials[at])) }
   Snapshot {
     cells: samples.write(at => Sample.of_casting(materials[at], pour.casting, at)),

@@ -81,8 +81,18 @@ test "whatever she does, the metal is in the mold that's drawn, and the ledger a
     expect ledger.poured == ledger.solid + ledger.liquid
     expect ledger.feeder_cavity + ledger.casting_cavity == ledger.solid
     if foundry.metal is some(pour) {
-      expect pour.casting.melt.cells.map(it => it.part) == foundry.drafting.mold.parts()
-      expect pour.casting.heat.materials == foundry.drafting.mold.materials
+      expect pour.casting.melt.cells.map(it => it.part) == foundry.mold().parts()
+      expect pour.casting.heat.materials == foundry.mold().materials
     }
   }
+}
+
+test "undoing the choice of a pattern brings back the one before, by name too" {
+  var foundry = open(:bell)
+  foundry.obey(:choose(:anvil))
+  foundry.obey(:cure)
+  expect foundry.mold() == Pattern.anvil.cured()
+  foundry.obey(:undo)
+  foundry.obey(:undo)
+  expect foundry.report().pattern == :bell and foundry.mold() == Pattern.bell.mold()
 }

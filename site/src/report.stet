@@ -4,6 +4,7 @@ import ./casting { Casting }
 import ./feeding { Starvation }
 import ./grid
 import ./mold { Mold }
+import ./patterns { Pattern }
 import ./shapes
 
 pub type Stage = empty | filling | freezing | solid
@@ -23,6 +24,7 @@ pub data Mark { top: Vec2, specks: Int, is_frozen: Bool }
 
 // The areas are in cells.
 pub data Report {
+  pattern: Pattern = :blank,
   stage: Stage = :empty,
   casting_area: Int = 0,
   feeder_area: Int = 0,

@@ -11,6 +11,8 @@ pub table Speed | steps_per_second: F64 {
   fast          | 300.0
 }
 
+pub const first_pattern = Pattern.dumbbell
+
 // A frame stops stepping after this long, so a slow machine falls behind and doesn't stutter.
 const most_work = 14ms
 
@@ -19,8 +21,7 @@ var orders: List<Order> = []
 var steps_due = 0.0
 var is_pressed = false
 
-pub var latest = Report {}
-pub var pattern = Pattern.dumbbell
+pub var latest = Report { pattern: first_pattern }
 pub var speed = Speed.normal
 pub var brush = Brush { tool: :chill, radius: 6 }
 
@@ -41,13 +42,12 @@ pub fn advance(edit shop: Foundry, seconds: F64) {
 }
 
 pub fn choose(chosen: Pattern) {
-  @pattern = chosen
-  @orders.push(:choose(chosen, false))
+  @orders.push(:choose(chosen))
   if chosen == :blank { pick_up(:casting) }
 }
 
 pub fn show_cure() {
-  @orders.push(:choose(@pattern, true))
+  @orders.push(:cure)
   pour()
 }
 

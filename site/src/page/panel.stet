@@ -8,7 +8,7 @@ import ./words
 pub view Patterns() {
   <div class="choices" role="group" aria-label="Pattern">
     for pattern in Pattern.all {
-      <button aria-pressed={bench.pattern == pattern} on.click={bench.choose(pattern)}>
+      <button aria-pressed={bench.latest.pattern == pattern} on.click={bench.choose(pattern)}>
         {pattern.title}
       </button>
     }

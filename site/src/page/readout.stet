@@ -10,7 +10,7 @@ pub view Verdict() {
   <div class="verdict verdict-{@verdict.tone.name}">
     <h2 role="status">{@verdict.headline}</h2>
     <p>{@verdict.detail}</p>
-    if words.lesson(bench.pattern) is some(lesson) {
+    if words.lesson(bench.latest.pattern) is some(lesson) {
       <p class="muted">{lesson}</p>
       <button class="small" on.click={bench.show_cure()}>
         <Icon name={icons.lightbulb}/>

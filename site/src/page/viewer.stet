@@ -27,7 +27,7 @@ task find_gpu {
 
 // Nothing is kept on the GPU between frames, so losing it only pauses the foundry.
 task play {
-  var shop = foundry.open(bench.pattern)
+  var shop = foundry.open(bench.first_pattern)
   var last_frame = await Window.next_frame(), time = 0.0
   loop {
     now = await Window.next_frame()
