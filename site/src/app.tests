@@ -66,6 +66,21 @@ test "the far ball is cut off, and is etched with just the hollow that was foret
   let_pass(tab, 0s)
   lit = colors_across(tab, 30, 70, 110)
   expect List.filled_by(40, k => (lit[k].g - grains[k].g).abs()).count(it => it > 25) > 8
+
+  // The ball's skin froze long before its middle.
+  tab.click("Show the order of freezing")
+  let_pass(tab, 0s)
+  expect color(tab, 50, 123).g + 40 < color(tab, 50, 96).g
+    and color(tab, 50, 123).b > color(tab, 50, 123).r
+
+  // The hollow stays marked while the rigging is changed, until another pattern is chosen.
+  stroke(tab, "Chill", (142.0, 128.0), (150.0, 128.0))
+  let_pass(tab, 0s)
+  expect tab.is_visible("The mold is empty") and colors_across(tab, 138, 146, 80).any(is_dye)
+  tab.click("Bell")
+  tab.click("Undo")
+  let_pass(tab, 0s)
+  expect is_empty_casting(color(tab, 142, 80))
 }
 
 test "a cure for the ingot freezes sound" {

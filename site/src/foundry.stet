@@ -2,8 +2,10 @@
 // handle to it.
 import shading { Vec2 }
 import ./casting { Casting }
+import ./cell
 import ./currents { Currents, Mote }
 import ./drafting { Brush, Draft, Drafting }
+import ./grid
 import ./ladle { Ladle }
 import ./mold { Mold }
 import ./patterns { Pattern }
@@ -21,7 +23,8 @@ fn Pour.new(mold: Mold, seed: u32) -> Pour {
   Pour { casting: Casting.pour(mold, seed), currents: Currents(seed), ladle: Ladle.over(mold) }
 }
 
-pub unique type Foundry { drafting: Drafting, metal: Pour? = none }
+// `scars` are the last casting's cavities, which are kept in view while its rigging is mended.
+pub unique type Foundry { drafting: Drafting, metal: Pour? = none, scars: List<F32> = no_scars() }
 
 // All that's needed to draw a frame. `filled` and `etched` run from 0 to 1.
 pub data Snapshot {
@@ -50,6 +53,7 @@ pub type Order =
   | pour(seed: u32)
 
 export fn Foundry.obey(edit self, order: Order) {
+  pattern_before = @pattern()
   match order {
     :choose(pattern) => @load(pattern, pattern.mold())
     :cure => @load(@pattern(), @pattern().cured())
@@ -61,6 +65,7 @@ export fn Foundry.obey(edit self, order: Order) {
   }
 
   @follow_mold()
+  if @pattern() != pattern_before { @scars = no_scars() }
 }
 
 fn Foundry.load(edit self, pattern: Pattern, take mold: Mold) {
@@ -82,7 +87,16 @@ fn Foundry.follow_mold(edit self) {
   }
 }
 
-fn Foundry.empty(edit self) { @metal = none }
+fn Foundry.empty(edit self) {
+  pour = @metal.take() else return
+  @scars = pour.casting.melt.cells.map(it => if it.part == :casting {
+    F32(it.cavity) / F32(cell.room)
+  } else {
+    0
+  })
+}
+
+fn no_scars() -> List<F32> { List.filled(grid.cell_count, 0) }
 
 // ## Passing time
 
@@ -125,7 +139,8 @@ export fn Foundry.report(self) -> Report {
 
 export fn Foundry.snapshot(self) -> Snapshot {
   materials = @mold().materials
-  pour = @metal else return Snapshot { cells: samples.write(at => Sample.of_mold(materials[at])) }
+  pour = @metal
+    else return Snapshot { cells: samples.write(at => Sample.of_mold(materials[at], @scars[at])) }
   Snapshot {
     cells: samples.write(at => Sample.of_casting(materials[at], pour.casting, at)),
     motes: pour.currents.motes,

@@ -65,7 +65,7 @@ fn draw_ingot(edit drawn: Mold) {
 }
 
 fn draw_anvil(edit drawn: Mold) {
-  horn = Shape.taper(vec2(66, 63), vec2(16, 55), 11, 2)
+  horn = Shape.taper(vec2(66, 63), vec2(16, 54), 11, 2)
   heel = Shape.taper(vec2(140, 63), vec2(172, 56), 11, 4)
   face = [box(62, 52, 172, 58), box(66, 52, 142, 74), horn, heel]
   lay(edit drawn, :casting, face)

@@ -7,29 +7,35 @@ import ./grid { Place, cell_count, height, width }
 import ./mold { Material }
 
 // `solid` is a share of the cell's metal, and `cavity` of its room. `grain_angle` is negative
-// where there's no grain, and also serves to tell one grain from another.
+// where there's no grain, and also serves to tell one grain from another. `frozen_at` is a share of
+// the time since the pour.
 pub data Sample {
   material: F32,
   temperature: F32 = 20,
   solid: F32 = 0,
   cavity: F32 = 0,
   cut_off: F32 = 0,
+  frozen_at: F32 = 0,
   grain_angle: F32 = -1,
   grain_origin: Vec2 = Vec2.zero(),
 }
 
-const numbers_per_cell = 8
+const numbers_per_cell = 9
 
-pub fn Sample.of_mold(material: Material) -> Sample { Sample { material: F32(Int(material)) } }
+// In an empty mold, `cavity` is where the last casting was hollow.
+pub fn Sample.of_mold(material: Material, scar: F32) -> Sample {
+  Sample { material: F32(Int(material)), cavity: scar }
+}
 
 pub fn Sample.of_casting(material: Material, casting: Casting, at: Place) -> Sample {
   here = casting.melt.cells[at]
   var sample = Sample {
-    ..Sample.of_mold(material),
+    material: F32(Int(material)),
     temperature: F32(casting.heat.temperatures[at]),
     solid: F32(here.solid) / F32(max(here.metal(), 1)),
     cavity: F32(here.cavity) / F32(room),
     cut_off: if casting.feeding.is_cut_off[at] { 1 } else { 0 },
+    frozen_at: F32(casting.frozen_at[at]) / F32(max(casting.ticks, 1)),
   }
 
   if casting.grains.owners[at] is some(owner) {
@@ -48,7 +54,7 @@ pub fn write(sample_at: fn(Place) -> Sample) -> List<F32> {
   for at in 0..cell_count {
     it = sample_at(at)
     numbers.extend([it.material, it.temperature, it.solid, it.cavity, it.cut_off])
-    numbers.extend([it.grain_angle, it.grain_origin.x, it.grain_origin.y])
+    numbers.extend([it.grain_angle, it.grain_origin.x, it.grain_origin.y, it.frozen_at])
   }
 
   numbers
@@ -66,5 +72,6 @@ pub inline fn read_at(numbers: [F32], point: Vec2) -> Sample {
     cut_off: numbers[first + 4],
     grain_angle: numbers[first + 5],
     grain_origin: vec2(numbers[first + 6], numbers[first + 7]),
+    frozen_at: numbers[first + 8],
   }
 }

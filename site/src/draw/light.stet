@@ -2,8 +2,11 @@
 import shading { Rgb, Vec2, exp, noise, rgb, smoothstep, vec2 }
 
 // `pixel` is the width of one of the screen's pixels, in cells. `lamp` is the place that the
-// inspection lamp is held over.
-pub data Light { time: F32, pixel: F32, lamp: Vec2 }
+// inspection lamp is held over. With `shows_order`, the solid is colored by when it froze.
+pub data Light { time: F32, pixel: F32, lamp: Vec2, shows_order: Bool }
+
+// Inspectors show up cavities with a red dye.
+pub const dye = rgb(0.55, 0.004, 0.03)
 
 // Shadows fall this way.
 pub const shadow_direction = vec2(0.55, 0.83)

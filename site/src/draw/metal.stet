@@ -1,8 +1,10 @@
 // How the metal looks: liquid, dendrites, hot grains, etched grains and cavities.
-import shading { Rgb, Vec2, black, mix, noise, rgb, saturate, sin, smoothstep, vec2 }
+import shading { Rgb, Vec2, black, floor, fract, mix, noise, rgb, saturate, sin, smoothstep, vec2 }
 import ./crystal { Crystal }
-import ./light { Light, glow, mottle, shadow_direction }
+import ./light { Light, dye, glow, mottle, shadow_direction }
 import ./section { Metal, Section }
+
+const contour_count: F32 = 20
 
 // `etched` runs from 0, while the metal is hot, to 1 once the acid has been over this point.
 pub fn color_at(section: Section, grain: Crystal, point: Vec2, light: Light, etched: F32) -> Rgb {
@@ -10,8 +12,12 @@ pub fn color_at(section: Section, grain: Crystal, point: Vec2, light: Light, etc
   lateness = grain.lateness(point)
   softness = light.pixel * 0.45
   frozen = smoothstep(0, softness, here.solid.pow(1.3) * (1 + softness) - lateness)
-  solid = hot_grain(grain, here, lateness, point, light)
-    .mix(dyed(etched_grain(grain, lateness, point, light), here), etched)
+  solid = if light.shows_order {
+    dyed(contour_map(section, point, light), here)
+  } else {
+    hot_grain(grain, here, lateness, point, light)
+      .mix(dyed(etched_grain(grain, lateness, point, light), here), etched)
+  }
 
   // Liquid leaves the gaps between the arms first, so a cavity has dendrites for its walls.
   spongy = 0.08 + smoothstep(0.6, 0, lateness) * 0.42
@@ -25,7 +31,7 @@ pub fn color_at(section: Section, grain: Crystal, point: Vec2, light: Light, etc
 
 // An inspector's red dye bleeds from the casting's cavities, which shows up even the small ones.
 fn dyed(color: Rgb, here: Metal) -> Rgb {
-  color.mix(rgb(0.55, 0.004, 0.03), smoothstep(0, 0.1, here.cavity) * here.cut_off)
+  color.mix(dye, smoothstep(0, 0.1, here.cavity) * here.cut_off)
 }
 
 // Dashes show where each feeder will be sawn off.
@@ -62,6 +68,20 @@ fn etched_grain(grain: Crystal, lateness: F32, point: Vec2, light: Light) -> Rgb
   color = grain.tint(sheen * 0.1 - lateness * 0.07) * (0.33 + sheen * 1.5) + sheen.powi(4) * 0.16
   boundary = smoothstep(0, light.pixel * 2, grain.inwardness)
   color * ((1.15 - lateness * 0.65) * (0.45 + boundary * 0.55))
+}
+
+// Each line is where the front once stood. A loop that closes away from a feeder is a hot spot.
+fn contour_map(section: Section, point: Vec2, light: Light) -> Rgb {
+  band = section.order_at(point) * contour_count
+  slope = vec2(section.order_at(point + vec2(0.5, 0)), section.order_at(point + vec2(0, 0.5)))
+      * contour_count
+    - band
+  from_line = (fract(band + 0.5) - 0.5).abs() / max(slope.length() * 2, 0.001)
+  order = floor(band) / contour_count
+  color = rgb(0.008, 0.02, 0.1)
+    .mix(rgb(0.02, 0.25, 0.32), smoothstep(0, 0.45, order))
+    .mix(rgb(0.9, 0.85, 0.45), smoothstep(0.35, 1.05, order))
+  color * mix(0.4, 1, smoothstep(0.2, 1, from_line / light.pixel))
 }
 
 // A little light gets in at the bottom, and shows the knobby far wall.

@@ -1,13 +1,13 @@
 // How the mold looks: sand, insulation, chills, and the steel flask that holds them.
 import shading { Rgb, Vec2, mix, noise, rgb, saturate, sin, smoothstep, vec2 }
-import ./light { Light, glow, mottle, shadow_direction }
+import ./light { Light, dye, glow, mottle, shadow_direction }
 import ./section { Section, size }
 
 const sand_color = rgb(0.03, 0.022, 0.017)
 const wool_color = rgb(0.5, 0.46, 0.38)
 const steel_color = rgb(0.11, 0.2, 0.31)
 const casting_mark = rgb(0.5, 0.55, 0.6)
-pub const feeder_mark = rgb(1.3, 0.5, 0.12)
+const feeder_mark = rgb(1.3, 0.5, 0.12)
 
 pub fn color_at(section: Section, point: Vec2, light: Light) -> Rgb {
   (here, sunward) = (section.mix_at(point), section.mix_at(point - shadow_direction * 0.8))
@@ -50,7 +50,11 @@ pub fn empty_space(section: Section, point: Vec2, light: Light) -> Rgb {
   lit = smoothstep(0.2, 1, section.surroundings_at(point - shadow_direction * 3).metal)
   mark = casting_mark.mix(feeder_mark, light.edge(here.feeder / max(here.metal, 0.1)))
   rim = 1 - light.edge(here.metal, 0.6)
-  mark * ((0.012 + lit * 0.075) * (0.7 + mottle(point * 1.7) * 0.5) + rim * 0.55)
+  wall = mark * ((0.012 + lit * 0.075) * (0.7 + mottle(point * 1.7) * 0.5) + rim * 0.55)
+
+  // Red hatching marks where the last casting was hollow.
+  hatching = 0.65 + 0.35 * sin((point.x + point.y) * 4)
+  wall.mix(dye, smoothstep(0.02, 0.1, section.metal_at(point).cavity) * hatching)
 }
 
 // Draws the flask over the edge of the picture.

@@ -25,10 +25,16 @@ pub data Hand { at: Vec2, brush: Brush }
 // What the shaders need to know besides the cells.
 data Stage { light: Light, filling: Filling, etched: F32 }
 
-pub fn draw(canvas: HTMLCanvasElement, snapshot: Snapshot, hand: Hand?, time: F32) {
+pub fn draw(
+  canvas: HTMLCanvasElement,
+  snapshot: Snapshot,
+  hand: Hand?,
+  shows_order: Bool,
+  time: F32,
+) {
   var frame = g.Frame.new(canvas)
   lamp = size / 2 + direction(time * 0.3) * 50 + (hand?.at else Vec2.zero())
-  light = Light { time, pixel: size.x / F32(frame.width), lamp }
+  light = Light { time, pixel: size.x / F32(frame.width), lamp, shows_order }
   stage = Stage {
     light,
     filling: Filling { ladle: snapshot.ladle, filled: snapshot.filled },

@@ -9,7 +9,12 @@ import ../samples { Sample, read_at }
 pub const size = vec2(F32(grid.width), F32(grid.height))
 pub const camera = Camera2d { top_left: Vec2.zero(), size }
 
-pub type Section { materials: g.Texture, surroundings: g.Texture, metal: g.Texture }
+pub type Section {
+  materials: g.Texture,
+  surroundings: g.Texture,
+  metal: g.Texture,
+  history: g.Texture,
+}
 
 // How much of the neighborhood is each material, from 0 to 1. An edge is where one passes a half.
 // `metal` is the casting and the feeders together.
@@ -31,7 +36,18 @@ pub fn Section.new(edit frame: g.Frame, cells: gpu.Buffer<F32>) -> Section {
         blur(point, 1.0, near => materials_in(read_at(cells.items(), point + (near - point) * 2)))
       rgba(wide.r, read_at(cells.items(), point).temperature, 0, 0)
     }),
-    metal: field(edit frame, point => metal_near(cells.items(), point)),
+    metal: field(
+      edit frame,
+      point => blur_in_metal(
+        cells.items(),
+        point,
+        it => rgba(it.temperature, it.solid, it.cavity, it.cut_off),
+      ),
+    ),
+    history: field(
+      edit frame,
+      point => blur_in_metal(cells.items(), point, it => rgba(it.frozen_at.sqrt(), 0, 0, 0)),
+    ),
   }
 }
 
@@ -49,6 +65,10 @@ pub inline fn Section.metal_at(self, point: Vec2) -> Metal {
   it = @metal.sample(point / size)
   Metal { temperature: it.r, solid: it.g, cavity: it.b, cut_off: it.a }
 }
+
+// From 0 for what froze first to 1 for what froze last. It goes by the square root of the time, as
+// a shell's thickness does.
+pub inline fn Section.order_at(self, point: Vec2) -> F32 { @history.sample(point / size).r }
 
 // A texture with a pixel for each cell.
 inline fn field(edit frame: g.Frame, value: pure fn(Vec2) -> Rgba) -> g.Texture {
@@ -85,11 +105,11 @@ fn materials_in(cell: Sample) -> Rgba {
 }
 
 // Only cells of metal count, so the mold's cold doesn't bleed into the casting's edge.
-fn metal_near(cells: [F32], point: Vec2) -> Rgba {
+inline fn blur_in_metal(cells: [F32], point: Vec2, value: pure fn(Sample) -> Rgba) -> Rgba {
   share = blur(point, 0.6, near => rgba(flag(read_at(cells, near).is_metal()), 0, 0, 0)).r
   sum = blur(point, 0.6, near => {
     it = read_at(cells, near)
-    rgba(it.temperature, it.solid, it.cavity, it.cut_off) * flag(it.is_metal())
+    value(it) * flag(it.is_metal())
   })
 
   sum / max(share, 1e-6)

@@ -23,6 +23,7 @@ var is_pressed = false
 
 pub var latest = Report { pattern: first_pattern }
 pub var speed = Speed.normal
+pub var shows_order = false
 pub var brush = Brush { tool: :chill, radius: 6 }
 
 // In cells, while it's over the mold.
@@ -62,6 +63,8 @@ pub fn undo() { @orders.push(:undo) }
 pub fn toggle_speed(chosen: Speed) {
   @speed = if @speed == chosen { :normal } else { chosen }
 }
+
+pub fn toggle_order() { @shows_order = not @shows_order }
 
 pub fn pick_up(tool: Tool) { @brush.tool = tool }
 pub fn resize_brush(radius: Int) { @brush.radius = F32(radius) }

@@ -43,18 +43,34 @@ pub view Pouring() {
       <Icon name={icons.flame}/>
       if bench.latest.stage == :empty { "Pour" } else { "Pour again" }
     </button>
-    <SpeedButton speed={:paused} label="Pause" icon={icons.pause}/>
-    <SpeedButton speed={:fast} label="Fast forward" icon={icons.fast_forward}/>
+    <Toggle
+      label="Pause"
+      icon={icons.pause}
+      is_on={bench.speed == :paused}
+      on.toggle={bench.toggle_speed(:paused)}
+    />
+    <Toggle
+      label="Fast forward"
+      icon={icons.fast_forward}
+      is_on={bench.speed == :fast}
+      on.toggle={bench.toggle_speed(:fast)}
+    />
+    <Toggle
+      label="Show the order of freezing"
+      icon={icons.target}
+      is_on={bench.shows_order}
+      on.toggle={bench.toggle_order()}
+    />
   </div>
 }
 
-view SpeedButton(speed: bench.Speed, label: Str, icon: icons.Drawing) {
+view Toggle(label: Str, icon: icons.Drawing, is_on: Bool, on.toggle) {
   <button
     class="icon"
     aria-label={label}
     data-tip={label}
-    aria-pressed={bench.speed == speed}
-    on.click={bench.toggle_speed(speed)}
+    aria-pressed={is_on}
+    on.click={on.toggle()}
   >
     <Icon name={icon}/>
   </button>

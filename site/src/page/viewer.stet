@@ -42,7 +42,7 @@ task play {
     bench.advance(edit shop, seconds)
     graphics.resize_to_display(canvas, most_pixels: 2_500_000)
     hand = bench.pointer.map(at => Hand { at, brush: bench.brush })
-    scene.draw(canvas, shop.snapshot(), hand, F32(time))
+    scene.draw(canvas, shop.snapshot(), hand, bench.shows_order, F32(time))
   }
 }
 
