@@ -17,6 +17,8 @@ aside { display: flex; flex-direction: column; gap: 0.9rem; padding: 1.1rem; ove
 aside h1 { margin: 0 0 0.25rem; font-size: 1.45rem; font-weight: 400; }
 aside p { margin: 0; }
 
+aside > footer { display: flex; align-items: center; justify-content: space-between; margin-top: auto; }
+
 .choices { display: grid; grid-template-columns: repeat(3, 1fr); gap: 0.3rem; }
 .choices button { padding-inline: 0.3rem; }
 button[aria-pressed="true"] { box-shadow: inset 0 0 0 1.5px #ff9a2e; background: #ff9a2e2e; }

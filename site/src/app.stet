@@ -8,7 +8,7 @@ import ./page/viewer { Viewer }
 
 const config = site.Config { wasm: ["site/src/foundry"] }
 
-task first_pour { bench.pour() }
+task start_tour { bench.toggle_tour() }
 
 view Page() {
   <main class="dark">
@@ -25,6 +25,7 @@ view Page() {
       <panel.Pouring/>
       <readout.Ledger/>
       <readout.Verdict/>
+      <footer><panel.TourSwitch/></footer>
     </aside>
     <tooltips.Tooltips/>
   </main>

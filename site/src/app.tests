@@ -94,6 +94,23 @@ test "a cure for the ingot freezes sound" {
   expect figures(tab)[5] == "0.0 mm²" and not is_cavity(color(tab, 96, 58))
 }
 
+test "left alone, the page goes on to the cure, and a stroke ends that tour" {
+  set_time_limit(180s)
+  tab = open_foundry()
+  tab.click("Fast forward")
+  let_pass(tab, 12s)
+  expect tab.is_checked("Tour the patterns") and tab.is_visible("Scrap, with 1 hollow")
+
+  let_pass(tab, 4s)
+  expect is_molten(color(tab, 142, 45)) and tab.is_visible("Fed so far")
+
+  // A chill can be added without spoiling the pour.
+  stroke(tab, "Chill", (96.0, 108.0), (100.0, 108.0))
+  let_pass(tab, 0s)
+  expect is_steel(color(tab, 96, 110)) and is_molten(color(tab, 142, 45))
+  expect not tab.is_checked("Tour the patterns")
+}
+
 test "Pause stops the freezing" {
   set_time_limit(120s)
   tab = open_foundry()

@@ -4,6 +4,7 @@ import ../drafting { Brush, Tool }
 import ../foundry { Foundry, Order }
 import ../patterns { Pattern }
 import ../report { Report }
+import ../tour { Tour }
 
 pub table Speed | steps_per_second: F64 {
   paused        | 0.0
@@ -20,9 +21,11 @@ const most_work = 14ms
 var orders: List<Order> = []
 var steps_due = 0.0
 var is_pressed = false
+var tour = Tour()
 
 pub var latest = Report { pattern: first_pattern }
 pub var speed = Speed.normal
+pub var is_touring = false
 pub var shows_order = false
 pub var brush = Brush { tool: :chill, radius: 6 }
 
@@ -40,24 +43,48 @@ pub fn advance(edit shop: Foundry, seconds: F64) {
   }
 
   @latest = shop.report()
+  if @is_touring and @latest.stage == :solid and @speed != :paused and @tour.admire(seconds) {
+    pour_for_tour()
+  }
 }
 
-pub fn choose(chosen: Pattern) {
-  @orders.push(:choose(chosen))
-  if chosen == :blank { pick_up(:casting) }
+pub fn toggle_tour() {
+  @is_touring = not @is_touring
+  if @is_touring { pour_for_tour() }
 }
 
-pub fn show_cure() {
-  @orders.push(:cure)
-  pour()
+fn pour_for_tour() {
+  @orders.extend(@tour.orders())
+  start_pour()
 }
 
-pub fn pour() {
+fn start_pour() {
   @orders.push(:pour(u32(Random.below(1_000_000))))
   if @speed == :paused { @speed = :normal }
 }
 
-pub fn undo() { @orders.push(:undo) }
+// The tour ends as soon as the apprentice does anything to the mold herself.
+fn give(take order: Order) {
+  @is_touring = false
+  @orders.push(order)
+}
+
+pub fn choose(chosen: Pattern) {
+  give(:choose(chosen))
+  if chosen == :blank { pick_up(:casting) }
+}
+
+pub fn show_cure() {
+  give(:cure)
+  start_pour()
+}
+
+pub fn pour() {
+  @is_touring = false
+  start_pour()
+}
+
+pub fn undo() { give(:undo) }
 
 // Pressing a speed's button again goes back to the usual speed.
 pub fn toggle_speed(chosen: Speed) {
@@ -71,7 +98,7 @@ pub fn resize_brush(radius: Int) { @brush.radius = F32(radius) }
 
 pub fn press(point: Vec2) {
   @pointer = point
-  @orders.push(:press(point, @brush))
+  give(:press(point, @brush))
   @is_pressed = true
 }
 

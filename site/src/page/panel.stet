@@ -75,3 +75,10 @@ view Toggle(label: Str, icon: icons.Drawing, is_on: Bool, on.toggle) {
     <Icon name={icon}/>
   </button>
 }
+
+pub view TourSwitch() {
+  <label>
+    <input type="checkbox" role="switch" checked={bench.is_touring} on.change={bench.toggle_tour()}/>
+    "Tour the patterns"
+  </label>
+}
