@@ -2,6 +2,7 @@
 import site
 import widgets/tooltips
 import ./page/bench
+import ./page/keys
 import ./page/panel
 import ./page/readout
 import ./page/viewer { Viewer }
@@ -11,7 +12,7 @@ const config = site.Config { wasm: ["site/src/foundry"] }
 task start_tour { bench.toggle_tour() }
 
 view Page() {
-  <main class="dark">
+  <main class="dark" on.keydown={keys.press(event)}>
     <div class="stage"><Viewer/></div>
     <aside>
       <header>
@@ -25,7 +26,7 @@ view Page() {
       <panel.Pouring/>
       <readout.Ledger/>
       <readout.Verdict/>
-      <footer><panel.TourSwitch/></footer>
+      <footer><panel.TourSwitch/><keys.Help/></footer>
     </aside>
     <tooltips.Tooltips/>
   </main>

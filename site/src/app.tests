@@ -169,3 +169,22 @@ test "the picture comes back with the mold as it was, after the GPU has been los
 test "a browser with no GPU is told so" {
   expect open_tab("/").is_visible("This page needs WebGPU.")
 }
+
+test "keys pick up the tools and work the switches" {
+  tab = open_tab("/")
+  for key in ["2", "f", "o"] { tab.press(key) }
+  for label in ["Feeder", "Fast forward", "Show the order of freezing"] {
+    expect tab.attribute(label, "aria-pressed") == "true"
+  }
+
+  expect tab.is_visible("Add spare liquid. It has to touch the casting, and freeze after it.")
+  tab.press("?")
+  expect tab.has_text(css("dialog"), "Undo")
+}
+
+test "the page fits a phone" {
+  tab = open_tab("/")
+  tab.resize(360, 740)
+  expect not tab.overflows_horizontally(css("html"))
+  expect tab.bounding_box(css("canvas")).width == 360.0
+}

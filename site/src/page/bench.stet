@@ -29,6 +29,8 @@ pub var is_touring = false
 pub var shows_order = false
 pub var brush = Brush { tool: :chill, radius: 6 }
 
+pub live can_pour = @latest.casting_area > 0
+
 // In cells, while it's over the mold.
 pub var pointer: Vec2? = none
 

@@ -39,7 +39,7 @@ pub view Tools() {
 
 pub view Pouring() {
   <div class="pouring">
-    <button class="primary" disabled={bench.latest.casting_area == 0} on.click={bench.pour()}>
+    <button class="primary" disabled={not bench.can_pour} on.click={bench.pour()}>
       <Icon name={icons.flame}/>
       if bench.latest.stage == :empty { "Pour" } else { "Pour again" }
     </button>
