@@ -60,6 +60,6 @@ button[aria-pressed="true"] { box-shadow: inset 0 0 0 1.5px #ff9a2e; background:
 
 @media (orientation: portrait) {
   main { display: block; height: auto; }
-  .stage { container-type: normal; margin: 0; }
+  .stage { container-type: normal; position: sticky; top: 0; z-index: 1; margin: 0; }
   .viewer { width: 100%; }
 }

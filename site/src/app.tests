@@ -53,6 +53,8 @@ test "the far ball is cut off, and is etched with just the hollow that was foret
   expect not is_cavity(color(tab, 50, 80))
   expect colors_across(tab, 130, 154, 80).any(is_dye)
 
+  expect is_sand(color(tab, 80, 108))
+
   // The label stands just above the hollow, whose top is at about (142, 75).
   label = tab.bounding_box(css(".mark"))
   expect (label.x + label.width / 2.0 - 426.0).abs() < 15.0
@@ -145,6 +147,17 @@ test "each tool leaves its own material where it's dragged, and Undo takes that 
   tab.click("Undo")
   let_pass(tab, 0s)
   expect is_empty_feeder(color(tab, 100, 56))
+}
+
+test "two fingers on the mold don't draw a line between them" {
+  set_time_limit(120s)
+  tab = open_foundry()
+  tab.finger_down(looking.canvas, 300.0, 60.0, finger: 1)
+  tab.finger_down(looking.canvas, 500.0, 60.0, finger: 2)
+  tab.finger_move(looking.canvas, 300.0, 70.0, finger: 1)
+  tab.finger_move(looking.canvas, 500.0, 120.0, finger: 2)
+  let_pass(tab, 0s)
+  expect is_steel(color(tab, 166, 38)) and is_sand(color(tab, 133, 22))
 }
 
 test "the brush is outlined at its size, around the pointer" {

@@ -9,19 +9,18 @@ const steel_color = rgb(0.11, 0.2, 0.31)
 const casting_mark = rgb(0.5, 0.55, 0.6)
 const feeder_mark = rgb(1.3, 0.5, 0.12)
 
-pub fn color_at(section: Section, point: Vec2, light: Light) -> Rgb {
+// By the time that a point has been `etched`, it has gone cold.
+pub fn color_at(section: Section, point: Vec2, light: Light, etched: F32) -> Rgb {
   (here, sunward) = (section.mix_at(point), section.mix_at(point - shadow_direction * 0.8))
   around = section.surroundings_at(point)
+  temperature = mix(around.temperature, 20, etched)
 
   // Next to the metal, a material needs only half of what's left to show.
   rest = max(1 - here.metal, 0.3)
   shade = 1 - 0.6 * saturate(sunward.chill + sunward.insulation)
-  color = (sand(point, around.temperature) * shade)
-    .mix(wool(point, here.insulation, around.temperature), light.edge(here.insulation / rest))
-    .mix(
-      steel(point, here.chill - sunward.chill, around.temperature),
-      light.edge(here.chill / rest),
-    )
+  color = (sand(point, temperature) * shade)
+    .mix(wool(point, here.insulation, temperature), light.edge(here.insulation / rest))
+    .mix(steel(point, here.chill - sunward.chill, temperature), light.edge(here.chill / rest))
   color * (1 - around.metal)
 }
 

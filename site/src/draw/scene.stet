@@ -76,15 +76,15 @@ fn color_at(cut: Section, cells: [F32], point: Vec2, stage: Stage) -> Rgb {
   light = stage.light
   open = light.edge(cut.mix_at(point).metal)
   covered = stage.filling.covers(point, light)
+  etched = etched_at(point, stage.etched)
   var inside = black
   if open > 0 and covered < 1 { inside = packing.empty_space(cut, point, light) }
   if open > 0 and covered > 0 {
-    etched = etched_at(point, stage.etched)
     inside =
       inside.mix(metal.color_at(cut, crystal_at(cells, point), point, light, etched), covered)
   }
 
-  outside = if open < 1 { packing.color_at(cut, point, light) } else { black }
+  outside = if open < 1 { packing.color_at(cut, point, light, etched) } else { black }
   color = packing.in_flask(outside.mix(inside, open), point, light)
   stage.filling.with_stream(color, point, open, light)
 }

@@ -20,7 +20,6 @@ const most_work = 14ms
 // A var can't hold the foundry, so orders wait here for the next frame.
 var orders: List<Order> = []
 var steps_due = 0.0
-var is_pressed = false
 var tour = Tour()
 
 pub var latest = Report { pattern: first_pattern }
@@ -98,20 +97,17 @@ pub fn toggle_order() { @shows_order = not @shows_order }
 pub fn pick_up(tool: Tool) { @brush.tool = tool }
 pub fn resize_brush(radius: Int) { @brush.radius = F32(radius) }
 
+pub fn hover(point: Vec2) { @pointer = point }
+pub fn leave() { @pointer = none }
+
 pub fn press(point: Vec2) {
   @pointer = point
   give(:press(point, @brush))
-  @is_pressed = true
 }
 
-pub fn move_to(point: Vec2) {
+pub fn drag(point: Vec2) {
   @pointer = point
-  if @is_pressed { @orders.push(:drag(point)) }
+  give(:drag(point))
 }
 
-pub fn release() {
-  @is_pressed = false
-  @orders.push(:release)
-}
-
-pub fn leave() { @pointer = none }
+pub fn release() { give(:release) }

@@ -7,8 +7,12 @@ import ./words
 
 type Action = pick_up(Tool) | pour | pause | fast_forward | show_order | undo | help
 
-const commands: List<Command<Action>> =
-  Tool.all.map(tool => Command { id: Action.pick_up(tool), label: words.tool_name(tool), keys: "{Int(tool) + 1}" }) + [
+const commands: List<Command<Action>> = Tool.all.map(tool => Command {
+  id: Action.pick_up(tool),
+  label: words.tool_name(tool),
+  keys: "{Int(tool) + 1}",
+})
+  + [
     Command { id: Action.pour, label: "Pour", keys: "p" },
     Command { id: Action.pause, label: "Pause", keys: "k" },
     Command { id: Action.fast_forward, label: "Fast forward", keys: "f" },

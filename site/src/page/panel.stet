@@ -78,7 +78,12 @@ view Toggle(label: Str, icon: icons.Drawing, is_on: Bool, on.toggle) {
 
 pub view TourSwitch() {
   <label>
-    <input type="checkbox" role="switch" checked={bench.is_touring} on.change={bench.toggle_tour()}/>
+    <input
+      type="checkbox"
+      role="switch"
+      checked={bench.is_touring}
+      on.change={bench.toggle_tour()}
+    />
     "Tour the patterns"
   </label>
 }

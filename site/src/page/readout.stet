@@ -35,7 +35,10 @@ pub view Ledger() {
 
       // Each drop of solid has shrunk by one speck.
       <Figure label="Shrinkage" amount={square_mm(@ledger.solid)}/>
-      <Figure label="= in feeders" amount={square_mm(@ledger.feeder_cavity)}/>
+      <Figure
+        label="= in feeders"
+        amount={square_mm(@ledger.feeder_cavity, beside: @ledger.casting_cavity)}
+      />
       <Figure label="+ in casting" amount={square_mm(@ledger.casting_cavity)}/>
     </dl>
   </section>

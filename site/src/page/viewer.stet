@@ -12,6 +12,9 @@ import ./readout
 var screen: HTMLCanvasElement? = none
 var has_gpu: Bool? = none
 
+// Only one finger draws at a time.
+var drawing_pointer: Int? = none
+
 // A browser may take its GPU away, as after a long sleep, and then have none for a while.
 task find_gpu {
   loop {
@@ -50,16 +53,33 @@ fn in_cells(event: PointerEvent) -> Vec2 {
   vec2(F32(event.x / max(event.width, 1.0)), F32(event.y / max(event.height, 1.0))) * section.size
 }
 
+fn press(event: PointerEvent) {
+  if event.button != 0 { return }
+  @drawing_pointer = event.id
+  bench.press(in_cells(event))
+}
+
+fn follow(event: PointerEvent) {
+  if @drawing_pointer is none { bench.hover(in_cells(event)) }
+  if @drawing_pointer == event.id { bench.drag(in_cells(event)) }
+}
+
+fn release(event: PointerEvent) {
+  if @drawing_pointer != event.id { return }
+  @drawing_pointer = none
+  bench.release()
+}
+
 pub view Viewer() {
   <div class="viewer">
     <canvas
       role="img"
       aria-label="A cross section of the mold. Drag on it to use the chosen tool."
       on.mount={@screen = element}
-      on.pointerdown={if event.button == 0 { bench.press(in_cells(event)) }}
-      on.pointermove={bench.move_to(in_cells(event))}
-      on.pointerup={bench.release()}
-      on.pointercancel={bench.release()}
+      on.pointerdown={press(event)}
+      on.pointermove={follow(event)}
+      on.pointerup={release(event)}
+      on.pointercancel={release(event)}
       on.pointerleave={bench.leave()}
     ></canvas>
     <readout.Marks/>

@@ -29,7 +29,13 @@ pub table lesson(pattern: Pattern) -> Str? {
   :blank    => none
 }
 
-pub fn square_mm(specks: Int) -> Text { "{(F64(specks) / cell.room).to_fixed(1)} mm²" }
+// With `beside`, this is rounded so that the two figures add up to the figure for their sum.
+pub fn square_mm(specks: Int, beside: Int = 0) -> Text {
+  amount = tenths(specks + beside) - tenths(beside)
+  "{amount / 10}.{amount % 10} mm²"
+}
+
+fn tenths(specks: Int) -> Int { (specks * 10 + cell.room / 2) / cell.room }
 
 pub type Tone = plain | good | bad
 pub data Verdict { headline: Text, detail: Text, tone: Tone = :plain }

@@ -24,3 +24,8 @@ test "an empty mold says what it lacks" {
   expect advice(Report {}) == "Draw a shape with the Casting brush."
   expect advice(Report { casting_area: 9 }) == "It has no feeder yet, so it will freeze hollow."
 }
+
+test "two parts are rounded so that they add up to their whole" {
+  expect square_mm(1100) == "0.1 mm²" and square_mm(2200) == "0.3 mm²"
+  expect square_mm(1100, beside: 1100) == "0.2 mm²"
+}
