@@ -23,6 +23,11 @@ pub fn Mold.new() -> Mold { Mold { materials: List.filled(cell_count, :sand) } }
 pub fn Mold.parts(self) -> List<Part> { @materials.map(material => material.part) }
 
 pub fn Mold.paint(edit self, shape: Shape, material: Material) {
+  // Chills and insulation never change where the metal goes.
+  claim every at: Place {
+    if material.part == :outside { @materials[at].part == (old @materials)[at].part }
+  }
+
   for at in shape.places() {
     if is_inside_rim(at) and @materials[at].rank <= material.rank { @materials[at] = material }
   }

@@ -25,7 +25,7 @@ pub spec fn is_sealed(cells: Cells, region: Region) -> Bool {
 
 // Each place is joined to an earlier one, so a liquid path leads from the first to all the rest.
 pub spec fn is_connected(cells: Cells, places: [Place]) -> Bool {
-  every later in 1..places.size {
+  places.size > 0 and every later in 1..places.size {
     any earlier in 0..later { are_joined(cells, places[earlier], places[later]) }
   }
 }

@@ -47,6 +47,7 @@ pub fn Report.yield_percent(self) -> Int {
 
 pub fn Ledger.of(casting: Casting) -> Ledger {
   claim result.poured == result.solid + result.liquid
+  claim result.feeder_cavity + result.casting_cavity == result.solid
 
   cells = casting.melt.cells
   Ledger {
