@@ -1,6 +1,7 @@
 // All of the metal in a mold, and the rules for how it freezes and feeds. Other modules only choose
 // which cells freeze and which liquid drains first, so these rules hold whatever they choose.
 import ./cell { Cell, Part }
+import ./changes { has_only_frozen, has_opened, has_wet_feeder, stayed_sound_while_fed, sums_match }
 import ./grid { Place, cell_count }
 import ./pockets { Cells, Pocket, Region, are_pockets_of, is_sealed }
 import ./regions { are_on_one_side, kept_to_itself }
@@ -66,8 +67,6 @@ pub fn Melt.freeze(edit self, due: Region, depth: [F64]) {
       }
     }
 
-    invariant every other in @pockets { stayed_sound_while_fed(before, @cells, other.places) }
-
     prove every region: Region {
       if is_sealed(before, region) { are_on_one_side(pocket.places, region) }
     } by {
@@ -85,39 +84,7 @@ pub fn Melt.freeze(edit self, due: Region, depth: [F64]) {
   @pockets = pockets.find(@cells)
 }
 
-// Nothing melts, and nothing that has drained fills again.
-spec fn has_only_frozen(before: Cells, after: Cells) -> Bool {
-  every at: Place {
-    after[at].part == before[at].part
-      and after[at].liquid <= before[at].liquid
-      and after[at].solid >= before[at].solid
-      and after[at].cavity >= before[at].cavity
-  }
-}
-
-spec fn stayed_sound_while_fed(before: Cells, after: Cells, places: [Place]) -> Bool {
-  if has_wet_feeder(after, places) {
-    every at in places { not has_opened(before, after, at) }
-  } else {
-    true
-  }
-}
-
-spec fn has_opened(before: Cells, after: Cells, at: Place) -> Bool {
-  before[at].part == :casting and before[at].cavity == 0 and after[at].cavity > 0
-}
-
-spec fn has_wet_feeder(cells: Cells, places: [Place]) -> Bool {
-  any at in places { cells[at].part == :feeder and cells[at].is_wet() }
-}
-
-spec fn sums_match(before: Cells, after: Cells) -> Bool {
-  after.sum(cell => cell.solid) + after.sum(cell => cell.liquid)
-      == before.sum(cell => cell.solid) + before.sum(cell => cell.liquid)
-    and after.sum(cell => cell.cavity) - after.sum(cell => cell.solid)
-      == before.sum(cell => cell.cavity) - before.sum(cell => cell.solid)
-}
-
+// Draws on one cell until it's dry, and then on the next.
 fn freeze_pocket(edit cells: Cells, places: [Place], due: Region, depth: [F64]) {
   claim has_only_frozen(old cells, cells) and sums_match(old cells, cells)
   claim every region: Region {
@@ -136,23 +103,9 @@ fn freeze_pocket(edit cells: Cells, places: [Place], due: Region, depth: [F64]) 
   }
 
   var source: Place? = none
-  for k, at in places {
-    invariant has_only_frozen(old cells, cells) and sums_match(old cells, cells)
+  for at in places {
     invariant every region: Region {
       if are_on_one_side(places, region) { kept_to_itself(old cells, cells, region) }
-    }
-
-    invariant every other: Place { due[other] or cells[other].solid == (old cells)[other].solid }
-    invariant every j in 0..k {
-      if due[places[j]] {
-        cells[places[j]].solid > (old cells)[places[j]].solid or not cells[places[j]].is_wet()
-      }
-    }
-
-    invariant every other: Place {
-      if has_opened(old cells, cells, other) {
-        places.has(other) and not has_wet_feeder(cells, places)
-      }
     }
 
     invariant if source is some(last) {
@@ -178,12 +131,7 @@ fn first_to_drain(cells: Cells, places: [Place], wet: Place, depth: [F64]) -> Pl
   claim cells[result].part == :feeder or not has_wet_feeder(cells, places)
 
   var best = wet
-  for k, at in places {
-    invariant places.has(best) and cells[best].is_wet()
-    invariant cells[best].part == :feeder or every j in 0..k {
-      cells[places[j]].part != :feeder or not cells[places[j]].is_wet()
-    }
-
+  for at in places {
     if not cells[at].is_wet() { continue }
     (is_feeder, best_is_feeder) = (cells[at].part == :feeder, cells[best].part == :feeder)
     if (if is_feeder == best_is_feeder { depth[at] < depth[best] } else { is_feeder }) { best = at }
@@ -192,6 +140,7 @@ fn first_to_drain(cells: Cells, places: [Place], wet: Place, depth: [F64]) -> Pl
   best
 }
 
+// A cell that has no other to draw on, or too little liquid for a layer, keeps its own shrinkage.
 fn freeze_layer(edit cells: Cells, at: Place, source: Place) {
   proved require cells[at].is_wet() and cells[source].is_wet()
   claim has_only_frozen(old cells, cells) and sums_match(old cells, cells)
@@ -219,8 +168,6 @@ fn freeze_layer(edit cells: Cells, at: Place, source: Place) {
     }
   } else {
     cells[at].starve()
-    prove every region: Region { kept_to_itself(old cells, cells, region) } by {
-      regions.one_cell_changed(old cells, cells, at, region)
-    }
+    prove every region: Region { kept_to_itself(old cells, cells, region) }
   }
 }

@@ -53,21 +53,12 @@ pub fn find(cells: Cells) -> List<Pocket> {
 
   var pockets = List<Pocket>(), seen: Region = List.filled(cell_count, false)
   for at in 0..cell_count {
-    invariant is_sealed(cells, seen)
     invariant every pocket in pockets {
       is_connected(cells, pocket.places) and is_whole(cells, pocket.places)
     }
 
     invariant every other: Place {
       seen[other] == any pocket in pockets { pocket.places.has(other) }
-    }
-
-    invariant every other: Place {
-      if seen[other] { cells[other].is_wet() }
-    }
-
-    invariant every other in 0..at {
-      if cells[other].is_wet() { seen[other] }
     }
 
     if cells[at].is_wet() and not seen[at] { pockets.push(flood(cells, at, edit seen)) }
@@ -87,7 +78,6 @@ fn flood(cells: Cells, start: Place, edit seen: Region) -> Pocket {
   var places: List<Place> = [start], done = 0
   seen[start] = true
   while done < places.size {
-    invariant 0 <= done <= places.size and places.has(start) and is_connected(cells, places)
     invariant every at in places { cells[at].is_wet() and not (old seen)[at] }
     invariant every at: Place { seen[at] == ((old seen)[at] or places.has(at)) }
     invariant every k in 0..done {

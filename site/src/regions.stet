@@ -1,4 +1,4 @@
-// The words that the melt's rules are stated in, and the lemmas that their proofs use. Nothing here
+// Totals over any set of cells, and the lemmas about them that the melt's proofs use. Nothing here
 // runs.
 import ./cell { Cell }
 import ./grid { Place, cell_count }
@@ -99,6 +99,7 @@ pub proof fn pockets_dont_overlap(cells: Cells, one: [Place], other: [Place]) {
     }
   }
 
+  // The one is a sealed region, so the other can't be partly outside it.
   pocket_is_sealed(cells, one)
   pocket_is_on_one_side(cells, other, region_of(one))
 }
