@@ -15,6 +15,9 @@ test "the page opens by pouring a dumbbell, which freezes from the walls in" {
 
   let_pass(tab, 1500ms)
   expect is_sand(color(tab, 49.5, 7))
+
+  // The saw line between the feeder and the ball is dashed.
+  expect 1 < colors_across(tab, 45, 55, 67.1).count(it => not is_molten(it)) < 9
   expect is_molten(color(tab, 142, 96)) and is_molten(color(tab, 142, 120))
   expect is_molten(color(tab, 50, 19)) and is_wool(color(tab, 31, 45))
   expect is_sand(color(tab, 96, 75)) and is_sand(color(tab, 142, 40))

@@ -2,11 +2,11 @@
 // quicker to pass from Wasm to the page, and on to the GPU, than a list of records is.
 import shading { Vec2, vec2 }
 import ./casting { Casting }
-import ./cell { room }
+import ./cell { full_of_solid, room }
 import ./grid { Place, cell_count, height, width }
 import ./mold { Material }
 
-// `solid` is a share of the cell's metal, and `cavity` of its room. `grain_angle` is negative
+// `solid` and `cavity` are shares of the cell's room. `grain_angle` is negative
 // where there's no grain, and also serves to tell one grain from another. `frozen_at` is a share of
 // the time since the pour.
 pub data Sample {
@@ -32,7 +32,7 @@ pub fn Sample.of_casting(material: Material, casting: Casting, at: Place) -> Sam
   var sample = Sample {
     material: F32(Int(material)),
     temperature: F32(casting.heat.temperatures[at]),
-    solid: F32(here.solid) / F32(max(here.metal(), 1)),
+    solid: F32(here.solid) / F32(full_of_solid),
     cavity: F32(here.cavity) / F32(room),
     cut_off: if casting.feeding.is_cut_off[at] { 1 } else { 0 },
     frozen_at: F32(casting.frozen_at[at]) / F32(max(casting.ticks, 1)),

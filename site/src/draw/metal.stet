@@ -39,7 +39,7 @@ fn saw_line(section: Section, point: Vec2, light: Light) -> F32 {
   here = section.mix_at(point)
   from_line = (here.feeder / max(here.metal, 0.1) - 0.5).abs()
   dash = smoothstep(-0.2, 0.2, sin((point.x + point.y * 0.6) * 2.6))
-  (1 - light.edge(from_line, 0.08)) * dash * 0.85
+  (1 - light.edge(from_line, light.pixel * 0.35)) * dash * 0.85
 }
 
 // Slow eddies fold brighter streaks into the liquid, which dims as the solid closes in on it.

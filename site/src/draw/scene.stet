@@ -22,19 +22,21 @@ const golden_angle: F32 = 2.4
 // The pointer, in cells, and the brush that it holds.
 pub data Hand { at: Vec2, brush: Brush }
 
+// How the mold is being looked at. The inspection lamp circles `lamp_center`.
+pub data Viewing { time: F32, lamp_center: Vec2, shows_order: Bool, hand: Hand? }
+
 // What the shaders need to know besides the cells.
 data Stage { light: Light, filling: Filling, etched: F32 }
 
-pub fn draw(
-  canvas: HTMLCanvasElement,
-  snapshot: Snapshot,
-  hand: Hand?,
-  shows_order: Bool,
-  time: F32,
-) {
+pub fn draw(canvas: HTMLCanvasElement, snapshot: Snapshot, viewing: Viewing) {
   var frame = g.Frame.new(canvas)
-  lamp = size / 2 + direction(time * 0.3) * 50 + (hand?.at else Vec2.zero())
-  light = Light { time, pixel: size.x / F32(frame.width), lamp, shows_order }
+  light = Light {
+    time: viewing.time,
+    pixel: size.x / F32(frame.width),
+    lamp: viewing.lamp_center + direction(viewing.time * 0.3) * 50,
+    shows_order: viewing.shows_order,
+  }
+
   stage = Stage {
     light,
     filling: Filling { ladle: snapshot.ladle, filled: snapshot.filled },
@@ -53,7 +55,7 @@ pub fn draw(
   halo = bloom(edit frame, picture)
   frame.render_to_screen(black, (edit pass) => {
     pass.fill(pixel => expose((picture.sample(pixel.uv) + halo.sample(pixel.uv)).rgb()))
-    if hand is some(it) { draw_brush(edit pass, it, light) }
+    if viewing.hand is some(it) { draw_brush(edit pass, it, light) }
   })
 }
 

@@ -1,7 +1,7 @@
 // Turns the cells into smooth fields that a shader can read at any point, so no squares show.
 import gpu
 import graphics as g
-import shading { Camera2d, Rgba, Vec2, exp, rgba, transparent, vec2 }
+import shading { Camera2d, Rgba, Vec2, exp, rgba, saturate, transparent, vec2 }
 import ../grid
 import ../samples { Sample, read_at }
 
@@ -23,6 +23,7 @@ pub data Mix { metal: F32, feeder: F32, insulation: F32, chill: F32 }
 // `metal` is as in a Mix but reaches farther, and `temperature` is that of whatever is there.
 pub data Surroundings { metal: F32, temperature: F32 }
 
+// `solid` is a share of the metal, so the wall of a cavity is as solid as what's behind it.
 pub data Metal { temperature: F32, solid: F32, cavity: F32, cut_off: F32 }
 
 pub fn Section.new(edit frame: g.Frame, cells: gpu.Buffer<F32>) -> Section {
@@ -63,7 +64,7 @@ pub inline fn Section.surroundings_at(self, point: Vec2) -> Surroundings {
 
 pub inline fn Section.metal_at(self, point: Vec2) -> Metal {
   it = @metal.sample(point / size)
-  Metal { temperature: it.r, solid: it.g, cavity: it.b, cut_off: it.a }
+  Metal { temperature: it.r, solid: saturate(it.g / max(0.995 - it.b, 0.01)), cavity: it.b, cut_off: it.a }
 }
 
 // From 0 for what froze first to 1 for what froze last. It goes by the square root of the time, as

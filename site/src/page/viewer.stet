@@ -3,7 +3,7 @@ import browser
 import gpu
 import graphics
 import shading { Vec2, vec2 }
-import ../draw/scene { Hand }
+import ../draw/scene { Hand, Viewing }
 import ../draw/section
 import ../foundry
 import ./bench
@@ -31,7 +31,7 @@ task find_gpu {
 // Nothing is kept on the GPU between frames, so losing it only pauses the foundry.
 task play {
   var shop = foundry.open(bench.first_pattern)
-  var last_frame = await Window.next_frame(), time = 0.0
+  var last_frame = await Window.next_frame(), time = 0.0, lamp_center = section.size / 2
   loop {
     now = await Window.next_frame()
 
@@ -44,8 +44,10 @@ task play {
     time += seconds
     bench.advance(edit shop, seconds)
     graphics.resize_to_display(canvas, most_pixels: 2_500_000)
+    lamp_center = lamp_center.mix(bench.pointer else lamp_center, F32(min(seconds * 6.0, 1.0)))
     hand = bench.pointer.map(at => Hand { at, brush: bench.brush })
-    scene.draw(canvas, shop.snapshot(), hand, bench.shows_order, F32(time))
+    viewing = Viewing { time: F32(time), lamp_center, shows_order: bench.shows_order, hand }
+    scene.draw(canvas, shop.snapshot(), viewing)
   }
 }
 
