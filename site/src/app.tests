@@ -1,6 +1,6 @@
-import test_tabs { BrowserTab, css, open_tab, wait }
+import test_tabs { BrowserTab, TestColor, css, open_tab, wait }
 import ./looking {
-  color, colors_across, is_cavity, is_dye, is_starved, is_empty_casting, is_empty_feeder,
+  color, colors_across, is_cavity, is_dye, is_spark, is_starved, is_empty_casting, is_empty_feeder,
   is_hot_solid, is_mote, is_molten, is_sand, is_steel, is_wool, let_pass, open_foundry, point_at,
   stroke,
 }
@@ -12,6 +12,7 @@ test "the page opens by pouring a dumbbell, which freezes from the walls in" {
   tab = open_foundry()
   expect tab.is_visible("Pouring") and is_molten(color(tab, 142, 115))
   expect is_empty_casting(color(tab, 142, 76)) and is_molten(color(tab, 49.5, 6))
+  expect [8.0, 9.0, 10.0].any(y => colors_across(tab, 36, 44, y).any(is_spark))
 
   let_pass(tab, 1500ms)
   expect is_sand(color(tab, 49.5, 7))
@@ -26,6 +27,15 @@ test "the page opens by pouring a dumbbell, which freezes from the walls in" {
   expect is_hot_solid(color(tab, 50, 120)) and is_molten(color(tab, 50, 96))
   expect not is_molten(color(tab, 50, 19)) and is_molten(color(tab, 50, 30))
   expect [40.0, 48.0, 56.0].any(y => colors_across(tab, 36, 64, y).any(is_mote))
+
+  // Along the front, dendrites alternate with the liquid between them.
+  expect [113.0, 114.0, 115.0, 116.0, 117.0].sum(y => shores(colors_across(tab, 36, 64, y))) > 14
+}
+
+fn shores(colors: [TestColor]) -> Int {
+  List
+    .filled_by(colors.size - 1, k => is_molten(colors[k]) != is_molten(colors[k + 1]))
+    .count(it => it)
 }
 
 fn figures(tab: BrowserTab) -> List<Text> { tab.texts(css(".ledger dd")) }

@@ -50,6 +50,7 @@ fn scale(tab: BrowserTab) -> F64 { tab.bounding_box(canvas).width / 192.0 }
 
 pub fn is_molten(it: TestColor) -> Bool { it.r > 235 and it.g > 150 and it.b < it.g }
 pub fn is_mote(it: TestColor) -> Bool { it.r > 235 and it.b > 165 }
+pub fn is_spark(it: TestColor) -> Bool { it.r > 130 and it.r > it.b + 45 }
 pub fn is_starved(it: TestColor) -> Bool { it.r > 170 and it.r > it.b + 70 and it.b > it.g }
 pub fn is_dye(it: TestColor) -> Bool { it.r > 100 and it.r > 3 * it.g }
 pub fn is_cavity(it: TestColor) -> Bool { max(it.r, max(it.g, it.b)) < 35 }
