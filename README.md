@@ -7,7 +7,7 @@ Metal shrinks as it freezes, so a casting has to freeze toward a feeder, which i
     stet test   # runs the tests, some of them in Chromium
 
 ## What you can do
-- Draw a casting, or start from one of five patterns, each of which comes out hollow as it's rigged. **Show a cure** gives one answer, and you can usually find one that wastes less metal.
+- Draw a casting, or start from one of five patterns, each of which comes out hollow as it's rigged. **Show a cure** gives one answer. A sound casting is scored by its share of the mold, so try for a smaller feeder.
 - Paint feeders, insulation and chills, and pour. Insulation and chills can be added or rubbed out while the metal freezes. Changing the casting or a feeder empties the mold, and the last hollows stay marked in it.
 - Pause, fast forward, or map the order of freezing, in which a closed loop is a hot spot. `?` lists the keys.
 - Do nothing, and the page tours the patterns and their cures.

@@ -66,3 +66,12 @@ test "a pocket that's cut off ends with just the cavity that was foretold, and n
 test "a casting with no feeder is cut off from the start" {
   expect Casting.pour(block(), 1).hollows().map(it => (it.tick, it.specks)) == [(0, 24 * 24 * 480)]
 }
+
+test "a feeder below the casting drains away from it, and leaves it hollow" {
+  var mold = block()
+  mold.paint(box(17, 44, 47, 80), :feeder)
+  mold.paint(box(12, 44, 52, 85), :insulation)
+  var casting = Casting.pour(mold, 1)
+  while casting.hollows().is_empty() and not casting.is_solid() { casting.tick() }
+  expect casting.hollows().size > 0 and casting.melt.cells[at(32, 60)].solid == 0
+}

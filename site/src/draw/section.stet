@@ -64,7 +64,12 @@ pub inline fn Section.surroundings_at(self, point: Vec2) -> Surroundings {
 
 pub inline fn Section.metal_at(self, point: Vec2) -> Metal {
   it = @metal.sample(point / size)
-  Metal { temperature: it.r, solid: saturate(it.g / max(0.995 - it.b, 0.01)), cavity: it.b, cut_off: it.a }
+  Metal {
+    temperature: it.r,
+    solid: saturate(it.g / max(0.995 - it.b, 0.01)),
+    cavity: it.b,
+    cut_off: it.a,
+  }
 }
 
 // From 0 for what froze first to 1 for what froze last. It goes by the square root of the time, as
