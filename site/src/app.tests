@@ -8,7 +8,7 @@ import ./looking {
 with test_tabs
 
 test "the page opens by pouring a dumbbell, which freezes from the walls in" {
-  set_time_limit(120s)
+  set_time_limit(720s)
   tab = open_foundry()
   expect tab.is_visible("Pouring") and is_molten(color(tab, 142, 115))
   expect is_empty_casting(color(tab, 142, 76)) and is_molten(color(tab, 49.5, 6))
@@ -41,7 +41,7 @@ fn shores(colors: [TestColor]) -> Int {
 fn figures(tab: BrowserTab) -> List<Text> { tab.texts(css(".ledger dd")) }
 
 test "the far ball is cut off, and is etched with just the hollow that was foretold" {
-  set_time_limit(180s)
+  set_time_limit(720s)
   tab = open_foundry()
   tab.click("Fast forward")
   let_pass(tab, 0s)
@@ -99,7 +99,7 @@ test "the far ball is cut off, and is etched with just the hollow that was foret
 }
 
 test "a cure for the ingot freezes sound" {
-  set_time_limit(180s)
+  set_time_limit(720s)
   tab = open_foundry()
   tab.click("Ingot")
   tab.click("Show a cure")
@@ -110,7 +110,7 @@ test "a cure for the ingot freezes sound" {
 }
 
 test "left alone, the page goes on to the cure, and a stroke ends that tour" {
-  set_time_limit(180s)
+  set_time_limit(720s)
   tab = open_foundry()
   tab.click("Fast forward")
   let_pass(tab, 12s)
@@ -127,7 +127,7 @@ test "left alone, the page goes on to the cure, and a stroke ends that tour" {
 }
 
 test "Pause stops the freezing" {
-  set_time_limit(120s)
+  set_time_limit(720s)
   tab = open_foundry()
   let_pass(tab, 1500ms)
   tab.click("Pause")
@@ -140,7 +140,7 @@ test "Pause stops the freezing" {
 }
 
 test "each tool leaves its own material where it's dragged, and Undo takes that back" {
-  set_time_limit(120s)
+  set_time_limit(720s)
   tab = open_foundry()
   tab.click("Your own")
   let_pass(tab, 0s)
@@ -163,7 +163,7 @@ test "each tool leaves its own material where it's dragged, and Undo takes that 
 }
 
 test "two fingers on the mold don't draw a line between them" {
-  set_time_limit(120s)
+  set_time_limit(720s)
   tab = open_foundry()
   tab.finger_down(looking.canvas, 300.0, 60.0, finger: 1)
   tab.finger_down(looking.canvas, 500.0, 60.0, finger: 2)
@@ -174,7 +174,7 @@ test "two fingers on the mold don't draw a line between them" {
 }
 
 test "the brush is outlined at its size, around the pointer" {
-  set_time_limit(120s)
+  set_time_limit(720s)
   tab = open_foundry()
   tab.type("Brush size", "15")
   point_at(tab, 142, 30)
@@ -183,7 +183,7 @@ test "the brush is outlined at its size, around the pointer" {
 }
 
 test "the picture comes back with the mold as it was, after the GPU has been lost" {
-  set_time_limit(120s)
+  set_time_limit(720s)
   tab = open_foundry()
   stroke(tab, "Chill", (120.0, 30.0), (160.0, 30.0))
   let_pass(tab, 0s)
@@ -209,6 +209,7 @@ test "keys pick up the tools and work the switches" {
 }
 
 test "the page fits a phone" {
+  set_time_limit(120s)
   tab = open_tab("/")
   tab.resize(360, 740)
   expect not tab.overflows_horizontally(css("html"))

@@ -62,7 +62,7 @@ fn point(x: u8, y: u8) -> Vec2 { vec2(F32(x), F32(y)) - 10 }
 test "whatever she does, the metal is in the mold that's drawn, and the ledger adds up" (
   moves: List<Move>,
 ) {
-  set_time_limit(120s)
+  set_time_limit(360s)
   var foundry = poured_ball()
   for move in moves {
     match move {

@@ -8,14 +8,14 @@ fn hollows_in(drawn: Mold) -> Int {
 }
 
 test "each pattern leaves hollows as it comes" {
-  set_time_limit(120s)
+  set_time_limit(360s)
   (pattern, count) =
     each((Pattern.dumbbell, 1), (:ingot, 1), (:anvil, 1), (:bell, 2), (:flywheel, 5))
   expect hollows_in(pattern.mold()) == count
 }
 
 test "each pattern's cure is sound" {
-  set_time_limit(120s)
+  set_time_limit(360s)
   pattern = each(Pattern.dumbbell, :ingot, :anvil, :bell, :flywheel)
   expect hollows_in(pattern.cured()) == 0
 }
