@@ -36,7 +36,7 @@ pub fn Casting.pour(mold: Mold, seed: Int) -> Casting {
     frozen_at: List.filled(cell_count, 0),
   }
 
-  casting.feeding.watch(casting.melt, 0)
+  casting.feeding.watch(casting.melt.cells, casting.melt.pockets, 0)
   casting
 }
 
@@ -69,9 +69,17 @@ pub fn Casting.tick(edit self) {
     }
   }
 
-  @melt.freeze(due, depths)
+  @freeze(due, depths)
   for (at, before) in wet { @follow_change(at, before) }
-  @feeding.watch(@melt, @ticks)
+}
+
+// A feeder can give out partway through a tick, and a cell of the casting may then be drained dry,
+// which leaves it in none of the new pockets. So the old ones are watched first.
+fn Casting.freeze(edit self, due: Region, depths: [F64]) {
+  earlier = copy @melt.pockets
+  @melt.freeze(due, depths)
+  @feeding.watch(@melt.cells, earlier, @ticks)
+  @feeding.watch(@melt.cells, @melt.pockets, @ticks)
 }
 
 fn Casting.follow_change(edit self, at: Place, before: Cell) {

@@ -63,6 +63,22 @@ test "a pocket that's cut off ends with just the cavity that was foretold, and n
   }
 }
 
+// So much freezes at once that a cell of the casting is drained dry in the feeder's last tick.
+test "the hollow that's foretold includes what opened as the feeder gave out" {
+  var mold = Mold()
+  mold.paint(box(20, 20, 160, 32), :casting)
+  mold.paint(box(10, 10, 170, 42), :chill)
+  mold.paint(box(60, 17, 63, 20), :feeder)
+  var casting = Casting.pour(mold, 1)
+  finish(edit casting)
+  cells = casting.melt.cells
+  expect casting.hollows().map(it => it.specks)
+    == [cells.sum(it => if it.part == :casting { it.cavity } else { 0 })]
+  for place, here in cells {
+    expect here.cavity == 0 or here.part == :feeder or casting.feeding.is_cut_off[place]
+  }
+}
+
 test "a casting with no feeder is cut off from the start" {
   expect Casting.pour(block(), 1).hollows().map(it => (it.tick, it.specks)) == [(0, 24 * 24 * 480)]
 }

@@ -38,6 +38,9 @@ pub fn Cell.poured(part: Part) -> Cell {
 pub fn Cell.is_wet(self) -> Bool { @liquid > 0 }
 pub fn Cell.metal(self) -> Int { @liquid + @solid }
 
+// Each drop will leave a speck, so with no feeder this is the cell's share of its pocket's cavity.
+pub fn Cell.owed(self) -> Int { @cavity + @liquid }
+
 // Whether it has the liquid for its own share of a layer.
 pub fn Cell.can_grow(self) -> Bool { @liquid >= layer_drops - 1 }
 

@@ -118,6 +118,7 @@ fn spread(cells: Cells, from: Size, edit places: List<Place>, edit seen: Region)
   }
 }
 
+// A feeder that has run dry or frozen since the pocket was found doesn't count.
 pub fn Pocket.has_feeder(self, cells: Cells) -> Bool {
-  @places.any(at => cells[at].part == :feeder)
+  @places.any(at => cells[at].part == :feeder and cells[at].is_wet())
 }
