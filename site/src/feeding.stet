@@ -17,9 +17,9 @@ pub type Feeding {
 
 pub fn Feeding.new() -> Feeding { Feeding {} }
 
-// Records each of these pockets that has newly lost its last feeder. They may have frozen or drained
-// in part since they were found. Pockets split and never merge, so a pocket's first cell tells
-// whether it was cut off before.
+// Records each of these pockets that has newly lost its last feeder. They may have frozen or
+// drained in part since they were found. Pockets split and never merge, so a pocket's first cell
+// tells whether it was cut off before.
 pub fn Feeding.watch(edit self, cells: Cells, pockets: [Pocket], tick: Int) {
   for pocket in pockets {
     if @is_cut_off[pocket.places[0]] or pocket.has_feeder(cells) { continue }

@@ -3,7 +3,7 @@
 import ./cell { Cell, Part }
 import ./changes { has_only_frozen, has_opened, has_wet_feeder, stayed_sound_while_fed, sums_match }
 import ./grid { Place, cell_count }
-import ./pockets { Cells, Pocket, Region, are_pockets_of, is_sealed }
+import ./pockets { Cells, Pocket, Region, are_listed_once, are_pockets_of, is_sealed }
 import ./regions { are_on_one_side, kept_to_itself }
 
 pub type Melt {
@@ -15,7 +15,7 @@ pub type Melt {
   claim @poured == @cells.sum(cell => cell.solid) + @cells.sum(cell => cell.liquid)
   // The cavities add up to exactly the shrinkage, which is a speck for each drop of solid.
   claim @cells.sum(cell => cell.cavity) == @cells.sum(cell => cell.solid)
-  claim are_pockets_of(@cells, @pockets)
+  claim are_pockets_of(@cells, @pockets) and are_listed_once(@pockets)
 
 pub fn Melt.pour(parts: [Part]) -> Melt {
   require parts.size == cell_count

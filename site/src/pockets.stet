@@ -1,5 +1,6 @@
 // A pocket is all the liquid that can be reached from one wet cell, by way of other wet cells.
 import ./cell { Cell }
+import ./changes { has_wet_feeder }
 import ./grid { Place, cell_count, touch }
 
 pub type Cells = List<Cell> where it.size == cell_count
@@ -48,8 +49,22 @@ pub spec fn are_pockets_of(cells: Cells, pockets: [Pocket]) -> Bool {
     }
 }
 
+pub spec fn has_no_repeats(places: [Place]) -> Bool { places.all_distinct(at => at) }
+
+pub spec fn are_apart(one: [Place], other: [Place]) -> Bool {
+  every at in one { not other.has(at) }
+}
+
+// No cell is listed twice, whether by one pocket or by two.
+pub spec fn are_listed_once(pockets: [Pocket]) -> Bool {
+  every k, pocket in pockets {
+    has_no_repeats(pocket.places)
+      and every j in 0..k { are_apart(pocket.places, pockets[j].places) }
+  }
+}
+
 pub fn find(cells: Cells) -> List<Pocket> {
-  claim are_pockets_of(cells, result)
+  claim are_pockets_of(cells, result) and are_listed_once(result)
 
   var pockets = List<Pocket>(), seen: Region = List.filled(cell_count, false)
   for at in 0..cell_count {
@@ -57,6 +72,7 @@ pub fn find(cells: Cells) -> List<Pocket> {
       is_connected(cells, pocket.places) and is_whole(cells, pocket.places)
     }
 
+    invariant are_listed_once(pockets)
     invariant every other: Place {
       seen[other] == any pocket in pockets { pocket.places.has(other) }
     }
@@ -71,13 +87,15 @@ pub fn find(cells: Cells) -> List<Pocket> {
 fn flood(cells: Cells, start: Place, edit seen: Region) -> Pocket {
   proved require cells[start].is_wet() and not seen[start] and is_sealed(cells, seen)
   claim is_connected(cells, result.places) and is_whole(cells, result.places)
-  claim every at in result.places { cells[at].is_wet() }
+  claim every at in result.places { cells[at].is_wet() and not (old seen)[at] }
+  claim has_no_repeats(result.places)
   claim every at: Place { seen[at] == ((old seen)[at] or result.places.has(at)) }
   claim seen[start] and is_sealed(cells, seen)
 
   var places: List<Place> = [start], done = 0
   seen[start] = true
   while done < places.size {
+    invariant has_no_repeats(places)
     invariant every at in places { cells[at].is_wet() and not (old seen)[at] }
     invariant every at: Place { seen[at] == ((old seen)[at] or places.has(at)) }
     invariant every k in 0..done {
@@ -96,8 +114,9 @@ fn flood(cells: Cells, start: Place, edit seen: Region) -> Pocket {
 // Adds the wet neighbors of `places[from]` that haven't been seen.
 fn spread(cells: Cells, from: Size, edit places: List<Place>, edit seen: Region) {
   proved require from < places.size and cells[places[from]].is_wet() and seen[places[from]]
-  proved require is_connected(cells, places)
-  claim places.size >= old places.size and is_connected(cells, places)
+  proved require is_connected(cells, places) and has_no_repeats(places)
+  proved require every at in places { seen[at] }
+  claim places.size >= old places.size and is_connected(cells, places) and has_no_repeats(places)
   claim every k in 0..old places.size { places[k] == (old places)[k] }
   claim every k in old places.size..places.size {
     cells[places[k]].is_wet() and not (old seen)[places[k]] and seen[places[k]]
@@ -120,5 +139,7 @@ fn spread(cells: Cells, from: Size, edit places: List<Place>, edit seen: Region)
 
 // A feeder that has run dry or frozen since the pocket was found doesn't count.
 pub fn Pocket.has_feeder(self, cells: Cells) -> Bool {
+  claim result == has_wet_feeder(cells, @places)
+
   @places.any(at => cells[at].part == :feeder and cells[at].is_wet())
 }
