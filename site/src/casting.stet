@@ -1,6 +1,7 @@
 // One pour, from the moment that the mold is full until the last drop has frozen. The heat and the
 // grains decide where metal freezes, and the melt decides where the shrinkage goes.
 import ./cell { Cell, full_of_solid, room }
+import ./changes { has_only_frozen, has_wet_feeder }
 import ./feeding { Feeding }
 import ./grains { Grains, liquidus }
 import ./grid { Place, cell_count }
@@ -8,6 +9,7 @@ import ./heat { Heat }
 import ./melt { Melt }
 import ./mold { Mold }
 import ./pockets { Region }
+import ./regions { are_on_one_side }
 
 // The last of a cell freezes this many degrees below the first. In between, it's a mush.
 const freezing_range = 55.0
@@ -25,22 +27,54 @@ pub type Casting {
   pub readonly frozen_at: List<Int>,
   pub readonly ticks: Int = 0,
 }
+  claim @feeding.is_true_of(@melt.cells)
+  // A pocket is flagged as cut off just when it has no feeder.
+  claim every pocket in @melt.pockets {
+    every at in pocket.places {
+      @feeding.is_cut_off[at] == not has_wet_feeder(@melt.cells, pocket.places)
+    }
+  }
+  // The casting has no cavity that isn't on record.
+  claim every at: Place {
+    if @melt.cells[at].part == :casting and @melt.cells[at].cavity > 0 { @feeding.is_cut_off[at] }
+  }
 
 pub fn Casting.pour(mold: Mold, seed: Int) -> Casting {
   poured = Melt.pour(mold.parts())
-  var casting = Casting {
+  var record = Feeding()
+  proof regions.nothing_is_owed(poured.cells, record.is_cut_off)
+  record.watch(poured.cells, poured.pockets, 0)
+  proof flags_whole_pockets(record, poured)
+  Casting {
     grains: Grains(poured.cells, seed),
-    feeding: Feeding(),
+    feeding: record,
     melt: poured,
     heat: Heat(mold.materials),
     frozen_at: List.filled(cell_count, 0),
   }
-
-  casting.feeding.watch(casting.melt.cells, casting.melt.pockets, 0)
-  casting
 }
 
-pub fn Casting.is_solid(self) -> Bool { @melt.pockets.is_empty() }
+pub fn Casting.is_solid(self) -> Bool {
+  claim result == every at: Place { not @melt.cells[at].is_wet() }
+
+  @melt.pockets.is_empty()
+}
+
+// A pocket that has frozen has just the cavity that was foretold, and in the end the casting has no
+// other.
+pub proof fn ends_as_foretold(casting: Casting) {
+  spec cells = casting.melt.cells
+  claim every it in casting.feeding.starvations {
+    if (every at in it.places { not cells[at].is_wet() }) {
+      it.places.sum(at => cells[at].cavity) == it.specks
+    }
+  }
+
+  claim if casting.is_solid() {
+    cells.sum(it => if it.part == :casting { it.cavity } else { 0 })
+      == casting.feeding.starvations.sum(it => it.specks)
+  }
+}
 
 pub fn Casting.hollows(self) -> List<feeding.Starvation> {
   @feeding.starvations.filter(it => it.is_hollow())
@@ -50,9 +84,16 @@ pub fn Casting.hollows(self) -> List<feeding.Starvation> {
 pub fn Casting.fits(self, mold: Mold) -> Bool { @melt.cells.map(it => it.part) == mold.parts() }
 
 // Chills and insulation can be changed while the metal freezes.
-pub fn Casting.refit(edit self, mold: Mold) { @heat.refit(mold.materials) }
+pub fn Casting.refit(edit self, mold: Mold) {
+  claim identical(self, Casting { ..old self, heat: @heat })
+
+  @heat.refit(mold.materials)
+}
 
 pub fn Casting.tick(edit self) {
+  claim @feeding.carries_on_from(old @feeding)
+  claim @melt.poured == old @melt.poured and has_only_frozen(old @melt.cells, @melt.cells)
+
   @ticks += 1
   for _ in 0..heat_steps_per_tick { @heat.conduct() }
   @grains.grow(@melt.cells, @heat.temperatures)
@@ -76,10 +117,32 @@ pub fn Casting.tick(edit self) {
 // A feeder can give out partway through a tick, and a cell of the casting may then be drained dry,
 // which leaves it in none of the new pockets. So the old ones are watched first.
 fn Casting.freeze(edit self, due: Region, depths: [F64]) {
+  claim @feeding.carries_on_from(old @feeding)
+  claim @melt.poured == old @melt.poured and has_only_frozen(old @melt.cells, @melt.cells)
+
+  // Two pockets are never put down as one.
+  claim every k in old @feeding.starvations.size..@feeding.starvations.size {
+    @feeding.starvations[k].is_in_one_of(old @melt.pockets)
+      or @feeding.starvations[k].is_in_one_of(@melt.pockets)
+  }
+
   earlier = copy @melt.pockets
+  proof flags_whole_pockets(@feeding, @melt)
   @melt.freeze(due, depths)
+  proof feeding.stays_true(@feeding, old @melt.cells, @melt.cells)
   @feeding.watch(@melt.cells, earlier, @ticks)
+  proof flags_whole_pockets(@feeding, @melt)
   @feeding.watch(@melt.cells, @melt.pockets, @ticks)
+  proof flags_whole_pockets(@feeding, @melt)
+}
+
+proof fn flags_whole_pockets(record: Feeding, metal: Melt) {
+  require record.is_true_of(metal.cells)
+  claim every pocket in metal.pockets { are_on_one_side(pocket.places, record.is_cut_off) }
+
+  prove every pocket in metal.pockets { are_on_one_side(pocket.places, record.is_cut_off) } by {
+    regions.pocket_is_on_one_side(metal.cells, pocket.places, record.is_cut_off)
+  }
 }
 
 fn Casting.follow_change(edit self, at: Place, before: Cell) {

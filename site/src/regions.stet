@@ -2,7 +2,7 @@
 // runs.
 import ./cell { Cell }
 import ./grid { Place, cell_count }
-import ./pockets { Cells, Region, are_joined, is_connected, is_sealed, is_whole }
+import ./pockets { Cells, Region, are_joined, has_no_repeats, is_connected, is_sealed, is_whole }
 
 pub spec fn total(cells: Cells, region: Region, amount: fn(Cell) -> Int) -> Int {
   range_list(0, cells.size).sum(at => if region[at] { amount(cells[at]) } else { 0 })
@@ -102,4 +102,58 @@ pub proof fn pockets_dont_overlap(cells: Cells, one: [Place], other: [Place]) {
   // The one is a sealed region, so the other can't be partly outside it.
   pocket_is_sealed(cells, one)
   pocket_is_on_one_side(cells, other, region_of(one))
+}
+
+// The cavity that a region has, and a speck for each drop of its liquid.
+pub spec fn owed_in(cells: Cells, region: Region) -> Int {
+  metal_in(cells, region) + excess_cavity_in(cells, region)
+}
+
+// A region that gains some places gains what they owe.
+pub proof fn places_were_added(cells: Cells, before: Region, after: Region, places: [Place]) {
+  require has_no_repeats(places) and every at in places { not before[at] }
+  require every at: Place { after[at] == (before[at] or places.has(at)) }
+  claim owed_in(cells, after)
+    == owed_in(cells, before) + places.sum(at => cells[at].cavity + cells[at].liquid)
+
+  if places.last() is some(last) {
+    spec between = after.with_item_at(last, false)
+    places_were_added(cells, before, between, places[..places.size - 1])
+    place_was_added(cells, between, after, last, cell => cell.liquid + cell.solid)
+    place_was_added(cells, between, after, last, cell => cell.cavity - cell.solid)
+  } else {
+    prove before == after
+  }
+}
+
+proof fn place_was_added(
+  cells: Cells,
+  before: Region,
+  after: Region,
+  at: Place,
+  amount: fn(Cell) -> Int,
+) {
+  require after[at] and not before[at]
+  require every other: Place { other == at or after[other] == before[other] }
+  claim total(cells, after, amount) == total(cells, before, amount) + amount(cells[at])
+
+  sum_differs_at(
+    range_list(0, cell_count),
+    at,
+    k => if before[k] { amount(cells[k]) } else { 0 },
+    k => if after[k] { amount(cells[k]) } else { 0 },
+  )
+}
+
+pub proof fn owed_by_places(cells: Cells, places: [Place]) {
+  require has_no_repeats(places)
+  claim owed_in(cells, region_of(places)) == places.sum(at => cells[at].cavity + cells[at].liquid)
+
+  nothing_is_owed(cells, region_of([]))
+  places_were_added(cells, region_of([]), region_of(places), places)
+}
+
+pub proof fn nothing_is_owed(cells: Cells, region: Region) {
+  require every at: Place { not region[at] }
+  claim owed_in(cells, region) == 0
 }
