@@ -127,6 +127,12 @@ fn Pour.stage(self) -> Stage {
 // ## Looking
 
 export fn Foundry.report(self) -> Report {
+  claim if @metal is some(pour) {
+    result.is_true_of(pour.casting)
+  } else {
+    result.stage == :empty and result.marks.is_empty()
+  }
+
   plan = Report { ..Report.of_mold(@mold()), pattern: @pattern(), can_undo: @drafting.can_undo() }
   pour = @metal else return plan
   Report {

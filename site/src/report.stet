@@ -1,8 +1,10 @@
 // The figures that the page shows.
 import shading { Vec2 }
 import ./casting { Casting }
+import ./cell { room }
 import ./feeding { Starvation }
 import ./grid
+import ./melt { Melt }
 import ./mold { Mold }
 import ./patterns { Pattern }
 import ./shapes
@@ -19,8 +21,23 @@ pub data Ledger {
   casting_cavity: Int = 0,
 }
 
+pub spec fn Ledger.is_true_of(self, metal: Melt) -> Bool {
+  @poured == metal.poured
+    and @solid == metal.cells.sum(it => it.solid)
+    and @liquid == metal.cells.sum(it => it.liquid)
+    and @feeder_cavity == metal.cells.sum(it => if it.part == :feeder { it.cavity } else { 0 })
+    and @casting_cavity == metal.cells.sum(it => if it.part == :casting { it.cavity } else { 0 })
+}
+
 // A pocket that has been cut off. `top` is a place on its upper edge, in cells.
 pub data Mark { top: Vec2, specks: Int, is_frozen: Bool }
+
+// Once its pocket has frozen, a mark has the size of the cavity that's really there.
+pub spec fn Mark.is_true_of(self, hollow: Starvation, metal: Melt) -> Bool {
+  @specks == hollow.specks
+    and @is_frozen == (every at in hollow.places { metal.cells[at].liquid == 0 })
+    and (not @is_frozen or @specks == hollow.places.sum(at => metal.cells[at].cavity))
+}
 
 // The areas are in cells.
 pub data Report {
@@ -31,6 +48,22 @@ pub data Report {
   ledger: Ledger = Ledger {},
   marks: List<Mark> = [],
   can_undo: Bool = false,
+}
+
+// Nothing is marked or judged while the ladle is still pouring.
+pub spec fn Report.is_true_of(self, casting: Casting) -> Bool {
+  @ledger.is_true_of(casting.melt) and match @stage {
+    :empty => false
+    :filling => @marks.is_empty()
+    :freezing => not casting.is_solid() and are_marks_of(@marks, casting)
+    :solid => casting.is_solid() and are_marks_of(@marks, casting)
+  }
+}
+
+// There's one for each pocket that will leave half a square millimeter or more.
+pub spec fn are_marks_of(shown: [Mark], casting: Casting) -> Bool {
+  large = casting.feeding.starvations.filter(it => it.specks >= room / 2)
+  shown.size == large.size and every k, mark in shown { mark.is_true_of(large[k], casting.melt) }
 }
 
 pub fn Report.of_mold(mold: Mold) -> Report {
@@ -48,6 +81,7 @@ pub fn Report.yield_percent(self) -> Int {
 pub fn Ledger.of(casting: Casting) -> Ledger {
   claim result.poured == result.solid + result.liquid
   claim result.feeder_cavity + result.casting_cavity == result.solid
+  claim result.is_true_of(casting.melt)
 
   cells = casting.melt.cells
   Ledger {
@@ -60,11 +94,18 @@ pub fn Ledger.of(casting: Casting) -> Ledger {
 }
 
 pub fn marks(casting: Casting) -> List<Mark> {
-  casting.hollows().map(hollow => Mark {
-    top: top_of(hollow, casting),
-    specks: hollow.specks,
-    is_frozen: not hollow.places.any(at => casting.melt.cells[at].is_wet()),
-  })
+  claim are_marks_of(result, casting)
+
+  hollows = casting.hollows()
+  var found = List<Mark>()
+  for hollow in hollows {
+    invariant every k, mark in found { mark.is_true_of(hollows[k], casting.melt) }
+
+    is_frozen = not hollow.places.any(at => casting.melt.cells[at].is_wet())
+    found.push(Mark { top: top_of(hollow, casting), specks: hollow.specks, is_frozen })
+  }
+
+  found
 }
 
 // The top of the most open part of the pocket's cavity, or of the pocket itself if it has none yet.

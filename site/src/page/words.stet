@@ -1,4 +1,5 @@
 // What the page says.
+import ../casting { Casting }
 import ../cell
 import ../drafting { Tool }
 import ../patterns { Pattern }
@@ -47,6 +48,42 @@ pub fn verdict(latest: Report) -> Verdict {
     :freezing => while_freezing(latest)
     :solid => inspection(latest)
   }
+}
+
+// What she's told, set beside the metal itself.
+pub proof fn verdict_is_deserved(latest: Report, casting: Casting) {
+  require latest.is_true_of(casting)
+
+  spec cells = casting.melt.cells
+  spec said = verdict(latest)
+
+  // A solid casting is scrapped just when some pocket has left half a square millimeter or more.
+  claim if latest.stage == :solid {
+    if (any it in casting.feeding.starvations {
+      it.places.sum(at => cells[at].cavity) * 2 >= cell.room
+    }) {
+      said.tone == :bad and said.headline.starts_with("Scrap")
+    } else {
+      said.tone == :good and said.headline.starts_with("Sound")
+    }
+  }
+
+  // While it freezes, she's warned just when such a pocket has been cut off.
+  claim if latest.stage == :freezing {
+    (said.tone == :bad) == any it in casting.feeding.starvations { it.specks * 2 >= cell.room }
+  }
+
+  // Whatever the record says, no casting passes that's still wet, or has a cell that's half empty.
+  claim if said.tone == :good {
+    every here in cells {
+      here.liquid == 0 and (here.part != :casting or here.cavity * 2 < cell.room)
+    }
+  }
+
+  // It's called plain "Sound" just when it's solid, and has no cavity at all.
+  claim (said.headline == "Sound")
+    == (latest.stage == :solid
+      and every here in cells { here.part != :casting or here.cavity == 0 })
 }
 
 fn advice(latest: Report) -> Str {
