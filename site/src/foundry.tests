@@ -1,6 +1,8 @@
 import shading { vec2 }
 import ./cell { room }
 import ./drafting { Tool }
+import ./page/words
+import ./shapes { box }
 
 fn dab(edit foundry: Foundry, tool: Tool, x: F32, y: F32, radius: F32 = 10) {
   foundry.obey(:press(vec2(x, y), Brush { tool, radius }))
@@ -32,6 +34,48 @@ test "a pour is reported from the first liquid to the last hollow" {
   expect end.stage == :solid and end.ledger.solid == 316 * 480
   expect (end.ledger.casting_cavity, end.ledger.feeder_cavity) == (316 * room / 16, 0)
   expect end.marks is [mark] and mark.is_frozen and (mark.top - vec2(50, 44)).length() < 5
+}
+
+// Separate strips with no feeder, each one cell high. Eight cells shrink by just half of one.
+fn poured_strips(lengths: [F32]) -> Foundry {
+  var mold = Mold()
+  for k, length in lengths {
+    mold.paint(box(20, 20 + 10 * F32(k), 20 + length, 21 + 10 * F32(k)), :casting)
+  }
+
+  var foundry = open(:blank)
+  foundry.load(:blank, mold)
+  foundry.obey(:pour(1))
+  run_for(edit foundry, filling_steps)
+  foundry
+}
+
+// The verdict, and the size of each label in specks.
+fn judged(foundry: Foundry) -> (Text, List<Int>) {
+  latest = foundry.report()
+  (words.verdict(latest).headline, latest.marks.map(it => it.specks))
+}
+
+test "half a square millimeter is labeled and scraps the casting, and less doesn't" {
+  var under = poured_strips([7]), exact = poured_strips([8])
+  expect judged(under) == ("Fed so far", []) and judged(exact) == ("1 pocket cut off", [3840])
+
+  run_for(edit under, 200)
+  run_for(edit exact, 200)
+  expect judged(under) == ("Sound, but for pinholes", [])
+  expect judged(exact) == ("Scrap, with 1 hollow", [3840])
+  expect under.report().ledger.casting_cavity == 3360
+}
+
+test "pinholes don't add up to a hollow, but the ledger counts them all" {
+  var pinholes = poured_strips([7, 7, 7]), mixed = poured_strips([7, 9, 7])
+  run_for(edit pinholes, 200)
+  run_for(edit mixed, 200)
+  expect judged(pinholes) == ("Sound, but for pinholes", [])
+  expect judged(mixed) == ("Scrap, with 1 hollow", [4320])
+  expect pinholes.report().ledger.casting_cavity == 21 * 480
+  expect mixed.report().ledger.casting_cavity == 23 * 480
+  expect mixed.report().marks[0].top.y == 30.5
 }
 
 test "a chill that's placed during the freeze hastens it" {
