@@ -34,7 +34,7 @@ It has been run only on Chromium's software GPU, so its frame rate on a real one
 
 ## Where the brief was silent
 - A pocket that will leave less than half a square millimeter is a pinhole. It's counted in the ledger, but gets no label and doesn't scrap the casting.
-- A feeder feeds from any height, as one that's open to the air can. It drains from the top, though, so one that hangs below the casting soon cuts itself off.
+- A feeder feeds from any height, as one that's open to the air can. It drains from the top, though, so one that hangs below the casting empties at the joint and cuts itself off, the sooner the narrower that joint is. Under a 24 mm block, which shrinks by 36 mm², a feeder 8 mm wide leaves 28 mm² hollow, and one as wide as the block leaves only 1.1. Under a 12 mm block, that same feeder leaves only pinholes.
 - The mold is full from the first moment, even in parts that don't touch. The ladle is only for show.
 - The numbers for heat are chosen to make a lesson of half a minute, and aren't a real alloy's. Time speeds up as a pour goes on.
 

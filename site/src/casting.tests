@@ -1,4 +1,6 @@
+import shading { vec2 }
 import ./cell { room }
+import ./report { Ledger }
 import ./shapes { box }
 import ./sketch { at }
 
@@ -90,4 +92,43 @@ test "a feeder below the casting drains away from it, and leaves it hollow" {
   var casting = Casting.pour(mold, 1)
   while casting.hollows().is_empty() and not casting.is_solid() { casting.tick() }
   expect casting.hollows().size > 0 and casting.melt.cells[at(32, 60)].solid == 0
+}
+
+type Side = above | below
+
+// A square block, and a sleeved feeder that meets it along a joint of this width. It's poured, and
+// left until the block is solid.
+fn fed_from(side: Side, block_width: F32, joint_width: F32) -> Casting {
+  (face, outward): (F32, F32) = if side == :above { (50, -1) } else { (50 + block_width, 1) }
+  middle = vec2(32, face + outward * 18)
+  var mold = Mold()
+  mold.paint(box(32 - block_width / 2, 50, 32 + block_width / 2, 50 + block_width), :casting)
+  mold.paint(:block(middle, vec2(joint_width / 2, 18)), :feeder)
+  mold.paint(:block(middle + vec2(0, outward * 2.5), vec2(20, 20.5)), :insulation)
+
+  var casting = Casting.pour(mold, 1)
+  while casting.melt.cells.any(it => it.part == :casting and it.is_wet()) { casting.tick() }
+  casting
+}
+
+fn hollow_mm(casting: Casting) -> F64 { F64(Ledger.of(casting).casting_cavity) / room }
+
+// The block shrinks by 36 mm² in all.
+test "a feeder that keeps a block sound from above fails it from below, the sooner the narrower" {
+  set_time_limit(120s)
+  (joint_width, least, most): (F32, F64, F64) =
+    each((8, 27.0, 28.0), (16, 3.5, 4.0), (24, 1.0, 1.2))
+  expect hollow_mm(fed_from(:above, 24, joint_width)) == 0.0
+
+  hanging = fed_from(:below, 24, joint_width)
+  expect hanging.hollows().size == 1 and least < hollow_mm(hanging) < most
+
+  // The joint has drained and not frozen, and there's still liquid under it.
+  expect hanging.melt.cells[at(32, 74)].cavity > room / 2
+  expect hanging.melt.cells[at(32, 90)].is_wet()
+}
+
+test "a feeder below a small block leaves only pinholes, if the joint is wide" {
+  hanging = fed_from(:below, 12, 24)
+  expect hanging.hollows().is_empty() and hollow_mm(hanging) < 0.05
 }
