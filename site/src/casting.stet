@@ -91,17 +91,37 @@ pub fn Casting.refit(edit self, mold: Mold) {
 }
 
 pub fn Casting.tick(edit self) {
+  claim terminates
   claim @feeding.carries_on_from(old @feeding)
   claim @melt.poured == old @melt.poured and has_only_frozen(old @melt.cells, @melt.cells)
 
   @ticks += 1
   for _ in 0..heat_steps_per_tick { @heat.conduct() }
   @grains.grow(@melt.cells, @heat.temperatures)
+  @solidify()
+}
+
+// Freezes a layer wherever a grain has reached liquid that's cold enough.
+fn Casting.solidify(edit self) {
+  claim @feeding.carries_on_from(old @feeding)
+  claim @melt.poured == old @melt.poured and has_only_frozen(old @melt.cells, @melt.cells)
+
+  // Whatever the grains have done, cold liquid never lingers. So a pour ends if the mold cools.
+  claim every at: Place {
+    if (old @melt.cells)[at].is_wet() and is_cold(old @heat, at) {
+      @melt.cells[at].liquid < (old @melt.cells)[at].liquid
+    }
+  }
 
   var due: Region = List.filled(cell_count, false), depths = List.filled(cell_count, 0.0)
   var wet = List<(Place, Cell)>()
-  for pocket in @melt.pockets {
-    for at in pocket.places {
+  for k, pocket in @melt.pockets {
+    invariant every j in 0..k { are_due_if_cold(@melt.pockets[j].places, due, @heat) }
+
+    for n, at in pocket.places {
+      invariant every j in 0..k { are_due_if_cold(@melt.pockets[j].places, due, @heat) }
+      invariant are_due_if_cold(pocket.places[..n], due, @heat)
+
       (here, temperature) = (@melt.cells[at], @heat.temperatures[at])
       @grains.nucleate(at, temperature)
       depths[at] = depth(at, here, temperature)
@@ -114,11 +134,24 @@ pub fn Casting.tick(edit self) {
   for (at, before) in wet { @follow_change(at, before) }
 }
 
+// This is cold enough for any cell to start a grain, and to freeze to the last drop.
+spec fn is_cold(heat: Heat, at: Place) -> Bool { heat.temperatures[at] <= 890.0 }
+
+spec fn are_due_if_cold(places: [Place], due: Region, heat: Heat) -> Bool {
+  every at in places { due[at] or not is_cold(heat, at) }
+}
+
 // A feeder can give out partway through a tick, and a cell of the casting may then be drained dry,
 // which leaves it in none of the new pockets. So the old ones are watched first.
 fn Casting.freeze(edit self, due: Region, depths: [F64]) {
   claim @feeding.carries_on_from(old @feeding)
   claim @melt.poured == old @melt.poured and has_only_frozen(old @melt.cells, @melt.cells)
+
+  claim every at: Place {
+    if due[at] and (old @melt.cells)[at].is_wet() {
+      @melt.cells[at].liquid < (old @melt.cells)[at].liquid
+    }
+  }
 
   // Two pockets are never put down as one.
   claim every k in old @feeding.starvations.size..@feeding.starvations.size {
@@ -154,7 +187,11 @@ fn Casting.follow_change(edit self, at: Place, before: Cell) {
 
 fn solid_share(here: Cell) -> F64 { F64(here.solid) / F64(here.metal()) }
 
-fn freezing_point(here: Cell) -> F64 { liquidus - freezing_range * solid_share(here) }
+fn freezing_point(here: Cell) -> F64 {
+  claim if here.is_wet() { result >= 984.0 }
+
+  liquidus - freezing_range * solid_share(here)
+}
 
 // High liquid drains first. But a mush holds on to its liquid as a sponge does, and so counts as
 // deeper than it is. The hottest goes a little sooner, which dishes the surface.

@@ -22,6 +22,14 @@ fn poured_ball() -> Foundry {
   foundry
 }
 
+fn poured_into(mold: Mold) -> Foundry {
+  var foundry = open(:blank)
+  foundry.load(:blank, mold)
+  foundry.obey(:pour(1))
+  run_for(edit foundry, filling_steps)
+  foundry
+}
+
 test "a pour is reported from the first liquid to the last hollow" {
   var foundry = poured_ball()
   start = foundry.report()
@@ -43,11 +51,7 @@ fn poured_strips(lengths: [F32]) -> Foundry {
     mold.paint(box(20, 20 + 10 * F32(k), 20 + length, 21 + 10 * F32(k)), :casting)
   }
 
-  var foundry = open(:blank)
-  foundry.load(:blank, mold)
-  foundry.obey(:pour(1))
-  run_for(edit foundry, filling_steps)
-  foundry
+  poured_into(mold)
 }
 
 // The verdict, and the size of each label in specks.
@@ -139,4 +143,121 @@ test "undoing the choice of a pattern brings back the one before, by name too" {
   foundry.obey(:undo)
   foundry.obey(:undo)
   expect foundry.report().pattern == :bell and foundry.mold() == Pattern.bell.mold()
+}
+
+// ## Every pour ends
+
+// Strokes are kept to the grid's top left corner, so that they often meet each other and the rim.
+type Near = Int where -4 <= it <= 36
+type Radius = Int where 2 <= it <= 8
+data Line { tool: Tool, from: (Near, Near), to: (Near, Near), radius: Radius }
+type Drawing = List<Line> where it.size <= 6
+
+type Rigging = insulate | chill | erase
+data Meddling { after_steps: u8, rigging: Rigging, from: (Near, Near), to: (Near, Near) }
+type Meddlings = List<Meddling> where it.size <= 6
+
+fn draw(edit foundry: Foundry, line: Line) {
+  brush = Brush { tool: line.tool, radius: F32(line.radius) }
+  foundry.obey(:press(vec2(F32(line.from.0), F32(line.from.1)), brush))
+  foundry.obey(:drag(vec2(F32(line.to.0), F32(line.to.1))))
+  foundry.obey(:release)
+}
+
+table tool_for(rigging: Rigging) -> Tool {
+  :insulate => :insulation
+  :chill    => :chill
+  :erase    => :eraser
+}
+
+// The pour is solid within `seconds` at the usual speed, and each label stands on a cavity.
+fn expect_end(edit foundry: Foundry, seconds: Int) {
+  var steps = 0
+  while foundry.metal is some(pour) and pour.stage() != :solid and steps < 60 * seconds {
+    foundry.step()
+    steps += 1
+  }
+
+  end = foundry.report()
+  expect end.stage == :solid and end.ledger.liquid == 0
+  expect end.ledger.solid == (end.casting_area + end.feeder_area) * 480
+  pour = foundry.metal else panic("a solid casting is still in its mold")
+  expect pour.casting.heat.temperatures.all(it => 19.9 < it < 1130.0)
+  for k, hollow in pour.casting.hollows() {
+    under = shapes.place_at(end.marks[k].top) else panic("a label is outside the grid")
+    expect hollow.places.has(under) and pour.casting.melt.cells[under].cavity > 0
+  }
+}
+
+test "any mold that she draws freezes solid, however she changes the rigging meanwhile" (
+  casting: Line,
+  drawing: Drawing,
+  meddlings: Meddlings,
+  seed: u32,
+) {
+  set_time_limit(360s)
+  var foundry = open(:blank)
+  draw(edit foundry, Line { ..casting, tool: :casting })
+  for line in drawing { draw(edit foundry, line) }
+  foundry.obey(:pour(seed))
+  for it in meddlings {
+    run_for(edit foundry, it.after_steps)
+    draw(edit foundry, Line { tool: tool_for(it.rigging), from: it.from, to: it.to, radius: 6 })
+
+    // She has rubbed out some metal, or the pour was already over.
+    if foundry.metal is none { foundry.obey(:pour(seed)) }
+  }
+
+  expect_end(edit foundry, 60)
+}
+
+type Oddity = lone_cell | checkerboard | comb | cage
+
+// Whether a cell of a 24 mm square is metal, in shapes where grains are slow to start or to spread.
+fn is_metal(oddity: Oddity, x: Int, y: Int) -> Bool {
+  match oddity {
+    :lone_cell => x == 0 and y == 0
+    :checkerboard => (x + y) % 2 == 0
+    :comb => x % 2 == 0 or y == 0
+    :cage => x % 2 == 0 or y % 2 == 0
+  }
+}
+
+test "metal that's a single cell thick freezes solid, even deep in insulation" {
+  set_time_limit(120s)
+  oddity = each(Oddity.lone_cell, :checkerboard, :comb, :cage)
+  var mold = Mold()
+  mold.paint(box(20, 20, 84, 84), :insulation)
+  for y in 0..24 {
+    for x in 0..24 {
+      if not is_metal(oddity, x, y) { continue }
+      cell = box(F32(40 + x), F32(40 + y), F32(41 + x), F32(41 + y))
+      mold.paint(cell, if y < 8 and x > 0 { :feeder } else { :casting })
+    }
+  }
+
+  var foundry = poured_into(mold)
+  expect_end(edit foundry, 60)
+}
+
+test "a pour ends though its rigging is swapped at every step" {
+  set_time_limit(120s)
+  var foundry = poured_ball()
+  for k in 0..200 {
+    dab(edit foundry, tool_for(Rigging.all[k % 3]), 50, 65, radius: 20)
+    foundry.step()
+    if foundry.report().stage != :freezing { break }
+  }
+
+  expect_end(edit foundry, 60)
+}
+
+test "insulation that's packed around a freezing ball delays its end, but doesn't prevent it" {
+  var plain = poured_ball(), wrapped = poured_ball()
+  run_for(edit wrapped, 50)
+  dab(edit wrapped, :insulation, 50, 50, radius: 20)
+  run_for(edit plain, 700)
+  run_for(edit wrapped, 650)
+  expect plain.report().stage == :solid and wrapped.report().stage == :freezing
+  expect_end(edit wrapped, 60)
 }

@@ -14,6 +14,9 @@ pub const liquidus = 1040.0
 const speed_at_one_degree = 0.00015
 const top_speed = 0.3
 
+// With this much undercooling, a grain starts even in clean liquid that's far from any wall.
+const highest_barrier = 150.0
+
 // `axis` is the direction of `angle`, and `origin` is where the grain began.
 pub data Grain { angle: F32, axis: Vec2, origin: Vec2 }
 
@@ -28,6 +31,7 @@ pub type Grains {
   barriers: List<F64>,
   seed: Int,
 }
+  claim @owners.size == cell_count and every it in @barriers { it <= highest_barrier }
 
 pub fn Grains.new(cells: Cells, seed: Int) -> Grains {
   barriers = List.filled_by(cell_count, at => barrier(cells, at, dice(seed, at, 0)))
@@ -40,13 +44,17 @@ fn dice(seed: Int, at: Place, throw: Int) -> F32 { random((seed * 2 + throw) * c
 // Grains start easily on a wall, and now and then on a speck of dirt in the open liquid. Any cell
 // will start one if it's cold enough, so no liquid is left for ever.
 fn barrier(cells: Cells, at: Place, luck: F32) -> F64 {
+  claim result <= highest_barrier
+
   is_on_wall = grid.neighbors(at).any(near => cells[near].part == :outside)
   if is_on_wall and luck < 0.6 { return 1.0 + F64(luck) * 3.0 }
-  if luck < 0.02 { 9.0 + F64(luck) * 300.0 } else { 150.0 }
+  if luck < 0.02 { 9.0 + F64(luck) * 300.0 } else { highest_barrier }
 }
 
 // Starts a grain in this wet cell, if it has none and is cold enough.
 pub fn Grains.nucleate(edit self, at: Place, temperature: F64) {
+  claim if temperature <= liquidus - highest_barrier { @owners[at] is not none }
+
   if liquidus - temperature < @barriers[at] or @owners[at] is not none { return }
   center = shapes.center_of(at)
   @owners[at] = @all.size

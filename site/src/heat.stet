@@ -29,9 +29,12 @@ pub type Heat {
   lightness: List<F64>,
   loss: List<F64>,
 }
+  claim @temperatures.size == cell_count and @spare.size == cell_count
 
 // The mold just after it has been filled.
 pub fn Heat.new(materials: [Material]) -> Heat {
+  require materials.size == cell_count
+
   temperatures =
     materials.map(it => if it.part == :outside { room_temperature } else { pouring_temperature })
   zeros = List.filled(cell_count, 0.0)

@@ -104,6 +104,9 @@ fn flood(cells: Cells, start: Place, edit seen: Region) -> Pocket {
       }
     }
 
+    decreases cell_count - done
+
+    proof pigeonhole_in_range(places, at => at, 0, cell_count)
     spread(cells, done, edit places, edit seen)
     done += 1
   }
