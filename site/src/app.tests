@@ -139,6 +139,20 @@ test "Pause stops the freezing" {
   expect figures(tab) != before
 }
 
+// How much has frozen at a given moment depends on the grains.
+test "each pour of the same mold has different grains" {
+  set_time_limit(720s)
+  tab = open_foundry()
+  var solids = Set<Text>()
+  for _ in 0..3 {
+    tab.click("Pour again")
+    wait(3s)
+    solids.add(figures(tab)[1])
+  }
+
+  expect solids.size == 3 and not solids.has("0")
+}
+
 test "each tool leaves its own material where it's dragged, and Undo takes that back" {
   set_time_limit(720s)
   tab = open_foundry()

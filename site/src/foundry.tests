@@ -82,6 +82,20 @@ test "pinholes don't add up to a hollow, but the ledger counts them all" {
   expect mixed.report().marks[0].top.y == 30.5
 }
 
+fn grain_angles(seed: u32) -> List<F32> {
+  var foundry = poured_ball()
+  foundry.obey(:pour(seed))
+  run_for(edit foundry, filling_steps + 100)
+  pour = foundry.metal else panic("it has just been poured")
+  pour.casting.grains.all.map(it => it.angle)
+}
+
+test "a pour's seed picks its grains" {
+  first = grain_angles(7)
+  expect first.size > 10 and grain_angles(7) == first
+  expect not grain_angles(each(8, 999_999)).any(angle => first.has(angle))
+}
+
 test "a chill that's placed during the freeze hastens it" {
   var plain = poured_ball(), chilled = poured_ball()
   dab(edit chilled, :chill, 50, 60)

@@ -1,23 +1,43 @@
 import ./casting { Casting }
+import ./cell { room }
 import ./melt { Melt }
+import ./report { Ledger }
 
-fn hollows_in(drawn: Mold) -> Int {
-  var poured = Casting.pour(drawn, 1)
-  while not poured.is_solid() { poured.tick() }
-  poured.hollows().size
+// The page's seeds run from 0 to 999,999. slow/pours.stet tries many more of them.
+fn solid(drawn: Mold, seed: Int) -> Casting {
+  var poured = Casting.pour(drawn, seed)
+  while not poured.is_solid() and poured.ticks < 8000 { poured.tick() }
+  expect poured.is_solid()
+  poured
 }
 
-test "each pattern leaves hollows as it comes" {
-  set_time_limit(360s)
-  (pattern, count) =
-    each((Pattern.dumbbell, 1), (:ingot, 1), (:anvil, 1), (:bell, 2), (:flywheel, 5))
-  expect hollows_in(pattern.mold()) == count
+fn cavity_mm(poured: Casting) -> F64 { F64(Ledger.of(poured).casting_cavity) / room }
+
+test "each pattern leaves hollows as it comes, of about the same size whatever its grains" {
+  set_time_limit(720s)
+  (pattern, count, size) = each(
+    (Pattern.dumbbell, 1, 113.0),
+    (:ingot, 1, 29.5),
+    (:anvil, 1, 33.3),
+    (:bell, 2, 18.5),
+    (:flywheel, 5, 70.3),
+  )
+  poured = solid(pattern.mold(), each(1, 3008, 999_999))
+  expect poured.hollows().size == count and (cavity_mm(poured) - size).abs() < 1.0
 }
 
-test "each pattern's cure is sound" {
-  set_time_limit(360s)
+test "each pattern's cure is sound whatever its grains, and would be with its pinholes put together" {
+  set_time_limit(720s)
   pattern = each(Pattern.dumbbell, :ingot, :anvil, :bell, :flywheel)
-  expect hollows_in(pattern.cured()) == 0
+  poured = solid(pattern.cured(), each(1, 3008, 999_999))
+  expect poured.hollows().is_empty() and cavity_mm(poured) < 0.5
+}
+
+// With these grains, two of the rim's hot spots are still joined when they lose the feeder.
+test "a pocket that splits after it's been cut off is still one hollow" {
+  set_time_limit(120s)
+  sizes = solid(Pattern.flywheel.mold(), 5).hollows().map(it => (it.specks + room / 2) / room)
+  expect sizes == [54, 8, 4, 4]
 }
 
 test "a cure changes the rigging, and not the casting" {
