@@ -27,6 +27,7 @@ pub type Casting {
   pub readonly frozen_at: List<Int>,
   pub readonly ticks: Int = 0,
 }
+  // Each pocket on record is sealed off, and owes just the cavity that was foretold.
   claim @feeding.is_true_of(@melt.cells)
   // A pocket is flagged as cut off just when it has no feeder.
   claim every pocket in @melt.pockets {
@@ -42,7 +43,6 @@ pub type Casting {
 pub fn Casting.pour(mold: Mold, seed: Int) -> Casting {
   poured = Melt.pour(mold.parts())
   var record = Feeding()
-  proof regions.nothing_is_owed(poured.cells, record.is_cut_off)
   record.watch(poured.cells, poured.pockets, 0)
   proof flags_whole_pockets(record, poured)
   Casting {
@@ -116,8 +116,6 @@ fn Casting.solidify(edit self) {
   var due: Region = List.filled(cell_count, false), depths = List.filled(cell_count, 0.0)
   var wet = List<(Place, Cell)>()
   for k, pocket in @melt.pockets {
-    invariant every j in 0..k { are_due_if_cold(@melt.pockets[j].places, due, @heat) }
-
     for n, at in pocket.places {
       invariant every j in 0..k { are_due_if_cold(@melt.pockets[j].places, due, @heat) }
       invariant are_due_if_cold(pocket.places[..n], due, @heat)
@@ -169,6 +167,7 @@ fn Casting.freeze(edit self, due: Region, depths: [F64]) {
   proof flags_whole_pockets(@feeding, @melt)
 }
 
+// No pocket is only partly flagged as cut off.
 proof fn flags_whole_pockets(record: Feeding, metal: Melt) {
   require record.is_true_of(metal.cells)
   claim every pocket in metal.pockets { are_on_one_side(pocket.places, record.is_cut_off) }

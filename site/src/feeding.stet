@@ -135,6 +135,7 @@ pub proof fn stays_true(record: Feeding, before: Cells, after: Cells) {
 
   claim record.is_true_of(after)
 
+  // Each starvation is a sealed region, so it owes as much afterward as it did before.
   prove every it in record.starvations { it.is_true_of(after) } by {
     regions.pocket_is_sealed(before, it.places)
     regions.owed_by_places(before, it.places)

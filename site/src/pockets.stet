@@ -72,7 +72,6 @@ pub fn find(cells: Cells) -> List<Pocket> {
       is_connected(cells, pocket.places) and is_whole(cells, pocket.places)
     }
 
-    invariant are_listed_once(pockets)
     invariant every other: Place {
       seen[other] == any pocket in pockets { pocket.places.has(other) }
     }
@@ -95,7 +94,6 @@ fn flood(cells: Cells, start: Place, edit seen: Region) -> Pocket {
   var places: List<Place> = [start], done = 0
   seen[start] = true
   while done < places.size {
-    invariant has_no_repeats(places)
     invariant every at in places { cells[at].is_wet() and not (old seen)[at] }
     invariant every at: Place { seen[at] == ((old seen)[at] or places.has(at)) }
     invariant every k in 0..done {
