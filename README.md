@@ -2,9 +2,10 @@
 
 Metal shrinks as it freezes, so a casting has to freeze toward a feeder, which is a reservoir of spare liquid. This is a cross section of a sand mold, drawn in the browser by WebGPU. Grains grow in from the walls and crowd each other out, and motes stream along the paths that feed them. Liquid that's cut off turns crimson, and a hollow opens in it. When all is solid the section is etched, and its grains shimmer under a lamp that follows the pointer.
 
-    stet run    # serves it at http://127.0.0.1:8080
-    stet prove  # proves the rules
-    stet test   # runs the tests, some of them in Chromium
+    stet run                  # serves it at http://127.0.0.1:8080
+    stet prove                # proves the rules
+    stet test                 # runs the tests, some of them in Chromium
+    stet run slow/pours.stet  # pours the largest molds and many sets of grains, in six minutes
 
 ## What you can do
 - Draw a casting, or start from one of five patterns, each of which comes out hollow as it's rigged. **Show a cure** gives one answer. A sound casting is scored by its share of the mold, so try for a smaller feeder.
@@ -15,36 +16,57 @@ Metal shrinks as it freezes, so a casting has to freeze toward a feeder, which i
 ## The rules
 The mold is 192 by 144 cells, each a millimeter square. Metal is counted in whole drops, and a drop loses a sixteenth of its size as it freezes. A *pocket* is a body of liquid whose cells share sides.
 
-These are **proved**, for any mold and any order of freezing, in melt.stet and pockets.stet:
+### Proved
+These hold for any mold, any grains and any change to the rigging.
+
+Of the metal, in melt.stet and pockets.stet:
 - Metal poured always equals solid plus liquid, and the cavities always add up to exactly the shrinkage.
-- The melt's pockets are just the connected bodies of liquid. None is missed, split in two or joined to another.
+- The melt's pockets are just the connected bodies of liquid. None is missed, split in two, joined to another or listed twice.
 - Metal moves only along a continuous liquid path. Take any set of cells with no such path across its border, such as a pocket that's cut off. It neither gains nor loses metal, its cavities grow by exactly its own shrinkage, and it's never joined to other liquid again. Paths are judged at the start of each tick.
 - No cavity opens in a sound cell of the casting while its pocket still has liquid in a feeder.
 - A wet cell that's due to freeze gains solid, unless it's drained dry first, and no other cell does.
 
-It's also proved that the ledger's counts add up before they're rounded for the page, and that painting a chill or insulation never changes where the metal goes.
+Of the record of what's been cut off, in feeding.stet and casting.stet:
+- After each tick, a pocket is flagged as cut off just when it has no feeder. Two pockets are never put down as one.
+- The cavity that's foretold for a pocket is never revised, and is exactly what it has once it's frozen.
+- The casting has no other cavity. When it's solid, its cavities add up to what was foretold.
 
-These are **only tested**:
+Of what she's told, in report.stet, foundry.stet and page/words.stet:
+- Each figure in the ledger is the true count from the cells, so they add up before they're rounded for the page.
+- Once the mold has filled, there's one label for each cut-off pocket that will leave half a square millimeter or more, and for no other. It has that pocket's size, and knows whether it has frozen.
+- A solid casting is "Scrap" just when some pocket has left that much, and is plain "Sound" just when it has no cavity at all. None passes while any metal is liquid, or with a cell that's half empty.
+
+Of the end of a pour, in casting.stet:
+- A tick never runs for ever, and no cell ever gains liquid. Whatever the grains have done, a wet cell loses some in each tick that finds it at 890 °C or below. So a pour ends if its mold cools, and **the cooling is only tested**.
+
+It's also proved that painting a chill or insulation never changes where the metal goes.
+
+The proofs stop at the report and the verdict's headline, before any view or shader. They don't rule out a panic: indexes, sums and the sizes of lists are **checked at run time** wherever the compiler couldn't prove them safe.
+
+### Only tested
 - How heat flows and grains grow, and so which cells are due to freeze, and which of a pocket's liquid drains first.
-- That the page notices when a pocket is cut off, and that the hollow that it foretells is the one that opens.
-- That each pattern leaves hollows and each cure doesn't, for one set of grains. Every pour has different ones.
-- The tools, the page's text and the picture. Tests look in it for each material, the stream and its sparks, fed and starved liquid, motes, dendrites, etched grains and their shimmer, cavities, dye and the map. A cavity is drawn with ragged walls, so its size on the screen is only roughly its true one.
+- That a pour does end. The tests pour generated drawings about 50 mm across while changing their rigging, and metal that's one cell thick. slow/pours.stet pours blocks that nearly fill the grid, deep in insulation, which take up to about two minutes at the page's usual speed.
+- That each pour has different grains, and that each pattern leaves hollows and each cure doesn't. The tests try three sets of grains for each, and slow/pours.stet another 24 on each run. The closest is the flywheel's cure, whose pinholes come to about 0.4 mm² in all.
+- That the metal that's judged is in the mold that's drawn, and that a label stands on its own cavity.
+- The tools, the rest of the page's text, and the picture. Tests look in it for each material, the stream and its sparks, fed and starved liquid, motes, dendrites, etched grains and their shimmer, cavities, dye and the map. A cavity is drawn with ragged walls, so its size on the screen is only roughly its true one.
 
 It has been run only on Chromium's software GPU, so its frame rate on a real one hasn't been measured.
 
 ## Where the brief was silent
-- A pocket that will leave less than half a square millimeter is a pinhole. It's counted in the ledger, but gets no label and doesn't scrap the casting.
+- A pocket that will leave less than half a square millimeter is a pinhole. It's counted in the ledger, but gets no label, leaves the verdict at "Fed so far", and doesn't scrap the casting, however many there are.
+- A pocket is judged as it was when it lost its last feeder. If it splits after that, it's still one hollow with one label. So the flywheel now and then counts four hollows and not five.
 - A feeder feeds from any height, as one that's open to the air can. It drains from the top, though, so one that hangs below the casting empties at the joint and cuts itself off, the sooner the narrower that joint is. Under a 24 mm block, which shrinks by 36 mm², a feeder 8 mm wide leaves 28 mm² hollow, and one as wide as the block leaves only 1.1. Under a 12 mm block, that same feeder leaves only pinholes.
 - The mold is full from the first moment, even in parts that don't touch. The ladle is only for show.
 - The numbers for heat are chosen to make a lesson of half a minute, and aren't a real alloy's. Time speeds up as a pour goes on.
 
 ## The code
-It's all in site/src.
+It's all in site/src, but for the slow check.
 
 | | |
 |-|-|
 | cell, pockets, melt | The rules, in whole numbers. changes and regions have the terms and lemmas for their proofs |
 | heat, grains, feeding, casting | One pour: where it freezes, and what has been cut off |
+| report | The ledger and the labels, and what it means for them to be true |
 | grid, shapes, mold, drafting, patterns | The mold, and drawing on it |
 | foundry | Ties those together, and runs as Wasm. It gives the page a report, and samples, currents and a ladle to draw |
 | draw/ | The shaders. Start with scene |
