@@ -92,6 +92,7 @@ pub fn Casting.refit(edit self, mold: Mold) {
 
 pub fn Casting.tick(edit self) {
   claim terminates
+  claim Casting.solidify.calls.size == 1
   claim @feeding.carries_on_from(old @feeding)
   claim @melt.poured == old @melt.poured and has_only_frozen(old @melt.cells, @melt.cells)
 

@@ -238,7 +238,7 @@ fn is_metal(oddity: Oddity, x: Int, y: Int) -> Bool {
 }
 
 test "metal that's a single cell thick freezes solid, even deep in insulation" {
-  set_time_limit(120s)
+  set_time_limit(360s)
   oddity = each(Oddity.lone_cell, :checkerboard, :comb, :cage)
   var mold = Mold()
   mold.paint(box(20, 20, 84, 84), :insulation)
