@@ -1,7 +1,7 @@
 import shading { vec2 }
 import ./cell { room }
 import ./report { Ledger }
-import ./shapes { box }
+import ./shapes { box, disk }
 import ./sketch { at }
 
 fn finish(edit casting: Casting) {
@@ -79,6 +79,17 @@ test "the hollow that's foretold includes what opened as the feeder gave out" {
   for place, here in cells {
     expect here.cavity == 0 or here.part == :feeder or casting.feeding.is_cut_off[place]
   }
+}
+
+// The feeder is all that joins them, and the last of it goes in a single tick.
+test "two castings that share a feeder are two pockets once it has given out" {
+  var mold = Mold()
+  for x in [F32(81), 111] { mold.paint(disk(vec2(x, 80), 14), :casting) }
+  mold.paint(disk(vec2(96, 80), 4), :feeder)
+  var casting = Casting.pour(mold, 1)
+  while casting.hollows().is_empty() and not casting.is_solid() { casting.tick() }
+  expect casting.hollows().map(it => (it.places.has(at(81, 80)), it.places.has(at(111, 80))))
+    == [(true, false), (false, true)]
 }
 
 test "a casting with no feeder is cut off from the start" {
