@@ -3,7 +3,8 @@ import ./cell { Cell, room }
 import ./changes { has_only_frozen, has_wet_feeder }
 import ./grid { Place, cell_count }
 import ./pockets {
-  Cells, Pocket, Region, are_apart, are_listed_once, has_no_repeats, is_sealed, is_whole,
+  Cells, Pocket, Region, are_apart, are_listed_once, has_no_repeats, is_one_piece, is_sealed,
+  is_whole,
 }
 import ./regions { are_on_one_side, owed_in }
 
@@ -39,6 +40,8 @@ pub type Feeding {
       and has_no_repeats(it.places)
       and every j in 0..k { are_apart(it.places, @starvations[j].places) }
   }
+  // Bodies of metal that don't touch are never put down as one.
+  claim every it in @starvations { is_one_piece(it.places) }
 
 pub fn Feeding.new() -> Feeding { Feeding {} }
 
@@ -113,7 +116,7 @@ fn starving_among(cells: Cells, places: [Place]) -> List<Place> {
 
 fn Feeding.record(edit self, cells: Cells, take places: List<Place>, tick: Int) {
   proved require @is_true_of(cells)
-  proved require places.size > 0 and has_no_repeats(places) and is_whole(cells, places)
+  proved require is_one_piece(places) and has_no_repeats(places) and is_whole(cells, places)
   proved require every at in places { cells[at].part == :casting and not @is_cut_off[at] }
   claim @is_true_of(cells)
   claim every at: Place { @is_cut_off[at] == ((old @is_cut_off)[at] or places.has(at)) }

@@ -31,6 +31,13 @@ pub spec fn is_connected(cells: Cells, places: [Place]) -> Bool {
   }
 }
 
+// Each place touches an earlier one, whatever is in them.
+pub spec fn is_one_piece(places: [Place]) -> Bool {
+  places.size > 0 and every later in 1..places.size {
+    any earlier in 0..later { touch(places[earlier], places[later]) }
+  }
+}
+
 // No liquid that's joined to these places has been left out.
 pub spec fn is_whole(cells: Cells, places: [Place]) -> Bool {
   every a in places {
