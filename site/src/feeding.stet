@@ -98,8 +98,7 @@ pub fn Feeding.watch(edit self, cells: Cells, pockets: [Pocket], tick: Int) {
     invariant every j in k..pockets.size { are_on_one_side(pockets[j].places, @is_cut_off) }
 
     if @is_cut_off[pocket.places[0]] or pocket.has_feeder(cells) { continue }
-    places = starving_among(cells, pocket.places)
-    if not places.is_empty() { @record(cells, places, tick) }
+    @record_pieces(cells, starving_among(cells, pocket.places), tick)
   }
 }
 
@@ -112,6 +111,27 @@ fn starving_among(cells: Cells, places: [Place]) -> List<Place> {
   }
 
   places.filter(at => cells[at].part == :casting and cells[at].owed() > 0)
+}
+
+// What's left of a pocket may be in pieces, as when the feeder was all that joined two castings.
+fn Feeding.record_pieces(edit self, cells: Cells, places: [Place], tick: Int) {
+  proved require @is_true_of(cells) and is_whole(cells, places)
+  proved require every at in places { cells[at].part == :casting and not @is_cut_off[at] }
+  claim @is_true_of(cells) and @carries_on_from(old self)
+  claim every at: Place { @is_cut_off[at] == ((old @is_cut_off)[at] or places.has(at)) }
+  claim every k in old @starvations.size..@starvations.size {
+    every at in @starvations[k].places { places.has(at) }
+  }
+
+  pieces = pockets.among(places)
+  for k, piece in pieces {
+    invariant @is_true_of(cells)
+    invariant every at: Place {
+      @is_cut_off[at] == ((old @is_cut_off)[at] or any j in 0..k { pieces[j].places.has(at) })
+    }
+
+    @record(cells, piece.places, tick)
+  }
 }
 
 fn Feeding.record(edit self, cells: Cells, take places: List<Place>, tick: Int) {

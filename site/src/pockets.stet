@@ -89,6 +89,31 @@ pub fn find(cells: Cells) -> List<Pocket> {
   pockets
 }
 
+// The pockets that these places would form, if they held the only liquid.
+pub fn among(places: [Place]) -> List<Pocket> {
+  claim are_listed_once(result)
+  claim every at: Place {
+    places.has(at) == any pocket in result { pocket.places.has(at) }
+  }
+
+  claim every pocket in result {
+    is_one_piece(pocket.places) and every a in pocket.places {
+      every b in places {
+        if touch(a, b) { pocket.places.has(b) }
+      }
+    }
+  }
+
+  var cells: Cells = List.filled(cell_count, Cell.poured(:outside))
+  for k, at in places {
+    invariant every other: Place { cells[other].is_wet() == places[..k].has(other) }
+
+    cells[at] = Cell.poured(:casting)
+  }
+
+  find(cells)
+}
+
 // Spreads out from `start`. The list of places is also the queue of those still to spread from.
 fn flood(cells: Cells, start: Place, edit seen: Region) -> Pocket {
   proved require cells[start].is_wet() and not seen[start] and is_sealed(cells, seen)
