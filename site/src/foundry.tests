@@ -82,6 +82,22 @@ test "pinholes don't add up to a hollow, but the ledger counts them all" {
   expect mixed.report().marks[0].top.y == 30.5
 }
 
+test "a pocket that leaves two hollows isn't told as one hollow" {
+  var mold = Mold()
+  for x in [F32(30), 70] { mold.paint(shapes.disk(vec2(x, 50), 10), :casting) }
+  mold.paint(box(30, 48, 70, 52), :casting)
+  var foundry = poured_into(mold)
+  run_for(edit foundry, 700)
+
+  // Each ball is hollow, and there's a sound stretch of metal between them.
+  pour = foundry.metal else panic("it has just been poured")
+  hollow = [box(20, 40, 38, 60), box(38, 40, 42, 60), box(62, 40, 80, 60)].map(
+    area => area.places().sum(at => pour.casting.melt.cells[at].cavity) / room
+  )
+  expect hollow[0] > 15 and hollow[1] == 0 and hollow[2] > 15
+  expect judged(foundry) == ("Scrap: 1 pocket starved", [712 * 480])
+}
+
 fn grain_angles(seed: u32) -> List<F32> {
   var foundry = poured_ball()
   foundry.obey(:pour(seed))
