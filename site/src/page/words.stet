@@ -73,6 +73,13 @@ pub proof fn verdict_is_deserved(latest: Report, casting: Casting) {
     (said.tone == :bad) == any it in casting.feeding.starvations { it.specks * 2 >= cell.room }
   }
 
+  // The number that she's given is of those pockets, and is told as that. It isn't a count of the
+  // cavities, since one pocket may leave many.
+  spec starved = casting.feeding.starvations.filter(it => it.specks >= cell.room / 2).size
+  claim if said.tone == :bad {
+    said.headline.contains(starved.with_noun("pocket", "pockets"))
+  }
+
   // Whatever the record says, no casting passes that's still wet, or has a cell that's half empty.
   claim if said.tone == :good {
     every here in cells {
