@@ -59,7 +59,8 @@ test "the far ball is cut off, and is etched with just the hollow that was foret
   expect 110.0 < size < 116.0
 
   let_pass(tab, 6s)
-  expect tab.is_visible("Scrap, with 1 hollow") and tab.texts(css(".mark")) == [foretold]
+  expect tab.is_visible("Scrap: 1 pocket starved")
+    and tab.texts(css(".mark")) == ["{foretold} in all"]
   expect figures(tab)[..4] == ["3,546,240", "3,546,240", "0", "461.8 mm²"]
   expect figures(tab)[5] == foretold and figures(tab)[4].starts_with("34")
   expect is_cavity(color(tab, 142, 80)) and is_cavity(color(tab, 50, 22))
@@ -114,7 +115,7 @@ test "left alone, the page goes on to the cure, and a stroke ends that tour" {
   tab = open_foundry()
   tab.click("Fast forward")
   let_pass(tab, 12s)
-  expect tab.is_checked("Tour the patterns") and tab.is_visible("Scrap, with 1 hollow")
+  expect tab.is_checked("Tour the patterns") and tab.is_visible("Scrap: 1 pocket starved")
 
   let_pass(tab, 4s)
   expect is_molten(color(tab, 142, 45)) and tab.is_visible("Fed so far")

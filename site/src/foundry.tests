@@ -67,7 +67,7 @@ test "half a square millimeter is labeled and scraps the casting, and less doesn
   run_for(edit under, 200)
   run_for(edit exact, 200)
   expect judged(under) == ("Sound, but for pinholes", [])
-  expect judged(exact) == ("Scrap, with 1 hollow", [3840])
+  expect judged(exact) == ("Scrap: 1 pocket starved", [3840])
   expect under.report().ledger.casting_cavity == 3360
 }
 
@@ -76,7 +76,7 @@ test "pinholes don't add up to a hollow, but the ledger counts them all" {
   run_for(edit pinholes, 200)
   run_for(edit mixed, 200)
   expect judged(pinholes) == ("Sound, but for pinholes", [])
-  expect judged(mixed) == ("Scrap, with 1 hollow", [4320])
+  expect judged(mixed) == ("Scrap: 1 pocket starved", [4320])
   expect pinholes.report().ledger.casting_cavity == 21 * 480
   expect mixed.report().ledger.casting_cavity == 23 * 480
   expect mixed.report().marks[0].top.y == 30.5

@@ -34,7 +34,7 @@ test "each pattern's cure is sound whatever its grains, and would be with its pi
 }
 
 // With these grains, two of the rim's hot spots are still joined when they lose the feeder.
-test "a pocket that splits after it's been cut off is still one hollow" {
+test "a pocket that splits after it's been cut off is still counted once" {
   set_time_limit(120s)
   sizes = solid(Pattern.flywheel.mold(), 5).hollows().map(it => (it.specks + room / 2) / room)
   expect sizes == [54, 8, 4, 4]

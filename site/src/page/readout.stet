@@ -48,11 +48,12 @@ view Figure(label: Str, amount: Str) {
   <div><dt>{label}</dt><dd>{amount}</dd></div>
 }
 
+// A pocket may leave several cavities. Its label stands on one, and gives their total.
 pub view Marks() {
   for k, mark in bench.latest.marks key k {
     at = mark.top / section.size * 100
     <span class="mark" style.left="{at.x}%" style.top="{at.y}%">
-      if mark.is_frozen { "{square_mm(mark.specks)}" } else { "Cut off" }
+      if mark.is_frozen { "{square_mm(mark.specks)} in all" } else { "Cut off" }
     </span>
   }
 }

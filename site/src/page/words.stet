@@ -114,7 +114,7 @@ fn while_freezing(latest: Report) -> Verdict {
 fn inspection(latest: Report) -> Verdict {
   if not latest.marks.is_empty() {
     return Verdict {
-      headline: "Scrap, with {latest.marks.size.with_noun("hollow", "hollows")}",
+      headline: "Scrap: {latest.marks.size.with_noun("pocket", "pockets")} starved",
       detail: "Starved pockets left {square_mm(latest.ledger.casting_cavity)} of cavity.",
       tone: :bad,
     }

@@ -10,7 +10,7 @@ test "the verdict adds up the pockets that were cut off, and in the end counts p
   expect said(Report { stage: :freezing, marks })
     == "2 pockets cut off: With no path to a feeder, 2.5 mm² must end up hollow."
   expect said(Report { stage: :solid, marks, ledger: Ledger { casting_cavity: 19_968 } })
-    == "Scrap, with 2 hollows: Starved pockets left 2.6 mm² of cavity."
+    == "Scrap: 2 pockets starved: Starved pockets left 2.6 mm² of cavity."
 }
 
 test "a casting is called sound without a qualm only if it has no cavity at all" {
