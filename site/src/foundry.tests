@@ -62,7 +62,8 @@ fn judged(foundry: Foundry) -> (Text, List<Int>) {
 
 test "half a square millimeter is labeled and scraps the casting, and less doesn't" {
   var under = poured_strips([7]), exact = poured_strips([8])
-  expect judged(under) == ("Fed so far", []) and judged(exact) == ("1 pocket cut off", [3840])
+  expect judged(under) == ("Only pinholes so far", [])
+  expect judged(exact) == ("1 pocket cut off", [3840])
 
   run_for(edit under, 200)
   run_for(edit exact, 200)
