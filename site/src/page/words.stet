@@ -1,6 +1,7 @@
 // What the page says.
 import ../casting { Casting }
 import ../cell
+import ../changes { has_wet_feeder }
 import ../drafting { Tool }
 import ../patterns { Pattern }
 import ../report { Report }
@@ -91,6 +92,17 @@ pub proof fn verdict_is_deserved(latest: Report, casting: Casting) {
   claim (said.headline == "Sound")
     == (latest.stage == :solid
       and every here in cells { here.part != :casting or here.cavity == 0 })
+}
+
+// She's told "Fed so far" just until something is cut off, and so only while all the liquid is fed.
+pub proof fn fed_means_fed(latest: Report, casting: Casting) {
+  require latest.is_true_of(casting) and latest.stage == :freezing
+
+  spec is_called_fed = verdict(latest).headline == "Fed so far"
+  claim is_called_fed == casting.feeding.starvations.is_empty()
+  claim if is_called_fed {
+    every pocket in casting.melt.pockets { has_wet_feeder(casting.melt.cells, pocket.places) }
+  }
 }
 
 fn advice(latest: Report) -> Str {
