@@ -140,6 +140,7 @@ export fn Foundry.report(self) -> Report {
     stage: pour.stage(),
     ledger: Ledger.of(pour.casting),
     marks: if pour.stage() == :filling { [] } else { report.marks(pour.casting) },
+    has_starved: not pour.casting.feeding.starvations.is_empty(),
   }
 }
 

@@ -39,7 +39,7 @@ pub spec fn Mark.is_true_of(self, hollow: Starvation, metal: Melt) -> Bool {
     and (not @is_frozen or @specks == hollow.places.sum(at => metal.cells[at].cavity))
 }
 
-// The areas are in cells.
+// The areas are in cells. `has_starved` counts pinholes too, which have no marks.
 pub data Report {
   pattern: Pattern = :blank,
   stage: Stage = :empty,
@@ -47,17 +47,20 @@ pub data Report {
   feeder_area: Int = 0,
   ledger: Ledger = Ledger {},
   marks: List<Mark> = [],
+  has_starved: Bool = false,
   can_undo: Bool = false,
 }
 
 // Nothing is marked or judged while the ladle is still pouring.
 pub spec fn Report.is_true_of(self, casting: Casting) -> Bool {
-  @ledger.is_true_of(casting.melt) and match @stage {
-    :empty => false
-    :filling => @marks.is_empty()
-    :freezing => not casting.is_solid() and are_marks_of(@marks, casting)
-    :solid => casting.is_solid() and are_marks_of(@marks, casting)
-  }
+  @ledger.is_true_of(casting.melt)
+    and @has_starved == (casting.feeding.starvations.size > 0)
+    and match @stage {
+      :empty => false
+      :filling => @marks.is_empty()
+      :freezing => not casting.is_solid() and are_marks_of(@marks, casting)
+      :solid => casting.is_solid() and are_marks_of(@marks, casting)
+    }
 }
 
 // There's one for each pocket that will leave half a square millimeter or more.

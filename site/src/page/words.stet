@@ -112,8 +112,15 @@ fn advice(latest: Report) -> Str {
 }
 
 fn while_freezing(latest: Report) -> Verdict {
-  if latest.marks.is_empty() {
+  if not latest.has_starved {
     return Verdict { headline: "Fed so far", detail: "The liquid has a path to a feeder." }
+  }
+
+  if latest.marks.is_empty() {
+    return Verdict {
+      headline: "Only pinholes so far",
+      detail: "What has been cut off is too small to scrap the casting.",
+    }
   }
 
   Verdict {
