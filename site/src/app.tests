@@ -207,6 +207,18 @@ test "the picture comes back with the mold as it was, after the GPU has been los
   expect is_steel(color(tab, 140, 30))
 }
 
+// Both orders wait for the GPU to come back, so the page hasn't yet seen that the mold is bare.
+test "Pour does nothing just after the mold has been cleared" {
+  set_time_limit(720s)
+  tab = open_foundry()
+  tab.lose_gpu(missing_for: 1s)
+  wait(300ms)
+  tab.click("Your own")
+  tab.press("p")
+  let_pass(tab, 6s)
+  expect tab.texts(css(".verdict h2")) == ["The mold is empty"]
+}
+
 test "a browser with no GPU is told so" {
   expect open_tab("/").is_visible("This page needs WebGPU.")
 }
