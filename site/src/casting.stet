@@ -41,6 +41,8 @@ pub type Casting {
   }
 
 pub fn Casting.pour(mold: Mold, seed: Int) -> Casting {
+  claim every at: Place { result.melt.cells[at].part == mold.materials[at].part }
+
   poured = Melt.pour(mold.parts())
   var record = Feeding()
   record.watch(poured.cells, poured.pockets, 0)

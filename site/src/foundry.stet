@@ -5,7 +5,7 @@ import ./casting { Casting }
 import ./cell
 import ./currents { Currents, Mote }
 import ./drafting { Brush, Draft, Drafting }
-import ./grid
+import ./grid { Place }
 import ./ladle { Ladle }
 import ./mold { Mold }
 import ./patterns { Pattern }
@@ -17,9 +17,13 @@ const etching_steps = 100
 
 // The mold fills, the metal freezes, and then acid is wiped over it. `filled` and `etched` count
 // the steps of the first and the last, which are only for show.
-data Pour { casting: Casting, currents: Currents, ladle: Ladle, filled: Int = 0, etched: Int = 0 }
+type Pour { casting: Casting, currents: Currents, ladle: Ladle, filled: Int = 0, etched: Int = 0 }
+  // There's always a casting to judge.
+  claim any at: Place { @casting.melt.cells[at].part == :casting }
 
 fn Pour.new(mold: Mold, seed: u32) -> Pour {
+  proved require mold.materials.has(:casting)
+
   Pour { casting: Casting.pour(mold, seed), currents: Currents(seed), ladle: Ladle.over(mold) }
 }
 
