@@ -65,7 +65,7 @@ export fn Foundry.obey(edit self, order: Order) {
     :drag(point) => @drafting.drag(point)
     :release => @drafting.release()
     :undo => @drafting.undo()
-    :pour(seed) => @metal = Pour(@mold(), seed)
+    :pour(seed) => if @mold().materials.has(:casting) { @metal = Pour(@mold(), seed) }
   }
 
   @follow_mold()

@@ -239,7 +239,11 @@ test "any mold that she draws freezes solid, however she changes the rigging mea
     if foundry.metal is none { foundry.obey(:pour(seed)) }
   }
 
-  expect_end(edit foundry, 60)
+  if foundry.report().casting_area == 0 {
+    expect foundry.report().stage == :empty
+  } else {
+    expect_end(edit foundry, 60)
+  }
 }
 
 type Oddity = lone_cell | checkerboard | comb | cage
