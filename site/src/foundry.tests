@@ -133,6 +133,21 @@ test "changing the shape empties the mold, and so does changing a solid casting'
   expect finished.report().stage == :empty
 }
 
+// The cavity that's drawn in each cell, as a share of its room.
+fn drawn_cavities(foundry: Foundry) -> List<F32> {
+  numbers = foundry.snapshot().cells
+  List.filled_by(grid.cell_count, at => samples.read_at(numbers, shapes.center_of(at)).cavity)
+}
+
+test "a new drawing isn't marked with the hollows of the one that was cleared away" {
+  var foundry = poured_ball()
+  run_for(edit foundry, 700)
+  expect drawn_cavities(foundry).has(1)
+  foundry.obey(:choose(:blank))
+  dab(edit foundry, :casting, 50, 50, radius: 20)
+  expect drawn_cavities(foundry).count(it => it > 0) == 0
+}
+
 type Move = press(Tool, u8, u8) | drag(u8, u8) | release | undo | pour | wait
 
 // Some of these points are outside the grid, as a pointer's may be.
