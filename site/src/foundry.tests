@@ -311,3 +311,35 @@ test "insulation that's packed around a freezing ball delays its end, but doesn'
   expect plain.report().stage == :solid and wrapped.report().stage == :freezing
   expect_end(edit wrapped, 60)
 }
+
+// ## The marks of the last hollows
+
+type Mending = stroke(Line) | clear | undo
+type Mendings = List<Mending> where it.size <= 6
+
+test "the last hollows stay marked just where the casting has been there ever since" (
+  mendings: Mendings,
+) {
+  set_time_limit(360s)
+  var foundry = open(:blank)
+  dab(edit foundry, :casting, 16, 20)
+  foundry.obey(:pour(1))
+  run_for(edit foundry, filling_steps + 100)
+  var expected = drawn_cavities(foundry)
+  expect expected.any(it => it > 0)
+
+  dab(edit foundry, :feeder, 30, 20)
+  for mending in mendings {
+    match mending {
+      :stroke(line) => draw(edit foundry, line)
+      :clear => foundry.obey(:choose(:blank))
+      :undo => foundry.obey(:undo)
+    }
+
+    for at, material in foundry.mold().materials {
+      if material != :casting { expected[at] = 0 }
+    }
+
+    expect drawn_cavities(foundry) == expected
+  }
+}
