@@ -70,6 +70,11 @@ export fn Foundry.obey(edit self, order: Order) {
 
   @follow_mold()
   if @pattern() != pattern_before { @scars = no_scars() }
+
+  // A scar goes with the part of the casting that it's in.
+  for at, material in @drafting.draft.mold.materials {
+    if material != :casting { @scars[at] = 0 }
+  }
 }
 
 fn Foundry.load(edit self, pattern: Pattern, take mold: Mold) {
