@@ -33,3 +33,28 @@ test "Undo brings back her drawing after the tour has run for half an hour" {
   while shop.report().can_undo and shop.report() != drawing { shop.obey(:undo) }
   expect shop.report() == drawing
 }
+
+type Stay = Int where 0 <= it <= 60
+type Stays = List<Stay> where it.size <= 4
+
+test "however long the tour runs between her strokes, it takes one step of Undo and loses none of them" (
+  stays: Stays,
+) {
+  set_time_limit(360s)
+  var shop = foundry.open(:blank), tour = Tour(), drawings = List<List<F32>>()
+  for k, stay in stays {
+    dab(edit shop, 150 + 10 * F32(k))
+    drawings.push(shop.snapshot().cells)
+    tour_for(edit shop, edit tour, stay)
+  }
+
+  // Between two of her drawings, there's at most the pattern that she drew the later one on.
+  for drawing in reverse drawings {
+    var undos = 0
+    while shop.snapshot().cells != drawing {
+      expect undos < if drawing == drawings[drawings.size - 1] { 1 } else { 2 }
+      shop.obey(:undo)
+      undos += 1
+    }
+  }
+}
