@@ -26,6 +26,8 @@ fn Brush.shape_at(self, point: Vec2) -> Shape {
 // A mold, and the pattern that it started from.
 pub data Draft { pattern: Pattern, mold: Mold }
 
+fn Draft.is_her_own(self) -> Bool { @mold != @pattern.mold() and @mold != @pattern.cured() }
+
 // `erases` is the strongest material that the eraser takes in this stroke.
 data Stroke { brush: Brush, last: Vec2, erases: Material, before: Draft }
 
@@ -76,6 +78,12 @@ pub fn Drafting.release(edit self) {
 pub fn Drafting.load(edit self, take other: Draft) {
   @release()
   if other != @draft { @history.record(replace(edit @draft, other)) }
+}
+
+// Swaps in a draft for the tour. Only her own work takes a step, or a long tour would use them all.
+pub fn Drafting.exhibit(edit self, take other: Draft) {
+  @release()
+  if @draft.is_her_own() { @load(other) } else { @draft = other }
 }
 
 pub fn Drafting.can_undo(self) -> Bool { @history.can_undo() }

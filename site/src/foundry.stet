@@ -50,6 +50,7 @@ fn Foundry.pattern(self) -> Pattern { @drafting.draft.pattern }
 pub type Order =
   | choose(pattern: Pattern)
   | cure
+  | exhibit(pattern: Pattern, is_cured: Bool)
   | press(point: Vec2, brush: Brush)
   | drag(point: Vec2)
   | release
@@ -61,6 +62,10 @@ export fn Foundry.obey(edit self, order: Order) {
   match order {
     :choose(pattern) => @load(pattern, pattern.mold())
     :cure => @load(@pattern(), @pattern().cured())
+    :exhibit(pattern, is_cured) => {
+      @drafting.exhibit(Draft { pattern, mold: if is_cured { pattern.cured() } else { pattern.mold() } })
+      @empty()
+    }
     :press(point, brush) => @drafting.press(point, brush)
     :drag(point) => @drafting.drag(point)
     :release => @drafting.release()

@@ -10,10 +10,10 @@ pub type Tour { stop: Size = 0, admired: F64 = 0.0 }
 
 pub fn Tour.new() -> Tour { Tour {} }
 
-// The orders that set up the mold for this stop.
-pub fn Tour.orders(self) -> List<Order> {
+// The order that sets up the mold for this stop.
+pub fn Tour.order(self) -> Order {
   (pattern, is_cured) = stops[@stop]
-  if is_cured { [:choose(pattern), :cure] } else { [:choose(pattern)] }
+  :exhibit(pattern, is_cured)
 }
 
 // Counts time spent on a finished casting, and returns true if the tour has moved on.

@@ -4,10 +4,10 @@ import ./foundry { Foundry }
 
 test "the tour shows each pattern and then its cure, and goes round again" {
   var tour = Tour()
-  expect tour.orders() == [:choose(:dumbbell)] and not tour.admire(8.0)
-  expect tour.admire(1.0) and tour.orders() == [:choose(:dumbbell), :cure]
+  expect tour.order() == :exhibit(:dumbbell, false) and not tour.admire(8.0)
+  expect tour.admire(1.0) and tour.order() == :exhibit(:dumbbell, true)
   expect not tour.admire(8.0)
-  expect tour.admire(1.0) and tour.orders() == [:choose(:ingot)]
+  expect tour.admire(1.0) and tour.order() == :exhibit(:ingot, false)
 
   for _ in 0..8 { expect tour.admire(9.0) }
   expect tour == Tour()
@@ -15,7 +15,7 @@ test "the tour shows each pattern and then its cure, and goes round again" {
 
 fn tour_for(edit shop: Foundry, edit tour: Tour, count: Int) {
   for _ in 0..count {
-    for order in tour.orders() { shop.obey(order) }
+    shop.obey(tour.order())
     _ = tour.admire(seconds_to_admire)
   }
 }

@@ -55,7 +55,7 @@ pub fn toggle_tour() {
 }
 
 fn pour_for_tour() {
-  @orders.extend(@tour.orders())
+  @orders.push(@tour.order())
   start_pour()
 }
 
