@@ -242,3 +242,23 @@ test "the page fits a phone" {
   expect not tab.overflows_horizontally(css("html"))
   expect tab.bounding_box(css("canvas")).width == 360.0
 }
+
+// Draws a small casting with no feeder at each of these places, and pours them on a phone.
+fn poured_on_phone(places: [(F64, F64)]) -> BrowserTab {
+  tab = open_foundry()
+  tab.resize(360, 740)
+  tab.click("Your own")
+  for place in places { stroke(tab, "Casting", place, place) }
+  let_pass(tab, 0s)
+  tab.click("Pour")
+  tab.click("Fast forward")
+  let_pass(tab, 2s)
+  expect tab.has_text(css(".verdict h2"), "Scrap") and tab.count(css(".mark")) == places.size
+  tab
+}
+
+test "a label in the mold's top right corner is on a phone's screen" {
+  set_time_limit(720s)
+  tab = poured_on_phone([(188.0, 4.0)])
+  expect tab.bounding_box(css(".mark")).y >= 0.0 and not tab.overflows_horizontally(css("html"))
+}
