@@ -262,3 +262,20 @@ test "a label in the mold's top right corner is on a phone's screen" {
   tab = poured_on_phone([(188.0, 4.0)])
   expect tab.bounding_box(css(".mark")).y >= 0.0 and not tab.overflows_horizontally(css("html"))
 }
+
+test "wherever a hollow is, its label is inside the picture and right by it" {
+  set_time_limit(720s)
+  places =
+    [4.0, 26.0, 140.0].flat_map(y => [4.0, 22.0, 42.0, 96.0, 150.0, 170.0, 188.0].map(x => (x, y)))
+  tab = poured_on_phone(places)
+  picture = tab.bounding_box(looking.canvas)
+  scale = picture.width / 192.0
+  for k, (x, y) in places {
+    label = tab.bounding_box(css(".mark:nth-of-type({k + 1})"))
+    (left, top) = (label.x - picture.x, label.y - picture.y)
+    expect 0.0 <= left <= picture.width - label.width
+      and 0.0 <= top <= picture.height - label.height
+    expect left - 6.0 * scale < x * scale < left + label.width + 6.0 * scale
+    expect (top + label.height / 2.0 - y * scale).abs() < 40.0
+  }
+}
