@@ -50,13 +50,18 @@ button[aria-pressed="true"] { box-shadow: inset 0 0 0 1.5px #ff9a2e; background:
 .ledger dt { font-size: 0.8rem; color: var(--muted-foreground); }
 .ledger dd { margin: 0; font-variant-numeric: tabular-nums; }
 
-/* A label stands on a thin stem above the place that it's about. */
+/* A label stands on a thin stem above the place that it's about. Near an edge, it leans inward. */
 .mark {
-  position: absolute; translate: -50% calc(-100% - 0.9rem); padding: 0.05rem 0.5rem;
+  --stem: 50%; --lift: calc(-100% - 0.9rem);
+  position: absolute; translate: calc(-1 * var(--stem)) var(--lift); padding: 0.05rem 0.5rem;
   border: 1px solid #ff7f96; border-radius: 1rem; background: #1a0a10e6; color: #ffd9e0;
   font-size: 0.8rem; white-space: nowrap; pointer-events: none;
 }
-.mark::after { content: ""; position: absolute; left: 50%; top: 100%; height: 0.9rem; border-left: 1px solid #ffd9e0; }
+.mark::after { content: ""; position: absolute; left: var(--stem); top: 100%; height: 0.9rem; border-left: 1px solid #ffd9e0; }
+.mark.near-left { --stem: 0.4rem; }
+.mark.near-right { --stem: calc(100% - 0.4rem); }
+.mark.near-top { --lift: 0.9rem; }
+.mark.near-top::after { top: -0.9rem; }
 
 @media (orientation: portrait) {
   main { display: block; height: auto; }

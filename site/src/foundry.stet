@@ -63,7 +63,11 @@ export fn Foundry.obey(edit self, order: Order) {
     :choose(pattern) => @load(pattern, pattern.mold())
     :cure => @load(@pattern(), @pattern().cured())
     :exhibit(pattern, is_cured) => {
-      @drafting.exhibit(Draft { pattern, mold: if is_cured { pattern.cured() } else { pattern.mold() } })
+      @drafting.exhibit(Draft {
+        pattern,
+        mold: if is_cured { pattern.cured() } else { pattern.mold() },
+      })
+
       @empty()
     }
     :press(point, brush) => @drafting.press(point, brush)

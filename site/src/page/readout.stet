@@ -52,7 +52,14 @@ view Figure(label: Str, amount: Str) {
 pub view Marks() {
   for k, mark in bench.latest.marks key k {
     at = mark.top / section.size * 100
-    <span class="mark" style.left="{at.x}%" style.top="{at.y}%">
+    <span
+      class="mark"
+      class.near-left={at.x < 20}
+      class.near-right={at.x > 80}
+      class.near-top={at.y < 15}
+      style.left="{at.x}%"
+      style.top="{at.y}%"
+    >
       if mark.is_frozen { "{square_mm(mark.specks)} in all" } else { "Cut off" }
     </span>
   }
