@@ -235,6 +235,14 @@ test "keys pick up the tools and work the switches" {
   expect tab.has_text(css("dialog"), "Undo")
 }
 
+test "the Tab key reaches the mold, and says how to draw there" {
+  tab = open_tab("/")
+  hint = "Arrows move the brush, faster with Shift. Hold Space to draw."
+  expect not tab.is_visible(hint)
+  tab.press("tab")
+  expect tab.is_focused(looking.canvas) and tab.is_visible(hint)
+}
+
 test "the page fits a phone" {
   set_time_limit(120s)
   tab = open_tab("/")
