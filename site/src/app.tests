@@ -243,6 +243,60 @@ test "the Tab key reaches the mold, and says how to draw there" {
   expect tab.is_focused(looking.canvas) and tab.is_visible(hint)
 }
 
+fn press_times(tab: BrowserTab, key: Str, times: Int) {
+  for _ in 0..times { tab.press(key) }
+}
+
+fn stroke_by_keys(tab: BrowserTab, tool: Str, arrow: Str, times: Int) {
+  tab.press(tool)
+  tab.key_down("space")
+  press_times(tab, arrow, times)
+  tab.key_up("space")
+}
+
+// The brush starts at (96, 72), and an arrow moves it by 2 mm, or by 10 with Shift.
+test "keys alone can draw with every tool, take a stroke back and pour" {
+  set_time_limit(720s)
+  tab = open_foundry()
+  tab.press_in("Your own", "enter")
+  tab.focus(looking.canvas)
+  press_times(tab, "shift+up", 5)
+  for tool in ["1", "2", "3", "4"] {
+    stroke_by_keys(tab, tool, "right", 15)
+    press_times(tab, "shift+left", 3)
+    press_times(tab, "shift+down", 2)
+  }
+
+  press_times(tab, "shift+right", 3)
+  stroke_by_keys(tab, "5", "shift+up", 8)
+  let_pass(tab, 0s)
+  expect is_empty_casting(color(tab, 105, 23)) and is_empty_feeder(color(tab, 105, 43))
+  expect is_wool(color(tab, 105, 62)) and is_steel(color(tab, 105, 82))
+  expect is_sand(color(tab, 105, 32)) and is_sand(color(tab, 126, 82))
+
+  tab.press("control+z")
+  let_pass(tab, 0s)
+  expect is_steel(color(tab, 126, 82))
+  tab.press("p")
+  let_pass(tab, 0s)
+  expect tab.is_visible("Pouring")
+}
+
+test "the keys keep the brush on the mold, and lift it when the focus leaves" {
+  set_time_limit(720s)
+  tab = open_foundry()
+  tab.focus(looking.canvas)
+  press_times(tab, "shift+up", 12)
+  press_times(tab, "shift+down", 2)
+  tab.key_down("space")
+  tab.focus("Brush size")
+  tab.key_up("space")
+  tab.focus(looking.canvas)
+  press_times(tab, "shift+right", 4)
+  let_pass(tab, 0s)
+  expect is_steel(color(tab, 96, 20)) and is_sand(color(tab, 116, 20))
+}
+
 test "the page fits a phone" {
   set_time_limit(120s)
   tab = open_tab("/")
