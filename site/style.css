@@ -11,6 +11,8 @@ main { display: grid; grid-template-columns: minmax(0, 1fr) 21rem; height: 100dv
 .stage { container-type: size; display: grid; place-items: center; margin: 0.75rem 0 0.75rem 0.75rem; }
 .viewer { position: relative; width: min(100cqw, 100cqh * 4 / 3); aspect-ratio: 4 / 3; }
 canvas { position: absolute; width: 100%; height: 100%; border-radius: 6px; touch-action: none; cursor: crosshair; }
+.key-hint { display: none; position: absolute; inset: auto 0 0; margin: 0; padding: 0.3rem; text-align: center; background: #12100ecc; pointer-events: none; }
+canvas:focus-visible + .key-hint { display: block; }
 .no-gpu { position: absolute; inset: 0; display: grid; place-items: center; }
 
 aside { display: flex; flex-direction: column; gap: 0.9rem; padding: 1.1rem; overflow-y: auto; }

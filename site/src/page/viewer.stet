@@ -1,4 +1,4 @@
-// The picture of the mold, which is drawn on each frame and takes the pointer's strokes.
+// The picture of the mold, which is drawn on each frame and takes strokes from a pointer or keys.
 import browser
 import gpu
 import graphics
@@ -12,8 +12,12 @@ import ./readout
 var screen: HTMLCanvasElement? = none
 var has_gpu: Bool? = none
 
-// Only one finger draws at a time.
-var drawing_pointer: Int? = none
+// Only one finger draws at a time, or else the keys do.
+type Drawer = pointer(id: Int) | keys
+var drawer: Drawer? = none
+
+// Where the brush was last held, which is where the arrow keys move it from.
+var brush_point = section.size / 2
 
 // A browser may take its GPU away, as after a long sleep, and then have none for a while.
 task find_gpu {
@@ -57,33 +61,70 @@ fn in_cells(event: PointerEvent) -> Vec2 {
 
 fn press(event: PointerEvent) {
   if event.button != 0 { return }
-  @drawing_pointer = event.id
-  bench.press(in_cells(event))
+  lower(:pointer(event.id), in_cells(event))
 }
 
-fn follow(event: PointerEvent) {
-  if @drawing_pointer is none { bench.hover(in_cells(event)) }
-  if @drawing_pointer == event.id { bench.drag(in_cells(event)) }
+fn press_key(event: KeyEvent) {
+  if event.ctrl or event.alt or event.meta { return }
+  if event.key == " " {
+    if not event.repeat { lower(:keys, on_mold(@brush_point)) }
+  } else {
+    way = arrow(event.key) else return
+    stride: F32 = if event.shift { 10 } else { 2 }
+    move(:keys, on_mold(@brush_point + way * stride))
+  }
+
+  event.prevent_default()
 }
 
-fn release(event: PointerEvent) {
-  if @drawing_pointer != event.id { return }
-  @drawing_pointer = none
+table arrow(key: Str) -> Vec2? {
+  "ArrowLeft" => vec2(-1, 0)
+  "ArrowRight" => vec2(1, 0)
+  "ArrowUp" => vec2(0, -1)
+  "ArrowDown" => vec2(0, 1)
+  else => none
+}
+
+fn on_mold(point: Vec2) -> Vec2 { point.max(Vec2.zero()).min(section.size) }
+
+fn lower(who: Drawer, point: Vec2) {
+  (@drawer, @brush_point) = (who, point)
+  bench.press(point)
+}
+
+fn move(who: Drawer, point: Vec2) {
+  if @drawer is some(other) and other != who { return }
+  @brush_point = point
+  if @drawer is none { bench.hover(point) } else { bench.drag(point) }
+}
+
+fn lift(who: Drawer) {
+  if @drawer != who { return }
+  @drawer = none
   bench.release()
 }
 
 pub view Viewer() {
   <div class="viewer">
     <canvas
-      role="img"
+      role="application"
+      tabindex="0"
+      aria-describedby="key-hint"
       aria-label="A cross section of the mold. Drag on it to use the chosen tool."
       on.mount={@screen = element}
       on.pointerdown={press(event)}
-      on.pointermove={follow(event)}
-      on.pointerup={release(event)}
-      on.pointercancel={release(event)}
+      on.pointermove={move(:pointer(event.id), in_cells(event))}
+      on.pointerup={lift(:pointer(event.id))}
+      on.pointercancel={lift(:pointer(event.id))}
       on.pointerleave={bench.leave()}
+      on.keydown={press_key(event)}
+      on.keyup={if event.key == " " { lift(:keys) }}
+      on.blur={
+        lift(:keys)
+        bench.leave()
+      }
     ></canvas>
+    <p id="key-hint" class="key-hint">"Arrows move the brush, faster with Shift. Hold Space to draw."</p>
     <readout.Marks/>
     if @has_gpu == false { <p class="no-gpu">"This page needs WebGPU."</p> }
   </div>
