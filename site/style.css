@@ -70,3 +70,7 @@ button[aria-pressed="true"] { box-shadow: inset 0 0 0 1.5px #ff9a2e; background:
   .stage { container-type: normal; position: sticky; top: 0; z-index: 1; margin: 0; }
   .viewer { width: 100%; }
 }
+
+@media (max-width: 30rem) {
+  .mark { padding: 0 0.3rem; font-size: 0.7rem; line-height: 1.1; }
+}

@@ -341,3 +341,21 @@ test "wherever a hollow is, its label is inside the picture and right by it" {
     expect (top + label.height / 2.0 - y * scale).abs() < 40.0
   }
 }
+
+test "the flywheel's five labels don't cover each other on a phone" {
+  set_time_limit(720s)
+  tab = open_foundry()
+  tab.resize(360, 740)
+  for label in ["Flywheel", "Pour", "Fast forward"] { tab.click(label) }
+  let_pass(tab, 6s)
+  expect tab.is_visible("Scrap: 5 pockets starved")
+  labels = List.filled_by(5, k => tab.bounding_box(css(".mark:nth-of-type({k + 1})")))
+  for k, a in labels {
+    for b in labels[..k] {
+      expect a.x + a.width <= b.x
+        or b.x + b.width <= a.x
+        or a.y + a.height <= b.y
+        or b.y + b.height <= a.y
+    }
+  }
+}
