@@ -7,11 +7,19 @@ Metal shrinks as it freezes, so a casting has to freeze toward a feeder, which i
     stet test                 # runs the tests, some of them in Chromium
     stet run slow/pours.stet  # pours the largest molds and many sets of grains, in six minutes
 
+## Questions for the owner
+The brief doesn't settle these. Each says what the page does today.
+- **Should her drawing be kept?** Nothing is saved, so a reload loses it. Choosing a pattern replaces it, and **Your own** always starts blank. Only Undo brings it back, which goes 50 steps and has no Redo. It could be saved in the browser, under Your own.
+- **Should pinholes add up?** A pocket that will leave less than half a square millimeter is a pinhole. It's in the ledger, but gets no label and doesn't scrap the casting, however many there are. So a fan of thin bars can pass with 1.4 mm² in 52 pinholes, while one pocket of 0.5 is scrap. A limit of 0.5 on the total would still pass every cure, though the flywheel's only just.
+- **Should each cavity have its own label?** A pocket is judged as it was when it lost its last feeder. It's counted once however it splits after that, and its label stands on one of its cavities and gives the total. So the dumbbell with no feeder has two hollows and one label, and the flywheel now and then counts four pockets and not five. A label for each cavity would put 7 on the bell, and about 30 on a thin bar.
+- **Should a feeder feed uphill?** It feeds from any height, as one that's open to the air can, so one whose top is 40 mm below the casting's can keep it sound. Feeding only downhill would be a stricter lesson.
+
 ## What you can do
 - Draw a casting, or start from one of five patterns, each of which comes out hollow as it's rigged. **Show a cure** gives one answer. A sound casting is scored by its share of the mold, so try for a smaller feeder.
-- Paint feeders, insulation and chills, and pour. Insulation and chills can be added or rubbed out while the metal freezes. Changing the casting or a feeder empties the mold, and the last hollows stay marked in it.
-- Pause, fast forward, or map the order of freezing, in which a closed loop is a hot spot. `?` lists the keys.
-- Do nothing, and the page tours the patterns and their cures.
+- Paint feeders, insulation and chills, and pour. Insulation and chills can be added or rubbed out while the metal freezes. Changing the casting or a feeder empties the mold, as does any change once it's solid. The last hollows stay marked for as long as that part of the casting is there.
+- Draw with keys: Tab to the mold, move the brush with the arrows, and hold Space.
+- Pause, fast forward, or map the order of freezing, in which a closed loop is a hot spot. `?` lists the other keys.
+- Do nothing, and the page tours the patterns and their cures. If the tour has replaced your drawing, one Undo brings it back.
 
 ## The rules
 The mold is 192 by 144 cells, each a millimeter square. Metal is counted in whole drops, and a drop loses a sixteenth of its size as it freezes. A *pocket* is a body of liquid whose cells share sides.
@@ -22,24 +30,25 @@ These hold for any mold, any grains and any change to the rigging.
 Of the metal, in melt.stet and pockets.stet:
 - Metal poured always equals solid plus liquid, and the cavities always add up to exactly the shrinkage.
 - The melt's pockets are just the connected bodies of liquid. None is missed, split in two, joined to another or listed twice.
-- Metal moves only along a continuous liquid path. Take any set of cells with no such path across its border, such as a pocket that's cut off. It neither gains nor loses metal, its cavities grow by exactly its own shrinkage, and it's never joined to other liquid again. Paths are judged at the start of each tick.
+- Metal moves only along a continuous liquid path. Take any set of cells with no such path across its border, such as a pocket that's cut off. It neither gains nor loses metal, its cavities grow by exactly its own shrinkage, and it's never joined to other liquid again. Paths are judged at the start of each tick, so one that closes during a tick still feeds for the rest of it.
 - No cavity opens in a sound cell of the casting while its pocket still has liquid in a feeder.
 - A wet cell that's due to freeze gains solid, unless it's drained dry first, and no other cell does.
 
 Of the record of what's been cut off, in feeding.stet and casting.stet:
-- After each tick, a pocket is flagged as cut off just when it has no feeder. Two pockets are never put down as one.
+- After each tick, a pocket is flagged as cut off just when it has no feeder. Bodies of metal that don't touch are never put down as one pocket.
 - The cavity that's foretold for a pocket is never revised, and is exactly what it has once it's frozen.
 - The casting has no other cavity. When it's solid, its cavities add up to what was foretold.
 
 Of what she's told, in report.stet, foundry.stet and page/words.stet:
 - Each figure in the ledger is the true count from the cells, so they add up before they're rounded for the page.
-- Once the mold has filled, there's one label for each cut-off pocket that will leave half a square millimeter or more, and for no other. It has that pocket's size, and knows whether it has frozen.
+- Once the mold has filled, there's one label for each cut-off pocket that will leave half a square millimeter or more, and for no other. It has the total of that pocket's cavities, and knows whether it has frozen.
+- While it freezes, she's told "Fed so far" just until the first pocket is cut off, however small that is.
 - A solid casting is "Scrap" just when some pocket has left that much, and is plain "Sound" just when it has no cavity at all. None passes while any metal is liquid, or with a cell that's half empty.
 
 Of the end of a pour, in casting.stet:
 - A tick never runs for ever, and no cell ever gains liquid. Whatever the grains have done, a wet cell loses some in each tick that finds it at 890 °C or below. So a pour ends if its mold cools, and **the cooling is only tested**.
 
-It's also proved that painting a chill or insulation never changes where the metal goes.
+It's also proved that painting a chill or insulation never changes where the metal goes, and that a mold with no casting is never poured.
 
 The proofs stop at the report and the verdict's headline, before any view or shader. They don't rule out a panic: indexes, sums and the sizes of lists are **checked at run time** wherever the compiler couldn't prove them safe.
 
@@ -47,15 +56,13 @@ The proofs stop at the report and the verdict's headline, before any view or sha
 - How heat flows and grains grow, and so which cells are due to freeze, and which of a pocket's liquid drains first.
 - That a pour does end. The tests pour generated drawings about 50 mm across while changing their rigging, and metal that's one cell thick. slow/pours.stet pours blocks that nearly fill the grid, deep in insulation, which take up to about two minutes at the page's usual speed.
 - That each pour has different grains, and that each pattern leaves hollows and each cure doesn't. The tests try three sets of grains for each, and slow/pours.stet another 24 on each run. The closest is the flywheel's cure, whose pinholes come to about 0.4 mm² in all.
-- That the metal that's judged is in the mold that's drawn, and that a label stands on its own cavity.
-- The tools, the rest of the page's text, and the picture. Tests look in it for each material, the stream and its sparks, fed and starved liquid, motes, dendrites, etched grains and their shimmer, cavities, dye and the map. A cavity is drawn with ragged walls, so its size on the screen is only roughly its true one.
+- That the metal that's judged is in the mold that's drawn, and that a label stands on a cavity of its own pocket, inside the picture.
+- The tools and keys, Undo, the marks of the last hollows, the rest of the page's text, and the picture. Tests look in it for each material, the stream and its sparks, fed and starved liquid, motes, dendrites, etched grains and their shimmer, cavities, dye and the map. A cavity is drawn with ragged walls, so its size on the screen is only roughly its true one.
 
 It has been run only on Chromium's software GPU, so its frame rate on a real one hasn't been measured.
 
 ## Where the brief was silent
-- A pocket that will leave less than half a square millimeter is a pinhole. It's counted in the ledger, but gets no label, leaves the verdict at "Fed so far", and doesn't scrap the casting, however many there are.
-- A pocket is judged as it was when it lost its last feeder. If it splits after that, it's still one hollow with one label. So the flywheel now and then counts four hollows and not five.
-- A feeder feeds from any height, as one that's open to the air can. It drains from the top, though, so one that hangs below the casting empties at the joint and cuts itself off, the sooner the narrower that joint is. Under a 24 mm block, which shrinks by 36 mm², a feeder 8 mm wide leaves 28 mm² hollow, and one as wide as the block leaves only 1.1. Under a 12 mm block, that same feeder leaves only pinholes.
+- A feeder drains from the top, so one that hangs below the casting empties at the joint and cuts itself off, the sooner the narrower that joint is. Under a 24 mm block, which shrinks by 36 mm², a feeder 8 mm wide leaves 28 mm² hollow, and one as wide as the block leaves only 1.1. Under a 12 mm block, that same feeder leaves only pinholes.
 - The mold is full from the first moment, even in parts that don't touch. The ladle is only for show.
 - The numbers for heat are chosen to make a lesson of half a minute, and aren't a real alloy's. Time speeds up as a pour goes on.
 

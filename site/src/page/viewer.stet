@@ -78,11 +78,11 @@ fn press_key(event: KeyEvent) {
 }
 
 table arrow(key: Str) -> Vec2? {
-  "ArrowLeft" => vec2(-1, 0)
+  "ArrowLeft"  => vec2(-1, 0)
   "ArrowRight" => vec2(1, 0)
-  "ArrowUp" => vec2(0, -1)
-  "ArrowDown" => vec2(0, 1)
-  else => none
+  "ArrowUp"    => vec2(0, -1)
+  "ArrowDown"  => vec2(0, 1)
+  else         => none
 }
 
 fn on_mold(point: Vec2) -> Vec2 { point.max(Vec2.zero()).min(section.size) }
@@ -124,7 +124,9 @@ pub view Viewer() {
         bench.leave()
       }
     ></canvas>
-    <p id="key-hint" class="key-hint">"Arrows move the brush, faster with Shift. Hold Space to draw."</p>
+    <p id="key-hint" class="key-hint">
+      "Arrows move the brush, faster with Shift. Hold Space to draw."
+    </p>
     <readout.Marks/>
     if @has_gpu == false { <p class="no-gpu">"This page needs WebGPU."</p> }
   </div>
