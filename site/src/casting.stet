@@ -76,6 +76,9 @@ pub proof fn ends_as_foretold(casting: Casting) {
     cells.sum(it => if it.part == :casting { it.cavity } else { 0 })
       == casting.feeding.starvations.sum(it => it.specks)
   }
+
+  // Once it's solid, the cells that are cut off owe just the casting's cavities.
+  if casting.is_solid() { regions.owed_when_solid(cells, casting.feeding.is_cut_off) }
 }
 
 pub fn Casting.hollows(self) -> List<feeding.Starvation> {

@@ -157,3 +157,22 @@ pub proof fn nothing_is_owed(cells: Cells, region: Region) {
   require every at: Place { not region[at] }
   claim owed_in(cells, region) == 0
 }
+
+// With no liquid left, a region of the casting that holds all of its cavities owes just those.
+pub proof fn owed_when_solid(cells: Cells, region: Region) {
+  require every at: Place { cells[at].liquid == 0 }
+  require every at: Place {
+    if region[at] {
+      cells[at].part == :casting
+    } else {
+      cells[at].part != :casting or cells[at].cavity == 0
+    }
+  }
+
+  claim owed_in(cells, region) == cells.sum(it => if it.part == :casting { it.cavity } else { 0 })
+
+  prove owed_in(cells, region) == total(cells, region, cell => cell.cavity)
+  prove total(cells, region, cell => cell.cavity)
+    == range_list(0, cells.size)
+      .sum(at => if cells[at].part == :casting { cells[at].cavity } else { 0 })
+}
