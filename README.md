@@ -7,13 +7,6 @@ Metal shrinks as it freezes, so a casting has to freeze toward a feeder, which i
     stet test                 # runs the tests, some of them in Chromium
     stet run slow/pours.stet  # pours the largest molds and many sets of grains, in six minutes
 
-## Questions for the owner
-The brief doesn't settle these. Each says what the page does today.
-- **Should her drawing be kept?** Nothing is saved, so a reload loses it. Choosing a pattern replaces it, and **Your own** always starts blank. Only Undo brings it back, which goes 50 steps and has no Redo. It could be saved in the browser, under Your own.
-- **Should pinholes add up?** A pocket that will leave less than half a square millimeter is a pinhole. It's in the ledger, but gets no label and doesn't scrap the casting, however many there are. So a fan of thin bars can pass with 1.4 mm² in 52 pinholes, while one pocket of 0.5 is scrap. A limit of 0.5 on the total would still pass every cure, though the flywheel's only just.
-- **Should each cavity have its own label?** A pocket is judged as it was when it lost its last feeder. It's counted once however it splits after that, and its label stands on one of its cavities and gives the total. So the dumbbell with no feeder has two hollows and one label, and the flywheel now and then counts four pockets and not five. A label for each cavity would put 7 on the bell, and about 30 on a thin bar.
-- **Should a feeder feed uphill?** It feeds from any height, as one that's open to the air can, so one whose top is 40 mm below the casting's can keep it sound. Feeding only downhill would be a stricter lesson.
-
 ## What you can do
 - Draw a casting, or start from one of five patterns, each of which comes out hollow as it's rigged. **Show a cure** gives one answer. A sound casting is scored by its share of the mold, so try for a smaller feeder.
 - Paint feeders, insulation and chills, and pour. Insulation and chills can be added or rubbed out while the metal freezes. Changing the casting or a feeder empties the mold, as does any change once it's solid. The last hollows stay marked for as long as that part of the casting is there.
@@ -23,6 +16,20 @@ The brief doesn't settle these. Each says what the page does today.
 
 ## The rules
 The mold is 192 by 144 cells, each a millimeter square. Metal is counted in whole drops, and a drop loses a sixteenth of its size as it freezes. A *pocket* is a body of liquid whose cells share sides.
+
+### What scraps a casting
+- A pocket that's cut off leaves a *hollow* if its cavities come to 0.5 mm² or more, and otherwise a *pinhole*.
+- A casting is scrap if it has a hollow, or if all of its cavities total 1.0 mm² or more. The exact amount decides, so one whose ledger rounds up to 1.0 still passes. Cavity in a feeder never counts.
+- She's warned as soon as what's been cut off must scrap it. A hollow takes precedence over "Too many pinholes", both then and in the verdict.
+- A pocket is judged as it was when it lost its last feeder. It's counted once however it splits after that, and its one label gives the total. So the dumbbell with no feeder has two cavities and one label, and the flywheel now and then counts four pockets and not five.
+- A feeder feeds from any height, since the lesson is about the path.
+
+### Her drawing
+- The browser keeps the mold as it last stood under **Your own**, with its rigging. It doesn't keep the pour, or changes to the five patterns.
+- It changes only by her own strokes, Clear or Undo, and is saved as each of those ends. The tour and the other patterns never change it, and nor does opening or closing a tab.
+- **Your own** brings it back, unpoured. **Clear** is offered only there, and blanks it in one step that Undo takes back.
+- With two tabs open, the later change is the one that's kept.
+- If what's kept can't be read, Your own opens blank. If the browser won't save, the drawing lasts until a reload. The page says so in either case.
 
 ### Proved
 These hold for any mold, any grains and any change to the rigging.
