@@ -50,7 +50,8 @@ Of what she's told, in report.stet, foundry.stet and page/words.stet:
 - Each figure in the ledger is the true count from the cells, so they add up before they're rounded for the page.
 - Once the mold has filled, there's one label for each cut-off pocket that will leave half a square millimeter or more, and for no other. It has the total of that pocket's cavities, and knows whether it has frozen.
 - While it freezes, she's told "Fed so far" just until the first pocket is cut off, however small that is.
-- A solid casting is "Scrap" just when some pocket has left that much, and is plain "Sound" just when it has no cavity at all. None passes while any metal is liquid, or with a cell that's half empty.
+- She's warned just when a hollow has been cut off, or the pinholes that have been must total 1.0 mm². If there are hollows, she's told how many, and otherwise that there are too many pinholes.
+- A solid casting is "Scrap" just when it has a hollow or 1.0 mm² of cavity in all, and is plain "Sound" just when it has no cavity at all. None passes while any metal is liquid, with a cell that's half empty, or with 1.0 mm² of cavity in it.
 
 Of the end of a pour, in casting.stet:
 - A tick never runs for ever, and no cell ever gains liquid. Whatever the grains have done, a wet cell loses some in each tick that finds it at 890 °C or below. So a pour ends if its mold cools, and **the cooling is only tested**.

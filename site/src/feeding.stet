@@ -12,7 +12,7 @@ import ./regions { are_on_one_side, owed_in }
 // the cavity that it will end with is already known. That's `specks`.
 pub data Starvation { places: List<Place>, specks: Int, tick: Int }
 
-// Less than half a square millimeter is only a pinhole, and an inspector lets it pass.
+// Less than half a square millimeter is only a pinhole, which doesn't scrap a casting by itself.
 pub fn Starvation.is_hollow(self) -> Bool { @specks * 2 >= room }
 
 // No liquid path leads out of these places. What was foretold is the cavity that they have now, and

@@ -159,6 +159,7 @@ export fn Foundry.report(self) -> Report {
     ledger: Ledger.of(pour.casting),
     marks: if pour.stage() == :filling { [] } else { report.marks(pour.casting) },
     has_starved: not pour.casting.feeding.starvations.is_empty(),
+    foretold: pour.casting.feeding.starvations.sum(it => it.specks),
   }
 }
 

@@ -72,15 +72,57 @@ test "half a square millimeter is labeled and scraps the casting, and less doesn
   expect under.report().ledger.casting_cavity == 3360
 }
 
-test "pinholes don't add up to a hollow, but the ledger counts them all" {
-  var pinholes = poured_strips([7, 7, 7]), mixed = poured_strips([7, 9, 7])
-  run_for(edit pinholes, 200)
+test "pinholes scrap the casting once they total a square millimeter, and get no labels" {
+  (lengths, warning, verdict, cells): (List<F32>, Str, Str, Int) = each(
+    ([7, 7, 1], "Only pinholes so far", "Sound, but for pinholes", 15),
+    ([7, 7, 2], "Too many pinholes", "Scrap: too many pinholes", 16),
+    ([7, 7, 7], "Too many pinholes", "Scrap: too many pinholes", 21),
+  )
+  var foundry = poured_strips(lengths)
+  expect judged(foundry) == (warning, [])
+  run_for(edit foundry, 200)
+  expect judged(foundry) == (verdict, [])
+  expect foundry.report().ledger.casting_cavity == cells * 480
+}
+
+test "a hollow takes precedence over the pinholes beside it, but the ledger counts them all" {
+  var mixed = poured_strips([7, 9, 7])
+  expect judged(mixed) == ("1 pocket cut off", [4320])
   run_for(edit mixed, 200)
-  expect judged(pinholes) == ("Sound, but for pinholes", [])
   expect judged(mixed) == ("Scrap: 1 pocket starved", [4320])
-  expect pinholes.report().ledger.casting_cavity == 21 * 480
   expect mixed.report().ledger.casting_cavity == 23 * 480
   expect mixed.report().marks[0].top.y == 30.5
+}
+
+// Seven thin bars that spread out from under a large feeder.
+fn fan() -> Foundry {
+  var foundry = open(:blank)
+  ends: List<(F32, F32)> = [
+    (20, 75), (30, 105), (60, 130), (96, 138), (132, 130), (162, 105), (172, 75),
+  ]
+  for (x, y) in ends {
+    foundry.obey(:press(vec2(96, 60), Brush { tool: :casting, radius: 2 }))
+    foundry.obey(:drag(vec2(x, y)))
+  }
+
+  foundry.obey(:press(vec2(96, 25), Brush { tool: :feeder, radius: 20 }))
+  foundry.obey(:drag(vec2(96, 55)))
+  foundry.obey(:release)
+  foundry
+}
+
+test "a fan of thin bars is scrap whatever its grains, and mostly for its pinholes" {
+  set_time_limit(720s)
+  var foundry = fan(), headlines = List<Text>()
+  for seed in [u32(1), 2, 3, 3008, 999_999] {
+    foundry.obey(:pour(seed))
+    expect_end(edit foundry, 60)
+    expect 2.15 < F64(foundry.report().ledger.casting_cavity) / room < 2.65
+    headlines.push(judged(foundry).0)
+  }
+
+  expect headlines.all(it => it.starts_with("Scrap"))
+  expect headlines.count(it => it == "Scrap: too many pinholes") >= 3
 }
 
 test "a pocket that leaves two hollows isn't told as one hollow" {

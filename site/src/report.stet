@@ -39,7 +39,8 @@ pub spec fn Mark.is_true_of(self, hollow: Starvation, metal: Melt) -> Bool {
     and (not @is_frozen or @specks == hollow.places.sum(at => metal.cells[at].cavity))
 }
 
-// The areas are in cells. `has_starved` counts pinholes too, which have no marks.
+// The areas are in cells. `foretold` is the cavity that all the cut-off pockets must end with, in
+// specks. Like `has_starved`, it counts pinholes too, which have no marks.
 pub data Report {
   pattern: Pattern = :blank,
   stage: Stage = :empty,
@@ -48,6 +49,7 @@ pub data Report {
   ledger: Ledger = Ledger {},
   marks: List<Mark> = [],
   has_starved: Bool = false,
+  foretold: Int = 0,
   can_undo: Bool = false,
 }
 
@@ -55,6 +57,7 @@ pub data Report {
 pub spec fn Report.is_true_of(self, casting: Casting) -> Bool {
   @ledger.is_true_of(casting.melt)
     and @has_starved == (casting.feeding.starvations.size > 0)
+    and @foretold == casting.feeding.starvations.sum(it => it.specks)
     and match @stage {
       :empty => false
       :filling => @marks.is_empty()

@@ -1,5 +1,5 @@
 // What the page says.
-import ../casting { Casting }
+import ../casting { Casting, ends_as_foretold }
 import ../cell
 import ../changes { has_wet_feeder }
 import ../drafting { Tool }
@@ -39,6 +39,9 @@ pub fn square_mm(specks: Int, beside: Int = 0) -> Text {
 
 fn tenths(specks: Int) -> Int { (specks * 10 + cell.room / 2) / cell.room }
 
+// A casting is scrap once its cavities total this many specks, however small each of them is.
+const cavity_limit = cell.room
+
 pub type Tone = plain | good | bad
 pub data Verdict { headline: Text, detail: Text, tone: Tone = :plain }
 
@@ -58,26 +61,37 @@ pub proof fn verdict_is_deserved(latest: Report, casting: Casting) {
   spec cells = casting.melt.cells
   spec said = verdict(latest)
 
-  // A solid casting is scrapped just when some pocket has left half a square millimeter or more.
+  spec in_casting = cells.sum(it => if it.part == :casting { it.cavity } else { 0 })
+
+  // A solid casting is scrapped just when some pocket has left half a square millimeter or more, or
+  // its cavities total a whole one.
   claim if latest.stage == :solid {
     if (any it in casting.feeding.starvations {
       it.places.sum(at => cells[at].cavity) * 2 >= cell.room
     }) {
       said.tone == :bad and said.headline.starts_with("Scrap")
+    } else if in_casting >= cell.room {
+      said.tone == :bad and said.headline == "Scrap: too many pinholes"
     } else {
       said.tone == :good and said.headline.starts_with("Sound")
     }
   }
 
-  // While it freezes, she's warned just when such a pocket has been cut off.
+  // While it freezes, she's warned just when what's been cut off must end in one of those ways.
   claim if latest.stage == :freezing {
-    (said.tone == :bad) == any it in casting.feeding.starvations { it.specks * 2 >= cell.room }
+    if (any it in casting.feeding.starvations { it.specks * 2 >= cell.room }) {
+      said.tone == :bad
+    } else if casting.feeding.starvations.sum(it => it.specks) >= cell.room {
+      said.tone == :bad and said.headline == "Too many pinholes"
+    } else {
+      said.tone == :plain
+    }
   }
 
-  // The number that she's given is of those pockets, and is told as that. It isn't a count of the
-  // cavities, since one pocket may leave many.
+  // If there are such pockets, she's given their number, whatever the pinholes come to. It isn't a
+  // count of the cavities, since one pocket may leave many.
   spec starved = casting.feeding.starvations.filter(it => it.specks >= cell.room / 2).size
-  claim if said.tone == :bad {
+  claim if said.tone == :bad and starved > 0 {
     said.headline.contains(starved.with_noun("pocket", "pockets"))
   }
 
@@ -88,10 +102,27 @@ pub proof fn verdict_is_deserved(latest: Report, casting: Casting) {
     }
   }
 
-  // It's called plain "Sound" just when it's solid, and has no cavity at all.
-  claim (said.headline == "Sound")
+  // Nor does one pass with a square millimeter of cavity in it.
+  claim if said.tone == :good or said.headline.starts_with("Sound") { in_casting < cell.room }
+}
+
+// It's called plain "Sound" just when it's solid, and has no cavity at all.
+pub proof fn sound_means_sound(latest: Report, casting: Casting) {
+  require latest.is_true_of(casting)
+
+  claim (verdict(latest).headline == "Sound")
     == (latest.stage == :solid
-      and every here in cells { here.part != :casting or here.cavity == 0 })
+      and every here in casting.melt.cells { here.part != :casting or here.cavity == 0 })
+
+  // A hollow is a cavity, so a casting that has none has no labels either.
+  ends_as_foretold(casting)
+  prove every it in casting.feeding.starvations { it.specks >= 0 }
+  prove if latest.stage == :solid and not latest.marks.is_empty() {
+    latest.ledger.casting_cavity > 0
+  }
+
+  prove (latest.ledger.casting_cavity == 0)
+    == every here in casting.melt.cells { here.part != :casting or here.cavity == 0 }
 }
 
 // She's told "Fed so far" just until something is cut off, and so only while all the liquid is fed.
@@ -116,17 +147,25 @@ fn while_freezing(latest: Report) -> Verdict {
     return Verdict { headline: "Fed so far", detail: "The liquid has a path to a feeder." }
   }
 
-  if latest.marks.is_empty() {
+  if not latest.marks.is_empty() {
     return Verdict {
-      headline: "Only pinholes so far",
-      detail: "What has been cut off is too small to scrap the casting.",
+      headline: "{latest.marks.size.with_noun("pocket", "pockets")} cut off",
+      detail: "With no path to a feeder, {square_mm(owed(latest))} must end up hollow.",
+      tone: :bad,
+    }
+  }
+
+  if latest.foretold >= cavity_limit {
+    return Verdict {
+      headline: "Too many pinholes",
+      detail: "They must come to {against_limit(latest.foretold)}.",
+      tone: :bad,
     }
   }
 
   Verdict {
-    headline: "{latest.marks.size.with_noun("pocket", "pockets")} cut off",
-    detail: "With no path to a feeder, {square_mm(owed(latest))} must end up hollow.",
-    tone: :bad,
+    headline: "Only pinholes so far",
+    detail: "What has been cut off is too small to scrap the casting.",
   }
 }
 
@@ -139,11 +178,23 @@ fn inspection(latest: Report) -> Verdict {
     }
   }
 
+  if latest.ledger.casting_cavity >= cavity_limit {
+    return Verdict {
+      headline: "Scrap: too many pinholes",
+      detail: "They come to {against_limit(latest.ledger.casting_cavity)}.",
+      tone: :bad,
+    }
+  }
+
   Verdict {
     headline: if latest.ledger.casting_cavity == 0 { "Sound" } else { "Sound, but for pinholes" },
     detail: "The casting is {latest.yield_percent()}% of the mold. Can you feed it with less?",
     tone: :good,
   }
+}
+
+fn against_limit(specks: Int) -> Text {
+  "{square_mm(specks)} in all, and a casting has to stay under {square_mm(cavity_limit)}"
 }
 
 fn owed(latest: Report) -> Int { latest.marks.sum(mark => mark.specks) }

@@ -20,6 +20,22 @@ test "a casting is called sound without a qualm only if it has no cavity at all"
     == "Sound, but for pinholes"
 }
 
+// A square millimeter is 7,680 specks, and one fewer is rounded to the same figure.
+test "pinholes scrap a casting from exactly a square millimeter, and the feeders' cavity never does" {
+  under = Ledger { casting_cavity: 7679, feeder_cavity: 999_999 }
+  expect verdict(Report { stage: :solid, ledger: under }).headline == "Sound, but for pinholes"
+  expect verdict(Report { stage: :freezing, has_starved: true, foretold: 7679 }).headline
+    == "Only pinholes so far"
+  expect verdict(Report { stage: :solid, ledger: Ledger { casting_cavity: 7680 } }).tone == :bad
+}
+
+test "too many pinholes are told with their total and the limit" {
+  expect said(Report { stage: :freezing, has_starved: true, foretold: 11_520 })
+    == "Too many pinholes: They must come to 1.5 mm² in all, and a casting has to stay under 1.0 mm²."
+  expect said(Report { stage: :solid, ledger: Ledger { casting_cavity: 17_664 } })
+    == "Scrap: too many pinholes: They come to 2.3 mm² in all, and a casting has to stay under 1.0 mm²."
+}
+
 test "an empty mold says what it lacks" {
   expect advice(Report {}) == "Draw a shape with the Casting brush."
   expect advice(Report { casting_area: 9 }) == "It has no feeder yet, so it will freeze hollow."
