@@ -25,6 +25,9 @@ aside > footer { display: flex; align-items: center; justify-content: space-betw
 .choices button { padding-inline: 0.3rem; }
 button[aria-pressed="true"] { box-shadow: inset 0 0 0 1.5px #ff9a2e; background: #ff9a2e2e; }
 
+.keeping { display: flex; align-items: center; justify-content: space-between; gap: 0.75rem; }
+.keeping button { flex: none; }
+
 .swatch { flex: none; width: 0.8rem; height: 0.8rem; border-radius: 50%; }
 .swatch-casting { border: 2px solid #b4bcc4; background: #3a3e42; }
 .swatch-feeder { border: 2px solid #f0b23c; background: #59431a; }

@@ -26,13 +26,17 @@ fn Brush.shape_at(self, point: Vec2) -> Shape {
 // A mold, and the pattern that it started from.
 pub data Draft { pattern: Pattern, mold: Mold }
 
-fn Draft.is_her_own(self) -> Bool { @mold != @pattern.mold() and @mold != @pattern.cured() }
+fn Draft.is_her_own(self) -> Bool {
+  @pattern == :blank or (@mold != @pattern.mold() and @mold != @pattern.cured())
+}
 
 // `erases` is the strongest material that the eraser takes in this stroke.
 data Stroke { brush: Brush, last: Vec2, erases: Material, before: Draft }
 
+// `drawing` is the mold as she last left it under Your own, whichever pattern is on the bench.
 pub type Drafting {
   pub readonly draft: Draft,
+  pub readonly drawing: Mold = Mold(),
   history: undo.History<Draft>,
   stroke: Stroke? = none,
 }
@@ -43,6 +47,9 @@ pub fn Drafting.new(pattern: Pattern) -> Drafting {
     history: undo.History<Draft>.new(max_steps: 50),
   }
 }
+
+// Whether a stroke is under way. Anything but a drag ends it.
+pub spec fn Drafting.is_stroking(self) -> Bool { @stroke is not none }
 
 // The eraser spares the casting unless it starts there, so rigging can be scrubbed off freely.
 pub fn Drafting.press(edit self, point: Vec2, brush: Brush) {
@@ -71,7 +78,25 @@ pub fn Drafting.drag(edit self, point: Vec2) {
 
 pub fn Drafting.release(edit self) {
   stroke = @stroke.take() else return
-  if stroke.before != @draft { @history.record(stroke.before) }
+  if stroke.before == @draft { return }
+  @history.record(stroke.before)
+  @keep()
+}
+
+// Follows each change that she makes herself.
+fn Drafting.keep(edit self) {
+  if @draft.pattern == :blank { @drawing = @draft.mold }
+}
+
+pub fn Drafting.choose(edit self, pattern: Pattern) {
+  @release()
+  @load(Draft { pattern, mold: if pattern == :blank { @drawing } else { pattern.mold() } })
+}
+
+pub fn Drafting.clear(edit self) {
+  if @draft.pattern != :blank { return }
+  @load(Draft { pattern: :blank, mold: Mold() })
+  @keep()
 }
 
 // Swaps in another draft, as one step that can be undone.
@@ -90,5 +115,6 @@ pub fn Drafting.can_undo(self) -> Bool { @history.can_undo() }
 
 pub fn Drafting.undo(edit self) {
   @release()
-  @history.undo(edit @draft)
+  is_under_her_own = @draft.pattern == :blank
+  if @history.undo(edit @draft) and is_under_her_own { @keep() }
 }

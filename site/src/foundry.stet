@@ -54,14 +54,26 @@ pub type Order =
   | press(point: Vec2, brush: Brush)
   | drag(point: Vec2)
   | release
+  | clear
   | undo
   | pour(seed: u32)
 
 export fn Foundry.obey(edit self, order: Order) {
+  // Her drawing changes only under Your own, and there only by a stroke, Clear or Undo.
+  claim if @drafting.drawing != old @drafting.drawing {
+    old @pattern() == :blank and (old @drafting.is_stroking() or order is :clear | :undo)
+  }
+
+  // Your own brings it back, unpoured.
+  claim if order == :choose(:blank) { @mold() == @drafting.drawing and @metal is none }
+
   pattern_before = @pattern()
   match order {
-    :choose(pattern) => @load(pattern, pattern.mold())
-    :cure => @load(@pattern(), @pattern().cured())
+    :choose(pattern) => {
+      @drafting.choose(pattern)
+      @empty()
+    }
+    :cure => if @pattern() != :blank { @load(@pattern(), @pattern().cured()) }
     :exhibit(pattern, is_cured) => {
       @drafting.exhibit(Draft {
         pattern,
@@ -73,6 +85,7 @@ export fn Foundry.obey(edit self, order: Order) {
     :press(point, brush) => @drafting.press(point, brush)
     :drag(point) => @drafting.drag(point)
     :release => @drafting.release()
+    :clear => @drafting.clear()
     :undo => @drafting.undo()
     :pour(seed) => if @mold().materials.has(:casting) { @metal = Pour(@mold(), seed) }
   }

@@ -185,7 +185,7 @@ test "a new drawing isn't marked with the hollows of the one that was cleared aw
   var foundry = poured_ball()
   run_for(edit foundry, 700)
   expect drawn_cavities(foundry).has(1)
-  foundry.obey(:choose(:blank))
+  foundry.obey(:clear)
   dab(edit foundry, :casting, 50, 50, radius: 20)
   expect drawn_cavities(foundry).count(it => it > 0) == 0
 }
@@ -356,7 +356,7 @@ test "insulation that's packed around a freezing ball delays its end, but doesn'
 
 // ## The marks of the last hollows
 
-type Mending = stroke(Line) | clear | undo
+type Mending = stroke(Line) | choose_her_own | clear | undo
 type Mendings = List<Mending> where it.size <= 6
 
 test "the last hollows stay marked just where the casting has been there ever since" (
@@ -374,7 +374,8 @@ test "the last hollows stay marked just where the casting has been there ever si
   for mending in mendings {
     match mending {
       :stroke(line) => draw(edit foundry, line)
-      :clear => foundry.obey(:choose(:blank))
+      :choose_her_own => foundry.obey(:choose(:blank))
+      :clear => foundry.obey(:clear)
       :undo => foundry.obey(:undo)
     }
 
@@ -383,5 +384,67 @@ test "the last hollows stay marked just where the casting has been there ever si
     }
 
     expect drawn_cavities(foundry) == expected
+  }
+}
+
+// ## Her drawing
+
+test "Your own brings back her drawing unpoured, and pressing it again takes no step of Undo" {
+  var foundry = poured_ball()
+  dab(edit foundry, :chill, 50, 60)
+  drawing = copy foundry.mold()
+  foundry.obey(:choose(:bell))
+  dab(edit foundry, :chill, 20, 20)
+  for _ in 0..2 {
+    foundry.obey(:choose(:blank))
+    expect foundry.mold() == drawing and foundry.report().stage == :empty
+    foundry.obey(:pour(1))
+  }
+
+  foundry.obey(:undo)
+  expect foundry.pattern() == :bell
+}
+
+test "Undo takes back the tour and then Clear, a step at a time" {
+  var foundry = poured_ball()
+  drawing = copy foundry.mold()
+  foundry.obey(:clear)
+  foundry.obey(:exhibit(:bell, false))
+  foundry.obey(:undo)
+  expect foundry.pattern() == :blank and foundry.mold() == Mold()
+  foundry.obey(:undo)
+  expect foundry.mold() == drawing and foundry.drafting.drawing == drawing
+}
+
+type Doing = stroke(Line) | choose_her_own | choose_bell | tour | cure | clear | undo
+type Doings = List<Doing> where it.size <= 12
+
+fn do(edit foundry: Foundry, doing: Doing) {
+  match doing {
+    :stroke(line) => draw(edit foundry, line)
+    :choose_her_own => foundry.obey(:choose(:blank))
+    :choose_bell => foundry.obey(:choose(:bell))
+    :tour => foundry.obey(:exhibit(:ingot, false))
+    :cure => foundry.obey(:cure)
+    :clear => foundry.obey(:clear)
+    :undo => foundry.obey(:undo)
+  }
+}
+
+test "her drawing is the mold as it last stood under Your own, and only she changes it" (
+  doings: Doings,
+) {
+  set_time_limit(360s)
+  var foundry = poured_ball()
+  var last_seen = copy foundry.mold()
+  for doing in doings {
+    may_change = foundry.pattern() == :blank and doing is :stroke(_) | :clear | :undo
+    do(edit foundry, doing)
+    if foundry.pattern() == :blank {
+      expect may_change or foundry.mold() == last_seen
+      last_seen = copy foundry.mold()
+    }
+
+    expect foundry.drafting.drawing == last_seen
   }
 }

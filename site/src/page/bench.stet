@@ -85,6 +85,7 @@ pub fn pour() {
   start_pour()
 }
 
+pub fn clear() { give(:clear) }
 pub fn undo() { give(:undo) }
 
 // Pressing a speed's button again goes back to the usual speed.

@@ -13,6 +13,12 @@ pub view Patterns() {
       </button>
     }
   </div>
+  if bench.latest.pattern == :blank {
+    <div class="keeping">
+      <p class="muted">"Your drawing is kept here."</p>
+      <button on.click={bench.clear()}><Icon name={icons.trash_2}/>"Clear"</button>
+    </div>
+  }
 }
 
 pub view Tools() {
