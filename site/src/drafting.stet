@@ -34,9 +34,11 @@ fn Draft.is_her_own(self) -> Bool {
 data Stroke { brush: Brush, last: Vec2, erases: Material, before: Draft }
 
 // `drawing` is the mold as she last left it under Your own, whichever pattern is on the bench.
+// `needs_saving` is whether she has changed it since it was last taken to be saved.
 pub type Drafting {
   pub readonly draft: Draft,
   pub readonly drawing: Mold = Mold(),
+  pub readonly needs_saving: Bool = false,
   history: undo.History<Draft>,
   stroke: Stroke? = none,
 }
@@ -85,8 +87,15 @@ pub fn Drafting.release(edit self) {
 
 // Follows each change that she makes herself.
 fn Drafting.keep(edit self) {
-  if @draft.pattern == :blank { @drawing = @draft.mold }
+  if @draft.pattern == :blank { (@drawing, @needs_saving) = (@draft.mold, true) }
 }
+
+pub fn Drafting.take_unsaved(edit self) -> Mold? {
+  if replace(edit @needs_saving, false) { @drawing } else { none }
+}
+
+// Takes in what an earlier visit has saved. It isn't put on the bench until she asks for it.
+pub fn Drafting.recall(edit self, take saved: Mold) { @drawing = saved }
 
 pub fn Drafting.choose(edit self, pattern: Pattern) {
   @release()

@@ -6,6 +6,7 @@ import ./cell
 import ./currents { Currents, Mote }
 import ./drafting { Brush, Draft, Drafting }
 import ./grid { Place }
+import ./kept { Kept }
 import ./ladle { Ladle }
 import ./mold { Mold }
 import ./patterns { Pattern }
@@ -56,13 +57,17 @@ pub type Order =
   | release
   | clear
   | undo
+  | recall(saved: Kept)
   | pour(seed: u32)
 
 export fn Foundry.obey(edit self, order: Order) {
-  // Her drawing changes only under Your own, and there only by a stroke, Clear or Undo.
-  claim if @drafting.drawing != old @drafting.drawing {
+  // Her drawing is changed or saved only under Your own, and there only by a stroke, Clear or Undo.
+  spec is_her_change =
     old @pattern() == :blank and (old @drafting.is_stroking() or order is :clear | :undo)
-  }
+  claim is_her_change or @drafting.needs_saving == old @drafting.needs_saving
+  claim order is :recall(_)
+    or @drafting.drawing == old @drafting.drawing
+    or (is_her_change and @drafting.needs_saving)
 
   // Your own brings it back, unpoured.
   claim if order == :choose(:blank) { @mold() == @drafting.drawing and @metal is none }
@@ -87,6 +92,7 @@ export fn Foundry.obey(edit self, order: Order) {
     :release => @drafting.release()
     :clear => @drafting.clear()
     :undo => @drafting.undo()
+    :recall(saved) => @drafting.recall(saved.mold())
     :pour(seed) => if @mold().materials.has(:casting) { @metal = Pour(@mold(), seed) }
   }
 
@@ -98,6 +104,9 @@ export fn Foundry.obey(edit self, order: Order) {
     if material != :casting { @scars[at] = 0 }
   }
 }
+
+// Her drawing, if she has changed it since this was last called.
+export fn Foundry.take_unsaved(edit self) -> Kept? { @drafting.take_unsaved().map(Kept.of) }
 
 fn Foundry.load(edit self, pattern: Pattern, take mold: Mold) {
   @drafting.load(Draft { pattern, mold })

@@ -17,8 +17,14 @@ pub table Material | part: Part | rank: Int {
 const rim = 3
 
 pub type Mold { pub readonly materials: List<Material> } where materials.size == cell_count
+  claim has_sand_rim(@materials)
 
 pub fn Mold.new() -> Mold { Mold { materials: List.filled(cell_count, :sand) } }
+
+// This is none unless the materials are ones that she could have painted.
+pub fn Mold.of(take materials: List<Material>) -> Mold? {
+  if materials.size == cell_count and has_sand_rim(materials) { Mold { materials } } else { none }
+}
 
 pub fn Mold.parts(self) -> List<Part> { @materials.map(material => material.part) }
 
@@ -38,6 +44,12 @@ pub fn Mold.erase(edit self, shape: Shape, strongest: Material) {
   for at in shape.places() {
     if @materials[at].rank <= strongest.rank { @materials[at] = :sand }
   }
+}
+
+fn has_sand_rim(materials: [Material]) -> Bool {
+  require materials.size == cell_count
+
+  every at in 0..cell_count { is_inside_rim(at) or materials[at] == :sand }
 }
 
 fn is_inside_rim(at: Place) -> Bool {

@@ -1,7 +1,10 @@
 // The page's state: the foundry, and what the apprentice has in her hand.
 import shading { Vec2 }
+import storage
 import ../drafting { Brush, Tool }
 import ../foundry { Foundry, Order }
+import ../kept { Kept }
+import ../mold { Mold }
 import ../patterns { Pattern }
 import ../report { Report }
 import ../tour { Tour }
@@ -17,8 +20,13 @@ pub const first_pattern = Pattern.dumbbell
 // A frame stops stepping after this long, so a slow machine falls behind and doesn't stutter.
 const most_work = 14ms
 
-// A var can't hold the foundry, so orders wait here for the next frame.
-var orders: List<Order> = []
+live kept = storage.slot("drawing", Kept.of(Mold()), shows_notice: false)
+
+pub live is_kept_unreadable = @kept.is_unreadable
+pub live has_save_failed = @kept.has_failed
+
+// A var can't hold the foundry, so orders wait here for the task that does.
+var orders: List<Order> = [:recall(@kept.value)]
 var steps_due = 0.0
 var tour = Tour()
 
@@ -28,14 +36,20 @@ pub var is_touring = false
 pub var shows_order = false
 pub var brush = Brush { tool: :chill, radius: 6 }
 
+pub live has_orders = not @orders.is_empty()
 pub live can_pour = @latest.casting_area > 0
 
 // In cells, while it's over the mold.
 pub var pointer: Vec2? = none
 
-pub fn advance(edit shop: Foundry, seconds: F64) {
-  for order in replace(edit @orders, []) { shop.obey(order) }
+pub fn carry_out_orders(edit shop: Foundry) {
+  for order in replace(edit @orders, []) {
+    shop.obey(order)
+    if shop.take_unsaved() is some(drawing) { @kept.set(drawing) }
+  }
+}
 
+pub fn advance(edit shop: Foundry, seconds: F64) {
   started = Clock.monotonic()
   @steps_due += seconds * @speed.steps_per_second
   while @steps_due >= 1.0 {

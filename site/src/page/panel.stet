@@ -15,10 +15,21 @@ pub view Patterns() {
   </div>
   if bench.latest.pattern == :blank {
     <div class="keeping">
-      <p class="muted">"Your drawing is kept here."</p>
+      <KeepingNote/>
       <button on.click={bench.clear()}><Icon name={icons.trash_2}/>"Clear"</button>
     </div>
   }
+}
+
+view KeepingNote() {
+  <div role="status">
+    if bench.is_kept_unreadable { <p class="warning">"The kept drawing couldn't be read."</p> }
+    if bench.has_save_failed {
+      <p class="warning">"This browser won't save your drawing, so a reload will lose it."</p>
+    } else if not bench.is_kept_unreadable {
+      <p class="muted">"This browser keeps your drawing."</p>
+    }
+  </div>
 }
 
 pub view Tools() {

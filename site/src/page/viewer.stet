@@ -37,7 +37,11 @@ task play {
   var shop = foundry.open(bench.first_pattern)
   var last_frame = await Window.next_frame(), time = 0.0, lamp_center = section.size / 2
   loop {
-    now = await Window.next_frame()
+    frame = await race(() => some(await Window.next_frame()), () => await next_order())
+
+    // Orders don't wait for a frame or a GPU, or a stroke could be lost before it was saved.
+    bench.carry_out_orders(edit shop)
+    now = frame else continue
 
     // A hidden tab gets no frames, so the gap is limited.
     seconds = min((now - last_frame) / 1000.0, 0.25)
@@ -53,6 +57,11 @@ task play {
     viewing = Viewing { time: F32(time), lamp_center, shows_order: bench.shows_order, hand }
     scene.draw(canvas, shop.snapshot(), viewing)
   }
+}
+
+fn next_order() -> F64? {
+  await until bench.has_orders
+  none
 }
 
 fn in_cells(event: PointerEvent) -> Vec2 {

@@ -1,0 +1,140 @@
+// The page keeps her drawing in the browser.
+import json
+import test_tabs { BrowserTab, open_tab }
+import ./kept { Kept }
+import ./looking {
+  color, is_empty_casting, is_empty_feeder, is_sand, is_steel, is_wool, let_pass, open_foundry,
+  stroke,
+}
+import ./mold { Material, Mold }
+import ./sketch { at }
+
+with test_tabs
+
+const unreadable = "The kept drawing couldn't be read."
+const unsaved = "This browser won't save your drawing, so a reload will lose it."
+
+fn saved(tab: BrowserTab) -> Mold? {
+  json.try_decode<Kept>(try tab.stored(:local, "drawing"))?.mold()
+}
+
+fn click_and_look(tab: BrowserTab, labels: [Str]) {
+  for label in labels { tab.click(label) }
+  let_pass(tab, 0s)
+}
+
+fn reload(tab: BrowserTab) {
+  tab.reload()
+  let_pass(tab, 0s)
+}
+
+fn dab(tab: BrowserTab, tool: Str, x: F64, y: F64) { stroke(tab, tool, (x, y), (x, y)) }
+
+fn shows_her_drawing(tab: BrowserTab) -> Bool {
+  tab.is_visible("The mold is empty")
+    and is_empty_casting(color(tab, 60, 81))
+    and is_empty_feeder(color(tab, 60, 51))
+    and is_wool(color(tab, 120, 30))
+    and is_steel(color(tab, 150, 30))
+    and is_steel(color(tab, 60, 104))
+}
+
+test "her drawing outlasts a reload, the tour and another pattern, until she clears it" {
+  set_time_limit(720s)
+  tab = open_foundry()
+  tab.click("Your own")
+  tab.type("Brush size", "16")
+  dab(tab, "Casting", 60, 80)
+  dab(tab, "Feeder", 60, 50)
+  dab(tab, "Insulate", 120, 30)
+  dab(tab, "Chill", 150, 30)
+  let_pass(tab, 0s)
+  tab.click("Pour")
+  let_pass(tab, 1500ms)
+  dab(tab, "Chill", 60, 104)
+  let_pass(tab, 0s)
+  expect tab.is_visible("Fed so far")
+  drawing = saved(tab)
+  expect drawing is some(mold) and Material.all.all(it => mold.materials.has(it))
+
+  reload(tab)
+  tab.click("Fast forward")
+  let_pass(tab, 36s)
+  expect tab.attribute("Ingot", "aria-pressed") == "true" and not tab.is_visible("Clear")
+  for _ in 0..2 {
+    click_and_look(tab, ["Your own"])
+    expect shows_her_drawing(tab) and saved(tab) == drawing
+  }
+
+  tab.click("Bell")
+  dab(tab, "Chill", 20, 20)
+  click_and_look(tab, ["Your own"])
+  expect shows_her_drawing(tab) and is_sand(color(tab, 20, 20)) and saved(tab) == drawing
+
+  // Undo saves what was on the bench, so that too is the same, cell for cell.
+  click_and_look(tab, ["Clear"])
+  expect is_sand(color(tab, 60, 81)) and saved(tab) == Mold()
+  tab.click("Undo")
+  reload(tab)
+  click_and_look(tab, ["Your own"])
+  expect shows_her_drawing(tab) and saved(tab) == drawing
+
+  tab.click("Clear")
+  reload(tab)
+  click_and_look(tab, ["Your own"])
+  expect is_sand(color(tab, 60, 81)) and tab.is_visible("Draw a shape with the Casting brush.")
+}
+
+test "if what's kept can't be read, Your own is blank and says so, and a new stroke is kept" {
+  set_time_limit(720s)
+  tab = open_foundry()
+  tab.store(:local, "drawing", "nonsense")
+  reload(tab)
+  expect tab.is_visible("Pouring") and tab.is_checked("Tour the patterns")
+  click_and_look(tab, ["Your own"])
+  expect tab.is_visible(unreadable) and tab.is_visible("Draw a shape with the Casting brush.")
+  expect tab.stored(:local, "drawing") == "nonsense"
+
+  dab(tab, "Casting", 60, 80)
+  expect not tab.is_visible(unreadable)
+  reload(tab)
+  click_and_look(tab, ["Your own"])
+  expect is_empty_casting(color(tab, 60, 81)) and not tab.is_visible(unreadable)
+}
+
+test "if the browser won't save, the page says so, and the drawing lasts until it will" {
+  set_time_limit(720s)
+  tab = open_foundry()
+  click_and_look(tab, ["Your own"])
+  dab(tab, "Casting", 30, 80)
+  expect not tab.is_visible(unsaved)
+  tab.set_storage_full(true)
+  dab(tab, "Casting", 60, 80)
+  tab.hide()
+  tab.show()
+  click_and_look(tab, ["Bell", "Your own"])
+  expect tab.is_visible(unsaved) and is_empty_casting(color(tab, 60, 81))
+  expect castings_saved(tab, [30, 60]) == [30]
+
+  tab.set_storage_full(false)
+  dab(tab, "Casting", 90, 80)
+  expect not tab.is_visible(unsaved) and castings_saved(tab, [30, 60, 90]) == [30, 60, 90]
+}
+
+// Which of these places along a row are casting in what's saved.
+fn castings_saved(tab: BrowserTab, across: [Int], down: Int = 80) -> List<Int> {
+  drawing = saved(tab) else return []
+  across.filter(x => drawing.materials[at(x, down)] == :casting)
+}
+
+// The brush starts at (96, 72). These tabs have no GPU, and no time passes for a frame.
+test "a stroke is saved the moment that it ends" {
+  tab = open_tab("/")
+  tab.click("Your own")
+  tab.focus(looking.canvas)
+  tab.key_down("space")
+  tab.press("shift+right")
+  expect tab.stored(:local, "drawing") is none
+  tab.key_up("space")
+  expect castings_saved(tab, [96, 106], down: 72) == [96, 106]
+}
