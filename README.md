@@ -28,7 +28,7 @@ The mold is 192 by 144 cells, each a millimeter square. Metal is counted in whol
 - The browser keeps the mold as it last stood under **Your own**, with its rigging. It doesn't keep the pour, or changes to the five patterns.
 - It changes only by her own strokes, Clear or Undo, and is saved as each of those ends. The tour and the other patterns never change it, and nor does opening or closing a tab.
 - **Your own** brings it back, unpoured. **Clear** is offered only there, and blanks it in one step that Undo takes back.
-- With two tabs open, the later change is the one that's kept.
+- With two tabs open, the later change is the one that's kept, as a whole mold. A tab goes on showing its own until she presses Your own there, or comes back to it by Undo. A stroke that changes nothing saves nothing.
 - If what's kept can't be read, Your own opens blank. If the browser won't save, the drawing lasts until a reload. The page says so in either case.
 
 ### Proved

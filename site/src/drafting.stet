@@ -94,7 +94,8 @@ pub fn Drafting.take_unsaved(edit self) -> Mold? {
   if replace(edit @needs_saving, false) { @drawing } else { none }
 }
 
-// Takes in what an earlier visit has saved. It isn't put on the bench until she asks for it.
+// Takes in what an earlier visit or another tab has saved. It isn't put on the bench until she asks
+// for it.
 pub fn Drafting.recall(edit self, take saved: Mold) { @drawing = saved }
 
 pub fn Drafting.choose(edit self, pattern: Pattern) {
@@ -104,6 +105,10 @@ pub fn Drafting.choose(edit self, pattern: Pattern) {
 
 pub fn Drafting.clear(edit self) {
   if @draft.pattern != :blank { return }
+
+  // If there's nothing here to clear, it's another tab's drawing that Undo has to bring back.
+  @release()
+  if @draft.mold == Mold() { @draft.mold = @drawing }
   @load(Draft { pattern: :blank, mold: Mold() })
   @keep()
 }
@@ -124,6 +129,12 @@ pub fn Drafting.can_undo(self) -> Bool { @history.can_undo() }
 
 pub fn Drafting.undo(edit self) {
   @release()
-  is_under_her_own = @draft.pattern == :blank
-  if @history.undo(edit @draft) and is_under_her_own { @keep() }
+  was_under_her_own = @draft.pattern == :blank
+  if not @history.undo(edit @draft) { return }
+  if was_under_her_own {
+    @keep()
+  } else if @draft.pattern == :blank {
+    // This only leaves another pattern, so it doesn't take back what another tab has drawn since.
+    @draft.mold = @drawing
+  }
 }

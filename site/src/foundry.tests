@@ -448,3 +448,14 @@ test "her drawing is the mold as it last stood under Your own, and only she chan
     expect foundry.drafting.drawing == last_seen
   }
 }
+
+test "Undo brings back another tab's drawing, if she has cleared it from a bench that was blank" {
+  var foundry = open(:blank)
+  drawing = copy poured_ball().mold()
+  foundry.obey(:recall(Kept.of(drawing)))
+  expect foundry.mold() == Mold() and foundry.take_unsaved() is none
+  foundry.obey(:clear)
+  expect foundry.take_unsaved() == Kept.of(Mold())
+  foundry.obey(:undo)
+  expect foundry.mold() == drawing and foundry.take_unsaved() == Kept.of(drawing)
+}

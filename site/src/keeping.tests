@@ -127,7 +127,7 @@ fn castings_saved(tab: BrowserTab, across: [Int], down: Int = 80) -> List<Int> {
   across.filter(x => drawing.materials[at(x, down)] == :casting)
 }
 
-// The brush starts at (96, 72). These tabs have no GPU, and no time passes for a frame.
+// The brush starts at (96, 72). From here on the tabs have no GPU, and no time passes for a frame.
 test "a stroke is saved the moment that it ends" {
   tab = open_tab("/")
   tab.click("Your own")
@@ -137,4 +137,71 @@ test "a stroke is saved the moment that it ends" {
   expect tab.stored(:local, "drawing") is none
   tab.key_up("space")
   expect castings_saved(tab, [96, 106], down: 72) == [96, 106]
+}
+
+// ## Two tabs
+
+// Moves the brush to the right edge of the middle row, and back to `x` to dab it there.
+fn dab_by_keys(tab: BrowserTab, x: Int) {
+  tab.focus(looking.canvas)
+  for _ in 0..10 { tab.press("shift+right") }
+  for _ in 0..(192 - x) / 2 { tab.press("left") }
+  tab.press("space")
+}
+
+fn dabs_saved(tab: BrowserTab) -> List<Int> { castings_saved(tab, [136, 156, 176], down: 72) }
+
+fn open_her_own() -> BrowserTab {
+  tab = open_tab("/")
+  tab.click("Your own")
+  tab
+}
+
+test "opening or closing a tab saves nothing" {
+  (first, second) = (open_her_own(), open_her_own())
+  expect first.stored_keys(:local) == []
+  dab_by_keys(first, 176)
+  second.close()
+  open_tab("/").close()
+  first.reload()
+  first.click("Your own")
+  dab_by_keys(first, 156)
+  expect dabs_saved(first) == [156, 176]
+}
+
+test "the later of two tabs' changes is kept, and Your own brings it to the other" {
+  (first, second) = (open_her_own(), open_her_own())
+  dab_by_keys(first, 176)
+  dab_by_keys(second, 156)
+  expect dabs_saved(first) == [156]
+
+  // A stroke that changes nothing isn't a later change.
+  dab_by_keys(first, 176)
+  expect dabs_saved(first) == [156]
+  first.click("Your own")
+  dab_by_keys(first, 136)
+  expect dabs_saved(second) == [136, 156]
+}
+
+test "undoing the choice of a pattern doesn't take back what another tab has drawn since" {
+  (first, second) = (open_her_own(), open_her_own())
+  dab_by_keys(first, 176)
+  first.click("Bell")
+  dab_by_keys(second, 156)
+  first.press("control+z")
+  expect dabs_saved(first) == [156]
+  dab_by_keys(first, 136)
+  expect dabs_saved(first) == [136, 156]
+}
+
+test "a tab that slept through another's change still finds it under Your own" {
+  tab = open_her_own()
+  dab_by_keys(tab, 176)
+  drawing = tab.stored(:local, "drawing")
+  tab.press("control+z")
+  expect dabs_saved(tab) == []
+  tab.store(:local, "drawing", drawing, is_heard: false)
+  tab.click("Your own")
+  dab_by_keys(tab, 156)
+  expect dabs_saved(tab) == [156, 176]
 }

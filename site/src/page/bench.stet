@@ -20,7 +20,8 @@ pub const first_pattern = Pattern.dumbbell
 // A frame stops stepping after this long, so a slow machine falls behind and doesn't stutter.
 const most_work = 14ms
 
-live kept = storage.slot("drawing", Kept.of(Mold()), shows_notice: false)
+live kept =
+  storage.slot("drawing", Kept.of(Mold()), shows_notice: false, on.outside_change: recall_drawing())
 
 pub live is_kept_unreadable = @kept.is_unreadable
 pub live has_save_failed = @kept.has_failed
@@ -41,6 +42,8 @@ pub live can_pour = @latest.casting_area > 0
 
 // In cells, while it's over the mold.
 pub var pointer: Vec2? = none
+
+fn recall_drawing() { @orders.push(:recall(@kept.value)) }
 
 pub fn carry_out_orders(edit shop: Foundry) {
   for order in replace(edit @orders, []) {
@@ -81,6 +84,9 @@ fn start_pour() {
 // The tour ends as soon as the apprentice does anything to the mold herself.
 fn give(take order: Order) {
   @is_touring = false
+
+  // These may bring her drawing back, and a tab that has slept may not have heard of the latest.
+  if order is :choose(:blank) | :clear | :undo { @kept.read_again() }
   @orders.push(order)
 }
 
