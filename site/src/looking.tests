@@ -53,6 +53,7 @@ pub fn is_mote(it: TestColor) -> Bool { it.r > 235 and it.b > 165 }
 pub fn is_spark(it: TestColor) -> Bool { it.r > 130 and it.r > it.b + 45 }
 pub fn is_starved(it: TestColor) -> Bool { it.r > 170 and it.r > it.b + 70 and it.b > it.g }
 pub fn is_dye(it: TestColor) -> Bool { it.r > 100 and it.r > 3 * it.g }
+pub fn is_spot(it: TestColor) -> Bool { it.r > 200 and it.g < 90 and it.b < 100 }
 pub fn is_cavity(it: TestColor) -> Bool { max(it.r, max(it.g, it.b)) < 35 }
 pub fn is_hot_solid(it: TestColor) -> Bool { it.r > 70 and it.r > it.g + 25 and it.g < 150 }
 pub fn is_sand(it: TestColor) -> Bool { 85 > it.r > it.g > it.b > 15 and it.r - it.b < 25 }

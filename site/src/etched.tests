@@ -1,0 +1,46 @@
+// Every pocket that starved can be seen in the etched casting.
+import test_tabs { BrowserTab, css }
+import ./looking { color, is_spot, let_pass, open_foundry, stroke }
+
+with test_tabs
+
+fn open_on_phone() -> BrowserTab {
+  tab = open_foundry()
+  tab.resize(360, 740)
+  tab
+}
+
+const hub = (96.0, 60.0)
+
+const tips = [
+  (20.0, 75.0), (30.0, 105.0), (60.0, 130.0), (96.0, 138.0), (132.0, 130.0), (162.0, 105.0),
+  (172.0, 75.0),
+]
+
+// Looks every two millimeters or so along the middle of each bar.
+fn spotted_bars(tab: BrowserTab) -> Int {
+  tips.count(
+    ((x, y)) => List
+      .filled_by(40, k => F64(k + 1) / 40.0)
+      .any(along => is_spot(color(tab, hub.0 + (x - hub.0) * along, hub.1 + (y - hub.1) * along)))
+  )
+}
+
+test "the fan's bars show where they starved, on a phone, and still do while she mends it" {
+  set_time_limit(720s)
+  tab = open_on_phone()
+  tab.click("Your own")
+  tab.type("Brush size", "2")
+  for tip in tips { stroke(tab, "Casting", hub, tip) }
+  tab.type("Brush size", "20")
+  stroke(tab, "Feeder", (96.0, 25.0), (96.0, 55.0))
+  let_pass(tab, 0s)
+  tab.click("Pour")
+  tab.click("Fast forward")
+  let_pass(tab, 8s)
+  expect tab.has_text(css(".verdict h2"), "Scrap") and spotted_bars(tab) == 7
+
+  stroke(tab, "Chill", (20.0, 20.0), (20.0, 20.0))
+  let_pass(tab, 0s)
+  expect tab.is_visible("The mold is empty") and spotted_bars(tab) == 7
+}
