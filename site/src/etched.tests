@@ -1,6 +1,8 @@
 // Every pocket that starved can be seen in the etched casting.
-import test_tabs { BrowserTab, css }
-import ./looking { color, is_spot, let_pass, open_foundry, stroke }
+import test_tabs { BrowserTab, TestColor, css }
+import ./looking { color, is_cavity, is_spot, let_pass, open_foundry, pour_drawing, stroke }
+import ./mold { Mold }
+import ./shapes { box }
 
 with test_tabs
 
@@ -43,4 +45,30 @@ test "the fan's bars show where they starved, on a phone, and still do while she
   stroke(tab, "Chill", (20.0, 20.0), (20.0, 20.0))
   let_pass(tab, 0s)
   expect tab.is_visible("The mold is empty") and spotted_bars(tab) == 7
+}
+
+// The colors along the middle of a row of cells, a screen pixel or so apart.
+fn colors_along(tab: BrowserTab, left: Int, right: Int, row: Int) -> List<TestColor> {
+  List.filled_by((right - left) * 2, k => color(tab, F64(left) + F64(k) / 2.0, F64(row) + 0.5))
+}
+
+// With no feeder, each strip is one pocket, and it's a hollow if it's eight cells long.
+test "a pocket of any size is marked on a phone, and only a hollow has a dark middle" {
+  set_time_limit(720s)
+  strips = [(3, 3, 1), (20, 20, 2), (20, 40, 7), (20, 60, 8), (20, 80, 40), (188, 140, 1)]
+  var drawing = Mold()
+  for (x, y, length) in strips {
+    drawing.paint(box(F32(x), F32(y), F32(x + length), F32(y + 1)), :casting)
+  }
+
+  tab = open_on_phone()
+  pour_drawing(tab, drawing)
+  let_pass(tab, 2s)
+  for (x, y, length) in strips {
+    colors = colors_along(tab, x - 2, x + length + 2, y)
+    expect colors.count(is_spot) >= 3
+    first = colors.find_where(is_spot) else panic("there are three")
+    last = colors.find_last_where(is_spot) else panic("there are three")
+    expect colors[first..last].any(is_cavity) == (length >= 8)
+  }
 }

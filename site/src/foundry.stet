@@ -12,6 +12,7 @@ import ./mold { Mold }
 import ./patterns { Pattern }
 import ./report { Ledger, Report, Stage }
 import ./samples { Sample }
+import ./spots { Spot }
 
 const filling_steps = 80
 const etching_steps = 100
@@ -34,6 +35,7 @@ pub unique type Foundry { drafting: Drafting, metal: Pour? = none, scars: List<F
 // All that's needed to draw a frame. `filled` and `etched` run from 0 to 1.
 pub data Snapshot {
   cells: List<F32>,
+  spots: List<Spot> = [],
   motes: List<Mote> = [],
   ladle: Ladle = Ladle {},
   filled: F32 = 0,
@@ -186,6 +188,11 @@ export fn Foundry.report(self) -> Report {
 }
 
 export fn Foundry.snapshot(self) -> Snapshot {
+  // Every pocket that was cut off can be seen in the solid casting, however small it is.
+  claim if @metal is some(pour) and pour.casting.is_solid() {
+    spots.show_all_of(result.spots, pour.casting)
+  }
+
   materials = @mold().materials
   pour = @metal
     else return Snapshot { cells: samples.write(at => Sample.of_mold(materials[at], @scars[at])) }

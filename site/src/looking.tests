@@ -1,5 +1,8 @@
 // Helps the page's tests to work the foundry, and to name the colors in its picture.
+import json
 import test_tabs { BrowserTab, TestColor, css, open_blank_tab, wait }
+import ./kept { Kept }
+import ./mold { Mold }
 
 pub const canvas = css("canvas")
 const frame = 250ms
@@ -13,6 +16,15 @@ pub fn open_foundry() -> BrowserTab {
   tab.visit("/")
   let_pass(tab, 0s)
   tab
+}
+
+// Pours the mold as her own drawing, at the fast speed.
+pub fn pour_drawing(tab: BrowserTab, drawing: Mold) {
+  tab.store(:local, "drawing", json.encode(Kept.of(drawing)))
+  tab.click("Your own")
+  wait(frame)
+  tab.click("Pour")
+  if tab.attribute("Fast forward", "aria-pressed") == "false" { tab.click("Fast forward") }
 }
 
 // Waits, and then draws two frames.
