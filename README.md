@@ -9,7 +9,7 @@ Metal shrinks as it freezes, so a casting has to freeze toward a feeder, which i
 
 ## What you can do
 - Draw a casting, or start from one of five patterns, each of which comes out hollow as it's rigged. **Show a cure** gives one answer. A sound casting is scored by its share of the mold, so try for a smaller feeder.
-- Paint feeders, insulation and chills, and pour. Insulation and chills can be added or rubbed out while the metal freezes. Changing the casting or a feeder empties the mold, as does any change once it's solid. The last hollows stay marked for as long as that part of the casting is there.
+- Paint feeders, insulation and chills, and pour. Insulation and chills can be added or rubbed out while the metal freezes. Changing the casting or a feeder empties the mold, as does any change once it's solid.
 - Draw with keys: Tab to the mold, move the brush with the arrows, and hold Space.
 - Pause, fast forward, or map the order of freezing, in which a closed loop is a hot spot. `?` lists the other keys.
 - Do nothing, and the page tours the patterns and their cures. If the tour has replaced your drawing, one Undo brings it back.
@@ -23,6 +23,11 @@ The mold is 192 by 144 cells, each a millimeter square. Metal is counted in whol
 - She's warned as soon as what's been cut off must scrap it. A hollow takes precedence over "Too many pinholes", both then and in the verdict.
 - A pocket is judged as it was when it lost its last feeder. It's counted once however it splits after that, and its one label gives the total. So the dumbbell with no feeder has two cavities and one label, and the flywheel now and then counts four pockets and not five.
 - A feeder feeds from any height, since the lesson is about the path.
+
+### What the etch shows
+- Every pocket that was cut off is marked. One with a cavity three cells across shows as that cavity. Any other gets a spot of red dye with a white rim, which is larger than life.
+- A pinhole's spot is plain red, and has no label. A hollow's is larger, and has a dark middle.
+- The spots and the last hollows stay marked while she mends the rigging, for as long as that part of the casting is there.
 
 ### Her drawing
 - The browser keeps the mold as it last stood under **Your own**, with its rigging. It doesn't keep the pour, or changes to the five patterns.

@@ -77,6 +77,7 @@ test "the far ball is cut off, and is etched with just the hollow that was foret
   // The grains are both blue and gold, and they shimmer when the lamp is moved.
   grains = colors_across(tab, 30, 70, 110)
   expect grains.count(it => it.b > it.r + 30) > 4 and grains.count(it => it.r > it.b + 30) > 4
+  expect not grains.any(looking.is_spot)
   tab.click("Pause")
   point_at(tab, 100, 60)
   let_pass(tab, 0s)

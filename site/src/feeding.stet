@@ -15,6 +15,18 @@ pub data Starvation { places: List<Place>, specks: Int, tick: Int }
 // Less than half a square millimeter is only a pinhole, which doesn't scrap a casting by itself.
 pub fn Starvation.is_hollow(self) -> Bool { @specks * 2 >= room }
 
+// The top of the most open part of the pocket's cavity, or of the pocket itself if it has none yet.
+pub fn Starvation.top(self, cells: Cells) -> Place {
+  claim @places.has(result)
+  claim every at in @places { cells[result].cavity * 2 >= cells[at].cavity }
+
+  widest = @places.map(at => cells[at].cavity).max() else 0
+  open = @places.filter(at => cells[at].cavity * 2 >= widest)
+  top_row = grid.row(open.min() else panic("a pocket has at least one cell"))
+  along_top = open.filter(at => grid.row(at) == top_row).sorted()
+  along_top[along_top.size / 2]
+}
+
 // No liquid path leads out of these places. What was foretold is the cavity that they have now, and
 // a speck for each drop that they have yet to freeze.
 pub spec fn Starvation.is_true_of(self, cells: Cells) -> Bool {
@@ -40,6 +52,7 @@ pub type Feeding {
       and has_no_repeats(it.places)
       and every j in 0..k { are_apart(it.places, @starvations[j].places) }
   }
+  claim every it in @starvations { it.specks > 0 }
   // Bodies of metal that don't touch are never put down as one.
   claim every it in @starvations { is_one_piece(it.places) }
 
@@ -117,6 +130,7 @@ fn starving_among(cells: Cells, places: [Place]) -> List<Place> {
 fn Feeding.record_pieces(edit self, cells: Cells, places: [Place], tick: Int) {
   proved require @is_true_of(cells) and is_whole(cells, places)
   proved require every at in places { cells[at].part == :casting and not @is_cut_off[at] }
+  proved require every at in places { cells[at].owed() > 0 }
   claim @is_true_of(cells) and @carries_on_from(old self)
   claim every at: Place { @is_cut_off[at] == ((old @is_cut_off)[at] or places.has(at)) }
   claim every k in old @starvations.size..@starvations.size {
@@ -138,6 +152,7 @@ fn Feeding.record(edit self, cells: Cells, take places: List<Place>, tick: Int) 
   proved require @is_true_of(cells)
   proved require is_one_piece(places) and has_no_repeats(places) and is_whole(cells, places)
   proved require every at in places { cells[at].part == :casting and not @is_cut_off[at] }
+  proved require every at in places { cells[at].owed() > 0 }
   claim @is_true_of(cells)
   claim every at: Place { @is_cut_off[at] == ((old @is_cut_off)[at] or places.has(at)) }
   claim @starvations.size == old @starvations.size + 1 and @carries_on_from(old self)

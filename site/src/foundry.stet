@@ -29,8 +29,11 @@ fn Pour.new(mold: Mold, seed: u32) -> Pour {
   Pour { casting: Casting.pour(mold, seed), currents: Currents(seed), ladle: Ladle.over(mold) }
 }
 
-// `scars` are the last casting's cavities, which are kept in view while its rigging is mended.
-pub unique type Foundry { drafting: Drafting, metal: Pour? = none, scars: List<F32> = no_scars() }
+// Where the last casting starved, which is kept in view while its rigging is mended. Each cell's
+// cavity is a share of its room.
+data Scars { cavities: List<F32> = List.filled(grid.cell_count, 0), spots: List<Spot> = [] }
+
+pub unique type Foundry { drafting: Drafting, metal: Pour? = none, scars: Scars = Scars {} }
 
 // All that's needed to draw a frame. `filled` and `etched` run from 0 to 1.
 pub data Snapshot {
@@ -99,11 +102,13 @@ export fn Foundry.obey(edit self, order: Order) {
   }
 
   @follow_mold()
-  if @pattern() != pattern_before { @scars = no_scars() }
+  if @pattern() != pattern_before { @scars = Scars {} }
 
   // A scar goes with the part of the casting that it's in.
-  for at, material in @drafting.draft.mold.materials {
-    if material != :casting { @scars[at] = 0 }
+  materials = @drafting.draft.mold.materials
+  @scars.spots.retain(spot => materials[spot.at] == :casting)
+  for at, material in materials {
+    if material != :casting { @scars.cavities[at] = 0 }
   }
 }
 
@@ -131,14 +136,13 @@ fn Foundry.follow_mold(edit self) {
 
 fn Foundry.empty(edit self) {
   pour = @metal.take() else return
-  @scars = pour.casting.melt.cells.map(it => if it.part == :casting {
+  @scars.spots = spots.find(pour.casting)
+  @scars.cavities = pour.casting.melt.cells.map(it => if it.part == :casting {
     F32(it.cavity) / F32(cell.room)
   } else {
     0
   })
 }
-
-fn no_scars() -> List<F32> { List.filled(grid.cell_count, 0) }
 
 // ## Passing time
 
@@ -194,10 +198,14 @@ export fn Foundry.snapshot(self) -> Snapshot {
   }
 
   materials = @mold().materials
-  pour = @metal
-    else return Snapshot { cells: samples.write(at => Sample.of_mold(materials[at], @scars[at])) }
+  pour = @metal else return Snapshot {
+    cells: samples.write(at => Sample.of_mold(materials[at], @scars.cavities[at])),
+    spots: @scars.spots,
+  }
+
   Snapshot {
     cells: samples.write(at => Sample.of_casting(materials[at], pour.casting, at)),
+    spots: if pour.casting.is_solid() { spots.find(pour.casting) } else { [] },
     motes: pour.currents.motes,
     ladle: pour.ladle,
     filled: F32(pour.filled) / F32(filling_steps),

@@ -387,6 +387,36 @@ test "the last hollows stay marked just where the casting has been there ever si
   }
 }
 
+test "pinholes stay marked while she mends the rigging, until that part of the casting is gone" {
+  var foundry = poured_strips([1, 7, 9])
+  expect foundry.snapshot().spots == []
+  run_for(edit foundry, 200)
+  etched = foundry.snapshot().spots
+  expect etched.map(it => (grid.row(it.at), it.is_pinhole)) == [(20, true), (30, true), (40, false)]
+
+  dab(edit foundry, :feeder, 40, 30)
+  expect foundry.report().stage == :empty and foundry.snapshot().spots == etched
+  dab(edit foundry, :eraser, 23, 30, radius: 6)
+  foundry.obey(:undo)
+  expect foundry.snapshot().spots == [etched[0], etched[2]]
+  foundry.obey(:choose(:dumbbell))
+  expect foundry.snapshot().spots == []
+}
+
+test "the flywheel's cure passes with no labels, and each of its pinholes is marked" {
+  set_time_limit(120s)
+  var foundry = open(:flywheel)
+  foundry.obey(:cure)
+  foundry.obey(:pour(1))
+  expect_end(edit foundry, 60)
+  expect judged(foundry) == ("Sound, but for pinholes", [])
+  expect words.square_mm(foundry.report().ledger.casting_cavity) == "0.4 mm²"
+
+  pour = foundry.metal else panic("it has just been poured")
+  shown = foundry.snapshot().spots
+  expect shown.size == pour.casting.feeding.starvations.size and shown.all(it => it.is_pinhole)
+}
+
 // ## Her drawing
 
 test "Your own brings back her drawing unpoured, and pressing it again takes no step of Undo" {

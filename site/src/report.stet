@@ -3,7 +3,6 @@ import shading { Vec2 }
 import ./casting { Casting }
 import ./cell { room }
 import ./feeding { Starvation }
-import ./grid
 import ./melt { Melt }
 import ./mold { Mold }
 import ./patterns { Pattern }
@@ -108,18 +107,9 @@ pub fn marks(casting: Casting) -> List<Mark> {
     invariant every k, mark in found { mark.is_true_of(hollows[k], casting.melt) }
 
     is_frozen = not hollow.places.any(at => casting.melt.cells[at].is_wet())
-    found.push(Mark { top: top_of(hollow, casting), specks: hollow.specks, is_frozen })
+    top = shapes.center_of(hollow.top(casting.melt.cells))
+    found.push(Mark { top, specks: hollow.specks, is_frozen })
   }
 
   found
-}
-
-// The top of the most open part of the pocket's cavity, or of the pocket itself if it has none yet.
-fn top_of(hollow: Starvation, casting: Casting) -> Vec2 {
-  cells = casting.melt.cells
-  widest = hollow.places.map(at => cells[at].cavity).max() else 0
-  places = hollow.places.filter(at => cells[at].cavity * 2 >= widest)
-  top_row = grid.row(places.min() else panic("a pocket has at least one cell"))
-  along_top = places.filter(at => grid.row(at) == top_row).sorted()
-  shapes.center_of(along_top[along_top.size / 2])
 }

@@ -13,6 +13,7 @@ import ./motes
 import ./packing
 import ./pouring { Filling }
 import ./section { Section, camera, size }
+import ./spotting
 
 const bloom_samples = 32
 
@@ -53,8 +54,17 @@ pub fn draw(canvas: HTMLCanvasElement, snapshot: Snapshot, viewing: Viewing) {
   })
 
   halo = bloom(edit frame, picture)
+  scale = F32(max(canvas.client_width, 1)) / size.x
   frame.render_to_screen(black, (edit pass) => {
     pass.fill(pixel => expose((picture.sample(pixel.uv) + halo.sample(pixel.uv)).rgb()))
+
+    // Spots come up with the etch. Those in an empty mold are the last casting's.
+    spotting.draw(edit pass, snapshot.spots, light, scale, point => if snapshot.filled == 0 {
+      1
+    } else {
+      etched_at(point, snapshot.etched)
+    })
+
     if viewing.hand is some(it) { draw_brush(edit pass, it, light) }
   })
 }
