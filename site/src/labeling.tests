@@ -1,6 +1,8 @@
 // Labels can be read whole, however close together their pockets are.
-import test_tabs { BrowserTab, css, wait }
-import ./looking { let_pass, open_foundry, stroke }
+import test_tabs { BrowserTab, becomes_true, css, wait }
+import ./looking { let_pass, open_foundry, pour_drawing, stroke }
+import ./mold { Mold }
+import ./shapes { box }
 
 with test_tabs
 
@@ -31,4 +33,40 @@ test "the labels of three hollows side by side can be read, on a wide screen and
     tab.resize(width, 800)
     expect_readable(tab, 3)
   }
+}
+
+// Blocks with no feeder, in rows of `across` from this corner. The kth is `heights[k]` mm high.
+fn crowd(left: Int, top: Int, across: Int, heights: [Int]) -> Mold {
+  var drawing = Mold()
+  for k, height in heights {
+    (x, y) = (F32(left + 10 * (k % across)), F32(top + 11 * (k / across)))
+    drawing.paint(box(x, y, x + 8, y + F32(height)), :casting)
+  }
+
+  drawing
+}
+
+test "twelve labels fit on a phone wherever they're crowded, during the freeze and after" {
+  set_time_limit(720s)
+  tab = open_foundry()
+  tab.resize(360, 740)
+  for (left, top, across) in [(3, 3, 4), (76, 56, 4), (151, 110, 4), (40, 131, 12), (3, 6, 1)] {
+    pour_drawing(tab, crowd(left, top, across, [10; 12]))
+    expect becomes_true(2s, () => tab.is_visible("12 pockets cut off"))
+    expect_readable(tab, 12)
+    wait(3s)
+    expect tab.is_visible("Scrap: 12 pockets starved")
+    expect_readable(tab, 12)
+  }
+}
+
+test "past twelve, the smallest hollows go without labels, and the verdict still counts them" {
+  set_time_limit(720s)
+  tab = open_foundry()
+  tab.resize(360, 740)
+  pour_drawing(tab, crowd(70, 50, 5, [2, 4, 4, 4, 4, 4, 1, 4, 4, 4, 4, 4, 3, 4, 6]))
+  wait(3s)
+  expect tab.is_visible("Scrap: 15 pockets starved")
+  expect_readable(tab, 12)
+  expect tab.texts(css(".mark")) == List<Text>.filled(11, "2.0 mm² in all") + ["3.0 mm² in all"]
 }
