@@ -29,6 +29,10 @@ The mold is 192 by 144 cells, each a millimeter square. Metal is counted in whol
 - A pinhole's spot is plain red, and has no label. A hollow's is larger, and has a dark middle.
 - The spots and the last hollows stay marked while she mends the rigging, for as long as that part of the casting is there.
 
+### Labels
+- Each hollow has a label, inside the picture, with a line to its own pocket. No label covers another. Past twelve, the smallest hollows go without, and the verdict still counts them.
+- A label stands above its pocket if it can, and moves to keep off other hollows, lines and spots. In a tight crowd, a line may still pass under another label.
+
 ### Her drawing
 - The browser keeps the mold as it last stood under **Your own**, with its rigging. It doesn't keep the pour, or changes to the five patterns.
 - It changes only by her own strokes, Clear or Undo, and is saved as each of those ends. The tour and the other patterns never change it, and nor does opening or closing a tab.

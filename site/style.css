@@ -55,25 +55,19 @@ button[aria-pressed="true"] { box-shadow: inset 0 0 0 1.5px #ff9a2e; background:
 .ledger dt { font-size: 0.8rem; color: var(--muted-foreground); }
 .ledger dd { margin: 0; font-variant-numeric: tabular-nums; }
 
-/* A label stands on a thin stem above the place that it's about. Near an edge, it leans inward. */
+/* A label shrinks to stay inside its berth, and a line runs from under it to its pocket. */
+.leaders { position: absolute; inset: 0; width: 100%; height: 100%; pointer-events: none; }
+.leaders line { stroke: #ffd9e0; vector-effect: non-scaling-stroke; }
+.berth { position: absolute; container-type: size; display: flex; align-items: center; justify-content: center; pointer-events: none; }
 .mark {
-  --stem: 50%; --lift: calc(-100% - 0.9rem);
-  position: absolute; translate: calc(-1 * var(--stem)) var(--lift); padding: 0.05rem 0.5rem;
-  border: 1px solid #ff7f96; border-radius: 1rem; background: #1a0a10e6; color: #ffd9e0;
-  font-size: 0.8rem; white-space: nowrap; pointer-events: none;
+  display: flex; align-items: center; box-sizing: border-box; overflow: hidden;
+  max-width: 100%; height: min(1.35rem, 92cqh); padding: 0 0.4em;
+  border: 1px solid #ff7f96; border-radius: 1rem; background: #1a0a10; color: #ffd9e0;
+  font-size: min(0.8rem, 10.3cqw); line-height: 1; white-space: nowrap;
 }
-.mark::after { content: ""; position: absolute; left: var(--stem); top: 100%; height: 0.9rem; border-left: 1px solid #ffd9e0; }
-.mark.near-left { --stem: 0.4rem; }
-.mark.near-right { --stem: calc(100% - 0.4rem); }
-.mark.near-top { --lift: 0.9rem; }
-.mark.near-top::after { top: -0.9rem; }
 
 @media (orientation: portrait) {
   main { display: block; height: auto; }
   .stage { container-type: normal; position: sticky; top: 0; z-index: 1; margin: 0; }
   .viewer { width: 100%; }
-}
-
-@media (max-width: 30rem) {
-  .mark { padding: 0 0.3rem; font-size: 0.7rem; line-height: 1.1; }
 }

@@ -328,13 +328,16 @@ test "a label in the mold's top right corner is on a phone's screen" {
 
 test "wherever a hollow is, its label is inside the picture and right by it" {
   set_time_limit(720s)
-  places =
-    [4.0, 26.0, 140.0].flat_map(y => [4.0, 22.0, 42.0, 96.0, 150.0, 170.0, 188.0].map(x => (x, y)))
+
+  // Those that are poured together are far enough apart that no label has to make way.
+  columns: List<F64> = each([4.0, 96.0, 188.0], [22.0, 150.0], [42.0, 170.0])
+  rows: List<F64> = each([4.0, 140.0], [26.0])
+  places = rows.flat_map(y => columns.map(x => (x, y)))
   tab = poured_on_phone(places)
   picture = tab.bounding_box(looking.canvas)
   scale = picture.width / 192.0
   for k, (x, y) in places {
-    label = tab.bounding_box(css(".mark:nth-of-type({k + 1})"))
+    label = tab.bounding_boxes(css(".mark"))[k]
     (left, top) = (label.x - picture.x, label.y - picture.y)
     expect 0.0 <= left <= picture.width - label.width
       and 0.0 <= top <= picture.height - label.height
@@ -350,7 +353,8 @@ test "the flywheel's five labels don't cover each other on a phone" {
   for label in ["Flywheel", "Pour", "Fast forward"] { tab.click(label) }
   let_pass(tab, 6s)
   expect tab.is_visible("Scrap: 5 pockets starved")
-  labels = List.filled_by(5, k => tab.bounding_box(css(".mark:nth-of-type({k + 1})")))
+  labels = tab.bounding_boxes(css(".mark"))
+  expect labels.size == 5
   for k, a in labels {
     for b in labels[..k] {
       expect a.x + a.width <= b.x

@@ -172,6 +172,10 @@ fn Pour.stage(self) -> Stage {
 
 // ## Looking
 
+fn Pour.spots(self) -> List<Spot> {
+  if @casting.is_solid() { spots.find(@casting) } else { [] }
+}
+
 export fn Foundry.report(self) -> Report {
   claim if @metal is some(pour) {
     result.is_true_of(pour.casting)
@@ -186,6 +190,7 @@ export fn Foundry.report(self) -> Report {
     stage: pour.stage(),
     ledger: Ledger.of(pour.casting),
     marks: if pour.stage() == :filling { [] } else { report.marks(pour.casting) },
+    spots: pour.spots(),
     has_starved: not pour.casting.feeding.starvations.is_empty(),
     foretold: pour.casting.feeding.starvations.sum(it => it.specks),
   }
@@ -205,7 +210,7 @@ export fn Foundry.snapshot(self) -> Snapshot {
 
   Snapshot {
     cells: samples.write(at => Sample.of_casting(materials[at], pour.casting, at)),
-    spots: if pour.casting.is_solid() { spots.find(pour.casting) } else { [] },
+    spots: pour.spots(),
     motes: pour.currents.motes,
     ladle: pour.ladle,
     filled: F32(pour.filled) / F32(filling_steps),

@@ -32,7 +32,23 @@ test "the labels of three hollows side by side can be read, on a wide screen and
   for width in [1280, 360] {
     tab.resize(width, 800)
     expect_readable(tab, 3)
+    for k, x in [84.0, 96.0, 108.0] { expect_line(tab, k, x, 70.0) }
   }
+}
+
+// The kth line runs from the middle of the kth label to within 4 mm of this place.
+fn expect_line(tab: BrowserTab, k: Int, x: F64, y: F64) {
+  picture = tab.bounding_box(looking.canvas)
+  label = tab.bounding_boxes(css(".mark"))[k]
+  scale = picture.width / 192.0
+  ends = ["x1", "y1", "x2", "y2"].map(
+    name => tab.attribute(css(".leaders line:nth-of-type({k + 1})"), name)?.to_float()
+      else panic("the line has no {name}")
+  )
+  expect tab.bounding_box(css(".leaders")) == picture
+  expect (ends[0] - x).abs() < 4.0 and (ends[1] - y).abs() < 4.0
+  expect (picture.x + ends[2] * scale - label.x - label.width / 2.0).abs() < 1.0
+  expect (picture.y + ends[3] * scale - label.y - label.height / 2.0).abs() < 1.0
 }
 
 // Blocks with no feeder, in rows of `across` from this corner. The kth is `heights[k]` mm high.

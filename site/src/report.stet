@@ -7,6 +7,7 @@ import ./melt { Melt }
 import ./mold { Mold }
 import ./patterns { Pattern }
 import ./shapes
+import ./spots { Spot }
 
 pub type Stage = empty | filling | freezing | solid
 
@@ -39,7 +40,8 @@ pub spec fn Mark.is_true_of(self, hollow: Starvation, metal: Melt) -> Bool {
 }
 
 // The areas are in cells. `foretold` is the cavity that all the cut-off pockets must end with, in
-// specks. Like `has_starved`, it counts pinholes too, which have no marks.
+// specks. Like `has_starved`, it counts pinholes too, which have no marks. `spots` are
+// here so that the labels can keep off them.
 pub data Report {
   pattern: Pattern = :blank,
   stage: Stage = :empty,
@@ -47,6 +49,7 @@ pub data Report {
   feeder_area: Int = 0,
   ledger: Ledger = Ledger {},
   marks: List<Mark> = [],
+  spots: List<Spot> = [],
   has_starved: Bool = false,
   foretold: Int = 0,
   can_undo: Bool = false,

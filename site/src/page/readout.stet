@@ -1,6 +1,7 @@
 // What the page says about the pour: a verdict, the ledger, and a label on each starved pocket.
 import icons { Icon }
-import ../draw/section
+import ../grid
+import ../labels
 import ./bench
 import ./words { square_mm }
 
@@ -48,19 +49,33 @@ view Figure(label: Str, amount: Str) {
   <div><dt>{label}</dt><dd>{amount}</dd></div>
 }
 
-// A pocket may leave several cavities. Its label stands on one, and gives their total.
+// A pocket may leave several cavities. Its label points to one, and gives their total.
 pub view Marks() {
-  for k, mark in bench.latest.marks key k {
-    at = mark.top / section.size * 100
-    <span
-      class="mark"
-      class.near-left={at.x < 20}
-      class.near-right={at.x > 80}
-      class.near-top={at.y < 15}
-      style.left="{at.x}%"
-      style.top="{at.y}%"
+  // The report is new on every frame, but labels are only laid out when one of these has changed.
+  live marks = bench.latest.marks
+  live spots = bench.latest.spots
+  live placed = labels.lay_out(@marks, @spots)
+
+  <svg class="leaders" viewBox="0 0 {grid.width} {grid.height}" aria-hidden="true">
+    for label in @placed {
+      (from, to) = (@marks[label.number].top, label.berth.center())
+      <line x1={from.x} y1={from.y} x2={to.x} y2={to.y}/>
+    }
+  </svg>
+  for label in @placed {
+    mark = @marks[label.number]
+    <div
+      class="berth"
+      style.left="{percent(label.berth.left, grid.width)}%"
+      style.top="{percent(label.berth.top, grid.height)}%"
+      style.width="{percent(labels.width, grid.width)}%"
+      style.height="{percent(labels.height, grid.height)}%"
     >
-      if mark.is_frozen { "{square_mm(mark.specks)} in all" } else { "Cut off" }
-    </span>
+      <span class="mark">
+        if mark.is_frozen { "{square_mm(mark.specks)} in all" } else { "Cut off" }
+      </span>
+    </div>
   }
 }
+
+fn percent(part: Int, whole: Int) -> F64 { 100.0 * F64(part) / F64(whole) }

@@ -1,0 +1,38 @@
+import ./sketch { at }
+
+fn mark_at(x: Int, y: Int) -> Mark {
+  Mark { top: shapes.center_of(at(x, y)), specks: 3840, is_frozen: true }
+}
+
+test "a label stands above its pocket, or below it at the top of the picture" {
+  placed = lay_out([mark_at(96, 70), mark_at(3, 3)], [])
+  expect placed.map(it => it.berth) == [Berth { left: 68, top: 57 }, Berth { left: 0, top: 8 }]
+}
+
+test "a label keeps off a pinhole's spot" {
+  pinhole = Spot { at: at(100, 62), is_pinhole: true }
+  [label] = lay_out([mark_at(96, 70)], [pinhole]) else panic("there's one mark")
+
+  // It has moved up from 57, and ends at 60.
+  expect label.berth == Berth { left: 68, top: 51 }
+}
+
+test "the lines of three labels side by side pass under none of the others" {
+  marks = [mark_at(84, 68), mark_at(96, 68), mark_at(108, 68)]
+  placed = lay_out(marks, [])
+  for label in placed {
+    for k in 0..=100 {
+      point = marks[label.number].top.mix(label.berth.center(), F32(k) / 100)
+      expect placed.all(other => other == label or not other.berth.hides(point))
+    }
+  }
+}
+
+type Across = Int where 3 <= it < 189
+type Down = Int where 3 <= it < 141
+type Places = List<(Across, Down)> where it.size <= 12
+
+test "no label hides a hollow, wherever twelve of them are" (places: Places) {
+  marks = places.map(((x, y)) => mark_at(x, y))
+  for label in lay_out(marks, []) { expect not marks.any(it => label.berth.hides(it.top)) }
+}
