@@ -52,6 +52,7 @@ pub fn lay_out(marks: [Mark], spots: [Spot]) -> List<Label> {
       is_slot_taken[n] or every label in labels { label.berth.is_clear_of(slot(n)) }
     }
 
+    // The claims say nothing of a call that panics, so this step is what shows that twelve fit.
     prove is_slot_taken.has(false)
     spare = is_slot_taken.find(false) else panic("eleven labels can't take all the slots")
     berth = Scene { marks, spots, labels }.best_berth(marks[number].top, slot(spare))

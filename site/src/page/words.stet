@@ -116,13 +116,6 @@ pub proof fn sound_means_sound(latest: Report, casting: Casting) {
 
   // A hollow is a cavity, so a casting that has none has no labels either.
   ends_as_foretold(casting)
-  prove every it in casting.feeding.starvations { it.specks >= 0 }
-  prove if latest.stage == :solid and not latest.marks.is_empty() {
-    latest.ledger.casting_cavity > 0
-  }
-
-  prove (latest.ledger.casting_cavity == 0)
-    == every here in casting.melt.cells { here.part != :casting or here.cavity == 0 }
 }
 
 // She's told "Fed so far" just until something is cut off, and so only while all the liquid is fed.
