@@ -21,6 +21,9 @@ pub fn Kept.of(drawing: Mold) -> Kept {
 
   var letters = ""
   for material in drawing.materials { letters.push(letter_for(material)) }
+
+  // Without this step, the claim would lean on the test that Kept's `where` makes as it runs.
+  prove read_mold(letters) == drawing
   Kept { letters }
 }
 
