@@ -1,12 +1,13 @@
 // Pours that take too long for the gate: the largest and slowest molds, and many sets of grains.
 // `stet run slow/pours.stet` takes about six minutes, and `-- 200` after that tries 200 sets.
 import parallel
+import shading { vec2 }
 import /site/src/casting { Casting }
 import /site/src/cell { room }
 import /site/src/mold { Material, Mold }
 import /site/src/patterns { Pattern }
 import /site/src/report { Ledger }
-import /site/src/shapes { box }
+import /site/src/shapes { bar, box }
 
 // At its usual speed, the page takes about four minutes to reach this.
 const most_ticks = 100_000
@@ -27,6 +28,7 @@ fn main() -> u8 {
     outcomes.append(parallel.map(seeds, seed => pour_with_cure(pattern, seed)))
   }
 
+  outcomes.append(parallel.map(List.filled_by(sets, _ => Random.below(1_000_000)), pour_fan))
   for it in outcomes {
     Console.print("{if it.is_right { "ok" } else { "FAILED" }}: {it.summary}")
   }
@@ -67,6 +69,23 @@ fn pour_with_cure(pattern: Pattern, seed: Int) -> Outcome {
       and cured.hollows().is_empty()
       and pinholes * 2 < room,
     summary: "{pattern.name} with seed {seed} has {hollows} hollows, and its cure {pinholes} specks",
+  }
+}
+
+// Its thin bars sometimes leave a hollow, and always leave enough cavity to scrap it.
+fn pour_fan(seed: Int) -> Outcome {
+  tips: List<(F32, F32)> = [
+    (20, 75), (30, 105), (60, 130), (96, 138), (132, 130), (162, 105), (172, 75),
+  ]
+  var mold = Mold()
+  for (x, y) in tips { mold.paint(bar(vec2(96, 60), vec2(x, y), 2), :casting) }
+  mold.paint(bar(vec2(96, 25), vec2(96, 55), 20), :feeder)
+  var casting = Casting.pour(mold, seed)
+  finish(edit casting)
+  cavity = Ledger.of(casting).casting_cavity
+  Outcome {
+    is_right: casting.is_solid() and cavity >= room,
+    summary: "the fan with seed {seed} has {casting.hollows().size} hollows, and {cavity} specks",
   }
 }
 

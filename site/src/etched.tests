@@ -72,3 +72,19 @@ test "a pocket of any size is marked on a phone, and only a hollow has a dark mi
     expect colors[first..last].any(is_cavity) == (length >= 8)
   }
 }
+
+test "pinholes that total a square millimeter are marked, unlabeled and scrap" {
+  set_time_limit(720s)
+  var drawing = Mold()
+  for k, length in [F32(7), 7, 2] {
+    drawing.paint(box(20, 20 + 10 * F32(k), 20 + length, 21 + 10 * F32(k)), :casting)
+  }
+
+  tab = open_on_phone()
+  pour_drawing(tab, drawing)
+  let_pass(tab, 2s)
+  expect tab.texts(css(".verdict-bad h2")) == ["Scrap: too many pinholes"]
+  expect tab.is_visible("They come to 1.0 mm² in all, and a casting has to stay under 1.0 mm².")
+  expect tab.count(css(".mark")) == 0
+  expect [20, 30, 40].all(row => colors_along(tab, 20, 27, row).any(is_spot))
+}
