@@ -8,7 +8,7 @@ Metal shrinks as it freezes, so a casting has to freeze toward a feeder, which i
     stet run slow/pours.stet  # pours the largest molds and many sets of grains, in six minutes
 
 ## What you can do
-- Draw a casting, or start from one of five patterns, each of which comes out hollow as it's rigged. **Show a cure** gives one answer. A sound casting is scored by its share of the mold, so try for a smaller feeder.
+- Draw a casting under **Your own**, or start from one of five patterns, each of which comes out hollow as it's rigged. **Show a cure** gives one answer. A sound casting is scored by its share of the mold, so try for a smaller feeder.
 - Paint feeders, insulation and chills, and pour. Insulation and chills can be added or rubbed out while the metal freezes. Changing the casting or a feeder empties the mold, as does any change once it's solid.
 - Draw with keys: Tab to the mold, move the brush with the arrows, and hold Space.
 - Pause, fast forward, or map the order of freezing, in which a closed loop is a hot spot. `?` lists the other keys.
@@ -55,26 +55,35 @@ Of the record of what's been cut off, in feeding.stet and casting.stet:
 - The cavity that's foretold for a pocket is never revised, and is exactly what it has once it's frozen.
 - The casting has no other cavity. When it's solid, its cavities add up to what was foretold.
 
-Of what she's told, in report.stet, foundry.stet and page/words.stet:
+Of what she's told and shown, in report.stet, foundry.stet, spots.stet, labels.stet and page/words.stet:
 - Each figure in the ledger is the true count from the cells, so they add up before they're rounded for the page.
-- Once the mold has filled, there's one label for each cut-off pocket that will leave half a square millimeter or more, and for no other. It has the total of that pocket's cavities, and knows whether it has frozen.
+- Once the mold has filled, the report lists each hollow once, and no pinhole. It has the total of that pocket's cavities, and knows whether it has frozen.
+- Each of those is given room for a label, up to twelve, and only the smallest go without. No two labels' rooms overlap. That each is inside the picture is checked on every call.
+- In a solid casting, every pocket that was cut off has a cavity three cells across, or else a spot of the right kind on one of its own cells. No spot is put on sound metal or on a feeder.
 - While it freezes, she's told "Fed so far" just until the first pocket is cut off, however small that is.
 - She's warned just when a hollow has been cut off, or the pinholes that have been must total 1.0 mm². If there are hollows, she's told how many, and otherwise that there are too many pinholes.
 - A solid casting is "Scrap" just when it has a hollow or 1.0 mm² of cavity in all, and is plain "Sound" just when it has no cavity at all. None passes while any metal is liquid, with a cell that's half empty, or with 1.0 mm² of cavity in it.
+
+Of her drawing, in foundry.stet and kept.stet:
+- Apart from taking in what the browser has kept, it changes only under Your own, by a stroke, Clear or Undo. Each such change flags it to be saved, and nothing else does.
+- Your own puts it on the bench, unpoured.
+- The letters that it's saved as read back as the same mold, cell for cell.
 
 Of the end of a pour, in casting.stet:
 - A tick never runs for ever, and no cell ever gains liquid. Whatever the grains have done, a wet cell loses some in each tick that finds it at 890 °C or below. So a pour ends if its mold cools, and **the cooling is only tested**.
 
 It's also proved that painting a chill or insulation never changes where the metal goes, and that a mold with no casting is never poured.
 
-The proofs stop at the report and the verdict's headline, before any view or shader. They don't rule out a panic: indexes, sums and the sizes of lists are **checked at run time** wherever the compiler couldn't prove them safe.
+The proofs stop at the report, the verdict's headline and the lists of labels and spots, before any view or shader, and before the browser's storage. They don't rule out a panic: indexes, sums and the sizes of lists are **checked at run time** wherever the compiler couldn't prove them safe.
 
 ### Only tested
 - How heat flows and grains grow, and so which cells are due to freeze, and which of a pocket's liquid drains first.
 - That a pour does end. The tests pour generated drawings about 50 mm across while changing their rigging, and metal that's one cell thick. slow/pours.stet pours blocks that nearly fill the grid, deep in insulation, which take up to about two minutes at the page's usual speed.
-- That each pour has different grains, and that each pattern leaves hollows and each cure doesn't. The tests try three sets of grains for each, and slow/pours.stet another 24 on each run. The closest is the flywheel's cure, whose pinholes come to about 0.4 mm² in all.
-- That the metal that's judged is in the mold that's drawn, and that a label stands on a cavity of its own pocket, inside the picture.
-- The tools and keys, Undo, the marks of the last hollows, the rest of the page's text, and the picture. Tests look in it for each material, the stream and its sparks, fed and starved liquid, motes, dendrites, etched grains and their shimmer, cavities, dye and the map. A cavity is drawn with ragged walls, so its size on the screen is only roughly its true one.
+- That each pour has different grains, and that each pattern leaves hollows and each cure doesn't. The tests try three sets of grains for each, and slow/pours.stet another 24 on each run. The closest is the flywheel's cure, whose pinholes come to about 0.4 mm² in all. A fan of thin bars is poured too, and has to be scrap every time.
+- That the metal that's judged is in the mold that's drawn, and that a label's line ends on a cavity of its own pocket.
+- That a label's words fit in its room, and that it keeps off hollows, lines and spots.
+- Saving her drawing and reading it back, with two tabs, with storage that's full, and with text that can't be read.
+- The tools and keys, Undo, the marks of the last hollows and pinholes, the rest of the page's text, and the picture. Tests look in it for each material, the stream and its sparks, fed and starved liquid, motes, dendrites, etched grains and their shimmer, cavities, dye, spots and the map. A cavity is drawn with ragged walls, so its size on the screen is only roughly its true one.
 
 It has been run only on Chromium's software GPU, so its frame rate on a real one hasn't been measured.
 
@@ -90,10 +99,12 @@ It's all in site/src, but for the slow check.
 |-|-|
 | cell, pockets, melt | The rules, in whole numbers. changes and regions have the terms and lemmas for their proofs |
 | heat, grains, feeding, casting | One pour: where it freezes, and what has been cut off |
-| report | The ledger and the labels, and what it means for them to be true |
+| report | The ledger and the list of hollows, and what it means for them to be true |
+| labels, spots | Where the labels and the spots of dye go |
 | grid, shapes, mold, drafting, patterns | The mold, and drawing on it |
+| kept | Her drawing as it's saved. saved/, at the top, records that layout |
 | foundry | Ties those together, and runs as Wasm. It gives the page a report, and samples, currents and a ladle to draw |
 | draw/ | The shaders. Start with scene |
 | app, page/, tour | The page |
 
-The page uses Stet's look, icons, tooltips, dialog, shortcuts and extra/undo. It leaves out extra/zoomable, since a drag on the mold is a stroke of the brush, and extra/data_table, since the ledger is two sums and not a table of rows. The patterns are buttons and not tabs, because pressing the current one resets it. The verdict stays in view, so it isn't a toast.
+The page uses Stet's look, icons, tooltips, dialog, shortcuts, storage and extra/undo. It leaves out extra/zoomable, since a drag on the mold is a stroke of the brush, and extra/data_table, since the ledger is two sums and not a table of rows. The patterns are buttons and not tabs, because pressing the current one resets it. The verdict stays in view, so it isn't a toast, and nor is the note that her drawing can't be read or saved. Labels aren't widgets/floating panels, which keep inside the window but not inside the picture or off each other.
