@@ -50,7 +50,7 @@ pub fn Drafting.new(pattern: Pattern) -> Drafting {
   }
 }
 
-// Whether a stroke is under way. Anything but a drag ends it.
+// Whether a stroke is under way.
 pub spec fn Drafting.is_stroking(self) -> Bool { @stroke is not none }
 
 // The eraser spares the casting unless it starts there, so rigging can be scrubbed off freely.
