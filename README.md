@@ -10,6 +10,7 @@ Metal shrinks as it freezes, so a casting has to freeze toward a feeder, which i
 ## What you can do
 - Draw a casting under **Your own**, or start from one of five patterns, each of which comes out hollow as it's rigged. **Show a cure** gives one answer. A sound casting is scored by its share of the mold, so try for a smaller feeder.
 - Paint feeders, insulation and chills, and pour. Insulation and chills can be added or rubbed out while the metal freezes. Changing the casting or a feeder empties the mold, as does any change once it's solid.
+- Wind a pour back with the slider under the picture, change the rigging there, and go on. Each hollow is listed with why it starved, and pressing one shows where its path closed.
 - Draw with keys: Tab to the mold, move the brush with the arrows, and hold Space.
 - Pause, fast forward, or map the order of freezing, in which a closed loop is a hot spot. `?` lists the other keys.
 - Do nothing, and the page tours the patterns and their cures. If the tour has replaced your drawing, one Undo brings it back.
@@ -32,6 +33,26 @@ The mold is 192 by 144 cells, each a millimeter square. Metal is counted in whol
 ### Labels
 - Each hollow has a label, inside the picture, with a line to its own pocket. No label covers another. Past twelve, the smallest hollows go without, and the verdict still counts them.
 - A label stands above its pocket if it can, and moves to keep off other hollows, lines and spots. In a tight crowd, a line may still pass under another label.
+
+### The timeline
+- A pour's slider runs from the moment that the mold is full to the latest moment reached, and says what share of the metal is solid, rounded down. A *moment* is a sixtieth of a second at the usual speed.
+- Moving it pauses the pour and ends the tour. The metal, grains, rigging, ledger, labels and headline are then as they were, with any change that she made at that very moment. Looking back never changes her drawing, what's kept, or Undo.
+- Unpausing replays the same pour, with the rigging that she changed along the way, and goes on past the latest moment.
+- On the five patterns, any moment appears within half a second. In a longer pour the rigging is shown first and the metal catches up, and a stroke meanwhile counts from the slider's moment.
+- It takes at most 200 MB, lasts until the mold is emptied or poured again, and isn't saved.
+
+### Trying again from there
+- While she's wound back, a stroke applies to the mold that's shown. If it changes only chills or insulation, later moments are dropped, with the rigging that she changed in them. A stroke that changes nothing drops nothing.
+- Undo brings back her latest mold as it was before her last change. It acts from the moment shown, drops later moments, and never brings them back.
+- Changing the casting or a feeder empties the mold, as does any change at the solid end. The marks that stay are those of the latest moment reached.
+- **Pour again** uses her latest mold, with new grains.
+
+### Why each hollow starved
+- The labeled hollows of the latest moment reached are listed in the order that they were cut off, the larger first on a tie. An entry gives the size, the percentage of metal that was solid then, rounded down, and a cause with advice.
+- The cause is "Never touched a feeder" if it was cut off from the start. It's "Its path closed" if the feeders that it was last joined to still held, anywhere in them, enough liquid to fill the hollow, and otherwise "Its feeder ran short". A feeder is a body of feeder cells that share sides, and its liquid is measured just after the cut, at its size as a liquid.
+- In the last two cases it has a *choke*: a cell beside the pocket, on its last liquid path to a feeder or in that feeder, which lost its last liquid as the pocket was cut off. That's marked with a blue diamond, and tagged with its entry's number.
+- Pressing an entry winds to the last moment when that pocket was fed, or to the start if it never was, and rings its choke.
+- A choke stays marked while she mends the rigging, for as long as that part of the casting is there. One that's in a feeder goes with the casting beside it, so it outlasts that feeder.
 
 ### Her drawing
 - The browser keeps the mold as it last stood under **Your own**, with its rigging. It doesn't keep the pour, or changes to the five patterns.
