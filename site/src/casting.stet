@@ -1,5 +1,6 @@
 // One pour, from the moment that the mold is full until the last drop has frozen. The heat and the
 // grains decide where metal freezes, and the melt decides where the shrinkage goes.
+import ./causes { Finding }
 import ./cell { Cell, full_of_solid, room }
 import ./changes { has_only_frozen, has_wet_feeder }
 import ./feeding { Feeding }
@@ -18,12 +19,13 @@ const freezing_range = 55.0
 const latent_heat = 420.0
 const heat_steps_per_tick = 2
 
-// `frozen_at` is the last tick in which each cell was wet.
+// `findings` has one for each hollow. `frozen_at` is the last tick in which each cell was wet.
 pub type Casting {
   pub readonly melt: Melt,
   pub readonly heat: Heat,
   pub readonly grains: Grains,
   pub readonly feeding: Feeding,
+  pub readonly findings: List<Finding>,
   pub readonly frozen_at: List<Int>,
   pub readonly ticks: Int = 0,
 }
@@ -49,6 +51,10 @@ pub fn Casting.pour(mold: Mold, seed: Int) -> Casting {
   proof flags_whole_pockets(record, poured)
   Casting {
     grains: Grains(poured.cells, seed),
+    findings: List.filled(record.starvations.count(it => it.is_hollow()), Finding {
+      cause: :never_fed,
+      solid: 0,
+    }),
     feeding: record,
     melt: poured,
     heat: Heat(mold.materials),
@@ -164,6 +170,7 @@ fn Casting.freeze(edit self, due: Region, depths: [F64]) {
   }
 
   earlier = copy @melt.pockets
+  known = @feeding.starvations.size
   proof flags_whole_pockets(@feeding, @melt)
   @melt.freeze(due, depths)
   proof feeding.stays_true(@feeding, old @melt.cells, @melt.cells)
@@ -171,6 +178,9 @@ fn Casting.freeze(edit self, due: Region, depths: [F64]) {
   proof flags_whole_pockets(@feeding, @melt)
   @feeding.watch(@melt.cells, @melt.pockets, @ticks)
   proof flags_whole_pockets(@feeding, @melt)
+  for it in @feeding.starvations[known..] {
+    if it.is_hollow() { @findings.push(causes.find(it, earlier, @melt.cells)) }
+  }
 }
 
 // No pocket is only partly flagged as cut off.
