@@ -3,9 +3,9 @@
 import shading { Vec2 }
 import ./casting { Casting }
 import ./cell
-import ./currents { Currents, Mote }
+import ./currents { Mote }
 import ./drafting { Brush, Draft, Drafting }
-import ./grid { Place }
+import ./grid
 import ./kept { Kept }
 import ./ladle { Ladle }
 import ./mold { Mold }
@@ -13,21 +13,22 @@ import ./patterns { Pattern }
 import ./report { Ledger, Report, Stage }
 import ./samples { Sample }
 import ./spots { Spot }
+import ./timeline { Timeline }
 
 const filling_steps = 80
 const etching_steps = 100
 
 // The mold fills, the metal freezes, and then acid is wiped over it. `filled` and `etched` count
 // the steps of the first and the last, which are only for show.
-type Pour { casting: Casting, currents: Currents, ladle: Ladle, filled: Int = 0, etched: Int = 0 }
-  // There's always a casting to judge.
-  claim any at: Place { @casting.melt.cells[at].part == :casting }
+type Pour { timeline: Timeline, ladle: Ladle, filled: Int = 0, etched: Int = 0 }
 
 fn Pour.new(mold: Mold, seed: u32) -> Pour {
   proved require mold.materials.has(:casting)
 
-  Pour { casting: Casting.pour(mold, seed), currents: Currents(seed), ladle: Ladle.over(mold) }
+  Pour { timeline: Timeline(mold, seed), ladle: Ladle.over(mold) }
 }
+
+fn Pour.casting(self) -> read Casting { @timeline.casting() }
 
 // Where the last casting starved, which is kept in view while its rigging is mended. Each cell's
 // cavity is a share of its room.
@@ -125,9 +126,9 @@ fn Foundry.load(edit self, pattern: Pattern, take mold: Mold) {
 fn Foundry.follow_mold(edit self) {
   mold = @drafting.draft.mold
   if edit @metal is some(pour) {
-    if pour.casting.heat.materials == mold.materials { return }
-    if pour.casting.fits(mold) and not pour.casting.is_solid() {
-      pour.casting.refit(mold)
+    if pour.timeline.mold() == mold { return }
+    if pour.casting().fits(mold) and not pour.casting().is_solid() {
+      pour.timeline.refit(mold)
     } else {
       @empty()
     }
@@ -136,12 +137,9 @@ fn Foundry.follow_mold(edit self) {
 
 fn Foundry.empty(edit self) {
   pour = @metal.take() else return
-  @scars.spots = spots.find(pour.casting)
-  @scars.cavities = pour.casting.melt.cells.map(it => if it.part == :casting {
-    F32(it.cavity) / F32(cell.room)
-  } else {
-    0
-  })
+  @scars.spots = spots.find(pour.casting())
+  @scars.cavities = pour.casting().melt.cells
+    .map(it => if it.part == :casting { F32(it.cavity) / F32(cell.room) } else { 0 })
 }
 
 // ## Passing time
@@ -151,34 +149,31 @@ export fn Foundry.step(edit self) {
   if edit @metal is some(pour) {
     match pour.stage() {
       :filling => pour.filled += 1
-      :freezing => pour.freeze()
+      :freezing => pour.timeline.step()
       else => pour.etched = min(pour.etched + 1, etching_steps)
     }
   }
 }
 
-// Freezing slows as the mold warms and the shell thickens, so time is sped up to match.
-fn Pour.freeze(edit self) {
-  for _ in 0..min(1 + @casting.ticks / 600, 8) {
-    if not @casting.is_solid() { @casting.tick() }
-  }
-
-  @currents.step(@casting)
-}
-
 fn Pour.stage(self) -> Stage {
-  if @filled < filling_steps { :filling } else if @casting.is_solid() { :solid } else { :freezing }
+  if @filled < filling_steps {
+    :filling
+  } else if @casting().is_solid() {
+    :solid
+  } else {
+    :freezing
+  }
 }
 
 // ## Looking
 
 fn Pour.spots(self) -> List<Spot> {
-  if @casting.is_solid() { spots.find(@casting) } else { [] }
+  if @casting().is_solid() { spots.find(@casting()) } else { [] }
 }
 
 export fn Foundry.report(self) -> Report {
   claim if @metal is some(pour) {
-    result.is_true_of(pour.casting)
+    result.is_true_of(pour.casting())
   } else {
     result.stage == :empty and result.marks.is_empty()
   }
@@ -188,18 +183,18 @@ export fn Foundry.report(self) -> Report {
   Report {
     ..plan,
     stage: pour.stage(),
-    ledger: Ledger.of(pour.casting),
-    marks: if pour.stage() == :filling { [] } else { report.marks(pour.casting) },
+    ledger: Ledger.of(pour.casting()),
+    marks: if pour.stage() == :filling { [] } else { report.marks(pour.casting()) },
     spots: pour.spots(),
-    has_starved: not pour.casting.feeding.starvations.is_empty(),
-    foretold: pour.casting.feeding.starvations.sum(it => it.specks),
+    has_starved: not pour.casting().feeding.starvations.is_empty(),
+    foretold: pour.casting().feeding.starvations.sum(it => it.specks),
   }
 }
 
 export fn Foundry.snapshot(self) -> Snapshot {
   // Every pocket that was cut off can be seen in the solid casting, however small it is.
-  claim if @metal is some(pour) and pour.casting.is_solid() {
-    spots.show_all_of(result.spots, pour.casting)
+  claim if @metal is some(pour) and pour.casting().is_solid() {
+    spots.show_all_of(result.spots, pour.casting())
   }
 
   materials = @mold().materials
@@ -209,9 +204,9 @@ export fn Foundry.snapshot(self) -> Snapshot {
   }
 
   Snapshot {
-    cells: samples.write(at => Sample.of_casting(materials[at], pour.casting, at)),
+    cells: samples.write(at => Sample.of_casting(materials[at], pour.casting(), at)),
     spots: pour.spots(),
-    motes: pour.currents.motes,
+    motes: pour.timeline.currents().motes,
     ladle: pour.ladle,
     filled: F32(pour.filled) / F32(filling_steps),
     etched: F32(pour.etched) / F32(etching_steps),

@@ -135,7 +135,7 @@ test "a pocket that leaves two hollows isn't told as one hollow" {
   // Each ball is hollow, and there's a sound stretch of metal between them.
   pour = foundry.metal else panic("it has just been poured")
   hollow = [box(20, 40, 38, 60), box(38, 40, 42, 60), box(62, 40, 80, 60)].map(
-    area => area.places().sum(at => pour.casting.melt.cells[at].cavity) / room
+    area => area.places().sum(at => pour.casting().melt.cells[at].cavity) / room
   )
   expect hollow[0] > 15 and hollow[1] == 0 and hollow[2] > 15
   expect judged(foundry) == ("Scrap: 1 pocket starved", [712 * 480])
@@ -146,7 +146,7 @@ fn grain_angles(seed: u32) -> List<F32> {
   foundry.obey(:pour(seed))
   run_for(edit foundry, filling_steps + 100)
   pour = foundry.metal else panic("it has just been poured")
-  pour.casting.grains.all.map(it => it.angle)
+  pour.casting().grains.all.map(it => it.angle)
 }
 
 test "a pour's seed picks its grains" {
@@ -217,8 +217,8 @@ test "whatever she does, the metal is in the mold that's drawn, and the ledger a
     expect ledger.poured == ledger.solid + ledger.liquid
     expect ledger.feeder_cavity + ledger.casting_cavity == ledger.solid
     if foundry.metal is some(pour) {
-      expect pour.casting.melt.cells.map(it => it.part) == foundry.mold().parts()
-      expect pour.casting.heat.materials == foundry.mold().materials
+      expect pour.casting().melt.cells.map(it => it.part) == foundry.mold().parts()
+      expect pour.casting().heat.materials == foundry.mold().materials
     }
   }
 }
@@ -270,10 +270,10 @@ fn expect_end(edit foundry: Foundry, seconds: Int) {
   expect end.stage == :solid and end.ledger.liquid == 0
   expect end.ledger.solid == (end.casting_area + end.feeder_area) * 480
   pour = foundry.metal else panic("a solid casting is still in its mold")
-  expect pour.casting.heat.temperatures.all(it => 19.9 < it < 1130.0)
-  for k, hollow in pour.casting.hollows() {
+  expect pour.casting().heat.temperatures.all(it => 19.9 < it < 1130.0)
+  for k, hollow in pour.casting().hollows() {
     under = shapes.place_at(end.marks[k].top) else panic("a label is outside the grid")
-    expect hollow.places.has(under) and pour.casting.melt.cells[under].cavity > 0
+    expect hollow.places.has(under) and pour.casting().melt.cells[under].cavity > 0
   }
 }
 
@@ -414,7 +414,7 @@ test "the flywheel's cure passes with no labels, and each of its pinholes is mar
 
   pour = foundry.metal else panic("it has just been poured")
   shown = foundry.snapshot().spots
-  expect shown.size == pour.casting.feeding.starvations.size and shown.all(it => it.is_pinhole)
+  expect shown.size == pour.casting().feeding.starvations.size and shown.all(it => it.is_pinhole)
 }
 
 // ## Her drawing

@@ -46,6 +46,34 @@ pub fn Mold.erase(edit self, shape: Shape, strongest: Material) {
   }
 }
 
+// Cells that follow one another, and the material that they all become.
+data Run { first: Place, last: Place, material: Material }
+
+// A change to a mold. It takes a few bytes for each row that a stroke has crossed.
+pub type Patch { runs: List<Run> }
+
+pub fn Mold.patch_to(self, other: Mold) -> Patch {
+  var runs = List<Run>()
+  for at, material in other.materials {
+    if material == @materials[at] { continue }
+    if runs.last() is some(run) and run.last == at - 1 and run.material == material {
+      runs[runs.size - 1].last = at
+    } else {
+      runs.push(Run { first: at, last: at, material })
+    }
+  }
+
+  Patch { runs }
+}
+
+pub fn Mold.apply(edit self, patch: Patch) {
+  for run in patch.runs {
+    for at in run.first..run.last + 1 {
+      if is_inside_rim(at) { @materials[at] = run.material }
+    }
+  }
+}
+
 fn has_sand_rim(materials: [Material]) -> Bool {
   require materials.size == cell_count
 

@@ -30,3 +30,27 @@ test "the rim stays sand" {
   mold.paint(box(-50, -50, 500, 500), :casting)
   expect area(mold, :casting) == 186 * 138
 }
+
+data Block { material: Material, left: u8, top: u8, right: u8, bottom: u8 }
+type Blocks = List<Block> where it.size <= 6
+
+fn painted(blocks: Blocks) -> Mold {
+  var mold = Mold()
+  for it in blocks {
+    mold.paint(box(F32(it.left), F32(it.top), F32(it.right), F32(it.bottom)), it.material)
+  }
+
+  mold
+}
+
+test "a patch turns one mold into the other" (before: Blocks, after: Blocks) {
+  var mold = painted(before)
+  mold.apply(mold.patch_to(painted(after)))
+  expect mold == painted(after)
+}
+
+test "a patch has just one run for each row of a block" {
+  var chilled = rigged()
+  chilled.paint(box(50, 50, 90, 90), :chill)
+  expect rigged().patch_to(chilled).runs.size == 40
+}
