@@ -31,7 +31,7 @@ fn Draft.is_her_own(self) -> Bool {
 }
 
 // `erases` is the strongest material that the eraser takes in this stroke.
-data Stroke { brush: Brush, last: Vec2, erases: Material, before: Draft }
+data Stroke { brush: Brush, last: Vec2, erases: Material, before: Draft, has_marked: Bool = false }
 
 // `drawing` is the mold as she last left it under Your own, whichever pattern is on the bench.
 // `needs_saving` is whether she has changed it since it was last taken to be saved.
@@ -54,34 +54,45 @@ pub fn Drafting.new(pattern: Pattern) -> Drafting {
 pub spec fn Drafting.is_stroking(self) -> Bool { @stroke is not none }
 
 // The eraser spares the casting unless it starts there, so rigging can be scrubbed off freely.
-pub fn Drafting.press(edit self, point: Vec2, brush: Brush) {
+pub fn Drafting.press(edit self, point: Vec2, brush: Brush, shown: Mold) -> ignorable Bool {
   @release()
   is_on_casting = shapes.place_at(point) is some(at) and @draft.mold.materials[at] == :casting
   erases: Material = if is_on_casting { :casting } else { :feeder }
   @stroke = Stroke { brush, last: point, erases, before: @draft }
-  @drag(point)
+  @drag(point, shown)
 }
 
-// Dabs the brush along the way, since a quick pointer jumps many cells at a time.
-pub fn Drafting.drag(edit self, point: Vec2) {
+// Dabs the brush along the way, since a quick pointer jumps many cells at a time. It paints
+// the mold that's `shown`, which is an earlier one while a pour is wound back. If that changes it,
+// the result is her new draft, and this returns true.
+pub fn Drafting.drag(edit self, point: Vec2, shown: Mold) -> ignorable Bool {
   if edit @stroke is some(stroke) {
+    var mold = shown
     dabs = ((point - stroke.last).length() * 2).ceil().to_int_clamped(1, 1000)
     for k in 1..=dabs {
       shape = stroke.brush.shape_at(stroke.last.mix(point, F32(k) / F32(dabs)))
       match stroke.brush.tool {
-        :eraser => @draft.mold.erase(shape, stroke.erases)
-        else => @draft.mold.paint(shape, stroke.brush.tool.material)
+        :eraser => mold.erase(shape, stroke.erases)
+        else => mold.paint(shape, stroke.brush.tool.material)
       }
     }
 
     stroke.last = point
+    if mold != shown {
+      (@draft.mold, stroke.has_marked) = (mold, true)
+      return true
+    }
   }
+
+  false
 }
 
 pub fn Drafting.release(edit self) {
   stroke = @stroke.take() else return
-  if stroke.before == @draft { return }
-  @history.record(stroke.before)
+  if not stroke.has_marked { return }
+
+  // While she's wound back, she may only have made the same change sooner.
+  if stroke.before != @draft { @history.record(stroke.before) }
   @keep()
 }
 
@@ -127,14 +138,17 @@ pub fn Drafting.exhibit(edit self, take other: Draft) {
 
 pub fn Drafting.can_undo(self) -> Bool { @history.can_undo() }
 
-pub fn Drafting.undo(edit self) {
+// Returns false if there's nothing to take back.
+pub fn Drafting.undo(edit self) -> ignorable Bool {
   @release()
   was_under_her_own = @draft.pattern == :blank
-  if not @history.undo(edit @draft) { return }
+  if not @history.undo(edit @draft) { return false }
   if was_under_her_own {
     @keep()
   } else if @draft.pattern == :blank {
     // This only leaves another pattern, so it doesn't take back what another tab has drawn since.
     @draft.mold = @drawing
   }
+
+  true
 }

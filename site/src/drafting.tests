@@ -1,8 +1,8 @@
 import ./sketch { at }
 
 fn draw(edit drafting: Drafting, tool: Tool, from: Vec2, to: Vec2) {
-  drafting.press(from, Brush { tool, radius: 4 })
-  drafting.drag(to)
+  drafting.press(from, Brush { tool, radius: 4 }, copy drafting.draft.mold)
+  drafting.drag(to, copy drafting.draft.mold)
   drafting.release()
 }
 
@@ -24,7 +24,7 @@ test "a stroke paints all the way between two places" {
 
 test "moving the pointer paints nothing once it's released" {
   var drafting = two_bars()
-  drafting.drag(vec2(100, 100))
+  drafting.drag(vec2(100, 100), copy drafting.draft.mold)
   expect drafting.draft.mold == two_bars().draft.mold
 }
 

@@ -10,7 +10,7 @@ import ./kept { Kept }
 import ./ladle { Ladle }
 import ./mold { Mold }
 import ./patterns { Pattern }
-import ./report { Ledger, Report, Stage }
+import ./report { Ledger, Report, Slider, Stage }
 import ./samples { Sample }
 import ./spots { Spot }
 import ./timeline { Timeline }
@@ -48,7 +48,13 @@ pub data Snapshot {
 
 export fn open(pattern: Pattern) -> Foundry { Foundry { drafting: Drafting(pattern) } }
 
+// Her latest mold, and the one in the picture. They differ only while a pour is wound back.
 fn Foundry.mold(self) -> read Mold { @drafting.draft.mold }
+
+fn Foundry.shown_mold(self) -> Mold {
+  if @metal is some(pour) { pour.timeline.mold() } else { @mold() }
+}
+
 fn Foundry.pattern(self) -> Pattern { @drafting.draft.pattern }
 
 // ## Taking orders
@@ -65,6 +71,7 @@ pub type Order =
   | undo
   | recall(saved: Kept)
   | pour(seed: u32)
+  | wind(moment: Size)
 
 export fn Foundry.obey(edit self, order: Order) {
   // Her drawing is changed or saved only under Your own, and there only by a stroke, Clear or Undo.
@@ -77,6 +84,9 @@ export fn Foundry.obey(edit self, order: Order) {
 
   // Your own brings it back, unpoured.
   claim if order == :choose(:blank) { @mold() == @drafting.drawing and @metal is none }
+
+  // Looking back never changes her drawing, what's kept, or Undo.
+  claim if order is :wind(_) { identical(@drafting, old @drafting) }
 
   pattern_before = @pattern()
   match order {
@@ -93,16 +103,23 @@ export fn Foundry.obey(edit self, order: Order) {
 
       @empty()
     }
-    :press(point, brush) => @drafting.press(point, brush)
-    :drag(point) => @drafting.drag(point)
+    :press(point, brush) => if @drafting.press(point, brush, @shown_mold()) { @follow_mold() }
+    :drag(point) => if @drafting.drag(point, @shown_mold()) { @follow_mold() }
     :release => @drafting.release()
-    :clear => @drafting.clear()
-    :undo => @drafting.undo()
+    :clear => if @pattern() == :blank {
+      @drafting.clear()
+      @empty()
+    }
+    :undo => if @drafting.undo() { @follow_mold() }
     :recall(saved) => @drafting.recall(saved.mold())
     :pour(seed) => if @mold().materials.has(:casting) { @metal = Pour(@mold(), seed) }
+
+    // The slider may still be that of a pour whose later moments have just been dropped.
+    :wind(moment) => if edit @metal is some(pour) and moment <= pour.timeline.latest_moment() {
+      pour.timeline.wind(moment)
+    }
   }
 
-  @follow_mold()
   if @pattern() != pattern_before { @scars = Scars {} }
 
   // A scar goes with the part of the casting that it's in.
@@ -121,25 +138,26 @@ fn Foundry.load(edit self, pattern: Pattern, take mold: Mold) {
   @empty()
 }
 
-// A casting that's still freezing carries on with new chills and insulation. Any other change calls
-// for a new pour.
+// A casting that's still freezing at the moment shown carries on from there with new chills and
+// insulation. Any other change calls for a new pour.
 fn Foundry.follow_mold(edit self) {
   mold = @drafting.draft.mold
   if edit @metal is some(pour) {
-    if pour.timeline.mold() == mold { return }
     if pour.casting().fits(mold) and not pour.casting().is_solid() {
       pour.timeline.refit(mold)
-    } else {
+    } else if pour.timeline.mold() != mold {
       @empty()
     }
   }
 }
 
 fn Foundry.empty(edit self) {
-  pour = @metal.take() else return
-  @scars.spots = spots.find(pour.casting())
-  @scars.cavities = pour.casting().melt.cells
-    .map(it => if it.part == :casting { F32(it.cavity) / F32(cell.room) } else { 0 })
+  var pour = @metal.take() else return
+  pour.timeline.reach_latest()
+  last = pour.timeline.latest()
+  @scars.spots = spots.find(last)
+  @scars.cavities =
+    last.melt.cells.map(it => if it.part == :casting { F32(it.cavity) / F32(cell.room) } else { 0 })
 }
 
 // ## Passing time
@@ -149,10 +167,20 @@ export fn Foundry.step(edit self) {
   if edit @metal is some(pour) {
     match pour.stage() {
       :filling => pour.filled += 1
-      :freezing => pour.timeline.step()
+      :freezing => {
+        pour.timeline.step()
+
+        // A replay ends with the acid too.
+        if pour.stage() == :solid { pour.etched = 0 }
+      }
       else => pour.etched = min(pour.etched + 1, etching_steps)
     }
   }
+}
+
+// After winding, it takes some steps for the metal to reach the moment on the slider.
+export fn Foundry.is_catching_up(self) -> Bool {
+  @metal is some(pour) and pour.timeline.is_catching_up()
 }
 
 fn Pour.stage(self) -> Stage {
@@ -169,6 +197,17 @@ fn Pour.stage(self) -> Stage {
 
 fn Pour.spots(self) -> List<Spot> {
   if @casting().is_solid() { spots.find(@casting()) } else { [] }
+}
+
+// There's none until the mold is full.
+export fn Foundry.slider(self) -> Slider? {
+  pour = try @metal
+  if pour.stage() == :filling { return none }
+  Slider {
+    moment: pour.timeline.moment,
+    latest: pour.timeline.latest_moment(),
+    percent_solid: report.percent_solid(pour.timeline.solid_drops(), pour.casting()),
+  }
 }
 
 export fn Foundry.report(self) -> Report {
@@ -197,7 +236,8 @@ export fn Foundry.snapshot(self) -> Snapshot {
     spots.show_all_of(result.spots, pour.casting())
   }
 
-  materials = @mold().materials
+  mold = @shown_mold()
+  materials = mold.materials
   pour = @metal else return Snapshot {
     cells: samples.write(at => Sample.of_mold(materials[at], @scars.cavities[at])),
     spots: @scars.spots,
@@ -209,6 +249,6 @@ export fn Foundry.snapshot(self) -> Snapshot {
     motes: pour.timeline.currents().motes,
     ladle: pour.ladle,
     filled: F32(pour.filled) / F32(filling_steps),
-    etched: F32(pour.etched) / F32(etching_steps),
+    etched: if pour.stage() == :solid { F32(pour.etched) / F32(etching_steps) } else { 0 },
   }
 }

@@ -3,6 +3,7 @@ import ./cell { room }
 import ./drafting { Tool }
 import ./page/words
 import ./shapes { box }
+import ./working { drawn_cavities }
 
 fn dab(edit foundry: Foundry, tool: Tool, x: F32, y: F32, radius: F32 = 10) {
   foundry.obey(:press(vec2(x, y), Brush { tool, radius }))
@@ -173,12 +174,6 @@ test "changing the shape empties the mold, and so does changing a solid casting'
   expect finished.report().stage == :solid
   dab(edit finished, :chill, 50, 60)
   expect finished.report().stage == :empty
-}
-
-// The cavity that's drawn in each cell, as a share of its room.
-fn drawn_cavities(foundry: Foundry) -> List<F32> {
-  numbers = foundry.snapshot().cells
-  List.filled_by(grid.cell_count, at => samples.read_at(numbers, shapes.center_of(at)).cavity)
 }
 
 test "a new drawing isn't marked with the hollows of the one that was cleared away" {

@@ -39,6 +39,12 @@ pub spec fn Mark.is_true_of(self, hollow: Starvation, metal: Melt) -> Bool {
     and (not @is_frozen or @specks == hollow.places.sum(at => metal.cells[at].cavity))
 }
 
+// Where a pour's slider stands, and where it ends.
+pub data Slider { moment: Size, latest: Size, percent_solid: Int }
+
+// It's rounded down, so it's only 100 once the last drop has frozen.
+pub fn percent_solid(drops: Int, casting: Casting) -> Int { 100 * drops / casting.melt.poured }
+
 // The areas are in cells. `foretold` is the cavity that all the cut-off pockets must end with, in
 // specks. Like `has_starved`, it counts pinholes too, which have no marks. `spots` are
 // here so that the labels can keep off them.

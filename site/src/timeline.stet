@@ -77,11 +77,19 @@ pub fn Timeline.mold(self) -> Mold {
   mold
 }
 
+// The furthest that the metal has got.
+pub fn Timeline.latest(self) -> read Casting { @furthest().casting }
+
+pub fn Timeline.solid_drops(self) -> Int { @readings[@moment].solid }
 pub fn Timeline.latest_moment(self) -> Size { @readings.size - 1 }
 pub fn Timeline.is_catching_up(self) -> Bool { @shown.played < @end() }
 
 fn Timeline.end(self) -> Size { @readings[@moment].end }
 fn Timeline.last_still(self) -> read Still { @stills[@stills.size - 1] }
+
+fn Timeline.furthest(self) -> read Still {
+  if @shown.played < @last_still().played { @last_still() } else { @shown }
+}
 
 // ## Moving
 
@@ -90,11 +98,17 @@ pub fn Timeline.wind(edit self, moment: Size) {
   require moment <= @latest_moment()
 
   // She'll want to come back to the latest moment.
-  if @shown.played == @events.size and @shown.played > @last_still().played { @keep_still() }
+  @reach_latest()
+  if @shown.played > @last_still().played { @keep_still() }
 
   @moment = moment
   nearest = @stills.last_where(it => it.played <= @end()) else panic("the first still is kept")
   if not nearest.played <= @shown.played <= @end() { @shown = nearest }
+}
+
+// This only has work to do if she has changed the rigging before the metal had caught up.
+pub fn Timeline.reach_latest(edit self) {
+  while @furthest().played < @events.size { @play_next() }
 }
 
 // Catches up a little, or else goes on to the next moment.
