@@ -7,9 +7,12 @@ body { margin: 0; background: #12100e; }
 
 main { display: grid; grid-template-columns: minmax(0, 1fr) 21rem; height: 100dvh; background: #12100e; }
 
-/* The mold is as large as it can be while it keeps the grid's shape. */
-.stage { container-type: size; display: grid; place-items: center; margin: 0.75rem 0 0.75rem 0.75rem; }
-.viewer { position: relative; width: min(100cqw, 100cqh * 4 / 3); aspect-ratio: 4 / 3; }
+/* The mold is as large as it can be while it keeps the grid's shape, with the timeline under it. */
+.stage { --timeline-height: 44px; container-type: size; display: grid; place-content: center; margin: 0.75rem 0 0 0.75rem; }
+.viewer { position: relative; width: min(100cqw, (100cqh - var(--timeline-height)) * 4 / 3); aspect-ratio: 4 / 3; }
+.timeline { display: flex; align-items: center; gap: 0.75rem; height: var(--timeline-height); padding-inline: 0.75rem; contain: inline-size; }
+.timeline input { flex: 1; min-width: 0; height: 100%; margin: 0; touch-action: none; }
+.timeline span { min-width: 10ch; text-align: right; white-space: nowrap; font-variant-numeric: tabular-nums; }
 canvas { position: absolute; width: 100%; height: 100%; border-radius: 6px; touch-action: none; cursor: crosshair; }
 .key-hint { display: none; position: absolute; inset: auto 0 0; margin: 0; padding: 0.3rem; text-align: center; background: #12100ecc; pointer-events: none; }
 canvas:focus-visible + .key-hint { display: block; }
@@ -68,6 +71,6 @@ button[aria-pressed="true"] { box-shadow: inset 0 0 0 1.5px #ff9a2e; background:
 
 @media (orientation: portrait) {
   main { display: block; height: auto; }
-  .stage { container-type: normal; position: sticky; top: 0; z-index: 1; margin: 0; }
+  .stage { container-type: normal; display: block; position: sticky; top: 0; z-index: 1; margin: 0; background: #12100e; }
   .viewer { width: 100%; }
 }

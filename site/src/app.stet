@@ -13,7 +13,7 @@ task start_tour { bench.toggle_tour() }
 
 view Page() {
   <main class="dark" on.keydown={keys.press(event)}>
-    <div class="stage"><Viewer/></div>
+    <div class="stage"><Viewer/><panel.Timeline/></div>
     <aside>
       <header>
         <h1>"Casting Without Hollows"</h1>

@@ -1,8 +1,10 @@
 // Helps the page's tests to work the foundry, and to name the colors in its picture.
 import json
+import shading { vec2 }
 import test_tabs { BrowserTab, TestColor, css, open_blank_tab, wait }
 import ./kept { Kept }
 import ./mold { Mold }
+import ./shapes { bar, disk }
 
 pub const canvas = css("canvas")
 const frame = 250ms
@@ -25,6 +27,36 @@ pub fn pour_drawing(tab: BrowserTab, drawing: Mold) {
   wait(frame)
   tab.click("Pour")
   if tab.attribute("Fast forward", "aria-pressed") == "false" { tab.click("Fast forward") }
+}
+
+// A ball whose neck gives out under a full feeder, at 29% solid.
+pub fn necked_ball() -> Mold {
+  var drawing = Mold()
+  drawing.paint(disk(vec2(96, 90), 20), :casting)
+  drawing.paint(bar(vec2(96, 50), vec2(96, 72), 3), :feeder)
+  drawing.paint(bar(vec2(96, 30), vec2(96, 35), 20), :feeder)
+  drawing
+}
+
+pub fn moment(tab: BrowserTab) -> Int { tab.value("Timeline").to_int() else panic("no moment") }
+
+// The percentage that the slider says is solid.
+pub fn share(tab: BrowserTab) -> Int {
+  tab.texts(css(".timeline span"))[0].strip_suffix("% solid")?.to_int() else panic("no share")
+}
+
+// Winds back to the first moment at which this much is solid.
+pub fn wind_to(tab: BrowserTab, percent: Int) {
+  var low = 0, high = moment(tab)
+  while low < high {
+    middle = (low + high) / 2
+    tab.type("Timeline", "{middle}")
+    wait(frame)
+    if share(tab) < percent { low = middle + 1 } else { high = middle }
+  }
+
+  tab.type("Timeline", "{low}")
+  wait(frame)
 }
 
 // Waits, and then draws two frames.

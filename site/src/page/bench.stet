@@ -6,7 +6,7 @@ import ../foundry { Foundry, Order }
 import ../kept { Kept }
 import ../mold { Mold }
 import ../patterns { Pattern }
-import ../report { Report }
+import ../report { Report, Slider }
 import ../tour { Tour }
 
 pub table Speed | steps_per_second: F64 {
@@ -20,6 +20,12 @@ pub const first_pattern = Pattern.dumbbell
 // A frame stops stepping after this long, so a slow machine falls behind and doesn't stutter.
 const most_work = 14ms
 
+// Catching up with the slider may take more of a frame, since nothing is moving meanwhile.
+const most_catching_up = 40ms
+
+// The last picture stays for this long, so that a short wind doesn't flash the moments before it.
+const longest_hold = 0.4
+
 live kept =
   storage.slot("drawing", Kept.of(Mold()), shows_notice: false, on.outside_change: recall_drawing())
 
@@ -29,9 +35,11 @@ pub live has_save_failed = @kept.has_failed
 // A var can't hold the foundry, so orders wait here for the task that does.
 var orders: List<Order> = [:recall(@kept.value)]
 var steps_due = 0.0
+var seconds_behind = 0.0
 var tour = Tour()
 
 pub var latest = Report { pattern: first_pattern }
+pub var slider: Slider? = none
 pub var speed = Speed.normal
 pub var is_touring = false
 pub var shows_order = false
@@ -52,18 +60,27 @@ pub fn carry_out_orders(edit shop: Foundry) {
   }
 }
 
-pub fn advance(edit shop: Foundry, seconds: F64) {
+// Returns false if the last picture should stay.
+pub fn advance(edit shop: Foundry, seconds: F64) -> Bool {
   started = Clock.monotonic()
+  while shop.is_catching_up() and Clock.monotonic() - started < most_catching_up { shop.step() }
+
   @steps_due += seconds * @speed.steps_per_second
   while @steps_due >= 1.0 {
     @steps_due -= 1.0
     if Clock.monotonic() - started < most_work { shop.step() }
   }
 
+  @slider = shop.slider()
+  @seconds_behind = if shop.is_catching_up() { @seconds_behind + seconds } else { 0.0 }
+  if 0.0 < @seconds_behind < longest_hold { return false }
+
   @latest = shop.report()
   if @is_touring and @latest.stage == :solid and @speed != :paused and @tour.admire(seconds) {
     pour_for_tour()
   }
+
+  true
 }
 
 pub fn toggle_tour() {
@@ -103,6 +120,14 @@ pub fn show_cure() {
 pub fn pour() {
   @is_touring = false
   start_pour()
+}
+
+pub fn wind(moment: Size) {
+  give(:wind(moment))
+  @speed = :paused
+
+  // The thumb stays where she has put it until the next frame.
+  if edit @slider is some(it) { it.moment = moment }
 }
 
 pub fn clear() { give(:clear) }

@@ -54,6 +54,26 @@ pub view Tools() {
   <p class="tool-hint muted">{words.tool_hint(bench.brush.tool)}</p>
 }
 
+// Its room is kept while there's no slider, or the picture would move in the middle of a stroke.
+pub view Timeline() {
+  <div class="timeline">
+    if bench.slider is some(slider) {
+      share = "{slider.percent_solid}% solid"
+      <label for="timeline">"Timeline"</label>
+      <input
+        id="timeline"
+        type="range"
+        min="0"
+        max={slider.latest}
+        value={slider.moment}
+        aria-valuetext={share}
+        on.input={bench.wind(value)}
+      />
+      <span>{share}</span>
+    }
+  </div>
+}
+
 pub view Pouring() {
   <div class="pouring">
     <button class="primary" disabled={not bench.can_pour} on.click={bench.pour()}>

@@ -50,7 +50,7 @@ task play {
     if @has_gpu != true { continue }
 
     time += seconds
-    bench.advance(edit shop, seconds)
+    if not bench.advance(edit shop, seconds) { continue }
     graphics.resize_to_display(canvas, most_pixels: 2_500_000)
     lamp_center = lamp_center.mix(bench.pointer else lamp_center, F32(min(seconds * 6.0, 1.0)))
     hand = bench.pointer.map(at => Hand { at, brush: bench.brush })

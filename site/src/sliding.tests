@@ -1,0 +1,129 @@
+// The timeline's slider, on the page.
+import test_tabs { BrowserTab, css, wait }
+import ./looking {
+  color, is_molten, is_sand, is_steel, is_wool, let_pass, moment, open_foundry, share, stroke,
+  wind_to,
+}
+
+with test_tabs
+
+fn figures(tab: BrowserTab) -> List<Text> { tab.texts(css(".ledger dd")) }
+fn latest(tab: BrowserTab) -> Int? { tab.attribute("Timeline", "max")?.to_int() }
+fn is_paused(tab: BrowserTab) -> Bool { tab.attribute("Pause", "aria-pressed") == "true" }
+
+test "the slider comes once the mold is full, follows the pour, and winds it back as it was" {
+  set_time_limit(720s)
+  tab = open_foundry()
+  picture = tab.bounding_box(looking.canvas)
+  expect tab.is_visible("Pouring") and not tab.is_visible("Timeline")
+  wait(4s)
+  (early, ledger, said) = (moment(tab), figures(tab), share(tab))
+  expect early > 150 and latest(tab) == early and tab.bounding_box(looking.canvas) == picture
+  solid = ledger[1].replace(",", "").to_int() else panic("that's not a number")
+  expect said == 100 * solid / 3_546_240
+  expect tab.attribute("Timeline", "aria-valuetext") == "{said}% solid"
+
+  tab.click("Fast forward")
+  wait(7s)
+  (end, last) = (figures(tab), moment(tab))
+  expect tab.is_visible("Scrap: 1 pocket starved") and share(tab) == 100
+  expect tab.is_checked("Tour the patterns") and not is_paused(tab)
+
+  tab.type("Timeline", "{early}")
+  let_pass(tab, 1s)
+  expect is_paused(tab) and not tab.is_checked("Tour the patterns")
+  expect (moment(tab), figures(tab), share(tab)) == (early, ledger, said) and latest(tab) == last
+  expect tab.is_visible("Fed so far") and tab.count(css(".mark")) == 0
+  expect is_molten(color(tab, 142, 96)) and tab.is_disabled("Undo")
+
+  tab.click("Fast forward")
+  wait(7s)
+  expect figures(tab) == end and moment(tab) == last
+}
+
+test "the slider works by keys, by pointer and by touch, with a phone's picture in view" {
+  set_time_limit(720s)
+  tab = open_foundry()
+  tab.resize(360, 640)
+  wait(6s)
+  tab.press_in("Timeline", "left")
+  wait(500ms)
+  last = latest(tab) else panic("the slider has no end")
+  expect is_paused(tab) and moment(tab) == last - 1
+  for (key, expected) in [("home", 0), ("right", 1), ("end", last)] {
+    tab.press(key)
+    wait(500ms)
+    expect moment(tab) == expected
+  }
+
+  tab.press("k")
+  expect not is_paused(tab)
+  tab.press("k")
+
+  tab.scroll_by(css("aside h1"), 0.0, 2000.0)
+  track = tab.bounding_box(css(".timeline input"))
+  expect tab.bounding_box(css("aside h1")).y < 200.0 and tab.bounding_box(looking.canvas).y == 0.0
+  expect track.y == 270.0 and track.width > 170.0 and track.height >= 44.0
+
+  tab.point_at("Timeline", track.width - 8.0, 22.0)
+  tab.pointer_down()
+  tab.point_at("Timeline", track.width / 2.0, 22.0)
+  tab.pointer_up()
+  wait(500ms)
+  expect (moment(tab) - last / 2).abs() < 5
+
+  tab.finger_down("Timeline", track.width / 2.0, 22.0)
+  tab.finger_move("Timeline", 0.0, 22.0)
+  tab.finger_up()
+  wait(500ms)
+  expect moment(tab) == 0 and figures(tab)[1] == "0"
+}
+
+fn dab(tab: BrowserTab, tool: Str, x: F64, y: F64) {
+  stroke(tab, tool, (x, y), (x, y))
+  let_pass(tab, 0s)
+}
+
+// The necked ball has had a chill added at half solid, and is wound back to 20%.
+fn wound_before_chill() -> BrowserTab {
+  tab = open_foundry()
+  looking.pour_drawing(tab, looking.necked_ball())
+  wait(4s)
+  wind_to(tab, 50)
+  dab(tab, "Chill", 96, 116)
+  tab.click("Fast forward")
+  wait(6s)
+  expect share(tab) == 100
+  wind_to(tab, 20)
+  let_pass(tab, 0s)
+  expect is_sand(color(tab, 96, 119))
+  tab
+}
+
+test "a reload while she's wound back keeps her latest mold, and not the pour" {
+  set_time_limit(720s)
+  tab = wound_before_chill()
+  tab.reload()
+  tab.click("Your own")
+  let_pass(tab, 0s)
+  expect is_steel(color(tab, 96, 119)) and not tab.is_visible("Timeline")
+}
+
+test "a stroke while she's wound back ends the slider there, and is what's kept until Undo" {
+  set_time_limit(720s)
+  tab = wound_before_chill()
+  (last, with_chill) = (latest(tab), tab.stored(:local, "drawing"))
+  dab(tab, "Erase", 20, 20)
+  expect latest(tab) == last and tab.stored(:local, "drawing") == with_chill
+
+  dab(tab, "Insulate", 70, 90)
+  kept = tab.stored(:local, "drawing") else ""
+  expect kept.contains("iii") and not kept.contains("ccc") and latest(tab) == moment(tab)
+  expect is_wool(color(tab, 69, 90)) and is_sand(color(tab, 96, 119))
+
+  tab.click("Undo")
+  let_pass(tab, 0s)
+  expect tab.stored(:local, "drawing") == with_chill and share(tab) == 20
+  expect is_steel(color(tab, 96, 119)) and is_sand(color(tab, 67, 90))
+  expect latest(tab) == moment(tab) and is_paused(tab)
+}
