@@ -2,7 +2,7 @@
 
 @palette { color: #ff9a2e; gray: warm }
 
-:root { --font-size: 14px; --radius: 6px; --font-heading: Georgia, "Times New Roman", serif; }
+:root { --choke: #4ff0ff; --font-size: 14px; --radius: 6px; --font-heading: Georgia, "Times New Roman", serif; }
 body { margin: 0; background: #12100e; }
 
 main { display: grid; grid-template-columns: minmax(0, 1fr) 21rem; height: 100dvh; background: #12100e; }
@@ -50,6 +50,15 @@ button[aria-pressed="true"] { box-shadow: inset 0 0 0 1.5px #ff9a2e; background:
 .verdict h2 + p { min-height: 2lh; }
 .verdict-good h2 { color: #7fdca4; }
 .verdict-bad h2 { color: #ff7f96; }
+
+.causes h2 { margin: 0 0 0.3rem; font: 1.05rem var(--font-heading); }
+.causes ol { display: grid; gap: 0.3rem; margin: 0; padding: 0; list-style: none; }
+.causes li { margin: 0; }
+.causes button { display: grid; grid-template-columns: auto 1fr; gap: 0 0.6rem; width: 100%; padding: 0.45rem 0.6rem; border-radius: 6px; background: #1f1b18; text-align: left; }
+.causes button:hover { background: #2c2824; }
+.causes button[aria-current="true"] { box-shadow: inset 0 0 0 1.5px var(--choke); }
+.causes .tag { grid-row: span 3; align-self: start; }
+.tag { display: grid; place-items: center; width: 1.35rem; aspect-ratio: 1; border-radius: 3px; background: var(--choke); color: #04161c; font-size: 0.85rem; font-weight: 700; line-height: 1; }
 
 .gauge { height: 0.4rem; border-radius: 1rem; overflow: hidden; background: #2c2824; }
 .gauge.is-poured { background: #ffb53c; }

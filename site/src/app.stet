@@ -26,6 +26,7 @@ view Page() {
       <panel.Pouring/>
       <readout.Ledger/>
       <readout.Verdict/>
+      <readout.Causes/>
       <footer><panel.TourSwitch/><keys.Help/></footer>
     </aside>
     <tooltips.Tooltips/>

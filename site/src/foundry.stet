@@ -5,6 +5,7 @@ import ./casting { Casting }
 import ./cell
 import ./currents { Mote }
 import ./drafting { Brush, Draft, Drafting }
+import ./entries { Entry }
 import ./grid
 import ./kept { Kept }
 import ./ladle { Ladle }
@@ -199,6 +200,10 @@ fn Pour.spots(self) -> List<Spot> {
   if @casting().is_solid() { spots.find(@casting()) } else { [] }
 }
 
+fn Pour.entries(self) -> List<Entry> {
+  if @stage() == :filling { [] } else { entries.list(@timeline) }
+}
+
 // There's none until the mold is full.
 export fn Foundry.slider(self) -> Slider? {
   pour = try @metal
@@ -225,6 +230,7 @@ export fn Foundry.report(self) -> Report {
     ledger: Ledger.of(pour.casting()),
     marks: if pour.stage() == :filling { [] } else { report.marks(pour.casting()) },
     spots: pour.spots(),
+    entries: pour.entries(),
     has_starved: not pour.casting().feeding.starvations.is_empty(),
     foretold: pour.casting().feeding.starvations.sum(it => it.specks),
   }

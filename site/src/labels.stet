@@ -64,7 +64,7 @@ pub fn lay_out(marks: [Mark], spots: [Spot]) -> List<Label> {
 }
 
 // They're in the order that they were cut off, so that a new label doesn't move the earlier ones.
-fn largest(marks: [Mark]) -> List<Int> {
+pub fn largest(marks: [Mark]) -> List<Int> {
   claim result.size == min(marks.size, most_labels) and result.all_distinct(it => it)
   claim every number in result { 0 <= number < marks.size }
   claim every number, mark in marks {

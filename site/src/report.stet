@@ -2,6 +2,7 @@
 import shading { Vec2 }
 import ./casting { Casting }
 import ./cell { room }
+import ./entries { Entry }
 import ./feeding { Starvation }
 import ./melt { Melt }
 import ./mold { Mold }
@@ -47,7 +48,7 @@ pub fn percent_solid(drops: Int, casting: Casting) -> Int { 100 * drops / castin
 
 // The areas are in cells. `foretold` is the cavity that all the cut-off pockets must end with, in
 // specks. Like `has_starved`, it counts pinholes too, which have no marks. `spots` are
-// here so that the labels can keep off them.
+// here so that the labels can keep off them. `entries` are of the latest moment reached.
 pub data Report {
   pattern: Pattern = :blank,
   stage: Stage = :empty,
@@ -56,6 +57,7 @@ pub data Report {
   ledger: Ledger = Ledger {},
   marks: List<Mark> = [],
   spots: List<Spot> = [],
+  entries: List<Entry> = [],
   has_starved: Bool = false,
   foretold: Int = 0,
   can_undo: Bool = false,

@@ -84,6 +84,11 @@ pub fn Timeline.solid_drops(self) -> Int { @readings[@moment].solid }
 pub fn Timeline.latest_moment(self) -> Size { @readings.size - 1 }
 pub fn Timeline.is_catching_up(self) -> Bool { @shown.played < @end() }
 
+// The last moment before this tick had run, or else the first.
+pub fn Timeline.moment_before(self, tick: Int) -> Size {
+  @readings.find_last_where(it => it.ticks < tick) else 0
+}
+
 fn Timeline.end(self) -> Size { @readings[@moment].end }
 fn Timeline.last_still(self) -> read Still { @stills[@stills.size - 1] }
 

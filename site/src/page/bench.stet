@@ -2,6 +2,7 @@
 import shading { Vec2 }
 import storage
 import ../drafting { Brush, Tool }
+import ../entries { Entry }
 import ../foundry { Foundry, Order }
 import ../kept { Kept }
 import ../mold { Mold }
@@ -45,6 +46,9 @@ pub var is_touring = false
 pub var shows_order = false
 pub var brush = Brush { tool: :chill, radius: 6 }
 
+// The hollow whose entry she last pressed, for as long as it's listed.
+pub var singled_out: Int? = none
+
 pub live has_orders = not @orders.is_empty()
 pub live can_pour = @latest.casting_area > 0
 
@@ -76,6 +80,7 @@ pub fn advance(edit shop: Foundry, seconds: F64) -> Bool {
   if 0.0 < @seconds_behind < longest_hold { return false }
 
   @latest = shop.report()
+  if not @latest.entries.any(it => it.hollow == @singled_out) { @singled_out = none }
   if @is_touring and @latest.stage == :solid and @speed != :paused and @tour.admire(seconds) {
     pour_for_tour()
   }
@@ -128,6 +133,11 @@ pub fn wind(moment: Size) {
 
   // The thumb stays where she has put it until the next frame.
   if edit @slider is some(it) { it.moment = moment }
+}
+
+pub fn look_into(entry: Entry) {
+  wind(entry.last_fed)
+  @singled_out = entry.hollow
 }
 
 pub fn clear() { give(:clear) }

@@ -1,4 +1,5 @@
-// What the page says about the pour: a verdict, the ledger, and a label on each starved pocket.
+// What the page says about the pour: a verdict, the ledger, a label on each starved pocket, and why
+// it starved.
 import icons { Icon }
 import ../grid
 import ../labels
@@ -19,6 +20,32 @@ pub view Verdict() {
       </button>
     }
   </div>
+}
+
+pub view Causes() {
+  live entries = bench.latest.entries
+
+  if not @entries.is_empty() {
+    <section class="causes" aria-labelledby="causes-title">
+      <h2 id="causes-title">"Why each hollow starved"</h2>
+      <ol>
+        for k, entry in @entries {
+          <li>
+            <button
+              class="plain"
+              aria-current={bench.singled_out == entry.hollow}
+              on.click={bench.look_into(entry)}
+            >
+              <span class="tag">"{k + 1}"</span>
+              <strong>{words.cause_name(entry.cause)}</strong>
+              <span>"{square_mm(entry.specks)}, cut off at {entry.percent_solid}% solid"</span>
+              <span class="muted">{words.cause_advice(entry.cause)}</span>
+            </button>
+          </li>
+        }
+      </ol>
+    </section>
+  }
 }
 
 pub view Ledger() {

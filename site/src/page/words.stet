@@ -1,5 +1,6 @@
 // What the page says.
 import ../casting { Casting, ends_as_foretold }
+import ../causes { Cause }
 import ../cell
 import ../changes { has_wet_feeder }
 import ../drafting { Tool }
@@ -29,6 +30,18 @@ pub table lesson(pattern: Pattern) -> Str? {
   :bell     => "A bell is thickest at its lip, which is as far from the feeder as can be."
   :flywheel => "The hub is a hot spot, and so is each place where a spoke meets the rim."
   :blank    => none
+}
+
+pub table cause_name(cause: Cause) -> Str {
+  :never_fed           => "Never touched a feeder"
+  :path_closed(_)      => "Its path closed"
+  :feeder_ran_short(_) => "Its feeder ran short"
+}
+
+pub table cause_advice(cause: Cause) -> Str {
+  :never_fed           => "Draw a feeder that touches this part."
+  :path_closed(_)      => "Keep the path warm, or chill this part so that it freezes first."
+  :feeder_ran_short(_) => "Make the feeder larger, or insulate it so that it lasts."
 }
 
 // With `beside`, this is rounded so that the two figures add up to the figure for their sum.

@@ -1,0 +1,73 @@
+// The list of why each hollow starved, on the page.
+import test_tabs { BrowserTab, css, wait }
+import ./looking { color, is_molten, is_starved, let_pass, moment, open_foundry, share, stroke }
+
+with test_tabs
+
+const entry = css(".causes button")
+
+// Each entry's number, cause, figures and advice.
+fn listed(tab: BrowserTab) -> List<Text> { tab.texts(css(".causes button > *")) }
+
+test "pressing the dumbbell's entry pauses it while the far ball is still fed" {
+  set_time_limit(720s)
+  tab = open_foundry()
+  expect not tab.is_visible("Why each hollow starved")
+  tab.click("Fast forward")
+  wait(8s)
+  size = tab.texts(css(".ledger dd"))[5]
+  expected: List<Text> = [
+    "1",
+    "Its path closed",
+    "{size}, cut off at 26% solid",
+    "Keep the path warm, or chill this part so that it freezes first.",
+  ]
+  expect tab.is_visible("Why each hollow starved") and listed(tab) == expected
+
+  tab.click(entry)
+  let_pass(tab, 0s)
+  expect tab.attribute("Pause", "aria-pressed") == "true" and share(tab) == 26
+  expect tab.is_visible("Fed so far") and tab.count(css(".mark")) == 0
+  expect is_molten(color(tab, 142, 96)) and not tab.is_checked("Tour the patterns")
+  expect listed(tab) == expected and tab.attribute(entry, "aria-current") == "true"
+
+  tab.press_in("Timeline", "right")
+  let_pass(tab, 0s)
+  expect is_starved(color(tab, 142, 96)) and tab.texts(css(".mark")) == ["Cut off"]
+
+  tab.click("Pour again")
+  wait(4s)
+  tab.click("Fast forward")
+  wait(2s)
+  expect tab.count(entry) == 1 and tab.attribute(entry, "aria-current") != "true"
+}
+
+test "a ball that never touched its feeder winds to the start, and one that's fed a little doesn't" {
+  set_time_limit(720s)
+  tab = open_foundry()
+  tab.click("Your own")
+  tab.type("Brush size", "20")
+  stroke(tab, "Casting", (96.0, 90.0), (96.0, 90.0))
+  tab.type("Brush size", "12")
+  stroke(tab, "Feeder", (96.0, 30.0), (96.0, 40.0))
+  wait(500ms)
+  for label in ["Pour", "Fast forward"] { tab.click(label) }
+  wait(1s)
+  expect listed(tab)[1..3] == ["Never touched a feeder", "79.0 mm², cut off at 0% solid"]
+  expect moment(tab) > 100
+  tab.click(entry)
+  wait(500ms)
+  expect moment(tab) == 0
+
+  tab.click("Undo")
+  tab.type("Brush size", "4")
+  stroke(tab, "Feeder", (96.0, 64.0), (96.0, 70.0))
+  wait(500ms)
+  expect listed(tab) == [] and not tab.is_visible("Timeline")
+  for label in ["Pour", "Fast forward"] { tab.click(label) }
+  wait(2s)
+  expect listed(tab)[1] == "Its feeder ran short" and listed(tab)[2].starts_with("62.")
+  tab.click(entry)
+  wait(500ms)
+  expect 140 < moment(tab) < 150
+}
