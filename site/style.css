@@ -68,7 +68,7 @@ button[aria-pressed="true"] { box-shadow: inset 0 0 0 1.5px #ff9a2e; background:
 .ledger dd { margin: 0; font-variant-numeric: tabular-nums; }
 
 /* A label shrinks to stay inside its berth, and a line runs from under it to its pocket. */
-.leaders { position: absolute; inset: 0; width: 100%; height: 100%; pointer-events: none; }
+.leaders, .chokes, .chokes svg { position: absolute; inset: 0; width: 100%; height: 100%; pointer-events: none; }
 .leaders line { stroke: #ffd9e0; vector-effect: non-scaling-stroke; }
 .berth { position: absolute; container-type: size; display: flex; align-items: center; justify-content: center; pointer-events: none; }
 .mark {
@@ -76,6 +76,20 @@ button[aria-pressed="true"] { box-shadow: inset 0 0 0 1.5px #ff9a2e; background:
   max-width: 100%; height: min(1.35rem, 92cqh); padding: 0 0.4em;
   border: 1px solid #ff7f96; border-radius: 1rem; background: #1a0a10; color: #ffd9e0;
   font-size: min(0.8rem, 10.3cqw); line-height: 1; white-space: nowrap;
+}
+
+/* A choke is a blue diamond, which nothing else in the picture is. Her chosen one is ringed. */
+.chokes { overflow: hidden; }
+.chokes svg { filter: drop-shadow(0 0 1px #000); }
+.chokes line { stroke: var(--choke); stroke-width: 1.5; vector-effect: non-scaling-stroke; }
+.chokes .tag, .choke { position: absolute; translate: -50% -50%; pointer-events: none; }
+.chokes .tag { font-size: 0.75rem; box-shadow: 0 0 0 1px #000; }
+.choke { box-sizing: border-box; width: max(11px, 1.6%); aspect-ratio: 1; rotate: 45deg; border: 2px solid var(--choke); box-shadow: 0 0 0 1px #000, inset 0 0 0 1px #000; }
+.choke.is-singled-out::after { content: ""; position: absolute; inset: -200%; border: 2px solid var(--choke); border-radius: 50%; box-shadow: 0 0 0 1px #000, inset 0 0 0 1px #000; }
+
+@media (prefers-reduced-motion: no-preference) {
+  .choke.is-singled-out::after { animation: close-in 0.7s ease-out 3; }
+  @keyframes close-in { from { scale: 2.5; opacity: 0; } }
 }
 
 @media (orientation: portrait) {

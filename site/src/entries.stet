@@ -1,5 +1,7 @@
 // The list of why each hollow starved. It's about the latest moment, whichever one is shown.
+import ./casting { Casting }
 import ./causes { Cause }
+import ./grid { Place }
 import ./labels
 import ./report
 import ./timeline { Timeline }
@@ -28,4 +30,20 @@ pub fn list(timeline: Timeline) -> List<Entry> {
       last_fed: timeline.moment_before(hollows[k].tick),
     })
     .sorted_by(it => (it.tick, -it.specks))
+}
+
+// A choke as it's marked in the picture. `number` is that of its entry, from 1. `anchor` is
+// the cell of the casting that it goes with, which is the one beside it if it's in a feeder.
+pub data Pin { hollow: Int, number: Int, at: Place, anchor: Place }
+
+pub fn pins(listed: [Entry], casting: Casting) -> List<Pin> {
+  var found = List<Pin>()
+  for k, entry in listed {
+    if entry.cause.choke() is some(choke) {
+      anchor = if casting.melt.cells[choke.at].part == :casting { choke.at } else { choke.beside }
+      found.push(Pin { hollow: entry.hollow, number: k + 1, at: choke.at, anchor })
+    }
+  }
+
+  found
 }

@@ -98,3 +98,39 @@ test "a small hollow that's cut off sooner is listed before a large one" {
   // The small ball is 2% of the metal, and is solid by the time that the neck gives out.
   expect told(shop) == [(3, 0, "Never touched a feeder"), (57, 31, "Its path closed")]
 }
+
+fn pinned(shop: Foundry) -> List<(Int, Int)> {
+  shop.report().pins.map(it => (it.number, grid.row(it.at)))
+}
+
+test "a choke has its entry's number, and is marked while she's wound back" {
+  var shop = working.necked_ball()
+  dab(edit shop, :casting, 4, (30, 90))
+  pour(edit shop)
+  run_to(edit shop, 40)
+  wind(edit shop, 0)
+  expect pinned(shop) == [(2, 69)]
+  dab(edit shop, :chill, 4, (20, 20))
+  expect pinned(shop) == []
+}
+
+test "the anvil's choke stays marked while she mends it, until its waist is rubbed out" {
+  set_time_limit(120s)
+  var shop = solid(:anvil)
+  wind_to(edit shop, 30)
+  dab(edit shop, :feeder, 6, (30, 25))
+  draw(edit shop, :insulation, 12, (96, 86), (114, 86))
+  expect shop.report().stage == :empty and pinned(shop) == [(1, 87)]
+  dab(edit shop, :eraser, 3, (105, 87))
+  shop.obey(:undo)
+  expect pinned(shop) == []
+}
+
+test "the ingot's choke outlasts the feeder that it was in, but not the pattern" {
+  set_time_limit(120s)
+  var shop = solid(:ingot)
+  draw(edit shop, :eraser, 20, (96, 20), (96, 45))
+  expect shop.report().feeder_area == 0 and pinned(shop) == [(1, 51)]
+  shop.obey(:choose(:anvil))
+  expect pinned(shop) == []
+}

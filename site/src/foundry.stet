@@ -5,7 +5,7 @@ import ./casting { Casting }
 import ./cell
 import ./currents { Mote }
 import ./drafting { Brush, Draft, Drafting }
-import ./entries { Entry }
+import ./entries { Entry, Pin }
 import ./grid
 import ./kept { Kept }
 import ./ladle { Ladle }
@@ -33,7 +33,7 @@ fn Pour.casting(self) -> read Casting { @timeline.casting() }
 
 // Where the last casting starved, which is kept in view while its rigging is mended. Each cell's
 // cavity is a share of its room.
-data Scars { cavities: List<F32> = List.filled(grid.cell_count, 0), spots: List<Spot> = [] }
+data Scars { cavities: List<F32> = List.filled(grid.cell_count, 0), spots: List<Spot> = [], pins: List<Pin> = [] }
 
 pub unique type Foundry { drafting: Drafting, metal: Pour? = none, scars: Scars = Scars {} }
 
@@ -126,6 +126,7 @@ export fn Foundry.obey(edit self, order: Order) {
   // A scar goes with the part of the casting that it's in.
   materials = @drafting.draft.mold.materials
   @scars.spots.retain(spot => materials[spot.at] == :casting)
+  @scars.pins.retain(pin => materials[pin.anchor] == :casting)
   for at, material in materials {
     if material != :casting { @scars.cavities[at] = 0 }
   }
@@ -157,6 +158,7 @@ fn Foundry.empty(edit self) {
   pour.timeline.reach_latest()
   last = pour.timeline.latest()
   @scars.spots = spots.find(last)
+  @scars.pins = entries.pins(pour.entries(), last)
   @scars.cavities =
     last.melt.cells.map(it => if it.part == :casting { F32(it.cavity) / F32(cell.room) } else { 0 })
 }
@@ -223,14 +225,16 @@ export fn Foundry.report(self) -> Report {
   }
 
   plan = Report { ..Report.of_mold(@mold()), pattern: @pattern(), can_undo: @drafting.can_undo() }
-  pour = @metal else return plan
+  pour = @metal else return Report { ..plan, spots: @scars.spots, pins: @scars.pins }
+  listed = pour.entries()
   Report {
     ..plan,
     stage: pour.stage(),
     ledger: Ledger.of(pour.casting()),
     marks: if pour.stage() == :filling { [] } else { report.marks(pour.casting()) },
     spots: pour.spots(),
-    entries: pour.entries(),
+    pins: entries.pins(listed, pour.timeline.latest()),
+    entries: listed,
     has_starved: not pour.casting().feeding.starvations.is_empty(),
     foretold: pour.casting().feeding.starvations.sum(it => it.specks),
   }

@@ -1,6 +1,7 @@
 // Finds room in the picture for each hollow's label. It works in cells, and sets aside the share of
 // the picture that a label needs on a phone, so one layout serves for every screen.
 import shading { Vec2, vec2 }
+import ./cell { room }
 import ./grid
 import ./report { Mark }
 import ./shapes
@@ -8,6 +9,9 @@ import ./spots { Spot }
 
 pub const width = 56
 pub const height = 9
+
+// A choke's diamond reaches this far from its cell.
+pub const choke_reach: F32 = 4.5
 
 // Any more would hide the casting that they're about.
 const most_labels = 12
@@ -112,6 +116,8 @@ const step_down = 2
 
 // It would rather move this far than do one of these things.
 const hiding_a_hollow: F32 = 2000
+const hiding_a_choke: F32 = 500
+const hiding_a_cavity: F32 = 80
 const hiding_a_line: F32 = 80
 const hiding_a_spot: F32 = 25
 
@@ -154,13 +160,26 @@ fn Scene.harm(self, berth: Berth, pocket: Vec2) -> F32 {
     it => it.berth.hides_line(pocket, berth) or berth.hides_line(@marks[it.number].top, it.berth)
   )
   hiding_a_hollow * F32(@marks.count(it => berth.hides(it.top, margin: 3)))
+    + hiding_a_choke * F32(@marks.count(it => berth.hides_choke(it)))
+    + hiding_a_cavity * F32(@marks.count(it => berth.hides_cavity(it)))
     + hiding_a_line * F32(hidden_lines)
     + hiding_a_spot * F32(@spots.count(it => berth.hides(shapes.center_of(it.at), margin: 2)))
 }
 
-fn Berth.hides(self, point: Vec2, margin: F32 = 0) -> Bool {
+pub fn Berth.hides(self, point: Vec2, margin: F32 = 0) -> Bool {
   offset = (point - @center()).abs()
   offset.x < width / 2.0 + margin and offset.y < height / 2.0 + margin
+}
+
+fn Berth.hides_choke(self, mark: Mark) -> Bool {
+  mark.choke is some(choke) and @hides(shapes.center_of(choke.at), margin: choke_reach)
+}
+
+// A label that has made way for a choke is tempted to drop onto the cavity under it. That's taken
+// to be twice as deep as a square of its size.
+fn Berth.hides_cavity(self, mark: Mark) -> Bool {
+  side = (F32(mark.specks) / F32(room)).sqrt()
+  mark.choke is not none and [side, 2 * side].any(depth => @hides(mark.top + vec2(0, depth)))
 }
 
 // Whether the line from a pocket to its own berth passes under this one.

@@ -1,3 +1,4 @@
+import ./causes { Choke }
 import ./sketch { at }
 
 fn mark_at(x: Int, y: Int) -> Mark {
@@ -15,6 +16,14 @@ test "a label keeps off a pinhole's spot" {
 
   // It has moved up from 57, and ends at 60.
   expect label.berth == Berth { left: 68, top: 51 }
+}
+
+test "a label keeps off a choke, and doesn't drop onto its own cavity instead" {
+  choke = Choke { at: at(96, 62), beside: at(96, 63) }
+  hub = Mark { ..mark_at(96, 72), specks: 54 * room, choke }
+  overhead = Spot { at: at(96, 52), is_pinhole: true }
+  [label] = lay_out([hub], [overhead]) else panic("there's one mark")
+  for y in 59..=86 { expect not label.berth.hides(vec2(96.5, F32(y))) }
 }
 
 test "the lines of three labels side by side pass under none of the others" {

@@ -5,9 +5,18 @@ import ./looking { color, is_molten, is_starved, let_pass, moment, open_foundry,
 with test_tabs
 
 const entry = css(".causes button")
+const ringed = css(".choke.is-singled-out")
 
 // Each entry's number, cause, figures and advice.
 fn listed(tab: BrowserTab) -> List<Text> { tab.texts(css(".causes button > *")) }
+
+// Whether the middle of this element is within 3 mm of a place in the picture.
+fn is_at(tab: BrowserTab, target: Str, x: F64, y: F64) -> Bool {
+  (picture, it) = (tab.bounding_box(looking.canvas), tab.bounding_box(target))
+  scale = picture.width / 192.0
+  ((it.x + it.width / 2.0 - picture.x) / scale - x).abs() < 3.0
+    and ((it.y + it.height / 2.0 - picture.y) / scale - y).abs() < 3.0
+}
 
 test "pressing the dumbbell's entry pauses it while the far ball is still fed" {
   set_time_limit(720s)
@@ -23,6 +32,7 @@ test "pressing the dumbbell's entry pauses it while the far ball is still fed" {
     "Keep the path warm, or chill this part so that it freezes first.",
   ]
   expect tab.is_visible("Why each hollow starved") and listed(tab) == expected
+  expect is_at(tab, css(".choke"), 96, 96) and tab.count(ringed) == 0
 
   tab.click(entry)
   let_pass(tab, 0s)
@@ -30,6 +40,7 @@ test "pressing the dumbbell's entry pauses it while the far ball is still fed" {
   expect tab.is_visible("Fed so far") and tab.count(css(".mark")) == 0
   expect is_molten(color(tab, 142, 96)) and not tab.is_checked("Tour the patterns")
   expect listed(tab) == expected and tab.attribute(entry, "aria-current") == "true"
+  expect is_at(tab, ringed, 96, 96)
 
   tab.press_in("Timeline", "right")
   let_pass(tab, 0s)
@@ -54,7 +65,7 @@ test "a ball that never touched its feeder winds to the start, and one that's fe
   for label in ["Pour", "Fast forward"] { tab.click(label) }
   wait(1s)
   expect listed(tab)[1..3] == ["Never touched a feeder", "79.0 mm², cut off at 0% solid"]
-  expect moment(tab) > 100
+  expect moment(tab) > 100 and tab.count(css(".choke")) == 0
   tab.click(entry)
   wait(500ms)
   expect moment(tab) == 0
@@ -70,4 +81,30 @@ test "a ball that never touched its feeder winds to the start, and one that's fe
   tab.click(entry)
   wait(500ms)
   expect 140 < moment(tab) < 150
+}
+
+test "on a phone, the flywheel's first entry shows the hub's choke, which stays while she mends it" {
+  set_time_limit(720s)
+  tab = open_foundry()
+  tab.resize(360, 740)
+  for label in ["Flywheel", "Pour", "Fast forward"] { tab.click(label) }
+  wait(6s)
+  tags = tab.bounding_boxes(css(".chokes .tag"))
+  expect tab.texts(css(".chokes .tag")) == tab.texts(css(".causes .tag")) and tags.size >= 4
+  others = tab.bounding_boxes(css(".mark")) + tab.bounding_boxes(css(".choke")) + tags
+  for k, it in others { expect not others[..k].any(other => other.overlaps(it)) }
+
+  tab.click(css(".causes li:first-child button"))
+  let_pass(tab, 0s)
+  expect tab.bounding_box(looking.canvas).y == 0.0 and tab.bounding_box(css("aside h1")).y < 200.0
+  expect 46 <= share(tab) <= 47 and is_molten(color(tab, 96, 86))
+  expect is_at(tab, ringed, 96, 59) and tab.name_of(ringed) == "Choke 1"
+  expect not tab.overflows_horizontally(css("html"))
+
+  tab.press("2")
+  looking.point_at(tab, 30, 25)
+  tab.pointer_down()
+  tab.pointer_up()
+  wait(500ms)
+  expect listed(tab) == [] and tab.count(css(".choke")) == tags.size and tab.count(ringed) == 0
 }

@@ -1,8 +1,9 @@
 // The figures that the page shows.
 import shading { Vec2 }
 import ./casting { Casting }
+import ./causes { Choke }
 import ./cell { room }
-import ./entries { Entry }
+import ./entries { Entry, Pin }
 import ./feeding { Starvation }
 import ./melt { Melt }
 import ./mold { Mold }
@@ -31,7 +32,7 @@ pub spec fn Ledger.is_true_of(self, metal: Melt) -> Bool {
 }
 
 // A pocket that has been cut off. `top` is a place on its upper edge, in cells.
-pub data Mark { top: Vec2, specks: Int, is_frozen: Bool }
+pub data Mark { top: Vec2, specks: Int, is_frozen: Bool, choke: Choke? = none }
 
 // Once its pocket has frozen, a mark has the size of the cavity that's really there.
 pub spec fn Mark.is_true_of(self, hollow: Starvation, metal: Melt) -> Bool {
@@ -48,7 +49,8 @@ pub fn percent_solid(drops: Int, casting: Casting) -> Int { 100 * drops / castin
 
 // The areas are in cells. `foretold` is the cavity that all the cut-off pockets must end with, in
 // specks. Like `has_starved`, it counts pinholes too, which have no marks. `spots` are
-// here so that the labels can keep off them. `entries` are of the latest moment reached.
+// here so that the labels can keep off them. `entries` and `pins` are of the latest moment reached,
+// and in an empty mold the pins and spots are the last casting's.
 pub data Report {
   pattern: Pattern = :blank,
   stage: Stage = :empty,
@@ -58,6 +60,7 @@ pub data Report {
   marks: List<Mark> = [],
   spots: List<Spot> = [],
   entries: List<Entry> = [],
+  pins: List<Pin> = [],
   has_starved: Bool = false,
   foretold: Int = 0,
   can_undo: Bool = false,
@@ -114,12 +117,13 @@ pub fn marks(casting: Casting) -> List<Mark> {
 
   hollows = casting.hollows()
   var found = List<Mark>()
-  for hollow in hollows {
-    invariant every k, mark in found { mark.is_true_of(hollows[k], casting.melt) }
+  for k, hollow in hollows {
+    invariant every j, mark in found { mark.is_true_of(hollows[j], casting.melt) }
 
     is_frozen = not hollow.places.any(at => casting.melt.cells[at].is_wet())
     top = shapes.center_of(hollow.top(casting.melt.cells))
-    found.push(Mark { top, specks: hollow.specks, is_frozen })
+    choke = casting.findings[k].cause.choke()
+    found.push(Mark { top, specks: hollow.specks, is_frozen, choke })
   }
 
   found

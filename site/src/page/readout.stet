@@ -1,8 +1,11 @@
 // What the page says about the pour: a verdict, the ledger, a label on each starved pocket, and why
 // it starved.
 import icons { Icon }
+import shading { Vec2 }
 import ../grid
-import ../labels
+import ../labels { Label }
+import ../shapes
+import ../tags
 import ./bench
 import ./words { square_mm }
 
@@ -82,6 +85,7 @@ pub view Marks() {
   live marks = bench.latest.marks
   live spots = bench.latest.spots
   live placed = labels.lay_out(@marks, @spots)
+  live starved = @marks.map(it => it.top) + @spots.map(it => shapes.center_of(it.at))
 
   <svg class="leaders" viewBox="0 0 {grid.width} {grid.height}" aria-hidden="true">
     for label in @placed {
@@ -101,6 +105,40 @@ pub view Marks() {
       <span class="mark">
         if mark.is_frozen { "{square_mm(mark.specks)} in all" } else { "Cut off" }
       </span>
+    </div>
+  }
+  <div class="chokes"><Chokes starved={@starved} placed={@placed}/></div>
+}
+
+// Each choke is in the middle of a diamond, with a line to its entry's number.
+view Chokes(starved: [Vec2], placed: [Label]) {
+  live pins = bench.latest.pins
+  live tagged = tags.lay_out(@pins, starved, placed)
+
+  <svg viewBox="0 0 {grid.width} {grid.height}" aria-hidden="true">
+    for tag in @tagged key tag.pin.hollow {
+      (from, to) = (shapes.center_of(tag.pin.at), tag.center())
+      <line x1={from.x} y1={from.y} x2={to.x} y2={to.y}/>
+    }
+  </svg>
+  for tag in @tagged key tag.pin.hollow {
+    (choke, center) = (shapes.center_of(tag.pin.at), tag.center())
+    <div
+      class="choke"
+      class.is-singled-out={bench.singled_out == tag.pin.hollow}
+      role="img"
+      aria-label="Choke {tag.pin.number}"
+      style.left="{100 * choke.x / grid.width}%"
+      style.top="{100 * choke.y / grid.height}%"
+    ></div>
+    <div
+      class="tag"
+      aria-hidden="true"
+      style.left="{100 * center.x / grid.width}%"
+      style.top="{100 * center.y / grid.height}%"
+      style.max-width="{percent(tags.size, grid.width)}%"
+    >
+      "{tag.pin.number}"
     </div>
   }
 }
