@@ -41,9 +41,26 @@ pub type Casting {
   claim every at: Place {
     if @melt.cells[at].part == :casting and @melt.cells[at].cavity > 0 { @feeding.is_cut_off[at] }
   }
+  claim @findings.size == hollows_of(@feeding).size
+
+pub spec fn hollows_of(record: Feeding) -> [feeding.Starvation] {
+  record.starvations.filter(it => it.is_hollow())
+}
+
+// The earlier findings stand, and each new hollow has a choke that closed its last path just now.
+spec fn Casting.explains_changes_since(self, earlier: Casting) -> Bool {
+  @findings.size >= earlier.findings.size and every k, finding in @findings {
+    if k < earlier.findings.size {
+      finding == earlier.findings[k]
+    } else {
+      finding.is_true_of(hollows_of(@feeding)[k], earlier.melt.cells, @melt.cells)
+    }
+  }
+}
 
 pub fn Casting.pour(mold: Mold, seed: Int) -> Casting {
   claim every at: Place { result.melt.cells[at].part == mold.materials[at].part }
+  claim every it in result.findings { it.cause == :never_fed and it.solid == 0 }
 
   poured = Melt.pour(mold.parts())
   var record = Feeding()
@@ -94,6 +111,10 @@ pub fn Casting.hollows(self) -> List<feeding.Starvation> {
 // Whether the mold has the same casting and feeders as the one that this was poured into.
 pub fn Casting.fits(self, mold: Mold) -> Bool { @melt.cells.map(it => it.part) == mold.parts() }
 
+pub spec fn Casting.differs_only_in_heat(self, other: Casting) -> Bool {
+  identical(self, Casting { ..other, heat: @heat })
+}
+
 // Chills and insulation can be changed while the metal freezes.
 pub fn Casting.refit(edit self, mold: Mold) {
   claim identical(self, Casting { ..old self, heat: @heat })
@@ -104,7 +125,7 @@ pub fn Casting.refit(edit self, mold: Mold) {
 pub fn Casting.tick(edit self) {
   claim terminates
   claim Casting.solidify.calls.size == 1
-  claim @feeding.carries_on_from(old @feeding)
+  claim @feeding.carries_on_from(old @feeding) and @explains_changes_since(old self)
   claim @melt.poured == old @melt.poured and has_only_frozen(old @melt.cells, @melt.cells)
 
   @ticks += 1
@@ -115,7 +136,7 @@ pub fn Casting.tick(edit self) {
 
 // Freezes a layer wherever a grain has reached liquid that's cold enough.
 fn Casting.solidify(edit self) {
-  claim @feeding.carries_on_from(old @feeding)
+  claim @feeding.carries_on_from(old @feeding) and @explains_changes_since(old self)
   claim @melt.poured == old @melt.poured and has_only_frozen(old @melt.cells, @melt.cells)
 
   // Whatever the grains have done, cold liquid never lingers. So a pour ends if the mold cools.
@@ -154,7 +175,7 @@ spec fn are_due_if_cold(places: [Place], due: Region, heat: Heat) -> Bool {
 // A feeder can give out partway through a tick, and a cell of the casting may then be drained dry,
 // which leaves it in none of the new pockets. So the old ones are watched first.
 fn Casting.freeze(edit self, due: Region, depths: [F64]) {
-  claim @feeding.carries_on_from(old @feeding)
+  claim @feeding.carries_on_from(old @feeding) and @explains_changes_since(old self)
   claim @melt.poured == old @melt.poured and has_only_frozen(old @melt.cells, @melt.cells)
 
   claim every at: Place {
@@ -178,9 +199,10 @@ fn Casting.freeze(edit self, due: Region, depths: [F64]) {
   proof flags_whole_pockets(@feeding, @melt)
   @feeding.watch(@melt.cells, @melt.pockets, @ticks)
   proof flags_whole_pockets(@feeding, @melt)
-  for it in @feeding.starvations[known..] {
-    if it.is_hollow() { @findings.push(causes.find(it, earlier, @melt.cells)) }
-  }
+  fresh = @feeding.starvations[known..].filter(it => it.is_hollow())
+  prove @feeding.starvations == old @feeding.starvations + @feeding.starvations[known..]
+  prove hollows_of(@feeding) == hollows_of(old @feeding) + fresh
+  @findings.append(causes.find_all(fresh, earlier, @melt.cells))
 }
 
 // No pocket is only partly flagged as cut off.

@@ -1,5 +1,5 @@
 // The list of why each hollow starved. It's about the latest moment, whichever one is shown.
-import ./casting { Casting }
+import ./casting { Casting, hollows_of }
 import ./causes { Cause }
 import ./grid { Place }
 import ./labels
@@ -18,18 +18,45 @@ pub data Entry {
 }
 
 pub fn list(timeline: Timeline) -> List<Entry> {
+  spec starved = hollows_of(timeline.latest().feeding)
+
+  // Up to twelve hollows are listed, once each, and only the smallest are left out.
+  claim result.size == min(starved.size, 12) and result.all_distinct(it => it.hollow)
+  claim every k, hollow in starved {
+    (any it in result { it.hollow == k }) or every it in result { it.specks >= hollow.specks }
+  }
+
+  // Each has its own hollow's size and cause.
+  claim every it in result {
+    0 <= it.hollow < starved.size
+      and (it.specks, it.tick) == (starved[it.hollow].specks, starved[it.hollow].tick)
+      and it.cause == timeline.latest().findings[it.hollow].cause
+  }
+
+  // They're in the order that they were cut off, and the larger is first on a tie.
+  claim every k in 1..result.size {
+    result[k - 1].tick < result[k].tick
+      or (result[k - 1].tick == result[k].tick and result[k - 1].specks >= result[k].specks)
+  }
+
   casting = timeline.latest()
   hollows = casting.hollows()
-  labels.largest(report.marks(casting))
-    .map(k => Entry {
-      hollow: k,
-      specks: hollows[k].specks,
-      tick: hollows[k].tick,
-      percent_solid: report.percent_solid(casting.findings[k].solid, casting),
-      cause: casting.findings[k].cause,
-      last_fed: timeline.moment_before(hollows[k].tick),
-    })
-    .sorted_by(it => (it.tick, -it.specks))
+  labeled = labels.largest(report.marks(casting))
+  unsorted = labeled.map(k => Entry {
+    hollow: k,
+    specks: hollows[k].specks,
+    tick: hollows[k].tick,
+    percent_solid: report.percent_solid(casting.findings[k].solid, casting),
+    cause: casting.findings[k].cause,
+    last_fed: timeline.moment_before(hollows[k].tick),
+  })
+
+  prove every k, hollow in starved {
+    labeled.has(k) or every it in unsorted { it.specks >= hollow.specks }
+  }
+
+  prove every n, k in labeled { unsorted[n].hollow == k }
+  unsorted.sorted_by(it => (it.tick, -it.specks))
 }
 
 // A choke as it's marked in the picture. `number` is that of its entry, from 1. `anchor` is

@@ -33,7 +33,11 @@ fn Pour.casting(self) -> read Casting { @timeline.casting() }
 
 // Where the last casting starved, which is kept in view while its rigging is mended. Each cell's
 // cavity is a share of its room.
-data Scars { cavities: List<F32> = List.filled(grid.cell_count, 0), spots: List<Spot> = [], pins: List<Pin> = [] }
+data Scars {
+  cavities: List<F32> = List.filled(grid.cell_count, 0),
+  spots: List<Spot> = [],
+  pins: List<Pin> = [],
+}
 
 pub unique type Foundry { drafting: Drafting, metal: Pour? = none, scars: Scars = Scars {} }
 
