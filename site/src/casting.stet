@@ -44,7 +44,7 @@ pub type Casting {
   claim @findings.size == hollows_of(@feeding).size
 
 pub spec fn hollows_of(record: Feeding) -> [feeding.Starvation] {
-  record.starvations.filter(it => it.is_hollow())
+  record.starvations.filter(it => it.specks * 2 >= room)
 }
 
 // The earlier findings stand, and each new hollow has a choke that closed its last path just now.

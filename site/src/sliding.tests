@@ -4,6 +4,8 @@ import ./looking {
   color, is_molten, is_sand, is_steel, is_wool, let_pass, moment, open_foundry, share, stroke,
   wind_to,
 }
+import ./mold { Mold }
+import ./shapes { box }
 
 with test_tabs
 
@@ -126,4 +128,40 @@ test "a stroke while she's wound back ends the slider there, and is what's kept 
   expect tab.stored(:local, "drawing") == with_chill and share(tab) == 20
   expect is_steel(color(tab, 96, 119)) and is_sand(color(tab, 67, 90))
   expect latest(tab) == moment(tab) and is_paused(tab)
+}
+
+test "one of the longest pours settles where she lets go of the slider, in under 200 MB" {
+  set_time_limit(900s)
+  var block = Mold()
+  block.paint(box(20, 40, 172, 124), :casting)
+  block.paint(box(20, 20, 172, 40), :feeder)
+  block.paint(box(0, 0, 192, 144), :insulation)
+  tab = open_foundry()
+  looking.pour_drawing(tab, block)
+  var seen = List<(Int, List<Text>)>()
+  while not tab.is_visible("100% solid") {
+    wait(1s)
+    seen.push((moment(tab), figures(tab)))
+    expect seen.size < 60
+  }
+
+  expect moment(tab) > 9000 and 50_000_000 < tab.memory() < 200_000_000
+  width = tab.bounding_box(css(".timeline input")).width
+  tab.point_at("Timeline", width - 8.0, 22.0)
+  tab.pointer_down()
+  for along in [0.1, 0.9, 0.3, 0.8, 0.02, 0.97, 0.6] {
+    tab.point_at("Timeline", along * width, 22.0)
+  }
+
+  tab.pointer_up()
+  let_go = moment(tab)
+  wait(2s)
+  expect moment(tab) == let_go and 45 < share(tab) < 60
+  expect figures(tab)[1].replace(",", "").to_int().map(it => 100 * it / 7_587_840) == share(tab)
+
+  for (earlier, ledger) in [seen[17], seen[3]] {
+    tab.type("Timeline", "{earlier}")
+    wait(2s)
+    expect figures(tab) == ledger
+  }
 }
