@@ -32,7 +32,7 @@ The mold is 192 by 144 cells, each a millimeter square. Metal is counted in whol
 
 ### Labels
 - Each hollow has a label, inside the picture, with a line to its own pocket. No label covers another. Past twelve, the smallest hollows go without, and the verdict still counts them.
-- A label stands above its pocket if it can, and moves to keep off other hollows, lines and spots. In a tight crowd, a line may still pass under another label.
+- A label stands above its pocket if it can, and moves to keep off other hollows, chokes, lines and spots. In a tight crowd, a line may still pass under another label.
 
 ### The timeline
 - A pour's slider runs from the moment that the mold is full to the latest moment reached, and says what share of the metal is solid, rounded down. A *moment* is a sixtieth of a second at the usual speed.
@@ -50,7 +50,7 @@ The mold is 192 by 144 cells, each a millimeter square. Metal is counted in whol
 ### Why each hollow starved
 - The labeled hollows of the latest moment reached are listed in the order that they were cut off, the larger first on a tie. An entry gives the size, the percentage of metal that was solid then, rounded down, and a cause with advice.
 - The cause is "Never touched a feeder" if it was cut off from the start. It's "Its path closed" if the feeders that it was last joined to still held, anywhere in them, enough liquid to fill the hollow, and otherwise "Its feeder ran short". A feeder is a body of feeder cells that share sides, and its liquid is measured just after the cut, at its size as a liquid.
-- In the last two cases it has a *choke*: a cell beside the pocket, on its last liquid path to a feeder or in that feeder, which lost its last liquid as the pocket was cut off. That's marked with a blue diamond, and tagged with its entry's number.
+- In the last two cases it has a *choke*: a cell beside the pocket, on its last liquid path to a feeder or in that feeder, which lost its last liquid as the pocket was cut off. That's marked with a blue diamond, and tagged with its entry's number. While she's wound back, a later choke may lie over a label.
 - Pressing an entry winds to the last moment when that pocket was fed, or to the start if it never was, and rings its choke.
 - A choke stays marked while she mends the rigging, for as long as that part of the casting is there. One that's in a feeder goes with the casting beside it, so it outlasts that feeder.
 
@@ -85,6 +85,17 @@ Of what she's told and shown, in report.stet, foundry.stet, spots.stet, labels.s
 - She's warned just when a hollow has been cut off, or the pinholes that have been must total 1.0 mm². If there are hollows, she's told how many, and otherwise that there are too many pinholes.
 - A solid casting is "Scrap" just when it has a hollow or 1.0 mm² of cavity in all, and is plain "Sound" just when it has no cavity at all. None passes while any metal is liquid, with a cell that's half empty, or with 1.0 mm² of cavity in it.
 
+Of winding back, in timeline.stet and foundry.stet:
+- Once the metal has caught up with the slider, it's exactly as it was at that moment, with its heat, grains and rigging. Winding and replaying change no moment, and a pour that has ended gets no other end unless she changes it.
+- A change to the rigging drops the later moments, and leaves each earlier one as it was. In its own moment, it changes nothing of the metal but its heat.
+- A pocket that's cut off at one moment is cut off at every later one, with the same cavity foretold, whatever she does between.
+- Winding never changes her mold, her drawing or Undo, or flags anything to be saved.
+
+Of why a hollow starved, in causes.stet, casting.stet and entries.stet:
+- A hollow that's there from the start never touched a feeder. Any other has a choke, which touches it, and lost its last liquid in the tick that cut it off. Until then, liquid led from the choke to a feeder without passing through the hollow. That such a cell is found is checked on every call.
+- A hollow's cause, its choke and the count of drops that were solid are never revised, and that count is the true one.
+- Up to twelve hollows are listed, once each, and only the smallest are left out. Each has its own size and cause, and they're in the order that they were cut off, the larger first on a tie. Which of the two causes goes with a choke is only tested.
+
 Of her drawing, in foundry.stet and kept.stet:
 - Apart from taking in what the browser has kept, it changes only under Your own, by a stroke, Clear or Undo. Each such change flags it to be saved, and nothing else does.
 - Your own puts it on the bench, unpoured.
@@ -95,14 +106,17 @@ Of the end of a pour, in casting.stet:
 
 It's also proved that painting a chill or insulation never changes where the metal goes, and that a mold with no casting is never poured.
 
-The proofs stop at the report, the verdict's headline and the lists of labels and spots, before any view or shader, and before the browser's storage. They don't rule out a panic: indexes, sums and the sizes of lists are **checked at run time** wherever the compiler couldn't prove them safe.
+The proofs stop at the report, the verdict's headline and the lists of labels, spots and entries, before any view or shader, and before the browser's storage. They don't rule out a panic: indexes, sums and the sizes of lists are **checked at run time** wherever the compiler couldn't prove them safe.
 
 ### Only tested
 - How heat flows and grains grow, and so which cells are due to freeze, and which of a pocket's liquid drains first.
 - That a pour does end. The tests pour generated drawings about 50 mm across while changing their rigging, and metal that's one cell thick. slow/pours.stet pours blocks that nearly fill the grid, deep in insulation, which take up to about two minutes at the page's usual speed.
 - That each pour has different grains, and that each pattern leaves hollows and each cure doesn't. The tests try three sets of grains for each, and slow/pours.stet another 24 on each run. The closest is the flywheel's cure, whose pinholes come to about 0.4 mm² in all. A fan of thin bars is poured too, and has to be scrap every time.
 - That the metal that's judged is in the mold that's drawn, and that a label's line ends on a cavity of its own pocket.
-- That a label's words fit in its room, and that it keeps off hollows, lines and spots.
+- That a label's words fit in its room, and that it keeps off hollows, chokes, lines and spots.
+- Whether a path closed or a feeder ran short, which is compared with a slow model on generated molds. Also the percentages, the moment that an entry winds to, that the list is of the latest moment, and the chokes' diamonds and tags.
+- What a stroke or Undo does to the mold while she's wound back, and which changes empty it. Generated runs of winding and rigging are compared with a pour that was never wound.
+- The slider, and that a block deep in insulation stays under 200 MB. **Speed was only measured by hand,** in Chromium with the GPU's drawing turned off. A moment of a pattern took at most 0.07 s to appear, and one of the longest pours 1.2 s, with no frame over 0.06 s. All of the foundry's memory came to 155 MB.
 - Saving her drawing and reading it back, with two tabs, with storage that's full, and with text that can't be read.
 - The tools and keys, Undo, the marks of the last hollows and pinholes, the rest of the page's text, and the picture. Tests look in it for each material, the stream and its sparks, fed and starved liquid, motes, dendrites, etched grains and their shimmer, cavities, dye, spots and the map. A cavity is drawn with ragged walls, so its size on the screen is only roughly its true one.
 
@@ -120,12 +134,15 @@ It's all in site/src, but for the slow check.
 |-|-|
 | cell, pockets, melt | The rules, in whole numbers. changes and regions have the terms and lemmas for their proofs |
 | heat, grains, feeding, casting | One pour: where it freezes, and what has been cut off |
+| causes | Why a hollow starved, and its choke |
+| timeline | A pour's moments, which are played again from a few copies |
 | report | The ledger and the list of hollows, and what it means for them to be true |
-| labels, spots | Where the labels and the spots of dye go |
+| entries | The list of why each hollow starved |
+| labels, spots, tags | Where the labels, the spots of dye and the chokes' numbers go |
 | grid, shapes, mold, drafting, patterns | The mold, and drawing on it |
 | kept | Her drawing as it's saved. saved/, at the top, records that layout |
 | foundry | Ties those together, and runs as Wasm. It gives the page a report, and samples, currents and a ladle to draw |
 | draw/ | The shaders. Start with scene |
 | app, page/, tour | The page |
 
-The page uses Stet's look, icons, tooltips, dialog, shortcuts, storage and extra/undo. It leaves out extra/zoomable, since a drag on the mold is a stroke of the brush, and extra/data_table, since the ledger is two sums and not a table of rows. The patterns are buttons and not tabs, because pressing the current one resets it. The verdict stays in view, so it isn't a toast, and nor is the note that her drawing can't be read or saved. Labels aren't widgets/floating panels, which keep inside the window but not inside the picture or off each other.
+The page uses Stet's look, icons, tooltips, dialog, shortcuts, storage and extra/undo. It leaves out extra/zoomable, since a drag on the mold is a stroke of the brush, and extra/data_table, since the ledger is two sums and not a table of rows, and the hollows are a few buttons in a fixed order. The timeline is the browser's own slider, as widgets/range_slider is for two thumbs. The patterns are buttons and not tabs, because pressing the current one resets it. The verdict stays in view, so it isn't a toast, and nor is the note that her drawing can't be read or saved. Labels aren't widgets/floating panels, which keep inside the window but not inside the picture or off each other.
