@@ -11,6 +11,7 @@ Metal shrinks as it freezes, so a casting has to freeze toward a feeder, which i
 - Draw a casting under **Your own**, or start from one of five patterns, each of which comes out hollow as it's rigged. **Show a cure** gives one answer. A sound casting is scored by its share of the mold, so try for a smaller feeder.
 - Paint feeders, insulation and chills, and pour. Insulation and chills can be added or rubbed out while the metal freezes. Changing the casting or a feeder empties the mold, as does any change once it's solid.
 - Wind a pour back with the slider under the picture, change the rigging there, and go on. Each hollow is listed with why it starved, and pressing one shows where its path closed.
+- Send a mold to someone with **Copy link**.
 - Draw with keys: Tab to the mold, move the brush with the arrows, and hold Space.
 - Pause, fast forward, or map the order of freezing, in which a closed loop is a hot spot. `?` lists the other keys.
 - Do nothing, and the page tours the patterns and their cures. If the tour has replaced your drawing, one Undo brings it back.
@@ -56,10 +57,27 @@ The mold is 192 by 144 cells, each a millimeter square. Metal is counted in whol
 
 ### Her drawing
 - The browser keeps the mold as it last stood under **Your own**, with its rigging. It doesn't keep the pour, or changes to the five patterns.
-- It changes only by her own strokes, Clear or Undo, and is saved as each of those ends. The tour and the other patterns never change it, and nor does opening or closing a tab.
+- It changes only by her own strokes, Clear or Undo, and is saved as each of those ends. The tour, the other patterns and links never change it, and nor does opening or closing a tab.
 - **Your own** brings it back, unpoured. **Clear** is offered only there, and blanks it in one step that Undo takes back.
 - With two tabs open, the later change is the one that's kept, as a whole mold. A tab goes on showing its own until she presses Your own there, or comes back to it by Undo. A stroke that changes nothing saves nothing.
 - If what's kept can't be read, Your own opens blank. If the browser won't save, the drawing lasts until a reload. The page says so in either case.
+
+### Links
+- **Copy link** copies a link to her latest mold, the one that Pour would use, with all of its rigging. It holds the whole mold, and not the pour or its grains. The page says "Link copied", or if the browser refuses, shows the link to copy by hand.
+- The button is disabled while there's no casting. It ends the tour, and leaves the pour alone.
+- Opening a link, in a new tab or an open one, puts that mold on the bench, unpoured, with no marks and no tour. If it replaces her own work, one Undo brings that back.
+- A mold that was made from one of the five patterns opens with its lesson and Show a cure. One that was made under Your own has neither.
+- **A link's mold never becomes her drawing,** even if it was made under Your own and she draws on it. As with a pattern, her changes to it aren't kept, unless she copies a new link.
+- The address keeps the link, so that a reload opens it again, until she draws, pours or otherwise works the bench. Pasting it again then starts it afresh.
+- If anything else follows the address's `#`, such as a link that's been cut short, the page says "That link couldn't be read", and carries on as it would without it.
+
+**The form of a link is fixed,** since links get kept in lesson notes. It's the page's address, then `#mold=`, and then these bytes in URL-safe base64, with no padding. For the five patterns and their cures, that's under 2,000 characters.
+
+| Bytes | |
+|-|-|
+| 4 | The CRC-32 of all the rest, high byte first |
+| 1 | The pattern: 0 for Your own, and 1 to 5 for the dumbbell, ingot, anvil, bell and flywheel |
+| The rest | The cells, in rows from the top, with a byte for each run of 1 to 51 that are alike. It's 51 × material + length − 1, where 0 to 4 are sand, insulation, chill, feeder and casting. A run may go on into the next row |
 
 ### Proved
 These hold for any mold, any grains and any change to the rigging.
