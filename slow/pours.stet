@@ -22,7 +22,7 @@ fn main() -> u8 {
   }
 
   var outcomes = parallel.map([3, 10, 20, 30], margin => pour_largest(margin))
-  for pattern in Pattern.all.filter(it => it != :blank) {
+  for pattern in Pattern.all.filter(it => it.has_cure()) {
     // Each run draws new seeds as the page does, and a failure names its own.
     seeds = List.filled_by(sets, _ => Random.below(1_000_000))
     outcomes.append(parallel.map(seeds, seed => pour_with_cure(pattern, seed)))

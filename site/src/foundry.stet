@@ -99,7 +99,7 @@ export fn Foundry.obey(edit self, order: Order) {
       @drafting.choose(pattern)
       @empty()
     }
-    :cure => if @pattern() != :blank { @load(@pattern(), @pattern().cured()) }
+    :cure => if @pattern().has_cure() { @load(@pattern(), @pattern().cured()) }
     :exhibit(pattern, is_cured) => {
       @drafting.exhibit(Draft {
         pattern,

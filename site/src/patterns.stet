@@ -4,6 +4,7 @@ import shading { direction, vec2, vec3 }
 import ./mold { Material, Mold }
 import ./shapes { Shape, bar, box, disk }
 
+// `sent` is a mold that was made under Your own and has come by a link, so it isn't her drawing.
 pub table Pattern | title: Str {
   dumbbell        | "Dumbbell"
   ingot           | "Ingot"
@@ -11,7 +12,10 @@ pub table Pattern | title: Str {
   bell            | "Bell"
   flywheel        | "Flywheel"
   blank           | "Your own"
+  sent            | "From a link"
 }
+
+pub fn Pattern.has_cure(self) -> Bool { self is not (:blank | :sent) }
 
 pub fn Pattern.mold(self) -> Mold {
   var drawn = Mold()
@@ -21,7 +25,7 @@ pub fn Pattern.mold(self) -> Mold {
     :anvil => draw_anvil(edit drawn)
     :bell => draw_bell(edit drawn)
     :flywheel => draw_flywheel(edit drawn)
-    :blank => {}
+    :blank | :sent => {}
   }
 
   drawn
@@ -36,7 +40,7 @@ pub fn Pattern.cured(self) -> Mold {
     :anvil => cure_anvil(edit drawn)
     :bell => cure_bell(edit drawn)
     :flywheel => cure_flywheel(edit drawn)
-    :blank => {}
+    :blank | :sent => {}
   }
 
   drawn

@@ -2,7 +2,7 @@
 import ./foundry { Order }
 import ./patterns { Pattern }
 
-const stops = Pattern.all.filter(it => it != :blank).flat_map(it => [(it, false), (it, true)])
+const stops = Pattern.all.filter(it => it.has_cure()).flat_map(it => [(it, false), (it, true)])
 const seconds_to_admire = 9.0
 
 // `admired` is how long this stop's casting has been solid.

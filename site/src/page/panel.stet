@@ -7,7 +7,7 @@ import ./words
 
 pub view Patterns() {
   <div class="choices" role="group" aria-label="Pattern">
-    for pattern in Pattern.all {
+    for pattern in Pattern.all if pattern != :sent {
       <button aria-pressed={bench.latest.pattern == pattern} on.click={bench.choose(pattern)}>
         {pattern.title}
       </button>
