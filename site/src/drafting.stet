@@ -130,7 +130,8 @@ pub fn Drafting.load(edit self, take other: Draft) {
   if other != @draft { @history.record(replace(edit @draft, other)) }
 }
 
-// Swaps in a draft for the tour. Only her own work takes a step, or a long tour would use them all.
+// Swaps in a draft for the tour or a link. Only her own work takes a step, or a long tour would use
+// them all.
 pub fn Drafting.exhibit(edit self, take other: Draft) {
   @release()
   if @draft.is_her_own() { @load(other) } else { @draft = other }

@@ -9,6 +9,7 @@ import ./entries { Entry, Pin }
 import ./grid
 import ./kept { Kept }
 import ./ladle { Ladle }
+import ./link
 import ./mold { Mold }
 import ./patterns { Pattern }
 import ./report { Ledger, Report, Slider, Stage }
@@ -75,6 +76,7 @@ pub type Order =
   | clear
   | undo
   | recall(saved: Kept)
+  | open_link(fragment: Text)
   | pour(seed: u32)
   | wind(moment: Size)
 
@@ -117,6 +119,10 @@ export fn Foundry.obey(edit self, order: Order) {
     }
     :undo => if @drafting.undo() { @follow_mold() }
     :recall(saved) => @drafting.recall(saved.mold())
+    :open_link(fragment) => if link.read(fragment) is some(sent) {
+      @drafting.exhibit(sent)
+      (@metal, @scars) = (none, Scars {})
+    }
     :pour(seed) => if @mold().materials.has(:casting) { @metal = Pour(@mold(), seed) }
 
     // The slider may still be that of a pour whose later moments have just been dropped.
@@ -138,6 +144,11 @@ export fn Foundry.obey(edit self, order: Order) {
 
 // Her drawing, if she has changed it since this was last called.
 export fn Foundry.take_unsaved(edit self) -> Kept? { @drafting.take_unsaved().map(Kept.of) }
+
+// What follows the `#` in a link to her latest mold. There's none without a casting.
+export fn Foundry.link(self) -> Text? {
+  if @mold().materials.has(:casting) { link.write(@drafting.draft) } else { none }
+}
 
 fn Foundry.load(edit self, pattern: Pattern, take mold: Mold) {
   @drafting.load(Draft { pattern, mold })

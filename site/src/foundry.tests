@@ -441,7 +441,7 @@ test "Undo takes back the tour and then Clear, a step at a time" {
   expect foundry.mold() == drawing and foundry.drafting.drawing == drawing
 }
 
-type Doing = stroke(Line) | choose_her_own | choose_bell | tour | cure | clear | undo
+type Doing = stroke(Line) | choose_her_own | choose_bell | tour | open_link | cure | clear | undo
 type Doings = List<Doing> where it.size <= 12
 
 fn do(edit foundry: Foundry, doing: Doing) {
@@ -450,6 +450,8 @@ fn do(edit foundry: Foundry, doing: Doing) {
     :choose_her_own => foundry.obey(:choose(:blank))
     :choose_bell => foundry.obey(:choose(:bell))
     :tour => foundry.obey(:exhibit(:ingot, false))
+    :open_link =>
+      foundry.obey(:open_link(link.write(Draft { pattern: :blank, mold: Pattern.bell.mold() })))
     :cure => foundry.obey(:cure)
     :clear => foundry.obey(:clear)
     :undo => foundry.obey(:undo)
