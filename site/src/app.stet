@@ -1,15 +1,21 @@
 // The page: the mold, with its controls beside it.
+import router
 import site
+import widgets/toasts
 import widgets/tooltips
-import ./page/bench
 import ./page/keys
+import ./page/links
 import ./page/panel
 import ./page/readout
 import ./page/viewer { Viewer }
 
 const config = site.Config { wasm: ["site/src/foundry"] }
 
-task start_tour { bench.toggle_tour() }
+task follow_address {
+  restart on router.fragment()
+
+  links.arrive(router.fragment())
+}
 
 view Page() {
   <main class="dark" on.keydown={keys.press(event)}>
@@ -29,6 +35,7 @@ view Page() {
       <readout.Causes/>
       <footer><panel.TourSwitch/><keys.Help/></footer>
     </aside>
+    <toasts.ToastList/>
     <tooltips.Tooltips/>
   </main>
 }

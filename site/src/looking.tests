@@ -10,12 +10,12 @@ pub const canvas = css("canvas")
 const frame = 250ms
 
 // The window is small and its frames are few, since the GPU is drawn in software.
-pub fn open_foundry() -> BrowserTab {
-  tab = open_blank_tab()
+pub fn open_foundry(address: Str = "/", browser: Str = "tab") -> BrowserTab {
+  tab = open_blank_tab(browser: browser)
   tab.add_gpu()
   tab.resize(576, 1200)
   tab.set_frame_rate(4)
-  tab.visit("/")
+  tab.visit(address)
   let_pass(tab, 0s)
   tab
 }

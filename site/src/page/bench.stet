@@ -1,4 +1,5 @@
 // The page's state: the foundry, and what the apprentice has in her hand.
+import router
 import shading { Vec2 }
 import storage
 import ../drafting { Brush, Tool }
@@ -99,6 +100,7 @@ fn pour_for_tour() {
 }
 
 fn start_pour() {
+  forget_link()
   @orders.push(:pour(u32(Random.below(1_000_000))))
   if @speed == :paused { @speed = :normal }
 }
@@ -106,10 +108,23 @@ fn start_pour() {
 // The tour ends as soon as the apprentice does anything to the mold herself.
 fn give(take order: Order) {
   @is_touring = false
+  forget_link()
 
   // These may bring her drawing back, and a tab that has slept may not have heard of the latest.
   if order is :choose(:blank) | :clear | :undo { @kept.read_again() }
   @orders.push(order)
+}
+
+pub fn open_link(fragment: Str) {
+  @is_touring = false
+  @orders.push(:open_link(fragment))
+}
+
+// The address only keeps a link while the bench is as that left it. Otherwise it would be copied as
+// if it had her changes, and pasting the link again would do nothing.
+pub fn forget_link() {
+  (path, fragment) = router.url.cut('#')
+  if fragment is not none and Href.on_this_site(path) is some(page) { router.replace(page) }
 }
 
 pub fn choose(chosen: Pattern) {

@@ -1,0 +1,125 @@
+// Opening a link, on the page.
+import test_tabs { BrowserTab, css, open_tab, wait }
+import ./drafting { Draft }
+import ./link
+import ./looking {
+  color, colors_across, is_dye, is_empty_casting, is_sand, is_steel, is_wool, let_pass,
+  open_foundry, stroke,
+}
+import ./patterns { Pattern }
+
+with test_tabs
+
+const unreadable = "That link couldn't be read"
+const tour = "Tour the patterns"
+
+fn anvil_link() -> Text {
+  "/#{link.write(Draft { pattern: :anvil, mold: Pattern.anvil.cured() })}"
+}
+
+fn ball_link() -> Text {
+  "/#{link.write(Draft { pattern: :blank, mold: looking.necked_ball() })}"
+}
+
+fn shows_unpoured_anvil(tab: BrowserTab) -> Bool {
+  tab.is_visible("The mold is empty")
+    and not tab.is_checked(tour)
+    and tab.attribute("Anvil", "aria-pressed") == "true"
+    and is_empty_casting(color(tab, 105, 110))
+    and is_wool(color(tab, 90, 86))
+    and is_steel(color(tab, 105, 135))
+}
+
+test "a link that's pasted into an open tab replaces the pour and its marks, each time" {
+  set_time_limit(720s)
+  tab = open_foundry()
+  tab.click("Fast forward")
+  let_pass(tab, 7s)
+  expect tab.count(css(".mark")) == 1 and tab.count(css(".choke")) == 1 and tab.is_checked(tour)
+
+  for _ in 0..2 {
+    tab.visit(anvil_link())
+    let_pass(tab, 0s)
+    expect shows_unpoured_anvil(tab) and not colors_across(tab, 130, 154, 80).any(is_dye)
+    expect tab.count(css(".mark, .choke, .causes, #timeline")) == 0
+
+    // The page hasn't been loaded again.
+    expect tab.attribute("Fast forward", "aria-pressed") == "true"
+    tab.click("Pour")
+    wait(1s)
+    expect tab.address() == "/" and not tab.is_visible("The mold is empty")
+  }
+}
+
+test "a reload opens the link again, until she has drawn on its mold" {
+  set_time_limit(720s)
+  tab = open_foundry(address: anvil_link())
+  tab.reload()
+  let_pass(tab, 0s)
+  expect shows_unpoured_anvil(tab) and tab.address() == anvil_link() and tab.is_disabled("Undo")
+
+  tab.press_in(looking.canvas, "space")
+  expect tab.address() == "/" and tab.is_focused(looking.canvas)
+}
+
+test "a link and the strokes on it leave her own drawing as it's kept" {
+  set_time_limit(720s)
+  tab = open_foundry()
+  tab.click("Your own")
+  stroke(tab, "Casting", (30.0, 30.0), (40.0, 30.0))
+  kept = tab.stored(:local, "drawing")
+  tab.visit(ball_link())
+  let_pass(tab, 0s)
+  stroke(tab, "Chill", (96.0, 116.0), (96.0, 116.0))
+  let_pass(tab, 0s)
+  expect is_steel(color(tab, 96, 119)) and is_sand(color(tab, 35, 30))
+  expect tab.has_text(css("aside"), "This mold came by a link.") and not tab.is_visible("Clear")
+  expect kept is not none and tab.stored(:local, "drawing") == kept
+
+  tab.click("Your own")
+  let_pass(tab, 0s)
+  expect is_empty_casting(color(tab, 35, 31)) and is_sand(color(tab, 96, 90))
+}
+
+fn damaged_links() -> List<Text> {
+  whole = anvil_link()
+  [
+    whole.first_bytes(whole.size - 1),
+    whole.first_bytes(whole.size / 2),
+    "/#mold=nonsense",
+    "/#mol",
+    "/#mold=%E0%A4%A%zz%00é<b>",
+  ]
+}
+
+test "a damaged link is said to be unreadable, and the tour starts as usual" {
+  set_time_limit(720s)
+  tab = open_foundry(address: damaged_links()[each(0..5)])
+  expect tab.is_visible(unreadable) and tab.is_checked(tour) and tab.is_visible("Pouring")
+  expect tab.attribute("Dumbbell", "aria-pressed") == "true"
+  tab.click("OK")
+  expect not tab.is_visible(unreadable)
+}
+
+test "in an open tab it disturbs nothing, and a link that can be read takes the notice away" {
+  set_time_limit(720s)
+  tab = open_foundry(address: ball_link())
+  tab.click("Pour")
+  wait(3s)
+  for damaged in damaged_links() {
+    before = looking.moment(tab)
+    tab.visit(damaged)
+    wait(500ms)
+    expect tab.count(css(".toast")) == 1 and tab.is_visible(unreadable)
+    expect looking.moment(tab) > before and not tab.is_checked(tour)
+  }
+
+  tab.visit(anvil_link())
+  let_pass(tab, 0s)
+  expect shows_unpoured_anvil(tab) and not tab.is_visible(unreadable)
+}
+
+test "an address with no link gets no notice" {
+  tab = open_tab(each("/", "/#", "/?from=notes"))
+  expect tab.is_checked(tour) and not tab.is_visible(unreadable)
+}
