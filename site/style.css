@@ -22,7 +22,14 @@ aside { display: flex; flex-direction: column; gap: 0.9rem; padding: 1.1rem; ove
 aside h1 { margin: 0 0 0.25rem; font-size: 1.45rem; font-weight: 400; }
 aside p { margin: 0; }
 
+aside > header { display: grid; grid-template-columns: 1fr auto; align-items: center; column-gap: 0.75rem; }
+aside > header h1 { grid-column: span 2; }
+.by-hand textarea { height: 8lh; field-sizing: fixed; resize: none; word-break: break-all; }
+
 aside > footer { display: flex; align-items: center; justify-content: space-between; margin-top: auto; }
+
+/* A toast leaves the tour's switch in view. */
+.toasts { --toasts-inset: auto 1rem 3.25rem auto; }
 
 .choices { display: grid; grid-template-columns: repeat(3, 1fr); gap: 0.3rem; }
 .choices button { padding-inline: 0.3rem; }

@@ -11,6 +11,8 @@ import ./page/viewer { Viewer }
 
 const config = site.Config { wasm: ["site/src/foundry"] }
 
+with links.Copier = links.BrowserCopier {}
+
 task follow_address {
   restart on router.fragment()
 
@@ -26,6 +28,7 @@ view Page() {
         <p class="muted">
           "Metal shrinks as it freezes. Keep the last liquid connected to a feeder."
         </p>
+        <links.CopyButton/>
       </header>
       <panel.Patterns/>
       <section aria-label="Tools"><panel.Tools/></section>

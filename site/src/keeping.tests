@@ -1,10 +1,8 @@
 // The page keeps her drawing in the browser.
-import json
 import test_tabs { BrowserTab, open_tab }
-import ./kept { Kept }
 import ./looking {
   color, is_empty_casting, is_empty_feeder, is_sand, is_steel, is_wool, let_pass, open_foundry,
-  stroke,
+  saved, stroke,
 }
 import ./mold { Material, Mold }
 import ./sketch { at }
@@ -13,10 +11,6 @@ with test_tabs
 
 const unreadable = "The kept drawing couldn't be read."
 const unsaved = "This browser won't save your drawing, so a reload will lose it."
-
-fn saved(tab: BrowserTab) -> Mold? {
-  json.try_decode<Kept>(try tab.stored(:local, "drawing"))?.mold()
-}
 
 fn click_and_look(tab: BrowserTab, labels: [Str]) {
   for label in labels { tab.click(label) }

@@ -20,6 +20,10 @@ pub fn open_foundry(address: Str = "/", browser: Str = "tab") -> BrowserTab {
   tab
 }
 
+pub fn saved(tab: BrowserTab) -> Mold? {
+  json.try_decode<Kept>(try tab.stored(:local, "drawing"))?.mold()
+}
+
 // Pours the mold as her own drawing, at the fast speed.
 pub fn pour_drawing(tab: BrowserTab, drawing: Mold) {
   tab.store(:local, "drawing", json.encode(Kept.of(drawing)))
@@ -57,6 +61,23 @@ pub fn wind_to(tab: BrowserTab, percent: Int) {
 
   tab.type("Timeline", "{low}")
   wait(frame)
+}
+
+// The necked ball has had a chill added at half solid, and is wound back to 20%.
+pub fn wound_before_chill() -> BrowserTab {
+  tab = open_foundry()
+  pour_drawing(tab, necked_ball())
+  wait(4s)
+  wind_to(tab, 50)
+  stroke(tab, "Chill", (96.0, 116.0), (96.0, 116.0))
+  let_pass(tab, 0s)
+  tab.click("Fast forward")
+  wait(6s)
+  expect share(tab) == 100
+  wind_to(tab, 20)
+  let_pass(tab, 0s)
+  expect is_sand(color(tab, 96, 119))
+  tab
 }
 
 // Waits, and then draws two frames.

@@ -2,7 +2,7 @@
 import test_tabs { BrowserTab, css, wait }
 import ./looking {
   color, is_molten, is_sand, is_steel, is_wool, let_pass, moment, open_foundry, share, stroke,
-  wind_to,
+  wound_before_chill,
 }
 import ./mold { Mold }
 import ./shapes { box }
@@ -84,22 +84,6 @@ test "the slider works by keys, by pointer and by touch, with a phone's picture 
 fn dab(tab: BrowserTab, tool: Str, x: F64, y: F64) {
   stroke(tab, tool, (x, y), (x, y))
   let_pass(tab, 0s)
-}
-
-// The necked ball has had a chill added at half solid, and is wound back to 20%.
-fn wound_before_chill() -> BrowserTab {
-  tab = open_foundry()
-  looking.pour_drawing(tab, looking.necked_ball())
-  wait(4s)
-  wind_to(tab, 50)
-  dab(tab, "Chill", 96, 116)
-  tab.click("Fast forward")
-  wait(6s)
-  expect share(tab) == 100
-  wind_to(tab, 20)
-  let_pass(tab, 0s)
-  expect is_sand(color(tab, 96, 119))
-  tab
 }
 
 test "a reload while she's wound back keeps her latest mold, and not the pour" {

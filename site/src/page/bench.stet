@@ -50,6 +50,10 @@ pub var brush = Brush { tool: :chill, radius: 6 }
 // The hollow whose entry she last pressed, for as long as it's listed.
 pub var singled_out: Int? = none
 
+// What follows the `#` in a link to her latest mold. It's kept ready, since a browser only lets a
+// page copy right after a press.
+pub var link_fragment: Text? = none
+
 pub live has_orders = not @orders.is_empty()
 pub live can_pour = @latest.casting_area > 0
 
@@ -59,10 +63,13 @@ pub var pointer: Vec2? = none
 fn recall_drawing() { @orders.push(:recall(@kept.value)) }
 
 pub fn carry_out_orders(edit shop: Foundry) {
+  if @orders.is_empty() { return }
   for order in replace(edit @orders, []) {
     shop.obey(order)
     if shop.take_unsaved() is some(drawing) { @kept.set(drawing) }
   }
+
+  @link_fragment = shop.link()
 }
 
 // Returns false if the last picture should stay.
@@ -93,6 +100,8 @@ pub fn toggle_tour() {
   @is_touring = not @is_touring
   if @is_touring { pour_for_tour() }
 }
+
+pub fn end_tour() { @is_touring = false }
 
 fn pour_for_tour() {
   @orders.push(@tour.order())

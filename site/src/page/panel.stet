@@ -19,7 +19,9 @@ pub view Patterns() {
       <button on.click={bench.clear()}><Icon name={icons.trash_2}/>"Clear"</button>
     </div>
   } else if bench.latest.pattern == :sent {
-    <p class="muted">"This mold came by a link. Changes to it aren't kept, and leave your own drawing alone."</p>
+    <p class="muted">
+      "This mold came by a link. Changes to it aren't kept, and leave your own drawing alone."
+    </p>
   }
 }
 
