@@ -95,6 +95,19 @@ export fn Foundry.obey(edit self, order: Order) {
   // Looking back never changes her drawing, what's kept, or Undo.
   claim if order is :wind(_) { identical(@drafting, old @drafting) }
 
+  // A link puts its mold on the bench, unpoured and unmarked. A damaged one leaves the bench alone.
+  claim if order is :open_link(fragment) {
+    if link.read(fragment) is some(sent) {
+      @drafting.draft == sent
+        and @metal is none
+        and @scars.spots.is_empty()
+        and @scars.pins.is_empty()
+        and every cavity in @scars.cavities { cavity == 0 }
+    } else {
+      identical(@drafting, old @drafting) and identical(@metal, old @metal)
+    }
+  }
+
   pattern_before = @pattern()
   match order {
     :choose(pattern) => {
@@ -147,6 +160,9 @@ export fn Foundry.take_unsaved(edit self) -> Kept? { @drafting.take_unsaved().ma
 
 // What follows the `#` in a link to her latest mold. There's none without a casting.
 export fn Foundry.link(self) -> Text? {
+  claim (result is not none) == @mold().materials.has(:casting)
+  claim if result is some(fragment) { link.read(fragment)?.mold == @mold() }
+
   if @mold().materials.has(:casting) { link.write(@drafting.draft) } else { none }
 }
 
