@@ -119,12 +119,17 @@ Of her drawing, in foundry.stet and kept.stet:
 - Your own puts it on the bench, unpoured.
 - The letters that it's saved as read back as the same mold, cell for cell.
 
+Of links, in link.stet, mold.stet and foundry.stet:
+- The text of a link reads back as her latest mold, cell for cell. It has the same pattern if that was one of the five, and otherwise none. There's such a text just when there's a casting.
+- Reading any text comes to an end, without a panic. If it gives a mold, that fills the grid, has the rim of sand that no brush can paint, and isn't under Your own.
+- Opening it puts that mold on the bench, unpoured and unmarked. Text that can't be read leaves the mold, the pour and Undo alone.
+
 Of the end of a pour, in casting.stet:
 - A tick never runs for ever, and no cell ever gains liquid. Whatever the grains have done, a wet cell loses some in each tick that finds it at 890 °C or below. So a pour ends if its mold cools, and **the cooling is only tested**.
 
 It's also proved that painting a chill or insulation never changes where the metal goes, and that a mold with no casting is never poured.
 
-The proofs stop at the report, the verdict's headline and the lists of labels, spots and entries, before any view or shader, and before the browser's storage. They don't rule out a panic: indexes, sums and the sizes of lists are **checked at run time** wherever the compiler couldn't prove them safe.
+The proofs stop at the report, the verdict's headline and the lists of labels, spots and entries, before any view or shader, and before the browser's storage, address and clipboard. Except in reading a link, they don't rule out a panic: indexes, sums and the sizes of lists are **checked at run time** wherever the compiler couldn't prove them safe.
 
 ### Only tested
 - How heat flows and grains grow, and so which cells are due to freeze, and which of a pocket's liquid drains first.
@@ -136,12 +141,16 @@ The proofs stop at the report, the verdict's headline and the lists of labels, s
 - What a stroke or Undo does to the mold while she's wound back, and which changes empty it. Generated runs of winding and rigging are compared with a pour that was never wound.
 - The slider, and that a block deep in insulation stays under 200 MB. **Speed was only measured by hand,** in Chromium with the GPU's drawing turned off. A moment of a pattern took at most 0.07 s to appear, and one of the longest pours 1.2 s, with no frame over 0.06 s. All of the foundry's memory came to 155 MB.
 - Saving her drawing and reading it back, with two tabs, with storage that's full, and with text that can't be read.
+- That a damaged link is noticed. The tests cut one short at every length, and change, drop or add a character at every place. Other damage has about one chance in four billion of passing the checksum.
+- That links have the form above, and their length. A pattern's or a cure's has at most 1,520 characters after the `#`, and the busiest mold's has about 34,000.
+- Copy link, its notices, the address, and ending the tour. That the link to copy by hand comes up selected was only checked by hand.
 - The tools and keys, Undo, the marks of the last hollows and pinholes, the rest of the page's text, and the picture. Tests look in it for each material, the stream and its sparks, fed and starved liquid, motes, dendrites, etched grains and their shimmer, cavities, dye, spots and the map. A cavity is drawn with ragged walls, so its size on the screen is only roughly its true one.
 
 It has been run only on Chromium's software GPU, so its frame rate on a real one hasn't been measured.
 
 ## Where the brief was silent
 - A feeder drains from the top, so one that hangs below the casting empties at the joint and cuts itself off, the sooner the narrower that joint is. Under a 24 mm block, which shrinks by 36 mm², a feeder 8 mm wide leaves 28 mm² hollow, and one as wide as the block leaves only 1.1. Under a 12 mm block, that same feeder leaves only pinholes.
+- A link that was made under Your own doesn't open there, where one stroke would replace the drawing that this browser keeps. So a teacher can try a class's molds without losing hers, but nobody can move a drawing into another browser's Your own.
 - The mold is full from the first moment, even in parts that don't touch. The ladle is only for show.
 - The numbers for heat are chosen to make a lesson of half a minute, and aren't a real alloy's. Time speeds up as a pour goes on.
 
@@ -159,8 +168,9 @@ It's all in site/src, but for the slow check.
 | labels, spots, tags | Where the labels, the spots of dye and the chokes' numbers go |
 | grid, shapes, mold, drafting, patterns | The mold, and drawing on it |
 | kept | Her drawing as it's saved. saved/, at the top, records that layout |
+| link | A mold as the text of a link |
 | foundry | Ties those together, and runs as Wasm. It gives the page a report, and samples, currents and a ladle to draw |
 | draw/ | The shaders. Start with scene |
 | app, page/, tour | The page |
 
-The page uses Stet's look, icons, tooltips, dialog, shortcuts, storage and extra/undo. It leaves out extra/zoomable, since a drag on the mold is a stroke of the brush, and extra/data_table, since the ledger is two sums and not a table of rows, and the hollows are a few buttons in a fixed order. The timeline is the browser's own slider, as widgets/range_slider is for two thumbs. The patterns are buttons and not tabs, because pressing the current one resets it. The verdict stays in view, so it isn't a toast, and nor is the note that her drawing can't be read or saved. Labels aren't widgets/floating panels, which keep inside the window but not inside the picture or off each other.
+The page uses Stet's look, icons, tooltips, toasts, dialog, shortcuts, storage and extra/undo. It leaves out extra/zoomable, since a drag on the mold is a stroke of the brush, and extra/data_table, since the ledger is two sums and not a table of rows, and the hollows are a few buttons in a fixed order. The timeline is the browser's own slider, as widgets/range_slider is for two thumbs. The patterns are buttons and not tabs, because pressing the current one resets it. The verdict stays in view, so it isn't a toast, and nor is the note that her drawing can't be read or saved. Labels aren't widgets/floating panels, which keep inside the window but not inside the picture or off each other.
