@@ -161,7 +161,11 @@ export fn Foundry.take_unsaved(edit self) -> Kept? { @drafting.take_unsaved().ma
 // What follows the `#` in a link to her latest mold. There's none without a casting.
 export fn Foundry.link(self) -> Text? {
   claim (result is not none) == @mold().materials.has(:casting)
-  claim if result is some(fragment) { link.read(fragment)?.mold == @mold() }
+  claim if result is some(fragment) {
+    link.read(fragment) is some(opened)
+      and opened.mold == @mold()
+      and opened.pattern == if @pattern().has_cure() { @pattern() } else { :sent }
+  }
 
   if @mold().materials.has(:casting) { link.write(@drafting.draft) } else { none }
 }
