@@ -80,18 +80,18 @@ The mold is 192 by 144 cells, each a millimeter square. Metal is counted in whol
 | The rest | The cells, in rows from the top, with a byte for each run of 1 to 51 that are alike. It's 51 × material + length − 1, where 0 to 4 are sand, insulation, chill, feeder and casting. A run may go on into the next row |
 
 ### Proved
-These hold for any mold, any grains and any change to the rigging.
+These hold for any mold, any grains and any change to the rigging. A *tick* is one step of the freezing, and a moment has one to eight of them. A cell is *wet* while it holds any liquid.
 
 Of the metal, in melt.stet and pockets.stet:
 - Metal poured always equals solid plus liquid, and the cavities always add up to exactly the shrinkage.
-- The melt's pockets are just the connected bodies of liquid. None is missed, split in two, joined to another or listed twice.
+- The pockets that are tracked are exactly the connected bodies of liquid. None is missed, split in two, joined to another or listed twice.
 - Metal moves only along a continuous liquid path. Take any set of cells with no such path across its border, such as a pocket that's cut off. It neither gains nor loses metal, its cavities grow by exactly its own shrinkage, and it's never joined to other liquid again. Paths are judged at the start of each tick, so one that closes during a tick still feeds for the rest of it.
 - No cavity opens in a sound cell of the casting while its pocket still has liquid in a feeder.
-- A wet cell that's due to freeze gains solid, unless it's drained dry first, and no other cell does.
+- A wet cell that the heat and grains have picked to freeze gains solid, unless it's drained dry first. No other cell does.
 
 Of the record of what's been cut off, in feeding.stet and casting.stet:
 - After each tick, a pocket is flagged as cut off just when it has no feeder. Bodies of metal that don't touch are never put down as one pocket.
-- The cavity that's foretold for a pocket is never revised, and is exactly what it has once it's frozen.
+- When a pocket is cut off, the size of its cavity is foretold. That's never revised, and is exactly what it has once it's frozen.
 - The casting has no other cavity. When it's solid, its cavities add up to what was foretold.
 
 Of what she's told and shown, in report.stet, foundry.stet, spots.stet, labels.stet and page/words.stet:
@@ -101,7 +101,7 @@ Of what she's told and shown, in report.stet, foundry.stet, spots.stet, labels.s
 - In a solid casting, every pocket that was cut off has a cavity three cells across, or else a spot of the right kind on one of its own cells. No spot is put on sound metal or on a feeder.
 - While it freezes, she's told "Fed so far" just until the first pocket is cut off, however small that is.
 - She's warned just when a hollow has been cut off, or the pinholes that have been must total 1.0 mm². If there are hollows, she's told how many, and otherwise that there are too many pinholes.
-- A solid casting is "Scrap" just when it has a hollow or 1.0 mm² of cavity in all, and is plain "Sound" just when it has no cavity at all. None passes while any metal is liquid, with a cell that's half empty, or with 1.0 mm² of cavity in it.
+- A solid casting is "Scrap" just when it has a hollow or 1.0 mm² of cavity in all, and is plain "Sound" just when it has no cavity at all. None passes while any metal is liquid, with a cell of the casting that's half empty, or with 1.0 mm² of cavity in it.
 
 Of winding back, in timeline.stet and foundry.stet:
 - Once the metal has caught up with the slider, it's exactly as it was at that moment, with its heat, grains and rigging. Winding and replaying change no moment, and a pour that has ended gets no other end unless she changes it.
@@ -110,26 +110,28 @@ Of winding back, in timeline.stet and foundry.stet:
 - Winding never changes her mold, her drawing or Undo, or flags anything to be saved.
 
 Of why a hollow starved, in causes.stet, casting.stet and entries.stet:
-- A hollow that's there from the start never touched a feeder. Any other has a choke, which touches it, and lost its last liquid in the tick that cut it off. Until then, liquid led from the choke to a feeder without passing through the hollow. That such a cell is found is checked on every call.
-- A hollow's cause, its choke and the count of drops that were solid are never revised, and that count is the true one.
-- Up to twelve hollows are listed, once each, and only the smallest are left out. Each has its own size and cause, and they're in the order that they were cut off, the larger first on a tie. Which of the two causes goes with a choke is only tested.
+- A hollow that's cut off from the start gets the cause "Never touched a feeder". Any other has a choke, which touches it, and lost its last liquid in the tick that cut it off. Until then, liquid led from the choke to a feeder without passing through the hollow. That such a cell is found is checked on every call.
+- The amount of metal that was solid when a hollow was cut off is recorded truly. That, its cause and its choke are never revised.
+- Up to twelve hollows are listed, once each, and only the smallest are left out. Each has its own size and cause. They're sorted by the time that's recorded for each cut, the larger first on a tie. That this time is right is only tested, and so is the choice between "Its path closed" and "Its feeder ran short".
 
 Of her drawing, in foundry.stet and kept.stet:
-- Apart from taking in what the browser has kept, it changes only under Your own, by a stroke, Clear or Undo. Each such change flags it to be saved, and nothing else does.
+- Apart from taking in what the browser has kept, it changes only under Your own, by a stroke, Clear or Undo. If it does change in one of those ways, it's flagged to be saved, and nothing else flags it. **That each stroke reaches her drawing, and that Undo brings back the right one, are only tested.**
 - Your own puts it on the bench, unpoured.
 - The letters that it's saved as read back as the same mold, cell for cell.
 
 Of links, in link.stet, mold.stet and foundry.stet:
-- The text of a link reads back as her latest mold, cell for cell. It has the same pattern if that was one of the five, and otherwise none. There's such a text just when there's a casting.
-- Reading any text comes to an end, without a panic. If it gives a mold, that fills the grid, has the rim of sand that no brush can paint, and isn't under Your own.
+- The text of a link reads back as her latest mold, cell for cell. It has the same pattern if that was one of the five, and otherwise none. A link is made whenever there's a casting, and never without one.
+- Reading any text comes to an end, without a panic. If it gives a mold, that fills the grid, has the rim of sand that no brush can paint, and isn't taken for her own drawing.
 - Opening it puts that mold on the bench, unpoured and unmarked. Text that can't be read leaves the mold, the pour and Undo alone.
 
 Of the end of a pour, in casting.stet:
 - A tick never runs for ever, and no cell ever gains liquid. Whatever the grains have done, a wet cell loses some in each tick that finds it at 890 °C or below. So a pour ends if its mold cools, and **the cooling is only tested**.
 
-It's also proved that painting a chill or insulation never changes where the metal goes, and that a mold with no casting is never poured.
+It's also proved that painting a chill or insulation never changes the shape of the casting or a feeder, and that a mold with no casting is never poured.
 
-The proofs stop at the report, the verdict's headline and the lists of labels, spots and entries, before any view or shader, and before the browser's storage, address and clipboard. Except in reading a link, they don't rule out a panic: indexes, sums and the sizes of lists are **checked at run time** wherever the compiler couldn't prove them safe.
+The proofs stop at the report's figures, the verdict's headline and the lists of labels, spots and entries. They don't cover the controls, the picture, or the marks that stay in an empty mold. Nor do they cover the browser's storage, address and clipboard, so it's only tested that her drawing is really saved, and that Copy link copies the latest link.
+
+Except in reading a link, the proofs don't rule out a panic: indexes, sums and the sizes of lists are **checked at run time** wherever the compiler couldn't prove them safe.
 
 ### Only tested
 - How heat flows and grains grow, and so which cells are due to freeze, and which of a pocket's liquid drains first.
