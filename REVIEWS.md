@@ -29,3 +29,41 @@ README.md allows each of these, but they could hurt a user. All were seen.
 3. **Should a feeder that hangs below the casting get its own advice?** Dab Casting at size 15 at (96, 40). Draw Feeder at size 6 from (96, 50) to (96, 75), and at size 20 from (96, 85) to (96, 100). It leaves 27.2 mm², and says "Keep the path warm, or chill this part so that it freezes first." Do both, with Insulate at size 20 from (96, 70) to (96, 75) and Chill at size 20 at (96, 30). The neck drains empty, the hollow grows to 33.9 mm², and the advice is the same.
 4. **Should the etch finish while the page is paused?** Move the slider just as the flywheel's cure turns solid, and then move it to its end. The page says "Sound, but for pinholes" at 100% solid, but shows no spots until she unpauses.
 5. **Should a link that's cut just after its `#` get the notice?** It opens the tour on the dumbbell and says nothing, so it could be taken for the mold that was sent.
+
+## 2027-01-09, a second look, of 6c445a1
+Two bugs were found, both where the picture differs from the mold that's judged. The code hasn't changed since the review above, so its bug stands too. Places are (across, down) in mm.
+
+### What was tried
+- The picture beside the verdict, in Chromium, for gaps and metal that are one cell thick. Also the map of the order of freezing.
+- A stroke that's undone at once, in the middle of a pour. That was in a native build of the foundry, on four of the cures and on a ball with feeders of nine sizes, and once on the page.
+- Shortcuts while a slider has the focus or a dialog is open, and losing the GPU and hiding the tab while wound back. Those held.
+- Six short, square or tall windows, from 320 by 256 to 768 by 1024.
+- Not tried: other browsers, a real phone and a real GPU. Links, storage and the largest molds were left to the review above.
+
+### Bug 1: a feeder that stops 1 mm short is drawn as joined, but feeds nothing
+**Input.** Under Your own, draw Casting at size 15 from (60, 90) to (130, 90), and Feeder at size 20 from (76, 54) to (116, 54). That leaves one row of sand between them. Pour.
+
+**The right answer.** The picture shows that wall of sand, before the pour and during it. SPEC.md has a pocket draw from a feeder "only through a continuous liquid path", and the picture is all that tells her whether there is one. README.md says that the metal that's judged is in the mold that's drawn.
+
+**What it did.** The empty mold showed one outline around both, with an open joint about 47 mm wide and no sand in it. In the pour, the feeder's liquid lay right on the casting's, with the dashes of a saw line between them. Yet it ended as "Scrap: 1 pocket starved", with 176.0 mm², "Never touched a feeder" and "Draw a feeder that touches this part." With the feeder 1 mm lower, the empty mold looks almost the same, and the casting is "Sound".
+
+A round end does it too, and she gets there by bringing a feeder down until it's seen to join:
+- In a window 360 wide, dab Casting at size 20 at (96, 100), and draw Feeder at size 20 from (96, 30) to (96, 59). An open neck is drawn, and the hollow of 79.0 mm² "Never touched a feeder".
+- On the dumbbell, draw Feeder at size 17 from (142, 25) to (142, 49). It's drawn as joined to the far ball, which still leaves 119.2 mm². The entry is "Its path closed", so nothing tells her that the new feeder doesn't touch.
+
+### Bug 2: casting that's 1 mm thick isn't drawn, but scraps the pour
+**Input.**
+1. Under Your own, dab Casting at size 15 at (60, 90), and draw Feeder at size 20 from (60, 40) to (60, 64). Poured now, it's "Sound".
+2. Draw Casting at size 6 from (140, 50) to (140, 110). Rub it out at the same size, with the hand 1 mm off: Erase from (141, 48) to (141, 112). Pour.
+
+**The right answer.** The strip that the eraser missed, of 64 cells, is drawn as casting, so that she can see it and rub it out. What's judged has to be in the mold that's drawn.
+
+**What it did.** The bar looked gone. Where the strip is, there was only sand with a faint shadow, with no outline in the empty mold and no metal in the etch. The pour ended as "Scrap: 1 pocket starved", with a spot and "4.0 mm² in all" on bare sand near (134, 48), and "Draw a feeder that touches this part."
+
+It's hard to get rid of, too. Erase at size 20 from (136, 48) to (136, 112) passed over all of it and took none, since a stroke has to start on the strip that she can't see. A dab of that size right on the spot took a third, and the next pour was scrap again, with 2.7 mm².
+
+### For the owner to decide
+README.md doesn't rule these out, but they could hurt a user. Both were seen.
+
+1. **Should a stroke that's undone while paused still change the pour?** Dab Casting at size 15 at (96, 90), and draw Feeder at size 10 from (96, 40) to (96, 68). It passes. Wind back to 60%, draw Insulate at size 20 along the feeder, press Undo, and unpause. No time passed between the two, and the mold is the same, cell for cell. But the same pour now ends as scrap, with 2.7 mm² and "Its feeder ran short". Pour again passes. A test shows that the sand is meant to come back cold, but neither the page nor README.md says so, and she's asked to try for just such a small feeder.
+2. **Should the mold stay usable in a small window that's wider than it's tall?** At 320 by 256, which is a window of 1280 by 1024 zoomed to 400%, there's no picture at all. At 480 by 270 it's 132 pixels wide. At 568 by 320, a small phone on its side, the timeline's slider is only about 35 pixels long.
