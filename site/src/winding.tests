@@ -240,3 +240,25 @@ test "only the solid end is etched, and it's etched again after a replay" {
   shop.step()
   expect etched == [0, 1, 0] and shop.report().stage == :solid and shop.snapshot().etched == 0
 }
+
+test "a stroke that's undone at once leaves a good pour as it was, and so does a replay" {
+  set_time_limit(240s)
+  var shop = foundry.open(:blank)
+  dab(edit shop, :casting, 15, (96, 90))
+  draw(edit shop, :feeder, 10, (96, 40), (96, 68))
+  pour(edit shop)
+  run_to(edit shop, 100)
+  (end, cells) = (shop.report(), shop.snapshot().cells)
+  expect words.verdict(end).detail.starts_with("The casting is 45% of the mold.")
+
+  wind_to(edit shop, 60)
+  draw(edit shop, each(:insulation, :chill), 20, (96, 40), (96, 68))
+  shop.obey(:undo)
+  expect slider(shop).percent_solid == 60 and slider(shop).moment == slider(shop).latest
+  for _ in 0..2 {
+    run_to(edit shop, 100)
+    expect shop.report().ledger == end.ledger
+    expect shop.report() == end and shop.snapshot().cells == cells
+    wind(edit shop, 0)
+  }
+}
