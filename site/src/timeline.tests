@@ -1,6 +1,7 @@
 import shading { vec2 }
 import ./mold { Material }
 import ./shapes { box, disk }
+import ./sketch { at }
 
 // A ball under a small feeder. It's solid after about 150 moments.
 fn ball() -> Mold {
@@ -29,13 +30,14 @@ fn rigged(take mold: Mold, rigging: Rigging, left: Int) -> Mold {
 
 type Left = Int where 14 <= it <= 34
 type Steps = Int where 1 <= it <= 70
-type Move = run(Steps) | wind(u8) | catch_up | refit(Rigging, Left)
+type Move = run(Steps) | wind(u8) | catch_up | refit(Rigging, Left) | try_out(Rigging, Left)
 type Moves = List<Move> where it.size <= 12
 
-// The slow model is the list of all the molds that each moment has had, and pours them afresh.
-fn poured_afresh(script: [List<Mold>]) -> (Casting, Currents) {
+// The slow model is the list of the molds that each moment ended with, and pours them afresh. So it
+// never hears of a change that was taken back within its moment.
+fn poured_afresh(script: [Mold]) -> (Casting, Currents) {
   var casting = Casting.pour(ball(), 1), currents = Currents(1)
-  for moment, molds in script {
+  for moment, mold in script {
     if moment > 0 {
       for _ in 0..min(1 + casting.ticks / 600, 8) {
         if not casting.is_solid() { casting.tick() }
@@ -44,7 +46,7 @@ fn poured_afresh(script: [List<Mold>]) -> (Casting, Currents) {
       currents.step(casting)
     }
 
-    for mold in molds { casting.refit(mold) }
+    casting.refit(mold)
   }
 
   (casting, currents)
@@ -54,7 +56,7 @@ test "however she winds, runs and rigs it, each moment is that of a pour that wa
   moves: Moves,
 ) {
   set_time_limit(360s)
-  var timeline = Timeline(ball(), 1), script: List<List<Mold>> = [[ball()]], moment = 0
+  var timeline = Timeline(ball(), 1), script: List<Mold> = [ball()], moment = 0
   for move in [Move.run(65)] + moves {
     match move {
       :run(steps) => {
@@ -63,7 +65,7 @@ test "however she winds, runs and rigs it, each moment is that of a pour that wa
           if timeline.casting().is_solid() { break }
           timeline.step()
           moment += 1
-          if moment == script.size { script.push([]) }
+          if moment == script.size { script.push(script[moment - 1]) }
         }
       }
       :wind(to) => {
@@ -75,23 +77,30 @@ test "however she winds, runs and rigs it, each moment is that of a pour that wa
         mold = rigged(timeline.mold(), rigging, left)
         timeline.refit(mold)
         script.truncate(moment + 1)
-        script[moment].push(mold)
+        script[moment] = mold
+      }
+      :try_out(rigging, left) => {
+        for mold in [rigged(script[moment], rigging, left), script[moment]] { timeline.refit(mold) }
+        script.truncate(moment + 1)
       }
     }
 
     expect (timeline.moment, timeline.latest_moment()) == (moment, script.size - 1)
-    expect timeline.mold() == script[..moment + 1].flat_map(it => it).last()
+    expect timeline.mold() == script[moment]
     if timeline.is_catching_up() { continue }
     (casting, currents) = poured_afresh(script[..moment + 1])
     expect timeline.casting() == casting and timeline.currents().motes == currents.motes
   }
 }
 
-test "a chill that's rubbed out in the same moment leaves its place cold in the replay too" {
+test "a chill that's rubbed out leaves its place cold only if it stayed, in the replay too" {
+  stay = each(0, 1)
   var timeline = Timeline(ball(), 1), untouched = Timeline(ball(), 1)
   for moment in 0..40 {
-    if moment == 30 {
-      for mold in [rigged(ball(), :chill, 20), ball()] { timeline.refit(mold) }
+    if moment == 30 { timeline.refit(rigged(ball(), :chill, 20)) }
+    if moment == 30 + stay {
+      timeline.refit(ball())
+      expect (timeline.casting().heat.temperatures[at(30, 41)] == 20.0) == (stay > 0)
     }
 
     timeline.step()
@@ -101,7 +110,7 @@ test "a chill that's rubbed out in the same moment leaves its place cold in the 
   first = copy timeline.casting()
   timeline.wind(10)
   while timeline.moment < 40 { timeline.step() }
-  expect timeline.casting() == first and first != untouched.casting()
+  expect timeline.casting() == first and (first == untouched.casting()) == (stay == 0)
 }
 
 test "a long pour keeps only so many stills, and they stay evenly spread" {
