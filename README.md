@@ -45,6 +45,7 @@ The mold is 192 by 144 cells, each a millimeter square. Metal is counted in whol
 ### Trying again from there
 - While she's wound back, a stroke applies to the mold that's shown. If it changes only chills or insulation, later moments are dropped, with the rigging that she changed in them. A stroke that changes nothing drops nothing.
 - Undo brings back her latest mold as it was before her last change. It acts from the moment shown, drops later moments, and never brings them back.
+- Within one moment, only the net change to the chills and insulation counts. If she puts them back as they were, by Undo or by a brush, the pour goes on exactly as if she hadn't touched them, though later moments are still dropped. Whatever stays for even one moment goes in cold, as does the sand that replaces it later.
 - Changing the casting or a feeder empties the mold, as does any change at the solid end. The marks that stay are those of the latest moment reached.
 - **Pour again** uses her latest mold, with new grains.
 
@@ -140,7 +141,7 @@ Except in reading a link, the proofs don't rule out a panic: indexes, sums and t
 - That the metal that's judged is in the mold that's drawn, and that a label's line ends on a cavity of its own pocket.
 - That a label's words fit in its room, and that it keeps off hollows, chokes, lines and spots.
 - Whether a path closed or a feeder ran short, which is compared with a slow model on generated molds. Also the percentages, the moment that an entry winds to, that the list is of the latest moment, and the chokes' diamonds and tags.
-- What a stroke or Undo does to the mold while she's wound back, and which changes empty it. Generated runs of winding and rigging are compared with a pour that was never wound.
+- What a stroke or Undo does to the mold while she's wound back, and which changes empty it. That only a moment's net change counts. Generated runs of winding and rigging are compared with a pour that was never wound, and that's given only the mold that each moment ended with.
 - The slider, and that a block deep in insulation stays under 200 MB. **Speed was only measured by hand,** in Chromium with the GPU's drawing turned off. A moment of a pattern took at most 0.07 s to appear, and one of the longest pours 1.2 s, with no frame over 0.06 s. All of the foundry's memory came to 155 MB.
 - Saving her drawing and reading it back, with two tabs, with storage that's full, and with text that can't be read.
 - That a damaged link is noticed. The tests cut one short at every length, and change, drop or add a character at every place. Other damage has about one chance in four billion of passing the checksum.

@@ -18,7 +18,11 @@ table properties(material: Material) -> Properties {
   :feeder or :casting => Properties { conductivity: 0.2, capacity: 1.0, loss: 0.0 }
 }
 
-// `rightward` and `downward` are the conductances between a cell and those two neighbors.
+// The mold as the last step left it.
+data Settled { materials: List<Material>, temperatures: List<F64> }
+
+// `rightward` and `downward` are the conductances between a cell and those two neighbors. `settled`
+// is kept only while the materials differ from its own.
 pub type Heat {
   pub readonly temperatures: List<F64>,
   spare: List<F64>,
@@ -28,6 +32,7 @@ pub type Heat {
   downward: List<F64>,
   lightness: List<F64>,
   loss: List<F64>,
+  settled: Settled? = none,
 }
   claim @temperatures.size == cell_count and @spare.size == cell_count
 
@@ -53,13 +58,19 @@ pub fn Heat.new(materials: [Material]) -> Heat {
   heat
 }
 
-// Follows a change to the mold. Whatever has just been put in is cold.
+// Follows a change to the mold. Whatever has just been put in is cold, but only the net change
+// since the last step counts, so whatever is put back is as warm as it was.
 pub fn Heat.refit(edit self, materials: [Material]) {
+  settled = @settled.take() else Settled { materials: @materials, temperatures: @temperatures }
   for at, material in materials {
     if material == @materials[at] { continue }
-    (@materials[at], @temperatures[at]) = (material, room_temperature)
+    is_put_back = material == settled.materials[at]
+    @materials[at] = material
+    @temperatures[at] = if is_put_back { settled.temperatures[at] } else { room_temperature }
     @set_conductivity(at, properties(material).conductivity)
   }
+
+  if @materials != settled.materials { @settled = settled }
 }
 
 // A cavity carries little heat, so it keeps the liquid below it warm.
@@ -100,4 +111,5 @@ pub fn Heat.conduct(edit self) {
   }
 
   swap(edit @temperatures, edit @spare)
+  @settled = none
 }
