@@ -69,3 +69,11 @@ pub fn necked_ball() -> Foundry {
   draw(edit shop, :feeder, 20, (96, 30), (96, 35))
   shop
 }
+
+// A plain bar under a feeder, which covers the middle of that ball.
+pub fn fed_bar() -> Foundry {
+  var shop = foundry.open(:blank)
+  draw(edit shop, :casting, 20, (60, 85), (130, 85))
+  draw(edit shop, :feeder, 20, (60, 30), (60, 60))
+  shop
+}
