@@ -63,6 +63,14 @@ fn Foundry.shown_mold(self) -> Mold {
 
 fn Foundry.pattern(self) -> Pattern { @drafting.draft.pattern }
 
+// There's no pour on the bench, and nothing that one has left.
+spec fn Foundry.is_unmarked(self) -> Bool {
+  @metal is none
+    and @scars.spots.is_empty()
+    and @scars.pins.is_empty()
+    and every cavity in @scars.cavities { cavity == 0 }
+}
+
 // ## Taking orders
 
 // Points are in cells.
@@ -95,14 +103,15 @@ export fn Foundry.obey(edit self, order: Order) {
   // Looking back never changes her drawing, what's kept, or Undo.
   claim if order is :wind(_) { identical(@drafting, old @drafting) }
 
+  // Marks never pass to another casting, unless it's by a stroke or Undo.
+  claim if order is not (:press(_, _) | :drag(_) | :undo) {
+    @mold().has_same_casting(old @mold()) or @is_unmarked()
+  }
+
   // A link puts its mold on the bench, unpoured and unmarked. A damaged one leaves the bench alone.
   claim if order is :open_link(fragment) {
     if link.read(fragment) is some(sent) {
-      @drafting.draft == sent
-        and @metal is none
-        and @scars.spots.is_empty()
-        and @scars.pins.is_empty()
-        and every cavity in @scars.cavities { cavity == 0 }
+      @drafting.draft == sent and @is_unmarked()
     } else {
       identical(@drafting, old @drafting) and identical(@metal, old @metal)
     }

@@ -1,6 +1,14 @@
 // A mark is shown only on the casting whose pour left it.
 import ./cell
+import ./drafting { Draft, Tool }
 import ./foundry { Foundry }
+import ./grid
+import ./kept { Kept }
+import ./link
+import ./mold { Material, Mold }
+import ./patterns { Pattern }
+import ./samples
+import ./shapes { box }
 import ./working { dab, drawn_cavities, fed_bar, necked_ball, pour, run_to }
 
 fn is_unmarked(shop: Foundry) -> Bool {
@@ -42,4 +50,78 @@ test "the marks outlast a stroke and its Undo, but not another tab's drawing" {
   shop.obey(:choose(:blank))
   expect shop.link() == other.link()
   expect is_unmarked(shop)
+}
+
+// ## Any route
+
+// These strips all overlap, and lie inside the ingot's casting.
+type Length = Int where 9 <= it <= 11
+
+fn strip(length: Length) -> Mold {
+  var mold = Mold()
+  mold.paint(box(90, 60, F32(90 + length), 61), :casting)
+  mold
+}
+
+type Route =
+  | stroke(Tool)
+  | undo
+  | clear
+  | your_own
+  | other_tab(Length)
+  | link(Length, is_ingot: Bool)
+  | ingot
+  | cure
+  | tour
+
+type Routes = List<Route> where it.size <= 10
+
+fn follow(edit shop: Foundry, route: Route) {
+  match route {
+    :stroke(tool) => dab(edit shop, tool, 2, (100, 60))
+    :undo => shop.obey(:undo)
+    :clear => shop.obey(:clear)
+    :your_own => shop.obey(:choose(:blank))
+    :other_tab(length) => shop.obey(:recall(Kept.of(strip(length))))
+    :link(length, is_ingot) => {
+      pattern: Pattern = if is_ingot { :ingot } else { :blank }
+      shop.obey(:open_link(link.write(Draft { pattern, mold: strip(length) })))
+    }
+    :ingot => shop.obey(:choose(:ingot))
+    :cure => shop.obey(:cure)
+    :tour => shop.obey(:exhibit(:ingot, false))
+  }
+}
+
+// The material in each cell of the picture.
+fn on_bench(shop: Foundry) -> List<Material> {
+  numbers = shop.snapshot().cells
+  List.filled_by(grid.cell_count, at => {
+    sample = samples.read_at(numbers, shapes.center_of(at))
+    Material.all.first_where(it => sample.is_of(it)) else panic("it's of no material")
+  })
+}
+
+// A strip is poured after each step, so that the next has marks to carry over. The ingot isn't.
+test "marks never pass to a different casting, except by a stroke or the Undo of one" (
+  routes: Routes,
+) {
+  set_time_limit(360s)
+  var shop = foundry.open(:blank), strokes = List<(List<Material>, List<Material>)>()
+  var before = on_bench(shop)
+  for route in [Route.other_tab(9), :your_own] + routes {
+    follow(edit shop, route)
+    after = on_bench(shop)
+    if route is :stroke(_) {
+      strokes.push((before, after))
+    } else if before.map(it => it == :casting) != after.map(it => it == :casting) {
+      expect is_unmarked(shop) or (route == :undo and strokes.has((after, before)))
+    }
+
+    before = after
+    if 0 < shop.report().casting_area < 100 {
+      pour(edit shop)
+      run_to(edit shop, 100)
+    }
+  }
 }
