@@ -30,6 +30,7 @@ The mold is 192 by 144 cells, each a millimeter square. Metal is counted in whol
 - Every pocket that was cut off is marked. One with a cavity three cells across shows as that cavity. Any other gets a spot of red dye with a white rim, which is larger than life.
 - A pinhole's spot is plain red, and has no label. A hollow's is larger, and has a dark middle.
 - The spots and the last hollows stay marked while she mends the rigging, for as long as that part of the casting is there.
+- A mark is shown only on the casting whose pour left it. Whenever the whole mold is swapped for one whose casting differs, all hollows, spots and chokes go, whether that's by a pattern, a cure, the tour, a link, Your own or Undo. A stroke keeps them, and so does the Undo of one.
 
 ### Labels
 - Each hollow has a label, inside the picture, with a line to its own pocket. No label covers another. Past twelve, the smallest hollows go without, and the verdict still counts them.
@@ -120,6 +121,9 @@ Of her drawing, in foundry.stet and kept.stet:
 - Your own puts it on the bench, unpoured.
 - The letters that it's saved as read back as the same mold, cell for cell.
 
+Of the marks that stay in an empty mold, in foundry.stet:
+- Anything that changes the casting leaves no pour and no marks, unless it's a stroke or the Undo of one. **Telling which kind an Undo is, and which marks a stroke keeps, are only tested.**
+
 Of links, in link.stet, mold.stet and foundry.stet:
 - The text of a link reads back as her latest mold, cell for cell. It has the same pattern if that was one of the five, and otherwise none. A link is made whenever there's a casting, and never without one.
 - Reading any text comes to an end, without a panic. If it gives a mold, that fills the grid, has the rim of sand that no brush can paint, and isn't taken for her own drawing.
@@ -130,7 +134,7 @@ Of the end of a pour, in casting.stet:
 
 It's also proved that painting a chill or insulation never changes the shape of the casting or a feeder, and that a mold with no casting is never poured.
 
-The proofs stop at the report's figures, the verdict's headline and the lists of labels, spots and entries. They don't cover the controls, the picture, or the marks that stay in an empty mold. Nor do they cover the browser's storage, address and clipboard, so it's only tested that her drawing is really saved, and that Copy link copies the latest link.
+The proofs stop at the report's figures, the verdict's headline and the lists of labels, spots and entries. They don't cover the controls or the picture. Nor do they cover the browser's storage, address and clipboard, so it's only tested that her drawing is really saved, and that Copy link copies the latest link.
 
 Except in reading a link, the proofs don't rule out a panic: indexes, sums and the sizes of lists are **checked at run time** wherever the compiler couldn't prove them safe.
 

@@ -33,20 +33,28 @@ fn Draft.is_her_own(self) -> Bool {
 // `erases` is the strongest material that the eraser takes in this stroke.
 data Stroke { brush: Brush, last: Vec2, erases: Material, before: Draft, has_marked: Bool = false }
 
+// What Undo goes back to.
+data Step { draft: Draft, follows_stroke: Bool }
+
+// What an Undo has taken back. A swap is any change of the whole mold for another.
+pub type Undone = nothing | stroke | swap
+
 // `drawing` is the mold as she last left it under Your own, whichever pattern is on the bench.
 // `needs_saving` is whether she has changed it since it was last taken to be saved.
+// `follows_stroke` is whether just a stroke lies between the draft and the last step of `history`.
 pub type Drafting {
   pub readonly draft: Draft,
   pub readonly drawing: Mold = Mold(),
   pub readonly needs_saving: Bool = false,
-  history: undo.History<Draft>,
+  pub readonly follows_stroke: Bool = false,
+  history: undo.History<Step>,
   stroke: Stroke? = none,
 }
 
 pub fn Drafting.new(pattern: Pattern) -> Drafting {
   Drafting {
     draft: Draft { pattern, mold: pattern.mold() },
-    history: undo.History<Draft>.new(max_steps: 50),
+    history: undo.History<Step>.new(max_steps: 50),
   }
 }
 
@@ -92,8 +100,17 @@ pub fn Drafting.release(edit self) {
   if not stroke.has_marked { return }
 
   // While she's wound back, she may only have made the same change sooner.
-  if stroke.before != @draft { @history.record(stroke.before) }
+  if stroke.before != @draft { @record(stroke.before, is_stroke: true) }
   @keep()
+}
+
+fn Drafting.record(edit self, take before: Draft, is_stroke: Bool = false) {
+  @history.record(Step { draft: before, follows_stroke: replace(edit @follows_stroke, is_stroke) })
+}
+
+// Swaps in another draft, and takes no step of Undo.
+fn Drafting.put(edit self, take other: Draft) {
+  if other != @draft { (@draft, @follows_stroke) = (other, false) }
 }
 
 // Follows each change that she makes herself.
@@ -119,7 +136,7 @@ pub fn Drafting.clear(edit self) {
 
   // If there's nothing here to clear, it's another tab's drawing that Undo has to bring back.
   @release()
-  if @draft.mold == Mold() { @draft.mold = @drawing }
+  if @draft.mold == Mold() { @put(Draft { pattern: :blank, mold: @drawing }) }
   @load(Draft { pattern: :blank, mold: Mold() })
   @keep()
 }
@@ -127,29 +144,32 @@ pub fn Drafting.clear(edit self) {
 // Swaps in another draft, as one step that can be undone.
 pub fn Drafting.load(edit self, take other: Draft) {
   @release()
-  if other != @draft { @history.record(replace(edit @draft, other)) }
+  if other != @draft { @record(replace(edit @draft, other)) }
 }
 
 // Swaps in a draft for the tour or a link. Only her own work takes a step, or a long tour would use
 // them all.
 pub fn Drafting.exhibit(edit self, take other: Draft) {
   @release()
-  if @draft.is_her_own() { @load(other) } else { @draft = other }
+  if @draft.is_her_own() { @load(other) } else { @put(other) }
 }
 
 pub fn Drafting.can_undo(self) -> Bool { @history.can_undo() }
 
-// Returns false if there's nothing to take back.
-pub fn Drafting.undo(edit self) -> ignorable Bool {
+pub fn Drafting.undo(edit self) -> ignorable Undone {
   @release()
+  var step = Step { draft: @draft, follows_stroke: @follows_stroke }
+  if not @history.undo(edit step) { return :nothing }
+
   was_under_her_own = @draft.pattern == :blank
-  if not @history.undo(edit @draft) { return false }
+  undone: Undone = if @follows_stroke { :stroke } else { :swap }
+  (@draft, @follows_stroke) = (step.draft, step.follows_stroke)
   if was_under_her_own {
     @keep()
   } else if @draft.pattern == :blank {
     // This only leaves another pattern, so it doesn't take back what another tab has drawn since.
-    @draft.mold = @drawing
+    @put(Draft { pattern: :blank, mold: @drawing })
   }
 
-  true
+  undone
 }

@@ -103,10 +103,11 @@ export fn Foundry.obey(edit self, order: Order) {
   // Looking back never changes her drawing, what's kept, or Undo.
   claim if order is :wind(_) { identical(@drafting, old @drafting) }
 
-  // Marks never pass to another casting, unless it's by a stroke or Undo.
-  claim if order is not (:press(_, _) | :drag(_) | :undo) {
-    @mold().has_same_casting(old @mold()) or @is_unmarked()
-  }
+  // Marks never pass to another casting, unless it's by a stroke or the Undo of one.
+  claim order is :press(_, _) | :drag(_)
+    or (order == :undo and (old @drafting.follows_stroke or old @drafting.is_stroking()))
+    or @mold().has_same_casting(old @mold())
+    or @is_unmarked()
 
   // A link puts its mold on the bench, unpoured and unmarked. A damaged one leaves the bench alone.
   claim if order is :open_link(fragment) {
@@ -117,7 +118,8 @@ export fn Foundry.obey(edit self, order: Order) {
     }
   }
 
-  pattern_before = @pattern()
+  before = copy @drafting.draft
+  var is_by_stroke = order is :press(_, _) | :drag(_)
   match order {
     :choose(pattern) => {
       @drafting.choose(pattern)
@@ -139,11 +141,15 @@ export fn Foundry.obey(edit self, order: Order) {
       @drafting.clear()
       @empty()
     }
-    :undo => if @drafting.undo() { @follow_mold() }
+    :undo => {
+      undone = @drafting.undo()
+      is_by_stroke = undone == :stroke
+      if undone != :nothing { @follow_mold() }
+    }
     :recall(saved) => @drafting.recall(saved.mold())
     :open_link(fragment) => if link.read(fragment) is some(sent) {
       @drafting.exhibit(sent)
-      (@metal, @scars) = (none, Scars {})
+      @unmark()
     }
     :pour(seed) => if @mold().materials.has(:casting) { @metal = Pour(@mold(), seed) }
 
@@ -153,7 +159,8 @@ export fn Foundry.obey(edit self, order: Order) {
     }
   }
 
-  if @pattern() != pattern_before { @scars = Scars {} }
+  if @pattern() != before.pattern { @scars = Scars {} }
+  if not is_by_stroke and not @mold().has_same_casting(before.mold) { @unmark() }
 
   // A scar goes with the part of the casting that it's in.
   materials = @drafting.draft.mold.materials
@@ -206,6 +213,8 @@ fn Foundry.empty(edit self) {
   @scars.cavities =
     last.melt.cells.map(it => if it.part == :casting { F32(it.cavity) / F32(cell.room) } else { 0 })
 }
+
+fn Foundry.unmark(edit self) { (@metal, @scars) = (none, Scars {}) }
 
 // ## Passing time
 
