@@ -199,3 +199,50 @@ test "a tab that slept through another's change still finds it under Your own" {
   dab_by_keys(tab, 156)
   expect dabs_saved(tab) == [156, 176]
 }
+
+test "Undo brings back what another tab has kept, though this one slept through that" {
+  tab = open_her_own()
+  dab_by_keys(tab, 176)
+  drawing = tab.stored(:local, "drawing")
+  tab.press("control+z")
+  tab.store(:local, "drawing", drawing, is_heard: each(true, false))
+  dab_by_keys(tab, 156)
+  expect dabs_saved(tab) == [156]
+  tab.press("control+z")
+  expect dabs_saved(tab) == [176]
+}
+
+test "an old tab's stroke, Clear or Undo doesn't wipe out a newer drawing for good" {
+  set_time_limit(720s)
+  first = open_foundry()
+  first.click("Your own")
+  first.type("Brush size", "8")
+  dab(first, "Casting", 30, 30)
+  let_pass(first, 0s)
+  older = saved(first)
+
+  second = open_foundry()
+  second.click("Your own")
+  second.type("Brush size", "20")
+  dab(second, "Casting", 96, 90)
+  newer = saved(second)
+  second.close()
+
+  change = each("Chill", "Clear", "Undo")
+  first.type("Brush size", "6")
+  if change == "Chill" { dab(first, "Chill", 160, 30) } else { first.click(change) }
+  expect castings_saved(first, [30], down: 30) == if change == "Chill" { [30] } else { [] }
+  expect castings_saved(first, [96]) == []
+
+  click_and_look(first, ["Undo"])
+  expect saved(first) == newer and newer != older
+  for is_reloaded in [false, true] {
+    if is_reloaded {
+      reload(first)
+      click_and_look(first, ["Your own"])
+    }
+
+    expect is_empty_casting(color(first, 31, 32)) and is_empty_casting(color(first, 96, 90))
+    expect is_sand(color(first, 160, 30))
+  }
+}
