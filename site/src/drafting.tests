@@ -57,3 +57,75 @@ test "undo takes back a whole stroke or a load, and skips a stroke that changed 
   drafting.undo()
   expect drafting.draft.mold == Mold() and not drafting.can_undo()
 }
+
+// ## Two tabs
+
+type Column = Int where 1 <= it <= 3
+type Doing = dab(Column) | erase(Column) | clear | undo | your_own | bell | tour
+type Turns = List<(Bool, Doing)> where it.size <= 24
+
+fn do(edit tab: Drafting, doing: Doing) {
+  match doing {
+    :dab(x) => draw(edit tab, :casting, vec2(F32(x * 20), 9), vec2(F32(x * 20), 9))
+    :erase(x) => draw(edit tab, :eraser, vec2(F32(x * 20), 9), vec2(F32(x * 20), 9))
+    :clear => tab.clear()
+    :undo => tab.undo()
+    :your_own => tab.choose(:blank)
+    :bell => tab.load(Draft { pattern: :bell, mold: Mold() })
+    :tour => tab.exhibit(Draft { pattern: :ingot, mold: Mold() })
+  }
+}
+
+// Only an Undo of this tab's own work may replace what's kept for good, as there's no Redo.
+test "whatever two tabs do, one Undo brings back the kept drawing that a change has replaced" (
+  turns: Turns,
+) {
+  set_time_limit(360s)
+  var tabs = [Drafting(:blank), Drafting(:blank)], kept = Mold(), is_news = [false, false]
+  for (is_first, doing) in turns {
+    (this, other) = if is_first { (0, 1) } else { (1, 0) }
+    do(edit tabs[this], doing)
+    saved = tabs[this].take_unsaved() else continue
+    if saved != kept {
+      if doing != :undo or is_news[this] {
+        var trial = copy tabs[this]
+        trial.undo()
+        expect trial.draft == Draft { pattern: :blank, mold: kept } and trial.take_unsaved() == kept
+      }
+
+      (kept, is_news[other]) = (saved, true)
+      tabs[other].recall(saved)
+    }
+
+    is_news[this] = false
+  }
+}
+
+// The places along the top row that have been dabbed.
+fn dabs(mold: Mold) -> List<Int> {
+  [1, 2, 3].filter(x => mold.materials[at(x * 20, 9)] == :casting)
+}
+
+test "after the other tab's drawing, Undo goes back through this tab's own steps, once each" {
+  (doings, expected): (List<Doing>, List<List<Int>>) = each(
+    ([:erase(1)], [[3], [1, 2], [1], []]),
+    ([:clear], [[3], [1, 2], [1], []]),
+    ([:undo], [[3], []]),
+    ([:erase(1), :dab(3)], [[2], [3], [1, 2], [1], []]),
+    ([:your_own, :dab(1)], [[3], [1, 2], [1], []]),
+    ([:your_own, :clear], [[3], [1, 2], [1], []]),
+    ([:your_own, :undo], [[3], [1], []]),
+  )
+  var tab = Drafting(:blank), other = Drafting(:blank), seen = List<List<Int>>()
+  for x in [1, 2] { do(edit tab, :dab(x)) }
+  do(edit other, :dab(3))
+  tab.recall(other.drawing)
+  for doing in doings { do(edit tab, doing) }
+  while tab.can_undo() and seen.size < 9 {
+    tab.undo()
+    expect tab.take_unsaved() == tab.draft.mold
+    seen.push(dabs(tab.draft.mold))
+  }
+
+  expect seen == expected
+}
