@@ -62,6 +62,7 @@ The mold is 192 by 144 cells, each a millimeter square. Metal is counted in whol
 - It changes only by her own strokes, Clear or Undo, and is saved as each of those ends. The tour, the other patterns and links never change it, and nor does opening or closing a tab.
 - **Your own** brings it back, unpoured. **Clear** is offered only there, and blanks it in one step that Undo takes back.
 - With two tabs open, the later change is the one that's kept, as a whole mold. A tab goes on showing its own until she presses Your own there, or comes back to it by Undo. A stroke that changes nothing saves nothing.
+- When a stroke, Clear or Undo replaces a drawing that another tab has kept since this one last changed it, the next Undo puts that drawing on the bench, and keeps it again. Further Undos go back through this tab's own steps. That holds too if she has only looked at the other's drawing, by Your own, and then pressed Undo.
 - If what's kept can't be read, Your own opens blank. If the browser won't save, the drawing lasts until a reload. The page says so in either case.
 
 ### Links
@@ -147,7 +148,7 @@ Except in reading a link, the proofs don't rule out a panic: indexes, sums and t
 - Whether a path closed or a feeder ran short, which is compared with a slow model on generated molds. Also the percentages, the moment that an entry winds to, that the list is of the latest moment, and the chokes' diamonds and tags.
 - What a stroke or Undo does to the mold while she's wound back, and which changes empty it. That only a moment's net change counts. Generated runs of winding and rigging are compared with a pour that was never wound, and that's given only the mold that each moment ended with.
 - The slider, and that a block deep in insulation stays under 200 MB. **Speed was only measured by hand,** in Chromium with the GPU's drawing turned off. A moment of a pattern took at most 0.07 s to appear, and one of the longest pours 1.2 s, with no frame over 0.06 s. All of the foundry's memory came to 155 MB.
-- Saving her drawing and reading it back, with two tabs, with storage that's full, and with text that can't be read.
+- Saving her drawing and reading it back, with two tabs, with storage that's full, and with text that can't be read. Generated turns in two tabs check that one Undo brings back a kept drawing that a change has replaced.
 - That a damaged link is noticed. The tests cut one short at every length, and change, drop or add a character at every place. Other damage has about one chance in four billion of passing the checksum.
 - That links have the form above, and their length. A pattern's or a cure's has at most 1,520 characters after the `#`, and the busiest mold's has about 34,000.
 - Copy link, its notices, the address, and ending the tour. That the link to copy by hand comes up selected was only checked by hand.

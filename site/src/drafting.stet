@@ -41,11 +41,13 @@ pub type Undone = nothing | stroke | swap
 
 // `drawing` is the mold as she last left it under Your own, whichever pattern is on the bench.
 // `needs_saving` is whether she has changed it since it was last taken to be saved.
+// `is_from_elsewhere` is whether another tab or visit has changed it since she last did so here.
 // `follows_stroke` is whether just a stroke lies between the draft and the last step of `history`.
 pub type Drafting {
   pub readonly draft: Draft,
   pub readonly drawing: Mold = Mold(),
   pub readonly needs_saving: Bool = false,
+  is_from_elsewhere: Bool = false,
   pub readonly follows_stroke: Bool = false,
   history: undo.History<Step>,
   stroke: Stroke? = none,
@@ -101,7 +103,7 @@ pub fn Drafting.release(edit self) {
 
   // While she's wound back, she may only have made the same change sooner.
   if stroke.before != @draft { @record(stroke.before, is_stroke: true) }
-  @keep()
+  @keep(undoes_to: stroke.before.mold)
 }
 
 fn Drafting.record(edit self, take before: Draft, is_stroke: Bool = false) {
@@ -113,9 +115,16 @@ fn Drafting.put(edit self, take other: Draft) {
   if other != @draft { (@draft, @follows_stroke) = (other, false) }
 }
 
-// Follows each change that she makes herself.
-fn Drafting.keep(edit self) {
-  if @draft.pattern == :blank { (@drawing, @needs_saving) = (@draft.mold, true) }
+// Follows each change that she makes herself. If that replaces another tab's drawing, the next Undo
+// has to bring that back, so it takes a step of its own unless the change `undoes_to` it anyway.
+fn Drafting.keep(edit self, undoes_to: Mold? = none) {
+  if @draft.pattern != :blank { return }
+  if @is_from_elsewhere and @drawing != @draft.mold and @drawing != undoes_to {
+    @follows_stroke = false
+    @record(Draft { pattern: :blank, mold: @drawing })
+  }
+
+  (@drawing, @needs_saving, @is_from_elsewhere) = (@draft.mold, true, false)
 }
 
 pub fn Drafting.take_unsaved(edit self) -> Mold? {
@@ -124,7 +133,9 @@ pub fn Drafting.take_unsaved(edit self) -> Mold? {
 
 // Takes in what an earlier visit or another tab has saved. It isn't put on the bench until she asks
 // for it.
-pub fn Drafting.recall(edit self, take saved: Mold) { @drawing = saved }
+pub fn Drafting.recall(edit self, take saved: Mold) {
+  if saved != @drawing { (@drawing, @is_from_elsewhere) = (saved, true) }
+}
 
 pub fn Drafting.choose(edit self, pattern: Pattern) {
   @release()
@@ -133,12 +144,9 @@ pub fn Drafting.choose(edit self, pattern: Pattern) {
 
 pub fn Drafting.clear(edit self) {
   if @draft.pattern != :blank { return }
-
-  // If there's nothing here to clear, it's another tab's drawing that Undo has to bring back.
-  @release()
-  if @draft.mold == Mold() { @put(Draft { pattern: :blank, mold: @drawing }) }
+  before = copy @draft.mold
   @load(Draft { pattern: :blank, mold: Mold() })
-  @keep()
+  @keep(undoes_to: before)
 }
 
 // Swaps in another draft, as one step that can be undone.

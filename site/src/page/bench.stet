@@ -104,7 +104,7 @@ pub fn toggle_tour() {
 pub fn end_tour() { @is_touring = false }
 
 fn pour_for_tour() {
-  @orders.push(@tour.order())
+  queue(@tour.order())
   start_pour()
 }
 
@@ -118,15 +118,19 @@ fn start_pour() {
 fn give(take order: Order) {
   @is_touring = false
   forget_link()
+  queue(order)
+}
 
-  // These may bring her drawing back, and a tab that has slept may not have heard of the latest.
-  if order is :choose(:blank) | :clear | :undo { @kept.read_again() }
+// Most orders may bring her drawing back or replace it, if only by ending a stroke, and a tab that
+// has slept may not have heard of the latest.
+fn queue(take order: Order) {
+  if order is not (:drag(_) | :wind(_)) { @kept.read_again() }
   @orders.push(order)
 }
 
 pub fn open_link(fragment: Str) {
   @is_touring = false
-  @orders.push(:open_link(fragment))
+  queue(:open_link(fragment))
 }
 
 // The address only keeps a link while the bench is as that left it. Otherwise it would be copied as
