@@ -1,0 +1,135 @@
+// The picture shows all of the metal that's judged, and shows it joined only where it is.
+import test_tabs { BrowserTab, TestColor, css, wait }
+import ./looking { color, colors_across, is_sand, let_pass, open_foundry, stroke, wind_to }
+
+with test_tabs
+
+fn open_blank(width: Int) -> BrowserTab {
+  tab = open_foundry()
+  tab.resize(width, 740)
+  tab.click("Your own")
+  tab
+}
+
+fn draw(tab: BrowserTab, tool: Str, size: Int, from: (F64, F64), to: (F64, F64)) {
+  tab.type("Brush size", "{size}")
+  stroke(tab, tool, from, to)
+
+  // This takes the brush's outline out of the picture.
+  tab.hover("Undo")
+}
+
+fn pour_to_end(tab: BrowserTab) {
+  wait(250ms)
+  tab.press("p")
+  if tab.attribute("Fast forward", "aria-pressed") == "false" { tab.click("Fast forward") }
+  wait(250ms)
+  while not tab.is_visible("100% solid") { wait(1s) }
+  wait(1s)
+}
+
+type View = empty | etch | map | pour
+
+// The pour is seen at 10% solid, and it's then wound to its end again.
+fn in_each_view(tab: BrowserTab, look: fn(View)) {
+  for it in View.all {
+    match it {
+      :empty => {}
+      :etch => pour_to_end(tab)
+      :map => tab.click("Show the order of freezing")
+      :pour => {
+        tab.click("Show the order of freezing")
+        wind_to(tab, 10)
+      }
+    }
+
+    let_pass(tab, 0s)
+    look(it)
+  }
+
+  tab.type("Timeline", tab.attribute("Timeline", "max") else panic("the slider has an end"))
+  wait(1s)
+}
+
+// The drops that were poured, and the cavity in the casting.
+fn figures(tab: BrowserTab) -> (Text, Text) {
+  all = tab.texts(css(".ledger dd"))
+  (all[0], all[5])
+}
+
+fn passes_at(tab: BrowserTab, percent: Int) -> Bool {
+  tab.has_text(css(".verdict-good"), "The casting is {percent}% of the mold.")
+}
+
+// In a pour, the liquid's light spills over the sand.
+fn is_wall(it: TestColor, seen: View) -> Bool {
+  if seen == :pour { 150 > it.r > it.g > it.b and it.g < 85 } else { is_sand(it) }
+}
+
+fn is_liquid(it: TestColor) -> Bool { it.r > 200 and it.r > it.b + 70 }
+
+// Sand is dim and nearly gray, and metal is brighter than it in any view.
+fn is_metal(it: TestColor) -> Bool { max(it.r, max(it.g, it.b)) > 85 }
+
+test "a feeder that stops a millimeter short has a wall under it, and one that doesn't has none" {
+  set_time_limit(720s)
+  tab = open_blank(1000)
+  draw(tab, "Casting", 15, (60.0, 90.0), (130.0, 90.0))
+  draw(tab, "Feeder", 20, (76.0, 54.0), (116.0, 54.0))
+  in_each_view(tab, seen => {
+    expect colors_across(tab, 76, 117, 74.5).filter(it => not is_wall(it, seen)) == []
+
+    // No saw line's dashes lie along it.
+    if seen == :pour { expect colors_across(tab, 84, 108, 73.6).all(is_liquid) }
+  })
+
+  expect figures(tab) == ("2,726,400", "176.0 mm²") and tab.is_visible("Never touched a feeder")
+  expect tab.has_text(css(".verdict h2"), "Scrap")
+
+  draw(tab, "Feeder", 20, (76.0, 55.0), (116.0, 55.0))
+  let_pass(tab, 0s)
+  expect not colors_across(tab, 76, 117, 74.5).any(is_sand)
+  pour_to_end(tab)
+  expect figures(tab).0 == "2,764,800" and passes_at(tab, 48)
+}
+
+test "on a phone, two round ends show as one body only once they meet" {
+  set_time_limit(720s)
+  tab = open_blank(360)
+  draw(tab, "Casting", 20, (96.0, 100.0), (96.0, 100.0))
+  draw(tab, "Feeder", 20, (96.0, 30.0), (96.0, 59.0))
+  in_each_view(tab, seen => {
+    expect colors_across(tab, 92, 101, 79.5).filter(it => not is_wall(it, seen)) == []
+  })
+
+  expect figures(tab).1 == "79.0 mm²" and tab.is_visible("Never touched a feeder")
+
+  draw(tab, "Feeder", 20, (96.0, 59.0), (96.0, 70.0))
+  in_each_view(tab, seen => {
+    expect not colors_across(tab, 92, 101, 79.5).all(it => is_wall(it, seen))
+    if seen == :pour { expect is_liquid(color(tab, 96, 78.5)) }
+  })
+
+  expect passes_at(tab, 32)
+}
+
+test "a strip that the eraser missed is there to be seen" {
+  set_time_limit(720s)
+  tab = open_blank(each(1000, 360))
+  draw(tab, "Casting", 15, (60.0, 90.0), (60.0, 90.0))
+  draw(tab, "Feeder", 20, (60.0, 40.0), (60.0, 64.0))
+  draw(tab, "Casting", 6, (140.0, 50.0), (140.0, 110.0))
+  draw(tab, "Erase", 6, (141.0, 48.0), (141.0, 112.0))
+  in_each_view(tab, seen => {
+    strip = List.filled_by(40, k => color(tab, 134.5, F64(70 + k)))
+    if seen == :empty {
+      expect strip.filter(it => not (it.b > it.r > 50)) == []
+    } else {
+      expect strip.filter(it => not is_metal(it)) == []
+    }
+
+    expect is_sand(color(tab, 132.5, 80)) and is_sand(color(tab, 136.5, 80))
+  })
+
+  expect figures(tab) == ("1,371,840", "4.0 mm²") and tab.has_text(css(".verdict h2"), "Scrap")
+}
