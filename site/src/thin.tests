@@ -1,6 +1,12 @@
 // The picture shows all of the metal that's judged, and shows it joined only where it is.
+import json
+import random
 import test_tabs { BrowserTab, TestColor, css, wait }
+import ./kept { Kept }
 import ./looking { color, colors_across, is_sand, let_pass, open_foundry, stroke, wind_to }
+import ./mold { Material, Mold }
+import ./shapes { box }
+import ./sketch { at }
 
 with test_tabs
 
@@ -132,4 +138,108 @@ test "a strip that the eraser missed is there to be seen" {
   })
 
   expect figures(tab) == ("1,371,840", "4.0 mm²") and tab.has_text(css(".verdict h2"), "Scrap")
+}
+
+// ## Any cells
+
+fn lay(edit mold: Mold, material: Material, x: Int, y: Int, width: Int = 1, height: Int = 1) {
+  area = box(F32(x), F32(y), F32(x + width), F32(y + height))
+  mold.erase(area, :casting)
+  mold.paint(area, material)
+}
+
+fn open_drawing(drawing: Mold, pixel_ratio: F64) -> BrowserTab {
+  tab = open_foundry()
+  tab.resize(360, 740, pixel_ratio: pixel_ratio)
+  tab.store(:local, "drawing", json.encode(Kept.of(drawing)))
+  tab.click("Your own")
+  tab
+}
+
+// There are just under two of a phone's pixels across a cell, and these are the nearest to its
+// middle.
+fn colors_in(tab: BrowserTab, x: Int, y: Int) -> List<TestColor> {
+  [0.27, 0.73].flat_map(dy => [0.27, 0.73].map(dx => color(tab, F64(x) + dx, F64(y) + dy)))
+}
+
+fn is_wall_of(material: Material, it: TestColor, seen: View) -> Bool {
+  match material {
+    :insulation => 90 < it.b <= it.g <= it.r < it.b + 60
+    :chill => it.b > 90 and it.b > it.r + if seen == :pour { -30 } else { 25 }
+    else => is_wall(it, seen)
+  }
+}
+
+// Every eight cells take fifteen pixels, so things that are nine apart lie in each way on those.
+test "on a phone, any wall and any lone cell of metal show in each view, wherever they lie" {
+  set_time_limit(720s)
+  var drawing = Mold(), walls = List<(Material, Int, Int)>(), lone = List<(Int, Int)>()
+  lay(edit drawing, :casting, 150, 110, 12, 12)
+  lay(edit drawing, :feeder, 10, 10, 24, 81)
+  lay(edit drawing, :feeder, 10, 100, 81, 24)
+  for k in 0..8 {
+    for n, material in [Material.sand, :insulation, :chill] {
+      lay(edit drawing, material, 10 + 8 * n, 18 + 9 * k, width: 8)
+      lay(edit drawing, material, 18 + 9 * k, 100 + 8 * n, height: 8)
+      walls.extend([(material, 14 + 8 * n, 18 + 9 * k), (material, 18 + 9 * k, 104 + 8 * n)])
+    }
+
+    // They're feeder, since a lone cell of casting would be covered by its spot.
+    for n in 0..8 {
+      lay(edit drawing, :feeder, 100 + 9 * k, 20 + 9 * n)
+      lone.push((100 + 9 * k, 20 + 9 * n))
+    }
+  }
+
+  tab = open_drawing(drawing, 1.0)
+  in_each_view(tab, seen => {
+    hidden = walls.filter(
+      ((material, x, y)) => not colors_in(tab, x, y).any(it => is_wall_of(material, it, seen))
+    )
+    unseen = lone.filter(((x, y)) => not colors_in(tab, x, y).any(is_metal))
+    expect (seen, hidden, unseen) == (seen, [], [])
+  })
+}
+
+test "among random cells, the liquid is just where the metal is, and joins only by their sides" {
+  set_time_limit(720s)
+  var drawing = Mold(), dice = random.new(1)
+  lay(edit drawing, :casting, 150, 110, 12, 12)
+
+  // The metal is sparse on the left, and dense on the right.
+  for y in 20..40 {
+    for x in 20..60 {
+      packing = [Material.sand, :insulation, :chill][dice.below(3)]
+      lay(edit drawing, if dice.below(48) < x - 16 { :feeder } else { packing }, x, y)
+    }
+  }
+
+  tab = open_drawing(drawing, 4.0)
+  wait(250ms)
+  tab.click("Pour")
+  wait(2s)
+  tab.type("Timeline", "0")
+  let_pass(tab, 0s)
+
+  // This looks at each cell's middle, each side that it shares with its like, and each corner where
+  // two cells of metal meet and nothing joins them.
+  var wrong = List<(F64, F64)>()
+  for y in 20..40 {
+    for x in 20..60 {
+      [here, right, below, across] = [(0, 0), (1, 0), (0, 1), (1, 1)].map(
+        ((dx, dy)) => drawing.materials[at(x + dx, y + dy)] == :feeder
+      ) else panic("there are four")
+      var places: List<(F64, F64, Bool)> = [(0.5, 0.5, here)]
+      if here == right { places.push((1.0, 0.5, here)) }
+      if here == below { places.push((0.5, 1.0, here)) }
+      if here == across and right == below and here != right { places.push((1.0, 1.0, false)) }
+      for (dx, dy, is_open) in places {
+        if is_liquid(color(tab, F64(x) + dx, F64(y) + dy)) != is_open {
+          wrong.push((F64(x) + dx, F64(y) + dy))
+        }
+      }
+    }
+  }
+
+  expect wrong == []
 }
