@@ -26,6 +26,12 @@ The mold is 192 by 144 cells, each a millimeter square. Metal is counted in whol
 - A pocket is judged as it was when it lost its last feeder. It's counted once however it splits after that, and its one label gives the total. So the dumbbell with no feeder has two cavities and one label, and the flywheel now and then counts four pockets and not five.
 - A feeder feeds from any height, since the lesson is about the path.
 
+### What the picture shows
+- All of the metal that's judged is shown, and it's shown joined only where it is. That holds in the empty mold, the pour, the etch and the map, on a phone too.
+- A wall of sand, insulation or chill shows even if it's one cell thick, and so does one cell of casting or feeder. So that they stand out, thin metal is drawn brighter than it would be, and a thin wall doesn't glow.
+- Cells that share a side are drawn as an open joint, and cells that meet only at a corner aren't. The saw line's dashes are drawn only inside a joint, so one that's a cell or two wide has none.
+- Curves are smoothed, but never past the middle of a cell.
+
 ### What the etch shows
 - Every pocket that was cut off is marked. One with a cavity three cells across shows as that cavity. Any other gets a spot of red dye with a white rim, which is larger than life.
 - A pinhole's spot is plain red, and has no label. A hollow's is larger, and has a dark middle.
@@ -152,6 +158,7 @@ Except in reading a link, the proofs don't rule out a panic: indexes, sums and t
 - That a damaged link is noticed. The tests cut one short at every length, and change, drop or add a character at every place. Other damage has about one chance in four billion of passing the checksum.
 - That links have the form above, and their length. A pattern's or a cure's has at most 1,520 characters after the `#`, and the busiest mold's has about 34,000.
 - Copy link, its notices, the address, and ending the tour. That the link to copy by hand comes up selected was only checked by hand.
+- That the picture hides nothing. Tests read back thin walls and lone cells in all four views in a window 360 wide, and a pour of random cells. Generated patches of cells check that each is on its own side of the outline.
 - The tools and keys, Undo, the marks of the last hollows and pinholes, the rest of the page's text, and the picture. Tests look in it for each material, the stream and its sparks, fed and starved liquid, motes, dendrites, etched grains and their shimmer, cavities, dye, spots and the map. A cavity is drawn with ragged walls, so its size on the screen is only roughly its true one.
 
 It has been run only on Chromium's software GPU, so its frame rate on a real one hasn't been measured.
@@ -178,7 +185,7 @@ It's all in site/src, but for the slow check.
 | kept | Her drawing as it's saved. saved/, at the top, records that layout |
 | link | A mold as the text of a link |
 | foundry | Ties those together, and runs as Wasm. It gives the page a report, and samples, currents and a ladle to draw |
-| draw/ | The shaders. Start with scene |
+| draw/ | The shaders. Start with scene. outline decides where each material's edge is drawn |
 | app, page/, tour | The page |
 
 The page uses Stet's look, icons, tooltips, toasts, dialog, shortcuts, storage and extra/undo. It leaves out extra/zoomable, since a drag on the mold is a stroke of the brush, and extra/data_table, since the ledger is two sums and not a table of rows, and the hollows are a few buttons in a fixed order. The timeline is the browser's own slider, as widgets/range_slider is for two thumbs. The patterns are buttons and not tabs, because pressing the current one resets it. The verdict stays in view, so it isn't a toast, and nor is the note that her drawing can't be read or saved. Labels aren't widgets/floating panels, which keep inside the window but not inside the picture or off each other.

@@ -29,7 +29,9 @@ pub fn Mold.of(take materials: List<Material>) -> Mold? {
 pub fn Mold.parts(self) -> List<Part> { @materials.map(material => material.part) }
 
 pub fn Mold.has_same_casting(self, other: Mold) -> Bool {
-  every at in 0..cell_count { (@materials[at] == :casting) == (other.materials[at] == :casting) }
+  every at in 0..cell_count {
+    (@materials[at] == :casting) == (other.materials[at] == :casting)
+  }
 }
 
 pub fn Mold.paint(edit self, shape: Shape, material: Material) {

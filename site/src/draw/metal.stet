@@ -2,6 +2,7 @@
 import shading { Rgb, Vec2, black, floor, fract, mix, noise, rgb, saturate, sin, smoothstep, vec2 }
 import ./crystal { Crystal }
 import ./light { Light, dye, glow, mottle, shadow_direction }
+import ./outline { edge_share }
 import ./section { Metal, Section }
 
 const contour_count: F32 = 20
@@ -23,10 +24,17 @@ pub fn color_at(section: Section, grain: Crystal, point: Vec2, light: Light, etc
   spongy = 0.08 + smoothstep(0.6, 0, lateness) * 0.42
   threshold = mix(spongy, 0.5, smoothstep(0.3, 0.05, here.solid))
   hollow = smoothstep(-0.2, 0.2, (here.cavity - threshold) / light.pixel)
-  away_from_wall = mix(0.4, 1, smoothstep(0.4, 1, section.surroundings_at(point).metal))
+  around = section.surroundings_at(point)
+  away_from_wall = mix(0.4, 1, smoothstep(0.4, 1, around.metal))
   lip = saturate(section.metal_at(point - shadow_direction * 0.7).cavity - here.cavity)
-  color = (liquid(here, point, light) * away_from_wall).mix(solid, frozen) * (1 + lip * 1.5)
+  color = (liquid(here, point, light) * away_from_wall).mix(brightened(solid, around.thin), frozen)
+    * (1 + lip * 1.5)
   color.mix(cavity(section, point, etched), hollow).mix(black, saw_line(section, point, light))
+}
+
+// A dark grain is no brighter than the sand, and may be all that there is of thin metal.
+fn brightened(color: Rgb, thin: F32) -> Rgb {
+  color * max(thin * 0.5 / max(color.r + color.g + color.b, 0.001), 1)
 }
 
 // An inspector's red dye bleeds from the casting's cavities, which shows up even the small ones.
@@ -34,12 +42,14 @@ fn dyed(color: Rgb, here: Metal) -> Rgb {
   color.mix(dye, smoothstep(0, 0.1, here.cavity) * here.cut_off)
 }
 
-// Dashes show where each feeder will be sawn off.
+// Dashes show where each feeder will be sawn off. They keep out of the cells at the metal's edge,
+// so that none is drawn along a wall, or seems to close a narrow joint.
 fn saw_line(section: Section, point: Vec2, light: Light) -> F32 {
   here = section.mix_at(point)
-  from_line = (here.feeder / max(here.metal, 0.1) - 0.5).abs()
+  from_line = (here.feeder - 0.5).abs()
   dash = smoothstep(-0.2, 0.2, sin((point.x + point.y * 0.6) * 2.6))
-  (1 - light.edge(from_line, light.pixel * 0.35)) * dash * 0.85
+  inside = smoothstep(edge_share, edge_share + 0.07, here.metal)
+  (1 - light.edge(from_line, light.pixel * 0.35)) * dash * inside * 0.85
 }
 
 // Slow eddies fold brighter streaks into the liquid, which dims as the solid closes in on it.

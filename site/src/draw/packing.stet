@@ -13,15 +13,22 @@ const feeder_mark = rgb(1.3, 0.5, 0.12)
 pub fn color_at(section: Section, point: Vec2, light: Light, etched: F32) -> Rgb {
   (here, sunward) = (section.mix_at(point), section.mix_at(point - shadow_direction * 0.8))
   around = section.surroundings_at(point)
-  temperature = mix(around.temperature, 20, etched)
 
-  // Next to the metal, a material needs only half of what's left to show.
-  rest = max(1 - here.metal, 0.3)
-  shade = 1 - 0.6 * saturate(sunward.chill + sunward.insulation)
+  // A thin wall is drawn cold, or its glow would pass for a frozen skin.
+  temperature = mix(around.temperature, 20, max(etched, around.thin))
+
+  (rest, sunward_rest) = (1 - here.metal, 1 - sunward.metal)
+  shade = 1 - 0.6 * saturate((sunward.chill + sunward.insulation) * sunward_rest)
+  bevel = here.chill * rest - sunward.chill * sunward_rest
   color = (sand(point, temperature) * shade)
-    .mix(wool(point, here.insulation, temperature), light.edge(here.insulation / rest))
-    .mix(steel(point, here.chill - sunward.chill, temperature), light.edge(here.chill / rest))
-  color * (1 - around.metal)
+    .mix(
+      wool(point, here.insulation * max(rest, around.thin), temperature),
+      light.edge(here.insulation),
+    )
+    .mix(steel(point, bevel, temperature), light.edge(here.chill))
+
+  // A thin wall would be lost in the shadows from both of its sides.
+  color * max(1 - around.metal, around.thin * 0.7)
 }
 
 fn sand(point: Vec2, temperature: F32) -> Rgb {
@@ -46,8 +53,14 @@ fn steel(point: Vec2, bevel: F32, temperature: F32) -> Rgb {
 // The far wall of the mold, where there's no metal to hide it.
 pub fn empty_space(section: Section, point: Vec2, light: Light) -> Rgb {
   here = section.mix_at(point)
-  lit = smoothstep(0.2, 1, section.surroundings_at(point - shadow_direction * 3).metal)
-  mark = casting_mark.mix(feeder_mark, light.edge(here.feeder / max(here.metal, 0.1)))
+
+  // Thin metal would be all in shadow, and look like a crack in the sand.
+  lit = max(
+    smoothstep(0.2, 1, section.surroundings_at(point - shadow_direction * 3).metal),
+    section.surroundings_at(point).thin,
+  )
+
+  mark = casting_mark.mix(feeder_mark, light.edge(here.feeder))
   rim = 1 - light.edge(here.metal, 0.6)
   wall = mark * ((0.012 + lit * 0.075) * (0.7 + mottle(point * 1.7) * 0.5) + rim * 0.55)
 

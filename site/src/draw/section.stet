@@ -1,9 +1,10 @@
 // Turns the cells into smooth fields that a shader can read at any point, so no squares show.
 import gpu
 import graphics as g
-import shading { Camera2d, Rgba, Vec2, exp, rgba, saturate, transparent, vec2 }
+import shading { Camera2d, Rgba, Vec2, rgba, saturate, transparent, vec2 }
 import ../grid
 import ../samples { Sample, read_at }
+import ./outline
 
 // Everything is drawn in the grid's own units.
 pub const size = vec2(F32(grid.width), F32(grid.height))
@@ -17,11 +18,13 @@ pub type Section {
 }
 
 // How much of the neighborhood is each material, from 0 to 1. An edge is where one passes a half.
-// `metal` is the casting and the feeders together.
+// `metal` is the casting and the feeders together. `feeder` is a share of that, and `insulation`
+// and `chill` are shares of the rest.
 pub data Mix { metal: F32, feeder: F32, insulation: F32, chill: F32 }
 
 // `metal` is as in a Mix but reaches farther, and `temperature` is that of whatever is there.
-pub data Surroundings { metal: F32, temperature: F32 }
+// `thin` is 1 in metal, or a wall in it, that's only a cell or two thick, and 0 well away from any.
+pub data Surroundings { metal: F32, temperature: F32, thin: F32 }
 
 // `solid` is a share of the metal, so the wall of a cavity is as solid as what's behind it.
 pub data Metal { temperature: F32, solid: F32, cavity: F32, cut_off: F32 }
@@ -30,12 +33,21 @@ pub fn Section.new(edit frame: g.Frame, cells: gpu.Buffer<F32>) -> Section {
   Section {
     materials: field(
       edit frame,
-      point => blur(point, 1.4, near => materials_in(read_at(cells.items(), near))),
+      point => rgba(
+        outline.metal_share(cells.items(), point),
+        outline.material_share(cells.items(), point, :feeder),
+        outline.material_share(cells.items(), point, :insulation),
+        outline.material_share(cells.items(), point, :chill),
+      ),
     ),
     surroundings: field(edit frame, point => {
-      wide =
-        blur(point, 1.0, near => materials_in(read_at(cells.items(), point + (near - point) * 2)))
-      rgba(wide.r, read_at(cells.items(), point).temperature, 0, 0)
+      wide = blur(point, 1.0, near => metal_in(read_at(cells.items(), point + (near - point) * 2)))
+      here = read_at(cells.items(), point)
+
+      // At a plain edge, well under half of the wide blur is of the other kind.
+      is_outnumbered = (wide.r - flag(here.is_metal())).abs() > 0.58
+      is_thin = is_outnumbered or outline.is_thin(cells.items(), point)
+      rgba(wide.r, here.temperature, flag(is_thin), 0)
     }),
     metal: field(
       edit frame,
@@ -59,7 +71,7 @@ pub inline fn Section.mix_at(self, point: Vec2) -> Mix {
 
 pub inline fn Section.surroundings_at(self, point: Vec2) -> Surroundings {
   it = @surroundings.sample(point / size)
-  Surroundings { metal: it.r, temperature: it.g }
+  Surroundings { metal: it.r, temperature: it.g, thin: saturate(it.b * 2) }
 }
 
 pub inline fn Section.metal_at(self, point: Vec2) -> Metal {
@@ -88,7 +100,7 @@ inline fn blur(point: Vec2, radius: F32, value: pure fn(Vec2) -> Rgba) -> Rgba {
   for dy in -2..=2 {
     for dx in -2..=2 {
       offset = vec2(F32(dx), F32(dy))
-      weight = exp(-offset.length_squared() / (2 * radius * radius))
+      weight = outline.weight(offset, radius)
       sum += value(point + offset) * weight
       total += weight
     }
@@ -101,18 +113,11 @@ fn flag(is_set: Bool) -> F32 {
   if is_set { 1 } else { 0 }
 }
 
-fn materials_in(cell: Sample) -> Rgba {
-  rgba(
-    flag(cell.is_metal()),
-    flag(cell.is_of(:feeder)),
-    flag(cell.is_of(:insulation)),
-    flag(cell.is_of(:chill)),
-  )
-}
+fn metal_in(cell: Sample) -> Rgba { rgba(flag(cell.is_metal()), 0, 0, 0) }
 
 // Only cells of metal count, so the mold's cold doesn't bleed into the casting's edge.
 inline fn blur_in_metal(cells: [F32], point: Vec2, value: pure fn(Sample) -> Rgba) -> Rgba {
-  share = blur(point, 0.6, near => rgba(flag(read_at(cells, near).is_metal()), 0, 0, 0)).r
+  share = blur(point, 0.6, near => metal_in(read_at(cells, near))).r
   sum = blur(point, 0.6, near => {
     it = read_at(cells, near)
     value(it) * flag(it.is_metal())
