@@ -1,6 +1,10 @@
 // Where an Erase stroke has to start, if it's to take the casting.
+import shading { vec2 }
+import ./drafting { Brush, Draft, Drafting }
 import ./foundry { Foundry }
+import ./mold { Material, Mold }
 import ./page/words
+import ./shapes { box }
 import ./working { dab, draw, pour, run_to }
 
 fn areas(shop: Foundry) -> (Int, Int) { (shop.report().casting_area, shop.report().feeder_area) }
@@ -25,4 +29,23 @@ test "a large eraser that starts beside a missed strip takes it, and one on a fe
 
   dab(edit shop, :eraser, 6, (60, 74))
   expect areas(shop).0 == ball and areas(shop).1 < feeder
+}
+
+// The cell of casting is by the rim, so that some of the starts are at the grid's edge. Her latest
+// mold has other rigging than the one that's shown, as it may while she's wound back.
+test "it takes the casting just when it starts on it, or on bare sand within two cells each way" {
+  (x, y, under) = (each(0..7), each(0..7), each(Material.sand, :insulation, :chill, :feeder))
+  [shown, latest] = [under, if under == :sand { Material.chill } else { :sand }].map(material => {
+    var mold = Mold()
+    mold.paint(box(3, 3, 4, 4), :casting)
+    mold.paint(box(0, 0, 9, 9), material)
+    mold
+  }) else panic("there are two")
+
+  var tab = Drafting(:blank)
+  tab.load(Draft { pattern: :blank, mold: latest })
+  tab.press(vec2(F32(x), F32(y)) + each(F32(0), 0.99), Brush { tool: :eraser, radius: 9 }, shown)
+  is_bare = under == :sand or x < 3 or y < 3
+  takes = (x, y) == (3, 3) or (is_bare and 1 <= x <= 5 and 1 <= y <= 5)
+  expect tab.draft.mold.materials.has(:casting) != takes
 }
