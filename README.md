@@ -10,6 +10,7 @@ Metal shrinks as it freezes, so a casting has to freeze toward a feeder, which i
 ## What you can do
 - Draw a casting under **Your own**, or start from one of five patterns, each of which comes out hollow as it's rigged. **Show a cure** gives one answer. A sound casting is scored by its share of the mold, so try for a smaller feeder.
 - Paint feeders, insulation and chills, and pour. Insulation and chills can be added or rubbed out while the metal freezes. Changing the casting or a feeder empties the mold, as does any change once it's solid.
+- Erase spares the casting unless the stroke starts on it, or on bare sand that's at most two cells across and two up or down from some of it. So one that starts on a feeder, a chill or insulation always spares it.
 - Wind a pour back with the slider under the picture, change the rigging there, and go on. Each hollow is listed with why it starved, and pressing one shows where its path closed.
 - Send a mold to someone with **Copy link**.
 - Draw with keys: Tab to the mold, move the brush with the arrows, and hold Space.

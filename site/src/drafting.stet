@@ -1,6 +1,7 @@
 // Turns the pointer's strokes into changes to the mold, each of which can be undone.
 import shading { Vec2, vec2 }
 import extra/undo
+import ./grid { Place }
 import ./mold { Material, Mold }
 import ./patterns { Pattern }
 import ./shapes { Shape }
@@ -66,10 +67,17 @@ pub spec fn Drafting.is_stroking(self) -> Bool { @stroke is not none }
 // The eraser spares the casting unless it starts there, so rigging can be scrubbed off freely.
 pub fn Drafting.press(edit self, point: Vec2, brush: Brush, shown: Mold) -> ignorable Bool {
   @release()
-  is_on_casting = shapes.place_at(point) is some(at) and @draft.mold.materials[at] == :casting
+  is_on_casting = shapes.place_at(point) is some(at) and counts_as_casting(shown, at)
   erases: Material = if is_on_casting { :casting } else { :feeder }
   @stroke = Stroke { brush, last: point, erases, before: @draft }
   @drag(point, shown)
+}
+
+// Thin casting is hard to hit, so the bare sand within two cells of it will do.
+fn counts_as_casting(mold: Mold, at: Place) -> Bool {
+  if mold.materials[at] != :sand { return mold.materials[at] == :casting }
+  nearby = Shape.block(shapes.center_of(at), vec2(2, 2))
+  nearby.places().any(near => mold.materials[near] == :casting)
 }
 
 // Dabs the brush along the way, since a quick pointer jumps many cells at a time. It paints
