@@ -20,6 +20,14 @@ Metal shrinks as it freezes, so a casting has to freeze toward a feeder, which i
 ## The rules
 The mold is 192 by 144 cells, each a millimeter square. Metal is counted in whole drops, and a drop loses a sixteenth of its size as it freezes. A *pocket* is a body of liquid whose cells share sides.
 
+### Painting, pouring and Undo
+- Casting covers anything, and Feeder covers anything but casting. Insulate and Chill cover sand and each other, and never metal. Chill's brush is square, and the others are round.
+- A stroke that changes the casting or a feeder empties the mold, even if it's undone at once.
+- Pause and Fast forward are never both on, and pressing the one that's on goes back to the usual speed. Pouring turns Pause off, and leaves Fast forward as it is.
+- Show a cure replaces the whole mold, with any strokes on it, and pours it.
+- Undo goes back up to 50 steps. A pour carries on through one that changes only chills and insulation, even if that's the Undo of a cure.
+- Pressing a pattern's button empties the mold, and keeps the marks if the pattern and the casting are the same. A change of pattern takes them away even if the casting is the same, cell for cell.
+
 ### What scraps a casting
 - A pocket that's cut off leaves a *hollow* if its cavities come to 0.5 mm² or more, and otherwise a *pinhole*.
 - A casting is scrap if it has a hollow, or if all of its cavities total 1.0 mm² or more. The exact amount decides, so one whose ledger rounds up to 1.0 still passes. Cavity in a feeder never counts.
@@ -163,6 +171,13 @@ Except in reading a link, the proofs don't rule out a panic: indexes, sums and t
 - The tools and keys, Undo, the marks of the last hollows and pinholes, the rest of the page's text, and the picture. Tests look in it for each material, the stream and its sparks, fed and starved liquid, motes, dendrites, etched grains and their shimmer, cavities, dye, spots and the map. A cavity is drawn with ragged walls, so its size on the screen is only roughly its true one.
 
 It has been run only on Chromium's software GPU, so its frame rate on a real one hasn't been measured.
+
+## Known limits
+- If she pauses at the solid end before the etch has run, pinholes have no spots until she unpauses.
+- A window of 320 by 256 has no picture, and at 568 by 320 the timeline is very short.
+- Following the advice for a feeder that hangs below the casting can enlarge the hollow.
+- A reload after Pour loses a link's mold, and a link that's cut just after its `#` gets no notice.
+- Unlike in a real foundry, a long thin plate can pass when fed from one end, and so can a feeder that's buried in the casting.
 
 ## Where the brief was silent
 - A feeder drains from the top, so one that hangs below the casting empties at the joint and cuts itself off, the sooner the narrower that joint is. Under a 24 mm block, which shrinks by 36 mm², a feeder 8 mm wide leaves 28 mm² hollow, and one as wide as the block leaves only 1.1. Under a 12 mm block, that same feeder leaves only pinholes.
