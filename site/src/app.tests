@@ -1,5 +1,5 @@
 import test_tabs { BrowserTab, TestColor, css, open_tab, wait }
-import ./looking {
+import ./tests/helpers/looking {
   color, colors_across, is_cavity, is_dye, is_spark, is_starved, is_empty_casting, is_empty_feeder,
   is_hot_solid, is_mote, is_molten, is_sand, is_steel, is_wool, let_pass, open_foundry, point_at,
   stroke,

@@ -2,7 +2,7 @@ import shading { vec2 }
 import ./cell { room }
 import ./report { Ledger }
 import ./shapes { box, disk }
-import ./sketch { at }
+import ./tests/helpers/sketch { at }
 
 fn finish(edit casting: Casting) {
   while not casting.is_solid() {

@@ -3,7 +3,7 @@ import ./casting { Casting }
 import ./cell { Cell, room }
 import ./mold { Mold }
 import ./shapes { Shape, bar, box, disk }
-import ./sketch { at }
+import ./tests/helpers/sketch { at }
 
 // A ball with these feeders is poured until it's cut off. This is the hollow's size, and why.
 fn ball_with(feeders: [Shape]) -> (F64, Finding) {

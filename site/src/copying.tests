@@ -2,7 +2,7 @@
 import test_tabs { BrowserTab, css, open_tab, wait }
 import ./drafting { Draft }
 import ./link
-import ./looking {
+import ./tests/helpers/looking {
   color, is_empty_casting, is_sand, is_steel, is_wool, let_pass, moment, open_foundry, share,
   stroke,
 }

@@ -1,4 +1,4 @@
-import ./sketch { at }
+import ./tests/helpers/sketch { at }
 
 fn draw(edit drafting: Drafting, tool: Tool, from: Vec2, to: Vec2) {
   drafting.press(from, Brush { tool, radius: 4 }, copy drafting.draft.mold)

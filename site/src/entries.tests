@@ -6,7 +6,7 @@ import ./mold { Mold }
 import ./page/words
 import ./patterns { Pattern }
 import ./shapes { box }
-import ./working { dab, draw, pour, run_to, slider, wind, wind_to }
+import ./tests/helpers/working { dab, draw, pour, run_to, slider, wind, wind_to }
 
 fn solid(pattern: Pattern) -> Foundry {
   var shop = foundry.open(pattern)

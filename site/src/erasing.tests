@@ -5,7 +5,7 @@ import ./foundry { Foundry }
 import ./mold { Material, Mold }
 import ./page/words
 import ./shapes { box }
-import ./working { dab, draw, pour, run_to }
+import ./tests/helpers/working { dab, draw, pour, run_to }
 
 fn areas(shop: Foundry) -> (Int, Int) { (shop.report().casting_area, shop.report().feeder_area) }
 

@@ -1,6 +1,8 @@
 // Every pocket that starved can be seen in the etched casting.
 import test_tabs { BrowserTab, TestColor, css }
-import ./looking { color, is_cavity, is_spot, let_pass, open_foundry, pour_drawing, stroke }
+import ./tests/helpers/looking {
+  color, is_cavity, is_spot, let_pass, open_foundry, pour_drawing, stroke,
+}
 import ./mold { Mold }
 import ./shapes { box }
 

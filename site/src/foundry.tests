@@ -3,7 +3,7 @@ import ./cell { room }
 import ./drafting { Tool }
 import ./page/words
 import ./shapes { box }
-import ./working { drawn_cavities }
+import ./tests/helpers/working { drawn_cavities }
 
 fn dab(edit foundry: Foundry, tool: Tool, x: F32, y: F32, radius: F32 = 10) {
   foundry.obey(:press(vec2(x, y), Brush { tool, radius }))

@@ -1,5 +1,5 @@
 import ./cell { Cell }
-import ./sketch { at }
+import ./tests/helpers/sketch { at }
 
 fn open_liquid() -> Cells { List.filled(cell_count, Cell.poured(:casting)) }
 

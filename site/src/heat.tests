@@ -1,6 +1,6 @@
 import ./mold { Mold }
 import ./shapes { Shape, box }
-import ./sketch { at }
+import ./tests/helpers/sketch { at }
 
 fn block_in(jacket: Material) -> Mold {
   var mold = Mold()

@@ -1,11 +1,11 @@
 // The page keeps her drawing in the browser.
 import test_tabs { BrowserTab, open_tab }
-import ./looking {
+import ./tests/helpers/looking {
   color, is_empty_casting, is_empty_feeder, is_sand, is_steel, is_wool, let_pass, open_foundry,
   saved, stroke,
 }
 import ./mold { Material, Mold }
-import ./sketch { at }
+import ./tests/helpers/sketch { at }
 
 with test_tabs
 

@@ -1,6 +1,6 @@
 import ./grid { cell_count }
 import ./patterns { Pattern }
-import ./sketch { at }
+import ./tests/helpers/sketch { at }
 
 fn read(text: Str) -> Mold? { json.try_decode<Kept>(text)?.mold() }
 

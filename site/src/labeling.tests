@@ -1,6 +1,6 @@
 // Labels can be read whole, however close together their pockets are.
 import test_tabs { BrowserTab, becomes_true, css, wait }
-import ./looking { let_pass, open_foundry, pour_drawing, stroke }
+import ./tests/helpers/looking { let_pass, open_foundry, pour_drawing, stroke }
 import ./mold { Mold }
 import ./shapes { box }
 

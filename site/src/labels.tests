@@ -1,5 +1,5 @@
 import ./causes { Choke }
-import ./sketch { at }
+import ./tests/helpers/sketch { at }
 
 fn mark_at(x: Int, y: Int) -> Mark {
   Mark { top: shapes.center_of(at(x, y)), specks: 3840, is_frozen: true }

@@ -1,5 +1,5 @@
 import ./shapes { box }
-import ./sketch { at }
+import ./tests/helpers/sketch { at }
 
 fn rigged_anvil() -> Text {
   write(Draft { pattern: :anvil, mold: Pattern.anvil.cured() })

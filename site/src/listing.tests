@@ -1,6 +1,8 @@
 // The list of why each hollow starved, on the page.
 import test_tabs { BrowserTab, css, wait }
-import ./looking { color, is_molten, is_starved, let_pass, moment, open_foundry, share, stroke }
+import ./tests/helpers/looking {
+  color, is_molten, is_starved, let_pass, moment, open_foundry, share, stroke,
+}
 
 with test_tabs
 

@@ -9,7 +9,7 @@ import ./mold { Material, Mold }
 import ./patterns { Pattern }
 import ./samples
 import ./shapes { box }
-import ./working { dab, drawn_cavities, fed_bar, necked_ball, pour, run_to }
+import ./tests/helpers/working { dab, drawn_cavities, fed_bar, necked_ball, pour, run_to }
 
 fn is_unmarked(shop: Foundry) -> Bool {
   drawn_cavities(shop).all(it => it == 0)

@@ -1,5 +1,5 @@
 import ./cell { room }
-import ./sketch { at }
+import ./tests/helpers/sketch { at }
 
 const depth_by_row = List.filled_by(cell_count, k => F64(grid.row(k)))
 

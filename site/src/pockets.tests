@@ -1,4 +1,4 @@
-import ./sketch
+import ./tests/helpers/sketch
 
 fn sizes(cells: Cells) -> List<Size> { find(cells).map(pocket => pocket.places.size) }
 

@@ -2,7 +2,9 @@
 import ./cell { room }
 import ./foundry { Foundry }
 import ./page/words
-import ./working { dab, draw, drawn_cavities, necked_ball, pour, run_to, shows, slider, wind_to }
+import ./tests/helpers/working {
+  dab, draw, drawn_cavities, necked_ball, pour, run_to, shows, slider, wind_to,
+}
 
 fn link_to(shop: Foundry) -> Text { shop.link() else panic("there's no link") }
 

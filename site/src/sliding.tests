@@ -1,6 +1,6 @@
 // The timeline's slider, on the page.
 import test_tabs { BrowserTab, css, wait }
-import ./looking {
+import ./tests/helpers/looking {
   color, is_molten, is_sand, is_steel, is_wool, let_pass, moment, open_foundry, share, stroke,
   wound_before_chill,
 }

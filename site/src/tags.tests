@@ -1,6 +1,6 @@
 import ./causes { Choke }
 import ./report { Mark }
-import ./sketch { at }
+import ./tests/helpers/sketch { at }
 
 type Across = Int where 3 <= it < 189
 type Down = Int where 3 <= it < 141

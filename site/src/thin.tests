@@ -3,10 +3,12 @@ import json
 import random
 import test_tabs { BrowserTab, TestColor, css, wait }
 import ./kept { Kept }
-import ./looking { color, colors_across, is_sand, let_pass, open_foundry, stroke, wind_to }
+import ./tests/helpers/looking {
+  color, colors_across, is_sand, let_pass, open_foundry, stroke, wind_to,
+}
 import ./mold { Material, Mold }
 import ./shapes { box }
-import ./sketch { at }
+import ./tests/helpers/sketch { at }
 
 with test_tabs
 

@@ -1,7 +1,7 @@
 import shading { vec2 }
 import ./mold { Material }
 import ./shapes { box, disk }
-import ./sketch { at }
+import ./tests/helpers/sketch { at }
 
 // A ball under a small feeder. It's solid after about 150 moments.
 fn ball() -> Mold {

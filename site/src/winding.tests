@@ -3,8 +3,8 @@ import ./foundry { Foundry }
 import ./mold { Material }
 import ./page/words
 import ./patterns { Pattern }
-import ./sketch { at }
-import ./working {
+import ./tests/helpers/sketch { at }
+import ./tests/helpers/working {
   catch_up, dab, draw, drawn_cavities, necked_ball, pour, run_to, shows, slider, wind, wind_to,
 }
 

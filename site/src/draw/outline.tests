@@ -3,7 +3,7 @@ import shading
 import ../samples
 import ../mold { Mold }
 import ../shapes { box, center_of, disk }
-import ../sketch { at }
+import ../tests/helpers/sketch { at }
 
 fn cells_of(mold: Mold) -> List<F32> { samples.write(it => Sample.of_mold(mold.materials[it], 0)) }
 

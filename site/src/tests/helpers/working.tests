@@ -1,12 +1,12 @@
 // Helps tests to work a foundry as the page does, and to read back what it would draw.
 import shading { vec2 }
-import ./drafting { Brush, Tool }
-import ./foundry { Foundry }
-import ./grid
-import ./mold { Material }
-import ./report { Slider }
-import ./samples
-import ./shapes
+import /site/src/drafting { Brush, Tool }
+import /site/src/foundry { Foundry }
+import /site/src/grid
+import /site/src/mold { Material }
+import /site/src/report { Slider }
+import /site/src/samples
+import /site/src/shapes
 
 pub fn draw(edit shop: Foundry, tool: Tool, size: F32, from: (F32, F32), to: (F32, F32)) {
   shop.obey(:press(vec2(from.0, from.1), Brush { tool, radius: size }))

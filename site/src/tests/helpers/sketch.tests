@@ -1,7 +1,7 @@
 // Helps tests to write a small mold as text, in which `#` is casting and `F` is feeder.
-import ./cell { Cell, Part }
-import ./grid { Place }
-import ./pockets { Cells }
+import /site/src/cell { Cell, Part }
+import /site/src/grid { Place }
+import /site/src/pockets { Cells }
 
 pub fn at(x: Int, y: Int) -> Place { grid.place(x, y) else panic("that's outside the grid") }
 

@@ -2,9 +2,9 @@
 import json
 import shading { vec2 }
 import test_tabs { BrowserTab, TestColor, css, open_blank_tab, wait }
-import ./kept { Kept }
-import ./mold { Mold }
-import ./shapes { bar, disk }
+import /site/src/kept { Kept }
+import /site/src/mold { Mold }
+import /site/src/shapes { bar, disk }
 
 pub const canvas = css("canvas")
 const frame = 250ms
