@@ -3,6 +3,7 @@ import ./cell { room }
 import ./report { Ledger }
 import ./shapes { box, disk }
 import ./tests/helpers/sketch { at }
+import ./tests/helpers/drawings { chilled_plate, twins_on_one_feeder }
 
 fn finish(edit casting: Casting) {
   while not casting.is_solid() {
@@ -65,13 +66,8 @@ test "a pocket that's cut off ends with just the cavity that was foretold, and n
   }
 }
 
-// So much freezes at once that a cell of the casting is drained dry in the feeder's last tick.
 test "the hollow that's foretold includes what opened as the feeder gave out" {
-  var mold = Mold()
-  mold.paint(box(20, 20, 160, 32), :casting)
-  mold.paint(box(10, 10, 170, 42), :chill)
-  mold.paint(box(60, 17, 63, 20), :feeder)
-  var casting = Casting.pour(mold, 1)
+  var casting = Casting.pour(chilled_plate(), 1)
   finish(edit casting)
   cells = casting.melt.cells
   expect casting.hollows().map(it => it.specks)
@@ -81,12 +77,8 @@ test "the hollow that's foretold includes what opened as the feeder gave out" {
   }
 }
 
-// The feeder is all that joins them, and the last of it goes in a single tick.
 test "two castings that share a feeder are two pockets once it has given out" {
-  var mold = Mold()
-  for x in [F32(81), 111] { mold.paint(disk(vec2(x, 80), 14), :casting) }
-  mold.paint(disk(vec2(96, 80), 4), :feeder)
-  var casting = Casting.pour(mold, 1)
+  var casting = Casting.pour(twins_on_one_feeder(), 1)
   while casting.hollows().is_empty() and not casting.is_solid() { casting.tick() }
   expect casting.hollows().map(it => (it.places.has(at(81, 80)), it.places.has(at(111, 80))))
     == [(true, false), (false, true)]

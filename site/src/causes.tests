@@ -4,6 +4,7 @@ import ./cell { Cell, room }
 import ./mold { Mold }
 import ./shapes { Shape, bar, box, disk }
 import ./tests/helpers/sketch { at }
+import ./tests/helpers/drawings { Radius, chilled_plate, twins_on_one_feeder }
 
 // A ball with these feeders is poured until it's cut off. This is the hollow's size, and why.
 fn ball_with(feeders: [Shape]) -> (F64, Finding) {
@@ -114,9 +115,8 @@ fn checked_chokes(mold: Mold, seed: Int) -> Int {
   casting.findings.size - unfed
 }
 
-type Near = Int where 4 <= it <= 44
-type Radius = Int where 2 <= it <= 8
-data Limb { is_feeder: Bool, to: (Near, Near), radius: Radius }
+type Inside = Int where 4 <= it <= 44
+data Limb { is_feeder: Bool, to: (Inside, Inside), radius: Radius }
 type Limbs = List<Limb> where it.size <= 6
 
 test "in any chain of castings and feeders, each finding agrees with a slow model" (
@@ -137,16 +137,9 @@ test "in any chain of castings and feeders, each finding agrees with a slow mode
 }
 
 test "two castings that lose their one feeder in the same tick each have a choke" {
-  var mold = Mold()
-  for x in [F32(81), 111] { mold.paint(disk(vec2(x, 80), 14), :casting) }
-  mold.paint(disk(vec2(96, 80), 4), :feeder)
-  expect checked_chokes(mold, 1) == 2
+  expect checked_chokes(twins_on_one_feeder(), 1) == 2
 }
 
 test "a hollow has a choke though part of it was drained as the feeder gave out" {
-  var mold = Mold()
-  mold.paint(box(20, 20, 160, 32), :casting)
-  mold.paint(box(10, 10, 170, 42), :chill)
-  mold.paint(box(60, 17, 63, 20), :feeder)
-  expect checked_chokes(mold, 1) == 1
+  expect checked_chokes(chilled_plate(), 1) == 1
 }

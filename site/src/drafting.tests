@@ -1,6 +1,7 @@
 import ./tests/helpers/sketch { at }
 
-fn draw(edit drafting: Drafting, tool: Tool, from: Vec2, to: Vec2) {
+// A whole stroke, at size 4.
+fn sweep(edit drafting: Drafting, tool: Tool, from: Vec2, to: Vec2) {
   drafting.press(from, Brush { tool, radius: 4 }, copy drafting.draft.mold)
   drafting.drag(to, copy drafting.draft.mold)
   drafting.release()
@@ -9,8 +10,8 @@ fn draw(edit drafting: Drafting, tool: Tool, from: Vec2, to: Vec2) {
 // A bar of casting, with a bar of feeder that carries on from its right end.
 fn two_bars() -> Drafting {
   var drafting = Drafting(:blank)
-  draw(edit drafting, :casting, vec2(20, 20), vec2(60, 20))
-  draw(edit drafting, :feeder, vec2(60, 20), vec2(100, 20))
+  sweep(edit drafting, :casting, vec2(20, 20), vec2(60, 20))
+  sweep(edit drafting, :feeder, vec2(60, 20), vec2(100, 20))
   drafting
 }
 
@@ -30,8 +31,8 @@ test "moving the pointer paints nothing once it's released" {
 
 test "a chill has corners, and insulation doesn't" {
   var drafting = Drafting(:blank)
-  draw(edit drafting, :chill, vec2(20, 20), vec2(20, 20))
-  draw(edit drafting, :insulation, vec2(40, 20), vec2(40, 20))
+  sweep(edit drafting, :chill, vec2(20, 20), vec2(20, 20))
+  sweep(edit drafting, :insulation, vec2(40, 20), vec2(40, 20))
   expect drafting.draft.mold.materials[at(23, 23)] == :chill
   expect drafting.draft.mold.materials[at(43, 20)] == :insulation
   expect drafting.draft.mold.materials[at(43, 23)] == :sand
@@ -39,15 +40,15 @@ test "a chill has corners, and insulation doesn't" {
 
 test "the eraser takes the casting only if it starts on it" {
   var from_feeder = two_bars(), from_casting = two_bars()
-  draw(edit from_feeder, :eraser, vec2(100, 20), vec2(20, 20))
-  draw(edit from_casting, :eraser, vec2(20, 20), vec2(100, 20))
+  sweep(edit from_feeder, :eraser, vec2(100, 20), vec2(20, 20))
+  sweep(edit from_casting, :eraser, vec2(20, 20), vec2(100, 20))
   expect along_bars(from_feeder) == (:casting, :sand)
   expect along_bars(from_casting) == (:sand, :sand)
 }
 
 test "undo takes back a whole stroke or a load, and skips a stroke that changed nothing" {
   var drafting = two_bars()
-  draw(edit drafting, :chill, vec2(30, 20), vec2(40, 20))
+  sweep(edit drafting, :chill, vec2(30, 20), vec2(40, 20))
   drafting.load(Draft { pattern: :bell, mold: Pattern.bell.mold() })
   drafting.undo()
   expect drafting.draft.pattern == :blank
@@ -66,8 +67,8 @@ type Turns = List<(Bool, Doing)> where it.size <= 24
 
 fn do(edit tab: Drafting, doing: Doing) {
   match doing {
-    :dab(x) => draw(edit tab, :casting, vec2(F32(x * 20), 9), vec2(F32(x * 20), 9))
-    :erase(x) => draw(edit tab, :eraser, vec2(F32(x * 20), 9), vec2(F32(x * 20), 9))
+    :dab(x) => sweep(edit tab, :casting, vec2(F32(x * 20), 9), vec2(F32(x * 20), 9))
+    :erase(x) => sweep(edit tab, :eraser, vec2(F32(x * 20), 9), vec2(F32(x * 20), 9))
     :clear => tab.clear()
     :undo => tab.undo()
     :your_own => tab.choose(:blank)

@@ -1,24 +1,17 @@
-import ./cell { room }
 import ./foundry { Foundry }
 import ./grid
-import ./kept { Kept }
 import ./mold { Mold }
 import ./page/words
-import ./patterns { Pattern }
 import ./shapes { box }
-import ./tests/helpers/working { dab, draw, pour, run_to, slider, wind, wind_to }
-
-fn solid(pattern: Pattern) -> Foundry {
-  var shop = foundry.open(pattern)
-  pour(edit shop)
-  run_to(edit shop, 100)
-  shop
+import ./tests/helpers/drawings { necked_ball }
+import ./tests/helpers/working {
+  choke_rows, dab, draw, drawn, holding, pour, run_to, solid, whole_mm, wind, wind_to,
 }
 
 // The size in whole square millimeters, the share that was solid, and the cause.
 fn told(shop: Foundry) -> List<(Int, Int, Text)> {
   shop.report().entries
-    .map(it => ((it.specks + room / 2) / room, it.percent_solid, "{words.cause_name(it.cause)}"))
+    .map(it => (whole_mm(it.specks), it.percent_solid, "{words.cause_name(it.cause)}"))
 }
 
 fn choke_of(entry: Entry) -> (Int, Int) {
@@ -80,8 +73,8 @@ test "hollows that are cut off together are listed larger first, and only the tw
     mold.paint(box(20, 10 + 5 * F32(k), 20 + length, 11 + 5 * F32(k)), :casting)
   }
 
-  var shop = foundry.open(:blank)
-  for order in [foundry.Order.recall(Kept.of(mold)), :choose(:blank), :pour(1)] { shop.obey(order) }
+  var shop = holding(mold)
+  shop.obey(:pour(1))
   expect shop.report().entries == []
   pour(edit shop)
   listed = shop.report().entries
@@ -90,7 +83,7 @@ test "hollows that are cut off together are listed larger first, and only the tw
 }
 
 test "a small hollow that's cut off sooner is listed before a large one" {
-  var shop = working.necked_ball()
+  var shop = drawn(necked_ball)
   dab(edit shop, :casting, 4, (30, 90))
   pour(edit shop)
   run_to(edit shop, 40)
@@ -99,19 +92,15 @@ test "a small hollow that's cut off sooner is listed before a large one" {
   expect told(shop) == [(3, 0, "Never touched a feeder"), (57, 31, "Its path closed")]
 }
 
-fn pinned(shop: Foundry) -> List<(Int, Int)> {
-  shop.report().pins.map(it => (it.number, grid.row(it.at)))
-}
-
 test "a choke has its entry's number, and is marked while she's wound back" {
-  var shop = working.necked_ball()
+  var shop = drawn(necked_ball)
   dab(edit shop, :casting, 4, (30, 90))
   pour(edit shop)
   run_to(edit shop, 40)
   wind(edit shop, 0)
-  expect pinned(shop) == [(2, 69)]
+  expect choke_rows(shop) == [(2, 69)]
   dab(edit shop, :chill, 4, (20, 20))
-  expect pinned(shop) == []
+  expect choke_rows(shop) == []
 }
 
 test "the anvil's choke stays marked while she mends it, until its waist is rubbed out" {
@@ -120,17 +109,17 @@ test "the anvil's choke stays marked while she mends it, until its waist is rubb
   wind_to(edit shop, 30)
   dab(edit shop, :feeder, 6, (30, 25))
   draw(edit shop, :insulation, 12, (96, 86), (114, 86))
-  expect shop.report().stage == :empty and pinned(shop) == [(1, 87)]
+  expect shop.report().stage == :empty and choke_rows(shop) == [(1, 87)]
   dab(edit shop, :eraser, 3, (105, 87))
   shop.obey(:undo)
-  expect pinned(shop) == []
+  expect choke_rows(shop) == []
 }
 
 test "the ingot's choke outlasts the feeder that it was in, but not the pattern" {
   set_time_limit(120s)
   var shop = solid(:ingot)
   draw(edit shop, :eraser, 20, (96, 20), (96, 45))
-  expect shop.report().feeder_area == 0 and pinned(shop) == [(1, 51)]
+  expect shop.report().feeder_area == 0 and choke_rows(shop) == [(1, 51)]
   shop.obey(:choose(:anvil))
-  expect pinned(shop) == []
+  expect choke_rows(shop) == []
 }

@@ -3,29 +3,25 @@ import shading { vec2 }
 import ./drafting { Brush, Draft, Drafting }
 import ./foundry { Foundry }
 import ./mold { Material, Mold }
-import ./page/words
 import ./shapes { box }
-import ./tests/helpers/working { dab, draw, pour, run_to }
+import ./tests/helpers/drawings { fed_ball, missed_strip }
+import ./tests/helpers/working { dab, draw, draw_all, drawn, passes_at, pour_until_solid }
 
 fn areas(shop: Foundry) -> (Int, Int) { (shop.report().casting_area, shop.report().feeder_area) }
 
 test "a large eraser that starts beside a missed strip takes it, and one on a feeder spares it" {
   set_time_limit(120s)
-  var shop = foundry.open(:blank)
-  dab(edit shop, :casting, 15, (60, 90))
-  draw(edit shop, :feeder, 20, (60, 40), (60, 64))
+  var shop = drawn(fed_ball)
   (ball, feeder) = areas(shop)
-  draw(edit shop, :casting, 6, (140, 50), (140, 110))
-  draw(edit shop, :eraser, 6, (141, 48), (141, 112))
+  draw_all(edit shop, missed_strip)
   draw(edit shop, :eraser, 20, (140, 48), (140, 112))
   expect areas(shop) == (ball + 64, feeder)
   draw(edit shop, :eraser, 20, (136, 48), (136, 112))
   expect areas(shop) == (ball, feeder)
 
-  pour(edit shop)
-  run_to(edit shop, 100)
+  pour_until_solid(edit shop)
   expect shop.report().ledger.poured == 1_341_120
-  expect words.verdict(shop.report()).detail.starts_with("The casting is 25% of the mold.")
+  expect passes_at(shop, 25)
 
   dab(edit shop, :eraser, 6, (60, 74))
   expect areas(shop).0 == ball and areas(shop).1 < feeder

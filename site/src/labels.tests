@@ -1,5 +1,6 @@
 import ./causes { Choke }
 import ./tests/helpers/sketch { at }
+import ./tests/helpers/drawings { Places }
 
 fn mark_at(x: Int, y: Int) -> Mark {
   Mark { top: shapes.center_of(at(x, y)), specks: 3840, is_frozen: true }
@@ -36,10 +37,6 @@ test "the lines of three labels side by side pass under none of the others" {
     }
   }
 }
-
-type Across = Int where 3 <= it < 189
-type Down = Int where 3 <= it < 141
-type Places = List<(Across, Down)> where it.size <= 12
 
 test "no label hides a hollow, wherever twelve of them are" (places: Places) {
   marks = places.map(((x, y)) => mark_at(x, y))

@@ -1,5 +1,6 @@
 import ./shapes { box }
 import ./tests/helpers/sketch { at }
+import ./tests/helpers/drawings { Block, painted }
 
 fn rigged_anvil() -> Text {
   write(Draft { pattern: :anvil, mold: Pattern.anvil.cured() })
@@ -11,17 +12,12 @@ test "each pattern and cure comes back from a link that leaves 400 characters fo
   expect read(write(draft)) == draft and write(draft).size < 1600
 }
 
-data Block { material: Material, left: u8, top: u8, right: u8, bottom: u8 }
 type Blocks = List<Block> where it.size <= 12
 
 test "one that was made under Your own comes back cell for cell, but not as her drawing" (
   blocks: Blocks,
 ) {
-  var mold = Mold()
-  for it in blocks {
-    mold.paint(box(F32(it.left), F32(it.top), F32(it.right), F32(it.bottom)), it.material)
-  }
-
+  mold = painted(blocks)
   text = write(Draft { pattern: :blank, mold })
   expect read(text) == Draft { pattern: :sent, mold }
   expect write(Draft { pattern: :sent, mold }) == text

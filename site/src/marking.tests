@@ -1,5 +1,4 @@
 // A mark is shown only on the casting whose pour left it.
-import ./cell
 import ./drafting { Draft, Tool }
 import ./foundry { Foundry }
 import ./grid
@@ -9,7 +8,8 @@ import ./mold { Material, Mold }
 import ./patterns { Pattern }
 import ./samples
 import ./shapes { box }
-import ./tests/helpers/working { dab, drawn_cavities, fed_bar, necked_ball, pour, run_to }
+import ./tests/helpers/drawings { fed_bar, necked_ball }
+import ./tests/helpers/working { dab, drawn, drawn_cavities, link_to, pour_until_solid, whole_mm }
 
 fn is_unmarked(shop: Foundry) -> Bool {
   drawn_cavities(shop).all(it => it == 0)
@@ -17,35 +17,29 @@ fn is_unmarked(shop: Foundry) -> Bool {
     and shop.report().pins == []
 }
 
-fn open_link_to(edit shop: Foundry, sender: Foundry) {
-  shop.obey(:open_link(sender.link() else panic("there's no link")))
-}
-
 test "going back from one pupil's link to another's leaves none of the second's marks" {
   set_time_limit(120s)
   var shop = foundry.open(:dumbbell)
-  for sender in [fed_bar(), necked_ball()] { open_link_to(edit shop, sender) }
-  pour(edit shop)
-  run_to(edit shop, 100)
-  expect shop.report().marks.map(it => (it.specks + cell.room / 2) / cell.room) == [57]
+  for sender in [drawn(fed_bar), drawn(necked_ball)] { shop.obey(:open_link(link_to(sender))) }
+  pour_until_solid(edit shop)
+  expect shop.report().marks.map(it => whole_mm(it.specks)) == [57]
 
   shop.obey(:undo)
-  expect shop.link() == fed_bar().link() and shop.report().stage == :empty
+  expect shop.link() == drawn(fed_bar).link() and shop.report().stage == :empty
   expect is_unmarked(shop)
 }
 
 test "the marks outlast a stroke and its Undo, but not another tab's drawing" {
   set_time_limit(120s)
-  var shop = necked_ball()
-  pour(edit shop)
-  run_to(edit shop, 100)
+  var shop = drawn(necked_ball)
+  pour_until_solid(edit shop)
   dab(edit shop, :chill, 6, (96, 116))
   marks = (drawn_cavities(shop), shop.report().pins)
   expect shop.report().stage == :empty and marks.0.has(1) and marks.1.size == 1
   shop.obey(:undo)
   expect (drawn_cavities(shop), shop.report().pins) == marks
 
-  var other = fed_bar()
+  var other = drawn(fed_bar)
   shop.obey(:recall(other.take_unsaved() else panic("it has drawn the bar")))
   shop.obey(:choose(:blank))
   expect shop.link() == other.link()
@@ -119,9 +113,6 @@ test "marks never pass to a different casting, except by a stroke or the Undo of
     }
 
     before = after
-    if 0 < shop.report().casting_area < 100 {
-      pour(edit shop)
-      run_to(edit shop, 100)
-    }
+    if 0 < shop.report().casting_area < 100 { pour_until_solid(edit shop) }
   }
 }

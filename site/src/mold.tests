@@ -1,4 +1,5 @@
 import ./shapes { box }
+import ./tests/helpers/drawings { Block, painted }
 
 fn area(mold: Mold, material: Material) -> Int { mold.materials.count(it => it == material) }
 
@@ -31,17 +32,7 @@ test "the rim stays sand" {
   expect area(mold, :casting) == 186 * 138
 }
 
-data Block { material: Material, left: u8, top: u8, right: u8, bottom: u8 }
 type Blocks = List<Block> where it.size <= 6
-
-fn painted(blocks: Blocks) -> Mold {
-  var mold = Mold()
-  for it in blocks {
-    mold.paint(box(F32(it.left), F32(it.top), F32(it.right), F32(it.bottom)), it.material)
-  }
-
-  mold
-}
 
 test "a patch turns one mold into the other" (before: Blocks, after: Blocks) {
   var mold = painted(before)

@@ -4,7 +4,7 @@ import ./melt { Melt }
 import ./report { Ledger }
 
 // The page's seeds run from 0 to 999,999. slow/pours.stet tries many more of them.
-fn solid(drawn: Mold, seed: Int) -> Casting {
+fn frozen_casting(drawn: Mold, seed: Int) -> Casting {
   var poured = Casting.pour(drawn, seed)
   while not poured.is_solid() and poured.ticks < 8000 { poured.tick() }
   expect poured.is_solid()
@@ -22,21 +22,22 @@ test "each pattern leaves hollows as it comes, of about the same size whatever i
     (:bell, 2, 18.5),
     (:flywheel, 5, 70.3),
   )
-  poured = solid(pattern.mold(), each(1, 3008, 999_999))
+  poured = frozen_casting(pattern.mold(), each(1, 3008, 999_999))
   expect poured.hollows().size == count and (cavity_mm(poured) - size).abs() < 1.0
 }
 
 test "each pattern's cure is sound whatever its grains, and would be with its pinholes put together" {
   set_time_limit(720s)
   pattern = each(Pattern.dumbbell, :ingot, :anvil, :bell, :flywheel)
-  poured = solid(pattern.cured(), each(1, 3008, 999_999))
+  poured = frozen_casting(pattern.cured(), each(1, 3008, 999_999))
   expect poured.hollows().is_empty() and cavity_mm(poured) < 0.5
 }
 
 // With these grains, two of the rim's hot spots are still joined when they lose the feeder.
 test "a pocket that splits after it's been cut off is still counted once" {
   set_time_limit(120s)
-  sizes = solid(Pattern.flywheel.mold(), 5).hollows().map(it => (it.specks + room / 2) / room)
+  sizes =
+    frozen_casting(Pattern.flywheel.mold(), 5).hollows().map(it => (it.specks + room / 2) / room)
   expect sizes == [54, 8, 4, 4]
 }
 

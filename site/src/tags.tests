@@ -1,10 +1,7 @@
 import ./causes { Choke }
 import ./report { Mark }
 import ./tests/helpers/sketch { at }
-
-type Across = Int where 3 <= it < 189
-type Down = Int where 3 <= it < 141
-type Places = List<(Across, Down)> where it.size <= 12
+import ./tests/helpers/drawings { Across, Down, Places }
 
 // Each hollow is right under its choke.
 fn expect_clear(places: [(Across, Down)]) {

@@ -11,7 +11,7 @@ fn ball() -> Mold {
   mold
 }
 
-fn catch_up(edit timeline: Timeline) {
+fn finish_winding(edit timeline: Timeline) {
   while timeline.is_catching_up() { timeline.step() }
 }
 
@@ -60,7 +60,7 @@ test "however she winds, runs and rigs it, each moment is that of a pour that wa
   for move in [Move.run(65)] + moves {
     match move {
       :run(steps) => {
-        catch_up(edit timeline)
+        finish_winding(edit timeline)
         for _ in 0..steps {
           if timeline.casting().is_solid() { break }
           timeline.step()
@@ -72,7 +72,7 @@ test "however she winds, runs and rigs it, each moment is that of a pour that wa
         moment = Int(to) % script.size
         timeline.wind(moment)
       }
-      :catch_up => catch_up(edit timeline)
+      :catch_up => finish_winding(edit timeline)
       :refit(rigging, left) => {
         mold = rigged(timeline.mold(), rigging, left)
         timeline.refit(mold)

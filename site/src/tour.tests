@@ -1,6 +1,5 @@
-import shading { vec2 }
-import ./drafting { Brush }
 import ./foundry { Foundry }
+import ./tests/helpers/working { dab }
 
 test "the tour shows each pattern and then its cure, and goes round again" {
   var tour = Tour()
@@ -20,14 +19,9 @@ fn tour_for(edit shop: Foundry, edit tour: Tour, count: Int) {
   }
 }
 
-fn dab(edit shop: Foundry, x: F32) {
-  shop.obey(:press(vec2(x, 10), Brush { tool: :casting, radius: 2 }))
-  shop.obey(:release)
-}
-
 test "Undo brings back her drawing after the tour has run for half an hour" {
   var shop = foundry.open(:blank), tour = Tour()
-  dab(edit shop, 10)
+  dab(edit shop, :casting, 2, (10, 10))
   drawing = shop.report()
   tour_for(edit shop, edit tour, 60)
   while shop.report().can_undo and shop.report() != drawing { shop.obey(:undo) }
@@ -43,7 +37,7 @@ test "however long the tour runs between her strokes, it takes one step of Undo 
   set_time_limit(360s)
   var shop = foundry.open(:blank), tour = Tour(), drawings = List<List<F32>>()
   for k, stay in stays {
-    dab(edit shop, 150 + 10 * F32(k))
+    dab(edit shop, :casting, 2, (150 + 10 * k, 10))
     drawings.push(shop.snapshot().cells)
     tour_for(edit shop, edit tour, stay)
   }

@@ -1,20 +1,11 @@
 // Winding a pour back, and trying again from there.
 import ./foundry { Foundry }
 import ./mold { Material }
-import ./page/words
-import ./patterns { Pattern }
 import ./tests/helpers/sketch { at }
+import ./tests/helpers/drawings { anvil_rigging, necked_ball }
 import ./tests/helpers/working {
-  catch_up, dab, draw, drawn_cavities, necked_ball, pour, run_to, shows, slider, wind, wind_to,
-}
-
-fn headline(shop: Foundry) -> Text { words.verdict(shop.report()).headline }
-
-fn solid(pattern: Pattern) -> Foundry {
-  var shop = foundry.open(pattern)
-  pour(edit shop)
-  run_to(edit shop, 100)
-  shop
+  catch_up, chilled_midway, dab, draw, draw_all, drawn, drawn_cavities, headline, passes_at, pour,
+  pour_until_solid, run_to, shows, slider, solid, wind, wind_to,
 }
 
 test "the dumbbell is as it was at any moment, and ends the same when it's replayed from the start" {
@@ -43,19 +34,13 @@ test "the dumbbell is as it was at any moment, and ends the same when it's repla
 
 test "a replay goes on past the latest moment, and ends as it would have" {
   set_time_limit(120s)
-  var wound = necked_ball(), straight = necked_ball()
+  var wound = drawn(necked_ball), straight = drawn(necked_ball)
   pour(edit wound)
   run_to(edit wound, 40)
   wind_to(edit wound, 10)
   run_to(edit wound, 100)
-  pour(edit straight)
-  run_to(edit straight, 100)
+  pour_until_solid(edit straight)
   expect wound.snapshot() == straight.snapshot() and slider(wound) == slider(straight)
-}
-
-fn cure_anvil(edit shop: Foundry) {
-  draw(edit shop, :insulation, 12, (96, 86), (114, 86))
-  draw(edit shop, :chill, 8, (65, 131), (145, 131))
 }
 
 test "the anvil is saved by rigging it at 30%, and its earlier moments stay as they were" {
@@ -66,7 +51,7 @@ test "the anvil is saved by rigging it at 30%, and its earlier moments stay as t
   (early, picture) = (slider(shop).moment, shop.snapshot())
 
   wind_to(edit shop, 30)
-  cure_anvil(edit shop)
+  draw_all(edit shop, anvil_rigging)
   expect slider(shop).moment == slider(shop).latest and slider(shop).percent_solid == 30
   expect shows(shop, :insulation, (90, 86)) and shows(shop, :chill, (100, 136))
   run_to(edit shop, 100)
@@ -81,7 +66,7 @@ test "at 70% it's too late for the anvil, and a new feeder empties the mold but 
   var shop = solid(:anvil)
   sizes = shop.report().marks.map(it => it.specks)
   wind_to(edit shop, 70)
-  cure_anvil(edit shop)
+  draw_all(edit shop, anvil_rigging)
   run_to(edit shop, 100)
   expect headline(shop) == "Scrap: 1 pocket starved"
   expect shop.report().marks.map(it => it.specks) == sizes
@@ -89,18 +74,6 @@ test "at 70% it's too late for the anvil, and a new feeder empties the mold but 
   dab(edit shop, :feeder, 6, (30, 25))
   expect shop.report().stage == :empty and shop.slider() is none
   expect (drawn_cavities(shop).sum() - 33).abs() < 1
-}
-
-// The chill is added at half solid.
-fn chilled_midway() -> (Foundry, Size) {
-  var shop = necked_ball()
-  pour(edit shop)
-  run_to(edit shop, 50)
-  dab(edit shop, :chill, 6, (96, 116))
-  moment = slider(shop).moment
-  run_to(edit shop, 100)
-  _ = shop.take_unsaved()
-  (shop, moment)
 }
 
 test "a chill that she added along the way comes back at the same moment, and stays kept" {
@@ -135,7 +108,7 @@ test "a stroke drops later rigging unless it changes nothing, and Undo brings ba
   var (shop, _) = chilled_midway()
   latest = slider(shop).latest
   wind_to(edit shop, 20)
-  for place in [(F32(20), F32(20)), (96, 118)] { dab(edit shop, :eraser, 6, place) }
+  for place in [(20, 20), (96, 118)] { dab(edit shop, :eraser, 6, place) }
   expect slider(shop).latest == latest and shop.take_unsaved() is none
 
   dab(edit shop, :insulation, 6, (70, 90))
@@ -175,8 +148,7 @@ test "an Undo that changes nothing at the solid end leaves the casting there" {
   set_time_limit(120s)
   var shop = foundry.open(:ingot)
   for order in [foundry.Order.cure, :exhibit(:ingot, false)] { shop.obey(order) }
-  pour(edit shop)
-  run_to(edit shop, 100)
+  pour_until_solid(edit shop)
   shop.obey(:undo)
   expect shop.report().stage == :solid and not shop.report().can_undo
 }
@@ -246,10 +218,9 @@ test "a stroke that's undone at once leaves a good pour as it was, and so does a
   var shop = foundry.open(:blank)
   dab(edit shop, :casting, 15, (96, 90))
   draw(edit shop, :feeder, 10, (96, 40), (96, 68))
-  pour(edit shop)
-  run_to(edit shop, 100)
+  pour_until_solid(edit shop)
   (end, cells) = (shop.report(), shop.snapshot().cells)
-  expect words.verdict(end).detail.starts_with("The casting is 45% of the mold.")
+  expect passes_at(shop, 45)
 
   wind_to(edit shop, 60)
   draw(edit shop, each(:insulation, :chill), 20, (96, 40), (96, 68))

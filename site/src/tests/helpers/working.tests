@@ -1,34 +1,108 @@
-// Helps tests to work a foundry as the page does, and to read back what it would draw.
-import shading { vec2 }
+// Helps tests to work a foundry as the page does, and to read back what it would draw. Places are
+// (across, down) in mm.
+import shading { Vec2, vec2 }
+import /site/src/cell { room }
 import /site/src/drafting { Brush, Tool }
 import /site/src/foundry { Foundry }
 import /site/src/grid
-import /site/src/mold { Material }
+import /site/src/kept { Kept }
+import /site/src/mold { Material, Mold }
+import /site/src/page/words
+import /site/src/patterns { Pattern }
 import /site/src/report { Slider }
 import /site/src/samples
 import /site/src/shapes
+import ./drawings { Line }
 
-pub fn draw(edit shop: Foundry, tool: Tool, size: F32, from: (F32, F32), to: (F32, F32)) {
-  shop.obey(:press(vec2(from.0, from.1), Brush { tool, radius: size }))
-  shop.obey(:drag(vec2(to.0, to.1)))
+// ## Drawing
+
+fn point(at: (Int, Int)) -> Vec2 { vec2(F32(at.0), F32(at.1)) }
+
+pub fn draw(edit shop: Foundry, tool: Tool, size: Int, from: (Int, Int), to: (Int, Int)) {
+  shop.obey(:press(point(from), Brush { tool, radius: F32(size) }))
+  shop.obey(:drag(point(to)))
   shop.obey(:release)
 }
 
-pub fn dab(edit shop: Foundry, tool: Tool, size: F32, at: (F32, F32)) {
-  draw(edit shop, tool, size, at, at)
+pub fn dab(edit shop: Foundry, tool: Tool, size: Int, at: (Int, Int)) {
+  shop.obey(:press(point(at), Brush { tool, radius: F32(size) }))
+  shop.obey(:release)
 }
 
-pub fn slider(shop: Foundry) -> Slider { shop.slider() else panic("the mold isn't full") }
+pub fn draw_all(edit shop: Foundry, lines: [Line]) {
+  for it in lines { draw(edit shop, it.tool, it.size, it.from, it.to) }
+}
+
+// A new foundry, in which these have been drawn under Your own.
+pub fn drawn(lines: [Line]) -> Foundry {
+  var shop = foundry.open(:blank)
+  draw_all(edit shop, lines)
+  shop
+}
+
+// A new foundry, with this as the kept drawing and on the bench.
+pub fn holding(drawing: Mold) -> Foundry {
+  var shop = foundry.open(:blank)
+  shop.obey(:recall(Kept.of(drawing)))
+  shop.obey(:choose(:blank))
+  shop
+}
+
+pub fn link_to(shop: Foundry) -> Text { shop.link() else panic("there's no link") }
+
+// ## Pouring
 
 // Pours, and waits until the mold is full.
-pub fn pour(edit shop: Foundry) {
-  shop.obey(:pour(1))
+pub fn pour(edit shop: Foundry, seed: u32 = 1) {
+  shop.obey(:pour(seed))
   while shop.slider() is none { shop.step() }
+}
+
+pub fn poured(take shop: Foundry) -> Foundry {
+  pour(edit shop)
+  shop
+}
+
+// A ball of 316 cells that has no feeder, just after the mold has filled.
+pub fn poured_unfed_ball() -> Foundry {
+  var shop = foundry.open(:blank)
+  dab(edit shop, :casting, 10, (50, 50))
+  poured(shop)
+}
+
+pub fn run_for(edit shop: Foundry, steps: Int) {
+  for _ in 0..steps { shop.step() }
 }
 
 pub fn run_to(edit shop: Foundry, percent: Int) {
   while slider(shop).percent_solid < percent { shop.step() }
 }
+
+pub fn pour_until_solid(edit shop: Foundry) {
+  pour(edit shop)
+  run_to(edit shop, 100)
+}
+
+pub fn solid(pattern: Pattern) -> Foundry {
+  var shop = foundry.open(pattern)
+  pour_until_solid(edit shop)
+  shop
+}
+
+// The necked ball is solid, and had a chill added at half solid. This gives that moment too.
+pub fn chilled_midway() -> (Foundry, Size) {
+  var shop = poured(drawn(drawings.necked_ball))
+  run_to(edit shop, 50)
+  dab(edit shop, :chill, 6, (96, 116))
+  moment = slider(shop).moment
+  run_to(edit shop, 100)
+  _ = shop.take_unsaved()
+  (shop, moment)
+}
+
+// ## Winding
+
+pub fn slider(shop: Foundry) -> Slider { shop.slider() else panic("the mold isn't full") }
 
 pub fn catch_up(edit shop: Foundry) {
   while shop.is_catching_up() { shop.step() }
@@ -51,9 +125,22 @@ pub fn wind_to(edit shop: Foundry, percent: Int) {
   wind(edit shop, low)
 }
 
-pub fn shows(shop: Foundry, material: Material, at: (F32, F32)) -> Bool {
-  samples.read_at(shop.snapshot().cells, vec2(at.0, at.1)).is_of(material)
+// ## Reading back
+
+pub fn headline(shop: Foundry) -> Text { words.verdict(shop.report()).headline }
+
+pub fn passes_at(shop: Foundry, percent: Int) -> Bool {
+  said = words.verdict(shop.report())
+  said.tone == :good and said.detail.starts_with("The casting is {percent}% of the mold.")
 }
+
+pub fn whole_mm(specks: Int) -> Int { (specks + room / 2) / room }
+
+pub fn shows(shop: Foundry, material: Material, at: (Int, Int)) -> Bool {
+  samples.read_at(shop.snapshot().cells, point(at)).is_of(material)
+}
+
+pub fn look_alike(a: Foundry, b: Foundry) -> Bool { a.snapshot().cells == b.snapshot().cells }
 
 // The cavity that's drawn in each cell, as a share of its room.
 pub fn drawn_cavities(shop: Foundry) -> List<F32> {
@@ -61,19 +148,7 @@ pub fn drawn_cavities(shop: Foundry) -> List<F32> {
   List.filled_by(grid.cell_count, at => samples.read_at(numbers, shapes.center_of(at)).cavity)
 }
 
-// A ball whose neck gives out under a full feeder, at 29% solid.
-pub fn necked_ball() -> Foundry {
-  var shop = foundry.open(:blank)
-  dab(edit shop, :casting, 20, (96, 90))
-  draw(edit shop, :feeder, 3, (96, 50), (96, 72))
-  draw(edit shop, :feeder, 20, (96, 30), (96, 35))
-  shop
-}
-
-// A plain bar under a feeder, which covers the middle of that ball.
-pub fn fed_bar() -> Foundry {
-  var shop = foundry.open(:blank)
-  draw(edit shop, :casting, 20, (60, 85), (130, 85))
-  draw(edit shop, :feeder, 20, (60, 30), (60, 60))
-  shop
+// The number of each choke that's shown, and its row.
+pub fn choke_rows(shop: Foundry) -> List<(Int, Int)> {
+  shop.report().pins.map(it => (it.number, grid.row(it.at)))
 }
