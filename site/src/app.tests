@@ -1,15 +1,18 @@
 import test_tabs { BrowserTab, TestColor, css, open_tab, wait }
-import ./tests/helpers/looking {
-  color, colors_across, is_cavity, is_dye, is_spark, is_starved, is_empty_casting, is_empty_feeder,
-  is_hot_solid, is_mote, is_molten, is_sand, is_steel, is_wool, let_pass, open_foundry, point_at,
-  stroke,
+import ./tests/helpers/browsing {
+  canvas, casting_cavity, drops_solid, figures, is_on, is_touring, let_pass, open_on_phone,
+  open_page, point_at, pour_fast, scale, stroke, stroke_at,
+}
+import ./tests/helpers/colors {
+  color, colors_across, is_cavity, is_dye, is_empty_casting, is_empty_feeder, is_hot_solid,
+  is_molten, is_mote, is_sand, is_spark, is_spot, is_starved, is_steel, is_wool,
 }
 
 with test_tabs
 
 test "the page opens by pouring a dumbbell, which freezes from the walls in" {
   set_time_limit(720s)
-  tab = open_foundry()
+  tab = open_page()
   expect tab.is_visible("Pouring") and is_molten(color(tab, 142, 115))
   expect is_empty_casting(color(tab, 142, 76)) and is_molten(color(tab, 49.5, 6))
   expect [8.0, 9.0, 10.0].any(y => colors_across(tab, 36, 44, y).any(is_spark))
@@ -38,11 +41,9 @@ fn shores(colors: [TestColor]) -> Int {
     .count(it => it)
 }
 
-fn figures(tab: BrowserTab) -> List<Text> { tab.texts(css(".ledger dd")) }
-
 test "the far ball is cut off, and is etched with just the hollow that was foretold" {
   set_time_limit(720s)
-  tab = open_foundry()
+  tab = open_page()
   tab.click("Fast forward")
   let_pass(tab, 0s)
   expect tab.is_visible("Fed so far") and tab.texts(css(".mark")) == []
@@ -62,7 +63,7 @@ test "the far ball is cut off, and is etched with just the hollow that was foret
   expect tab.is_visible("Scrap: 1 pocket starved")
     and tab.texts(css(".mark")) == ["{foretold} in all"]
   expect figures(tab)[..4] == ["3,546,240", "3,546,240", "0", "461.8 mm²"]
-  expect figures(tab)[5] == foretold and figures(tab)[4].starts_with("34")
+  expect casting_cavity(tab) == foretold and figures(tab)[4].starts_with("34")
   expect is_cavity(color(tab, 142, 80)) and is_cavity(color(tab, 50, 22))
   expect not is_cavity(color(tab, 50, 80))
   expect colors_across(tab, 130, 154, 80).any(is_dye)
@@ -77,9 +78,9 @@ test "the far ball is cut off, and is etched with just the hollow that was foret
   // The grains are both blue and gold, and they shimmer when the lamp is moved.
   grains = colors_across(tab, 30, 70, 110)
   expect grains.count(it => it.b > it.r + 30) > 4 and grains.count(it => it.r > it.b + 30) > 4
-  expect not grains.any(looking.is_spot)
+  expect not grains.any(is_spot)
   tab.click("Pause")
-  point_at(tab, 100, 60)
+  point_at(tab, (100, 60))
   let_pass(tab, 0s)
   lit = colors_across(tab, 30, 70, 110)
   expect List.filled_by(40, k => (lit[k].g - grains[k].g).abs()).count(it => it > 25) > 8
@@ -91,7 +92,7 @@ test "the far ball is cut off, and is etched with just the hollow that was foret
     and color(tab, 50, 123).b > color(tab, 50, 123).r
 
   // The hollow stays marked while the rigging is changed, until another pattern is chosen.
-  stroke(tab, "Chill", (142.0, 128.0), (150.0, 128.0))
+  stroke(tab, "Chill", (142, 128), (150, 128))
   let_pass(tab, 0s)
   expect tab.is_visible("The mold is empty") and colors_across(tab, 138, 146, 80).any(is_dye)
   tab.click("Bell")
@@ -102,35 +103,35 @@ test "the far ball is cut off, and is etched with just the hollow that was foret
 
 test "a cure for the ingot freezes sound" {
   set_time_limit(720s)
-  tab = open_foundry()
+  tab = open_page()
   tab.click("Ingot")
   tab.click("Show a cure")
   tab.click("Fast forward")
   let_pass(tab, 6s)
   expect tab.has_text(css(".verdict-good h2"), "Sound") and tab.texts(css(".mark")) == []
-  expect figures(tab)[5] == "0.0 mm²" and not is_cavity(color(tab, 96, 58))
+  expect casting_cavity(tab) == "0.0 mm²" and not is_cavity(color(tab, 96, 58))
 }
 
 test "left alone, the page goes on to the cure, and a stroke ends that tour" {
   set_time_limit(720s)
-  tab = open_foundry()
+  tab = open_page()
   tab.click("Fast forward")
   let_pass(tab, 12s)
-  expect tab.is_checked("Tour the patterns") and tab.is_visible("Scrap: 1 pocket starved")
+  expect is_touring(tab) and tab.is_visible("Scrap: 1 pocket starved")
 
   let_pass(tab, 4s)
   expect is_molten(color(tab, 142, 45)) and tab.is_visible("Fed so far")
 
   // A chill can be added without spoiling the pour.
-  stroke(tab, "Chill", (96.0, 108.0), (100.0, 108.0))
+  stroke(tab, "Chill", (96, 108), (100, 108))
   let_pass(tab, 0s)
   expect is_steel(color(tab, 96, 110)) and is_molten(color(tab, 142, 45))
-  expect not tab.is_checked("Tour the patterns")
+  expect not is_touring(tab)
 }
 
 test "Pause stops the freezing" {
   set_time_limit(720s)
-  tab = open_foundry()
+  tab = open_page()
   let_pass(tab, 1500ms)
   tab.click("Pause")
   before = figures(tab)
@@ -144,12 +145,12 @@ test "Pause stops the freezing" {
 // How much has frozen at a given moment depends on the grains.
 test "each pour of the same mold has different grains" {
   set_time_limit(720s)
-  tab = open_foundry()
+  tab = open_page()
   var solids = Set<Text>()
   for _ in 0..3 {
     tab.click("Pour again")
     wait(3s)
-    solids.add(figures(tab)[1])
+    solids.add(drops_solid(tab))
   }
 
   expect solids.size == 3 and not solids.has("0")
@@ -157,16 +158,16 @@ test "each pour of the same mold has different grains" {
 
 test "each tool leaves its own material where it's dragged, and Undo takes that back" {
   set_time_limit(720s)
-  tab = open_foundry()
+  tab = open_page()
   tab.click("Your own")
   let_pass(tab, 0s)
   expect tab.is_disabled("Pour") and is_sand(color(tab, 142, 96))
 
   for k, tool in ["Casting", "Feeder", "Insulate", "Chill"] {
-    stroke(tab, tool, (30.0, 30.0 + 25.0 * F64(k)), (120.0, 30.0 + 25.0 * F64(k)))
+    stroke(tab, tool, (30, 30 + 25 * k), (120, 30 + 25 * k))
   }
 
-  stroke(tab, "Erase", (100.0, 80.0), (100.0, 30.0))
+  stroke(tab, "Erase", (100, 80), (100, 30))
   let_pass(tab, 0s)
   expect is_empty_casting(color(tab, 60, 31)) and is_empty_feeder(color(tab, 60, 56))
   expect is_wool(color(tab, 60, 80)) and is_steel(color(tab, 60, 105))
@@ -180,28 +181,28 @@ test "each tool leaves its own material where it's dragged, and Undo takes that 
 
 test "two fingers on the mold don't draw a line between them" {
   set_time_limit(720s)
-  tab = open_foundry()
-  tab.finger_down(looking.canvas, 300.0, 60.0, finger: 1)
-  tab.finger_down(looking.canvas, 500.0, 60.0, finger: 2)
-  tab.finger_move(looking.canvas, 300.0, 70.0, finger: 1)
-  tab.finger_move(looking.canvas, 500.0, 120.0, finger: 2)
+  tab = open_page()
+  tab.finger_down(canvas, 300.0, 60.0, finger: 1)
+  tab.finger_down(canvas, 500.0, 60.0, finger: 2)
+  tab.finger_move(canvas, 300.0, 70.0, finger: 1)
+  tab.finger_move(canvas, 500.0, 120.0, finger: 2)
   let_pass(tab, 0s)
   expect is_steel(color(tab, 166, 38)) and is_sand(color(tab, 133, 22))
 }
 
 test "the brush is outlined at its size, around the pointer" {
   set_time_limit(720s)
-  tab = open_foundry()
+  tab = open_page()
   tab.type("Brush size", "15")
-  point_at(tab, 142, 30)
+  point_at(tab, (142, 30))
   let_pass(tab, 0s)
   expect color(tab, 157, 30).b > 100 and is_sand(color(tab, 148, 30))
 }
 
 test "the picture comes back with the mold as it was, after the GPU has been lost" {
   set_time_limit(720s)
-  tab = open_foundry()
-  stroke(tab, "Chill", (120.0, 30.0), (160.0, 30.0))
+  tab = open_page()
+  stroke(tab, "Chill", (120, 30), (160, 30))
   let_pass(tab, 0s)
   tab.lose_gpu(missing_for: 1s)
   let_pass(tab, 3s)
@@ -211,7 +212,7 @@ test "the picture comes back with the mold as it was, after the GPU has been los
 // Both orders wait for the GPU to come back, so the page hasn't yet seen that the mold is bare.
 test "Pour does nothing just after the mold has been cleared" {
   set_time_limit(720s)
-  tab = open_foundry()
+  tab = open_page()
   tab.lose_gpu(missing_for: 1s)
   wait(300ms)
   tab.click("Your own")
@@ -227,9 +228,7 @@ test "a browser with no GPU is told so" {
 test "keys pick up the tools and work the switches" {
   tab = open_tab("/")
   for key in ["2", "f", "o"] { tab.press(key) }
-  for label in ["Feeder", "Fast forward", "Show the order of freezing"] {
-    expect tab.attribute(label, "aria-pressed") == "true"
-  }
+  for label in ["Feeder", "Fast forward", "Show the order of freezing"] { expect is_on(tab, label) }
 
   expect tab.is_visible("Add spare liquid. It has to touch the casting, and freeze after it.")
   tab.press("?")
@@ -241,7 +240,7 @@ test "the Tab key reaches the mold, and says how to draw there" {
   hint = "Arrows move the brush, faster with Shift. Hold Space to draw."
   expect not tab.is_visible(hint)
   tab.press("tab")
-  expect tab.is_focused(looking.canvas) and tab.is_visible(hint)
+  expect tab.is_focused(canvas) and tab.is_visible(hint)
 }
 
 fn press_times(tab: BrowserTab, key: Str, times: Int) {
@@ -258,9 +257,9 @@ fn stroke_by_keys(tab: BrowserTab, tool: Str, arrow: Str, times: Int) {
 // The brush starts at (96, 72), and an arrow moves it by 2 mm, or by 10 with Shift.
 test "keys alone can draw with every tool, take a stroke back and pour" {
   set_time_limit(720s)
-  tab = open_foundry()
+  tab = open_page()
   tab.press_in("Your own", "enter")
-  tab.focus(looking.canvas)
+  tab.focus(canvas)
   press_times(tab, "shift+up", 5)
   for tool in ["1", "2", "3", "4"] {
     stroke_by_keys(tab, tool, "right", 15)
@@ -285,14 +284,14 @@ test "keys alone can draw with every tool, take a stroke back and pour" {
 
 test "the keys keep the brush on the mold, and lift it when the focus leaves" {
   set_time_limit(720s)
-  tab = open_foundry()
-  tab.focus(looking.canvas)
+  tab = open_page()
+  tab.focus(canvas)
   press_times(tab, "shift+up", 12)
   press_times(tab, "shift+down", 2)
   tab.key_down("space")
   tab.focus("Brush size")
   tab.key_up("space")
-  tab.focus(looking.canvas)
+  tab.focus(canvas)
   press_times(tab, "shift+right", 4)
   let_pass(tab, 0s)
   expect is_steel(color(tab, 96, 20)) and is_sand(color(tab, 116, 20))
@@ -307,14 +306,11 @@ test "the page fits a phone" {
 }
 
 // Draws a small casting with no feeder at each of these places, and pours them on a phone.
-fn poured_on_phone(places: [(F64, F64)]) -> BrowserTab {
-  tab = open_foundry()
-  tab.resize(360, 740)
+fn poured_on_phone(places: [(Int, Int)]) -> BrowserTab {
+  tab = open_on_phone()
   tab.click("Your own")
-  for place in places { stroke(tab, "Casting", place, place) }
-  let_pass(tab, 0s)
-  tab.click("Pour")
-  tab.click("Fast forward")
+  for place in places { stroke_at(tab, "Casting", place) }
+  pour_fast(tab)
   let_pass(tab, 2s)
   expect tab.has_text(css(".verdict h2"), "Scrap") and tab.count(css(".mark")) == places.size
   tab
@@ -322,7 +318,7 @@ fn poured_on_phone(places: [(F64, F64)]) -> BrowserTab {
 
 test "a label in the mold's top right corner is on a phone's screen" {
   set_time_limit(720s)
-  tab = poured_on_phone([(188.0, 4.0)])
+  tab = poured_on_phone([(188, 4)])
   expect tab.bounding_box(css(".mark")).y >= 0.0 and not tab.overflows_horizontally(css("html"))
 }
 
@@ -330,27 +326,27 @@ test "wherever a hollow is, its label is inside the picture and right by it" {
   set_time_limit(720s)
 
   // Those that are poured together are far enough apart that no label has to make way.
-  columns: List<F64> = each([4.0, 96.0, 188.0], [22.0, 150.0], [42.0, 170.0])
-  rows: List<F64> = each([4.0, 140.0], [26.0])
+  columns: List<Int> = each([4, 96, 188], [22, 150], [42, 170])
+  rows: List<Int> = each([4, 140], [26])
   places = rows.flat_map(y => columns.map(x => (x, y)))
   tab = poured_on_phone(places)
-  picture = tab.bounding_box(looking.canvas)
-  scale = picture.width / 192.0
+  picture = tab.bounding_box(canvas)
+  size = scale(tab)
   for k, (x, y) in places {
     label = tab.bounding_boxes(css(".mark"))[k]
     (left, top) = (label.x - picture.x, label.y - picture.y)
     expect 0.0 <= left <= picture.width - label.width
       and 0.0 <= top <= picture.height - label.height
-    expect left - 6.0 * scale < x * scale < left + label.width + 6.0 * scale
-    expect (top + label.height / 2.0 - y * scale).abs() < 40.0
+    expect left - 6.0 * size < F64(x) * size < left + label.width + 6.0 * size
+    expect (top + label.height / 2.0 - F64(y) * size).abs() < 40.0
   }
 }
 
 test "the flywheel's five labels don't cover each other on a phone" {
   set_time_limit(720s)
-  tab = open_foundry()
-  tab.resize(360, 740)
-  for label in ["Flywheel", "Pour", "Fast forward"] { tab.click(label) }
+  tab = open_on_phone()
+  tab.click("Flywheel")
+  pour_fast(tab)
   let_pass(tab, 6s)
   expect tab.is_visible("Scrap: 5 pockets starved")
   labels = tab.bounding_boxes(css(".mark"))

@@ -2,16 +2,16 @@
 import test_tabs { BrowserTab, css, open_tab, wait }
 import ./drafting { Draft }
 import ./link
-import ./tests/helpers/looking {
-  color, is_empty_casting, is_sand, is_steel, is_wool, let_pass, moment, open_foundry, share,
-  stroke,
-}
 import ./page/links { Copier }
 import ./patterns { Pattern }
+import ./tests/helpers/browsing {
+  drops_poured, is_touring, kept_drawing, latest_moment, let_pass, moment, open_on_phone, open_page,
+  percent_solid, pour_to_end, says_yield, stroke_all, stroke_at, wound_before_chill,
+}
+import ./tests/helpers/colors { color, is_empty_casting, is_sand, is_steel, is_wool }
+import ./tests/helpers/drawings { anvil_rigging, necked_ball }
 
 with test_tabs
-
-const tour = "Tour the patterns"
 
 // Presses Copy link, and gives what was copied from its path on.
 fn copy_link(tab: BrowserTab) -> Text {
@@ -24,53 +24,36 @@ fn copy_link(tab: BrowserTab) -> Text {
 
 fn holds(address: Str) -> Draft? { link.read(try address.strip_prefix("/#")) }
 
-fn draw(tab: BrowserTab, tool: Str, size: Int, from: (F64, F64), to: (F64, F64)) {
-  tab.type("Brush size", "{size}")
-  stroke(tab, tool, from, to)
-}
-
-fn pour_to_end(tab: BrowserTab) {
-  tab.click("Pour")
-  tab.click("Fast forward")
-  wait(9s)
-  expect share(tab) == 100
-}
-
-fn drops_poured(tab: BrowserTab) -> Text { tab.texts(css(".ledger dd"))[0] }
-
 test "a rigged anvil opens with its strokes and its lesson, waits unpoured, and passes" {
   set_time_limit(720s)
-  sender = open_foundry()
+  sender = open_page()
   sender.click("Anvil")
-  draw(sender, "Insulate", 12, (96.0, 86.0), (114.0, 86.0))
-  draw(sender, "Chill", 8, (65.0, 131.0), (145.0, 131.0))
+  stroke_all(sender, anvil_rigging)
   address = copy_link(sender)
   sender.close()
 
-  tab = open_foundry(address: address, browser: "teacher")
+  tab = open_page(address: address, browser: "teacher")
   expect is_wool(color(tab, 88, 86)) and is_steel(color(tab, 105, 135))
   expect tab.has_text(css(".verdict"), "The foot is fed through the waist.")
-  expect tab.is_visible("Show a cure") and not tab.is_checked(tour)
+  expect tab.is_visible("Show a cure") and not is_touring(tab)
   wait(30s)
   expect tab.is_visible("The mold is empty")
-  pour_to_end(tab)
+  pour_to_end(tab, within: 9)
   expect drops_poured(tab) == "3,185,280"
-  expect tab.has_text(css(".verdict-good"), "The casting is 80% of the mold.")
+  expect says_yield(tab, 80)
 }
 
 test "her own drawing opens with no lesson or cure, and its path closes" {
   set_time_limit(720s)
-  sender = open_foundry()
+  sender = open_page()
   sender.click("Your own")
-  draw(sender, "Casting", 20, (96.0, 90.0), (96.0, 90.0))
-  draw(sender, "Feeder", 3, (96.0, 50.0), (96.0, 72.0))
-  draw(sender, "Feeder", 20, (96.0, 30.0), (96.0, 35.0))
+  stroke_all(sender, necked_ball)
   address = copy_link(sender)
   sender.close()
 
-  tab = open_foundry(address: address, browser: "teacher")
+  tab = open_page(address: address, browser: "teacher")
   expect tab.count(css(".verdict .muted")) == 0 and not tab.is_visible("Show a cure")
-  pour_to_end(tab)
+  pour_to_end(tab, within: 9)
   expect drops_poured(tab) == "1,352,640"
   expect tab.texts(css(".causes strong")) == ["Its path closed"]
   size = tab.texts(css(".mark"))[0].strip_suffix(" mm² in all")?.to_float() else panic("no size")
@@ -80,7 +63,7 @@ test "her own drawing opens with no lesson or cure, and its path closes" {
 test "each pattern and cure has a short link, and a link from the opened mold is the same" {
   set_time_limit(720s)
   pattern = each(Pattern.dumbbell, :ingot, :anvil, :bell, :flywheel)
-  sender = open_foundry()
+  sender = open_page()
   for (label, mold) in [(pattern.title, pattern.mold()), ("Show a cure", pattern.cured())] {
     sender.click(label)
     address = copy_link(sender)
@@ -94,47 +77,47 @@ test "each pattern and cure has a short link, and a link from the opened mold is
 
 test "while she's wound back it copies her latest mold, and the pour stays where it is" {
   set_time_limit(720s)
-  sender = looking.wound_before_chill()
-  (shown, end) = (moment(sender), sender.attribute("Timeline", "max"))
+  sender = wound_before_chill()
+  (shown, end) = (moment(sender), latest_moment(sender))
   address = copy_link(sender)
   let_pass(sender, 1s)
-  expect moment(sender) == shown and share(sender) == 20 and is_sand(color(sender, 96, 119))
-  expect sender.attribute("Timeline", "max") == end
+  expect moment(sender) == shown and percent_solid(sender) == 20 and is_sand(color(sender, 96, 119))
+  expect latest_moment(sender) == end
   sender.press_in("Timeline", "end")
   wait(1s)
-  expect share(sender) == 100
+  expect percent_solid(sender) == 100
   sender.close()
 
-  expect is_steel(color(open_foundry(address: address, browser: "teacher"), 96, 119))
+  expect is_steel(color(open_page(address: address, browser: "teacher"), 96, 119))
 }
 
 test "it ends the tour, and the pour goes on to its end" {
   set_time_limit(720s)
-  tab = open_foundry()
+  tab = open_page()
   tab.click("Fast forward")
   wait(1s)
-  expect tab.is_checked(tour) and 0 < share(tab) < 100
+  expect is_touring(tab) and 0 < percent_solid(tab) < 100
   expect holds(copy_link(tab)) == Draft { pattern: :dumbbell, mold: Pattern.dumbbell.mold() }
-  expect not tab.is_checked(tour)
+  expect not is_touring(tab)
   wait(18s)
   expect tab.is_visible("Scrap: 1 pocket starved")
 }
 
 test "it's disabled until there's a casting, and one that the edge has clipped opens the same" {
   set_time_limit(720s)
-  sender = open_foundry()
+  sender = open_page()
   sender.click("Your own")
   expect sender.is_disabled("Copy link")
-  draw(sender, "Feeder", 6, (96.0, 72.0), (96.0, 72.0))
+  stroke_at(sender, "Feeder", (96, 72), size: 6)
   expect sender.is_disabled("Copy link")
-  draw(sender, "Casting", 20, (2.0, 2.0), (2.0, 2.0))
+  stroke_at(sender, "Casting", (2, 2), size: 20)
   address = copy_link(sender)
-  expect holds(address)?.mold == looking.saved(sender)
+  expect holds(address)?.mold == kept_drawing(sender)
   sender.click("Clear")
   expect sender.is_disabled("Copy link")
   sender.close()
 
-  tab = open_foundry(address: address, browser: "teacher")
+  tab = open_page(address: address, browser: "teacher")
   expect is_empty_casting(color(tab, 9, 9)) and copy_link(tab) == address
 }
 
@@ -147,8 +130,7 @@ RefusingCopier is Copier {
 test "if the browser refuses, a phone shows the whole link to copy by hand"
     with Copier = RefusingCopier {} {
   set_time_limit(720s)
-  tab = open_foundry()
-  tab.resize(360, 740)
+  tab = open_on_phone()
   tab.click("Flywheel")
   tab.click("Copy link")
   field = css("dialog textarea")

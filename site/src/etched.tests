@@ -1,50 +1,34 @@
 // Every pocket that starved can be seen in the etched casting.
 import test_tabs { BrowserTab, TestColor, css }
-import ./tests/helpers/looking {
-  color, is_cavity, is_spot, let_pass, open_foundry, pour_drawing, stroke,
-}
 import ./mold { Mold }
 import ./shapes { box }
+import ./tests/helpers/browsing {
+  let_pass, open_on_phone, pour_drawing, pour_fast, stroke_all, stroke_at,
+}
+import ./tests/helpers/colors { color, is_cavity, is_spot }
+import ./tests/helpers/drawings { fan, fan_bars, strips }
 
 with test_tabs
 
-fn open_on_phone() -> BrowserTab {
-  tab = open_foundry()
-  tab.resize(360, 740)
-  tab
-}
-
-const hub = (96.0, 60.0)
-
-const tips = [
-  (20.0, 75.0), (30.0, 105.0), (60.0, 130.0), (96.0, 138.0), (132.0, 130.0), (162.0, 105.0),
-  (172.0, 75.0),
-]
-
 // Looks every two millimeters or so along the middle of each bar.
 fn spotted_bars(tab: BrowserTab) -> Int {
-  tips.count(
-    ((x, y)) => List
-      .filled_by(40, k => F64(k + 1) / 40.0)
-      .any(along => is_spot(color(tab, hub.0 + (x - hub.0) * along, hub.1 + (y - hub.1) * along)))
-  )
+  fan_bars.count(bar => List.filled_by(40, k => F64(k + 1) / 40.0).any(along => {
+    x = F64(bar.from.0) + F64(bar.to.0 - bar.from.0) * along
+    y = F64(bar.from.1) + F64(bar.to.1 - bar.from.1) * along
+    is_spot(color(tab, x, y))
+  }))
 }
 
 test "the fan's bars show where they starved, on a phone, and still do while she mends it" {
   set_time_limit(720s)
   tab = open_on_phone()
   tab.click("Your own")
-  tab.type("Brush size", "2")
-  for tip in tips { stroke(tab, "Casting", hub, tip) }
-  tab.type("Brush size", "20")
-  stroke(tab, "Feeder", (96.0, 25.0), (96.0, 55.0))
-  let_pass(tab, 0s)
-  tab.click("Pour")
-  tab.click("Fast forward")
+  stroke_all(tab, fan)
+  pour_fast(tab)
   let_pass(tab, 8s)
   expect tab.has_text(css(".verdict h2"), "Scrap") and spotted_bars(tab) == 7
 
-  stroke(tab, "Chill", (20.0, 20.0), (20.0, 20.0))
+  stroke_at(tab, "Chill", (20, 20))
   let_pass(tab, 0s)
   expect tab.is_visible("The mold is empty") and spotted_bars(tab) == 7
 }
@@ -57,16 +41,16 @@ fn colors_along(tab: BrowserTab, left: Int, right: Int, row: Int) -> List<TestCo
 // With no feeder, each strip is one pocket, and it's a hollow if it's eight cells long.
 test "a pocket of any size is marked on a phone, and only a hollow has a dark middle" {
   set_time_limit(720s)
-  strips = [(3, 3, 1), (20, 20, 2), (20, 40, 7), (20, 60, 8), (20, 80, 40), (188, 140, 1)]
+  pockets = [(3, 3, 1), (20, 20, 2), (20, 40, 7), (20, 60, 8), (20, 80, 40), (188, 140, 1)]
   var drawing = Mold()
-  for (x, y, length) in strips {
+  for (x, y, length) in pockets {
     drawing.paint(box(F32(x), F32(y), F32(x + length), F32(y + 1)), :casting)
   }
 
   tab = open_on_phone()
   pour_drawing(tab, drawing)
   let_pass(tab, 2s)
-  for (x, y, length) in strips {
+  for (x, y, length) in pockets {
     colors = colors_along(tab, x - 2, x + length + 2, y)
     expect colors.count(is_spot) >= 3
     first = colors.find_where(is_spot) else panic("there are three")
@@ -77,13 +61,8 @@ test "a pocket of any size is marked on a phone, and only a hollow has a dark mi
 
 test "pinholes that total a square millimeter are marked, unlabeled and scrap" {
   set_time_limit(720s)
-  var drawing = Mold()
-  for k, length in [F32(7), 7, 2] {
-    drawing.paint(box(20, 20 + 10 * F32(k), 20 + length, 21 + 10 * F32(k)), :casting)
-  }
-
   tab = open_on_phone()
-  pour_drawing(tab, drawing)
+  pour_drawing(tab, strips([7, 7, 2]))
   let_pass(tab, 2s)
   expect tab.texts(css(".verdict-bad h2")) == ["Scrap: too many pinholes"]
   expect tab.is_visible("They come to 1.0 mm² in all, and a casting has to stay under 1.0 mm².")

@@ -1,11 +1,13 @@
 // The page keeps her drawing in the browser.
 import test_tabs { BrowserTab, open_tab }
-import ./tests/helpers/looking {
-  color, is_empty_casting, is_empty_feeder, is_sand, is_steel, is_wool, let_pass, open_foundry,
-  saved, stroke,
-}
 import ./mold { Material, Mold }
 import ./tests/helpers/sketch { at }
+import ./tests/helpers/browsing {
+  canvas, is_on, is_touring, kept_drawing, let_pass, open_page, stroke_at,
+}
+import ./tests/helpers/colors {
+  color, is_empty_casting, is_empty_feeder, is_sand, is_steel, is_wool,
+}
 
 with test_tabs
 
@@ -22,8 +24,6 @@ fn reload(tab: BrowserTab) {
   let_pass(tab, 0s)
 }
 
-fn dab(tab: BrowserTab, tool: Str, x: F64, y: F64) { stroke(tab, tool, (x, y), (x, y)) }
-
 fn shows_her_drawing(tab: BrowserTab) -> Bool {
   tab.is_visible("The mold is empty")
     and is_empty_casting(color(tab, 60, 81))
@@ -35,43 +35,42 @@ fn shows_her_drawing(tab: BrowserTab) -> Bool {
 
 test "her drawing outlasts a reload, the tour and another pattern, until she clears it" {
   set_time_limit(720s)
-  tab = open_foundry()
+  tab = open_page()
   tab.click("Your own")
-  tab.type("Brush size", "16")
-  dab(tab, "Casting", 60, 80)
-  dab(tab, "Feeder", 60, 50)
-  dab(tab, "Insulate", 120, 30)
-  dab(tab, "Chill", 150, 30)
+  stroke_at(tab, "Casting", (60, 80), size: 16)
+  stroke_at(tab, "Feeder", (60, 50))
+  stroke_at(tab, "Insulate", (120, 30))
+  stroke_at(tab, "Chill", (150, 30))
   let_pass(tab, 0s)
   tab.click("Pour")
   let_pass(tab, 1500ms)
-  dab(tab, "Chill", 60, 104)
+  stroke_at(tab, "Chill", (60, 104))
   let_pass(tab, 0s)
   expect tab.is_visible("Fed so far")
-  drawing = saved(tab)
+  drawing = kept_drawing(tab)
   expect drawing is some(mold) and Material.all.all(it => mold.materials.has(it))
 
   reload(tab)
   tab.click("Fast forward")
   let_pass(tab, 36s)
-  expect tab.attribute("Ingot", "aria-pressed") == "true" and not tab.is_visible("Clear")
+  expect is_on(tab, "Ingot") and not tab.is_visible("Clear")
   for _ in 0..2 {
     click_and_look(tab, ["Your own"])
-    expect shows_her_drawing(tab) and saved(tab) == drawing
+    expect shows_her_drawing(tab) and kept_drawing(tab) == drawing
   }
 
   tab.click("Bell")
-  dab(tab, "Chill", 20, 20)
+  stroke_at(tab, "Chill", (20, 20))
   click_and_look(tab, ["Your own"])
-  expect shows_her_drawing(tab) and is_sand(color(tab, 20, 20)) and saved(tab) == drawing
+  expect shows_her_drawing(tab) and is_sand(color(tab, 20, 20)) and kept_drawing(tab) == drawing
 
   // Undo saves what was on the bench, so that too is the same, cell for cell.
   click_and_look(tab, ["Clear"])
-  expect is_sand(color(tab, 60, 81)) and saved(tab) == Mold()
+  expect is_sand(color(tab, 60, 81)) and kept_drawing(tab) == Mold()
   tab.click("Undo")
   reload(tab)
   click_and_look(tab, ["Your own"])
-  expect shows_her_drawing(tab) and saved(tab) == drawing
+  expect shows_her_drawing(tab) and kept_drawing(tab) == drawing
 
   tab.click("Clear")
   reload(tab)
@@ -81,15 +80,15 @@ test "her drawing outlasts a reload, the tour and another pattern, until she cle
 
 test "if what's kept can't be read, Your own is blank and says so, and a new stroke is kept" {
   set_time_limit(720s)
-  tab = open_foundry()
+  tab = open_page()
   tab.store(:local, "drawing", "nonsense")
   reload(tab)
-  expect tab.is_visible("Pouring") and tab.is_checked("Tour the patterns")
+  expect tab.is_visible("Pouring") and is_touring(tab)
   click_and_look(tab, ["Your own"])
   expect tab.is_visible(unreadable) and tab.is_visible("Draw a shape with the Casting brush.")
   expect tab.stored(:local, "drawing") == "nonsense"
 
-  dab(tab, "Casting", 60, 80)
+  stroke_at(tab, "Casting", (60, 80))
   expect not tab.is_visible(unreadable)
   reload(tab)
   click_and_look(tab, ["Your own"])
@@ -98,12 +97,12 @@ test "if what's kept can't be read, Your own is blank and says so, and a new str
 
 test "if the browser won't save, the page says so, and the drawing lasts until it will" {
   set_time_limit(720s)
-  tab = open_foundry()
+  tab = open_page()
   click_and_look(tab, ["Your own"])
-  dab(tab, "Casting", 30, 80)
+  stroke_at(tab, "Casting", (30, 80))
   expect not tab.is_visible(unsaved)
   tab.set_storage_full(true)
-  dab(tab, "Casting", 60, 80)
+  stroke_at(tab, "Casting", (60, 80))
   tab.hide()
   tab.show()
   click_and_look(tab, ["Bell", "Your own"])
@@ -111,13 +110,13 @@ test "if the browser won't save, the page says so, and the drawing lasts until i
   expect castings_saved(tab, [30, 60]) == [30]
 
   tab.set_storage_full(false)
-  dab(tab, "Casting", 90, 80)
+  stroke_at(tab, "Casting", (90, 80))
   expect not tab.is_visible(unsaved) and castings_saved(tab, [30, 60, 90]) == [30, 60, 90]
 }
 
 // Which of these places along a row are casting in what's saved.
 fn castings_saved(tab: BrowserTab, across: [Int], down: Int = 80) -> List<Int> {
-  drawing = saved(tab) else return []
+  drawing = kept_drawing(tab) else return []
   across.filter(x => drawing.materials[at(x, down)] == :casting)
 }
 
@@ -125,7 +124,7 @@ fn castings_saved(tab: BrowserTab, across: [Int], down: Int = 80) -> List<Int> {
 test "a stroke is saved the moment that it ends" {
   tab = open_tab("/")
   tab.click("Your own")
-  tab.focus(looking.canvas)
+  tab.focus(canvas)
   tab.key_down("space")
   tab.press("shift+right")
   expect tab.stored(:local, "drawing") is none
@@ -137,7 +136,7 @@ test "a stroke is saved the moment that it ends" {
 
 // Moves the brush to the right edge of the middle row, and back to `x` to dab it there.
 fn dab_by_keys(tab: BrowserTab, x: Int) {
-  tab.focus(looking.canvas)
+  tab.focus(canvas)
   for _ in 0..10 { tab.press("shift+right") }
   for _ in 0..(192 - x) / 2 { tab.press("left") }
   tab.press("space")
@@ -214,28 +213,26 @@ test "Undo brings back what another tab has kept, though this one slept through 
 
 test "an old tab's stroke, Clear or Undo doesn't wipe out a newer drawing for good" {
   set_time_limit(720s)
-  first = open_foundry()
+  first = open_page()
   first.click("Your own")
-  first.type("Brush size", "8")
-  dab(first, "Casting", 30, 30)
+  stroke_at(first, "Casting", (30, 30), size: 8)
   let_pass(first, 0s)
-  older = saved(first)
+  older = kept_drawing(first)
 
-  second = open_foundry()
+  second = open_page()
   second.click("Your own")
-  second.type("Brush size", "20")
-  dab(second, "Casting", 96, 90)
-  newer = saved(second)
+  stroke_at(second, "Casting", (96, 90), size: 20)
+  newer = kept_drawing(second)
   second.close()
 
   change = each("Chill", "Clear", "Undo")
   first.type("Brush size", "6")
-  if change == "Chill" { dab(first, "Chill", 160, 30) } else { first.click(change) }
+  if change == "Chill" { stroke_at(first, "Chill", (160, 30)) } else { first.click(change) }
   expect castings_saved(first, [30], down: 30) == if change == "Chill" { [30] } else { [] }
   expect castings_saved(first, [96]) == []
 
   click_and_look(first, ["Undo"])
-  expect saved(first) == newer and newer != older
+  expect kept_drawing(first) == newer and newer != older
   for is_reloaded in [false, true] {
     if is_reloaded {
       reload(first)

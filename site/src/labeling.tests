@@ -1,14 +1,16 @@
 // Labels can be read whole, however close together their pockets are.
 import test_tabs { BrowserTab, becomes_true, css, wait }
-import ./tests/helpers/looking { let_pass, open_foundry, pour_drawing, stroke }
 import ./mold { Mold }
 import ./shapes { box }
+import ./tests/helpers/browsing {
+  canvas, open_on_phone, open_page, pour_drawing, pour_fast, scale, stroke_at,
+}
 
 with test_tabs
 
 // The labels are inside the picture, each has room for its words, and none covers another.
 fn expect_readable(tab: BrowserTab, count: Int) {
-  picture = tab.bounding_box(looking.canvas)
+  picture = tab.bounding_box(canvas)
   boxes = tab.bounding_boxes(css(".mark"))
   expect boxes.size == count and not tab.overflows_horizontally(css(".mark"))
   for k, label in boxes {
@@ -20,13 +22,11 @@ fn expect_readable(tab: BrowserTab, count: Int) {
 
 test "the labels of three hollows side by side can be read, on a wide screen and on a phone" {
   set_time_limit(720s)
-  tab = open_foundry()
+  tab = open_page()
   tab.click("Your own")
   tab.type("Brush size", "4")
-  for x in [84.0, 96.0, 108.0] { stroke(tab, "Casting", (x, 70.0), (x, 70.0)) }
-  let_pass(tab, 0s)
-  tab.click("Pour")
-  tab.click("Fast forward")
+  for x in [84, 96, 108] { stroke_at(tab, "Casting", (x, 70)) }
+  pour_fast(tab)
   wait(2s)
   expect tab.is_visible("Scrap: 3 pockets starved")
   for width in [1280, 360] {
@@ -38,17 +38,17 @@ test "the labels of three hollows side by side can be read, on a wide screen and
 
 // The kth line runs from the middle of the kth label to within 4 mm of this place.
 fn expect_line(tab: BrowserTab, k: Int, x: F64, y: F64) {
-  picture = tab.bounding_box(looking.canvas)
+  picture = tab.bounding_box(canvas)
   label = tab.bounding_boxes(css(".mark"))[k]
-  scale = picture.width / 192.0
+  size = scale(tab)
   ends = ["x1", "y1", "x2", "y2"].map(
     name => tab.attribute(css(".leaders line:nth-of-type({k + 1})"), name)?.to_float()
       else panic("the line has no {name}")
   )
   expect tab.bounding_box(css(".leaders")) == picture
   expect (ends[0] - x).abs() < 4.0 and (ends[1] - y).abs() < 4.0
-  expect (picture.x + ends[2] * scale - label.x - label.width / 2.0).abs() < 1.0
-  expect (picture.y + ends[3] * scale - label.y - label.height / 2.0).abs() < 1.0
+  expect (picture.x + ends[2] * size - label.x - label.width / 2.0).abs() < 1.0
+  expect (picture.y + ends[3] * size - label.y - label.height / 2.0).abs() < 1.0
 }
 
 // Blocks with no feeder, in rows of `across` from this corner. The kth is `heights[k]` mm high.
@@ -64,8 +64,7 @@ fn crowd(left: Int, top: Int, across: Int, heights: [Int]) -> Mold {
 
 test "twelve labels fit on a phone wherever they're crowded, during the freeze and after" {
   set_time_limit(720s)
-  tab = open_foundry()
-  tab.resize(360, 740)
+  tab = open_on_phone()
   for (left, top, across) in [(3, 3, 4), (76, 56, 4), (151, 110, 4), (40, 131, 12), (3, 6, 1)] {
     pour_drawing(tab, crowd(left, top, across, [10; 12]))
     expect becomes_true(2s, () => tab.is_visible("12 pockets cut off"))
@@ -78,8 +77,7 @@ test "twelve labels fit on a phone wherever they're crowded, during the freeze a
 
 test "past twelve, the smallest hollows go without labels, and the verdict still counts them" {
   set_time_limit(720s)
-  tab = open_foundry()
-  tab.resize(360, 740)
+  tab = open_on_phone()
   pour_drawing(tab, crowd(70, 50, 5, [2, 4, 4, 4, 4, 4, 1, 4, 4, 4, 4, 4, 3, 4, 6]))
   wait(3s)
   expect tab.is_visible("Scrap: 15 pockets starved")

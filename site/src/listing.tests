@@ -1,8 +1,10 @@
 // The list of why each hollow starved, on the page.
 import test_tabs { BrowserTab, css, wait }
-import ./tests/helpers/looking {
-  color, is_molten, is_starved, let_pass, moment, open_foundry, share, stroke,
+import ./tests/helpers/browsing {
+  canvas, casting_cavity, is_on, is_touring, let_pass, moment, open_on_phone, open_page,
+  percent_solid, point_at, pour_fast, scale, stroke, stroke_at,
 }
+import ./tests/helpers/colors { color, is_molten, is_starved }
 
 with test_tabs
 
@@ -14,19 +16,19 @@ fn listed(tab: BrowserTab) -> List<Text> { tab.texts(css(".causes button > *")) 
 
 // Whether the middle of this element is within 3 mm of a place in the picture.
 fn is_at(tab: BrowserTab, target: Str, x: F64, y: F64) -> Bool {
-  (picture, it) = (tab.bounding_box(looking.canvas), tab.bounding_box(target))
-  scale = picture.width / 192.0
-  ((it.x + it.width / 2.0 - picture.x) / scale - x).abs() < 3.0
-    and ((it.y + it.height / 2.0 - picture.y) / scale - y).abs() < 3.0
+  (picture, it) = (tab.bounding_box(canvas), tab.bounding_box(target))
+  size = scale(tab)
+  ((it.x + it.width / 2.0 - picture.x) / size - x).abs() < 3.0
+    and ((it.y + it.height / 2.0 - picture.y) / size - y).abs() < 3.0
 }
 
 test "pressing the dumbbell's entry pauses it while the far ball is still fed" {
   set_time_limit(720s)
-  tab = open_foundry()
+  tab = open_page()
   expect not tab.is_visible("Why each hollow starved")
   tab.click("Fast forward")
   wait(8s)
-  size = tab.texts(css(".ledger dd"))[5]
+  size = casting_cavity(tab)
   expected: List<Text> = [
     "1",
     "Its path closed",
@@ -38,9 +40,9 @@ test "pressing the dumbbell's entry pauses it while the far ball is still fed" {
 
   tab.click(entry)
   let_pass(tab, 0s)
-  expect tab.attribute("Pause", "aria-pressed") == "true" and share(tab) == 26
+  expect is_on(tab, "Pause") and percent_solid(tab) == 26
   expect tab.is_visible("Fed so far") and tab.count(css(".mark")) == 0
-  expect is_molten(color(tab, 142, 96)) and not tab.is_checked("Tour the patterns")
+  expect is_molten(color(tab, 142, 96)) and not is_touring(tab)
   expect listed(tab) == expected and tab.attribute(entry, "aria-current") == "true"
   expect is_at(tab, ringed, 96, 96)
 
@@ -57,14 +59,11 @@ test "pressing the dumbbell's entry pauses it while the far ball is still fed" {
 
 test "a ball that never touched its feeder winds to the start, and one that's fed a little doesn't" {
   set_time_limit(720s)
-  tab = open_foundry()
+  tab = open_page()
   tab.click("Your own")
-  tab.type("Brush size", "20")
-  stroke(tab, "Casting", (96.0, 90.0), (96.0, 90.0))
-  tab.type("Brush size", "12")
-  stroke(tab, "Feeder", (96.0, 30.0), (96.0, 40.0))
-  wait(500ms)
-  for label in ["Pour", "Fast forward"] { tab.click(label) }
+  stroke_at(tab, "Casting", (96, 90), size: 20)
+  stroke(tab, "Feeder", (96, 30), (96, 40), size: 12)
+  pour_fast(tab)
   wait(1s)
   expect listed(tab)[1..3] == ["Never touched a feeder", "79.0 mm², cut off at 0% solid"]
   expect moment(tab) > 100 and tab.count(css(".choke")) == 0
@@ -73,11 +72,10 @@ test "a ball that never touched its feeder winds to the start, and one that's fe
   expect moment(tab) == 0
 
   tab.click("Undo")
-  tab.type("Brush size", "4")
-  stroke(tab, "Feeder", (96.0, 64.0), (96.0, 70.0))
+  stroke(tab, "Feeder", (96, 64), (96, 70), size: 4)
   wait(500ms)
   expect listed(tab) == [] and not tab.is_visible("Timeline")
-  for label in ["Pour", "Fast forward"] { tab.click(label) }
+  pour_fast(tab)
   wait(2s)
   expect listed(tab)[1] == "Its feeder ran short" and listed(tab)[2].starts_with("62.")
   tab.click(entry)
@@ -87,9 +85,9 @@ test "a ball that never touched its feeder winds to the start, and one that's fe
 
 test "on a phone, the flywheel's first entry shows the hub's choke, which stays while she mends it" {
   set_time_limit(720s)
-  tab = open_foundry()
-  tab.resize(360, 740)
-  for label in ["Flywheel", "Pour", "Fast forward"] { tab.click(label) }
+  tab = open_on_phone()
+  tab.click("Flywheel")
+  pour_fast(tab)
   wait(6s)
   tags = tab.bounding_boxes(css(".chokes .tag"))
   expect tab.texts(css(".chokes .tag")) == tab.texts(css(".causes .tag")) and tags.size >= 4
@@ -98,13 +96,13 @@ test "on a phone, the flywheel's first entry shows the hub's choke, which stays 
 
   tab.click(css(".causes li:first-child button"))
   let_pass(tab, 0s)
-  expect tab.bounding_box(looking.canvas).y == 0.0 and tab.bounding_box(css("aside h1")).y < 200.0
-  expect 46 <= share(tab) <= 47 and is_molten(color(tab, 96, 86))
+  expect tab.bounding_box(canvas).y == 0.0 and tab.bounding_box(css("aside h1")).y < 200.0
+  expect 46 <= percent_solid(tab) <= 47 and is_molten(color(tab, 96, 86))
   expect is_at(tab, ringed, 96, 59) and tab.name_of(ringed) == "Choke 1"
   expect not tab.overflows_horizontally(css("html"))
 
   tab.press("2")
-  looking.point_at(tab, 30, 25)
+  point_at(tab, (30, 25))
   tab.pointer_down()
   tab.pointer_up()
   wait(500ms)

@@ -2,29 +2,32 @@
 import test_tabs { BrowserTab, css, open_tab, wait }
 import ./drafting { Draft }
 import ./link
-import ./tests/helpers/looking {
-  color, colors_across, is_dye, is_empty_casting, is_sand, is_steel, is_wool, let_pass,
-  open_foundry, stroke,
-}
 import ./patterns { Pattern }
+import ./tests/helpers/working { mold_of }
+import ./tests/helpers/browsing {
+  canvas, is_on, is_touring, let_pass, moment, open_page, stroke, stroke_at,
+}
+import ./tests/helpers/colors {
+  color, colors_across, is_dye, is_empty_casting, is_sand, is_steel, is_wool,
+}
+import ./tests/helpers/drawings { necked_ball }
 
 with test_tabs
 
-const unreadable = "That link couldn't be read"
-const tour = "Tour the patterns"
+const link_notice = "That link couldn't be read"
 
 fn anvil_link() -> Text {
   "/#{link.write(Draft { pattern: :anvil, mold: Pattern.anvil.cured() })}"
 }
 
 fn ball_link() -> Text {
-  "/#{link.write(Draft { pattern: :blank, mold: looking.necked_ball() })}"
+  "/#{link.write(Draft { pattern: :blank, mold: mold_of(necked_ball) })}"
 }
 
 fn shows_unpoured_anvil(tab: BrowserTab) -> Bool {
   tab.is_visible("The mold is empty")
-    and not tab.is_checked(tour)
-    and tab.attribute("Anvil", "aria-pressed") == "true"
+    and not is_touring(tab)
+    and is_on(tab, "Anvil")
     and is_empty_casting(color(tab, 105, 110))
     and is_wool(color(tab, 90, 86))
     and is_steel(color(tab, 105, 135))
@@ -32,10 +35,10 @@ fn shows_unpoured_anvil(tab: BrowserTab) -> Bool {
 
 test "a link that's pasted into an open tab replaces the pour and its marks, each time" {
   set_time_limit(720s)
-  tab = open_foundry()
+  tab = open_page()
   tab.click("Fast forward")
   let_pass(tab, 7s)
-  expect tab.count(css(".mark")) == 1 and tab.count(css(".choke")) == 1 and tab.is_checked(tour)
+  expect tab.count(css(".mark")) == 1 and tab.count(css(".choke")) == 1 and is_touring(tab)
 
   for _ in 0..2 {
     tab.visit(anvil_link())
@@ -44,7 +47,7 @@ test "a link that's pasted into an open tab replaces the pour and its marks, eac
     expect tab.count(css(".mark, .choke, .causes, #timeline")) == 0
 
     // The page hasn't been loaded again.
-    expect tab.attribute("Fast forward", "aria-pressed") == "true"
+    expect is_on(tab, "Fast forward")
     tab.click("Pour")
     wait(1s)
     expect tab.address() == "/" and not tab.is_visible("The mold is empty")
@@ -53,24 +56,24 @@ test "a link that's pasted into an open tab replaces the pour and its marks, eac
 
 test "a reload opens the link again, until she has drawn on its mold" {
   set_time_limit(720s)
-  tab = open_foundry(address: anvil_link())
+  tab = open_page(address: anvil_link())
   tab.reload()
   let_pass(tab, 0s)
   expect shows_unpoured_anvil(tab) and tab.address() == anvil_link() and tab.is_disabled("Undo")
 
-  tab.press_in(looking.canvas, "space")
-  expect tab.address() == "/" and tab.is_focused(looking.canvas)
+  tab.press_in(canvas, "space")
+  expect tab.address() == "/" and tab.is_focused(canvas)
 }
 
 test "a link and the strokes on it leave her own drawing as it's kept" {
   set_time_limit(720s)
-  tab = open_foundry()
+  tab = open_page()
   tab.click("Your own")
-  stroke(tab, "Casting", (30.0, 30.0), (40.0, 30.0))
+  stroke(tab, "Casting", (30, 30), (40, 30))
   kept = tab.stored(:local, "drawing")
   tab.visit(ball_link())
   let_pass(tab, 0s)
-  stroke(tab, "Chill", (96.0, 116.0), (96.0, 116.0))
+  stroke_at(tab, "Chill", (96, 116))
   let_pass(tab, 0s)
   expect is_steel(color(tab, 96, 119)) and is_sand(color(tab, 35, 30))
   expect tab.has_text(css("aside"), "This mold came by a link.") and not tab.is_visible("Clear")
@@ -94,32 +97,32 @@ fn damaged_links() -> List<Text> {
 
 test "a damaged link is said to be unreadable, and the tour starts as usual" {
   set_time_limit(720s)
-  tab = open_foundry(address: damaged_links()[each(0..5)])
-  expect tab.is_visible(unreadable) and tab.is_checked(tour) and tab.is_visible("Pouring")
-  expect tab.attribute("Dumbbell", "aria-pressed") == "true"
+  tab = open_page(address: damaged_links()[each(0..5)])
+  expect tab.is_visible(link_notice) and is_touring(tab) and tab.is_visible("Pouring")
+  expect is_on(tab, "Dumbbell")
   tab.click("OK")
-  expect not tab.is_visible(unreadable)
+  expect not tab.is_visible(link_notice)
 }
 
 test "in an open tab it disturbs nothing, and a link that can be read takes the notice away" {
   set_time_limit(720s)
-  tab = open_foundry(address: ball_link())
+  tab = open_page(address: ball_link())
   tab.click("Pour")
   wait(3s)
   for damaged in damaged_links() {
-    before = looking.moment(tab)
+    before = moment(tab)
     tab.visit(damaged)
     wait(500ms)
-    expect tab.count(css(".toast")) == 1 and tab.is_visible(unreadable)
-    expect looking.moment(tab) > before and not tab.is_checked(tour)
+    expect tab.count(css(".toast")) == 1 and tab.is_visible(link_notice)
+    expect moment(tab) > before and not is_touring(tab)
   }
 
   tab.visit(anvil_link())
   let_pass(tab, 0s)
-  expect shows_unpoured_anvil(tab) and not tab.is_visible(unreadable)
+  expect shows_unpoured_anvil(tab) and not tab.is_visible(link_notice)
 }
 
 test "an address with no link gets no notice" {
   tab = open_tab(each("/", "/#", "/?from=notes"))
-  expect tab.is_checked(tour) and not tab.is_visible(unreadable)
+  expect is_touring(tab) and not tab.is_visible(link_notice)
 }

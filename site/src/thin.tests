@@ -1,45 +1,32 @@
 // The picture shows all of the metal that's judged, and shows it joined only where it is.
-import json
 import random
 import test_tabs { BrowserTab, TestColor, css, wait }
-import ./kept { Kept }
-import ./tests/helpers/looking {
-  color, colors_across, is_sand, let_pass, open_foundry, stroke, wind_to,
-}
 import ./mold { Material, Mold }
 import ./shapes { box }
 import ./tests/helpers/sketch { at }
+import ./tests/helpers/browsing {
+  casting_cavity, drops_poured, latest_moment, let_pass, load_drawing, open_on_phone, open_page,
+  pour_to_end, says_yield, slide_to, stroke, stroke_all, stroke_at,
+}
+import ./tests/helpers/colors { color, colors_across, is_sand }
+import ./tests/helpers/drawings { fed_ball, missed_strip }
 
 with test_tabs
 
-fn open_blank(width: Int) -> BrowserTab {
-  tab = open_foundry()
-  tab.resize(width, 740)
-  tab.click("Your own")
+fn open_wide() -> BrowserTab {
+  tab = open_page()
+  tab.resize(1000, 740)
   tab
 }
 
-fn draw(tab: BrowserTab, tool: Str, size: Int, from: (F64, F64), to: (F64, F64)) {
-  tab.type("Brush size", "{size}")
-  stroke(tab, tool, from, to)
-
-  // This takes the brush's outline out of the picture.
-  tab.hover("Undo")
-}
-
-fn pour_to_end(tab: BrowserTab) {
-  wait(250ms)
-  tab.press("p")
-  if tab.attribute("Fast forward", "aria-pressed") == "false" { tab.click("Fast forward") }
-  wait(250ms)
-  while not tab.is_visible("100% solid") { wait(1s) }
-  wait(1s)
-}
+// The brush's outline would otherwise be in the picture.
+fn put_brush_away(tab: BrowserTab) { tab.hover("Undo") }
 
 type View = empty | etch | map | pour
 
 // The pour is seen at 10% solid, and it's then wound to its end again.
 fn in_each_view(tab: BrowserTab, look: fn(View)) {
+  put_brush_away(tab)
   for it in View.all {
     match it {
       :empty => {}
@@ -47,7 +34,7 @@ fn in_each_view(tab: BrowserTab, look: fn(View)) {
       :map => tab.click("Show the order of freezing")
       :pour => {
         tab.click("Show the order of freezing")
-        wind_to(tab, 10)
+        slide_to(tab, 10)
       }
     }
 
@@ -55,18 +42,8 @@ fn in_each_view(tab: BrowserTab, look: fn(View)) {
     look(it)
   }
 
-  tab.type("Timeline", tab.attribute("Timeline", "max") else panic("the slider has an end"))
+  tab.type("Timeline", "{latest_moment(tab)}")
   wait(1s)
-}
-
-// The drops that were poured, and the cavity in the casting.
-fn figures(tab: BrowserTab) -> (Text, Text) {
-  all = tab.texts(css(".ledger dd"))
-  (all[0], all[5])
-}
-
-fn passes_at(tab: BrowserTab, percent: Int) -> Bool {
-  tab.has_text(css(".verdict-good"), "The casting is {percent}% of the mold.")
 }
 
 // In a pour, the liquid's light spills over the sand.
@@ -81,9 +58,10 @@ fn is_metal(it: TestColor) -> Bool { max(it.r, max(it.g, it.b)) > 85 }
 
 test "a feeder that stops a millimeter short has a wall under it, and one that doesn't has none" {
   set_time_limit(720s)
-  tab = open_blank(1000)
-  draw(tab, "Casting", 15, (60.0, 90.0), (130.0, 90.0))
-  draw(tab, "Feeder", 20, (76.0, 54.0), (116.0, 54.0))
+  tab = open_wide()
+  tab.click("Your own")
+  stroke(tab, "Casting", (60, 90), (130, 90), size: 15)
+  stroke(tab, "Feeder", (76, 54), (116, 54), size: 20)
   in_each_view(tab, seen => {
     expect colors_across(tab, 76, 117, 74.5).filter(it => not is_wall(it, seen)) == []
 
@@ -91,43 +69,44 @@ test "a feeder that stops a millimeter short has a wall under it, and one that d
     if seen == :pour { expect colors_across(tab, 84, 108, 73.6).all(is_liquid) }
   })
 
-  expect figures(tab) == ("2,726,400", "176.0 mm²") and tab.is_visible("Never touched a feeder")
+  expect (drops_poured(tab), casting_cavity(tab)) == ("2,726,400", "176.0 mm²")
+    and tab.is_visible("Never touched a feeder")
   expect tab.has_text(css(".verdict h2"), "Scrap")
 
-  draw(tab, "Feeder", 20, (76.0, 55.0), (116.0, 55.0))
+  stroke(tab, "Feeder", (76, 55), (116, 55), size: 20)
+  put_brush_away(tab)
   let_pass(tab, 0s)
   expect not colors_across(tab, 76, 117, 74.5).any(is_sand)
   pour_to_end(tab)
-  expect figures(tab).0 == "2,764,800" and passes_at(tab, 48)
+  expect drops_poured(tab) == "2,764,800" and says_yield(tab, 48)
 }
 
 test "on a phone, two round ends show as one body only once they meet" {
   set_time_limit(720s)
-  tab = open_blank(360)
-  draw(tab, "Casting", 20, (96.0, 100.0), (96.0, 100.0))
-  draw(tab, "Feeder", 20, (96.0, 30.0), (96.0, 59.0))
+  tab = open_on_phone()
+  tab.click("Your own")
+  stroke_at(tab, "Casting", (96, 100), size: 20)
+  stroke(tab, "Feeder", (96, 30), (96, 59), size: 20)
   in_each_view(tab, seen => {
     expect colors_across(tab, 92, 101, 79.5).filter(it => not is_wall(it, seen)) == []
   })
 
-  expect figures(tab).1 == "79.0 mm²" and tab.is_visible("Never touched a feeder")
+  expect casting_cavity(tab) == "79.0 mm²" and tab.is_visible("Never touched a feeder")
 
-  draw(tab, "Feeder", 20, (96.0, 59.0), (96.0, 70.0))
+  stroke(tab, "Feeder", (96, 59), (96, 70), size: 20)
   in_each_view(tab, seen => {
     expect not colors_across(tab, 92, 101, 79.5).all(it => is_wall(it, seen))
     if seen == :pour { expect is_liquid(color(tab, 96, 78.5)) }
   })
 
-  expect passes_at(tab, 32)
+  expect says_yield(tab, 32)
 }
 
 test "a strip that the eraser missed is there to be seen" {
   set_time_limit(720s)
-  tab = open_blank(each(1000, 360))
-  draw(tab, "Casting", 15, (60.0, 90.0), (60.0, 90.0))
-  draw(tab, "Feeder", 20, (60.0, 40.0), (60.0, 64.0))
-  draw(tab, "Casting", 6, (140.0, 50.0), (140.0, 110.0))
-  draw(tab, "Erase", 6, (141.0, 48.0), (141.0, 112.0))
+  tab = if each(true, false) { open_wide() } else { open_on_phone() }
+  tab.click("Your own")
+  stroke_all(tab, fed_ball + missed_strip)
   in_each_view(tab, seen => {
     strip = List.filled_by(40, k => color(tab, 134.5, F64(70 + k)))
     if seen == :empty {
@@ -139,7 +118,8 @@ test "a strip that the eraser missed is there to be seen" {
     expect is_sand(color(tab, 132.5, 80)) and is_sand(color(tab, 136.5, 80))
   })
 
-  expect figures(tab) == ("1,371,840", "4.0 mm²") and tab.has_text(css(".verdict h2"), "Scrap")
+  expect (drops_poured(tab), casting_cavity(tab)) == ("1,371,840", "4.0 mm²")
+    and tab.has_text(css(".verdict h2"), "Scrap")
 }
 
 // ## Any cells
@@ -148,14 +128,6 @@ fn lay(edit mold: Mold, material: Material, x: Int, y: Int, width: Int = 1, heig
   area = box(F32(x), F32(y), F32(x + width), F32(y + height))
   mold.erase(area, :casting)
   mold.paint(area, material)
-}
-
-fn open_drawing(drawing: Mold, pixel_ratio: F64) -> BrowserTab {
-  tab = open_foundry()
-  tab.resize(360, 740, pixel_ratio: pixel_ratio)
-  tab.store(:local, "drawing", json.encode(Kept.of(drawing)))
-  tab.click("Your own")
-  tab
 }
 
 // There are just under two of a phone's pixels across a cell, and these are the nearest to its
@@ -193,7 +165,8 @@ test "on a phone, any wall and any lone cell of metal show in each view, whereve
     }
   }
 
-  tab = open_drawing(drawing, 1.0)
+  tab = open_on_phone()
+  load_drawing(tab, drawing)
   in_each_view(tab, seen => {
     hidden = walls.filter(
       ((material, x, y)) => not colors_in(tab, x, y).any(it => is_wall_of(material, it, seen))
@@ -216,7 +189,8 @@ test "among random cells, the liquid is just where the metal is, and joins only 
     }
   }
 
-  tab = open_drawing(drawing, 4.0)
+  tab = open_on_phone(pixel_ratio: 4.0)
+  load_drawing(tab, drawing)
   wait(250ms)
   tab.click("Pour")
   wait(2s)

@@ -40,6 +40,11 @@ pub fn drawn(lines: [Line]) -> Foundry {
   shop
 }
 
+pub fn mold_of(lines: [Line]) -> Mold {
+  var shop = drawn(lines)
+  shop.take_unsaved()?.mold() else panic("nothing was drawn")
+}
+
 // A new foundry, with this as the kept drawing and on the bench.
 pub fn holding(drawing: Mold) -> Foundry {
   var shop = foundry.open(:blank)
