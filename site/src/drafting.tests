@@ -62,11 +62,11 @@ test "undo takes back a whole stroke or a load, and skips a stroke that changed 
 // ## Two tabs
 
 type Column = Int where 1 <= it <= 3
-type Doing = dab(Column) | erase(Column) | clear | undo | your_own | bell | tour
-type Turns = List<(Bool, Doing)> where it.size <= 24
+type Turn = dab(Column) | erase(Column) | clear | undo | your_own | bell | tour
+type Turns = List<(Bool, Turn)> where it.size <= 24
 
-fn do(edit tab: Drafting, doing: Doing) {
-  match doing {
+fn take_turn(edit tab: Drafting, turn: Turn) {
+  match turn {
     :dab(x) => sweep(edit tab, :casting, vec2(F32(x * 20), 9), vec2(F32(x * 20), 9))
     :erase(x) => sweep(edit tab, :eraser, vec2(F32(x * 20), 9), vec2(F32(x * 20), 9))
     :clear => tab.clear()
@@ -83,12 +83,12 @@ test "whatever two tabs do, one Undo brings back the kept drawing that a change 
 ) {
   set_time_limit(360s)
   var tabs = [Drafting(:blank), Drafting(:blank)], kept = Mold(), is_news = [false, false]
-  for (is_first, doing) in turns {
+  for (is_first, turn) in turns {
     (this, other) = if is_first { (0, 1) } else { (1, 0) }
-    do(edit tabs[this], doing)
+    take_turn(edit tabs[this], turn)
     saved = tabs[this].take_unsaved() else continue
     if saved != kept {
-      if doing != :undo or is_news[this] {
+      if turn != :undo or is_news[this] {
         var trial = copy tabs[this]
         trial.undo()
         expect trial.draft == Draft { pattern: :blank, mold: kept } and trial.take_unsaved() == kept
@@ -108,7 +108,7 @@ fn dabs(mold: Mold) -> List<Int> {
 }
 
 test "after the other tab's drawing, Undo goes back through this tab's own steps, once each" {
-  (doings, expected): (List<Doing>, List<List<Int>>) = each(
+  (own_turns, expected): (List<Turn>, List<List<Int>>) = each(
     ([:erase(1)], [[3], [1, 2], [1], []]),
     ([:clear], [[3], [1, 2], [1], []]),
     ([:undo], [[3], []]),
@@ -118,10 +118,10 @@ test "after the other tab's drawing, Undo goes back through this tab's own steps
     ([:your_own, :undo], [[3], [1], []]),
   )
   var tab = Drafting(:blank), other = Drafting(:blank), seen = List<List<Int>>()
-  for x in [1, 2] { do(edit tab, :dab(x)) }
-  do(edit other, :dab(3))
+  for x in [1, 2] { take_turn(edit tab, :dab(x)) }
+  take_turn(edit other, :dab(3))
   tab.recall(other.drawing)
-  for doing in doings { do(edit tab, doing) }
+  for turn in own_turns { take_turn(edit tab, turn) }
   while tab.can_undo() and seen.size < 9 {
     tab.undo()
     expect tab.take_unsaved() == tab.draft.mold

@@ -3,7 +3,7 @@
 import shading { Vec2, vec2 }
 import /site/src/cell { room }
 import /site/src/drafting { Brush, Tool }
-import /site/src/foundry { Foundry }
+import /site/src/foundry { Foundry, is_unfinished, metal_in }
 import /site/src/grid
 import /site/src/kept { Kept }
 import /site/src/mold { Material, Mold }
@@ -55,6 +55,13 @@ pub fn holding(drawing: Mold) -> Foundry {
 
 pub fn link_to(shop: Foundry) -> Text { shop.link() else panic("there's no link") }
 
+// A new foundry that has opened this one's link.
+pub fn opened(sender: Foundry) -> Foundry {
+  var shop = foundry.open(:dumbbell)
+  shop.obey(:open_link(link_to(sender)))
+  shop
+}
+
 // ## Pouring
 
 // Pours, and waits until the mold is full.
@@ -103,6 +110,24 @@ pub fn chilled_midway() -> (Foundry, Size) {
   run_to(edit shop, 100)
   _ = shop.take_unsaved()
   (shop, moment)
+}
+
+// The pour is solid within `seconds` at the usual speed, and each label stands on a cavity.
+pub fn expect_end(edit shop: Foundry, seconds: Int) {
+  var steps = 0
+  while is_unfinished(shop) and steps < 60 * seconds {
+    shop.step()
+    steps += 1
+  }
+
+  end = shop.report()
+  expect end.stage == :solid and end.ledger.liquid == 0
+  expect end.ledger.solid == (end.casting_area + end.feeder_area) * 480
+  expect metal_in(shop).heat.temperatures.all(it => 19.9 < it < 1130.0)
+  for k, hollow in metal_in(shop).hollows() {
+    under = shapes.place_at(end.marks[k].top) else panic("a label is outside the grid")
+    expect hollow.places.has(under) and metal_in(shop).melt.cells[under].cavity > 0
+  }
 }
 
 // ## Winding

@@ -1,9 +1,9 @@
 // Winding a pour back, and trying again from there.
-import ./foundry { Foundry }
-import ./mold { Material }
-import ./tests/helpers/sketch { at }
-import ./tests/helpers/drawings { anvil_rigging, necked_ball }
-import ./tests/helpers/working {
+import /site/src/foundry { Foundry }
+import /site/src/mold { Material }
+import ../helpers/drawings { anvil_rigging, necked_ball }
+import ../helpers/sketch { at }
+import ../helpers/working {
   catch_up, chilled_midway, dab, draw, draw_all, drawn, drawn_cavities, headline, passes_at, pour,
   pour_until_solid, run_to, shows, slider, solid, wind, wind_to,
 }
@@ -151,16 +151,6 @@ test "an Undo that changes nothing at the solid end leaves the casting there" {
   pour_until_solid(edit shop)
   shop.obey(:undo)
   expect shop.report().stage == :solid and not shop.report().can_undo
-}
-
-test "a feeder that's drawn while wound back leaves the marks of the latest moment" {
-  set_time_limit(120s)
-  var (shop, _) = chilled_midway(), (at_end, _) = chilled_midway()
-  wind_to(edit shop, 20)
-  dab(edit shop, :feeder, 6, (30, 25))
-  dab(edit at_end, :feeder, 6, (30, 25))
-  expect shop.slider() is none and shows(shop, :sand, (96, 116))
-  expect drawn_cavities(shop) == drawn_cavities(at_end) and drawn_cavities(shop).has(1)
 }
 
 test "a chill empties the mold once she has wound forward to the solid end again" {

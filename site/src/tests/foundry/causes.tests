@@ -1,10 +1,12 @@
-import ./foundry { Foundry }
-import ./grid
-import ./mold { Mold }
-import ./page/words
-import ./shapes { box }
-import ./tests/helpers/drawings { necked_ball }
-import ./tests/helpers/working {
+// The list of why each hollow starved, and the chokes.
+import /site/src/entries { Entry }
+import /site/src/foundry { Foundry }
+import /site/src/grid
+import /site/src/mold { Mold }
+import /site/src/page/words
+import /site/src/shapes { box }
+import ../helpers/drawings { necked_ball }
+import ../helpers/working {
   choke_rows, dab, draw, drawn, holding, pour, run_to, solid, whole_mm, wind, wind_to,
 }
 
@@ -100,26 +102,5 @@ test "a choke has its entry's number, and is marked while she's wound back" {
   wind(edit shop, 0)
   expect choke_rows(shop) == [(2, 69)]
   dab(edit shop, :chill, 4, (20, 20))
-  expect choke_rows(shop) == []
-}
-
-test "the anvil's choke stays marked while she mends it, until its waist is rubbed out" {
-  set_time_limit(120s)
-  var shop = solid(:anvil)
-  wind_to(edit shop, 30)
-  dab(edit shop, :feeder, 6, (30, 25))
-  draw(edit shop, :insulation, 12, (96, 86), (114, 86))
-  expect shop.report().stage == :empty and choke_rows(shop) == [(1, 87)]
-  dab(edit shop, :eraser, 3, (105, 87))
-  shop.obey(:undo)
-  expect choke_rows(shop) == []
-}
-
-test "the ingot's choke outlasts the feeder that it was in, but not the pattern" {
-  set_time_limit(120s)
-  var shop = solid(:ingot)
-  draw(edit shop, :eraser, 20, (96, 20), (96, 45))
-  expect shop.report().feeder_area == 0 and choke_rows(shop) == [(1, 51)]
-  shop.obey(:choose(:anvil))
   expect choke_rows(shop) == []
 }

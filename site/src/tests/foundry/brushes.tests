@@ -1,11 +1,11 @@
-// Where an Erase stroke has to start, if it's to take the casting.
+// What each brush covers, and where Erase has to start if it's to take the casting.
 import shading { vec2 }
-import ./drafting { Brush, Draft, Drafting }
-import ./foundry { Foundry }
-import ./mold { Material, Mold }
-import ./shapes { box }
-import ./tests/helpers/drawings { fed_ball, missed_strip }
-import ./tests/helpers/working { dab, draw, draw_all, drawn, passes_at, pour_until_solid }
+import /site/src/drafting { Brush, Draft, Drafting }
+import /site/src/foundry { Foundry }
+import /site/src/mold { Material, Mold }
+import /site/src/shapes { box }
+import ../helpers/drawings { fed_ball, missed_strip }
+import ../helpers/working { dab, draw, draw_all, drawn, passes_at, pour_until_solid }
 
 fn areas(shop: Foundry) -> (Int, Int) { (shop.report().casting_area, shop.report().feeder_area) }
 
