@@ -1,15 +1,15 @@
-// Copy link, on the page. Each link is opened in a browser that has never seen the page.
+// Copy link. Each link is opened in a browser that has never seen the page.
 import test_tabs { BrowserTab, css, open_tab, wait }
-import ./drafting { Draft }
-import ./link
-import ./page/links { Copier }
-import ./patterns { Pattern }
-import ./tests/helpers/browsing {
+import /site/src/drafting { Draft }
+import /site/src/link
+import /site/src/page/links { Copier }
+import /site/src/patterns { Pattern }
+import ../helpers/browsing {
   drops_poured, is_touring, kept_drawing, latest_moment, let_pass, moment, open_on_phone, open_page,
   percent_solid, pour_to_end, says_yield, stroke_all, stroke_at, wound_before_chill,
 }
-import ./tests/helpers/colors { color, is_empty_casting, is_sand, is_steel, is_wool }
-import ./tests/helpers/drawings { anvil_rigging, necked_ball }
+import ../helpers/colors { color, is_empty_casting, is_sand, is_steel, is_wool }
+import ../helpers/drawings { anvil_rigging, necked_ball }
 
 with test_tabs
 

@@ -1,9 +1,9 @@
-// Labels can be read whole, however close together their pockets are.
+// Labels are by their pockets and can be read whole, however close together those are.
 import test_tabs { BrowserTab, becomes_true, css, wait }
-import ./mold { Mold }
-import ./shapes { box }
-import ./tests/helpers/browsing {
-  canvas, open_on_phone, open_page, pour_drawing, pour_fast, scale, stroke_at,
+import /site/src/mold { Mold }
+import /site/src/shapes { box }
+import ../helpers/browsing {
+  canvas, let_pass, open_on_phone, open_page, pour_drawing, pour_fast, scale, stroke_at,
 }
 
 with test_tabs
@@ -83,4 +83,60 @@ test "past twelve, the smallest hollows go without labels, and the verdict still
   expect tab.is_visible("Scrap: 15 pockets starved")
   expect_readable(tab, 12)
   expect tab.texts(css(".mark")) == List<Text>.filled(11, "2.0 mm² in all") + ["3.0 mm² in all"]
+}
+
+// Draws a small casting with no feeder at each of these places, and pours them on a phone.
+fn poured_on_phone(places: [(Int, Int)]) -> BrowserTab {
+  tab = open_on_phone()
+  tab.click("Your own")
+  for place in places { stroke_at(tab, "Casting", place) }
+  pour_fast(tab)
+  let_pass(tab, 2s)
+  expect tab.has_text(css(".verdict h2"), "Scrap") and tab.count(css(".mark")) == places.size
+  tab
+}
+
+test "a label in the mold's top right corner is on a phone's screen" {
+  set_time_limit(720s)
+  tab = poured_on_phone([(188, 4)])
+  expect tab.bounding_box(css(".mark")).y >= 0.0 and not tab.overflows_horizontally(css("html"))
+}
+
+test "wherever a hollow is, its label is inside the picture and right by it" {
+  set_time_limit(720s)
+
+  // Those that are poured together are far enough apart that no label has to make way.
+  columns: List<Int> = each([4, 96, 188], [22, 150], [42, 170])
+  rows: List<Int> = each([4, 140], [26])
+  places = rows.flat_map(y => columns.map(x => (x, y)))
+  tab = poured_on_phone(places)
+  picture = tab.bounding_box(canvas)
+  size = scale(tab)
+  for k, (x, y) in places {
+    label = tab.bounding_boxes(css(".mark"))[k]
+    (left, top) = (label.x - picture.x, label.y - picture.y)
+    expect 0.0 <= left <= picture.width - label.width
+      and 0.0 <= top <= picture.height - label.height
+    expect left - 6.0 * size < F64(x) * size < left + label.width + 6.0 * size
+    expect (top + label.height / 2.0 - F64(y) * size).abs() < 40.0
+  }
+}
+
+test "the flywheel's five labels don't cover each other on a phone" {
+  set_time_limit(720s)
+  tab = open_on_phone()
+  tab.click("Flywheel")
+  pour_fast(tab)
+  let_pass(tab, 6s)
+  expect tab.is_visible("Scrap: 5 pockets starved")
+  labels = tab.bounding_boxes(css(".mark"))
+  expect labels.size == 5
+  for k, a in labels {
+    for b in labels[..k] {
+      expect a.x + a.width <= b.x
+        or b.x + b.width <= a.x
+        or a.y + a.height <= b.y
+        or b.y + b.height <= a.y
+    }
+  }
 }

@@ -1,13 +1,11 @@
-// The page keeps her drawing in the browser.
+// The browser keeps her drawing.
 import test_tabs { BrowserTab, open_tab }
-import ./mold { Material, Mold }
-import ./tests/helpers/sketch { at }
-import ./tests/helpers/browsing {
+import /site/src/mold { Material, Mold }
+import ../helpers/browsing {
   canvas, is_on, is_touring, kept_drawing, let_pass, open_page, stroke_at,
 }
-import ./tests/helpers/colors {
-  color, is_empty_casting, is_empty_feeder, is_sand, is_steel, is_wool,
-}
+import ../helpers/colors { color, is_empty_casting, is_empty_feeder, is_sand, is_steel, is_wool }
+import ../helpers/sketch { at }
 
 with test_tabs
 

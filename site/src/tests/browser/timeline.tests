@@ -1,12 +1,12 @@
-// The timeline's slider, on the page.
-import test_tabs { BrowserTab, css, wait }
-import ./mold { Mold }
-import ./shapes { box }
-import ./tests/helpers/browsing {
+// The timeline's slider.
+import test_tabs { css, wait }
+import /site/src/mold { Mold }
+import /site/src/shapes { box }
+import ../helpers/browsing {
   canvas, drops_solid, figures, is_on, is_touring, latest_moment, let_pass, moment, open_on_phone,
   open_page, percent_solid, pour_drawing, stroke_at, wound_before_chill,
 }
-import ./tests/helpers/colors { color, is_molten, is_sand, is_steel, is_wool }
+import ../helpers/colors { color, is_molten, is_sand, is_steel, is_wool }
 
 with test_tabs
 

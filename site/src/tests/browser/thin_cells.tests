@@ -1,15 +1,15 @@
 // The picture shows all of the metal that's judged, and shows it joined only where it is.
 import random
 import test_tabs { BrowserTab, TestColor, css, wait }
-import ./mold { Material, Mold }
-import ./shapes { box }
-import ./tests/helpers/sketch { at }
-import ./tests/helpers/browsing {
+import /site/src/mold { Material, Mold }
+import /site/src/shapes { box }
+import ../helpers/browsing {
   casting_cavity, drops_poured, latest_moment, let_pass, load_drawing, open_on_phone, open_page,
   pour_to_end, says_yield, slide_to, stroke, stroke_all, stroke_at,
 }
-import ./tests/helpers/colors { color, colors_across, is_sand }
-import ./tests/helpers/drawings { fed_ball, missed_strip }
+import ../helpers/colors { color, colors_across, is_sand }
+import ../helpers/drawings { fed_ball, missed_strip }
+import ../helpers/sketch { at }
 
 with test_tabs
 

@@ -1,12 +1,12 @@
 // Every pocket that starved can be seen in the etched casting.
 import test_tabs { BrowserTab, TestColor, css }
-import ./mold { Mold }
-import ./shapes { box }
-import ./tests/helpers/browsing {
+import /site/src/mold { Mold }
+import /site/src/shapes { box }
+import ../helpers/browsing {
   let_pass, open_on_phone, pour_drawing, pour_fast, stroke_all, stroke_at,
 }
-import ./tests/helpers/colors { color, is_cavity, is_spot }
-import ./tests/helpers/drawings { fan, fan_bars, strips }
+import ../helpers/colors { color, is_cavity, is_spot }
+import ../helpers/drawings { fan, fan_bars, strips }
 
 with test_tabs
 

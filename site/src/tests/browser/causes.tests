@@ -1,10 +1,10 @@
-// The list of why each hollow starved, on the page.
+// The list of why each hollow starved, and the chokes.
 import test_tabs { BrowserTab, css, wait }
-import ./tests/helpers/browsing {
+import ../helpers/browsing {
   canvas, casting_cavity, is_on, is_touring, let_pass, moment, open_on_phone, open_page,
   percent_solid, point_at, pour_fast, scale, stroke, stroke_at,
 }
-import ./tests/helpers/colors { color, is_molten, is_starved }
+import ../helpers/colors { color, is_molten, is_starved }
 
 with test_tabs
 

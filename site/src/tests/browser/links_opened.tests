@@ -1,16 +1,16 @@
-// Opening a link, on the page.
+// Opening a link, in a new tab or an open one.
 import test_tabs { BrowserTab, css, open_tab, wait }
-import ./drafting { Draft }
-import ./link
-import ./patterns { Pattern }
-import ./tests/helpers/working { mold_of }
-import ./tests/helpers/browsing {
+import /site/src/drafting { Draft }
+import /site/src/link
+import /site/src/patterns { Pattern }
+import ../helpers/browsing {
   canvas, is_on, is_touring, let_pass, moment, open_page, stroke, stroke_at,
 }
-import ./tests/helpers/colors {
+import ../helpers/colors {
   color, colors_across, is_dye, is_empty_casting, is_sand, is_steel, is_wool,
 }
-import ./tests/helpers/drawings { necked_ball }
+import ../helpers/drawings { necked_ball }
+import ../helpers/working { mold_of }
 
 with test_tabs
 
