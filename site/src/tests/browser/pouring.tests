@@ -1,6 +1,8 @@
 // Pour, Pause and Fast forward, and the tour.
-import test_tabs { css, wait }
-import ../helpers/browsing { drops_solid, figures, is_touring, let_pass, open_page, stroke }
+import test_tabs { BrowserTab, css, wait }
+import ../helpers/browsing {
+  drops_solid, figures, is_on, is_touring, let_pass, moment, open_page, stroke,
+}
 import ../helpers/colors { color, is_molten, is_steel }
 
 with test_tabs
@@ -16,6 +18,27 @@ test "Pause stops the freezing" {
   tab.click("Pause")
   wait(1s)
   expect figures(tab) != before
+}
+
+fn moments_in_a_second(tab: BrowserTab) -> Int {
+  wait(2s)
+  before = moment(tab)
+  wait(1s)
+  moment(tab) - before
+}
+
+test "pouring ends a pause but not fast forward, and Pause twice goes back to the usual speed" {
+  set_time_limit(720s)
+  tab = open_page()
+  for label in ["Anvil", "Pause", "Pour"] { tab.click(label) }
+  expect not is_on(tab, "Pause") and moments_in_a_second(tab) == 60
+
+  for label in ["Fast forward", "Pour again"] { tab.click(label) }
+  expect is_on(tab, "Fast forward") and moments_in_a_second(tab) == 300
+
+  for _ in 0..2 { tab.click("Pause") }
+  expect not is_on(tab, "Pause") and not is_on(tab, "Fast forward")
+  expect moments_in_a_second(tab) == 60
 }
 
 // How much has frozen at a given moment depends on the grains.

@@ -1,11 +1,26 @@
 // What each brush covers, and where Erase has to start if it's to take the casting.
 import shading { vec2 }
-import /site/src/drafting { Brush, Draft, Drafting }
-import /site/src/foundry { Foundry }
+import /site/src/drafting { Brush, Draft, Drafting, Tool }
+import /site/src/foundry { Foundry, mold_in }
 import /site/src/mold { Material, Mold }
 import /site/src/shapes { box }
 import ../helpers/drawings { fed_ball, missed_strip }
 import ../helpers/working { dab, draw, draw_all, drawn, passes_at, pour_until_solid }
+
+test "chills and insulation cover each other, a feeder covers both, and casting covers a feeder" {
+  var shop = foundry.open(:blank)
+  areas_after = [Tool.chill, :insulation, :chill, :feeder, :casting].map(tool => {
+    dab(edit shop, tool, 10, (96, 72))
+    [Material.chill, :insulation, :feeder, :casting].map(
+      material => mold_in(shop).materials.count(it => it == material)
+    )
+  })
+
+  expect areas_after
+    == [[400, 0, 0, 0], [84, 316, 0, 0], [400, 0, 0, 0], [84, 0, 316, 0], [84, 0, 0, 316]]
+}
+
+// ## Erase
 
 fn areas(shop: Foundry) -> (Int, Int) { (shop.report().casting_area, shop.report().feeder_area) }
 

@@ -10,9 +10,9 @@ import /site/src/samples
 import /site/src/shapes { box }
 import ../helpers/drawings { Scribble, fed_bar, necked_ball, strips }
 import ../helpers/working {
-  chilled_midway, choke_rows, dab, draw, draw_all, drawn, drawn_cavities, holding, link_to,
-  look_alike, opened, pour, pour_until_solid, poured, poured_unfed_ball, run_for, shows, solid,
-  whole_mm, wind_to,
+  chilled_midway, choke_rows, dab, draw, draw_all, drawn, drawn_cavities, headline, holding,
+  link_to, look_alike, mold_of, opened, passes_at, pour, pour_until_solid, poured,
+  poured_unfed_ball, run_for, run_to, shows, slider, solid, whole_mm, wind_to,
 }
 
 fn is_unmarked(shop: Foundry) -> Bool {
@@ -119,6 +119,58 @@ test "the marks outlast a stroke and its Undo, but not another tab's drawing" {
 }
 
 // ## Through a swap
+
+test "pressing the anvil's button again empties the mold, and keeps its marks" {
+  set_time_limit(120s)
+  var shop = solid(:anvil)
+  shop.obey(:choose(:anvil))
+  expect shop.report().stage == :empty and choke_rows(shop) == [(1, 87)]
+  expect (drawn_cavities(shop).sum() - 33).abs() < 1
+}
+
+test "a change of pattern takes the marks away, though the casting is the same" {
+  set_time_limit(120s)
+  var shop = drawn(necked_ball)
+  shop.obey(:open_link(link_to(shop)))
+  pour_until_solid(edit shop)
+  expect shop.report().marks.size == 1 and shop.report().pins.size == 1
+
+  shop.obey(:choose(:blank))
+  expect mold_in(shop) == mold_of(necked_ball) and shop.report().stage == :empty
+  expect is_unmarked(shop)
+}
+
+test "a pour outlasts an Undo that changes just the pattern, and then leaves its marks as usual" {
+  set_time_limit(120s)
+  var shop = drawn(necked_ball)
+  shop.obey(:open_link(link_to(shop)))
+  pour(edit shop)
+  run_to(edit shop, each(10, 100))
+  before = slider(shop)
+  shop.obey(:undo)
+  expect shop.report().pattern == :blank and shop.slider() == before
+
+  run_to(edit shop, 100)
+  dab(edit shop, :chill, 6, (20, 20))
+  expect drawn_cavities(shop).has(1) and choke_rows(shop) == [(1, 69)]
+}
+
+test "a cure replaces her strokes too, and its Undo brings them back with no marks" {
+  set_time_limit(240s)
+  var shop = foundry.open(:anvil)
+  dab(edit shop, :casting, 6, (30, 110))
+  dabbed = mold_in(shop)
+  pour_until_solid(edit shop)
+  expect shop.report().ledger.poured == 3_239_040 and headline(shop) == "Scrap: 2 pockets starved"
+
+  shop.obey(:cure)
+  expect mold_in(shop) == Pattern.anvil.cured() and is_unmarked(shop)
+  pour_until_solid(edit shop)
+  expect shop.report().ledger.poured == 3_185_280 and passes_at(shop, 80)
+
+  shop.obey(:undo)
+  expect mold_in(shop) == dabbed and shop.report().stage == :empty and is_unmarked(shop)
+}
 
 test "a new drawing isn't marked with the hollows of the one that was cleared away" {
   var shop = poured_unfed_ball()

@@ -5,8 +5,10 @@ import /site/src/kept { Kept }
 import /site/src/mold { Mold }
 import /site/src/patterns { Pattern }
 import /site/src/tour { Tour }
-import ../helpers/drawings
-import ../helpers/working { dab, poured_unfed_ball }
+import ../helpers/drawings { necked_ball }
+import ../helpers/working {
+  dab, drawn, headline, mold_of, pour, poured, poured_unfed_ball, run_to, shows, slider,
+}
 
 test "undoing the choice of a pattern brings back the one before, by name too" {
   var shop = foundry.open(:bell)
@@ -38,6 +40,56 @@ test "Undo brings back another tab's drawing, if she has cleared it from a bench
   expect shop.take_unsaved() == Kept.of(Mold())
   shop.obey(:undo)
   expect mold_in(shop) == drawing and shop.take_unsaved() == Kept.of(drawing)
+}
+
+test "Undo goes back fifty steps, and no further" {
+  var shop = foundry.open(:blank), undos = 0
+  for k in 0..52 {
+    dab(edit shop, :casting, 2, (10 + 10 * (k % 13), 10 + 10 * (k / 13)))
+  }
+
+  expect shop.report().casting_area == 624
+  while shop.report().can_undo {
+    shop.obey(:undo)
+    undos += 1
+  }
+
+  expect undos == 50 and shop.report().casting_area == 24
+  expect shows(shop, :casting, (10, 10)) and shows(shop, :casting, (20, 10))
+}
+
+// ## During a pour
+
+fn cure_undone_at_a_tenth(pattern: Pattern) -> Foundry {
+  var shop = foundry.open(pattern)
+  shop.obey(:cure)
+  pour(edit shop)
+  run_to(edit shop, 10)
+  shop.obey(:undo)
+  expect mold_in(shop) == pattern.mold()
+  shop
+}
+
+test "a pour carries on through the Undo of a cure that's only chills and insulation" {
+  set_time_limit(120s)
+  var shop = cure_undone_at_a_tenth(:anvil)
+  expect slider(shop).percent_solid == 10
+  expect shows(shop, :sand, (90, 86)) and shows(shop, :sand, (100, 136))
+  run_to(edit shop, 100)
+  expect headline(shop) == "Scrap: 1 pocket starved"
+}
+
+test "the Undo of a cure that's a feeder empties the mold" {
+  expect cure_undone_at_a_tenth(:dumbbell).report().stage == :empty
+}
+
+test "a stroke of feeder empties the mold, though it's undone at once" {
+  var shop = poured(drawn(necked_ball))
+  run_to(edit shop, 10)
+  dab(edit shop, :feeder, 6, (30, 25))
+  shop.obey(:undo)
+  expect mold_in(shop) == mold_of(necked_ball)
+  expect shop.report().stage == :empty and shop.slider() is none
 }
 
 // ## After the tour
