@@ -8,7 +8,7 @@ body { margin: 0; background: #12100e; }
 main { display: grid; grid-template-columns: minmax(0, 1fr) 21rem; height: 100dvh; background: #12100e; }
 
 /* The mold is as large as it can be while it keeps the grid's shape, with the timeline under it. */
-.stage { --timeline-height: 44px; container-type: size; display: grid; place-content: center; margin: 0.75rem 0 0 0.75rem; }
+.picture-area { --timeline-height: 44px; container-type: size; display: grid; place-content: center; margin: 0.75rem 0 0 0.75rem; }
 .viewer { position: relative; width: min(100cqw, (100cqh - var(--timeline-height)) * 4 / 3); aspect-ratio: 4 / 3; }
 .timeline { display: flex; align-items: center; gap: 0.75rem; height: var(--timeline-height); padding-inline: 0.75rem; contain: inline-size; }
 .timeline input { flex: 1; min-width: 0; height: 100%; margin: 0; touch-action: none; }
@@ -78,7 +78,7 @@ button[aria-pressed="true"] { box-shadow: inset 0 0 0 1.5px #ff9a2e; background:
 .leaders, .chokes, .chokes svg { position: absolute; inset: 0; width: 100%; height: 100%; pointer-events: none; }
 .leaders line { stroke: #ffd9e0; vector-effect: non-scaling-stroke; }
 .berth { position: absolute; container-type: size; display: flex; align-items: center; justify-content: center; pointer-events: none; }
-.mark {
+.hollow-label {
   display: flex; align-items: center; box-sizing: border-box; overflow: hidden;
   max-width: 100%; height: min(1.35rem, 92cqh); padding: 0 0.4em;
   border: 1px solid #ff7f96; border-radius: 1rem; background: #1a0a10; color: #ffd9e0;
@@ -101,6 +101,6 @@ button[aria-pressed="true"] { box-shadow: inset 0 0 0 1.5px #ff9a2e; background:
 
 @media (orientation: portrait) {
   main { display: block; height: auto; }
-  .stage { container-type: normal; display: block; position: sticky; top: 0; z-index: 1; margin: 0; background: #12100e; }
+  .picture-area { container-type: normal; display: block; position: sticky; top: 0; z-index: 1; margin: 0; background: #12100e; }
   .viewer { width: 100%; }
 }

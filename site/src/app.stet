@@ -21,7 +21,7 @@ task follow_address {
 
 view Page() {
   <main class="dark" on.keydown={keys.press(event)}>
-    <div class="stage"><Viewer/><panel.Timeline/></div>
+    <div class="picture-area"><Viewer/><panel.Timeline/></div>
     <aside>
       <header>
         <h1>"Casting Without Hollows"</h1>

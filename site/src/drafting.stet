@@ -32,7 +32,7 @@ fn Draft.is_her_own(self) -> Bool {
 }
 
 // `erases` is the strongest material that the eraser takes in this stroke.
-data Stroke { brush: Brush, last: Vec2, erases: Material, before: Draft, has_marked: Bool = false }
+data Stroke { brush: Brush, last: Vec2, erases: Material, before: Draft, has_painted: Bool = false }
 
 // What Undo goes back to.
 data Step { draft: Draft, follows_stroke: Bool }
@@ -97,7 +97,7 @@ pub fn Drafting.drag(edit self, point: Vec2, shown: Mold) -> ignorable Bool {
 
     stroke.last = point
     if mold != shown {
-      (@draft.mold, stroke.has_marked) = (mold, true)
+      (@draft.mold, stroke.has_painted) = (mold, true)
       return true
     }
   }
@@ -107,7 +107,7 @@ pub fn Drafting.drag(edit self, point: Vec2, shown: Mold) -> ignorable Bool {
 
 pub fn Drafting.release(edit self) {
   stroke = @stroke.take() else return
-  if not stroke.has_marked { return }
+  if not stroke.has_painted { return }
 
   // While she's wound back, she may only have made the same change sooner.
   if stroke.before != @draft { @record(stroke.before, is_stroke: true) }

@@ -41,7 +41,7 @@ pub fn list(timeline: Timeline) -> List<Entry> {
 
   casting = timeline.latest()
   hollows = casting.hollows()
-  labeled = labels.largest(report.marks(casting))
+  labeled = labels.largest(report.hollows(casting))
   unsorted = labeled.map(k => Entry {
     hollow: k,
     specks: hollows[k].specks,
@@ -59,16 +59,16 @@ pub fn list(timeline: Timeline) -> List<Entry> {
   unsorted.sorted_by(it => (it.tick, -it.specks))
 }
 
-// A choke as it's marked in the picture. `number` is that of its entry, from 1. `anchor` is
+// A choke as it's shown in the picture. `number` is that of its entry, from 1. `anchor` is
 // the cell of the casting that it goes with, which is the one beside it if it's in a feeder.
-pub data Pin { hollow: Int, number: Int, at: Place, anchor: Place }
+pub data NumberedChoke { hollow: Int, number: Int, at: Place, anchor: Place }
 
-pub fn pins(listed: [Entry], casting: Casting) -> List<Pin> {
-  var found = List<Pin>()
+pub fn chokes(listed: [Entry], casting: Casting) -> List<NumberedChoke> {
+  var found = List<NumberedChoke>()
   for k, entry in listed {
     if entry.cause.choke() is some(choke) {
       anchor = if casting.melt.cells[choke.at].part == :casting { choke.at } else { choke.beside }
-      found.push(Pin { hollow: entry.hollow, number: k + 1, at: choke.at, anchor })
+      found.push(NumberedChoke { hollow: entry.hollow, number: k + 1, at: choke.at, anchor })
     }
   }
 

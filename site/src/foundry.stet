@@ -5,7 +5,7 @@ import ./casting { Casting }
 import ./cell
 import ./currents { Mote }
 import ./drafting { Brush, Draft, Drafting }
-import ./entries { Entry, Pin }
+import ./entries { Entry, NumberedChoke }
 import ./grid
 import ./kept { Kept }
 import ./ladle { Ladle }
@@ -34,13 +34,13 @@ fn Pour.casting(self) -> read Casting { @timeline.casting() }
 
 // Where the last casting starved, which is kept in view while its rigging is mended. Each cell's
 // cavity is a share of its room.
-data Scars {
+data Marks {
   cavities: List<F32> = List.filled(grid.cell_count, 0),
   spots: List<Spot> = [],
-  pins: List<Pin> = [],
+  chokes: List<NumberedChoke> = [],
 }
 
-pub unique type Foundry { drafting: Drafting, metal: Pour? = none, scars: Scars = Scars {} }
+pub unique type Foundry { drafting: Drafting, metal: Pour? = none, marks: Marks = Marks {} }
 
 // All that's needed to draw a frame. `filled` and `etched` run from 0 to 1.
 pub data Snapshot {
@@ -66,9 +66,9 @@ fn Foundry.pattern(self) -> Pattern { @drafting.draft.pattern }
 // There's no pour on the bench, and nothing that one has left.
 spec fn Foundry.is_unmarked(self) -> Bool {
   @metal is none
-    and @scars.spots.is_empty()
-    and @scars.pins.is_empty()
-    and every cavity in @scars.cavities { cavity == 0 }
+    and @marks.spots.is_empty()
+    and @marks.chokes.is_empty()
+    and every cavity in @marks.cavities { cavity == 0 }
 }
 
 // ## Taking orders
@@ -159,15 +159,15 @@ export fn Foundry.obey(edit self, order: Order) {
     }
   }
 
-  if @pattern() != before.pattern { @scars = Scars {} }
+  if @pattern() != before.pattern { @marks = Marks {} }
   if not is_by_stroke and not @mold().has_same_casting(before.mold) { @unmark() }
 
-  // A scar goes with the part of the casting that it's in.
+  // A mark goes with the part of the casting that it's in.
   materials = @drafting.draft.mold.materials
-  @scars.spots.retain(spot => materials[spot.at] == :casting)
-  @scars.pins.retain(pin => materials[pin.anchor] == :casting)
+  @marks.spots.retain(spot => materials[spot.at] == :casting)
+  @marks.chokes.retain(choke => materials[choke.anchor] == :casting)
   for at, material in materials {
-    if material != :casting { @scars.cavities[at] = 0 }
+    if material != :casting { @marks.cavities[at] = 0 }
   }
 }
 
@@ -208,13 +208,13 @@ fn Foundry.empty(edit self) {
   var pour = @metal.take() else return
   pour.timeline.reach_latest()
   last = pour.timeline.latest()
-  @scars.spots = spots.find(last)
-  @scars.pins = entries.pins(pour.entries(), last)
-  @scars.cavities =
+  @marks.spots = spots.find(last)
+  @marks.chokes = entries.chokes(pour.entries(), last)
+  @marks.cavities =
     last.melt.cells.map(it => if it.part == :casting { F32(it.cavity) / F32(cell.room) } else { 0 })
 }
 
-fn Foundry.unmark(edit self) { (@metal, @scars) = (none, Scars {}) }
+fn Foundry.unmark(edit self) { (@metal, @marks) = (none, Marks {}) }
 
 // ## Passing time
 
@@ -274,19 +274,19 @@ export fn Foundry.report(self) -> Report {
   claim if @metal is some(pour) {
     result.is_true_of(pour.casting())
   } else {
-    result.stage == :empty and result.marks.is_empty()
+    result.stage == :empty and result.hollows.is_empty()
   }
 
   plan = Report { ..Report.of_mold(@mold()), pattern: @pattern(), can_undo: @drafting.can_undo() }
-  pour = @metal else return Report { ..plan, spots: @scars.spots, pins: @scars.pins }
+  pour = @metal else return Report { ..plan, spots: @marks.spots, chokes: @marks.chokes }
   listed = pour.entries()
   Report {
     ..plan,
     stage: pour.stage(),
     ledger: Ledger.of(pour.casting()),
-    marks: if pour.stage() == :filling { [] } else { report.marks(pour.casting()) },
+    hollows: if pour.stage() == :filling { [] } else { report.hollows(pour.casting()) },
     spots: pour.spots(),
-    pins: entries.pins(listed, pour.timeline.latest()),
+    chokes: entries.chokes(listed, pour.timeline.latest()),
     entries: listed,
     has_starved: not pour.casting().feeding.starvations.is_empty(),
     foretold: pour.casting().feeding.starvations.sum(it => it.specks),
@@ -302,8 +302,8 @@ export fn Foundry.snapshot(self) -> Snapshot {
   mold = @shown_mold()
   materials = mold.materials
   pour = @metal else return Snapshot {
-    cells: samples.write(at => Sample.of_mold(materials[at], @scars.cavities[at])),
-    spots: @scars.spots,
+    cells: samples.write(at => Sample.of_mold(materials[at], @marks.cavities[at])),
+    spots: @marks.spots,
   }
 
   Snapshot {

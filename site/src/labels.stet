@@ -3,7 +3,7 @@
 import shading { Vec2, vec2 }
 import ./cell { room }
 import ./grid
-import ./report { Mark }
+import ./report { Hollow }
 import ./shapes
 import ./spots { Spot }
 
@@ -29,26 +29,26 @@ fn Berth.is_clear_of(self, other: Berth) -> Bool {
     or other.top + height <= @top
 }
 
-// `number` is its mark's position in the list. A line runs from its berth to that mark.
+// `number` is its hollow's position in the list. A line runs from its berth to that hollow.
 pub data Label { key number: Int, berth: Berth }
 
-pub fn lay_out(marks: [Mark], spots: [Spot]) -> List<Label> {
+pub fn lay_out(hollows: [Hollow], spots: [Spot]) -> List<Label> {
   // Twelve always fit, none covers another, and no pocket has two.
-  claim result.size == min(marks.size, 12)
+  claim result.size == min(hollows.size, 12)
   claim every k, label in result {
-    0 <= label.number < marks.size and every j in 0..k {
+    0 <= label.number < hollows.size and every j in 0..k {
       result[j].number != label.number and result[j].berth.is_clear_of(label.berth)
     }
   }
 
   // Only the smallest hollows go without.
-  claim every number, mark in marks {
+  claim every number, hollow in hollows {
     (any label in result { label.number == number })
-      or every label in result { marks[label.number].specks >= mark.specks }
+      or every label in result { hollows[label.number].specks >= hollow.specks }
   }
 
   var labels = List<Label>(), is_slot_taken = List.filled(slot_count, false)
-  numbers = largest(marks)
+  numbers = largest(hollows)
   for k, number in numbers {
     invariant every j, label in labels { label.number == numbers[j] }
     invariant is_slot_taken.size == slot_count and is_slot_taken.count(it => it) <= 4 * k
@@ -59,7 +59,7 @@ pub fn lay_out(marks: [Mark], spots: [Spot]) -> List<Label> {
     // The claims say nothing of a call that panics, so this step is what shows that twelve fit.
     prove is_slot_taken.has(false)
     spare = is_slot_taken.find(false) else panic("eleven labels can't take all the slots")
-    berth = Scene { marks, spots, labels }.best_berth(marks[number].top, slot(spare))
+    berth = Obstacles { hollows, spots, labels }.best_berth(hollows[number].top, slot(spare))
     take_slots(edit is_slot_taken, berth)
     labels.push(Label { number, berth })
   }
@@ -68,15 +68,15 @@ pub fn lay_out(marks: [Mark], spots: [Spot]) -> List<Label> {
 }
 
 // They're in the order that they were cut off, so that a new label doesn't move the earlier ones.
-pub fn largest(marks: [Mark]) -> List<Int> {
-  claim result.size == min(marks.size, most_labels) and result.all_distinct(it => it)
-  claim every number in result { 0 <= number < marks.size }
-  claim every number, mark in marks {
-    result.has(number) or every other in result { marks[other].specks >= mark.specks }
+pub fn largest(hollows: [Hollow]) -> List<Int> {
+  claim result.size == min(hollows.size, most_labels) and result.all_distinct(it => it)
+  claim every number in result { 0 <= number < hollows.size }
+  claim every number, hollow in hollows {
+    result.has(number) or every other in result { hollows[other].specks >= hollow.specks }
   }
 
-  ranked = List.filled_by(marks.size, k => k).sorted_by(k => -marks[k].specks)
-  ranked[..min(marks.size, most_labels)].sorted()
+  ranked = List.filled_by(hollows.size, k => k).sorted_by(k => -hollows[k].specks)
+  ranked[..min(hollows.size, most_labels)].sorted()
 }
 
 // ## There's always room
@@ -122,11 +122,13 @@ const hiding_a_line: F32 = 80
 const hiding_a_spot: F32 = 25
 
 // What's in the picture so far.
-data Scene { marks: [Mark], spots: [Spot], labels: [Label] }
+data Obstacles { hollows: [Hollow], spots: [Spot], labels: [Label] }
 
-fn Scene.has_room_for(self, berth: Berth) -> Bool { @labels.all(it => it.berth.is_clear_of(berth)) }
+fn Obstacles.has_room_for(self, berth: Berth) -> Bool {
+  @labels.all(it => it.berth.is_clear_of(berth))
+}
 
-fn Scene.best_berth(self, pocket: Vec2, spare: Berth) -> Berth {
+fn Obstacles.best_berth(self, pocket: Vec2, spare: Berth) -> Berth {
   proved require @has_room_for(spare)
   claim @has_room_for(result)
 
@@ -155,13 +157,13 @@ fn Scene.best_berth(self, pocket: Vec2, spare: Berth) -> Berth {
 
 fn distance(a: Berth, b: Berth) -> F32 { (a.center() - b.center()).length() }
 
-fn Scene.harm(self, berth: Berth, pocket: Vec2) -> F32 {
+fn Obstacles.harm(self, berth: Berth, pocket: Vec2) -> F32 {
   hidden_lines = @labels.count(
-    it => it.berth.hides_line(pocket, berth) or berth.hides_line(@marks[it.number].top, it.berth)
+    it => it.berth.hides_line(pocket, berth) or berth.hides_line(@hollows[it.number].top, it.berth)
   )
-  hiding_a_hollow * F32(@marks.count(it => berth.hides(it.top, margin: 3)))
-    + hiding_a_choke * F32(@marks.count(it => berth.hides_choke(it)))
-    + hiding_a_cavity * F32(@marks.count(it => berth.hides_cavity(it)))
+  hiding_a_hollow * F32(@hollows.count(it => berth.hides(it.top, margin: 3)))
+    + hiding_a_choke * F32(@hollows.count(it => berth.hides_choke(it)))
+    + hiding_a_cavity * F32(@hollows.count(it => berth.hides_cavity(it)))
     + hiding_a_line * F32(hidden_lines)
     + hiding_a_spot * F32(@spots.count(it => berth.hides(shapes.center_of(it.at), margin: 2)))
 }
@@ -171,15 +173,15 @@ pub fn Berth.hides(self, point: Vec2, margin: F32 = 0) -> Bool {
   offset.x < width / 2.0 + margin and offset.y < height / 2.0 + margin
 }
 
-fn Berth.hides_choke(self, mark: Mark) -> Bool {
-  mark.choke is some(choke) and @hides(shapes.center_of(choke.at), margin: choke_reach)
+fn Berth.hides_choke(self, hollow: Hollow) -> Bool {
+  hollow.choke is some(choke) and @hides(shapes.center_of(choke.at), margin: choke_reach)
 }
 
 // A label that has made way for a choke is tempted to drop onto the cavity under it. That's taken
 // to be twice as deep as a square of its size.
-fn Berth.hides_cavity(self, mark: Mark) -> Bool {
-  side = (F32(mark.specks) / F32(room)).sqrt()
-  mark.choke is not none and [side, 2 * side].any(depth => @hides(mark.top + vec2(0, depth)))
+fn Berth.hides_cavity(self, hollow: Hollow) -> Bool {
+  side = (F32(hollow.specks) / F32(room)).sqrt()
+  hollow.choke is not none and [side, 2 * side].any(depth => @hides(hollow.top + vec2(0, depth)))
 }
 
 // Whether the line from a pocket to its own berth passes under this one.

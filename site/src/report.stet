@@ -3,7 +3,7 @@ import shading { Vec2 }
 import ./casting { Casting }
 import ./causes { Choke }
 import ./cell { room }
-import ./entries { Entry, Pin }
+import ./entries { Entry, NumberedChoke }
 import ./feeding { Starvation }
 import ./melt { Melt }
 import ./mold { Mold }
@@ -31,14 +31,14 @@ pub spec fn Ledger.is_true_of(self, metal: Melt) -> Bool {
     and @casting_cavity == metal.cells.sum(it => if it.part == :casting { it.cavity } else { 0 })
 }
 
-// A pocket that has been cut off. `top` is a place on its upper edge, in cells.
-pub data Mark { top: Vec2, specks: Int, is_frozen: Bool, choke: Choke? = none }
+// A hollow, as the page is told of it. `top` is a place on its upper edge, in cells.
+pub data Hollow { top: Vec2, specks: Int, is_frozen: Bool, choke: Choke? = none }
 
-// Once its pocket has frozen, a mark has the size of the cavity that's really there.
-pub spec fn Mark.is_true_of(self, hollow: Starvation, metal: Melt) -> Bool {
-  @specks == hollow.specks
-    and @is_frozen == (every at in hollow.places { metal.cells[at].liquid == 0 })
-    and (not @is_frozen or @specks == hollow.places.sum(at => metal.cells[at].cavity))
+// Once its pocket has frozen, it has the size of the cavity that's really there.
+pub spec fn Hollow.is_true_of(self, pocket: Starvation, metal: Melt) -> Bool {
+  @specks == pocket.specks
+    and @is_frozen == (every at in pocket.places { metal.cells[at].liquid == 0 })
+    and (not @is_frozen or @specks == pocket.places.sum(at => metal.cells[at].cavity))
 }
 
 // Where a pour's slider stands, and where it ends.
@@ -48,41 +48,42 @@ pub data Slider { moment: Size, latest: Size, percent_solid: Int }
 pub fn percent_solid(drops: Int, casting: Casting) -> Int { 100 * drops / casting.melt.poured }
 
 // The areas are in cells. `foretold` is the cavity that all the cut-off pockets must end with, in
-// specks. Like `has_starved`, it counts pinholes too, which have no marks. `spots` are
-// here so that the labels can keep off them. `entries` and `pins` are of the latest moment reached,
-// and in an empty mold the pins and spots are the last casting's.
+// specks. Like `has_starved`, it counts pinholes too, which aren't among the `hollows`. `spots` are
+// here so that the labels can keep off them. `entries` and `chokes` are of the latest moment
+// reached, and in an empty mold the chokes and spots are the last pour's marks.
 pub data Report {
   pattern: Pattern = :blank,
   stage: Stage = :empty,
   casting_area: Int = 0,
   feeder_area: Int = 0,
   ledger: Ledger = Ledger {},
-  marks: List<Mark> = [],
+  hollows: List<Hollow> = [],
   spots: List<Spot> = [],
   entries: List<Entry> = [],
-  pins: List<Pin> = [],
+  chokes: List<NumberedChoke> = [],
   has_starved: Bool = false,
   foretold: Int = 0,
   can_undo: Bool = false,
 }
 
-// Nothing is marked or judged while the ladle is still pouring.
+// Nothing is labeled or judged while the ladle is still pouring.
 pub spec fn Report.is_true_of(self, casting: Casting) -> Bool {
   @ledger.is_true_of(casting.melt)
     and @has_starved == (casting.feeding.starvations.size > 0)
     and @foretold == casting.feeding.starvations.sum(it => it.specks)
     and match @stage {
       :empty => false
-      :filling => @marks.is_empty()
-      :freezing => not casting.is_solid() and are_marks_of(@marks, casting)
-      :solid => casting.is_solid() and are_marks_of(@marks, casting)
+      :filling => @hollows.is_empty()
+      :freezing => not casting.is_solid() and are_hollows_of(@hollows, casting)
+      :solid => casting.is_solid() and are_hollows_of(@hollows, casting)
     }
 }
 
 // There's one for each pocket that will leave half a square millimeter or more.
-pub spec fn are_marks_of(shown: [Mark], casting: Casting) -> Bool {
+pub spec fn are_hollows_of(shown: [Hollow], casting: Casting) -> Bool {
   large = casting.feeding.starvations.filter(it => it.specks >= room / 2)
-  shown.size == large.size and every k, mark in shown { mark.is_true_of(large[k], casting.melt) }
+  shown.size == large.size
+    and every k, hollow in shown { hollow.is_true_of(large[k], casting.melt) }
 }
 
 pub fn Report.of_mold(mold: Mold) -> Report {
@@ -112,18 +113,18 @@ pub fn Ledger.of(casting: Casting) -> Ledger {
   }
 }
 
-pub fn marks(casting: Casting) -> List<Mark> {
-  claim are_marks_of(result, casting)
+pub fn hollows(casting: Casting) -> List<Hollow> {
+  claim are_hollows_of(result, casting)
 
-  hollows = casting.hollows()
-  var found = List<Mark>()
-  for k, hollow in hollows {
-    invariant every j, mark in found { mark.is_true_of(hollows[j], casting.melt) }
+  starved = casting.hollows()
+  var found = List<Hollow>()
+  for k, pocket in starved {
+    invariant every j, hollow in found { hollow.is_true_of(starved[j], casting.melt) }
 
-    is_frozen = not hollow.places.any(at => casting.melt.cells[at].is_wet())
-    top = shapes.center_of(hollow.top(casting.melt.cells))
+    is_frozen = not pocket.places.any(at => casting.melt.cells[at].is_wet())
+    top = shapes.center_of(pocket.top(casting.melt.cells))
     choke = casting.findings[k].cause.choke()
-    found.push(Mark { top, specks: hollow.specks, is_frozen, choke })
+    found.push(Hollow { top, specks: pocket.specks, is_frozen, choke })
   }
 
   found

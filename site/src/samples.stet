@@ -22,9 +22,9 @@ pub data Sample {
 
 const numbers_per_cell = 9
 
-// In an empty mold, `cavity` is where the last casting was hollow.
-pub fn Sample.of_mold(material: Material, scar: F32) -> Sample {
-  Sample { material: F32(Int(material)), cavity: scar }
+// In an empty mold, `cavity` is the mark of where the last casting was hollow.
+pub fn Sample.of_mold(material: Material, cavity: F32) -> Sample {
+  Sample { material: F32(Int(material)), cavity }
 }
 
 pub fn Sample.of_casting(material: Material, casting: Casting, at: Place) -> Sample {

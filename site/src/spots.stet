@@ -27,7 +27,7 @@ pub spec fn show_all_of(spots: [Spot], casting: Casting) -> Bool {
 pub fn find(casting: Casting) -> List<Spot> {
   claim if casting.is_solid() { show_all_of(result, casting) }
 
-  // Sound metal is never marked, and nor is a feeder.
+  // Sound metal never gets a spot, and nor does a feeder.
   claim every spot in result {
     casting.melt.cells[spot.at].part == :casting and casting.melt.cells[spot.at].cavity > 0
   }

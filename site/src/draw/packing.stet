@@ -6,8 +6,8 @@ import ./section { Section, size }
 const sand_color = rgb(0.03, 0.022, 0.017)
 const wool_color = rgb(0.5, 0.46, 0.38)
 const steel_color = rgb(0.11, 0.2, 0.31)
-const casting_mark = rgb(0.5, 0.55, 0.6)
-const feeder_mark = rgb(1.3, 0.5, 0.12)
+const casting_tint = rgb(0.5, 0.55, 0.6)
+const feeder_tint = rgb(1.3, 0.5, 0.12)
 
 // By the time that a point has been `etched`, it has gone cold.
 pub fn color_at(section: Section, point: Vec2, light: Light, etched: F32) -> Rgb {
@@ -60,9 +60,9 @@ pub fn empty_space(section: Section, point: Vec2, light: Light) -> Rgb {
     section.surroundings_at(point).thin,
   )
 
-  mark = casting_mark.mix(feeder_mark, light.edge(here.feeder))
+  tint = casting_tint.mix(feeder_tint, light.edge(here.feeder))
   rim = 1 - light.edge(here.metal, 0.6)
-  wall = mark * ((0.012 + lit * 0.075) * (0.7 + mottle(point * 1.7) * 0.5) + rim * 0.55)
+  wall = tint * ((0.012 + lit * 0.075) * (0.7 + mottle(point * 1.7) * 0.5) + rim * 0.55)
 
   // Red hatching marks where the last casting was hollow.
   hatching = 0.65 + 0.35 * sin((point.x + point.y) * 4)

@@ -27,7 +27,7 @@ pub data Hand { at: Vec2, brush: Brush }
 pub data Viewing { time: F32, lamp_center: Vec2, shows_order: Bool, hand: Hand? }
 
 // What the shaders need to know besides the cells.
-data Stage { light: Light, filling: Filling, etched: F32 }
+data Conditions { light: Light, filling: Filling, etched: F32 }
 
 pub fn draw(canvas: HTMLCanvasElement, snapshot: Snapshot, viewing: Viewing) {
   var frame = g.Frame.new(canvas)
@@ -38,7 +38,7 @@ pub fn draw(canvas: HTMLCanvasElement, snapshot: Snapshot, viewing: Viewing) {
     shows_order: viewing.shows_order,
   }
 
-  stage = Stage {
+  conditions = Conditions {
     light,
     filling: Filling { ladle: snapshot.ladle, filled: snapshot.filled },
     etched: snapshot.etched,
@@ -48,9 +48,9 @@ pub fn draw(canvas: HTMLCanvasElement, snapshot: Snapshot, viewing: Viewing) {
   cut = Section(edit frame, cells)
   picture = frame.render_to_texture(frame.width, frame.height, transparent, (edit pass) => {
     pass.camera = camera
-    pass.fill(pixel => color_at(cut, cells.items(), pixel.position_2d(), stage))
+    pass.fill(pixel => color_at(cut, cells.items(), pixel.position_2d(), conditions))
     motes.draw(edit pass, snapshot.motes)
-    stage.filling.draw_sparks(edit pass)
+    conditions.filling.draw_sparks(edit pass)
   })
 
   halo = bloom(edit frame, picture)
@@ -58,7 +58,7 @@ pub fn draw(canvas: HTMLCanvasElement, snapshot: Snapshot, viewing: Viewing) {
   frame.render_to_screen(black, (edit pass) => {
     pass.fill(pixel => expose((picture.sample(pixel.uv) + halo.sample(pixel.uv)).rgb()))
 
-    // Spots come up with the etch. Those in an empty mold are the last casting's.
+    // Spots come up with the etch. Those in an empty mold are marks of the last pour.
     spotting.draw(edit pass, snapshot.spots, light, scale, point => if snapshot.filled == 0 {
       1
     } else {
@@ -84,11 +84,11 @@ fn draw_brush(edit pass: g.RenderPass, hand: Hand, light: Light) {
 }
 
 // Each part is skipped where it can't be seen, since the grains are costly.
-fn color_at(cut: Section, cells: [F32], point: Vec2, stage: Stage) -> Rgb {
-  light = stage.light
+fn color_at(cut: Section, cells: [F32], point: Vec2, conditions: Conditions) -> Rgb {
+  light = conditions.light
   open = light.edge(cut.mix_at(point).metal)
-  covered = stage.filling.covers(point, light)
-  etched = etched_at(point, stage.etched)
+  covered = conditions.filling.covers(point, light)
+  etched = etched_at(point, conditions.etched)
   var inside = black
   if open > 0 and covered < 1 { inside = packing.empty_space(cut, point, light) }
   if open > 0 and covered > 0 {
@@ -98,7 +98,7 @@ fn color_at(cut: Section, cells: [F32], point: Vec2, stage: Stage) -> Rgb {
 
   outside = if open < 1 { packing.color_at(cut, point, light, etched) } else { black }
   color = packing.in_flask(outside.mix(inside, open), point, light)
-  stage.filling.with_stream(color, point, open, light)
+  conditions.filling.with_stream(color, point, open, light)
 }
 
 // The acid is wiped on from the top left corner.

@@ -80,21 +80,21 @@ view Figure(label: Str, amount: Str) {
 }
 
 // A pocket may leave several cavities. Its label points to one, and gives their total.
-pub view Marks() {
+pub view Labels() {
   // The report is new on every frame, but labels are only laid out when one of these has changed.
-  live marks = bench.latest.marks
+  live hollows = bench.latest.hollows
   live spots = bench.latest.spots
-  live placed = labels.lay_out(@marks, @spots)
-  live starved = @marks.map(it => it.top) + @spots.map(it => shapes.center_of(it.at))
+  live placed = labels.lay_out(@hollows, @spots)
+  live starved = @hollows.map(it => it.top) + @spots.map(it => shapes.center_of(it.at))
 
   <svg class="leaders" viewBox="0 0 {grid.width} {grid.height}" aria-hidden="true">
     for label in @placed {
-      (from, to) = (@marks[label.number].top, label.berth.center())
+      (from, to) = (@hollows[label.number].top, label.berth.center())
       <line x1={from.x} y1={from.y} x2={to.x} y2={to.y}/>
     }
   </svg>
   for label in @placed {
-    mark = @marks[label.number]
+    hollow = @hollows[label.number]
     <div
       class="berth"
       style.left="{percent(label.berth.left, grid.width)}%"
@@ -102,8 +102,8 @@ pub view Marks() {
       style.width="{percent(labels.width, grid.width)}%"
       style.height="{percent(labels.height, grid.height)}%"
     >
-      <span class="mark">
-        if mark.is_frozen { "{square_mm(mark.specks)} in all" } else { "Cut off" }
+      <span class="hollow-label">
+        if hollow.is_frozen { "{square_mm(hollow.specks)} in all" } else { "Cut off" }
       </span>
     </div>
   }
@@ -112,24 +112,24 @@ pub view Marks() {
 
 // Each choke is in the middle of a diamond, with a line to its entry's number.
 view Chokes(starved: [Vec2], placed: [Label]) {
-  live pins = bench.latest.pins
-  live tagged = tags.lay_out(@pins, starved, placed)
+  live chokes = bench.latest.chokes
+  live tagged = tags.lay_out(@chokes, starved, placed)
 
   <svg viewBox="0 0 {grid.width} {grid.height}" aria-hidden="true">
-    for tag in @tagged key tag.pin.hollow {
-      (from, to) = (shapes.center_of(tag.pin.at), tag.center())
+    for tag in @tagged key tag.choke.hollow {
+      (from, to) = (shapes.center_of(tag.choke.at), tag.center())
       <line x1={from.x} y1={from.y} x2={to.x} y2={to.y}/>
     }
   </svg>
-  for tag in @tagged key tag.pin.hollow {
-    (choke, center) = (shapes.center_of(tag.pin.at), tag.center())
+  for tag in @tagged key tag.choke.hollow {
+    (point, center) = (shapes.center_of(tag.choke.at), tag.center())
     <div
       class="choke"
-      class.is-singled-out={bench.singled_out == tag.pin.hollow}
+      class.is-singled-out={bench.singled_out == tag.choke.hollow}
       role="img"
-      aria-label="Choke {tag.pin.number}"
-      style.left="{100 * choke.x / grid.width}%"
-      style.top="{100 * choke.y / grid.height}%"
+      aria-label="Choke {tag.choke.number}"
+      style.left="{100 * point.x / grid.width}%"
+      style.top="{100 * point.y / grid.height}%"
     ></div>
     <div
       class="tag"
@@ -138,7 +138,7 @@ view Chokes(starved: [Vec2], placed: [Label]) {
       style.top="{100 * center.y / grid.height}%"
       style.max-width="{percent(tags.size, grid.width)}%"
     >
-      "{tag.pin.number}"
+      "{tag.choke.number}"
     </div>
   }
 }

@@ -136,7 +136,7 @@ pub view Viewer() {
     <p id="key-hint" class="key-hint">
       "Arrows move the brush, faster with Shift. Hold Space to draw."
     </p>
-    <readout.Marks/>
+    <readout.Labels/>
     if @has_gpu == false { <p class="no-gpu">"This page needs WebGPU."</p> }
   </div>
 }

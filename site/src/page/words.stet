@@ -153,9 +153,9 @@ fn while_freezing(latest: Report) -> Verdict {
     return Verdict { headline: "Fed so far", detail: "The liquid has a path to a feeder." }
   }
 
-  if not latest.marks.is_empty() {
+  if not latest.hollows.is_empty() {
     return Verdict {
-      headline: "{latest.marks.size.with_noun("pocket", "pockets")} cut off",
+      headline: "{latest.hollows.size.with_noun("pocket", "pockets")} cut off",
       detail: "With no path to a feeder, {square_mm(owed(latest))} must end up hollow.",
       tone: :bad,
     }
@@ -176,9 +176,9 @@ fn while_freezing(latest: Report) -> Verdict {
 }
 
 fn inspection(latest: Report) -> Verdict {
-  if not latest.marks.is_empty() {
+  if not latest.hollows.is_empty() {
     return Verdict {
-      headline: "Scrap: {latest.marks.size.with_noun("pocket", "pockets")} starved",
+      headline: "Scrap: {latest.hollows.size.with_noun("pocket", "pockets")} starved",
       detail: "Starved pockets left {square_mm(latest.ledger.casting_cavity)} of cavity.",
       tone: :bad,
     }
@@ -203,4 +203,4 @@ fn against_limit(specks: Int) -> Text {
   "{square_mm(specks)} in all, and a casting has to stay under {square_mm(cavity_limit)}"
 }
 
-fn owed(latest: Report) -> Int { latest.marks.sum(mark => mark.specks) }
+fn owed(latest: Report) -> Int { latest.hollows.sum(it => it.specks) }

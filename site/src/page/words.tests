@@ -1,15 +1,15 @@
 import shading { Vec2 }
-import ../report { Ledger, Mark }
+import ../report { Hollow, Ledger }
 
 fn said(latest: Report) -> Text { "{verdict(latest).headline}: {verdict(latest).detail}" }
 
-fn mark(specks: Int) -> Mark { Mark { top: Vec2.zero(), specks, is_frozen: true } }
+fn hollow(specks: Int) -> Hollow { Hollow { top: Vec2.zero(), specks, is_frozen: true } }
 
 test "the verdict adds up the pockets that were cut off, and in the end counts pinholes too" {
-  marks: List<Mark> = [mark(7680), mark(11_520)]
-  expect said(Report { stage: :freezing, marks, has_starved: true })
+  hollows: List<Hollow> = [hollow(7680), hollow(11_520)]
+  expect said(Report { stage: :freezing, hollows, has_starved: true })
     == "2 pockets cut off: With no path to a feeder, 2.5 mm² must end up hollow."
-  expect said(Report { stage: :solid, marks, ledger: Ledger { casting_cavity: 19_968 } })
+  expect said(Report { stage: :solid, hollows, ledger: Ledger { casting_cavity: 19_968 } })
     == "Scrap: 2 pockets starved: Starved pockets left 2.6 mm² of cavity."
 }
 

@@ -41,14 +41,14 @@ test "pressing the dumbbell's entry pauses it while the far ball is still fed" {
   tab.click(entry)
   let_pass(tab, 0s)
   expect is_on(tab, "Pause") and percent_solid(tab) == 26
-  expect tab.is_visible("Fed so far") and tab.count(css(".mark")) == 0
+  expect tab.is_visible("Fed so far") and tab.count(css(".hollow-label")) == 0
   expect is_molten(color(tab, 142, 96)) and not is_touring(tab)
   expect listed(tab) == expected and tab.attribute(entry, "aria-current") == "true"
   expect is_at(tab, ringed, 96, 96)
 
   tab.press_in("Timeline", "right")
   let_pass(tab, 0s)
-  expect is_starved(color(tab, 142, 96)) and tab.texts(css(".mark")) == ["Cut off"]
+  expect is_starved(color(tab, 142, 96)) and tab.texts(css(".hollow-label")) == ["Cut off"]
 
   tab.click("Pour again")
   wait(4s)
@@ -91,7 +91,7 @@ test "on a phone, the flywheel's first entry shows the hub's choke, which stays 
   wait(6s)
   tags = tab.bounding_boxes(css(".chokes .tag"))
   expect tab.texts(css(".chokes .tag")) == tab.texts(css(".causes .tag")) and tags.size >= 4
-  others = tab.bounding_boxes(css(".mark")) + tab.bounding_boxes(css(".choke")) + tags
+  others = tab.bounding_boxes(css(".hollow-label")) + tab.bounding_boxes(css(".choke")) + tags
   for k, it in others { expect not others[..k].any(other => other.overlaps(it)) }
 
   tab.click(css(".causes li:first-child button"))

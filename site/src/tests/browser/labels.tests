@@ -11,8 +11,8 @@ with test_tabs
 // The labels are inside the picture, each has room for its words, and none covers another.
 fn expect_readable(tab: BrowserTab, count: Int) {
   picture = tab.bounding_box(canvas)
-  boxes = tab.bounding_boxes(css(".mark"))
-  expect boxes.size == count and not tab.overflows_horizontally(css(".mark"))
+  boxes = tab.bounding_boxes(css(".hollow-label"))
+  expect boxes.size == count and not tab.overflows_horizontally(css(".hollow-label"))
   for k, label in boxes {
     expect picture.x <= label.x <= picture.x + picture.width - label.width
     expect picture.y <= label.y <= picture.y + picture.height - label.height
@@ -39,7 +39,7 @@ test "the labels of three hollows side by side can be read, on a wide screen and
 // The kth line runs from the middle of the kth label to within 4 mm of this place.
 fn expect_line(tab: BrowserTab, k: Int, x: F64, y: F64) {
   picture = tab.bounding_box(canvas)
-  label = tab.bounding_boxes(css(".mark"))[k]
+  label = tab.bounding_boxes(css(".hollow-label"))[k]
   size = scale(tab)
   ends = ["x1", "y1", "x2", "y2"].map(
     name => tab.attribute(css(".leaders line:nth-of-type({k + 1})"), name)?.to_float()
@@ -82,7 +82,8 @@ test "past twelve, the smallest hollows go without labels, and the verdict still
   wait(3s)
   expect tab.is_visible("Scrap: 15 pockets starved")
   expect_readable(tab, 12)
-  expect tab.texts(css(".mark")) == List<Text>.filled(11, "2.0 mm² in all") + ["3.0 mm² in all"]
+  expect tab.texts(css(".hollow-label"))
+    == List<Text>.filled(11, "2.0 mm² in all") + ["3.0 mm² in all"]
 }
 
 // Draws a small casting with no feeder at each of these places, and pours them on a phone.
@@ -92,14 +93,16 @@ fn poured_on_phone(places: [(Int, Int)]) -> BrowserTab {
   for place in places { stroke_at(tab, "Casting", place) }
   pour_fast(tab)
   let_pass(tab, 2s)
-  expect tab.has_text(css(".verdict h2"), "Scrap") and tab.count(css(".mark")) == places.size
+  expect tab.has_text(css(".verdict h2"), "Scrap")
+    and tab.count(css(".hollow-label")) == places.size
   tab
 }
 
 test "a label in the mold's top right corner is on a phone's screen" {
   set_time_limit(720s)
   tab = poured_on_phone([(188, 4)])
-  expect tab.bounding_box(css(".mark")).y >= 0.0 and not tab.overflows_horizontally(css("html"))
+  expect tab.bounding_box(css(".hollow-label")).y >= 0.0
+    and not tab.overflows_horizontally(css("html"))
 }
 
 test "wherever a hollow is, its label is inside the picture and right by it" {
@@ -113,7 +116,7 @@ test "wherever a hollow is, its label is inside the picture and right by it" {
   picture = tab.bounding_box(canvas)
   size = scale(tab)
   for k, (x, y) in places {
-    label = tab.bounding_boxes(css(".mark"))[k]
+    label = tab.bounding_boxes(css(".hollow-label"))[k]
     (left, top) = (label.x - picture.x, label.y - picture.y)
     expect 0.0 <= left <= picture.width - label.width
       and 0.0 <= top <= picture.height - label.height
@@ -129,7 +132,7 @@ test "the flywheel's five labels don't cover each other on a phone" {
   pour_fast(tab)
   let_pass(tab, 6s)
   expect tab.is_visible("Scrap: 5 pockets starved")
-  labels = tab.bounding_boxes(css(".mark"))
+  labels = tab.bounding_boxes(css(".hollow-label"))
   expect labels.size == 5
   for k, a in labels {
     for b in labels[..k] {

@@ -56,7 +56,8 @@ test "her own drawing opens with no lesson or cure, and its path closes" {
   pour_to_end(tab, within: 9)
   expect drops_poured(tab) == "1,352,640"
   expect tab.texts(css(".causes strong")) == ["Its path closed"]
-  size = tab.texts(css(".mark"))[0].strip_suffix(" mm² in all")?.to_float() else panic("no size")
+  size =
+    tab.texts(css(".hollow-label"))[0].strip_suffix(" mm² in all")?.to_float() else panic("no size")
   expect (size - 57.0).abs() < 1.0 and tab.stored_keys(:local) == []
 }
 

@@ -38,13 +38,13 @@ test "a link that's pasted into an open tab replaces the pour and its marks, eac
   tab = open_page()
   tab.click("Fast forward")
   let_pass(tab, 7s)
-  expect tab.count(css(".mark")) == 1 and tab.count(css(".choke")) == 1 and is_touring(tab)
+  expect tab.count(css(".hollow-label")) == 1 and tab.count(css(".choke")) == 1 and is_touring(tab)
 
   for _ in 0..2 {
     tab.visit(anvil_link())
     let_pass(tab, 0s)
     expect shows_unpoured_anvil(tab) and not colors_across(tab, 130, 154, 80).any(is_dye)
-    expect tab.count(css(".mark, .choke, .causes, #timeline")) == 0
+    expect tab.count(css(".hollow-label, .choke, .causes, #timeline")) == 0
 
     // The page hasn't been loaded again.
     expect is_on(tab, "Fast forward")

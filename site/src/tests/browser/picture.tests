@@ -44,11 +44,11 @@ test "the far ball is cut off, and is etched with just the hollow that was foret
   tab = open_page()
   tab.click("Fast forward")
   let_pass(tab, 0s)
-  expect tab.is_visible("Fed so far") and tab.texts(css(".mark")) == []
+  expect tab.is_visible("Fed so far") and tab.texts(css(".hollow-label")) == []
 
   let_pass(tab, 1s)
   expect is_starved(color(tab, 142, 96)) and is_molten(color(tab, 50, 96))
-  expect tab.is_visible("1 pocket cut off") and tab.texts(css(".mark")) == ["Cut off"]
+  expect tab.is_visible("1 pocket cut off") and tab.texts(css(".hollow-label")) == ["Cut off"]
 
   // Its size varies a little with the grains, which are different in each pour.
   foretold = tab.texts(css(".verdict p"))[0]
@@ -59,7 +59,7 @@ test "the far ball is cut off, and is etched with just the hollow that was foret
 
   let_pass(tab, 6s)
   expect tab.is_visible("Scrap: 1 pocket starved")
-    and tab.texts(css(".mark")) == ["{foretold} in all"]
+    and tab.texts(css(".hollow-label")) == ["{foretold} in all"]
   expect figures(tab)[..4] == ["3,546,240", "3,546,240", "0", "461.8 mm²"]
   expect casting_cavity(tab) == foretold and figures(tab)[4].starts_with("34")
   expect is_cavity(color(tab, 142, 80)) and is_cavity(color(tab, 50, 22))
@@ -69,7 +69,7 @@ test "the far ball is cut off, and is etched with just the hollow that was foret
   expect is_sand(color(tab, 80, 108))
 
   // The label stands just above the hollow, whose top is at about (142, 75).
-  label = tab.bounding_box(css(".mark"))
+  label = tab.bounding_box(css(".hollow-label"))
   expect (label.x + label.width / 2.0 - 426.0).abs() < 15.0
     and 195.0 < label.y + label.height < 225.0
 
@@ -106,6 +106,6 @@ test "a cure for the ingot freezes sound" {
   tab.click("Show a cure")
   tab.click("Fast forward")
   let_pass(tab, 6s)
-  expect tab.has_text(css(".verdict-good h2"), "Sound") and tab.texts(css(".mark")) == []
+  expect tab.has_text(css(".verdict-good h2"), "Sound") and tab.texts(css(".hollow-label")) == []
   expect casting_cavity(tab) == "0.0 mm²" and not is_cavity(color(tab, 96, 58))
 }

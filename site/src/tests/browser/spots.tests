@@ -39,7 +39,7 @@ fn colors_along(tab: BrowserTab, left: Int, right: Int, row: Int) -> List<TestCo
 }
 
 // With no feeder, each strip is one pocket, and it's a hollow if it's eight cells long.
-test "a pocket of any size is marked on a phone, and only a hollow has a dark middle" {
+test "a pocket of any size shows on a phone, and only a hollow has a dark middle" {
   set_time_limit(720s)
   pockets = [(3, 3, 1), (20, 20, 2), (20, 40, 7), (20, 60, 8), (20, 80, 40), (188, 140, 1)]
   var drawing = Mold()
@@ -59,13 +59,13 @@ test "a pocket of any size is marked on a phone, and only a hollow has a dark mi
   }
 }
 
-test "pinholes that total a square millimeter are marked, unlabeled and scrap" {
+test "pinholes that total a square millimeter have spots but no labels, and are scrap" {
   set_time_limit(720s)
   tab = open_on_phone()
   pour_drawing(tab, strips([7, 7, 2]))
   let_pass(tab, 2s)
   expect tab.texts(css(".verdict-bad h2")) == ["Scrap: too many pinholes"]
   expect tab.is_visible("They come to 1.0 mm² in all, and a casting has to stay under 1.0 mm².")
-  expect tab.count(css(".mark")) == 0
+  expect tab.count(css(".hollow-label")) == 0
   expect [20, 30, 40].all(row => colors_along(tab, 20, 27, row).any(is_spot))
 }

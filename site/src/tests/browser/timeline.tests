@@ -33,7 +33,7 @@ test "the slider comes once the mold is full, follows the pour, and winds it bac
   expect is_on(tab, "Pause") and not is_touring(tab)
   expect (moment(tab), figures(tab), percent_solid(tab)) == (early, ledger, said)
     and latest_moment(tab) == last
-  expect tab.is_visible("Fed so far") and tab.count(css(".mark")) == 0
+  expect tab.is_visible("Fed so far") and tab.count(css(".hollow-label")) == 0
   expect is_molten(color(tab, 142, 96)) and tab.is_disabled("Undo")
 
   tab.click("Fast forward")

@@ -30,7 +30,7 @@ test "the dumbbell's path closed in the bar, and its entry leads to the last mom
   wind(edit shop, entry.last_fed)
   expect not shop.report().has_starved and shop.report().entries == [entry]
   shop.step()
-  expect shop.report().marks.size == 1
+  expect shop.report().hollows.size == 1
 }
 
 // It's cut off when there are three ticks to a moment.
@@ -41,9 +41,9 @@ test "the ingot's feeder ran short, at the joint" {
   expect told(shop) == [(30, 93, "Its feeder ran short")] and choke_of(entry).1 == 51
 
   wind(edit shop, entry.last_fed)
-  expect shop.report().marks == []
+  expect shop.report().hollows == []
   shop.step()
-  expect shop.report().marks.size == 1
+  expect shop.report().hollows.size == 1
 }
 
 test "the flywheel's hub comes first, and then its rim, but none of its pinholes" {
@@ -94,7 +94,7 @@ test "a small hollow that's cut off sooner is listed before a large one" {
   expect told(shop) == [(3, 0, "Never touched a feeder"), (57, 31, "Its path closed")]
 }
 
-test "a choke has its entry's number, and is marked while she's wound back" {
+test "a choke has its entry's number, and is shown while she's wound back" {
   var shop = drawn(necked_ball)
   dab(edit shop, :casting, 4, (30, 90))
   pour(edit shop)

@@ -18,7 +18,7 @@ import ../helpers/working {
 fn is_unmarked(shop: Foundry) -> Bool {
   drawn_cavities(shop).all(it => it == 0)
     and shop.snapshot().spots == []
-    and shop.report().pins == []
+    and shop.report().chokes == []
 }
 
 // ## Through a stroke
@@ -106,10 +106,10 @@ test "the marks outlast a stroke and its Undo, but not another tab's drawing" {
   var shop = drawn(necked_ball)
   pour_until_solid(edit shop)
   dab(edit shop, :chill, 6, (96, 116))
-  marks = (drawn_cavities(shop), shop.report().pins)
+  marks = (drawn_cavities(shop), shop.report().chokes)
   expect shop.report().stage == :empty and marks.0.has(1) and marks.1.size == 1
   shop.obey(:undo)
-  expect (drawn_cavities(shop), shop.report().pins) == marks
+  expect (drawn_cavities(shop), shop.report().chokes) == marks
 
   var other = drawn(fed_bar)
   shop.obey(:recall(other.take_unsaved() else panic("it has drawn the bar")))
@@ -133,7 +133,7 @@ test "a change of pattern takes the marks away, though the casting is the same" 
   var shop = drawn(necked_ball)
   shop.obey(:open_link(link_to(shop)))
   pour_until_solid(edit shop)
-  expect shop.report().marks.size == 1 and shop.report().pins.size == 1
+  expect shop.report().hollows.size == 1 and shop.report().chokes.size == 1
 
   shop.obey(:choose(:blank))
   expect mold_in(shop) == mold_of(necked_ball) and shop.report().stage == :empty
@@ -186,11 +186,11 @@ test "a link leaves no pour and no marks, even if it's of the mold that's on the
   var shop = opened(drawn(necked_ball))
   pour_until_solid(edit shop)
   if each(false, true) { dab(edit shop, :chill, 6, (20, 20)) }
-  expect drawn_cavities(shop).any(it => it > 0) and not shop.report().pins.is_empty()
+  expect drawn_cavities(shop).any(it => it > 0) and not shop.report().chokes.is_empty()
 
   shop.obey(:open_link(link_to(drawn(necked_ball))))
   expect look_alike(shop, drawn(necked_ball)) and shop.slider() is none
-  expect shop.report().pins == [] and shop.report().spots == []
+  expect shop.report().chokes == [] and shop.report().spots == []
 }
 
 test "going back from one pupil's link to another's leaves none of the second's marks" {
@@ -198,7 +198,7 @@ test "going back from one pupil's link to another's leaves none of the second's 
   var shop = foundry.open(:dumbbell)
   for sender in [drawn(fed_bar), drawn(necked_ball)] { shop.obey(:open_link(link_to(sender))) }
   pour_until_solid(edit shop)
-  expect shop.report().marks.map(it => whole_mm(it.specks)) == [57]
+  expect shop.report().hollows.map(it => whole_mm(it.specks)) == [57]
 
   shop.obey(:undo)
   expect shop.link() == drawn(fed_bar).link() and shop.report().stage == :empty

@@ -24,7 +24,7 @@ test "the dumbbell is as it was at any moment, and ends the same when it's repla
     (moment, report, snapshot) = seen[k]
     wind(edit shop, moment)
     expect shop.snapshot() == snapshot and slider(shop).latest == latest
-    expect shop.report().ledger == report.ledger and shop.report().marks == report.marks
+    expect shop.report().ledger == report.ledger and shop.report().hollows == report.hollows
   }
 
   expect shop.report().ledger.solid == 0 and headline(shop) == "Fed so far"
@@ -64,12 +64,12 @@ test "the anvil is saved by rigging it at 30%, and its earlier moments stay as t
 test "at 70% it's too late for the anvil, and a new feeder empties the mold but leaves its marks" {
   set_time_limit(240s)
   var shop = solid(:anvil)
-  sizes = shop.report().marks.map(it => it.specks)
+  sizes = shop.report().hollows.map(it => it.specks)
   wind_to(edit shop, 70)
   draw_all(edit shop, anvil_rigging)
   run_to(edit shop, 100)
   expect headline(shop) == "Scrap: 1 pocket starved"
-  expect shop.report().marks.map(it => it.specks) == sizes
+  expect shop.report().hollows.map(it => it.specks) == sizes
 
   dab(edit shop, :feeder, 6, (30, 25))
   expect shop.report().stage == :empty and shop.slider() is none

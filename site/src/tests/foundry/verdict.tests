@@ -14,19 +14,19 @@ test "a pour is reported from the first liquid to the last hollow" {
   start = shop.report()
   expect start.stage == :freezing
     and start.ledger == Ledger { poured: 316 * 480, liquid: 316 * 480 }
-  expect start.marks.map(it => (it.specks, it.is_frozen)) == [(316 * room / 16, false)]
+  expect start.hollows.map(it => (it.specks, it.is_frozen)) == [(316 * room / 16, false)]
 
   run_for(edit shop, 700)
   end = shop.report()
   expect end.stage == :solid and end.ledger.solid == 316 * 480
   expect (end.ledger.casting_cavity, end.ledger.feeder_cavity) == (316 * room / 16, 0)
-  expect end.marks is [mark] and mark.is_frozen and (mark.top - vec2(50, 44)).length() < 5
+  expect end.hollows is [hollow] and hollow.is_frozen and (hollow.top - vec2(50, 44)).length() < 5
 }
 
 // The verdict, and the size of each label in specks.
 fn judged(shop: Foundry) -> (Text, List<Int>) {
   latest = shop.report()
-  (words.verdict(latest).headline, latest.marks.map(it => it.specks))
+  (words.verdict(latest).headline, latest.hollows.map(it => it.specks))
 }
 
 test "half a square millimeter is labeled and scraps the casting, and less doesn't" {
@@ -60,7 +60,7 @@ test "a hollow takes precedence over the pinholes beside it, but the ledger coun
   run_for(edit mixed, 200)
   expect judged(mixed) == ("Scrap: 1 pocket starved", [4320])
   expect mixed.report().ledger.casting_cavity == 23 * 480
-  expect mixed.report().marks[0].top.y == 30.5
+  expect mixed.report().hollows[0].top.y == 30.5
 }
 
 test "a fan of thin bars is scrap whatever its grains, and mostly for its pinholes" {
@@ -92,7 +92,7 @@ test "a pocket that leaves two hollows isn't told as one hollow" {
   expect judged(shop) == ("Scrap: 1 pocket starved", [712 * 480])
 }
 
-test "the flywheel's cure passes with no labels, and each of its pinholes is marked" {
+test "the flywheel's cure passes with no labels, and each of its pinholes has a spot" {
   set_time_limit(120s)
   var shop = foundry.open(:flywheel)
   shop.obey(:cure)

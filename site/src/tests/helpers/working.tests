@@ -125,7 +125,7 @@ pub fn expect_end(edit shop: Foundry, seconds: Int) {
   expect end.ledger.solid == (end.casting_area + end.feeder_area) * 480
   expect metal_in(shop).heat.temperatures.all(it => 19.9 < it < 1130.0)
   for k, hollow in metal_in(shop).hollows() {
-    under = shapes.place_at(end.marks[k].top) else panic("a label is outside the grid")
+    under = shapes.place_at(end.hollows[k].top) else panic("a label is outside the grid")
     expect hollow.places.has(under) and metal_in(shop).melt.cells[under].cavity > 0
   }
 }
@@ -180,5 +180,5 @@ pub fn drawn_cavities(shop: Foundry) -> List<F32> {
 
 // The number of each choke that's shown, and its row.
 pub fn choke_rows(shop: Foundry) -> List<(Int, Int)> {
-  shop.report().pins.map(it => (it.number, grid.row(it.at)))
+  shop.report().chokes.map(it => (it.number, grid.row(it.at)))
 }
