@@ -28,7 +28,7 @@ fn Brush.shape_at(self, point: Vec2) -> Shape {
 pub data Draft { pattern: Pattern, mold: Mold }
 
 fn Draft.is_her_own(self) -> Bool {
-  @pattern == :blank or (@mold != @pattern.mold() and @mold != @pattern.cured())
+  @pattern == :your_own or (@mold != @pattern.mold() and @mold != @pattern.cured())
 }
 
 // `erases` is the strongest material that the eraser takes in this stroke.
@@ -126,10 +126,10 @@ fn Drafting.put(edit self, take other: Draft) {
 // Follows each change that she makes herself. If that replaces another tab's drawing, the next Undo
 // has to bring that back, so it takes a step of its own unless the change `undoes_to` it anyway.
 fn Drafting.keep(edit self, undoes_to: Mold? = none) {
-  if @draft.pattern != :blank { return }
+  if @draft.pattern != :your_own { return }
   if @is_from_elsewhere and @drawing != @draft.mold and @drawing != undoes_to {
     @follows_stroke = false
-    @record(Draft { pattern: :blank, mold: @drawing })
+    @record(Draft { pattern: :your_own, mold: @drawing })
   }
 
   (@drawing, @needs_saving, @is_from_elsewhere) = (@draft.mold, true, false)
@@ -147,13 +147,13 @@ pub fn Drafting.recall(edit self, take saved: Mold) {
 
 pub fn Drafting.choose(edit self, pattern: Pattern) {
   @release()
-  @load(Draft { pattern, mold: if pattern == :blank { @drawing } else { pattern.mold() } })
+  @load(Draft { pattern, mold: if pattern == :your_own { @drawing } else { pattern.mold() } })
 }
 
 pub fn Drafting.clear(edit self) {
-  if @draft.pattern != :blank { return }
+  if @draft.pattern != :your_own { return }
   before = copy @draft.mold
-  @load(Draft { pattern: :blank, mold: Mold() })
+  @load(Draft { pattern: :your_own, mold: Mold() })
   @keep(undoes_to: before)
 }
 
@@ -177,14 +177,14 @@ pub fn Drafting.undo(edit self) -> ignorable Undone {
   var step = Step { draft: @draft, follows_stroke: @follows_stroke }
   if not @history.undo(edit step) { return :nothing }
 
-  was_under_her_own = @draft.pattern == :blank
+  was_under_her_own = @draft.pattern == :your_own
   undone: Undone = if @follows_stroke { :stroke } else { :swap }
   (@draft, @follows_stroke) = (step.draft, step.follows_stroke)
   if was_under_her_own {
     @keep()
-  } else if @draft.pattern == :blank {
+  } else if @draft.pattern == :your_own {
     // This only leaves another pattern, so it doesn't take back what another tab has drawn since.
-    @put(Draft { pattern: :blank, mold: @drawing })
+    @put(Draft { pattern: :your_own, mold: @drawing })
   }
 
   undone

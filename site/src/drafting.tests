@@ -9,7 +9,7 @@ fn sweep(edit drafting: Drafting, tool: Tool, from: Vec2, to: Vec2) {
 
 // A bar of casting, with a bar of feeder that carries on from its right end.
 fn two_bars() -> Drafting {
-  var drafting = Drafting(:blank)
+  var drafting = Drafting(:your_own)
   sweep(edit drafting, :casting, vec2(20, 20), vec2(60, 20))
   sweep(edit drafting, :feeder, vec2(60, 20), vec2(100, 20))
   drafting
@@ -30,7 +30,7 @@ test "moving the pointer paints nothing once it's released" {
 }
 
 test "a chill has corners, and insulation doesn't" {
-  var drafting = Drafting(:blank)
+  var drafting = Drafting(:your_own)
   sweep(edit drafting, :chill, vec2(20, 20), vec2(20, 20))
   sweep(edit drafting, :insulation, vec2(40, 20), vec2(40, 20))
   expect drafting.draft.mold.materials[at(23, 23)] == :chill
@@ -51,7 +51,7 @@ test "undo takes back a whole stroke or a load, and skips a stroke that changed 
   sweep(edit drafting, :chill, vec2(30, 20), vec2(40, 20))
   drafting.load(Draft { pattern: :bell, mold: Pattern.bell.mold() })
   drafting.undo()
-  expect drafting.draft.pattern == :blank
+  expect drafting.draft.pattern == :your_own
   expect along_bars(drafting) == (:casting, :feeder)
   drafting.undo()
   expect along_bars(drafting) == (:casting, :sand)
@@ -71,7 +71,7 @@ fn take_turn(edit tab: Drafting, turn: Turn) {
     :erase(x) => sweep(edit tab, :eraser, vec2(F32(x * 20), 9), vec2(F32(x * 20), 9))
     :clear => tab.clear()
     :undo => tab.undo()
-    :your_own => tab.choose(:blank)
+    :your_own => tab.choose(:your_own)
     :bell => tab.load(Draft { pattern: :bell, mold: Mold() })
     :tour => tab.exhibit(Draft { pattern: :ingot, mold: Mold() })
   }
@@ -82,7 +82,7 @@ test "whatever two tabs do, one Undo brings back the kept drawing that a change 
   turns: Turns,
 ) {
   set_time_limit(360s)
-  var tabs = [Drafting(:blank), Drafting(:blank)], kept = Mold(), is_news = [false, false]
+  var tabs = [Drafting(:your_own), Drafting(:your_own)], kept = Mold(), is_news = [false, false]
   for (is_first, turn) in turns {
     (this, other) = if is_first { (0, 1) } else { (1, 0) }
     take_turn(edit tabs[this], turn)
@@ -91,7 +91,8 @@ test "whatever two tabs do, one Undo brings back the kept drawing that a change 
       if turn != :undo or is_news[this] {
         var trial = copy tabs[this]
         trial.undo()
-        expect trial.draft == Draft { pattern: :blank, mold: kept } and trial.take_unsaved() == kept
+        expect trial.draft == Draft { pattern: :your_own, mold: kept }
+          and trial.take_unsaved() == kept
       }
 
       (kept, is_news[other]) = (saved, true)
@@ -117,7 +118,7 @@ test "after the other tab's drawing, Undo goes back through this tab's own steps
     ([:your_own, :clear], [[3], [1, 2], [1], []]),
     ([:your_own, :undo], [[3], [1], []]),
   )
-  var tab = Drafting(:blank), other = Drafting(:blank), seen = List<List<Int>>()
+  var tab = Drafting(:your_own), other = Drafting(:your_own), seen = List<List<Int>>()
   for x in [1, 2] { take_turn(edit tab, :dab(x)) }
   take_turn(edit other, :dab(3))
   tab.recall(other.drawing)

@@ -91,14 +91,14 @@ pub type Order =
 export fn Foundry.obey(edit self, order: Order) {
   // Her drawing is changed or saved only under Your own, and there only by a stroke, Clear or Undo.
   spec is_her_change =
-    old @pattern() == :blank and (old @drafting.is_stroking() or order is :clear | :undo)
+    old @pattern() == :your_own and (old @drafting.is_stroking() or order is :clear | :undo)
   claim is_her_change or @drafting.needs_saving == old @drafting.needs_saving
   claim order is :recall(_)
     or @drafting.drawing == old @drafting.drawing
     or (is_her_change and @drafting.needs_saving)
 
   // Your own brings it back, unpoured.
-  claim if order == :choose(:blank) { @mold() == @drafting.drawing and @metal is none }
+  claim if order == :choose(:your_own) { @mold() == @drafting.drawing and @metal is none }
 
   // Looking back never changes her drawing, what's kept, or Undo.
   claim if order is :wind(_) { identical(@drafting, old @drafting) }
@@ -137,7 +137,7 @@ export fn Foundry.obey(edit self, order: Order) {
     :press(point, brush) => if @drafting.press(point, brush, @shown_mold()) { @follow_mold() }
     :drag(point) => if @drafting.drag(point, @shown_mold()) { @follow_mold() }
     :release => @drafting.release()
-    :clear => if @pattern() == :blank {
+    :clear => if @pattern() == :your_own {
       @drafting.clear()
       @empty()
     }

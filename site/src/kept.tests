@@ -7,7 +7,7 @@ fn read(text: Str) -> Mold? { json.try_decode<Kept>(text)?.mold() }
 fn saved(letters: Str) -> Text { json.fill(`{"letters": ?}`, letters) }
 
 test "a mold comes back from its text, cell for cell" {
-  drawing = each(Pattern.blank, :ingot, :flywheel).cured()
+  drawing = each(Pattern.your_own, :ingot, :flywheel).cured()
   expect read(json.encode(Kept.of(drawing))) == drawing
 }
 

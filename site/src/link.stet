@@ -20,7 +20,7 @@ pub fn write(draft: Draft) -> Text {
     and opened.mold == draft.mold
     and opened.pattern == if draft.pattern.has_cure() { draft.pattern } else { :sent }
 
-  pattern = if draft.pattern == :blank { :sent } else { draft.pattern }
+  pattern = if draft.pattern == :your_own { :sent } else { draft.pattern }
   number = pattern_order.find(pattern) else panic("each pattern has a number")
   seal([u8(number)] + pack(draft.mold.materials))
 }
@@ -32,7 +32,7 @@ pub fn read(text: [u8]) -> Draft? {
   claim terminates
 
   // It's never taken for her own drawing.
-  claim result?.pattern != :blank
+  claim result?.pattern != :your_own
 
   contents = try unseal(text)
   pattern = try pattern_order.get(try contents.first())

@@ -18,7 +18,7 @@ test "one that was made under Your own comes back cell for cell, but not as her 
   blocks: Blocks,
 ) {
   mold = painted(blocks)
-  text = write(Draft { pattern: :blank, mold })
+  text = write(Draft { pattern: :your_own, mold })
   expect read(text) == Draft { pattern: :sent, mold }
   expect write(Draft { pattern: :sent, mold }) == text
 }

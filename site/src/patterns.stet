@@ -11,11 +11,11 @@ pub table Pattern | title: Str {
   anvil           | "Anvil"
   bell            | "Bell"
   flywheel        | "Flywheel"
-  blank           | "Your own"
+  your_own        | "Your own"
   sent            | "From a link"
 }
 
-pub fn Pattern.has_cure(self) -> Bool { self is not (:blank | :sent) }
+pub fn Pattern.has_cure(self) -> Bool { self is not (:your_own | :sent) }
 
 pub fn Pattern.mold(self) -> Mold {
   var drawn = Mold()
@@ -25,7 +25,7 @@ pub fn Pattern.mold(self) -> Mold {
     :anvil => draw_anvil(edit drawn)
     :bell => draw_bell(edit drawn)
     :flywheel => draw_flywheel(edit drawn)
-    :blank | :sent => {}
+    :your_own | :sent => {}
   }
 
   drawn
@@ -40,7 +40,7 @@ pub fn Pattern.cured(self) -> Mold {
     :anvil => cure_anvil(edit drawn)
     :bell => cure_bell(edit drawn)
     :flywheel => cure_flywheel(edit drawn)
-    :blank | :sent => {}
+    :your_own | :sent => {}
   }
 
   drawn

@@ -48,7 +48,7 @@ test "a cure changes the rigging, and not the casting" {
   }
 }
 
-test "every pattern but the blank is one piece of metal with a feeder" {
+test "each of the five patterns is one piece of metal with a feeder" {
   pattern = each(Pattern.dumbbell, :ingot, :anvil, :bell, :flywheel)
   poured = Melt.pour(pattern.mold().parts())
   expect poured.pockets.map(pocket => pocket.has_feeder(poured.cells)) == [true]

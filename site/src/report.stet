@@ -52,7 +52,7 @@ pub fn percent_solid(drops: Int, casting: Casting) -> Int { 100 * drops / castin
 // here so that the labels can keep off them. `entries` and `chokes` are of the latest moment
 // reached, and in an empty mold the chokes and spots are the last pour's marks.
 pub data Report {
-  pattern: Pattern = :blank,
+  pattern: Pattern = :your_own,
   stage: Stage = :empty,
   casting_area: Int = 0,
   feeder_area: Int = 0,

@@ -142,7 +142,7 @@ pub fn forget_link() {
 
 pub fn choose(chosen: Pattern) {
   give(:choose(chosen))
-  if chosen == :blank { pick_up(:casting) }
+  if chosen == :your_own { pick_up(:casting) }
 }
 
 pub fn show_cure() {

@@ -13,7 +13,7 @@ pub view Patterns() {
       </button>
     }
   </div>
-  if bench.latest.pattern == :blank {
+  if bench.latest.pattern == :your_own {
     <div class="keeping">
       <KeepingNote/>
       <button on.click={bench.clear()}><Icon name={icons.trash_2}/>"Clear"</button>

@@ -24,12 +24,12 @@ pub table tool_hint(tool: Tool) -> Str {
 }
 
 pub table lesson(pattern: Pattern) -> Str? {
-  :dumbbell       => "A thin bar freezes long before a heavy ball does. What will feed the far one?"
-  :ingot          => "A feeder has to outlast its casting, and bare sand cools this one too fast."
-  :anvil          => "The foot is fed through the waist. Can you make the foot freeze first?"
-  :bell           => "A bell is thickest at its lip, which is as far from the feeder as can be."
-  :flywheel       => "The hub is a hot spot, and so is each place where a spoke meets the rim."
-  :blank or :sent => none
+  :dumbbell          => "A thin bar freezes long before a heavy ball does. What will feed the far one?"
+  :ingot             => "A feeder has to outlast its casting, and bare sand cools this one too fast."
+  :anvil             => "The foot is fed through the waist. Can you make the foot freeze first?"
+  :bell              => "A bell is thickest at its lip, which is as far from the feeder as can be."
+  :flywheel          => "The hub is a hot spot, and so is each place where a spoke meets the rim."
+  :your_own or :sent => none
 }
 
 pub table cause_name(cause: Cause) -> Str {

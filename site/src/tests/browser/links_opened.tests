@@ -21,7 +21,7 @@ fn anvil_link() -> Text {
 }
 
 fn ball_link() -> Text {
-  "/#{link.write(Draft { pattern: :blank, mold: mold_of(necked_ball) })}"
+  "/#{link.write(Draft { pattern: :your_own, mold: mold_of(necked_ball) })}"
 }
 
 fn shows_unpoured_anvil(tab: BrowserTab) -> Bool {

@@ -8,7 +8,7 @@ import ../helpers/drawings { fed_ball, missed_strip }
 import ../helpers/working { dab, draw, draw_all, drawn, passes_at, pour_until_solid }
 
 test "chills and insulation cover each other, a feeder covers both, and casting covers a feeder" {
-  var shop = foundry.open(:blank)
+  var shop = foundry.open(:your_own)
   areas_after = [Tool.chill, :insulation, :chill, :feeder, :casting].map(tool => {
     dab(edit shop, tool, 10, (96, 72))
     [Material.chill, :insulation, :feeder, :casting].map(
@@ -53,8 +53,8 @@ test "it takes the casting just when it starts on it, or on bare sand within two
     mold
   }) else panic("there are two")
 
-  var tab = Drafting(:blank)
-  tab.load(Draft { pattern: :blank, mold: latest })
+  var tab = Drafting(:your_own)
+  tab.load(Draft { pattern: :your_own, mold: latest })
   tab.press(vec2(F32(x), F32(y)) + each(F32(0), 0.99), Brush { tool: :eraser, radius: 9 }, shown)
   is_bare = under == :sand or x < 3 or y < 3
   takes = (x, y) == (3, 3) or (is_bare and 1 <= x <= 5 and 1 <= y <= 5)

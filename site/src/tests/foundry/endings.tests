@@ -26,7 +26,7 @@ test "any mold that she draws freezes solid, however she changes the rigging mea
   seed: u32,
 ) {
   set_time_limit(360s)
-  var shop = foundry.open(:blank)
+  var shop = foundry.open(:your_own)
   draw_all(edit shop, [Line { ..casting.line(), tool: :casting }])
   draw_all(edit shop, drawing.map(it => it.line()))
   shop.obey(:pour(seed))

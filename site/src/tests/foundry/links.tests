@@ -39,7 +39,7 @@ test "the link is of her latest mold, though she has wound back to before a chil
 }
 
 test "there's no link without a casting, and one that the edge has clipped opens the same" {
-  var shop = foundry.open(:blank)
+  var shop = foundry.open(:your_own)
   expect shop.link() is none
   dab(edit shop, :feeder, 6, (96, 72))
   expect shop.link() is none

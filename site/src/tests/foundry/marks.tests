@@ -30,7 +30,7 @@ test "the last hollows stay marked just where the casting has been there ever si
   mendings: Mendings,
 ) {
   set_time_limit(360s)
-  var shop = foundry.open(:blank)
+  var shop = foundry.open(:your_own)
   dab(edit shop, :casting, 10, (16, 20))
   pour(edit shop)
   run_for(edit shop, 100)
@@ -41,7 +41,7 @@ test "the last hollows stay marked just where the casting has been there ever si
   for mending in mendings {
     match mending {
       :stroke(it) => draw_all(edit shop, [it.line()])
-      :choose_her_own => shop.obey(:choose(:blank))
+      :choose_her_own => shop.obey(:choose(:your_own))
       :clear => shop.obey(:clear)
       :undo => shop.obey(:undo)
     }
@@ -113,7 +113,7 @@ test "the marks outlast a stroke and its Undo, but not another tab's drawing" {
 
   var other = drawn(fed_bar)
   shop.obey(:recall(other.take_unsaved() else panic("it has drawn the bar")))
-  shop.obey(:choose(:blank))
+  shop.obey(:choose(:your_own))
   expect shop.link() == other.link()
   expect is_unmarked(shop)
 }
@@ -135,7 +135,7 @@ test "a change of pattern takes the marks away, though the casting is the same" 
   pour_until_solid(edit shop)
   expect shop.report().hollows.size == 1 and shop.report().chokes.size == 1
 
-  shop.obey(:choose(:blank))
+  shop.obey(:choose(:your_own))
   expect mold_in(shop) == mold_of(necked_ball) and shop.report().stage == :empty
   expect is_unmarked(shop)
 }
@@ -148,7 +148,7 @@ test "a pour outlasts an Undo that changes just the pattern, and then leaves its
   run_to(edit shop, each(10, 100))
   before = slider(shop)
   shop.obey(:undo)
-  expect shop.report().pattern == :blank and shop.slider() == before
+  expect shop.report().pattern == :your_own and shop.slider() == before
 
   run_to(edit shop, 100)
   dab(edit shop, :chill, 6, (20, 20))
@@ -234,10 +234,10 @@ fn follow(edit shop: Foundry, route: Route) {
     :stroke(tool) => dab(edit shop, tool, 2, (100, 60))
     :undo => shop.obey(:undo)
     :clear => shop.obey(:clear)
-    :your_own => shop.obey(:choose(:blank))
+    :your_own => shop.obey(:choose(:your_own))
     :other_tab(length) => shop.obey(:recall(Kept.of(strip(length))))
     :link(length, is_ingot) => {
-      pattern: Pattern = if is_ingot { :ingot } else { :blank }
+      pattern: Pattern = if is_ingot { :ingot } else { :your_own }
       shop.obey(:open_link(link.write(Draft { pattern, mold: strip(length) })))
     }
     :ingot => shop.obey(:choose(:ingot))
@@ -260,7 +260,7 @@ test "marks never pass to a different casting, except by a stroke or the Undo of
   routes: Routes,
 ) {
   set_time_limit(360s)
-  var shop = foundry.open(:blank), strokes = List<(List<Material>, List<Material>)>()
+  var shop = foundry.open(:your_own), strokes = List<(List<Material>, List<Material>)>()
   var before = on_bench(shop)
   for route in [Route.other_tab(9), :your_own] + routes {
     follow(edit shop, route)

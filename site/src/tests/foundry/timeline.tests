@@ -205,7 +205,7 @@ test "only the solid end is etched, and it's etched again after a replay" {
 
 test "a stroke that's undone at once leaves a good pour as it was, and so does a replay" {
   set_time_limit(240s)
-  var shop = foundry.open(:blank)
+  var shop = foundry.open(:your_own)
   dab(edit shop, :casting, 15, (96, 90))
   draw(edit shop, :feeder, 10, (96, 40), (96, 68))
   pour_until_solid(edit shop)

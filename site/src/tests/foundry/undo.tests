@@ -26,13 +26,13 @@ test "Undo takes back the tour and then Clear, a step at a time" {
   shop.obey(:clear)
   shop.obey(:exhibit(:bell, false))
   shop.obey(:undo)
-  expect shop.report().pattern == :blank and mold_in(shop) == Mold()
+  expect shop.report().pattern == :your_own and mold_in(shop) == Mold()
   shop.obey(:undo)
   expect mold_in(shop) == drawing and drawing_in(shop) == drawing
 }
 
 test "Undo brings back another tab's drawing, if she has cleared it from a bench that was blank" {
-  var shop = foundry.open(:blank)
+  var shop = foundry.open(:your_own)
   drawing = mold_in(poured_unfed_ball())
   shop.obey(:recall(Kept.of(drawing)))
   expect mold_in(shop) == Mold() and shop.take_unsaved() is none
@@ -43,7 +43,7 @@ test "Undo brings back another tab's drawing, if she has cleared it from a bench
 }
 
 test "Undo goes back fifty steps, and no further" {
-  var shop = foundry.open(:blank), undos = 0
+  var shop = foundry.open(:your_own), undos = 0
   for k in 0..52 {
     dab(edit shop, :casting, 2, (10 + 10 * (k % 13), 10 + 10 * (k / 13)))
   }
@@ -102,7 +102,7 @@ fn tour_for(edit shop: Foundry, edit tour: Tour, count: Int) {
 }
 
 test "Undo brings back her drawing after the tour has run for half an hour" {
-  var shop = foundry.open(:blank), tour = Tour()
+  var shop = foundry.open(:your_own), tour = Tour()
   dab(edit shop, :casting, 2, (10, 10))
   drawing = shop.report()
   tour_for(edit shop, edit tour, 60)
@@ -117,7 +117,7 @@ test "however long the tour runs between her strokes, it takes one step of Undo 
   stays: Stays,
 ) {
   set_time_limit(360s)
-  var shop = foundry.open(:blank), tour = Tour(), drawings = List<List<F32>>()
+  var shop = foundry.open(:your_own), tour = Tour(), drawings = List<List<F32>>()
   for k, stay in stays {
     dab(edit shop, :casting, 2, (150 + 10 * k, 10))
     drawings.push(shop.snapshot().cells)

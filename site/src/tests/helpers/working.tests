@@ -35,7 +35,7 @@ pub fn draw_all(edit shop: Foundry, lines: [Line]) {
 
 // A new foundry, in which these have been drawn under Your own.
 pub fn drawn(lines: [Line]) -> Foundry {
-  var shop = foundry.open(:blank)
+  var shop = foundry.open(:your_own)
   draw_all(edit shop, lines)
   shop
 }
@@ -47,9 +47,9 @@ pub fn mold_of(lines: [Line]) -> Mold {
 
 // A new foundry, with this as the kept drawing and on the bench.
 pub fn holding(drawing: Mold) -> Foundry {
-  var shop = foundry.open(:blank)
+  var shop = foundry.open(:your_own)
   shop.obey(:recall(Kept.of(drawing)))
-  shop.obey(:choose(:blank))
+  shop.obey(:choose(:your_own))
   shop
 }
 
@@ -77,7 +77,7 @@ pub fn poured(take shop: Foundry) -> Foundry {
 
 // A ball of 316 cells that has no feeder, just after the mold has filled.
 pub fn poured_unfed_ball() -> Foundry {
-  var shop = foundry.open(:blank)
+  var shop = foundry.open(:your_own)
   dab(edit shop, :casting, 10, (50, 50))
   poured(shop)
 }
