@@ -27,15 +27,23 @@ fn Brush.shape_at(self, point: Vec2) -> Shape {
 // A mold, and the pattern that it started from.
 pub data Draft { pattern: Pattern, mold: Mold }
 
-fn Draft.is_her_own(self) -> Bool {
+// It's under Your own, or it isn't just a pattern or its cure.
+fn Draft.has_her_work(self) -> Bool {
   @pattern == :your_own or (@mold != @pattern.mold() and @mold != @pattern.cured())
 }
 
-// `erases` is the strongest material that the eraser takes in this stroke.
-data Stroke { brush: Brush, last: Vec2, erases: Material, before: Draft, has_painted: Bool = false }
+// A draft as Undo keeps it. `follows_stroke` is whether just a stroke lies between it and the
+// version before, and otherwise a swap does.
+data Version { draft: Draft, follows_stroke: Bool = false }
 
-// What Undo goes back to.
-data Step { draft: Draft, follows_stroke: Bool }
+// `erases` is the strongest material that the eraser takes in this stroke.
+data Stroke {
+  brush: Brush,
+  last: Vec2,
+  erases: Material,
+  before: Version,
+  has_painted: Bool = false,
+}
 
 // What an Undo has taken back. A swap is any change of the whole mold for another.
 pub type Undone = nothing | stroke | swap
@@ -43,23 +51,28 @@ pub type Undone = nothing | stroke | swap
 // `drawing` is the mold as she last left it under Your own, whichever pattern is on the bench.
 // `needs_saving` is whether she has changed it since it was last taken to be saved.
 // `is_from_elsewhere` is whether another tab or visit has changed it since she last did so here.
-// `follows_stroke` is whether just a stroke lies between the draft and the last step of `history`.
 pub type Drafting {
-  pub readonly draft: Draft,
+  current: Version,
+  history: undo.History<Version>,
+  stroke: Stroke? = none,
   pub readonly drawing: Mold = Mold(),
   pub readonly needs_saving: Bool = false,
   is_from_elsewhere: Bool = false,
-  pub readonly follows_stroke: Bool = false,
-  history: undo.History<Step>,
-  stroke: Stroke? = none,
 }
 
 pub fn Drafting.new(pattern: Pattern) -> Drafting {
   Drafting {
-    draft: Draft { pattern, mold: pattern.mold() },
-    history: undo.History<Step>.new(max_steps: 50),
+    current: Version { draft: Draft { pattern, mold: pattern.mold() } },
+    history: undo.History<Version>.new(max_steps: 50),
   }
 }
+
+// What's on the bench.
+pub fn Drafting.draft(self) -> read Draft { @current.draft }
+
+fn Drafting.is_under_your_own(self) -> Bool { @draft().pattern == :your_own }
+
+// ## Strokes
 
 // Whether a stroke is under way.
 pub spec fn Drafting.is_stroking(self) -> Bool { @stroke is not none }
@@ -69,7 +82,7 @@ pub fn Drafting.press(edit self, point: Vec2, brush: Brush, shown: Mold) -> igno
   @release()
   is_on_casting = shapes.place_at(point) is some(at) and counts_as_casting(shown, at)
   erases: Material = if is_on_casting { :casting } else { :feeder }
-  @stroke = Stroke { brush, last: point, erases, before: @draft }
+  @stroke = Stroke { brush, last: point, erases, before: @current }
   @drag(point, shown)
 }
 
@@ -97,7 +110,7 @@ pub fn Drafting.drag(edit self, point: Vec2, shown: Mold) -> ignorable Bool {
 
     stroke.last = point
     if mold != shown {
-      (@draft.mold, stroke.has_painted) = (mold, true)
+      (@current.draft.mold, stroke.has_painted) = (mold, true)
       return true
     }
   }
@@ -110,29 +123,95 @@ pub fn Drafting.release(edit self) {
   if not stroke.has_painted { return }
 
   // While she's wound back, she may only have made the same change sooner.
-  if stroke.before != @draft { @record(stroke.before, is_stroke: true) }
-  @keep(undoes_to: stroke.before.mold)
-}
-
-fn Drafting.record(edit self, take before: Draft, is_stroke: Bool = false) {
-  @history.record(Step { draft: before, follows_stroke: replace(edit @follows_stroke, is_stroke) })
-}
-
-// Swaps in another draft, and takes no step of Undo.
-fn Drafting.put(edit self, take other: Draft) {
-  if other != @draft { (@draft, @follows_stroke) = (other, false) }
-}
-
-// Follows each change that she makes herself. If that replaces another tab's drawing, the next Undo
-// has to bring that back, so it takes a step of its own unless the change `undoes_to` it anyway.
-fn Drafting.keep(edit self, undoes_to: Mold? = none) {
-  if @draft.pattern != :your_own { return }
-  if @is_from_elsewhere and @drawing != @draft.mold and @drawing != undoes_to {
-    @follows_stroke = false
-    @record(Draft { pattern: :your_own, mold: @drawing })
+  if stroke.before.draft != @draft() {
+    @history.record(stroke.before)
+    @current.follows_stroke = true
   }
 
-  (@drawing, @needs_saving, @is_from_elsewhere) = (@draft.mold, true, false)
+  if @is_under_your_own() { @finish_change(stroke.before.draft.mold) }
+}
+
+// ## Swaps
+
+pub fn Drafting.choose(edit self, pattern: Pattern) {
+  @release()
+  @load(Draft { pattern, mold: if pattern == :your_own { @drawing } else { pattern.mold() } })
+}
+
+pub fn Drafting.clear(edit self) {
+  if not @is_under_your_own() { return }
+  before = copy @draft().mold
+  @load(Draft { pattern: :your_own, mold: Mold() })
+  @finish_change(before)
+}
+
+// Swaps in a draft for the tour or a link. Only her work takes a step of Undo, or a long tour would
+// use them all.
+pub fn Drafting.exhibit(edit self, take other: Draft) {
+  @release()
+  if @draft().has_her_work() { @swap_as_step(other) } else { @swap_without_step(other) }
+}
+
+// Swaps in another draft, as one step of Undo.
+pub fn Drafting.load(edit self, take other: Draft) {
+  @release()
+  @swap_as_step(other)
+}
+
+fn Drafting.swap_as_step(edit self, take other: Draft) {
+  if other != @draft() {
+    @history.record(replace(edit @current, Version { draft: other }))
+  }
+}
+
+fn Drafting.swap_without_step(edit self, take other: Draft) {
+  if other != @draft() { @current = Version { draft: other } }
+}
+
+// ## Undo
+
+pub fn Drafting.can_undo(self) -> Bool { @history.can_undo() }
+
+// Whether a stroke is under way, or is the last thing that was done.
+pub spec fn Drafting.would_undo_stroke(self) -> Bool { @is_stroking() or @current.follows_stroke }
+
+pub fn Drafting.undo(edit self) -> ignorable Undone {
+  @release()
+  undone: Undone = if @current.follows_stroke { :stroke } else { :swap }
+  was_under_your_own = @is_under_your_own()
+  if not @history.undo(edit @current) { return :nothing }
+
+  if was_under_your_own and @is_under_your_own() {
+    @add_step_to_replaced_drawing()
+    @update_drawing()
+  } else if @is_under_your_own() {
+    // This only leaves another pattern, so it doesn't take back what another tab has drawn since.
+    @swap_without_step(Draft { pattern: :your_own, mold: @drawing })
+  }
+
+  undone
+}
+
+// ## Her drawing
+
+// Ends a stroke or Clear that she has made under Your own, to the mold that was there `before`.
+fn Drafting.finish_change(edit self, before: Mold) {
+  // If she began from the drawing, Undo leads back to it already.
+  if before != @drawing { @add_step_to_replaced_drawing() }
+  @update_drawing()
+}
+
+// If the draft is about to replace a drawing from elsewhere, the next Undo has to bring that back.
+// So it's as if that drawing had been on the bench, and the draft had been swapped in for it.
+fn Drafting.add_step_to_replaced_drawing(edit self) {
+  if not @is_from_elsewhere or @drawing == @draft().mold { return }
+  hers = copy @draft()
+  @swap_without_step(Draft { pattern: :your_own, mold: @drawing })
+  @swap_as_step(hers)
+}
+
+fn Drafting.update_drawing(edit self) {
+  (@drawing, @needs_saving, @is_from_elsewhere) = (@current.draft.mold, true, false)
 }
 
 pub fn Drafting.take_unsaved(edit self) -> Mold? {
@@ -143,49 +222,4 @@ pub fn Drafting.take_unsaved(edit self) -> Mold? {
 // for it.
 pub fn Drafting.recall(edit self, take saved: Mold) {
   if saved != @drawing { (@drawing, @is_from_elsewhere) = (saved, true) }
-}
-
-pub fn Drafting.choose(edit self, pattern: Pattern) {
-  @release()
-  @load(Draft { pattern, mold: if pattern == :your_own { @drawing } else { pattern.mold() } })
-}
-
-pub fn Drafting.clear(edit self) {
-  if @draft.pattern != :your_own { return }
-  before = copy @draft.mold
-  @load(Draft { pattern: :your_own, mold: Mold() })
-  @keep(undoes_to: before)
-}
-
-// Swaps in another draft, as one step that can be undone.
-pub fn Drafting.load(edit self, take other: Draft) {
-  @release()
-  if other != @draft { @record(replace(edit @draft, other)) }
-}
-
-// Swaps in a draft for the tour or a link. Only her own work takes a step, or a long tour would use
-// them all.
-pub fn Drafting.exhibit(edit self, take other: Draft) {
-  @release()
-  if @draft.is_her_own() { @load(other) } else { @put(other) }
-}
-
-pub fn Drafting.can_undo(self) -> Bool { @history.can_undo() }
-
-pub fn Drafting.undo(edit self) -> ignorable Undone {
-  @release()
-  var step = Step { draft: @draft, follows_stroke: @follows_stroke }
-  if not @history.undo(edit step) { return :nothing }
-
-  was_under_her_own = @draft.pattern == :your_own
-  undone: Undone = if @follows_stroke { :stroke } else { :swap }
-  (@draft, @follows_stroke) = (step.draft, step.follows_stroke)
-  if was_under_her_own {
-    @keep()
-  } else if @draft.pattern == :your_own {
-    // This only leaves another pattern, so it doesn't take back what another tab has drawn since.
-    @put(Draft { pattern: :your_own, mold: @drawing })
-  }
-
-  undone
 }

@@ -2,8 +2,8 @@ import ./tests/helpers/sketch { at }
 
 // A whole stroke, at size 4.
 fn sweep(edit drafting: Drafting, tool: Tool, from: Vec2, to: Vec2) {
-  drafting.press(from, Brush { tool, radius: 4 }, copy drafting.draft.mold)
-  drafting.drag(to, copy drafting.draft.mold)
+  drafting.press(from, Brush { tool, radius: 4 }, copy drafting.draft().mold)
+  drafting.drag(to, copy drafting.draft().mold)
   drafting.release()
 }
 
@@ -16,7 +16,7 @@ fn two_bars() -> Drafting {
 }
 
 fn along_bars(drafting: Drafting) -> (Material, Material) {
-  (drafting.draft.mold.materials[at(40, 20)], drafting.draft.mold.materials[at(80, 20)])
+  (drafting.draft().mold.materials[at(40, 20)], drafting.draft().mold.materials[at(80, 20)])
 }
 
 test "a stroke paints all the way between two places" {
@@ -25,17 +25,17 @@ test "a stroke paints all the way between two places" {
 
 test "moving the pointer paints nothing once it's released" {
   var drafting = two_bars()
-  drafting.drag(vec2(100, 100), copy drafting.draft.mold)
-  expect drafting.draft.mold == two_bars().draft.mold
+  drafting.drag(vec2(100, 100), copy drafting.draft().mold)
+  expect drafting.draft().mold == two_bars().draft().mold
 }
 
 test "a chill has corners, and insulation doesn't" {
   var drafting = Drafting(:your_own)
   sweep(edit drafting, :chill, vec2(20, 20), vec2(20, 20))
   sweep(edit drafting, :insulation, vec2(40, 20), vec2(40, 20))
-  expect drafting.draft.mold.materials[at(23, 23)] == :chill
-  expect drafting.draft.mold.materials[at(43, 20)] == :insulation
-  expect drafting.draft.mold.materials[at(43, 23)] == :sand
+  expect drafting.draft().mold.materials[at(23, 23)] == :chill
+  expect drafting.draft().mold.materials[at(43, 20)] == :insulation
+  expect drafting.draft().mold.materials[at(43, 23)] == :sand
 }
 
 test "the eraser takes the casting only if it starts on it" {
@@ -46,17 +46,17 @@ test "the eraser takes the casting only if it starts on it" {
   expect along_bars(from_casting) == (:sand, :sand)
 }
 
-test "undo takes back a whole stroke or a load, and skips a stroke that changed nothing" {
+test "undo takes back a whole stroke or a swap, and skips a stroke that changed nothing" {
   var drafting = two_bars()
   sweep(edit drafting, :chill, vec2(30, 20), vec2(40, 20))
   drafting.load(Draft { pattern: :bell, mold: Pattern.bell.mold() })
   drafting.undo()
-  expect drafting.draft.pattern == :your_own
+  expect drafting.draft().pattern == :your_own
   expect along_bars(drafting) == (:casting, :feeder)
   drafting.undo()
   expect along_bars(drafting) == (:casting, :sand)
   drafting.undo()
-  expect drafting.draft.mold == Mold() and not drafting.can_undo()
+  expect drafting.draft().mold == Mold() and not drafting.can_undo()
 }
 
 // ## Two tabs
@@ -91,7 +91,7 @@ test "whatever two tabs do, one Undo brings back the kept drawing that a change 
       if turn != :undo or is_news[this] {
         var trial = copy tabs[this]
         trial.undo()
-        expect trial.draft == Draft { pattern: :your_own, mold: kept }
+        expect trial.draft() == Draft { pattern: :your_own, mold: kept }
           and trial.take_unsaved() == kept
       }
 
@@ -125,8 +125,8 @@ test "after the other tab's drawing, Undo goes back through this tab's own steps
   for turn in own_turns { take_turn(edit tab, turn) }
   while tab.can_undo() and seen.size < 9 {
     tab.undo()
-    expect tab.take_unsaved() == tab.draft.mold
-    seen.push(dabs(tab.draft.mold))
+    expect tab.take_unsaved() == tab.draft().mold
+    seen.push(dabs(tab.draft().mold))
   }
 
   expect seen == expected

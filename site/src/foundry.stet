@@ -55,13 +55,13 @@ pub data Snapshot {
 export fn open(pattern: Pattern) -> Foundry { Foundry { drafting: Drafting(pattern) } }
 
 // Her latest mold, and the one in the picture. They differ only while a pour is wound back.
-fn Foundry.mold(self) -> read Mold { @drafting.draft.mold }
+fn Foundry.mold(self) -> read Mold { @drafting.draft().mold }
 
 fn Foundry.shown_mold(self) -> Mold {
   if @metal is some(pour) { pour.timeline.mold() } else { @mold() }
 }
 
-fn Foundry.pattern(self) -> Pattern { @drafting.draft.pattern }
+fn Foundry.pattern(self) -> Pattern { @drafting.draft().pattern }
 
 // There's no pour on the bench, and nothing that one has left.
 spec fn Foundry.is_unmarked(self) -> Bool {
@@ -105,20 +105,20 @@ export fn Foundry.obey(edit self, order: Order) {
 
   // Marks never pass to another casting, unless it's by a stroke or the Undo of one.
   claim order is :press(_, _) | :drag(_)
-    or (order == :undo and (old @drafting.follows_stroke or old @drafting.is_stroking()))
+    or (order == :undo and old @drafting.would_undo_stroke())
     or @mold().has_same_casting(old @mold())
     or @is_unmarked()
 
   // A link puts its mold on the bench, unpoured and unmarked. A damaged one leaves the bench alone.
   claim if order is :open_link(fragment) {
     if link.read(fragment) is some(sent) {
-      @drafting.draft == sent and @is_unmarked()
+      @drafting.draft() == sent and @is_unmarked()
     } else {
       identical(@drafting, old @drafting) and identical(@metal, old @metal)
     }
   }
 
-  before = copy @drafting.draft
+  before = copy @drafting.draft()
   var is_by_stroke = order is :press(_, _) | :drag(_)
   match order {
     :choose(pattern) => {
@@ -163,7 +163,7 @@ export fn Foundry.obey(edit self, order: Order) {
   if not is_by_stroke and not @mold().has_same_casting(before.mold) { @unmark() }
 
   // A mark goes with the part of the casting that it's in.
-  materials = @drafting.draft.mold.materials
+  materials = @drafting.draft().mold.materials
   @marks.spots.retain(spot => materials[spot.at] == :casting)
   @marks.chokes.retain(choke => materials[choke.anchor] == :casting)
   for at, material in materials {
@@ -183,7 +183,7 @@ export fn Foundry.link(self) -> Text? {
       and opened.pattern == if @pattern().has_cure() { @pattern() } else { :sent }
   }
 
-  if @mold().materials.has(:casting) { link.write(@drafting.draft) } else { none }
+  if @mold().materials.has(:casting) { link.write(@drafting.draft()) } else { none }
 }
 
 fn Foundry.load(edit self, pattern: Pattern, take mold: Mold) {
@@ -194,7 +194,7 @@ fn Foundry.load(edit self, pattern: Pattern, take mold: Mold) {
 // A casting that's still freezing at the moment shown carries on from there with new chills and
 // insulation. Any other change calls for a new pour.
 fn Foundry.follow_mold(edit self) {
-  mold = @drafting.draft.mold
+  mold = @drafting.draft().mold
   if edit @metal is some(pour) {
     if pour.casting().fits(mold) and not pour.casting().is_solid() {
       pour.timeline.refit(mold)

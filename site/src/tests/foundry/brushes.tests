@@ -58,5 +58,5 @@ test "it takes the casting just when it starts on it, or on bare sand within two
   tab.press(vec2(F32(x), F32(y)) + each(F32(0), 0.99), Brush { tool: :eraser, radius: 9 }, shown)
   is_bare = under == :sand or x < 3 or y < 3
   takes = (x, y) == (3, 3) or (is_bare and 1 <= x <= 5 and 1 <= y <= 5)
-  expect tab.draft.mold.materials.has(:casting) != takes
+  expect tab.draft().mold.materials.has(:casting) != takes
 }
