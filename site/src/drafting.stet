@@ -27,10 +27,26 @@ fn Brush.shape_at(self, point: Vec2) -> Shape {
 // A mold, and the pattern that it started from.
 pub data Draft { pattern: Pattern, mold: Mold }
 
+pub fn Draft.of(pattern: Pattern, is_cured: Bool = false) -> Draft {
+  Draft { pattern, mold: if is_cured { pattern.cured() } else { pattern.mold() } }
+}
+
 // It's under Your own, or it isn't just a pattern or its cure.
 fn Draft.has_her_work(self) -> Bool {
   @pattern == :your_own or (@mold != @pattern.mold() and @mold != @pattern.cured())
 }
+
+// The first of these that differs between two drafts. It's `rigging` even if they're the same.
+pub type Difference = casting | pattern | rigging
+
+fn Draft.difference_from(self, other: Draft) -> Difference {
+  if not @mold.has_same_casting(other.mold) { return :casting }
+  if @pattern != other.pattern { :pattern } else { :rigging }
+}
+
+// How the draft has been changed. A swap puts a whole draft in its place, as a link does too. The
+// Undo of a stroke counts as a stroke.
+pub type Change = stroke | swap(Difference) | undo_of_swap(Difference) | link
 
 // A draft as Undo keeps it. `follows_stroke` is whether just a stroke lies between it and the
 // version before, and otherwise a swap does.
@@ -44,9 +60,6 @@ data Stroke {
   before: Version,
   has_painted: Bool = false,
 }
-
-// What an Undo has taken back. A swap is any change of the whole mold for another.
-pub type Undone = nothing | stroke | swap
 
 // `drawing` is the mold as she last left it under Your own, whichever pattern is on the bench.
 // `needs_saving` is whether she has changed it since it was last taken to be saved.
@@ -62,7 +75,7 @@ pub type Drafting {
 
 pub fn Drafting.new(pattern: Pattern) -> Drafting {
   Drafting {
-    current: Version { draft: Draft { pattern, mold: pattern.mold() } },
+    current: Version { draft: Draft.of(pattern) },
     history: undo.History<Version>.new(max_steps: 50),
   }
 }
@@ -78,7 +91,7 @@ fn Drafting.is_under_your_own(self) -> Bool { @draft().pattern == :your_own }
 pub spec fn Drafting.is_stroking(self) -> Bool { @stroke is not none }
 
 // The eraser spares the casting unless it starts there, so rigging can be scrubbed off freely.
-pub fn Drafting.press(edit self, point: Vec2, brush: Brush, shown: Mold) -> ignorable Bool {
+pub fn Drafting.press(edit self, point: Vec2, brush: Brush, shown: Mold) -> ignorable Change? {
   @release()
   is_on_casting = shapes.place_at(point) is some(at) and counts_as_casting(shown, at)
   erases: Material = if is_on_casting { :casting } else { :feeder }
@@ -95,8 +108,8 @@ fn counts_as_casting(mold: Mold, at: Place) -> Bool {
 
 // Dabs the brush along the way, since a quick pointer jumps many cells at a time. It paints
 // the mold that's `shown`, which is an earlier one while a pour is wound back. If that changes it,
-// the result is her new draft, and this returns true.
-pub fn Drafting.drag(edit self, point: Vec2, shown: Mold) -> ignorable Bool {
+// the result is her new draft.
+pub fn Drafting.drag(edit self, point: Vec2, shown: Mold) -> ignorable Change? {
   if edit @stroke is some(stroke) {
     var mold = shown
     dabs = ((point - stroke.last).length() * 2).ceil().to_int_clamped(1, 1000)
@@ -111,11 +124,11 @@ pub fn Drafting.drag(edit self, point: Vec2, shown: Mold) -> ignorable Bool {
     stroke.last = point
     if mold != shown {
       (@current.draft.mold, stroke.has_painted) = (mold, true)
-      return true
+      return :stroke
     }
   }
 
-  false
+  none
 }
 
 pub fn Drafting.release(edit self) {
@@ -133,29 +146,44 @@ pub fn Drafting.release(edit self) {
 
 // ## Swaps
 
-pub fn Drafting.choose(edit self, pattern: Pattern) {
+pub fn Drafting.choose(edit self, pattern: Pattern) -> ignorable Change {
   @release()
   @load(Draft { pattern, mold: if pattern == :your_own { @drawing } else { pattern.mold() } })
 }
 
-pub fn Drafting.clear(edit self) {
-  if not @is_under_your_own() { return }
+pub fn Drafting.cure(edit self) -> Change? {
+  pattern = @draft().pattern
+  if pattern.has_cure() { @load(Draft.of(pattern, is_cured: true)) } else { none }
+}
+
+pub fn Drafting.clear(edit self) -> ignorable Change? {
+  if not @is_under_your_own() { return none }
   before = copy @draft().mold
-  @load(Draft { pattern: :your_own, mold: Mold() })
+  change = @load(Draft { pattern: :your_own, mold: Mold() })
   @finish_change(before)
+  change
 }
 
 // Swaps in a draft for the tour or a link. Only her work takes a step of Undo, or a long tour would
 // use them all.
-pub fn Drafting.exhibit(edit self, take other: Draft) {
+pub fn Drafting.exhibit(edit self, take other: Draft) -> ignorable Change {
   @release()
+  difference = other.difference_from(@draft())
   if @draft().has_her_work() { @swap_as_step(other) } else { @swap_without_step(other) }
+  :swap(difference)
+}
+
+pub fn Drafting.open_link(edit self, take sent: Draft) -> Change {
+  @exhibit(sent)
+  :link
 }
 
 // Swaps in another draft, as one step of Undo.
-pub fn Drafting.load(edit self, take other: Draft) {
+pub fn Drafting.load(edit self, take other: Draft) -> ignorable Change {
   @release()
+  difference = other.difference_from(@draft())
   @swap_as_step(other)
+  :swap(difference)
 }
 
 fn Drafting.swap_as_step(edit self, take other: Draft) {
@@ -175,11 +203,11 @@ pub fn Drafting.can_undo(self) -> Bool { @history.can_undo() }
 // Whether a stroke is under way, or is the last thing that was done.
 pub spec fn Drafting.would_undo_stroke(self) -> Bool { @is_stroking() or @current.follows_stroke }
 
-pub fn Drafting.undo(edit self) -> ignorable Undone {
+pub fn Drafting.undo(edit self) -> ignorable Change? {
   @release()
-  undone: Undone = if @current.follows_stroke { :stroke } else { :swap }
+  undone = copy @current
   was_under_your_own = @is_under_your_own()
-  if not @history.undo(edit @current) { return :nothing }
+  if not @history.undo(edit @current) { return none }
 
   if was_under_your_own and @is_under_your_own() {
     @add_step_to_replaced_drawing()
@@ -189,7 +217,11 @@ pub fn Drafting.undo(edit self) -> ignorable Undone {
     @swap_without_step(Draft { pattern: :your_own, mold: @drawing })
   }
 
-  undone
+  if undone.follows_stroke {
+    :stroke
+  } else {
+    :undo_of_swap(@draft().difference_from(undone.draft))
+  }
 }
 
 // ## Her drawing

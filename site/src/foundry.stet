@@ -2,14 +2,13 @@
 // handle to it.
 import shading { Vec2 }
 import ./casting { Casting }
-import ./cell
 import ./currents { Mote }
-import ./drafting { Brush, Draft, Drafting }
-import ./entries { Entry, NumberedChoke }
-import ./grid
+import ./drafting { Brush, Change, Draft, Drafting }
+import ./entries { Entry }
 import ./kept { Kept }
 import ./ladle { Ladle }
 import ./link
+import ./marks { Marks }
 import ./mold { Mold }
 import ./patterns { Pattern }
 import ./report { Ledger, Report, Slider, Stage }
@@ -32,14 +31,7 @@ fn Pour.new(mold: Mold, seed: u32) -> Pour {
 
 fn Pour.casting(self) -> read Casting { @timeline.casting() }
 
-// Where the last casting starved, which is kept in view while its rigging is mended. Each cell's
-// cavity is a share of its room.
-data Marks {
-  cavities: List<F32> = List.filled(grid.cell_count, 0),
-  spots: List<Spot> = [],
-  chokes: List<NumberedChoke> = [],
-}
-
+// The marks are shown only while there's no metal.
 pub unique type Foundry { drafting: Drafting, metal: Pour? = none, marks: Marks = Marks {} }
 
 // All that's needed to draw a frame. `filled` and `etched` run from 0 to 1.
@@ -118,57 +110,56 @@ export fn Foundry.obey(edit self, order: Order) {
     }
   }
 
-  before = copy @drafting.draft()
-  var is_by_stroke = order is :press(_, _) | :drag(_)
   match order {
-    :choose(pattern) => {
-      @drafting.choose(pattern)
-      @empty()
-    }
-    :cure => if @pattern().has_cure() { @load(@pattern(), @pattern().cured()) }
-    :exhibit(pattern, is_cured) => {
-      @drafting.exhibit(Draft {
-        pattern,
-        mold: if is_cured { pattern.cured() } else { pattern.mold() },
-      })
-
-      @empty()
-    }
-    :press(point, brush) => if @drafting.press(point, brush, @shown_mold()) { @follow_mold() }
-    :drag(point) => if @drafting.drag(point, @shown_mold()) { @follow_mold() }
+    :choose(pattern) => @follow(@drafting.choose(pattern))
+    :cure => @follow(@drafting.cure())
+    :exhibit(pattern, is_cured) => @follow(@drafting.exhibit(Draft.of(pattern, is_cured: is_cured)))
+    :press(point, brush) => @follow(@drafting.press(point, brush, @shown_mold()))
+    :drag(point) => @follow(@drafting.drag(point, @shown_mold()))
     :release => @drafting.release()
-    :clear => if @pattern() == :your_own {
-      @drafting.clear()
-      @empty()
-    }
-    :undo => {
-      undone = @drafting.undo()
-      is_by_stroke = undone == :stroke
-      if undone != :nothing { @follow_mold() }
-    }
+    :clear => @follow(@drafting.clear())
+    :undo => @follow(@drafting.undo())
     :recall(saved) => @drafting.recall(saved.mold())
     :open_link(fragment) => if link.read(fragment) is some(sent) {
-      @drafting.exhibit(sent)
-      @unmark()
+      @follow(@drafting.open_link(sent))
     }
     :pour(seed) => if @mold().materials.has(:casting) { @metal = Pour(@mold(), seed) }
-
-    // The slider may still be that of a pour whose later moments have just been dropped.
-    :wind(moment) => if edit @metal is some(pour) and moment <= pour.timeline.latest_moment() {
-      pour.timeline.wind(moment)
-    }
+    :wind(moment) => if edit @metal is some(pour) { pour.wind(moment) }
   }
+}
 
-  if @pattern() != before.pattern { @marks = Marks {} }
-  if not is_by_stroke and not @mold().has_same_casting(before.mold) { @unmark() }
+// Brings the pour and the marks into line with a change to the mold, as `marks.what_stays` has it.
+fn Foundry.follow(edit self, change: Change?) {
+  stays = marks.what_stays(change else return)
+  mold = @drafting.draft().mold
+  if stays.pour and edit @metal is some(pour) and pour.take_on(mold) { return }
 
-  // A mark goes with the part of the casting that it's in.
-  materials = @drafting.draft().mold.materials
-  @marks.spots.retain(spot => materials[spot.at] == :casting)
-  @marks.chokes.retain(choke => materials[choke.anchor] == :casting)
-  for at, material in materials {
-    if material != :casting { @marks.cavities[at] = 0 }
+  var ended = @metal.take()
+  if stays.marks {
+    if edit ended is some(pour) { @marks = pour.leave_marks() }
+    @marks.trim_to(mold)
+  } else {
+    @marks = Marks {}
   }
+}
+
+// A casting that's still freezing at the moment shown carries on from there with new chills and
+// insulation. Any other change calls for a new pour, and then this returns false.
+fn Pour.take_on(edit self, mold: Mold) -> Bool {
+  if @casting().is_solid() or not @casting().fits(mold) { return @timeline.mold() == mold }
+  @timeline.refit(mold)
+  true
+}
+
+// They're those of the latest moment, whichever is shown.
+fn Pour.leave_marks(edit self) -> Marks {
+  @timeline.reach_latest()
+  Marks.of(@timeline.latest(), @entries())
+}
+
+// The slider may still be that of a pour whose later moments have just been dropped.
+fn Pour.wind(edit self, moment: Size) {
+  if moment <= @timeline.latest_moment() { @timeline.wind(moment) }
 }
 
 // Her drawing, if she has changed it since this was last called.
@@ -185,36 +176,6 @@ export fn Foundry.link(self) -> Text? {
 
   if @mold().materials.has(:casting) { link.write(@drafting.draft()) } else { none }
 }
-
-fn Foundry.load(edit self, pattern: Pattern, take mold: Mold) {
-  @drafting.load(Draft { pattern, mold })
-  @empty()
-}
-
-// A casting that's still freezing at the moment shown carries on from there with new chills and
-// insulation. Any other change calls for a new pour.
-fn Foundry.follow_mold(edit self) {
-  mold = @drafting.draft().mold
-  if edit @metal is some(pour) {
-    if pour.casting().fits(mold) and not pour.casting().is_solid() {
-      pour.timeline.refit(mold)
-    } else if pour.timeline.mold() != mold {
-      @empty()
-    }
-  }
-}
-
-fn Foundry.empty(edit self) {
-  var pour = @metal.take() else return
-  pour.timeline.reach_latest()
-  last = pour.timeline.latest()
-  @marks.spots = spots.find(last)
-  @marks.chokes = entries.chokes(pour.entries(), last)
-  @marks.cavities =
-    last.melt.cells.map(it => if it.part == :casting { F32(it.cavity) / F32(cell.room) } else { 0 })
-}
-
-fn Foundry.unmark(edit self) { (@metal, @marks) = (none, Marks {}) }
 
 // ## Passing time
 
