@@ -1,13 +1,22 @@
 // Where one material ends and the next begins. Each cell gets a share, the picture blends those
 // between the cells' centers, and an edge is where the blend passes a half. A blur makes curves
 // smooth but loses whatever is thin, so each cell's share is then held to its own side of a half.
-import shading { Vec2, clamp, exp, vec2 }
+import shading { Vec2, clamp, vec2 }
 import ../mold { Material }
 import ../samples { Sample, read_at }
+import ./blurring { weight }
+import ./thin { form_of, ring }
 
-// A cell's share of its own side is at most this at an edge, and just this where it's thin. So a
-// thin wall or strip pulls as hard as what's beside it, and keeps its true width.
+// A cell's share of its own side is at most this at an edge, and just this if it's one cell thick.
+// So a thin wall or strip pulls as hard as what's beside it, and keeps its true width.
 pub const edge_share: F32 = 0.74
+
+// This only just keeps a cell on its own side. A curve would turn ragged if the corners of its
+// steps were held any harder.
+const step_share: F32 = 0.52
+
+// This keeps the edge a quarter of a cell from the middle, even if the next has `edge_share`.
+const body_share: F32 = 0.59
 
 // How much of the neighborhood is metal.
 pub inline fn metal_share(cells: [F32], point: Vec2) -> F32 {
@@ -18,11 +27,6 @@ pub inline fn metal_share(cells: [F32], point: Vec2) -> F32 {
 pub inline fn material_share(cells: [F32], point: Vec2, material: Material) -> F32 {
   is_metal = material is :feeder | :casting
   share(cells, point, it => it.is_of(material), it => it.is_metal() == is_metal)
-}
-
-// Whether the cell is part of a strip of metal, or of a wall in it, that's one cell thick.
-pub inline fn is_thin(cells: [F32], point: Vec2) -> Bool {
-  least_share(cells, point, it => it.is_metal()) == edge_share
 }
 
 // Of the nearby cells for which `counts` is true, the share for which `is_in` is.
@@ -49,39 +53,17 @@ inline fn share(
   }
 
   if not counts(own) { return inside / total }
-  least = least_share(cells, point, is_in)
+  least = match form_of(cells, point, is_in) {
+    :one_cell_thick => edge_share
+    :corner_of_step => step_share
+    :body => body_share
+  }
+
   if is_in(own) {
     clamp(inside / total, least, most)
   } else {
     1 - clamp(1 - inside / total, least, most)
   }
-}
-
-// A bell curve, for blurring.
-pub fn weight(offset: Vec2, radius: F32) -> F32 {
-  exp(-offset.length_squared() / (2 * radius * radius))
-}
-
-// The eight cells around one, in order. Those at even positions share a side with it.
-const ring = [
-  vec2(1, 0), vec2(1, 1), vec2(0, 1), vec2(-1, 1), vec2(-1, 0), vec2(-1, -1), vec2(0, -1),
-  vec2(1, -1),
-]
-
-// The least share of its own side that a cell may have. It's thin if the ring around it has under
-// three like it, or crosses more than one edge. With just four, it's the corner of a step in a
-// curve, which would turn ragged if that were held any harder.
-inline fn least_share(cells: [F32], point: Vec2, is_in: pure fn(Sample) -> Bool) -> F32 {
-  own = is_in(read_at(cells, point))
-  var alike = 0, crossings = 0, last = is_in(read_at(cells, point + ring[7]))
-  for offset in ring {
-    near = is_in(read_at(cells, point + offset))
-    if near == own { alike += 1 }
-    if near != last { crossings += 1 }
-    last = near
-  }
-
-  if alike < 3 or crossings > 2 { edge_share } else if alike == 4 { 0.52 } else { 0.59 }
 }
 
 // Whether the cell is part of a wall that parts two cells of metal where they meet at a corner.

@@ -1,11 +1,9 @@
 import math
 import shading
-import ../samples
 import ../mold { Mold }
 import ../shapes { box, center_of, disk }
 import ../tests/helpers/sketch { at }
-
-fn cells_of(mold: Mold) -> List<F32> { samples.write(it => Sample.of_mold(mold.materials[it], 0)) }
+import ../tests/helpers/drawings { samples_of }
 
 // The share that the GPU blends from the four cells around a point.
 fn blended(point: Vec2, share_at: fn(Vec2) -> F32) -> F32 {
@@ -26,7 +24,7 @@ test "whatever lies around a cell, it's on its own side, and metal never joins a
     mold.paint(box(x, y, x + 1, y + 1), material)
   }
 
-  cells = cells_of(mold)
+  cells = samples_of(mold)
   for y in 9..17 {
     for x in 9..17 {
       (own, point) = (mold.materials[at(x, y)], center_of(at(x, y)))
@@ -53,7 +51,7 @@ test "a ball's outline stays within a quarter of a millimeter of its circle" {
   (center, radius) = (vec2(96, 72), each(F32(17), 29, 52))
   var mold = Mold()
   mold.paint(disk(center, radius), :casting)
-  cells = cells_of(mold)
+  cells = samples_of(mold)
   for k in 0..720 {
     outward = shading.direction(F32(k) / 720 * math.tau)
     expect blended(center + outward * (radius - 0.25), it => metal_share(cells, it)) > 0.5

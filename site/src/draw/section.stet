@@ -4,7 +4,9 @@ import graphics as g
 import shading { Camera2d, Rgba, Vec2, rgba, saturate, transparent, vec2 }
 import ../grid
 import ../samples { Sample, read_at }
+import ./blurring { blur, flag, metal_in }
 import ./outline
+import ./thin
 
 // Everything is drawn in the grid's own units.
 pub const size = vec2(F32(grid.width), F32(grid.height))
@@ -23,7 +25,7 @@ pub type Section {
 pub data Mix { metal: F32, feeder: F32, insulation: F32, chill: F32 }
 
 // `metal` is as in a Mix but reaches farther, and `temperature` is that of whatever is there.
-// `thin` is 1 in metal, or a wall in it, that's only a cell or two thick, and 0 well away from any.
+// `thin` is 1 across a cell that's thin, and fades to 0 at the middle of the next.
 pub data Surroundings { metal: F32, temperature: F32, thin: F32 }
 
 // `solid` is a share of the metal, so the wall of a cavity is as solid as what's behind it.
@@ -41,13 +43,9 @@ pub fn Section.new(edit frame: g.Frame, cells: gpu.Buffer<F32>) -> Section {
       ),
     ),
     surroundings: field(edit frame, point => {
-      wide = blur(point, 1.0, near => metal_in(read_at(cells.items(), point + (near - point) * 2)))
-      here = read_at(cells.items(), point)
-
-      // At a plain edge, well under half of the wide blur is of the other kind.
-      is_outnumbered = (wide.r - flag(here.is_metal())).abs() > 0.58
-      is_thin = is_outnumbered or outline.is_thin(cells.items(), point)
-      rgba(wide.r, here.temperature, flag(is_thin), 0)
+      metal = thin.metal_around(cells.items(), point)
+      is_thin = thin.is_thin(cells.items(), point, metal)
+      rgba(metal, read_at(cells.items(), point).temperature, flag(is_thin), 0)
     }),
     metal: field(
       edit frame,
@@ -69,9 +67,13 @@ pub inline fn Section.mix_at(self, point: Vec2) -> Mix {
   Mix { metal: it.r, feeder: it.g, insulation: it.b, chill: it.a }
 }
 
+// A texture blends a cell with the next, so a flag that's 1 at its middle has fallen to this at its
+// side. Dividing by it keeps a thin cell wholly thin up to there.
+const flag_at_side: F32 = 0.5
+
 pub inline fn Section.surroundings_at(self, point: Vec2) -> Surroundings {
   it = @surroundings.sample(point / size)
-  Surroundings { metal: it.r, temperature: it.g, thin: saturate(it.b * 2) }
+  Surroundings { metal: it.r, temperature: it.g, thin: saturate(it.b / flag_at_side) }
 }
 
 pub inline fn Section.metal_at(self, point: Vec2) -> Metal {
@@ -94,26 +96,6 @@ inline fn field(edit frame: g.Frame, value: pure fn(Vec2) -> Rgba) -> g.Texture 
     pass.fill_with_alpha(:replace, pixel => value(vec2(pixel.x, pixel.y)))
   })
 }
-
-inline fn blur(point: Vec2, radius: F32, value: pure fn(Vec2) -> Rgba) -> Rgba {
-  var sum = transparent, total: F32 = 0
-  for dy in -2..=2 {
-    for dx in -2..=2 {
-      offset = vec2(F32(dx), F32(dy))
-      weight = outline.weight(offset, radius)
-      sum += value(point + offset) * weight
-      total += weight
-    }
-  }
-
-  sum / total
-}
-
-fn flag(is_set: Bool) -> F32 {
-  if is_set { 1 } else { 0 }
-}
-
-fn metal_in(cell: Sample) -> Rgba { rgba(flag(cell.is_metal()), 0, 0, 0) }
 
 // Only cells of metal count, so the mold's cold doesn't bleed into the casting's edge.
 inline fn blur_in_metal(cells: [F32], point: Vec2, value: pure fn(Sample) -> Rgba) -> Rgba {

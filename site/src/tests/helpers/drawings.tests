@@ -2,6 +2,7 @@
 import shading { vec2 }
 import /site/src/drafting { Tool }
 import /site/src/mold { Material, Mold }
+import /site/src/samples { Sample }
 import /site/src/shapes { box, disk }
 
 // ## As strokes of the brush
@@ -71,6 +72,11 @@ pub fn chilled_plate() -> Mold {
   mold.paint(box(10, 10, 170, 42), :chill)
   mold.paint(box(60, 17, 63, 20), :feeder)
   mold
+}
+
+// What the GPU is told of an empty mold.
+pub fn samples_of(mold: Mold) -> List<F32> {
+  samples.write(it => Sample.of_mold(mold.materials[it], 0))
 }
 
 // ## For generated tests
