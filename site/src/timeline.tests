@@ -17,7 +17,7 @@ fn finish_winding(edit timeline: Timeline) {
 
 type Rigging = chill | insulation | sand
 
-fn rigged(take mold: Mold, rigging: Rigging, left: Int) -> Mold {
+fn with_rigging(take mold: Mold, rigging: Rigging, left: Int) -> Mold {
   area = box(F32(left), 30, F32(left + 12), 46)
   match rigging {
     :chill => mold.paint(area, :chill)
@@ -74,13 +74,16 @@ test "however she winds, runs and rigs it, each moment is that of a pour that wa
       }
       :catch_up => finish_winding(edit timeline)
       :refit(rigging, left) => {
-        mold = rigged(timeline.mold(), rigging, left)
+        mold = with_rigging(timeline.mold(), rigging, left)
         timeline.refit(mold)
         script.truncate(moment + 1)
         script[moment] = mold
       }
       :try_out(rigging, left) => {
-        for mold in [rigged(script[moment], rigging, left), script[moment]] { timeline.refit(mold) }
+        for mold in [with_rigging(script[moment], rigging, left), script[moment]] {
+          timeline.refit(mold)
+        }
+
         script.truncate(moment + 1)
       }
     }
@@ -97,7 +100,7 @@ test "a chill that's rubbed out leaves its place cold only if it stayed, in the 
   stay = each(0, 1)
   var timeline = Timeline(ball(), 1), untouched = Timeline(ball(), 1)
   for moment in 0..40 {
-    if moment == 30 { timeline.refit(rigged(ball(), :chill, 20)) }
+    if moment == 30 { timeline.refit(with_rigging(ball(), :chill, 20)) }
     if moment == 30 + stay {
       timeline.refit(ball())
       expect (timeline.casting().heat.temperatures[at(30, 41)] == 20.0) == (stay > 0)

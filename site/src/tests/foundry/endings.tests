@@ -48,7 +48,7 @@ test "any mold that she draws freezes solid, however she changes the rigging mea
 type Oddity = lone_cell | checkerboard | comb | cage
 
 // Whether a cell of a 24 mm square is metal, in shapes where grains are slow to start or to spread.
-fn is_metal(oddity: Oddity, x: Int, y: Int) -> Bool {
+fn has_metal_at(oddity: Oddity, x: Int, y: Int) -> Bool {
   match oddity {
     :lone_cell => x == 0 and y == 0
     :checkerboard => (x + y) % 2 == 0
@@ -64,7 +64,7 @@ test "metal that's a single cell thick freezes solid, even deep in insulation" {
   mold.paint(box(20, 20, 84, 84), :insulation)
   for y in 0..24 {
     for x in 0..24 {
-      if not is_metal(oddity, x, y) { continue }
+      if not has_metal_at(oddity, x, y) { continue }
       cell = box(F32(40 + x), F32(40 + y), F32(41 + x), F32(41 + y))
       mold.paint(cell, if y < 8 and x > 0 { :feeder } else { :casting })
     }

@@ -40,7 +40,7 @@ test "changing the shape empties the mold, and so does changing a solid casting'
 type Move = press(Tool, u8, u8) | drag(u8, u8) | release | undo | pour | wait
 
 // Some of these points are outside the grid, as a pointer's may be.
-fn point(x: u8, y: u8) -> Vec2 { vec2(F32(x), F32(y)) - 10 }
+fn pointer_at(x: u8, y: u8) -> Vec2 { vec2(F32(x), F32(y)) - 10 }
 
 test "whatever she does, the metal is in the mold that's drawn, and the ledger adds up" (
   moves: List<Move>,
@@ -49,8 +49,8 @@ test "whatever she does, the metal is in the mold that's drawn, and the ledger a
   var shop = poured_unfed_ball()
   for move in moves {
     match move {
-      :press(tool, x, y) => shop.obey(:press(point(x, y), Brush { tool, radius: 6 }))
-      :drag(x, y) => shop.obey(:drag(point(x, y)))
+      :press(tool, x, y) => shop.obey(:press(pointer_at(x, y), Brush { tool, radius: 6 }))
+      :drag(x, y) => shop.obey(:drag(pointer_at(x, y)))
       :release => shop.obey(:release)
       :undo => shop.obey(:undo)
       :pour => {
